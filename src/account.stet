@@ -3,18 +3,17 @@ import calls
 import server/backend { Password, Session, User }
 import ../share/joining { anyone_may_join }
 import ./account_mail
+import ./model/person { Person }
 import ./roles { Role }
 import ./state { database, State }
 
-pub type UserName = state.UserName
-
-pub fn name_of(db: State, user_id: Str) -> Text { db.names.get(user_id) else "" }
+pub type Name = person.Name
 
 pub data Me { name: Text, is_clerk: Bool, is_chief: Bool }
 
 export query me(user: User, db: State) -> Me {
   Me {
-    name: name_of(db, user.id),
+    name: person.name_of(db.people, user.id),
     is_clerk: user.role >= Role.clerk.rank,
     is_chief: user.role >= Role.chief_clerk.rank,
   }
@@ -26,7 +25,7 @@ export query me(user: User, db: State) -> Me {
 // save rows.
 export mutation join(
   edit session: Session,
-  name: UserName,
+  name: Name,
   email: Text,
   password: Password,
   code: Text?,
@@ -36,7 +35,7 @@ export mutation join(
   if not anyone_may_join { fail calls.forbidden("You need an invitation to join.") }
   account_mail.check_can_send()
   backend.sign_up_with_code(edit session, email, password, code, database, (draft, user) => {
-    draft.state.names.insert(user.id, name)
+    draft.state.people.insert(user.id, Person(name))
   })
 }
 

@@ -1,16 +1,16 @@
-// What staff and admins do to other people's accounts. Each can change those of a lower rank, and
-// admins can also demote or disable each other. Nobody can change their own, so an admin is always
-// left.
+// What clerks do to other people's accounts. Each can disable those of a lower rank, and chief
+// clerks can also demote or disable each other. Nobody can do that to themselves, so a chief is
+// always left.
 //
 // Nothing here sets a password or an address, since whoever can do that can sign in as anyone, and
 // read what's private to them. People choose their own passwords, by a link that's mailed to them.
+import calls { Edit }
+import fields
 import server/backend { After, Staff, Tx }
 import server/members
 import server/password_reset
-import ./account
-import ./account { UserName }
 import ./account_mail
-import ./roles
+import ./model/person { Name, Person, Profile }
 import ./roles { Role }
 import ./state { database, State }
 
@@ -22,13 +22,13 @@ pub fn add_first_admin() {
     "ADMIN_PASSWORD",
     database,
     Role.chief_clerk.rank,
-    (draft, admin) => { draft.state.names.insert(admin.id, "Chief Clerk") },
+    (draft, admin) => { draft.state.people.insert(admin.id, Person("Chief Clerk")) },
   )
 }
 
-pub data Person {
+pub data Account {
   key id: Text,
-  name: Text,
+  profile: Profile,
   email: Text,
   role: Role,
   is_invited: Bool,
@@ -36,10 +36,12 @@ pub data Person {
   may_change: Bool,
 }
 
-export query list(staff: Staff) -> List<Person> {
-  database.members().list().items.map(member => Person {
+pub Account is fields.Fields
+
+export query list(staff: Staff) -> List<Account> {
+  database.members().list().items.filter_map(member => Account {
     id: member.id,
-    name: account.name_of(database.state(), member.id),
+    profile: (try database.state().people.get(member.id)).profile,
     email: member.name,
     role: roles.with_rank(member.role),
     is_invited: member.invited,
@@ -54,26 +56,38 @@ export query list(staff: Staff) -> List<Person> {
 // Adds a member, and mails them a link. Until they've used it, inviting them again sends a new one.
 // Checking the mail settings needs a port, which a transaction can't use. So this returns `After`,
 // and Invitation's `save` is the transaction.
-export mutation invite(_: Staff, name: UserName, email: Text, role: Role) -> After<Invitation, ()> {
+export mutation invite(_: Staff, name: Name, email: Text, role: Role) -> After<Invitation, ()> {
   account_mail.check_can_send()
   After(Invitation { name, email, role })
 }
 
-data Invitation { name: UserName, email: Text, role: Role }
+data Invitation { name: Name, email: Text, role: Role }
 
 Invitation is backend.Change {
   fn save(self, staff: Staff, edit db: State, edit tx: Tx) {
     if @role is not :member { roles.check_is_chief(staff.role) }
     member = password_reset.invite(edit tx, @email, members.as_staff(staff), database)
     members.set_role(edit tx, member.id, @role.rank, members.as_staff(staff), database)
-    db.names.put(member.id, @name)
+
+    // Someone who is invited again stays on the roll.
+    var invitee = db.people.get(member.id) else Person(@name)
+    invitee.profile.name = @name
+    invitee.is_invited = true
+    db.people.put(member.id, invitee)
   }
+}
+
+export mutation update(_: Staff, edit db: State, id: Text, change: Edit<Profile>) -> Profile {
+  var saved = db.people.get(id) else fail calls.not_found("That account has been deleted.")
+  saved.profile = change.over(saved.profile)
+  db.people.put(id, saved)
+  saved.profile
 }
 
 // Removes someone who hasn't accepted, which ends their link and frees their address.
 export mutation withdraw(staff: Staff, edit db: State, edit tx: Tx, id: Text) {
   members.withdraw_invitation(edit tx, id, members.as_staff(staff), database)
-  db.names.remove(id)
+  db.people.remove(id)
 }
 
 export mutation set_role(staff: Staff, edit _db: State, edit tx: Tx, id: Text, role: Role) {
@@ -84,7 +98,7 @@ export mutation set_role(staff: Staff, edit _db: State, edit tx: Tx, id: Text, r
 // For someone who has left. They're signed out and can't sign in, and their rows stay.
 export mutation set_disabled(
   staff: Staff,
-  edit _db: State,
+  edit db: State,
   edit tx: Tx,
   id: Text,
   is_disabled: Bool,
@@ -94,4 +108,6 @@ export mutation set_disabled(
   } else {
     members.enable(edit tx, id, members.as_staff(staff), database)
   }
+
+  _ = db.people.update(id, it => { it.is_disabled = is_disabled })
 }

@@ -2,14 +2,22 @@
 // made it. A change that breaks one saves nothing, and each `proved require` has `stet prove` show
 // that no change can.
 import server/saved_state { Tx }
+import ./model/person { Profile }
 import ./roles { Role }
 import ./state { State }
 
 fn is_by_clerk(tx: Tx) -> Bool { tx.role >= Role.clerk.rank }
 
 pub fn for_people(before: State, after: State, edit tx: Tx) {
-  only_own_name = after.names.all_changes(before.names, (id, _, _) => id == tx.user_id)
-  tx.guard_rule("only a clerk sets someone else's name", only_own_name or is_by_clerk(tx))
+  // All that others do to their own row is join, and accept an invitation.
+  only_clerks = after.people.all_changes(before.people, (id, was, now) => {
+    if is_by_clerk(tx) { return true }
+    profile = now?.profile else return false
+    id == tx.user_id and profile == (was?.profile else Profile { name: profile.name })
+  })
+
+  kept_only_clerks = tx.keeps_rule("only a clerk changes a name or the roll", only_clerks)
+  proved require kept_only_clerks
 }
 
 pub fn for_cases(before: State, after: State, edit tx: Tx) {

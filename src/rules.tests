@@ -1,8 +1,13 @@
 // These tests break each rule on purpose. The mutations never do, so nothing else would notice if a
 // rule were weakened or removed.
 import ./model/court_case { Caption, Case }
+import ./model/person { Person }
 
-fn sample_state() -> State { State {} }
+fn sample_state() -> State {
+  var db = State {}
+  db.people.put("pat", Person("Pat"))
+  db
+}
 
 // Returns the name of the rule that this edit would break, if it were made by `user_id`.
 fn broken_by(user_id: Str, role: Role = :member, make_edit: fn(edit State)) -> Text? {
@@ -13,11 +18,15 @@ fn broken_by(user_id: Str, role: Role = :member, make_edit: fn(edit State)) -> T
   tx.broken_rule.map(rule => Text("{rule.text()}"))
 }
 
-test "only a clerk sets someone else's name" {
-  expect broken_by("ann", db => db.names.put("ann", "Ann")) is none
-  expect broken_by("bo", :clerk, db => db.names.put("ann", "Ann")) is none
-  expect broken_by("bo", db => db.names.put("ann", "Ann"))
-    == "only a clerk sets someone else's name"
+test "only a clerk changes a name or the roll" {
+  rule = "only a clerk changes a name or the roll"
+  lawyer = Person { profile: Profile { name: "Pat", bar_number: "1" } }
+  expect broken_by("ann", db => db.people.put("ann", Person("Ann"))) is none
+  expect broken_by("clerk", :clerk, db => db.people.put("pat", lawyer)) is none
+  expect broken_by("pat", db => db.people.put("ann", Person("Ann"))) == rule
+  expect broken_by("pat", db => db.people.put("pat", Person("Lee"))) == rule
+  expect broken_by("pat", db => db.people.put("pat", lawyer)) == rule
+  expect broken_by("ann", db => db.people.put("ann", lawyer)) == rule
 }
 
 test "only a clerk changes a case" {

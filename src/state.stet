@@ -5,12 +5,9 @@ import server/members
 import server/saved_state
 import server/store
 import ./model/court_case { Case }
+import ./model/person { People }
 import ./roles { Role }
 import ./rules
-
-// A form shows the message that follows each `where`.
-pub type UserName = Text
-  where not it.is_blank() and it.char_count() <= 100, "Enter a name of up to 100 characters."
 
 pub data CaseIndexes { number: store.Index<Text> }
 
@@ -21,7 +18,7 @@ pub CaseIndexes is store.Indexes<Text, Case> {
 }
 
 pub type State {
-  pub names: store.Table<Text, UserName> = store.Table(),                           // by account id
+  pub people: People = store.Table(),
   pub cases: store.Table<Text, Case, store.InMemory, CaseIndexes> = store.Table(),  // by id
 }
 
@@ -47,7 +44,7 @@ pub State is saved_state.Stored {
 
   fn rules(before: State, after: State, edit tx: saved_state.Tx) {
     // A new table won't compile until it's listed here, as a reminder to give it a rule.
-    State { names: _, cases: _ } = after
+    State { people: _, cases: _ } = after
 
     rules.for_people(before, after, edit tx)
     rules.for_cases(before, after, edit tx)
