@@ -13,6 +13,7 @@ test "each route keeps users apart" with scenarios {
   access_test.run(play, set_up_users, [
     :shared("/_calls/account/join"),
     :shared("/_calls/reset/*"),
+    :shared("/_calls/court_settings/current"),
   ])
 }
 
@@ -48,7 +49,10 @@ fn set_up_users(name: Str) -> Customer {
   Customer {
     people: [user],
     staff: [copy admin, copy clerk],  // They may see every user's data.
-    staff_only: ["/_calls/people/*", "/_calls/cases/open"],
+    staff_only: [
+      "/_calls/people/*", "/_calls/cases/open", "/_calls/court_settings/update",
+      "/_calls/court_settings/zones",
+    ],
     refused: [(signed_out, "/_calls/account/me"), (clerk, only_for_the_chief)],
     leavers: [(leaver, admin.new_call(Server.people.set_disabled(leaver_id, true)))],
   }

@@ -8,6 +8,17 @@ import ./state { State }
 
 fn is_by_clerk(tx: Tx) -> Bool { tx.role >= Role.clerk.rank }
 
+pub fn for_the_court(before: State, after: State, edit tx: Tx) {
+  if after.court == before.court { return }
+
+  is_by_chief = tx.role >= Role.chief_clerk.rank
+  kept_only_chief = tx.keeps_rule("only the chief clerk changes the settings", is_by_chief)
+  proved require kept_only_chief
+
+  goes_back = before.cases.size() > 0 and after.court.date_at(tx.now) < before.court.date_at(tx.now)
+  tx.guard_rule("the court's date never goes back", not goes_back)
+}
+
 pub fn for_people(before: State, after: State, edit tx: Tx) {
   // All that others do to their own row is join, and accept an invitation.
   only_clerks = after.people.all_changes(before.people, (id, was, now) => {

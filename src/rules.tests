@@ -6,6 +6,7 @@ import ./model/person { Person }
 fn sample_state() -> State {
   var db = State {}
   db.people.put("pat", Person("Pat"))
+  db.cases.put("0", Case { caption: Caption { number: "0", title: "Pat v. Dee" } })
   db
 }
 
@@ -16,6 +17,14 @@ fn broken_by(user_id: Str, role: Role = :member, make_edit: fn(edit State)) -> T
   make_edit(edit after)
   saved_state.run_rules(before, after, edit tx)
   tx.broken_rule.map(rule => Text("{rule.text()}"))
+}
+
+test "only the chief clerk changes the settings, and the date never goes back" {
+  expect broken_by("chief", :chief_clerk, db => { db.court.zone = "Asia/Tokyo" }) is none
+  expect broken_by("clerk", :clerk, db => { db.court.zone = "Asia/Tokyo" })
+    == "only the chief clerk changes the settings"
+  expect broken_by("chief", :chief_clerk, db => { db.court.zone = "America/Denver" })
+    == "the court's date never goes back"
 }
 
 test "only a clerk changes a name or the roll" {

@@ -4,6 +4,7 @@ import unicode
 import server/members
 import server/saved_state
 import server/store
+import ./model/court { Court }
 import ./model/court_case { Case }
 import ./model/person { People }
 import ./roles { Role }
@@ -18,6 +19,7 @@ pub CaseIndexes is store.Indexes<Text, Case> {
 }
 
 pub type State {
+  pub court: Court = Court {},
   pub people: People = store.Table(),
   pub cases: store.Table<Text, Case, store.InMemory, CaseIndexes> = store.Table(),  // by id
 }
@@ -44,8 +46,9 @@ pub State is saved_state.Stored {
 
   fn rules(before: State, after: State, edit tx: saved_state.Tx) {
     // A new table won't compile until it's listed here, as a reminder to give it a rule.
-    State { people: _, cases: _ } = after
+    State { court: _, people: _, cases: _ } = after
 
+    rules.for_the_court(before, after, edit tx)
     rules.for_people(before, after, edit tx)
     rules.for_cases(before, after, edit tx)
   }

@@ -34,13 +34,18 @@ pub view Shell(children: view()) in Layout {
     <header class="dark">
       <a class="brand" href="/"><Icon name={icons.scale}/>"Counsel of Record"</a>
       <nav>
-        <a href="/" aria-current={if is_at("") or is_at("cases") { "page" }}>
+        <NavLink href="/" is_current={is_at("") or is_at("cases")}>
           <Icon name={icons.folders}/>"Cases"
-        </a>
+        </NavLink>
         if @me.is_clerk {
-          <a href="/people" aria-current={if is_at("people") { "page" }}>
+          <NavLink href="/people" is_current={is_at("people")}>
             <Icon name={icons.users}/>"People"
-          </a>
+          </NavLink>
+        }
+        if @me.is_chief {
+          <NavLink href="/court" is_current={is_at("court")}>
+            <Icon name={icons.landmark}/>"Court"
+          </NavLink>
         }
       </nav>
       <div class="row whoami">
@@ -54,6 +59,12 @@ pub view Shell(children: view()) in Layout {
     </header>
     <main class="flow">children()</main>
   </div>
+}
+
+view NavLink(is_current: Bool, children: view(), ...a) {
+  <a aria-current={if is_current { "page" }} ...>
+    children()
+  </a>
 }
 
 fn is_at(section: Str) -> Bool { (router.segments().first() else "") == section }
