@@ -44,12 +44,32 @@ pub State is saved_state.Stored {
   keeps_jobs = true
   staff_role = Role.clerk.rank  // The lowest rank for an export that takes `Staff`.
 
+  // This runs after every change, whichever mutation, job or sign-up made it. If a rule is broken,
+  // nothing is saved. Each `proved require` has `stet prove` show that no change breaks it.
   fn rules(before: State, after: State, edit tx: saved_state.Tx) {
     // A new table won't compile until it's listed here, as a reminder to give it a rule.
     State { court: _, people: _, cases: _ } = after
 
-    rules.for_the_court(before, after, edit tx)
-    rules.for_people(before, after, edit tx)
-    rules.for_cases(before, after, edit tx)
+    kept_settings = tx.keeps_rule(
+      "only the chief clerk changes the settings",
+      rules.only_chief_sets_court(before, after, tx),
+    )
+    proved require kept_settings
+
+    kept_date = tx.keeps_rule(
+      "the court's date never goes back",
+      rules.date_never_goes_back(before, after, tx),
+    )
+    proved require kept_date
+
+    kept_roll = tx.keeps_rule(
+      "only a clerk changes a name or the roll",
+      rules.only_clerks_keep_roll(before, after, tx),
+    )
+    proved require kept_roll
+
+    kept_cases =
+      tx.keeps_rule("only a clerk changes a case", rules.only_clerks_keep_cases(before, after, tx))
+    proved require kept_cases
   }
 }
