@@ -30,5 +30,13 @@ pub fn only_clerks_keep_roll(before: State, after: State, tx: Tx) -> Bool {
 // ## Cases
 
 pub fn only_clerks_keep_cases(before: State, after: State, tx: Tx) -> Bool {
-  after.cases.all_changes(before.cases, (_, _, _) => is_by_clerk(tx))
+  after.cases.all_changes(before.cases, (_, was, now) => {
+    changed = now else return false
+    was_named = was is some(original) and original.names(tx.user_id)
+    is_by_clerk(tx) and not was_named and not changed.names(tx.user_id)
+  })
+}
+
+pub fn no_party_is_a_lawyer(before: State, after: State) -> Bool {
+  after.cases.all_changes(before.cases, (_, _, now) => now?.has_party_as_lawyer() != true)
 }

@@ -1,19 +1,24 @@
 // These tests break each rule on purpose. The mutations never do, so nothing else would notice if a
 // rule were weakened or removed.
-import ./model/court_case { Caption, Case }
+import ./model/court_case { case_with }
+import ./model/party { march, march_term, party_with }
 import ./model/person { Person }
 
+// Lee represents Pat, as Old once did. Dee has no lawyer.
 fn sample_state() -> State {
   var db = State {}
   db.people.put("pat", Person("Pat"))
-  db.cases.put("0", Case { caption: Caption { number: "0", title: "Pat v. Dee" } })
+  db.cases.put("1", case_with([
+    party_with("pat", [("lee", march_term(1)), ("old", march_term(1, 2))]),
+    party_with("dee"),
+  ]))
   db
 }
 
 // Returns the name of the rule that this edit would break, if it were made by `user_id`.
 fn broken_by(user_id: Str, role: Role = :member, make_edit: fn(edit State)) -> Text? {
   before = sample_state()
-  var after = copy before, tx = saved_state.fake_tx(user_id, Moment.epoch(), role.rank)
+  var after = copy before, tx = saved_state.fake_tx(user_id, march(9).start_of_day(), role.rank)
   make_edit(edit after)
   saved_state.run_rules(before, after, edit tx)
   tx.broken_rule.map(rule => Text("{rule.text()}"))
@@ -38,8 +43,18 @@ test "only a clerk changes a name or the roll" {
   expect broken_by("ann", db => db.people.put("ann", lawyer)) == rule
 }
 
-test "only a clerk changes a case" {
-  case = Case { caption: Caption { number: "1", title: "A v. B" } }
-  expect broken_by("ann", :clerk, db => db.cases.put("1", case)) is none
-  expect broken_by("ann", db => db.cases.put("1", case)) == "only a clerk changes a case"
+test "only a neutral clerk changes a case" {
+  rule = "only a neutral clerk changes a case"
+  expect broken_by("clerk", :clerk, db => db.cases.put("1", case_with([]))) is none
+  expect broken_by("ann", db => db.cases.put(each("1", "2"), case_with([]))) == rule
+  expect broken_by(each("pat", "lee", "old"), :clerk, db => db.cases.put("1", case_with([])))
+    == rule
+  expect broken_by("cy", :clerk, db => db.cases.put("1", case_with([party_with("cy")]))) == rule
+  expect broken_by("clerk", :clerk, db => db.cases.remove("1")) == rule
+}
+
+test "nobody is a party and a lawyer in one case" {
+  case = case_with([party_with("pat", [("dee", march_term(1, 2))]), party_with("dee")])
+  expect broken_by("clerk", :clerk, db => db.cases.put("1", case))
+    == "nobody is a party and a lawyer in one case"
 }

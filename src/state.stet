@@ -68,8 +68,16 @@ pub State is saved_state.Stored {
     )
     proved require kept_roll
 
-    kept_cases =
-      tx.keeps_rule("only a clerk changes a case", rules.only_clerks_keep_cases(before, after, tx))
+    kept_cases = tx.keeps_rule(
+      "only a neutral clerk changes a case",
+      rules.only_clerks_keep_cases(before, after, tx),
+    )
     proved require kept_cases
+
+    kept_apart = tx.keeps_rule(
+      "nobody is a party and a lawyer in one case",
+      rules.no_party_is_a_lawyer(before, after),
+    )
+    proved require kept_apart
   }
 }

@@ -1,4 +1,6 @@
-// A case, as the clerk records it.
+// A case, as the clerk records it, and where each person stands in it.
+import time { Date }
+import ./party { Party }
 
 // A form shows the message that follows each `where`.
 pub type CaseNumber = Text
@@ -9,4 +11,35 @@ pub type CaseTitle = Text
 
 pub data Caption { number: CaseNumber, title: CaseTitle }
 
-pub data Case { caption: Caption }
+pub data Case { caption: Caption, parties: List<Party> = [], is_closed: Bool = false }
+
+// What someone is to a case on some day. A lawyer who is `off_record` has left, or hasn't started.
+pub type Standing = party | counsel | off_record | clerk | stranger
+
+// The order matters: a party is a party even if they're a lawyer by trade, and a clerk whom the
+// case names gets nothing from being a clerk.
+pub fn Case.standing_of(self, account_id: Str, is_clerk: Bool, day: Date) -> Standing {
+  if @has_party(account_id) { return :party }
+  if @parties.any(it => it.is_represented_by(account_id, day)) { return :counsel }
+  if @has_lawyer(account_id) { return :off_record }
+  if is_clerk { :clerk } else { :stranger }
+}
+
+pub fn Case.has_party(self, account_id: Str) -> Bool {
+  @parties.any(it => it.signs_in_as(account_id))
+}
+
+// This counts a lawyer whatever their dates are.
+pub fn Case.has_lawyer(self, account_id: Str) -> Bool {
+  @parties.any(client => client.appearances.any(it => it.lawyer_id == account_id))
+}
+
+pub fn Case.names(self, account_id: Str) -> Bool {
+  @has_party(account_id) or @has_lawyer(account_id)
+}
+
+pub fn Case.has_party_as_lawyer(self) -> Bool {
+  @parties.any(client => client.appearances.any(it => @has_party(it.lawyer_id)))
+}
+
+pub fn Case.party(self, id: Str) -> Party? { @parties.first_where(it => it.id == id) }
