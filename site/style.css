@@ -17,6 +17,11 @@
 
 /* Shared by several screens */
 .case-name { font-family: var(--font-heading); font-size: 1.08em; font-weight: 600 }
+.eyebrow { font-size: .75rem; font-weight: 600; letter-spacing: .07em; text-transform: uppercase; color: var(--muted-foreground) }
+.standing { display: flex; gap: .5rem; align-items: center; color: var(--muted-foreground) }
+.standing svg { flex: none }
+.two-lines { display: grid }
+.two-lines small { color: var(--muted-foreground) }
 .field { display: grid; gap: .3rem; align-content: start }
 .short-form { max-width: 30rem }
 

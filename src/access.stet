@@ -1,11 +1,72 @@
 // Who may see and do what. Queries and mutations get their rows from these functions, and don't
 // test the user themselves.
-import server/backend { User }
-import ./model/court_case { Case }
+import calls
+import time { Date }
+import server/backend { Tx, User }
+import ./model/court_case { Case, Standing }
 import ./roles { Role }
-import ./state { State }
+import ./state { HistoryNote, State }
 
-// The cases that the user may see, with their ids.
-pub fn cases(db: State, user: User) -> List<(Text, Case)> {
-  if user.role >= Role.clerk.rank { db.cases.all().to_list() } else { [] }
+// ## Cases
+
+// One person's look at one case, on one day. Only this module can make one, so an export can't skip
+// the check, ask as someone else, or choose its own day.
+pub check Visit {
+  pub readonly case_id: Text,
+  pub readonly case: Case,
+  pub readonly account_id: Text,
+  pub readonly is_clerk: Bool,
+  pub readonly today: Date,
+}
+
+pub fn Visit.standing(self) -> Standing { @case.standing_of(@account_id, @is_clerk, @today) }
+
+const no_such_case = "There's no such case, or it isn't one of yours."
+
+pub fn visit(db: State, user: User, now: Moment, case_id: Str) -> Visit {
+  claim if succeeds {
+    db.cases.get(case_id) == result.case
+      and result.case_id == case_id
+      and result.account_id == user.id
+      and result.is_clerk == (user.role >= Role.clerk.rank)
+      and result.today == db.court.date_at(now)
+  }
+
+  claim if succeeds { result.is_clerk or result.case.names(user.id) }
+
+  case = db.cases.get(case_id) else fail calls.not_found(no_such_case)
+  is_clerk = user.role >= Role.clerk.rank
+  found = Visit { case_id, case, account_id: user.id, is_clerk, today: db.court.date_at(now) }
+  if found.standing() is :stranger { fail calls.not_found(no_such_case) }
+  found
+}
+
+// A visit to each case that the user may see.
+pub fn visits(db: State, user: User, now: Moment) -> List<Visit> {
+  ids = if user.role >= Role.clerk.rank {
+    db.cases.all().keys()
+  } else {
+    db.cases.all_with_key(it => it.named, user.id).keys()
+  }
+
+  ids.map(id => visit(db, user, now, id))
+}
+
+// Returns the case if the caller may change its record.
+pub fn case_to_keep(db: State, tx: Tx, case_id: Str) -> Case {
+  if tx.role < Role.clerk.rank { fail calls.forbidden("Only a clerk can do that.") }
+  case = db.cases.get(case_id) else fail calls.not_found(no_such_case)
+  if case.names(tx.user_id) {
+    fail calls.forbidden("This case names you, so another clerk has to keep its record.")
+  }
+
+  case
+}
+
+pub fn history(db: State, by: Visit) -> List<HistoryNote> {
+  if by.standing() is not :clerk {
+    fail calls.forbidden("Only a case's clerks can read its history.")
+  }
+
+  db.history.all().under(by.case_id).reversed().values()
 }

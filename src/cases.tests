@@ -2,6 +2,7 @@ import test_tabs { css }
 import server/scenarios
 import ./account { joined, signed_in }
 import ./main { play }
+import ./scenes { new_suit }
 
 with scenarios
 
@@ -27,7 +28,30 @@ test "someone who isn't a clerk can't open a case, or see one that doesn't name 
     opening = Server.cases.open(Caption { number: "1", title: "A v. B" })
     stranger = joined("mal")
     expect stranger.send(opening) fails e and e.kind is :forbidden
-    _ = signed_in("admin").send(opening)
+    id = signed_in("admin").send(opening)
+    expect stranger.send(Server.cases.heading(id)) fails e and e.kind is :not_found
+    expect stranger.send(Server.cases.history(id)) fails e and e.kind is :not_found
+    expect stranger.send(Server.cases.set_closed(id, true)) fails e and e.kind is :forbidden
     expect stranger.send(Server.cases.list()).is_empty()
+  })
+}
+
+test "a clerk renames and closes a case, and its history says so" with test_tabs {
+  play(() => {
+    suit = new_suit()
+    tab = suit.tab_for(suit.clerk, "history")
+    tab.click("Manage")
+    tab.click("Edit number and title")
+    tab.type("Title", "Pat v. Dee Ltd")
+    tab.click("Save")
+    tab.click("Manage")
+    tab.click("Close the case")
+    expect tab.is_visible("This case is closed, and takes no more filings.")
+    expect tab.texts(css(".history p")) == [
+      "Closed the case.",
+      "Renamed it Pat v. Dee Ltd, no. 27-CV-1.",
+      "Opened Pat v. Dee, no. 27-CV-1.",
+    ]
+    expect tab.texts(css(".history small"))[0] == "Chief Clerk · Mar 1, 2027, 9:00 AM"
   })
 }

@@ -40,3 +40,10 @@ pub fn only_clerks_keep_cases(before: State, after: State, tx: Tx) -> Bool {
 pub fn no_party_is_a_lawyer(before: State, after: State) -> Bool {
   after.cases.all_changes(before.cases, (_, _, now) => now?.has_party_as_lawyer() != true)
 }
+
+pub fn history_is_complete(before: State, after: State) -> Bool {
+  after.history.all_old_rows(before.history, _ => false)
+    and after.cases.all_changes(before.cases, (id, _, _) => {
+      after.history.count_under(id) > before.history.count_under(id)
+    })
+}

@@ -1,8 +1,10 @@
 // These tests break each rule on purpose. The mutations never do, so nothing else would notice if a
 // rule were weakened or removed.
+import ./model/court { Court }
 import ./model/court_case { case_with }
 import ./model/party { march, march_term, party_with }
 import ./model/person { Person }
+import ./state { HistoryNote }
 
 // Lee represents Pat, as Old once did. Dee has no lawyer.
 fn sample_state() -> State {
@@ -12,6 +14,7 @@ fn sample_state() -> State {
     party_with("pat", [("lee", march_term(1)), ("old", march_term(1, 2))]),
     party_with("dee"),
   ]))
+  db.history.put(("1", "a"), note)
   db
 }
 
@@ -22,6 +25,13 @@ fn broken_by(user_id: Str, role: Role = :member, make_edit: fn(edit State)) -> T
   make_edit(edit after)
   saved_state.run_rules(before, after, edit tx)
   tx.broken_rule.map(rule => Text("{rule.text()}"))
+}
+
+const note = HistoryNote { made: Court {}.stamp(Moment.epoch()), clerk: "Cy", summary: "Changed." }
+
+fn replace_case(edit db: State) {
+  db.cases.put("1", case_with([]))
+  db.history.put(("1", "b"), note)
 }
 
 test "only the chief clerk changes the settings, and the date never goes back" {
@@ -45,7 +55,7 @@ test "only a clerk changes a name or the roll" {
 
 test "only a neutral clerk changes a case" {
   rule = "only a neutral clerk changes a case"
-  expect broken_by("clerk", :clerk, db => db.cases.put("1", case_with([]))) is none
+  expect broken_by("clerk", :clerk, db => replace_case(edit db)) is none
   expect broken_by("ann", db => db.cases.put(each("1", "2"), case_with([]))) == rule
   expect broken_by(each("pat", "lee", "old"), :clerk, db => db.cases.put("1", case_with([])))
     == rule
@@ -57,4 +67,12 @@ test "nobody is a party and a lawyer in one case" {
   case = case_with([party_with("pat", [("dee", march_term(1, 2))]), party_with("dee")])
   expect broken_by("clerk", :clerk, db => db.cases.put("1", case))
     == "nobody is a party and a lawyer in one case"
+}
+
+test "every change to a case stays in its history" {
+  rule = "every change to a case stays in its history"
+  rewritten = HistoryNote { ..note, clerk: "Someone else" }
+  expect broken_by("clerk", :clerk, db => db.cases.put("1", case_with([]))) == rule
+  expect broken_by("clerk", :clerk, db => db.history.put(("1", "a"), rewritten)) == rule
+  expect broken_by("clerk", :clerk, db => db.history.remove(("1", "a"))) == rule
 }

@@ -4,24 +4,31 @@ import unicode
 import server/members
 import server/saved_state
 import server/store
-import ./model/court { Court }
+import ./model/court { Court, Stamp }
 import ./model/court_case { Case }
 import ./model/person { People }
 import ./roles { Role }
 import ./rules
 
-pub data CaseIndexes { number: store.Index<Text> }
+pub data CaseIndexes { number: store.Index<Text>, named: store.Index<Text> }
 
 pub CaseIndexes is store.Indexes<Text, Case> {
   fn add_keys(edit self, _id: Text, case: Case) {
     @number.add_unique(unicode.name_key(case.caption.number))
+    for party in case.parties {
+      if party.details.account_id is some(account_id) { @named.add(account_id) }
+      for appearance in party.appearances { @named.add(appearance.lawyer_id) }
+    }
   }
 }
+
+pub data HistoryNote { made: Stamp, clerk: Text, summary: Text }
 
 pub type State {
   pub court: Court = Court {},
   pub people: People = store.Table(),
   pub cases: store.Table<Text, Case, store.InMemory, CaseIndexes> = store.Table(),  // by id
+  pub history: store.Table<(Text, Text), HistoryNote> = store.Table(),  // by case, oldest first
 }
 
 pub State is store.Tables
@@ -48,7 +55,7 @@ pub State is saved_state.Stored {
   // nothing is saved. Each `proved require` has `stet prove` show that no change breaks it.
   fn rules(before: State, after: State, edit tx: saved_state.Tx) {
     // A new table won't compile until it's listed here, as a reminder to give it a rule.
-    State { court: _, people: _, cases: _ } = after
+    State { court: _, people: _, cases: _, history: _ } = after
 
     kept_settings = tx.keeps_rule(
       "only the chief clerk changes the settings",
@@ -79,5 +86,11 @@ pub State is saved_state.Stored {
       rules.no_party_is_a_lawyer(before, after),
     )
     proved require kept_apart
+
+    kept_history = tx.keeps_rule(
+      "every change to a case stays in its history",
+      rules.history_is_complete(before, after),
+    )
+    proved require kept_history
   }
 }

@@ -6,6 +6,7 @@ import ./layout { Layout }
 import ./account_screen
 import ./cases_screen
 import ./court_screen
+import ./case_screen
 import ./people_screen
 import ./reset_screens
 import ./sign_in { SignInForm }

@@ -1,10 +1,12 @@
 // The first screen, which lists the cases that this person may see.
 import icons { Icon }
+import router
 import extra/data_table { column }
 import ../../src/account
 import ../../src/cases { ListedCase }
 import ./forms { Field, FormButtons, FormDialog }
 import ./layout { Shell }
+import ./wording
 
 view CasesScreen() at "/" in Shell {
   live me = await Server.account.me()
@@ -38,6 +40,8 @@ view CaseTable(listed: List<ListedCase>) {
   live columns = [
     column("caption.title", "Case", cell_class: "wrap"),
     column("caption.number", "Number"),
+    column("standing", "Your part"),
+    column("is_closed", "Status"),
   ]
   live table = data_table.table(listed, case => case.id, @columns, default_sort: "-caption.number")
 
@@ -48,6 +52,10 @@ view CaseTable(listed: List<ListedCase>) {
         "caption.title" => <a class="row-link case-name" href="/cases/{case.id}">
           {case.caption.title}
         </a>
+        "standing" => "{wording.standing_label(case.standing)}"
+        "is_closed" => <span class="status" class.success={not case.is_closed}>
+          if case.is_closed { "Closed" } else { "Open" }
+        </span>
         else => "{@table.cell_text(case, field)}"
       }
     }
@@ -59,8 +67,8 @@ view NewCaseDialog(on.close) {
   <FormDialog heading="Open a case" on.close={on.close()}>
     <form
       on.submit={
-        _ = await Server.cases.open(form)
-        on.close()
+        id = await Server.cases.open(form)
+        router.push("/cases/{id}")
       }
     >
       <Field label="Case number" name="number" placeholder="27-CV-0142" required autofocus/>
