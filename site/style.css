@@ -20,6 +20,7 @@
 .eyebrow { font-size: .75rem; font-weight: 600; letter-spacing: .07em; text-transform: uppercase; color: var(--muted-foreground) }
 .standing { display: flex; gap: .5rem; align-items: center; color: var(--muted-foreground) }
 .standing svg { flex: none }
+.spread { display: flex; gap: .75rem; align-items: center; justify-content: space-between }
 .two-lines { display: grid }
 .two-lines small { color: var(--muted-foreground) }
 .field { display: grid; gap: .3rem; align-content: start }

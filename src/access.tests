@@ -4,6 +4,7 @@ import server/two_worlds
 import ./account { joined, signed_in }
 import ./main { play }
 import ./people { invited }
+import ./scenes { new_suit }
 
 // This fails if a user can see or change what's another's, or use what's only for staff. It finds
 // each export by itself. If the app is meant to share
@@ -42,16 +43,19 @@ const only_for_the_chief = """
 // This is called for each of two users, on one server. If the test can't make an export work, it
 // prints a line to add here, and a release waits for that.
 fn set_up_users(name: Str) -> Customer {
-  (user, signed_out, admin) = (joined(name), joined("old-{name}"), signed_in("admin"))
+  suit = new_suit(name)
+  party = suit.add_litigant(name)
+  (signed_out, admin) = (joined("old-{name}"), signed_in("admin"))
   expect signed_out.post("/_calls/sign_out", "").status() == 204
   ((clerk, _), (leaver, leaver_id)) =
     (invited("clerk-{name}", :clerk), invited("left-{name}", :clerk))
   Customer {
-    people: [user],
+    people: [party.client],
     staff: [copy admin, copy clerk],  // They may see every user's data.
     staff_only: [
-      "/_calls/people/*", "/_calls/cases/open", "/_calls/cases/rename", "/_calls/cases/set_closed",
-      "/_calls/cases/history", "/_calls/court_settings/update", "/_calls/court_settings/zones",
+      "/_calls/people/*", "/_calls/parties/*", "/_calls/cases/open", "/_calls/cases/rename",
+      "/_calls/cases/set_closed", "/_calls/cases/history", "/_calls/court_settings/update",
+      "/_calls/court_settings/zones",
     ],
     refused: [(signed_out, "/_calls/account/me"), (clerk, only_for_the_chief)],
     leavers: [(leaver, admin.new_call(Server.people.set_disabled(leaver_id, true)))],

@@ -86,6 +86,10 @@ export mutation update(_: Staff, edit db: State, id: Text, change: Edit<Profile>
 
 // Removes someone who hasn't accepted, which ends their link and frees their address.
 export mutation withdraw(staff: Staff, edit db: State, edit tx: Tx, id: Text) {
+  if db.cases.count_by(it => it.named, id) > 0 {
+    fail calls.invalid("A case names this person. Take them off it first.")
+  }
+
   members.withdraw_invitation(edit tx, id, members.as_staff(staff), database)
   db.people.remove(id)
 }

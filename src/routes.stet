@@ -5,6 +5,8 @@ import ./account
 import ./account_mail
 import ./cases
 import ./court_settings
+import ./parties
+import ./roster
 import ./people
 import ./reset
 import ./state { database }
@@ -21,6 +23,8 @@ pub fn add(edit router: backend.Router) {
   account.add_routes(edit router)
   cases.add_routes(edit router)
   court_settings.add_routes(edit router)
+  parties.add_routes(edit router)
+  roster.add_routes(edit router)
   people.add_routes(edit router)
   reset.add_routes(edit router)
   backend.add_sign_out(edit router, database)

@@ -1,8 +1,14 @@
 // What the scenes share: a case, and short ways for its clerk to record things in it.
+import calls { Edit }
 import test_tabs { BrowserTab }
 import server/scenarios { TestClient }
 import ./account { signed_in }
 import ./cases { Caption }
+import ./model/party { Address }
+import ./model/person { Name }
+import ./parties { PartyDetails }
+import ./people { invited }
+import ./roster
 
 pub data Suit { clerk: TestClient, id: Text }
 
@@ -14,4 +20,30 @@ pub fn new_suit(number: Str = "27-CV-1") -> Suit {
 
 pub fn Suit.tab_for(self, person: TestClient, section: Str = "docket") -> BrowserTab {
   person.open_tab("/cases/{@id}?section={section}")
+}
+
+// ## Parties
+
+// Returns the new party's id.
+pub fn Suit.add_party(self, name: Name, account_id: Text? = none) -> Text {
+  @clerk.send(Server.parties.add(@id, PartyDetails { name, side: :defendant, account_id }))
+}
+
+// A party who has an account.
+pub data Litigant { client: TestClient, account_id: Text, party_id: Text }
+
+pub fn Suit.add_litigant(self, name: Name) -> Litigant {
+  (client, account_id) = invited(name)
+  Litigant { client, account_id, party_id: @add_party(name, account_id) }
+}
+
+pub fn Suit.details_of(self, party_id: Str) -> PartyDetails {
+  listed = @clerk.send(Server.roster.list(@id))
+  listed.first_where(it => it.id == party_id)?.details else panic("that party isn't listed")
+}
+
+pub fn Suit.set_address(self, party_id: Str, address: Str) {
+  was = @details_of(party_id)
+  change = Edit.of(was, PartyDetails { ..was, address: Address.of(address) })
+  _ = @clerk.send(Server.parties.update(@id, party_id, change))
 }

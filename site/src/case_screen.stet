@@ -1,12 +1,23 @@
 // One case, with a tab for each part of its record.
 import icons { Icon }
+import widgets/tabs
 import ../../src/cases { Heading, Standing }
+import ../../src/roster
 import ./case_history { History }
 import ./case_menu { CaseMenu }
 import ./layout { Shell }
+import ./parties_panel { PartiesPanel }
 
-view CaseScreen(id: Text) at "/cases/{id}" in Shell {
+table Section | label: Str {
+  parties     | "Parties and counsel"
+  history     | "History"
+}
+
+view CaseScreen(id: Text, edit section: Section = :parties) at "/cases/{id}" in Shell {
   live case = await Server.cases.heading(id)
+  live parties = await Server.roster.list(id)
+  live sections = Section.all.filter(it => it is not :history or @case.standing is :clerk)
+  live shown = if @sections.has(@section) { @section } else { @sections[0] }
 
   <title>{@case.caption.title}</title>
   <header>
@@ -17,7 +28,21 @@ view CaseScreen(id: Text) at "/cases/{id}" in Shell {
     if @case.standing is :clerk { <CaseMenu case={@case}/> }
   </header>
   <StandingNote case={@case}/>
-  if @case.standing is :clerk { <History case_id={id}/> }
+  <tabs.Tabs
+    id="case"
+    aria-label="Parts of the case"
+    items={@sections}
+    selected={@shown}
+    on.select={@section = value}
+  >
+    view label(item) { {item.label} }
+  </tabs.Tabs>
+  <tabs.Panel id="case" class="stack">
+    match @shown {
+      :parties => <PartiesPanel case={@case} listed={@parties}/>
+      :history => <History case_id={id}/>
+    }
+  </tabs.Panel>
 }
 
 view StandingNote(case: Heading) {

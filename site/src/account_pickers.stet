@@ -1,0 +1,38 @@
+// Fields in which a clerk picks someone's account.
+import editing { Draft }
+import text_search
+import widgets/combobox { Option }
+import ../../src/people { Account }
+
+const max_options = 50
+
+// Anyone can join under any name, so an option also shows the address, which has been confirmed.
+fn option_for(person: Account) -> Option {
+  Option { value: person.id, label: "{person.profile.name} ({person.email})" }
+}
+
+fn matching(accounts: [Account], typed: Str) -> List<Option> {
+  var options = accounts.map(option_for).filter(it => text_search.contains(it.label, typed))
+  options.truncate(max_options)
+  options
+}
+
+pub view AccountPicker(edit account_id: Draft<Text?>, saved_id: Text?) {
+  live everyone = Server.people.list()
+  var typed = ""
+
+  accounts = @everyone else return
+
+  <div class="field">
+    <label for="party-account">"Account"</label>
+    <combobox.SelectField
+      id="party-account"
+      value={edit @account_id}
+      options={matching(accounts, @typed)}
+      saved={accounts.first_where(it => it.id == saved_id).map(option_for)}
+      placeholder="Search by name or email"
+      on.search={@typed = value}
+    />
+    <small class="muted">"If they have one, they can read the case and be served here."</small>
+  </div>
+}

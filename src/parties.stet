@@ -1,0 +1,80 @@
+// Recording who the parties to a case are.
+import calls { Edit, Seen }
+import server/backend { Staff, Tx }
+import ./access
+import ./model/court_case { Case }
+import ./model/party { Party }
+import ./record
+import ./state { State }
+
+pub type PartyDetails = party.PartyDetails
+pub type Side = party.Side
+
+export mutation add(
+  _: Staff,
+  edit db: State,
+  edit tx: Tx,
+  case_id: Text,
+  details: PartyDetails,
+) -> Text {
+  var case = access.case_to_keep(db, tx, case_id)
+  summary = "Added {describe(tx, details)}."
+  id = tx.new_id()
+  case.parties.push(Party { id, details })
+  record.save(edit db, edit tx, case_id, case, summary)
+  id
+}
+
+export mutation update(
+  _: Staff,
+  edit db: State,
+  edit tx: Tx,
+  case_id: Text,
+  party_id: Text,
+  change: Edit<PartyDetails>,
+) -> PartyDetails {
+  var case = access.case_to_keep(db, tx, case_id)
+  at = position_of(case, party_id)
+  details = change.over(case.parties[at].details)
+  summary = "Changed {case.parties[at].details.name} to {describe(tx, details)}."
+  case.parties[at].details = details
+  record.save(edit db, edit tx, case_id, case, summary)
+  details
+}
+
+// This is for a party who was entered by mistake.
+export mutation remove(
+  _: Staff,
+  edit db: State,
+  edit tx: Tx,
+  case_id: Text,
+  party_id: Text,
+  seen: Seen<PartyDetails>,
+) {
+  var case = access.case_to_keep(db, tx, case_id)
+  removed = case.parties.remove(position_of(case, party_id))
+  seen.check_unchanged(removed.details)
+  if not removed.appearances.is_empty() {
+    fail calls.invalid("This party has lawyers on record. Strike those entries first.")
+  }
+
+  record.save(edit db, edit tx, case_id, case, "Removed {removed.details.name}.")
+}
+
+pub fn position_of(case: Case, party_id: Str) -> Int {
+  case.parties.find_where(it => it.id == party_id)
+    else fail calls.not_found("That party has been removed from the case.")
+}
+
+// Puts the details into words for the history, and refuses an account that doesn't exist.
+fn describe(tx: Tx, details: PartyDetails) -> Text {
+  var account = "no account"
+  if details.account_id is some(id) {
+    member = tx.members.get(id)
+      else fail calls.invalid("That account has been deleted.", field: "account_id")
+    account = "the account {member.name}"
+  }
+
+  address = if details.address is some(given) { "the address {given}" } else { "no address" }
+  "{details.name} ({details.side.label}), with {account} and {address}"
+}
