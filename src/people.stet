@@ -6,6 +6,7 @@
 // read what's private to them. People choose their own passwords, by a link that's mailed to them.
 import calls { Edit }
 import fields
+import time { Date }
 import server/backend { After, Staff, Tx }
 import server/members
 import server/password_reset
@@ -77,11 +78,30 @@ Invitation is backend.Change {
   }
 }
 
-export mutation update(_: Staff, edit db: State, id: Text, change: Edit<Profile>) -> Profile {
+export mutation update(
+  _: Staff,
+  edit db: State,
+  edit tx: Tx,
+  id: Text,
+  change: Edit<Profile>,
+) -> Profile {
   var saved = db.people.get(id) else fail calls.not_found("That account has been deleted.")
   saved.profile = change.over(saved.profile)
+  if saved.profile.bar_number is none { check_has_no_clients(db, id, db.court.date_at(tx.now)) }
   db.people.put(id, saved)
   saved.profile
+}
+
+fn check_has_no_clients(db: State, lawyer_id: Str, today: Date) {
+  for case in db.cases.all_with_key(it => it.named, lawyer_id).values() {
+    theirs = case.parties.flat_map(it => it.appearances).filter(it => it.lawyer_id == lawyer_id)
+    if theirs.any(it => it.term.stage_on(today) is not :ended) {
+      fail calls.invalid(
+        "They're still counsel in {case.caption.number}. Record that they've stopped first.",
+        field: "bar_number",
+      )
+    }
+  }
 }
 
 // Removes someone who hasn't accepted, which ends their link and frees their address.

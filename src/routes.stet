@@ -7,6 +7,7 @@ import ./cases
 import ./court_settings
 import ./parties
 import ./roster
+import ./counsel
 import ./people
 import ./reset
 import ./state { database }
@@ -25,6 +26,7 @@ pub fn add(edit router: backend.Router) {
   court_settings.add_routes(edit router)
   parties.add_routes(edit router)
   roster.add_routes(edit router)
+  counsel.add_routes(edit router)
   people.add_routes(edit router)
   reset.add_routes(edit router)
   backend.add_sign_out(edit router, database)

@@ -4,8 +4,9 @@ import test_tabs { BrowserTab }
 import server/scenarios { TestClient }
 import ./account { signed_in }
 import ./cases { Caption }
-import ./model/party { Address }
-import ./model/person { Name }
+import ./counsel { AppearanceId, Appointment }
+import ./model/party { Address, Term, march_term }
+import ./model/person { Name, Profile }
 import ./parties { PartyDetails }
 import ./people { invited }
 import ./roster
@@ -46,4 +47,31 @@ pub fn Suit.set_address(self, party_id: Str, address: Str) {
   was = @details_of(party_id)
   change = Edit.of(was, PartyDetails { ..was, address: Address.of(address) })
   _ = @clerk.send(Server.parties.update(@id, party_id, change))
+}
+
+// ## Lawyers
+
+pub data Lawyer { client: TestClient, id: Text }
+
+pub fn enrolled(name: Name) -> Lawyer {
+  (client, id) = invited(name)
+  change = Edit.of(Profile { name }, Profile { name, bar_number: "1" })
+  _ = signed_in("admin").send(Server.people.update(id, change))
+  Lawyer { client, id }
+}
+
+// A scene starts on March 1, so by default the lawyer is acting at once.
+pub fn Suit.appoint(
+  self,
+  lawyer: Lawyer,
+  party_id: Str,
+  term: Term = march_term(1),
+) -> AppearanceId {
+  @clerk.send(Server.counsel.appoint(@id, party_id, Appointment { lawyer_id: lawyer.id, term }))
+}
+
+pub fn Suit.set_term(self, which: AppearanceId, term: Term) {
+  lawyers = @clerk.send(Server.roster.list(@id)).flat_map(it => it.lawyers)
+  was = lawyers.first_where(it => it.appearance_id == which.id)?.term else panic("not listed")
+  _ = @clerk.send(Server.counsel.change_dates(which, Edit.of(was, term)))
 }
