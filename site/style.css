@@ -24,6 +24,7 @@
 .two-lines { display: grid }
 .two-lines small { color: var(--muted-foreground) }
 .field { display: grid; gap: .3rem; align-content: start }
+.pair { display: grid; gap: 1rem; grid-template-columns: repeat(auto-fit, minmax(11rem, 1fr)) }
 .short-form { max-width: 30rem }
 
 /* Signing in */

@@ -36,3 +36,22 @@ pub view AccountPicker(edit account_id: Draft<Text?>, saved_id: Text?) {
     <small class="muted">"If they have one, they can read the case and be served here."</small>
   </div>
 }
+
+pub view LawyerPicker() {
+  live everyone = Server.people.list()
+  live roll = @everyone.map(accounts => accounts.filter(it => it.profile.bar_number is not none))
+  var typed = ""
+
+  <div class="field">
+    <label for="lawyer">"Lawyer"</label>
+    <combobox.SearchableSelect
+      id="lawyer"
+      name="lawyer_id"
+      options={@roll.map(lawyers => matching(lawyers, @typed))}
+      no_options="Nobody on the roll matches. Add them under People."
+      placeholder="Search the roll"
+      required
+      on.search={@typed = value}
+    />
+  </div>
+}

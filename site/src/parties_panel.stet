@@ -4,8 +4,11 @@ import icons { Icon }
 import widgets/dialog
 import widgets/menus { MenuItem }
 import ../../src/cases { Heading }
+import ../../src/counsel { AppearanceId }
 import ../../src/parties { PartyDetails }
 import ../../src/roster { ListedParty }
+import ./counsel_dialogs { AppointDialog }
+import ./lawyer_row { LawyerRow }
 import ./party_dialogs { EditPartyDialog, NewPartyDialog }
 
 pub view PartiesPanel(case: Heading, listed: List<ListedParty>) {
@@ -28,6 +31,8 @@ pub view PartiesPanel(case: Heading, listed: List<ListedParty>) {
 }
 
 view PartyCard(case: Heading, party: ListedParty) {
+  var is_appointing = false
+
   <article class="card stack party">
     <div class="spread">
       <div>
@@ -38,6 +43,28 @@ view PartyCard(case: Heading, party: ListedParty) {
         <PartyMenu case_id={case.id} party_id={party.id} details={details}/>
       }
     </div>
+    if not party.lawyers.is_empty() {
+      <ul class="list">
+        for lawyer in party.lawyers {
+          which = AppearanceId { case_id: case.id, party_id: party.id, id: lawyer.appearance_id }
+          <LawyerRow which={which} lawyer={lawyer} may_change={case.standing is :clerk}/>
+        }
+      </ul>
+    }
+    if case.standing is :clerk {
+      <div>
+        <button
+          class="small"
+          aria-label="Add a lawyer for {party.name}"
+          on.click={@is_appointing = true}
+        >
+          <Icon name={icons.plus}/>"Add a lawyer"
+        </button>
+      </div>
+    }
+    if @is_appointing {
+      <AppointDialog case={case} party={party} on.close={@is_appointing = false}/>
+    }
   </article>
 }
 

@@ -1,0 +1,52 @@
+import test_tabs { css }
+import server/scenarios { wait }
+import ./main { play }
+import ./model/party { march_term }
+import ./scenes { enrolled, new_suit }
+
+with scenarios
+
+test "a clerk replaces a lawyer, and the party's card shows both of their dates" with test_tabs {
+  play(() => {
+    (suit, lee, _) = (new_suit(), enrolled("lee"), enrolled("max"))
+    _ = suit.appoint(lee, suit.add_party("Acme"))
+    tab = suit.tab_for(suit.clerk, "parties")
+    tab.click("Add a lawyer for Acme")
+    tab.type("Lawyer", "max")
+    tab.click("max (max@example.com)")
+    tab.type("Starts on", "2027-03-02")
+    tab.type("In place of", "lee")
+    tab.click("Record")
+    expect tab.texts(css(".lawyer small"))
+      == ["Started Mar 1, 2027, stops Mar 2, 2027", "Starts Mar 2, 2027"]
+    expect tab.texts(css(".lawyer .badge")) == ["Of record", "Upcoming"]
+  })
+}
+
+test "a screen that's left open over midnight shows who has left" with test_tabs {
+  play(() => {
+    suit = new_suit()
+    _ = suit.appoint(enrolled("lee"), suit.add_party("Acme"), march_term(1, 2))
+    wait(14h + 55m)
+    tab = suit.tab_for(suit.clerk, "parties")
+    expect tab.texts(css(".lawyer .badge")) == ["Of record"]
+    wait(7m)
+    expect tab.texts(css(".lawyer .badge")) == ["Left"]
+  })
+}
+
+test "a lawyer can be stopped today, but not before they started" with test_tabs {
+  play(() => {
+    suit = new_suit()
+    _ = suit.appoint(enrolled("lee"), suit.add_party("Acme"))
+    tab = suit.tab_for(suit.clerk, "parties")
+    tab.click("Actions for lee")
+    tab.click("Stop, or change dates")
+    tab.type("Stops on", "2027-02-28")
+    tab.click("Save")
+    expect tab.has_text(css("dialog"), "A lawyer can't stop before they start.")
+    tab.type("Stops on", "2027-03-01")
+    tab.click("Save")
+    expect tab.texts(css(".lawyer .badge")) == ["Left"]
+  })
+}
