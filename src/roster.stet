@@ -3,17 +3,21 @@ import server/backend { Now, User }
 import ./access { Visit }
 import ./model/party { Appearance, Party, PartyDetails, Side, Stage, Term }
 import ./model/person { Profile }
+import ./model/service { Service, service_for }
 import ./state { State }
 
 pub data ListedLawyer { key appearance_id: Text, profile: Profile, term: Term, stage: Stage }
 
-// Only the case's clerks get the `details`.
 pub data ListedParty {
   key id: Text,
   name: Text,
   side: Side,
   lawyers: List<ListedLawyer>,
-  details: PartyDetails?,
+
+  // How an ordinary filing would reach them today. That can show their address, so a lawyer who is
+  // off the record doesn't get it.
+  service: Service?,
+  details: PartyDetails?,  // Only the case's clerks get these.
 }
 
 export query list(user: User, now: Now, db: State, case_id: Text) -> List<ListedParty> {
@@ -29,6 +33,11 @@ fn listed_party(db: State, visit: Visit, party: Party) -> ListedParty {
     lawyers: party.appearances
       .sorted_by(it => it.term.starts)
       .map(it => listed_lawyer(db, visit, it)),
+    service: if visit.standing() is :off_record {
+      none
+    } else {
+      service_for(party, :everyone, visit.today, db.people)
+    },
     details: if visit.standing() is :clerk { party.details } else { none },
   }
 }

@@ -2,6 +2,7 @@ import test_tabs { css }
 import server/scenarios { wait }
 import ./main { play }
 import ./model/party { march_term }
+import ./people { id_of }
 import ./scenes { enrolled, new_suit }
 
 with scenarios
@@ -48,5 +49,27 @@ test "a lawyer can be stopped today, but not before they started" with test_tabs
     tab.type("Stops on", "2027-03-01")
     tab.click("Save")
     expect tab.texts(css(".lawyer .badge")) == ["Left"]
+  })
+}
+
+test "each party's card says how they'd be served today" with test_tabs {
+  play(() => {
+    (suit, lee, max) = (new_suit(), enrolled("lee"), enrolled("max"))
+    acme = suit.add_party("Acme")
+    _ = (suit.appoint(lee, acme), suit.appoint(max, acme), suit.add_litigant("pat"))
+    suit.set_address(suit.add_party("Bolt"), "1 Quay St")
+    suit.clerk.send(Server.people.invite("Ivy", "ivy@example.com", :member))
+    _ = suit.add_party("Ivy", id_of(suit.clerk, "ivy"))
+    tab = suit.tab_for(suit.clerk, "parties")
+    expect tab.texts(css(".service")) == [
+      "Through lee and max",
+      "In person, through their account",
+      "In person, by post to 1 Quay St",
+      "No recipient: no lawyer, working account or address",
+    ]
+
+    for lawyer in [lee, max] { suit.clerk.send(Server.people.set_disabled(lawyer.id, true)) }
+    tab.reload()
+    expect tab.texts(css(".service"))[0] == "No recipient: their lawyer can't sign in"
   })
 }

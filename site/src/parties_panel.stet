@@ -10,6 +10,7 @@ import ../../src/roster { ListedParty }
 import ./counsel_dialogs { AppointDialog }
 import ./lawyer_row { LawyerRow }
 import ./party_dialogs { EditPartyDialog, NewPartyDialog }
+import ./service_views { ServiceText }
 
 pub view PartiesPanel(case: Heading, listed: List<ListedParty>) {
   var is_adding = false
@@ -43,6 +44,7 @@ view PartyCard(case: Heading, party: ListedParty) {
         <PartyMenu case_id={case.id} party_id={party.id} details={details}/>
       }
     </div>
+    if party.service is some(service) { <ServiceText service={service}/> }
     if not party.lawyers.is_empty() {
       <ul class="list">
         for lawyer in party.lawyers {

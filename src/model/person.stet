@@ -18,3 +18,7 @@ pub type People = store.Table<Text, Person>  // by account id
 pub fn Person.new(name: Name) -> Person { Person { profile: Profile { name } } }
 
 pub fn name_of(people: People, id: Str) -> Text { people.get(id)?.profile.name else "" }
+
+pub fn can_sign_in(people: People, id: Str) -> Bool {
+  people.get(id) is some(person) and not person.is_invited and not person.is_disabled
+}

@@ -1,0 +1,98 @@
+// Works out who must be given a copy of a filing.
+import time { Date }
+import ./court_case { Case }
+import ./party { Party, Side }
+import ./person { People, can_sign_in, name_of }
+
+// Who a filing is for.
+pub type Audience = everyone | lawyers_only
+
+// The name is copied, so that a list doesn't change when someone is renamed.
+pub data Recipient { account_id: Text, name: Text }
+
+// Why nobody can be served for a party.
+pub type Flag = no_address | needs_lawyer | lawyer_unreachable
+
+// How one party gets their copy.
+pub type Service =
+  | through_counsel(List<Recipient>)
+  | in_person(Recipient)
+  | by_post(address: Text)
+  | flagged(Flag)
+
+pub data ServiceLine { key party_id: Text, party_name: Text, side: Side, service: Service }
+
+pub fn service_list(
+  case: Case,
+  audience: Audience,
+  day: Date,
+  people: People,
+) -> List<ServiceLine> {
+  // Every party is listed once, in order, and nobody else is.
+  claim result.size == case.parties.size
+  claim every i in 0..result.size {
+    result[i].party_id == case.parties[i].id
+      and result[i].service == service_for(case.parties[i], audience, day, people)
+  }
+
+  case.parties.map(it => ServiceLine {
+    party_id: it.id,
+    party_name: it.details.name,
+    side: it.details.side,
+    service: service_for(it, audience, day, people),
+  })
+}
+
+pub fn service_for(client: Party, audience: Audience, day: Date, people: People) -> Service {
+  // Those who are served as counsel are the party's lawyers on that day who can sign in: all of
+  // them, nobody else, and at least one.
+  claim every it in client.appearances {
+    if it.term.covers(day) and can_sign_in(people, it.lawyer_id) {
+      result is :through_counsel(lawyers) and lawyers.any(one => one.account_id == it.lawyer_id)
+    }
+  }
+
+  claim if result is :through_counsel(lawyers) {
+    not lawyers.is_empty() and every it in lawyers {
+      client.is_represented_by(it.account_id, day) and can_sign_in(people, it.account_id)
+    }
+  }
+
+  // A party is never sent a lawyers-only filing, or approached behind their lawyer's back.
+  spec may_serve_directly = audience is :everyone and not client.is_represented_on(day)
+  claim if result is :in_person(them) {
+    may_serve_directly
+      and client.signs_in_as(them.account_id)
+      and can_sign_in(people, them.account_id)
+  }
+
+  claim if result is :by_post(to) { may_serve_directly and client.details.address == to }
+
+  // A party isn't flagged if they could have been served directly.
+  claim if result is :flagged(_) and may_serve_directly {
+    client.details.address is none
+      and if client.details.account_id is some(theirs) { not can_sign_in(people, theirs) }
+  }
+
+  if client.is_represented_on(day) {
+    counsel = reachable_counsel(client, day, people)
+    return if counsel.is_empty() {
+      :flagged(:lawyer_unreachable)
+    } else {
+      :through_counsel(counsel)
+    }
+  }
+
+  if audience is :lawyers_only { return :flagged(:needs_lawyer) }
+  if client.details.account_id is some(id) and can_sign_in(people, id) {
+    return :in_person(Recipient { account_id: id, name: name_of(people, id) })
+  }
+
+  if client.details.address is some(address) { :by_post(address) } else { :flagged(:no_address) }
+}
+
+fn reachable_counsel(client: Party, day: Date, people: People) -> List<Recipient> {
+  client.appearances
+    .filter(it => it.term.covers(day) and can_sign_in(people, it.lawyer_id))
+    .map(it => Recipient { account_id: it.lawyer_id, name: name_of(people, it.lawyer_id) })
+}
