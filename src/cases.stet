@@ -57,6 +57,7 @@ export query history(user: User, now: Now, db: State, id: Text) -> List<Change> 
 
 export mutation open(_: Staff, edit db: State, edit tx: Tx, caption: Caption) -> Text {
   id = tx.new_id()
+  if db.cases.has(id) { panic("a new id is never in use") }
   record.save(edit db, edit tx, id, Case { caption }, "Opened {describe(caption)}.")
   id
 }

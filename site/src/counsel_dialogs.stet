@@ -17,6 +17,7 @@ pub view AppointDialog(case: Heading, party: ListedParty, on.close) {
   }
 
   <FormDialog heading="A lawyer for {party.name}" on.close={on.close()}>
+    // allow(unchecked-edit): today's date is only a suggestion for a new entry.
     <form on.submit={await appoint(form)}>
       <LawyerPicker/>
       <div class="pair">
