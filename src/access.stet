@@ -4,6 +4,8 @@ import calls
 import time { Date }
 import server/backend { Tx, User }
 import ./model/court_case { Case, Standing }
+import ./model/filing
+import ./model/party { Party }
 import ./roles { Role }
 import ./state { HistoryNote, State }
 
@@ -69,4 +71,22 @@ pub fn history(db: State, by: Visit) -> List<HistoryNote> {
   }
 
   db.history.all().under(by.case_id).reversed().values()
+}
+
+// ## Filing
+
+// The parties for whom the visitor may file today.
+pub fn Visit.speaks_for(self) -> List<Party> {
+  @case.parties.filter(it => filing.refusal(@case, @account_id, it.id, :everyone, @today) is none)
+}
+
+pub fn visit_to_file(db: State, user: User, now: Moment, case_id: Str) -> Visit {
+  found = visit(db, user, now, case_id)
+  if found.speaks_for().is_empty() {
+    fail calls.forbidden(
+      "You can't file here today. The case has to be open, and you have to be a party's lawyer, or a party without one."
+    )
+  }
+
+  found
 }

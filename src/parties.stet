@@ -54,6 +54,11 @@ export mutation remove(
   var case = access.case_to_keep(db, tx, case_id)
   removed = case.parties.remove(position_of(case, party_id))
   seen.check_unchanged(removed.details)
+  lists = db.entries.all().under(case_id).values().map(entry => entry.filing.service_list)
+  if lists.any(lines => lines.any(line => line.party_id == party_id)) {
+    fail calls.invalid("This party is on a service list, so they have to stay in the case.")
+  }
+
   if not removed.appearances.is_empty() {
     fail calls.invalid("This party has lawyers on record. Strike those entries first.")
   }

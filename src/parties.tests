@@ -93,3 +93,13 @@ test "a party's account has to exist, and then can't be deleted" {
       and e.message.contains("A case names")
   })
 }
+
+test "a party who is on a service list can't be removed" {
+  play(() => {
+    suit = new_suit()
+    (pat, acme) = (suit.add_litigant("pat"), suit.add_party("Acme"))
+    _ = suit.file(pat.client, pat.party_id)
+    removing = Server.parties.remove(suit.id, acme, Seen.of(suit.details_of(acme)))
+    expect suit.clerk.send(removing) fails e and e.message.contains("on a service list")
+  })
+}

@@ -8,6 +8,7 @@ import ./court_settings
 import ./parties
 import ./roster
 import ./counsel
+import ./filings
 import ./people
 import ./reset
 import ./state { database }
@@ -27,6 +28,7 @@ pub fn add(edit router: backend.Router) {
   parties.add_routes(edit router)
   roster.add_routes(edit router)
   counsel.add_routes(edit router)
+  filings.add_routes(edit router)
   people.add_routes(edit router)
   reset.add_routes(edit router)
   backend.add_sign_out(edit router, database)

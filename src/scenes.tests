@@ -1,10 +1,12 @@
 // What the scenes share: a case, and short ways for its clerk to record things in it.
-import calls { Edit }
+import calls { Edit, ExportCall, Seen }
 import test_tabs { BrowserTab }
 import server/scenarios { TestClient }
 import ./account { signed_in }
 import ./cases { Caption }
 import ./counsel { AppearanceId, Appointment }
+import ./filings { Audience, NewFiling }
+import ./model/filing { Title }
 import ./model/party { Address, Term, march_term }
 import ./model/person { Name, Profile }
 import ./parties { PartyDetails }
@@ -74,4 +76,37 @@ pub fn Suit.set_term(self, which: AppearanceId, term: Term) {
   lawyers = @clerk.send(Server.roster.list(@id)).flat_map(it => it.lawyers)
   was = lawyers.first_where(it => it.appearance_id == which.id)?.term else panic("not listed")
   _ = @clerk.send(Server.counsel.change_dates(which, Edit.of(was, term)))
+}
+
+// ## Filings
+
+// Returns a case with Pat, their lawyer Lee, and Dee, who has no lawyer.
+pub fn contested_suit() -> (Suit, Litigant, Lawyer, Litigant) {
+  suit = new_suit()
+  (pat, lee, dee) = (suit.add_litigant("pat"), enrolled("lee"), suit.add_litigant("dee"))
+  _ = suit.appoint(lee, pat.party_id)
+  (suit, pat, lee, dee)
+}
+
+// Someone who is refused a preview still gets a call, so that a scene can try it.
+pub fn Suit.filing_call(
+  self,
+  filer: TestClient,
+  party_id: Str,
+  audience: Audience,
+  title: Title = "Motion",
+) -> ExportCall<Int> {
+  preview = filer.send(Server.filings.preview(@id, audience)) catch _ { [] }
+  new = NewFiling { party_id, audience, title, text: "The text of {title}." }
+  Server.filings.enter(@id, Seen.of(preview), new)
+}
+
+pub fn Suit.file(
+  self,
+  filer: TestClient,
+  party_id: Str,
+  audience: Audience = :everyone,
+  title: Title = "Motion",
+) -> Int {
+  filer.send(@filing_call(filer, party_id, audience, title))
 }

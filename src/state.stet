@@ -2,10 +2,12 @@
 // synced to a log on disk before the reply is sent.
 import unicode
 import server/members
+import server/private_rows { Private }
 import server/saved_state
 import server/store
 import ./model/court { Court, Stamp }
 import ./model/court_case { Case }
+import ./model/filing { Document, Entry }
 import ./model/person { People }
 import ./roles { Role }
 import ./rules
@@ -24,11 +26,16 @@ pub CaseIndexes is store.Indexes<Text, Case> {
 
 pub data HistoryNote { made: Stamp, clerk: Text, summary: Text }
 
+// A case's id, and a filing's number on its docket.
+pub type EntryKey = (Text, Int)
+
 pub type State {
   pub court: Court = Court {},
   pub people: People = store.Table(),
   pub cases: store.Table<Text, Case, store.InMemory, CaseIndexes> = store.Table(),  // by id
   pub history: store.Table<(Text, Text), HistoryNote> = store.Table(),  // by case, oldest first
+  pub entries: store.Table<EntryKey, Entry> = store.Table(),
+  pub documents: store.Table<EntryKey, Private<Document>> = store.Table(),
 }
 
 pub State is store.Tables
@@ -55,7 +62,7 @@ pub State is saved_state.Stored {
   // nothing is saved. Each `proved require` has `stet prove` show that no change breaks it.
   fn rules(before: State, after: State, edit tx: saved_state.Tx) {
     // A new table won't compile until it's listed here, as a reminder to give it a rule.
-    State { court: _, people: _, cases: _, history: _ } = after
+    State { court: _, people: _, cases: _, history: _, entries: _, documents: _ } = after
 
     kept_settings = tx.keeps_rule(
       "only the chief clerk changes the settings",

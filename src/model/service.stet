@@ -20,6 +20,14 @@ pub type Service =
   | by_post(address: Text)
   | flagged(Flag)
 
+pub fn Service.account_ids(self) -> List<Text> {
+  match self {
+    :through_counsel(lawyers) => lawyers.map(it => it.account_id)
+    :in_person(them) => [them.account_id]
+    :by_post(_) | :flagged(_) => []
+  }
+}
+
 pub data ServiceLine { key party_id: Text, party_name: Text, side: Side, service: Service }
 
 pub fn service_list(

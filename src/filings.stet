@@ -1,0 +1,66 @@
+// Entering a filing, which issues its service list.
+import calls { Seen }
+import server/backend { Now, Tx, User }
+import server/private_rows { Private }
+import ./access
+import ./model/filing { Document, Entry, Filing }
+import ./model/person
+import ./model/service { ServiceLine, service_list }
+import ./state { State }
+
+pub type Audience = service.Audience
+
+pub data NewFiling { party_id: Text, audience: Audience, title: filing.Title, text: filing.Body }
+
+// The service list that a filing would get if it were entered now.
+export query preview(
+  user: User,
+  now: Now,
+  db: State,
+  case_id: Text,
+  audience: Audience,
+) -> List<ServiceLine> {
+  visit = access.visit_to_file(db, user, now, case_id)
+  service_list(visit.case, audience, visit.today, db.people)
+}
+
+// Returns the filing's number. It can't be taken back, so it's refused if it would go to anyone but
+// those whom the filer has `seen`.
+export mutation enter(
+  user: User,
+  edit db: State,
+  edit tx: Tx,
+  case_id: Text,
+  seen: Seen<List<ServiceLine>>,
+  new: NewFiling,
+) -> Int {
+  visit = access.visit(db, user, tx.now, case_id)
+  if filing.refusal(visit.case, user.id, new.party_id, new.audience, visit.today) is some(reason) {
+    fail calls.forbidden(reason)
+  }
+
+  issued = Filing {
+    filed: db.court.stamp(tx.now),
+    filer_id: user.id,
+    filer_name: person.name_of(db.people, user.id),
+    party_id: new.party_id,
+    party_name: visit.case.party(new.party_id)?.details.name
+      else panic("it would have been refused"),
+    audience: new.audience,
+    service_list: service_list(visit.case, new.audience, visit.today, db.people),
+  }
+
+  seen.check_unchanged(
+    issued.service_list,
+    "The service list has changed. Check it, and file again.",
+  )
+
+  number = db.entries.count_under(case_id) + 1
+  db.entries.insert((case_id, number), Entry { filing: issued })
+  db.documents.insert((case_id, number), Private(case_id, Document {
+    title: new.title,
+    text: new.text,
+  }))
+
+  number
+}

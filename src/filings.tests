@@ -1,0 +1,77 @@
+import tasks
+import server/scenarios { wait }
+import ./account { joined }
+import ./cases
+import ./main { play }
+import ./model/party { march_term }
+import ./scenes { contested_suit, enrolled }
+
+with scenarios
+
+test "a filing has to come from the party's lawyer, or from the party if they have none" {
+  play(() => {
+    (suit, pat, lee, dee) = contested_suit()
+    expect suit.file(lee.client, pat.party_id) == 1 and suit.file(dee.client, dee.party_id) == 2
+    expect suit.file(pat.client, pat.party_id) fails e and e.message.contains("You have a lawyer")
+    for other in [copy dee.client, copy suit.clerk] {
+      expect suit.file(other, pat.party_id) fails e and e.message.contains("don't represent")
+    }
+
+    expect suit.file(lee.client, dee.party_id) fails e and e.message.contains("don't represent")
+    expect suit.file(joined("mal"), dee.party_id) fails e and e.kind is :not_found
+    expect suit.file(dee.client, dee.party_id, :lawyers_only) fails e
+      and e.message.contains("Only a lawyer")
+  })
+}
+
+test "a lawyer can't file before they start, or once they've stopped" {
+  play(() => {
+    ((suit, pat, _, _), max) = (contested_suit(), enrolled("max"))
+    _ = suit.appoint(max, pat.party_id, march_term(2, 3))
+    for may_file in [false, true, false] {
+      expect (suit.file(max.client, pat.party_id) fails _) != may_file
+      wait(24h)
+    }
+  })
+}
+
+test "a closed case takes no filings until it's reopened" {
+  play(() => {
+    (suit, _, _, dee) = contested_suit()
+    suit.clerk.send(Server.cases.set_closed(suit.id, true))
+    expect suit.file(dee.client, dee.party_id) fails e and e.message.contains("is closed")
+    suit.clerk.send(Server.cases.set_closed(suit.id, false))
+    expect suit.file(dee.client, dee.party_id) == 1
+  })
+}
+
+test "a filing isn't sent to a lawyer who joined after the filer checked the list" {
+  play(() => {
+    (suit, pat, lee, dee) = contested_suit()
+    filing_it = suit.filing_call(lee.client, pat.party_id, :lawyers_only)
+    _ = suit.appoint(enrolled("max"), dee.party_id)
+    expect lee.client.send(filing_it) fails e and e.message.contains("service list has changed")
+  })
+}
+
+test "filings that arrive together are numbered with no gap or repeat" {
+  play(() => {
+    (suit, pat, lee, dee) = contested_suit()
+    filers = [(copy lee.client, pat.party_id), (copy dee.client, dee.party_id)]
+    simulate(only: [], () => {
+      numbers = tasks.map_index(4, i => suit.file(filers[i % 2].0, filers[i % 2].1))
+      expect numbers.sorted() == [1, 2, 3, 4]
+    })
+  })
+}
+
+test "a filing is entered once, even if the server crashes or its disk fails" {
+  play(() => {
+    (suit, _, _, dee) = contested_suit()
+    filing_it = suit.filing_call(dee.client, dee.party_id, :everyone)
+    same_call = dee.client.with_header("idempotency-key", "first")
+    _ = simulate(() => same_call.post_call(filing_it))
+    expect same_call.send(filing_it) == 1
+    expect suit.file(dee.client, dee.party_id) == 2
+  })
+}

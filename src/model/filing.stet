@@ -1,0 +1,56 @@
+// A filing, and its entry on the docket.
+import time { Date }
+import ./court { Stamp }
+import ./court_case { Case }
+import ./service { Audience, ServiceLine }
+
+pub type Title = Text
+  where not it.is_blank() and it.char_count() <= 150, "Enter a title of up to 150 characters."
+
+pub type Body = Text
+  where not it.is_blank() and it.char_count() <= 10_000, "Enter a text of up to 10,000 characters."
+
+// What a filing says. Even its title can give a secret away, so that's kept here too.
+pub data Document { title: Title, text: Body }
+
+// The rest of what's fixed at the moment of filing.
+pub data Filing {
+  filed: Stamp,
+  filer_id: Text,
+  filer_name: Text,
+  party_id: Text,
+  party_name: Text,
+  audience: Audience,
+  service_list: List<ServiceLine>,
+}
+
+pub data Entry { filing: Filing }
+
+// The accounts that have been served with it, each once.
+pub fn Entry.recipients(self) -> Set<Text> {
+  Set.of(@filing.service_list.flat_map(line => line.service.account_ids()))
+}
+
+// Returns why someone may not file this, or none if they may.
+pub fn refusal(case: Case, account_id: Str, party_id: Str, audience: Audience, day: Date) -> Str? {
+  claim (result is none)
+    == (not case.is_closed
+      and case.party(party_id) is some(it)
+      and (it.is_represented_by(account_id, day)
+        or (it.signs_in_as(account_id) and not it.is_represented_on(day)))
+      and (audience is :everyone or not case.has_party(account_id)))
+
+  if case.is_closed { return "This case is closed, and takes no more filings." }
+  client = case.party(party_id) else return "That party has been removed from the case."
+  if client.signs_in_as(account_id) and not client.is_represented_by(account_id, day) {
+    if client.is_represented_on(day) { return "You have a lawyer, so they have to file for you." }
+  } else if not client.is_represented_by(account_id, day) {
+    return "You don't represent that party today."
+  }
+
+  if audience is :lawyers_only and case.has_party(account_id) {
+    return "Only a lawyer can mark a filing for lawyers only."
+  }
+
+  none
+}
