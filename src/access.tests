@@ -45,6 +45,7 @@ const only_for_the_chief = """
 fn set_up_users(name: Str) -> Customer {
   suit = new_suit(name)
   party = suit.add_litigant(name)
+  _ = suit.file(party.client, party.party_id, title: name)
   (signed_out, admin) = (joined("old-{name}"), signed_in("admin"))
   expect signed_out.post("/_calls/sign_out", "").status() == 204
   ((clerk, _), (leaver, leaver_id)) =

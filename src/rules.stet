@@ -1,7 +1,10 @@
 // The tests behind `State.rules`, which names them. Each compares the saved data before and after a
 // change, and returns whether the change is allowed.
 import server/saved_state { Tx }
+import ./model/court_case { Case }
+import ./model/filing { Filing }
 import ./model/person { Profile }
+import ./model/service { service_list }
 import ./roles { Role }
 import ./state { State }
 
@@ -46,4 +49,36 @@ pub fn history_is_complete(before: State, after: State) -> Bool {
     and after.cases.all_changes(before.cases, (id, _, _) => {
       after.history.count_under(id) > before.history.count_under(id)
     })
+}
+
+// ## Filings
+
+pub fn filings_are_fixed(before: State, after: State) -> Bool {
+  after.documents.all_old_rows(before.documents, _ => false)
+    and after.entries.all_changes(before.entries, (_, was, now) => {
+      was is none or now?.filing == was?.filing
+    })
+}
+
+pub fn filers_speak_for_their_party(before: State, after: State, tx: Tx) -> Bool {
+  all_new_filings(before, after, (case, new) => {
+    new.filer_id == tx.user_id
+      and new.filed == after.court.stamp(tx.now)
+      and filing.refusal(case, tx.user_id, new.party_id, new.audience, new.filed.day) is none
+  })
+}
+
+pub fn lists_follow_the_record(before: State, after: State) -> Bool {
+  all_new_filings(before, after, (case, new) => {
+    new.service_list == service_list(case, new.audience, new.filed.day, after.people)
+  })
+}
+
+fn all_new_filings(before: State, after: State, is_right: fn(Case, Filing) -> Bool) -> Bool {
+  after.entries.all_changes(before.entries, (key, was, now) => {
+    was is not none
+      or (now is some(entry)
+        and after.cases.get(key.0) is some(case)
+        and is_right(case, entry.filing))
+  })
 }

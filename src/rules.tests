@@ -1,7 +1,9 @@
 // These tests break each rule on purpose. The mutations never do, so nothing else would notice if a
 // rule were weakened or removed.
+import server/private_rows { Private }
 import ./model/court { Court }
 import ./model/court_case { case_with }
+import ./model/filing { Document, Entry }
 import ./model/party { march, march_term, party_with }
 import ./model/person { Person }
 import ./state { HistoryNote }
@@ -10,12 +12,29 @@ import ./state { HistoryNote }
 fn sample_state() -> State {
   var db = State {}
   db.people.put("pat", Person("Pat"))
+  db.people.put("lee", Person("Lee"))
   db.cases.put("1", case_with([
     party_with("pat", [("lee", march_term(1)), ("old", march_term(1, 2))]),
     party_with("dee"),
   ]))
   db.history.put(("1", "a"), note)
+  db.entries.put(("1", 1), Entry { filing: lees_filing(db) })
+  db.documents.put(("1", 1), Private("1", Document { title: "Offer", text: "We offer $5." }))
   db
+}
+
+// It's for lawyers only, so Dee is flagged.
+fn lees_filing(db: State) -> Filing {
+  case = db.cases.get("1") else panic("the sample has that case")
+  Filing {
+    filed: db.court.stamp(march(9).start_of_day()),
+    filer_id: "lee",
+    filer_name: "Lee",
+    party_id: "pat",
+    party_name: "pat",
+    audience: :lawyers_only,
+    service_list: service_list(case, :lawyers_only, march(9), db.people),
+  }
 }
 
 // Returns the name of the rule that this edit would break, if it were made by `user_id`.
@@ -75,4 +94,36 @@ test "every change to a case stays in its history" {
   expect broken_by("clerk", :clerk, db => db.cases.put("1", case_with([]))) == rule
   expect broken_by("clerk", :clerk, db => db.history.put(("1", "a"), rewritten)) == rule
   expect broken_by("clerk", :clerk, db => db.history.remove(("1", "a"))) == rule
+}
+
+// Has Lee save their filing under `number`, once `tamper` has changed it.
+fn broken_by_filing(number: Int, tamper: fn(edit Filing)) -> Text? {
+  broken_by("lee", db => {
+    var tampered = lees_filing(db)
+    tamper(edit tampered)
+    db.entries.put(("1", number), Entry { filing: tampered })
+  })
+}
+
+test "a filing and its list stay as issued" {
+  rule = "a filing and its list stay as issued"
+  reworded = Private("1", Document { title: "Offer", text: "We offer $4." })
+  expect broken_by_filing(1, it => { it.service_list[1].service = :by_post("1 Quay St") }) == rule
+  expect broken_by_filing(1, it => { it.audience = :everyone }) == rule
+  expect broken_by("chief", :chief_clerk, db => db.entries.remove(("1", 1))) == rule
+  expect broken_by("lee", db => db.documents.put(("1", 1), reworded)) == rule
+}
+
+test "a filer speaks for their party today" {
+  rule = "a filer speaks for their party today"
+  expect broken_by_filing(2, _ => {}) is none
+  expect broken_by_filing(2, it => { it.filer_id = "old" }) == rule
+  expect broken_by_filing(2, it => { it.party_id = "dee" }) == rule
+  expect broken_by_filing(2, it => { it.filed.day = march(8) }) == rule
+}
+
+test "a new service list follows the record" {
+  rule = "a new service list follows the record"
+  expect broken_by_filing(2, it => it.service_list.truncate(1)) == rule
+  expect broken_by_filing(2, it => { it.service_list[1].service = :by_post("1 Quay St") }) == rule
 }

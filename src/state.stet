@@ -99,5 +99,21 @@ pub State is saved_state.Stored {
       rules.history_is_complete(before, after),
     )
     proved require kept_history
+
+    kept_fixed =
+      tx.keeps_rule("a filing and its list stay as issued", rules.filings_are_fixed(before, after))
+    proved require kept_fixed
+
+    kept_filers = tx.keeps_rule(
+      "a filer speaks for their party today",
+      rules.filers_speak_for_their_party(before, after, tx),
+    )
+    proved require kept_filers
+
+    kept_lists = tx.keeps_rule(
+      "a new service list follows the record",
+      rules.lists_follow_the_record(before, after),
+    )
+    proved require kept_lists
   }
 }
