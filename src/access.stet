@@ -3,9 +3,11 @@
 import calls
 import time { Date }
 import server/backend { Tx, User }
+import server/private_rows
 import ./model/court_case { Case, Standing }
-import ./model/filing
+import ./model/filing { Document, Entry }
 import ./model/party { Party }
+import ./model/service { Audience }
 import ./roles { Role }
 import ./state { HistoryNote, State }
 
@@ -89,4 +91,72 @@ pub fn visit_to_file(db: State, user: User, now: Moment, case_id: Str) -> Visit 
   }
 
   found
+}
+
+// ## Reading
+
+// Someone who sees just the `entry` learns who filed it, when, and who was served.
+type Sight = hidden | entry | document
+
+table sight(standing: Standing, audience: Audience, was_served: Bool) -> Sight {
+  :counsel or :clerk | _             | _    => :document
+  :party             | :everyone     | _    => :document
+  :party             | :lawyers_only | _    => :entry
+  :off_record        | :everyone     | true => :document
+  :off_record        | :lawyers_only | true => :entry
+  _                  | _             | _    => :hidden
+}
+
+fn Visit.sight_of(self, found: Entry) -> Sight {
+  sight(@standing(), found.filing.audience, found.recipients().has(@account_id))
+}
+
+// The entries that the visitor may know of, in order, with their numbers.
+pub fn entries(db: State, by: Visit) -> List<(Int, Entry)> {
+  db.entries.all()
+    .under(by.case_id)
+    .to_list()
+    .filter(((_, found)) => by.sight_of(found) is not :hidden)
+    .map(((key, found)) => (key.1, found))
+}
+
+pub fn entry(db: State, by: Visit, number: Int) -> Entry {
+  if db.entries.get((by.case_id, number)) is some(found) and by.sight_of(found) is not :hidden {
+    return found
+  }
+
+  fail calls.not_found("There's no such filing, or it isn't one that you may see.")
+}
+
+// Returns a filing's title and text, if the visitor may read them today. A claim in main.stet says
+// that nothing else can look inside a document.
+pub fn document(db: State, by: Visit, number: Int) -> Document? {
+  spec audience = db.entries.get((by.case_id, number))?.filing.audience
+  spec is_party = any it in by.case.parties { it.details.account_id == by.account_id }
+  spec has_appeared = any client in by.case.parties {
+    any it in client.appearances { it.lawyer_id == by.account_id }
+  }
+
+  spec is_acting = any client in by.case.parties {
+    any it in client.appearances { it.lawyer_id == by.account_id and it.term.covers(by.today) }
+  }
+
+  // A lawyers-only filing never opens to a party, or to a lawyer who has left or hasn't started.
+  claim if audience == :lawyers_only and (is_party or (has_appeared and not is_acting)) {
+    result is none
+  }
+
+  // No filing opens to a stranger.
+  claim if not (is_party or has_appeared or by.is_clerk) { result is none }
+
+  // Acting lawyers can read every filing, and parties can read the ordinary ones.
+  spec is_saved =
+    audience is not none and db.documents.get((by.case_id, number))?.owner == by.case_id
+  claim if is_saved and ((is_acting and not is_party) or (is_party and audience == :everyone)) {
+    result is not none
+  }
+
+  if by.sight_of(try db.entries.get((by.case_id, number))) is not :document { return none }
+  stored = try db.documents.get((by.case_id, number))
+  stored.read(private_rows.read_as(by.case_id))
 }

@@ -9,6 +9,7 @@ import ./parties
 import ./roster
 import ./counsel
 import ./filings
+import ./docket
 import ./people
 import ./reset
 import ./state { database }
@@ -29,6 +30,7 @@ pub fn add(edit router: backend.Router) {
   roster.add_routes(edit router)
   counsel.add_routes(edit router)
   filings.add_routes(edit router)
+  docket.add_routes(edit router)
   people.add_routes(edit router)
   reset.add_routes(edit router)
   backend.add_sign_out(edit router, database)

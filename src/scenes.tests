@@ -5,6 +5,7 @@ import server/scenarios { TestClient }
 import ./account { signed_in }
 import ./cases { Caption }
 import ./counsel { AppearanceId, Appointment }
+import ./docket
 import ./filings { Audience, NewFiling }
 import ./model/filing { Title }
 import ./model/party { Address, Term, march_term }
@@ -109,4 +110,8 @@ pub fn Suit.file(
   title: Title = "Motion",
 ) -> Int {
   filer.send(@filing_call(filer, party_id, audience, title))
+}
+
+pub fn Suit.titles_for(self, reader: TestClient) -> List<Text> {
+  reader.send(Server.docket.list(@id)).map(row => row.title else "(withheld)")
 }

@@ -1,0 +1,45 @@
+// Reading a case's filings.
+import fields
+import time { Date }
+import server/backend { Now, User }
+import ./access
+import ./model/filing { Filing }
+import ./model/service { Audience }
+import ./state { State }
+
+// The title is none if this person may not read the filing.
+pub data DocketRow {
+  key number: Int,
+  title: Text?,
+  filed_on: Date,
+  filer_name: Text,
+  party_name: Text,
+  audience: Audience,
+}
+
+pub DocketRow is fields.Fields
+
+export query list(user: User, now: Now, db: State, case_id: Text) -> List<DocketRow> {
+  visit = access.visit(db, user, now, case_id)
+  access.entries(db, visit).map(((number, entry)) => DocketRow {
+    number,
+    title: access.document(db, visit, number)?.title,
+    filed_on: entry.filing.filed.day,
+    filer_name: entry.filing.filer_name,
+    party_name: entry.filing.party_name,
+    audience: entry.filing.audience,
+  })
+}
+
+pub data ShownDocument { title: Text, text: Text }
+
+// The document is none if this person may not read it.
+pub data ShownFiling { filing: Filing, document: ShownDocument? }
+
+export query one(user: User, now: Now, db: State, case_id: Text, number: Int) -> ShownFiling {
+  visit = access.visit(db, user, now, case_id)
+  entry = access.entry(db, visit, number)
+  document =
+    access.document(db, visit, number).map(it => ShownDocument { title: it.title, text: it.text })
+  ShownFiling { filing: entry.filing, document }
+}
