@@ -25,6 +25,11 @@
 .two-lines small { color: var(--muted-foreground) }
 .field { display: grid; gap: .3rem; align-content: start }
 .pair { display: grid; gap: 1rem; grid-template-columns: repeat(auto-fit, minmax(11rem, 1fr)) }
+.filing-title { font-weight: 600 }
+.filing-title.withheld { font-weight: 400; font-style: italic; color: var(--muted-foreground) }
+.back { display: inline-flex; gap: .4rem; align-items: center; text-decoration: none }
+.with-aside { display: grid; gap: 1.5rem; align-items: start }
+@media (min-width: 68rem) { .with-aside { grid-template-columns: minmax(0, 1fr) 21rem } }
 .short-form { max-width: 30rem }
 
 /* Signing in */

@@ -1,4 +1,5 @@
 import calls { Edit }
+import test_tabs { css }
 import server/scenarios { anonymous, kill, start, wait }
 import ./account { joined }
 import ./main { play }
@@ -79,5 +80,45 @@ test "a list stays as issued through new lawyers, parties and names, and a resta
     kill()
     start([])
     expect suit.clerk.send(reading).filing == issued
+  })
+}
+
+// ## Through the page
+
+test "a party's docket lists every filing, and opens only the ordinary ones" with test_tabs {
+  play(() => {
+    (suit, pat, lee, dee) = contested_suit()
+    _ = suit.file(dee.client, dee.party_id, title: "Answer")
+    wait(24h)
+    _ = suit.file(lee.client, pat.party_id, :lawyers_only, "Offer")
+    tab = suit.tab_for(pat.client)
+    expect tab.texts(css(".filing-title")) == ["Title withheld", "Answer"]
+    expect tab.texts(css("tbody .two-lines > *")) == ["lee", "for pat", "dee", "for dee"]
+    expect tab.texts(css("tbody td:last-child")) == ["Mar 2, 2027", "Mar 1, 2027"]
+
+    tab.click("Answer")
+    expect tab.is_visible("The text of Answer.") and tab.is_visible("Filed by dee")
+    expect tab.texts(css(".issued b")) == ["pat", "dee"]
+    expect tab.texts(css(".issued .service")) == ["Through lee", "In person, through their account"]
+
+    tab.back()
+    tab.click("Title withheld")
+    expect tab.is_visible("This filing is for lawyers only") and not tab.screen().contains("Offer")
+    expect tab.texts(css(".issued .service"))
+      == ["Through lee", "No recipient: no lawyer to take a lawyers-only filing"]
+  })
+}
+
+test "a filing closes on a lawyer's screen when the clerk records that they've left"
+    with test_tabs {
+  play(() => {
+    ((suit, _, _, dee), max) = (contested_suit(), enrolled("max"))
+    entry = suit.appoint(max, dee.party_id)
+    _ = suit.file(max.client, dee.party_id, :lawyers_only, "Offer")
+    tab = max.client.open_tab("/cases/{suit.id}/filings/1")
+    expect tab.is_visible("The text of Offer.")
+    suit.set_term(entry, march_term(1, 1))
+    wait(5s)
+    expect tab.is_visible("This filing is for lawyers only") and not tab.screen().contains("Offer")
   })
 }

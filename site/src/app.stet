@@ -7,6 +7,7 @@ import ./account_screen
 import ./cases_screen
 import ./court_screen
 import ./case_screen
+import ./filing_screen
 import ./people_screen
 import ./reset_screens
 import ./sign_in { SignInForm }

@@ -2,19 +2,23 @@
 import icons { Icon }
 import widgets/tabs
 import ../../src/cases { Heading, Standing }
+import ../../src/docket
 import ../../src/roster
 import ./case_history { History }
 import ./case_menu { CaseMenu }
+import ./docket_panel { DocketPanel }
 import ./layout { Shell }
 import ./parties_panel { PartiesPanel }
 
 table Section | label: Str {
+  docket      | "Docket"
   parties     | "Parties and counsel"
   history     | "History"
 }
 
-view CaseScreen(id: Text, edit section: Section = :parties) at "/cases/{id}" in Shell {
+view CaseScreen(id: Text, edit section: Section = :docket) at "/cases/{id}" in Shell {
   live case = await Server.cases.heading(id)
+  live rows = await Server.docket.list(id)
   live parties = await Server.roster.list(id)
   live sections = Section.all.filter(it => it is not :history or @case.standing is :clerk)
   live shown = if @sections.has(@section) { @section } else { @sections[0] }
@@ -39,6 +43,7 @@ view CaseScreen(id: Text, edit section: Section = :parties) at "/cases/{id}" in 
   </tabs.Tabs>
   <tabs.Panel id="case" class="stack">
     match @shown {
+      :docket => <DocketPanel case_id={id} rows={@rows}/>
       :parties => <PartiesPanel case={@case} listed={@parties}/>
       :history => <History case_id={id}/>
     }

@@ -68,7 +68,7 @@ view NewCaseDialog(on.close) {
     <form
       on.submit={
         id = await Server.cases.open(form)
-        router.push("/cases/{id}")
+        router.push("/cases/{id}?section=parties")
       }
     >
       <Field label="Case number" name="number" placeholder="27-CV-0142" required autofocus/>

@@ -1,7 +1,20 @@
 // How the page shows who gets a copy.
 import icons { Icon }
 import locale
-import ../../src/model/service { Flag, Service }
+import ../../src/model/service { Flag, Service, ServiceLine }
+
+pub view ServiceList(lines: List<ServiceLine>) {
+  <ul class="list">
+    for line in lines {
+      <li>
+        <div>
+          <p><b>{line.party_name}</b><span class="muted">" · {line.side.label}"</span></p>
+          <ServiceText service={line.service}/>
+        </div>
+      </li>
+    }
+  </ul>
+}
 
 pub view ServiceText(service: Service) {
   <span class="service" class.danger={service is :flagged(_)}>

@@ -1,0 +1,27 @@
+// How a filing is named wherever it's listed.
+import icons { Icon }
+import ../../src/filings { Audience }
+
+// The title is none if this person may not read the filing.
+pub view FilingLink(case_id: Text, number: Int, title: Text?, audience: Audience) {
+  <span class="row">
+    <a
+      class="row-link filing-title"
+      class.withheld={title is none}
+      href="/cases/{case_id}/filings/{number}"
+    >
+      {title else "Title withheld"}
+    </a>
+    <AudienceBadge audience={audience}/>
+  </span>
+}
+
+pub view AudienceBadge(audience: Audience) {
+  if audience is :lawyers_only {
+    <span class="badge warning"><Icon name={icons.lock}/>"Lawyers only"</span>
+  }
+}
+
+pub view BackToCase(id: Text, title: Text) {
+  <nav><a class="back" href="/cases/{id}"><Icon name={icons.arrow_left}/>{title}</a></nav>
+}

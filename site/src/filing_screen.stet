@@ -1,0 +1,66 @@
+// One filing, set out as a court paper, beside its service list.
+import icons { Icon }
+import ../../src/cases { Heading }
+import ../../src/docket { ShownFiling }
+import ./filing_parts { AudienceBadge, BackToCase }
+import ./layout { Shell }
+import ./service_views { ServiceList }
+import ./wording
+
+view FilingScreen(id: Text, number: Int) at "/cases/{id}/filings/{number}" in Shell {
+  live case = await Server.cases.heading(id)
+  live shown = await Server.docket.one(id, number)
+
+  <title>"Filing {number} in {@case.caption.title}"</title>
+  <BackToCase id={id} title={@case.caption.title}/>
+  <div class="with-aside">
+    <Paper case={@case} number={number} shown={@shown}/>
+    <aside class="stack">
+      <div class="card stack issued">
+        <hgroup>
+          <h2>"Service list"</h2>
+          <p>"As issued on {wording.date_and_time(@shown.filing.filed)}"</p>
+        </hgroup>
+        <ServiceList lines={@shown.filing.service_list}/>
+      </div>
+    </aside>
+  </div>
+}
+
+view Paper(case: Heading, number: Int, shown: ShownFiling) {
+  <article class="paper">
+    <p class="court">{case.court}</p>
+    <div class="caption">
+      <p>{case.caption.title}</p>
+      <div>
+        <p>"No. {case.caption.number}"</p>
+        <p>"Filing {number}"</p>
+        <AudienceBadge audience={shown.filing.audience}/>
+      </div>
+    </div>
+    if shown.document is some(document) {
+      <h1>{document.title}</h1>
+      <p class="text">{document.text}</p>
+    } else {
+      <Withheld is_party={case.standing is :party}/>
+    }
+    <div class="signature">
+      <p>"Filed by {shown.filing.filer_name}"</p>
+      <p class="muted">"for {shown.filing.party_name}"</p>
+    </div>
+  </article>
+}
+
+view Withheld(is_party: Bool) {
+  <div class="sealed">
+    <Icon name={icons.lock}/>
+    <h1>"This filing is for lawyers only"</h1>
+    <p class="muted">
+      if is_party {
+        "A party can't read it. The service list shows who received it."
+      } else {
+        "It opens only to lawyers who are on the record today."
+      }
+    </p>
+  </div>
+}
