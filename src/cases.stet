@@ -25,6 +25,8 @@ export query list(user: User, now: Now, db: State) -> List<ListedCase> {
   })
 }
 
+pub data PartyChoice { key id: Text, name: Text }
+
 // What heads each of a case's screens.
 pub data Heading {
   id: Text,
@@ -33,6 +35,7 @@ pub data Heading {
   is_closed: Bool,
   standing: Standing,
   today: Date,
+  may_file_for: List<PartyChoice>,
 }
 
 export query heading(user: User, now: Now, db: State, id: Text) -> Heading {
@@ -44,6 +47,7 @@ export query heading(user: User, now: Now, db: State, id: Text) -> Heading {
     is_closed: visit.case.is_closed,
     standing: visit.standing(),
     today: visit.today,
+    may_file_for: visit.speaks_for().map(it => PartyChoice { id: it.id, name: it.details.name }),
   }
 }
 

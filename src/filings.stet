@@ -9,8 +9,10 @@ import ./model/service { ServiceLine, service_list }
 import ./state { State }
 
 pub type Audience = service.Audience
+pub type Title = filing.Title
+pub type Body = filing.Body
 
-pub data NewFiling { party_id: Text, audience: Audience, title: filing.Title, text: filing.Body }
+pub data NewFiling { party_id: Text, audience: Audience, title: Title, text: Body }
 
 // The service list that a filing would get if it were entered now.
 export query preview(

@@ -1,10 +1,11 @@
 import tasks
-import server/scenarios { wait }
+import test_tabs { BrowserTab, css }
+import server/scenarios { TestClient, wait }
 import ./account { joined }
 import ./cases
 import ./main { play }
 import ./model/party { march_term }
-import ./scenes { contested_suit, enrolled }
+import ./scenes { Suit, contested_suit, enrolled }
 
 with scenarios
 
@@ -73,5 +74,67 @@ test "a filing is entered once, even if the server crashes or its disk fails" {
     _ = simulate(() => same_call.post_call(filing_it))
     expect same_call.send(filing_it) == 1
     expect suit.file(dee.client, dee.party_id) == 2
+  })
+}
+
+// ## Through the page
+
+fn draft_a_filing(suit: Suit, filer: TestClient) -> BrowserTab {
+  tab = suit.tab_for(filer)
+  tab.click("New filing")
+  tab.type("Title", "Offer")
+  tab.type("Text", "We offer $5.")
+  tab
+}
+
+test "a lawyer sees who will be served, and the list is issued as shown" with test_tabs {
+  play(() => {
+    (suit, pat, lee, _) = contested_suit()
+    tab = draft_a_filing(suit, lee.client)
+    expect tab.texts(css(".service")) == ["Through lee", "In person, through their account"]
+    tab.click("Lawyers only")
+    expected: List<Text> = ["Through lee", "No recipient: no lawyer to take a lawyers-only filing"]
+    expect tab.texts(css(".service")) == expected
+    tab.click("File and serve")
+    expect tab.is_visible("We offer $5.") and tab.texts(css(".issued .service")) == expected
+    expect suit.titles_for(pat.client) == ["(withheld)"]
+  })
+}
+
+test "a lawyer has to choose who may read a filing, and a reload keeps their choice"
+    with test_tabs {
+  play(() => {
+    (suit, pat, lee, _) = contested_suit()
+    tab = draft_a_filing(suit, lee.client)
+    tab.click("File and serve")
+    expect suit.titles_for(pat.client).is_empty()
+    tab.click("Lawyers only")
+    tab.reload()
+    tab.click("File and serve")
+    expect suit.titles_for(pat.client) == ["(withheld)"]
+  })
+}
+
+test "the form is offered only to those who may file" with test_tabs {
+  play(() => {
+    (suit, pat, _, dee) = contested_suit()
+    expect not draft_a_filing(suit, dee.client).is_visible("Lawyers only")
+    for other in [copy pat.client, copy suit.clerk] {
+      tab = suit.tab_for(other)
+      expect not tab.is_visible("New filing")
+      tab.visit("/cases/{suit.id}/new-filing")
+      expect tab.has_text(css("h1"), "You can't file here today.")
+    }
+  })
+}
+
+test "a filing is entered once, whatever the network does" with test_tabs {
+  play(() => {
+    (suit, _, _, dee) = contested_suit()
+    tab = draft_a_filing(suit, dee.client)
+    tab.set_network(each(:lost_request(1), :lost_reply(1), :repeat(5s)))
+    tab.click("File and serve")
+    wait(45s)
+    expect suit.titles_for(dee.client) == ["Offer"] and tab.is_visible("Filed by dee")
   })
 }

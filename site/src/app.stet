@@ -8,6 +8,7 @@ import ./cases_screen
 import ./court_screen
 import ./case_screen
 import ./filing_screen
+import ./new_filing_screen
 import ./people_screen
 import ./reset_screens
 import ./sign_in { SignInForm }

@@ -30,6 +30,11 @@ view CaseScreen(id: Text, edit section: Section = :docket) at "/cases/{id}" in S
       <h1>{@case.caption.title}</h1>
     </hgroup>
     if @case.standing is :clerk { <CaseMenu case={@case}/> }
+    if not @case.may_file_for.is_empty() {
+      <a class="button primary" href="/cases/{id}/new-filing">
+        <Icon name={icons.feather}/>"New filing"
+      </a>
+    }
   </header>
   <StandingNote case={@case}/>
   <tabs.Tabs

@@ -1,6 +1,6 @@
 // A case's filings, newest first.
-import extra/data_table { column }
 import locale
+import extra/data_table { column }
 import ../../src/docket { DocketRow }
 import ./filing_parts { FilingLink }
 
