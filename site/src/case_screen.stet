@@ -26,7 +26,9 @@ view CaseScreen(id: Text, edit section: Section = :docket) at "/cases/{id}" in S
   <title>{@case.caption.title}</title>
   <header>
     <hgroup>
-      <p class="eyebrow">"{@case.court} · No. {@case.caption.number}"</p>
+      <p class="eyebrow">
+        "{@case.court} · "<span class="nowrap">"No. {@case.caption.number}"</span>
+      </p>
       <h1>{@case.caption.title}</h1>
     </hgroup>
     if @case.standing is :clerk { <CaseMenu case={@case}/> }

@@ -6,7 +6,7 @@ import ../../src/roster { ListedLawyer, ListedParty }
 import ./account_pickers { LawyerPicker }
 import ./forms { Field, FormButtons, FormDialog }
 
-const stop_hint = "Their first day off the case. Leave it blank if there's none yet."
+const stop_hint = "Their first day off the case, if it's known."
 
 pub view AppointDialog(case: Heading, party: ListedParty, on.close) {
   live replaceable = party.lawyers.filter(it => it.stage is not :ended)

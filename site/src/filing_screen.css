@@ -10,7 +10,8 @@
   font-size: 1.05rem;
   overflow-wrap: anywhere;
 }
-.paper h1 { font-size: 1.4rem; text-align: center }
+.paper p { margin: 0 }
+.paper h1 { margin: 0; font-size: 1.4rem; text-align: center }
 .paper :global(.badge) { margin-top: .4rem; font-family: var(--font-sans) }
 .court { text-align: center; letter-spacing: .12em; text-transform: uppercase; font-size: .9rem }
 .caption { display: grid; grid-template-columns: 3fr 2fr; align-items: center; border-block: 3px double var(--border) }

@@ -1,14 +1,28 @@
 // Signing in and joining. Either one loads the page afresh, at the same address.
 import calls
+import icons { Icon }
 import ../../share/joining { anyone_may_join }
 import ../../src/account
 import ./forms { Field }
 
-pub view SignInForm() {
+pub view Welcome() {
+  <main class="welcome">
+    <div class="dark">
+      <Icon name={icons.scale}/>
+      <h1>"Counsel of Record"</h1>
+      <p>
+        "The court's docket. It knows who may read each filing, and who must be sent a copy, as lawyers join and leave a case."
+      </p>
+    </div>
+    <div><SignInForm/></div>
+  </main>
+}
+
+view SignInForm() {
   var is_joining = false
 
   <div class="card stack sign-in">
-    <h1>"Welcome"</h1>
+    <h2>"Welcome"</h2>
     if @is_joining {
       <JoinForm/>
     } else {
