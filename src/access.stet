@@ -5,7 +5,8 @@ import time { Date }
 import server/backend { Tx, User }
 import server/private_rows
 import ./model/court_case { Case, Standing }
-import ./model/filing { Document, Entry }
+import ./model/entry { Entry }
+import ./model/filing { Document }
 import ./model/party { Party }
 import ./model/service { Audience }
 import ./roles { Role }
@@ -120,12 +121,21 @@ pub fn entries(db: State, by: Visit) -> List<(Int, Entry)> {
     .map(((key, found)) => (key.1, found))
 }
 
-pub fn entry(db: State, by: Visit, number: Int) -> Entry {
+pub fn one_entry(db: State, by: Visit, number: Int) -> Entry {
   if db.entries.get((by.case_id, number)) is some(found) and by.sight_of(found) is not :hidden {
     return found
   }
 
   fail calls.not_found("There's no such filing, or it isn't one that you may see.")
+}
+
+// The entries that wait for a clerk, in the cases that this one may keep.
+pub fn entries_needing(db: State, clerk: User, now: Moment) -> List<(Visit, Int, Entry)> {
+  db.entries
+    .all_by(it => it.needing_clerk)
+    .to_list()
+    .map(((key, found)) => (visit(db, clerk, now, key.0), key.1, found))
+    .filter(((by, _, _)) => by.standing() is :clerk)
 }
 
 // Returns a filing's title and text, if the visitor may read them today. A claim in main.stet says

@@ -38,7 +38,7 @@ pub data ShownFiling { filing: Filing, document: ShownDocument? }
 
 export query one(user: User, now: Now, db: State, case_id: Text, number: Int) -> ShownFiling {
   visit = access.visit(db, user, now, case_id)
-  entry = access.entry(db, visit, number)
+  entry = access.one_entry(db, visit, number)
   document =
     access.document(db, visit, number).map(it => ShownDocument { title: it.title, text: it.text })
   ShownFiling { filing: entry.filing, document }

@@ -3,7 +3,8 @@ import calls { Seen }
 import server/backend { Now, Tx, User }
 import server/private_rows { Private }
 import ./access
-import ./model/filing { Document, Entry, Filing }
+import ./model/entry { Entry }
+import ./model/filing { Document, Filing }
 import ./model/person
 import ./model/service { ServiceLine, service_list }
 import ./state { State }

@@ -10,6 +10,7 @@ import ./roster
 import ./counsel
 import ./filings
 import ./docket
+import ./follow_ups
 import ./people
 import ./reset
 import ./state { database }
@@ -31,6 +32,7 @@ pub fn add(edit router: backend.Router) {
   counsel.add_routes(edit router)
   filings.add_routes(edit router)
   docket.add_routes(edit router)
+  follow_ups.add_routes(edit router)
   people.add_routes(edit router)
   reset.add_routes(edit router)
   backend.add_sign_out(edit router, database)

@@ -3,7 +3,8 @@
 import server/private_rows { Private }
 import ./model/court { Court }
 import ./model/court_case { case_with }
-import ./model/filing { Document, Entry }
+import ./model/entry { Entry }
+import ./model/filing { Document }
 import ./model/party { march, march_term, party_with }
 import ./model/person { Person }
 import ./state { HistoryNote }

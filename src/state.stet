@@ -7,7 +7,8 @@ import server/saved_state
 import server/store
 import ./model/court { Court, Stamp }
 import ./model/court_case { Case }
-import ./model/filing { Document, Entry }
+import ./model/entry { Entry }
+import ./model/filing { Document }
 import ./model/person { People }
 import ./roles { Role }
 import ./rules
@@ -29,12 +30,20 @@ pub data HistoryNote { made: Stamp, clerk: Text, summary: Text }
 // A case's id, and a filing's number on its docket.
 pub type EntryKey = (Text, Int)
 
+pub data EntryIndexes { needing_clerk: store.Index<Moment> }
+
+pub EntryIndexes is store.Indexes<EntryKey, Entry> {
+  fn add_keys(edit self, _key: EntryKey, saved: Entry) {
+    if saved.needs_clerk() { @needing_clerk.add(saved.filing.filed.moment) }
+  }
+}
+
 pub type State {
   pub court: Court = Court {},
   pub people: People = store.Table(),
   pub cases: store.Table<Text, Case, store.InMemory, CaseIndexes> = store.Table(),  // by id
   pub history: store.Table<(Text, Text), HistoryNote> = store.Table(),  // by case, oldest first
-  pub entries: store.Table<EntryKey, Entry> = store.Table(),
+  pub entries: store.Table<EntryKey, Entry, store.InMemory, EntryIndexes> = store.Table(),
   pub documents: store.Table<EntryKey, Private<Document>> = store.Table(),
 }
 

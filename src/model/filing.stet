@@ -1,4 +1,4 @@
-// A filing, and its entry on the docket.
+// A filing, and who may enter one.
 import time { Date }
 import ./court { Stamp }
 import ./court_case { Case }
@@ -22,13 +22,6 @@ pub data Filing {
   party_name: Text,
   audience: Audience,
   service_list: List<ServiceLine>,
-}
-
-pub data Entry { filing: Filing }
-
-// The accounts that have been served with it, each once.
-pub fn Entry.recipients(self) -> Set<Text> {
-  Set.of(@filing.service_list.flat_map(line => line.service.account_ids()))
 }
 
 // Returns why someone may not file this, or none if they may.

@@ -1,0 +1,104 @@
+// The flags and the unposted copies that wait for a clerk, and the ways to deal with one.
+import calls { Seen }
+import time { Date }
+import server/backend { Now, Staff, Tx, User }
+import ./access
+import ./model/court_case { Caption, Case }
+import ./model/entry { Entry, FollowUp, Step }
+import ./model/person
+import ./model/service { Audience, Service, ServiceLine, service_for }
+import ./state { EntryKey, State }
+
+pub type Reason = entry.Reason
+
+// One party's copy of one filing. `today` is how they'd be served if it were filed now.
+pub data Task { case_id: Text, number: Int, party_id: Text, outstanding: Service, today: Service }
+
+pub data ListedTask {
+  task: Task,
+  may_serve: Bool,
+  party_name: Text,
+  caption: Caption,
+  title: Text?,
+  audience: Audience,
+  filed_on: Date,
+}
+
+// Gives the oldest first.
+export query waiting(staff: Staff, now: Now, db: State) -> List<ListedTask> {
+  var listed = List<ListedTask>()
+  for (visit, number, found) in access.entries_needing(db, User.of_staff(staff), now) {
+    for line in found.filing.service_list {
+      task =
+        task_for(db, visit.case, (visit.case_id, number), found, line, visit.today) else continue
+      listed.push(ListedTask {
+        may_serve: task.may_serve(),
+        task,
+        party_name: line.party_name,
+        caption: visit.case.caption,
+        title: access.document(db, visit, number)?.title,
+        audience: found.filing.audience,
+        filed_on: found.filing.filed.day,
+      })
+    }
+  }
+
+  listed.sorted_by(it => it.filed_on)
+}
+
+// Serves whoever stands for the party now.
+export mutation serve(_: Staff, edit db: State, edit tx: Tx, seen: Seen<Task>) {
+  task = current_task(db, tx, seen)
+  if not task.may_serve() {
+    fail calls.invalid("There's nobody new to serve for that party.")
+  }
+
+  add_follow_up(edit db, tx, task, :served(task.today))
+}
+
+export mutation mark_posted(_: Staff, edit db: State, edit tx: Tx, seen: Seen<Task>) {
+  task = current_task(db, tx, seen)
+  if task.outstanding is not :by_post(_) { fail calls.invalid("That copy isn't one to post.") }
+  add_follow_up(edit db, tx, task, :posted)
+}
+
+// Records why the party won't be served through the app.
+export mutation excuse(_: Staff, edit db: State, edit tx: Tx, seen: Seen<Task>, reason: Reason) {
+  task = current_task(db, tx, seen)
+  add_follow_up(edit db, tx, task, :excused(reason))
+}
+
+fn Task.may_serve(self) -> Bool { @today is not :flagged(_) and @today != @outstanding }
+
+fn task_for(
+  db: State,
+  case: Case,
+  key: EntryKey,
+  found: Entry,
+  line: ServiceLine,
+  day: Date,
+) -> Task? {
+  outstanding = try found.outstanding(line)
+  party = case.party(line.party_id) else panic("a party on a service list is never removed")
+  today = service_for(party, found.filing.audience, day, db.people)
+  Task { case_id: key.0, number: key.1, party_id: line.party_id, outstanding, today }
+}
+
+// What the clerk saw comes from their browser, so this works the task out again and compares them.
+fn current_task(db: State, tx: Tx, seen: Seen<Task>) -> Task {
+  Task { case_id, number, party_id, .. } = seen.value
+  case = access.case_to_keep(db, tx, case_id)
+  found = db.entries.get((case_id, number)) else fail calls.not_found()
+  line =
+    found.filing.service_list.first_where(it => it.party_id == party_id) else fail calls.not_found()
+  task = task_for(db, case, (case_id, number), found, line, db.court.date_at(tx.now))
+    else fail calls.invalid("A clerk has already dealt with that.")
+  seen.check_unchanged(task)
+  task
+}
+
+fn add_follow_up(edit db: State, tx: Tx, task: Task, step: Step) {
+  clerk = person.name_of(db.people, tx.user_id)
+  follow_up = FollowUp { party_id: task.party_id, step, made: db.court.stamp(tx.now), clerk }
+  _ = db.entries.update((task.case_id, task.number), it => it.follow_ups.push(follow_up))
+}

@@ -1,0 +1,37 @@
+// A filing's entry on the docket: the filing as it was issued, and what the clerks have done since.
+import ./court { Stamp }
+import ./filing { Filing }
+import ./service { Service, ServiceLine }
+
+pub type Reason = Text
+  where not it.is_blank() and it.char_count() <= 500, "Give a reason, in up to 500 characters."
+
+pub type Step = served(Service) | posted | excused(Reason)
+
+pub data FollowUp { party_id: Text, step: Step, made: Stamp, clerk: Text }
+
+pub data Entry { filing: Filing, follow_ups: List<FollowUp> = [] }
+
+// The accounts that have been served with it.
+pub fn Entry.recipients(self) -> Set<Text> {
+  at_first = @filing.service_list.flat_map(line => line.service.account_ids())
+  later = @follow_ups.flat_map(it => if it.step is :served(how) { how.account_ids() } else { [] })
+  Set.of(at_first + later)
+}
+
+// Returns the flag or the unposted copy that a clerk has to deal with for this party, if any.
+pub fn Entry.outstanding(self, line: ServiceLine) -> Service? {
+  // A flag doesn't go away by itself, or because another party's was dealt with.
+  claim if line.service is :flagged(_)
+      and every it in @follow_ups { it.party_id != line.party_id } {
+    result == line.service
+  }
+
+  latest =
+    @follow_ups.last_where(it => it.party_id == line.party_id)?.step else :served(line.service)
+  if latest is :served(how) and how is :flagged(_) | :by_post(_) { how } else { none }
+}
+
+pub fn Entry.needs_clerk(self) -> Bool {
+  @filing.service_list.any(line => @outstanding(line) is not none)
+}
