@@ -1,8 +1,12 @@
+import calls { Edit }
 import tasks
-import server/scenarios
+import server/scenarios { wait }
 import ./cases
 import ./docket
 import ./main { play }
+import ./model/party { PartyDetails, march_term }
+import ./counsel
+import ./parties
 import ./people { invited }
 import ./scenes { Suit, contested_suit, enrolled }
 
@@ -66,5 +70,60 @@ test "of two clerks who clear a flag at once, just one does" {
       expect replies.count(reply => reply.status() == 200) == 1
       expect replies.count(reply => reply.contains("already dealt with")) == 1
     })
+  })
+}
+
+// ## Corrections to the record
+
+fn corrected_filings(suit: Suit) -> List<Int> {
+  open_tasks(suit).filter(it => it.outstanding == :flagged(:record_corrected)).map(it => it.number)
+}
+
+test "a stop date in the past flags the filings that were served on that lawyer since" {
+  play(() => {
+    (suit, pat, lee, dee) = contested_suit()
+    appearance = suit.appoint(enrolled("max"), dee.party_id)
+    for _ in 1..=3 {
+      _ = suit.file(lee.client, pat.party_id)
+      wait(24h)
+    }
+
+    suit.set_term(appearance, march_term(1, 2))
+    expect corrected_filings(suit) == [3]
+    suit.clerk.send(Server.follow_ups.serve(first_task(suit)))
+    suit.clerk.send(Server.counsel.strike(appearance, Seen.of(march_term(1, 2))))
+    expect corrected_filings(suit) == [1, 2]
+  })
+}
+
+test "a party isn't flagged if their other lawyer was served too" {
+  play(() => {
+    (suit, pat, _, dee) = contested_suit()
+    appearance = suit.appoint(enrolled("max"), pat.party_id)
+    _ = suit.file(dee.client, dee.party_id)
+    suit.clerk.send(Server.counsel.strike(appearance, Seen.of(march_term(1))))
+    expect open_tasks(suit).is_empty()
+  })
+}
+
+test "a start date in the past flags the filings that the lawyer missed" {
+  play(() => {
+    (suit, pat, lee, dee) = contested_suit()
+    _ = suit.file(lee.client, pat.party_id)
+    wait(24h)
+    _ = suit.file(lee.client, pat.party_id)
+    _ = suit.appoint(enrolled("max"), dee.party_id, march_term(1))
+    expect corrected_filings(suit) == [2]
+  })
+}
+
+test "unlinking the wrong account flags the filings that were served on it" {
+  play(() => {
+    (suit, pat, lee, dee) = contested_suit()
+    _ = suit.file(lee.client, pat.party_id)
+    was = suit.details_of(dee.party_id)
+    change = Edit.of(was, PartyDetails { ..was, account_id: none })
+    _ = suit.clerk.send(Server.parties.update(suit.id, dee.party_id, change))
+    expect corrected_filings(suit) == [1]
   })
 }

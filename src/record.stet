@@ -1,12 +1,13 @@
 // Saving a clerk's change to a case. Every mutation that changes one ends here.
 import calls
 import server/backend { Tx }
+import ./model/corrections
 import ./model/court_case { Case }
 import ./model/person
 import ./state { HistoryNote, State }
 
 // `summary` says what changed, for the case's history.
-pub fn save(edit db: State, edit tx: Tx, case_id: Str, take case: Case, summary: Str) {
+pub fn save(edit db: State, edit tx: Tx, case_id: Str, case: Case, summary: Str) {
   if db.cases.get(case_id) == case { return }
 
   if case.names(tx.user_id) {
@@ -25,4 +26,15 @@ pub fn save(edit db: State, edit tx: Tx, case_id: Str, take case: Case, summary:
   clerk = person.name_of(db.people, tx.user_id)
   note = HistoryNote { made: db.court.stamp(tx.now), clerk, summary }
   db.history.insert((case_id, tx.new_id()), note)
+  flag_stray_copies(edit db, case_id, case, note)
+}
+
+fn flag_stray_copies(edit db: State, case_id: Str, case: Case, note: HistoryNote) {
+  for key in db.entries.all().under(case_id).keys() {
+    var entry = db.entries.get(key) else continue
+    flags = corrections.flags_for(entry, case, note.made, note.clerk)
+    if flags.is_empty() { continue }
+    entry.follow_ups += flags
+    db.entries.put(key, entry)
+  }
 }

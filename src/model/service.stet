@@ -10,8 +10,8 @@ pub type Audience = everyone | lawyers_only
 // The name is copied, so that a list doesn't change when someone is renamed.
 pub data Recipient { account_id: Text, name: Text }
 
-// Why nobody can be served for a party.
-pub type Flag = no_address | needs_lawyer | lawyer_unreachable
+// Why a party is left without a recipient.
+pub type Flag = no_address | needs_lawyer | lawyer_unreachable | record_corrected
 
 // How one party gets their copy.
 pub type Service =
