@@ -4,7 +4,7 @@ import server/backend { Tx }
 import ./model/corrections
 import ./model/court_case { Case }
 import ./model/person
-import ./state { HistoryNote, State }
+import ./state { Entries, EntryKey, HistoryNote, State }
 
 // `summary` says what changed, for the case's history.
 pub fn save(edit db: State, edit tx: Tx, case_id: Str, case: Case, summary: Str) {
@@ -26,15 +26,30 @@ pub fn save(edit db: State, edit tx: Tx, case_id: Str, case: Case, summary: Str)
   clerk = person.name_of(db.people, tx.user_id)
   note = HistoryNote { made: db.court.stamp(tx.now), clerk, summary }
   db.history.insert((case_id, tx.new_id()), note)
-  flag_stray_copies(edit db, case_id, case, note)
+  flag_stray_copies(edit db.entries, case_id, case, note)
 }
 
-fn flag_stray_copies(edit db: State, case_id: Str, case: Case, note: HistoryNote) {
-  for key in db.entries.all().under(case_id).keys() {
-    var entry = db.entries.get(key) else continue
+fn flag_stray_copies(edit entries: Entries, case_id: Str, case: Case, note: HistoryNote) {
+  claim every key: EntryKey { only_gains_flags(old entries, entries, case_id, key) }
+
+  for key in entries.all().under(case_id).keys() {
+    invariant every other: EntryKey { only_gains_flags(old entries, entries, case_id, other) }
+
+    var entry = entries.get(key) else continue
     flags = corrections.flags_for(entry, case, note.made, note.clerk)
     if flags.is_empty() { continue }
     entry.follow_ups += flags
-    db.entries.put(key, entry)
+    entries.put(key, entry)
   }
+}
+
+spec fn only_gains_flags(before: Entries, after: Entries, case_id: Str, key: EntryKey) -> Bool {
+  if identical(after.row(key), before.row(key)) { return true }
+  (some(was), some(now)) = (before.row(key), after.row(key)) else return false
+  kept = was.follow_ups.size
+  key.0 == case_id
+    and now.filing == was.filing
+    and now.follow_ups.size > kept
+    and now.follow_ups[..kept] == was.follow_ups
+    and every i in kept..now.follow_ups.size { now.follow_ups[i].step is :served(:flagged(_)) }
 }

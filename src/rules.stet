@@ -4,7 +4,7 @@ import server/saved_state { Tx }
 import ./model/court_case { Case }
 import ./model/filing { Filing }
 import ./model/person { Profile }
-import ./model/service { service_list }
+import ./model/service { service_for, service_list }
 import ./roles { Role }
 import ./state { State }
 
@@ -80,5 +80,30 @@ fn all_new_filings(before: State, after: State, is_right: fn(Case, Filing) -> Bo
       or (now is some(entry)
         and after.cases.get(key.0) is some(case)
         and is_right(case, entry.filing))
+  })
+}
+
+// ## Follow-ups
+
+pub fn only_clerks_add_follow_ups(before: State, after: State, tx: Tx) -> Bool {
+  after.entries.all_changes(before.entries, (key, was, now) => {
+    (earlier, current) = (was?.follow_ups else [], now?.follow_ups else [])
+    is_neutral = is_by_clerk(tx) and after.cases.get(key.0)?.names(tx.user_id) == false
+    current == earlier
+      or (is_neutral and current.size > earlier.size and current[..earlier.size] == earlier)
+  })
+}
+
+pub fn late_service_follows_the_record(before: State, after: State, tx: Tx) -> Bool {
+  after.entries.all_changes(before.entries, (key, was, now) => {
+    entry = now else return true
+    earlier = was?.follow_ups else []
+    entry.follow_ups[min(earlier.size, entry.follow_ups.size)..].all(added => {
+      :served(how) = added.step else return true
+      how is :flagged(_)
+        or (after.cases.get(key.0)?.party(added.party_id) is some(party)
+          and how
+            == service_for(party, entry.filing.audience, after.court.date_at(tx.now), after.people))
+    })
   })
 }

@@ -3,7 +3,7 @@
 import server/private_rows { Private }
 import ./model/court { Court }
 import ./model/court_case { case_with }
-import ./model/entry { Entry }
+import ./model/entry { Entry, FollowUp, Step }
 import ./model/filing { Document }
 import ./model/party { march, march_term, party_with }
 import ./model/person { Person }
@@ -20,6 +20,11 @@ fn sample_state() -> State {
   ]))
   db.history.put(("1", "a"), note)
   db.entries.put(("1", 1), Entry { filing: lees_filing(db) })
+  db.entries.put(("1", 9), Entry {
+    filing: lees_filing(db),
+    follow_ups: [for_dee(:excused("Ruled."))],
+  })
+
   db.documents.put(("1", 1), Private("1", Document { title: "Offer", text: "We offer $5." }))
   db
 }
@@ -127,4 +132,27 @@ test "a new service list follows the record" {
   rule = "a new service list follows the record"
   expect broken_by_filing(2, it => it.service_list.truncate(1)) == rule
   expect broken_by_filing(2, it => { it.service_list[1].service = :by_post("1 Quay St") }) == rule
+}
+
+fn for_dee(step: Step) -> FollowUp {
+  FollowUp { party_id: "dee", step, made: note.made, clerk: "Cy" }
+}
+
+fn set_follow_ups(edit db: State, number: Int, steps: [Step]) {
+  _ = db.entries.update(("1", number), it => { it.follow_ups = steps.map(for_dee) })
+}
+
+test "follow-ups are only added, by a neutral clerk" {
+  rule = "follow-ups are only added, by a neutral clerk"
+  expect broken_by("clerk", :clerk, db => set_follow_ups(edit db, 1, [:excused("Why.")])) is none
+  expect broken_by("ann", db => set_follow_ups(edit db, 1, [:excused("Why.")])) == rule
+  expect broken_by("pat", :clerk, db => set_follow_ups(edit db, 1, [:excused("Why.")])) == rule
+  expect broken_by("clerk", :clerk, db => set_follow_ups(edit db, 9, [])) == rule
+  expect broken_by("clerk", :clerk, db => set_follow_ups(edit db, 9, [:posted, :posted])) == rule
+}
+
+test "late service follows the record" {
+  to_the_party = Step.served(:by_post("1 Quay St"))
+  expect broken_by("clerk", :clerk, db => set_follow_ups(edit db, 1, [to_the_party]))
+    == "late service follows the record"
 }

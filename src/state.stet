@@ -38,12 +38,14 @@ pub EntryIndexes is store.Indexes<EntryKey, Entry> {
   }
 }
 
+pub type Entries = store.Table<EntryKey, Entry, store.InMemory, EntryIndexes>
+
 pub type State {
   pub court: Court = Court {},
   pub people: People = store.Table(),
   pub cases: store.Table<Text, Case, store.InMemory, CaseIndexes> = store.Table(),  // by id
   pub history: store.Table<(Text, Text), HistoryNote> = store.Table(),  // by case, oldest first
-  pub entries: store.Table<EntryKey, Entry, store.InMemory, EntryIndexes> = store.Table(),
+  pub entries: Entries = store.Table(),
   pub documents: store.Table<EntryKey, Private<Document>> = store.Table(),
 }
 
@@ -124,5 +126,17 @@ pub State is saved_state.Stored {
       rules.lists_follow_the_record(before, after),
     )
     proved require kept_lists
+
+    kept_follow_ups = tx.keeps_rule(
+      "follow-ups are only added, by a neutral clerk",
+      rules.only_clerks_add_follow_ups(before, after, tx),
+    )
+    proved require kept_follow_ups
+
+    kept_late_service = tx.keeps_rule(
+      "late service follows the record",
+      rules.late_service_follows_the_record(before, after, tx),
+    )
+    proved require kept_late_service
   }
 }

@@ -28,6 +28,7 @@ view NewFilingScreen(id: Text) at "/cases/{id}/new-filing" in Shell {
   <BackToCase id={id} title={@case.caption.title}/>
   <h1>"New filing"</h1>
   <div class="with-aside">
+    // allow(unchecked-edit): this only adds a filing, and replaces nothing.
     <form key={id} on.submit={await file(form)}>
       <DocumentFields case={@case}/>
       if @case.standing is :counsel {

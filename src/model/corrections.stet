@@ -11,9 +11,12 @@ import ./service { Service, ServiceLine }
 pub fn flags_for(found: Entry, case: Case, made: Stamp, clerk: Str) -> List<FollowUp> {
   claim every it in result { it.step is :served(:flagged(_)) }
 
-  found.filing.service_list
-    .filter(line => went_astray(found, line, case))
-    .map(line => FollowUp { party_id: line.party_id, step: :served(:flagged(:record_corrected)), made, clerk })
+  found.filing.service_list.filter(line => went_astray(found, line, case)).map(line => FollowUp {
+    party_id: line.party_id,
+    step: :served(:flagged(:record_corrected)),
+    made,
+    clerk,
+  })
 }
 
 fn went_astray(found: Entry, line: ServiceLine, case: Case) -> Bool {
