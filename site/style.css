@@ -37,6 +37,9 @@ h2 { font-family: var(--font-heading); font-size: 1.25rem }
 .back { display: inline-flex; gap: .4rem; align-items: center; text-decoration: none }
 .with-aside { display: grid; gap: 1.5rem; align-items: start }
 @media (min-width: 68rem) { .with-aside { grid-template-columns: minmax(0, 1fr) 21rem } }
+.task { flex-wrap: wrap }
+.task > div:first-child { flex: 1 1 22rem; display: grid; gap: .2rem }
+.task > .row { flex: none }
 .short-form { max-width: 30rem }
 
 /* Signing in */

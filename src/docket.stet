@@ -3,6 +3,7 @@ import fields
 import time { Date }
 import server/backend { Now, User }
 import ./access
+import ./model/entry { FollowUp }
 import ./model/filing { Filing }
 import ./model/service { Audience }
 import ./state { State }
@@ -34,12 +35,12 @@ export query list(user: User, now: Now, db: State, case_id: Text) -> List<Docket
 pub data ShownDocument { title: Text, text: Text }
 
 // The document is none if this person may not read it.
-pub data ShownFiling { filing: Filing, document: ShownDocument? }
+pub data ShownFiling { filing: Filing, follow_ups: List<FollowUp>, document: ShownDocument? }
 
 export query one(user: User, now: Now, db: State, case_id: Text, number: Int) -> ShownFiling {
   visit = access.visit(db, user, now, case_id)
   entry = access.one_entry(db, visit, number)
   document =
     access.document(db, visit, number).map(it => ShownDocument { title: it.title, text: it.text })
-  ShownFiling { filing: entry.filing, document }
+  ShownFiling { filing: entry.filing, follow_ups: entry.follow_ups, document }
 }

@@ -1,5 +1,6 @@
 import calls { Edit }
 import tasks
+import test_tabs { css }
 import server/scenarios { wait }
 import ./cases
 import ./docket
@@ -125,5 +126,39 @@ test "unlinking the wrong account flags the filings that were served on it" {
     change = Edit.of(was, PartyDetails { ..was, account_id: none })
     _ = suit.clerk.send(Server.parties.update(suit.id, dee.party_id, change))
     expect corrected_filings(suit) == [1]
+  })
+}
+
+// ## Through the page
+
+test "a clerk works through the desk, and each step shows below the list" with test_tabs {
+  play(() => {
+    (suit, pat, lee, _) = contested_suit()
+    acme = suit.add_party("Acme")
+    _ = suit.file(lee.client, pat.party_id, title: "Complaint")
+    _ = suit.file(lee.client, pat.party_id, :lawyers_only, "Offer")
+    suit.set_address(acme, "1 Quay St")
+    tab = suit.clerk.open_tab("/desk")
+    expect tab.texts(css(".stats dd"))[..2] == ["3", "0"]
+    expect tab.texts(css(".flags b")) == ["Acme", "dee", "Acme"]
+    expect tab.texts(css(".flags p a")) == ["Complaint", "Offer", "Offer"]
+    expect not tab.is_visible("Serve filing 2 for Acme")
+
+    tab.click("Serve filing 1 for Acme")
+    expect tab.texts(css(".stats dd"))[..2] == ["2", "1"]
+    expect tab.texts(css(".post .service")) == ["In person, by post to 1 Quay St"]
+    tab.click("Mark as posted: filing 1 for Acme")
+    tab.click("Excuse filing 2 for dee")
+    tab.type("Reason", "By order of March 1.")
+    tab.click("Excuse service")
+    expect tab.texts(css(".flags b")) == ["Acme"] and tab.is_visible("There's nothing to post.")
+
+    tab.click("Offer")
+    expect tab.texts(css(".since b")) == ["dee"]
+    expect tab.texts(css(".since p")) == ["Service was excused: By order of March 1."]
+    tab.visit("/cases/{suit.id}/filings/1")
+    expect tab.texts(css(".issued .service"))[2]
+      == "No recipient: no lawyer, working account or address"
+    expect tab.texts(css(".since p")) == ["In person, by post to 1 Quay St", "The copy was posted."]
   })
 }

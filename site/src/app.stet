@@ -9,6 +9,7 @@ import ./court_screen
 import ./case_screen
 import ./filing_screen
 import ./new_filing_screen
+import ./desk_screen
 import ./people_screen
 import ./reset_screens
 import ./sign_in { Welcome }

@@ -4,7 +4,7 @@ import ../../src/cases { Heading }
 import ../../src/docket { ShownFiling }
 import ./filing_parts { AudienceBadge, BackToCase }
 import ./layout { Shell }
-import ./service_views { ServiceList }
+import ./service_views { ServiceList, ServiceText }
 import ./wording
 
 view FilingScreen(id: Text, number: Int) at "/cases/{id}/filings/{number}" in Shell {
@@ -23,6 +23,7 @@ view FilingScreen(id: Text, number: Int) at "/cases/{id}/filings/{number}" in Sh
         </hgroup>
         <ServiceList lines={@shown.filing.service_list}/>
       </div>
+      if not @shown.follow_ups.is_empty() { <FollowUps shown={@shown}/> }
     </aside>
   </div>
 }
@@ -62,5 +63,29 @@ view Withheld(is_party: Bool) {
         "It opens only to lawyers who are on the record today."
       }
     </p>
+  </div>
+}
+
+view FollowUps(shown: ShownFiling) {
+  <div class="card stack since">
+    <h2>"Since then"</h2>
+    <ul class="list">
+      for i, it in shown.follow_ups key i {
+        line = shown.filing.service_list.first_where(one => one.party_id == it.party_id) else continue
+        <li>
+          <div>
+            <b>{line.party_name}</b>
+            <p>
+              match it.step {
+                :served(service) => <ServiceText service={service}/>
+                :posted => "The copy was posted."
+                :excused(reason) => "Service was excused: {reason}"
+              }
+            </p>
+            <small>"{it.clerk} · {wording.date_and_time(it.made)}"</small>
+          </div>
+        </li>
+      }
+    </ul>
   </div>
 }

@@ -38,6 +38,7 @@ pub view Shell(children: view()) in Layout {
           <Icon name={icons.folders}/>"Cases"
         </NavLink>
         if @me.is_clerk {
+          <NavLink href="/desk" is_current={is_at("desk")}><Icon name={icons.flag}/>"Desk"</NavLink>
           <NavLink href="/people" is_current={is_at("people")}>
             <Icon name={icons.users}/>"People"
           </NavLink>
