@@ -15,6 +15,7 @@
 .shell > header nav a[aria-current] svg { color: var(--brass) }
 .brand { font-family: var(--font-heading); white-space: nowrap }
 .brand svg { color: var(--brass) }
+.count { margin-inline-start: auto; padding: 0 .45em; border-radius: 1em; background: var(--brass); color: var(--oxblood); font-size: .75rem; font-weight: 700 }
 .whoami { flex-wrap: nowrap; justify-content: space-between }
 .whoami a { display: flex; align-items: center; gap: .5rem; min-width: 0; color: inherit; text-decoration: none }
 

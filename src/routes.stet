@@ -11,6 +11,7 @@ import ./counsel
 import ./filings
 import ./docket
 import ./follow_ups
+import ./gaps
 import ./people
 import ./reset
 import ./state { database }
@@ -33,6 +34,7 @@ pub fn add(edit router: backend.Router) {
   filings.add_routes(edit router)
   docket.add_routes(edit router)
   follow_ups.add_routes(edit router)
+  gaps.add_routes(edit router)
   people.add_routes(edit router)
   reset.add_routes(edit router)
   backend.add_sign_out(edit router, database)

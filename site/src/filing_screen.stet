@@ -71,7 +71,8 @@ view FollowUps(shown: ShownFiling) {
     <h2>"Since then"</h2>
     <ul class="list">
       for i, it in shown.follow_ups key i {
-        line = shown.filing.service_list.first_where(one => one.party_id == it.party_id) else continue
+        line =
+          shown.filing.service_list.first_where(one => one.party_id == it.party_id) else continue
         <li>
           <div>
             <b>{line.party_name}</b>

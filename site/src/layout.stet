@@ -5,6 +5,8 @@ import router
 import widgets/dialog
 import widgets/toasts
 import ../../src/account
+import ../../src/follow_ups
+import ../../src/gaps
 import ./sign_in { SignInAgain }
 
 // Goes around every screen, including those that a visitor sees.
@@ -38,7 +40,9 @@ pub view Shell(children: view()) in Layout {
           <Icon name={icons.folders}/>"Cases"
         </NavLink>
         if @me.is_clerk {
-          <NavLink href="/desk" is_current={is_at("desk")}><Icon name={icons.flag}/>"Desk"</NavLink>
+          <NavLink href="/desk" is_current={is_at("desk")}>
+            <Icon name={icons.flag}/>"Desk"<DeskCount/>
+          </NavLink>
           <NavLink href="/people" is_current={is_at("people")}>
             <Icon name={icons.users}/>"People"
           </NavLink>
@@ -66,6 +70,17 @@ view NavLink(is_current: Bool, children: view(), ...a) {
   <a aria-current={if is_current { "page" }} ...>
     children()
   </a>
+}
+
+view DeskCount() {
+  live waiting = Server.follow_ups.waiting()
+  live uncovered = Server.gaps.list()
+
+  <Count count={(@waiting?.size else 0) + (@uncovered?.size else 0)}/>
+}
+
+view Count(count: Int) {
+  if count > 0 { <span class="count">"{count}"</span> }
 }
 
 fn is_at(section: Str) -> Bool { (router.segments().first() else "") == section }

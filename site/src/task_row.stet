@@ -16,25 +16,46 @@ pub view TaskRow(listed: ListedTask) {
     <div>
       <p>
         <b>{listed.party_name}</b>" · "
-        <a href="/cases/{@job.case_id}/filings/{@job.number}">{listed.title else "Title withheld"}</a>" "
+        <a href="/cases/{@job.case_id}/filings/{@job.number}">
+          {listed.title else "Title withheld"}
+        </a>" "
         <AudienceBadge audience={listed.audience}/>
       </p>
-      <small>"{listed.caption.number} · Filing {@job.number} · {locale.date(listed.filed_on)}"</small>
+      <small>
+        "{listed.caption.number} · Filing {@job.number} · {locale.date(listed.filed_on)}"
+      </small>
       <ServiceText service={@job.outstanding}/>
-      if listed.may_serve { <span class="row success">"Can be served now:"<ServiceText service={@job.today}/></span> }
+      if listed.may_serve {
+        <span class="row success">"Can be served now:"<ServiceText service={@job.today}/></span>
+      }
     </div>
     <div class="row">
       if listed.may_serve {
-        <button class="primary" aria-label="Serve {@subject}" on.click={await Server.follow_ups.serve(@decision.seen)}>"Serve"</button>
+        <button
+          class="primary"
+          aria-label="Serve {@subject}"
+          on.click={await Server.follow_ups.serve(@decision.seen)}
+        >
+          "Serve"
+        </button>
       } else if @job.outstanding is :flagged(_) {
         <a class="button" href="/cases/{@job.case_id}?section=parties">"Find a recipient"</a>
       }
       if @job.outstanding is :by_post(_) {
-        <button aria-label="Mark as posted: {@subject}" on.click={await Server.follow_ups.mark_posted(@decision.seen)}>"Mark as posted"</button>
+        <button
+          aria-label="Mark as posted: {@subject}"
+          on.click={await Server.follow_ups.mark_posted(@decision.seen)}
+        >
+          "Mark as posted"
+        </button>
       }
-      <button class="ghost" aria-label="Excuse {@subject}" on.click={@is_excusing = true}>"Excuse"</button>
+      <button class="ghost" aria-label="Excuse {@subject}" on.click={@is_excusing = true}>
+        "Excuse"
+      </button>
     </div>
-    if @is_excusing { <ExcuseDialog listed={listed} on.close={@is_excusing = false}/> }
+    if @is_excusing {
+      <ExcuseDialog listed={listed} on.close={@is_excusing = false}/>
+    }
   </li>
 }
 
@@ -43,7 +64,14 @@ view ExcuseDialog(listed: ListedTask, on.close) {
 
   <FormDialog heading="Excuse service on {listed.party_name}" on.close={on.close()}>
     <form on.submit={await Server.follow_ups.excuse(@decision.seen, form)}>
-      <Field label="Reason" name="reason" hint="This stays below the service list, where the parties can read it. Don't quote a lawyers-only filing." required autofocus autocomplete="off"/>
+      <Field
+        label="Reason"
+        name="reason"
+        hint="This stays below the service list, where the parties can read it. Don't quote a lawyers-only filing."
+        required
+        autofocus
+        autocomplete="off"
+      />
       <FormButtons submit="Excuse service" on.cancel={on.close()}/>
     </form>
   </FormDialog>
