@@ -138,6 +138,17 @@ pub fn entries_needing(db: State, clerk: User, now: Moment) -> List<(Visit, Int,
     .filter(((by, _, _)) => by.standing() is :clerk)
 }
 
+// This leaves out any case that the user has since been struck from.
+pub fn entries_served_on(db: State, user: User, now: Moment) -> List<(Visit, Int, Entry)> {
+  var served = List<(Visit, Int, Entry)>()
+  for (key, found) in db.entries.all_with_key(it => it.recipient, user.id).to_list() {
+    by = visit(db, user, now, key.0) catch _ { continue }
+    if by.sight_of(found) is not :hidden { served.push((by, key.1, found)) }
+  }
+
+  served
+}
+
 // Returns a filing's title and text, if the visitor may read them today. A claim in main.stet says
 // that nothing else can look inside a document.
 pub fn document(db: State, by: Visit, number: Int) -> Document? {

@@ -9,13 +9,14 @@ import ./state { database, State }
 
 pub type Name = person.Name
 
-pub data Me { name: Text, is_clerk: Bool, is_chief: Bool }
+pub data Me { name: Text, is_clerk: Bool, is_chief: Bool, has_inbox: Bool }
 
 export query me(user: User, db: State) -> Me {
   Me {
     name: person.name_of(db.people, user.id),
     is_clerk: user.role >= Role.clerk.rank,
     is_chief: user.role >= Role.chief_clerk.rank,
+    has_inbox: user.role < Role.clerk.rank or db.cases.count_by(it => it.named, user.id) > 0,
   }
 }
 

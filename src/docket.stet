@@ -35,12 +35,20 @@ export query list(user: User, now: Now, db: State, case_id: Text) -> List<Docket
 pub data ShownDocument { title: Text, text: Text }
 
 // The document is none if this person may not read it.
-pub data ShownFiling { filing: Filing, follow_ups: List<FollowUp>, document: ShownDocument? }
+pub data ShownFiling {
+  filing: Filing,
+  follow_ups: List<FollowUp>,
+  document: ShownDocument?,
+  is_new: Bool,
+}
 
 export query one(user: User, now: Now, db: State, case_id: Text, number: Int) -> ShownFiling {
   visit = access.visit(db, user, now, case_id)
   entry = access.one_entry(db, visit, number)
   document =
     access.document(db, visit, number).map(it => ShownDocument { title: it.title, text: it.text })
-  ShownFiling { filing: entry.filing, follow_ups: entry.follow_ups, document }
+  is_new = document is not none
+    and entry.recipients().has(user.id)
+    and not db.opened.has((user.id, case_id, number))
+  ShownFiling { filing: entry.filing, follow_ups: entry.follow_ups, document, is_new }
 }

@@ -12,6 +12,7 @@ import ./filings
 import ./docket
 import ./follow_ups
 import ./gaps
+import ./inbox
 import ./people
 import ./reset
 import ./state { database }
@@ -35,6 +36,7 @@ pub fn add(edit router: backend.Router) {
   docket.add_routes(edit router)
   follow_ups.add_routes(edit router)
   gaps.add_routes(edit router)
+  inbox.add_routes(edit router)
   people.add_routes(edit router)
   reset.add_routes(edit router)
   backend.add_sign_out(edit router, database)

@@ -74,6 +74,10 @@ pub fn lists_follow_the_record(before: State, after: State) -> Bool {
   })
 }
 
+pub fn only_readers_mark_opened(before: State, after: State, tx: Tx) -> Bool {
+  after.opened.all_changes(before.opened, (key, _, _) => key.0 == tx.user_id)
+}
+
 fn all_new_filings(before: State, after: State, is_right: fn(Case, Filing) -> Bool) -> Bool {
   after.entries.all_changes(before.entries, (key, was, now) => {
     was is not none

@@ -134,6 +134,12 @@ test "a new service list follows the record" {
   expect broken_by_filing(2, it => { it.service_list[1].service = :by_post("1 Quay St") }) == rule
 }
 
+test "only its reader marks a copy as opened" {
+  expect broken_by("lee", db => db.opened.put(("lee", "1", 1), Moment.epoch())) is none
+  expect broken_by("pat", db => db.opened.put(("lee", "1", 1), Moment.epoch()))
+    == "only its reader marks a copy as opened"
+}
+
 fn for_dee(step: Step) -> FollowUp {
   FollowUp { party_id: "dee", step, made: note.made, clerk: "Cy" }
 }

@@ -30,11 +30,12 @@ pub data HistoryNote { made: Stamp, clerk: Text, summary: Text }
 // A case's id, and a filing's number on its docket.
 pub type EntryKey = (Text, Int)
 
-pub data EntryIndexes { needing_clerk: store.Index<Moment> }
+pub data EntryIndexes { needing_clerk: store.Index<Moment>, recipient: store.Index<Text> }
 
 pub EntryIndexes is store.Indexes<EntryKey, Entry> {
   fn add_keys(edit self, _key: EntryKey, saved: Entry) {
     if saved.needs_clerk() { @needing_clerk.add(saved.filing.filed.moment) }
+    for account_id in saved.recipients() { @recipient.add(account_id) }
   }
 }
 
@@ -47,6 +48,8 @@ pub type State {
   pub history: store.Table<(Text, Text), HistoryNote> = store.Table(),  // by case, oldest first
   pub entries: Entries = store.Table(),
   pub documents: store.Table<EntryKey, Private<Document>> = store.Table(),
+  // by account, case and number
+  pub opened: store.Table<(Text, Text, Int), Moment> = store.Table(),
 }
 
 pub State is store.Tables
@@ -73,7 +76,7 @@ pub State is saved_state.Stored {
   // nothing is saved. Each `proved require` has `stet prove` show that no change breaks it.
   fn rules(before: State, after: State, edit tx: saved_state.Tx) {
     // A new table won't compile until it's listed here, as a reminder to give it a rule.
-    State { court: _, people: _, cases: _, history: _, entries: _, documents: _ } = after
+    State { court: _, people: _, cases: _, history: _, entries: _, documents: _, opened: _ } = after
 
     kept_settings = tx.keeps_rule(
       "only the chief clerk changes the settings",
@@ -138,5 +141,11 @@ pub State is saved_state.Stored {
       rules.late_service_follows_the_record(before, after, tx),
     )
     proved require kept_late_service
+
+    kept_opened = tx.keeps_rule(
+      "only its reader marks a copy as opened",
+      rules.only_readers_mark_opened(before, after, tx),
+    )
+    proved require kept_opened
   }
 }

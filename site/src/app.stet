@@ -10,6 +10,7 @@ import ./case_screen
 import ./filing_screen
 import ./new_filing_screen
 import ./desk_screen
+import ./inbox_screen
 import ./people_screen
 import ./reset_screens
 import ./sign_in { Welcome }

@@ -2,6 +2,7 @@
 import icons { Icon }
 import ../../src/cases { Heading }
 import ../../src/docket { ShownFiling }
+import ../../src/inbox
 import ./filing_parts { AudienceBadge, BackToCase }
 import ./layout { Shell }
 import ./service_views { ServiceList, ServiceText }
@@ -10,6 +11,12 @@ import ./wording
 view FilingScreen(id: Text, number: Int) at "/cases/{id}/filings/{number}" in Shell {
   live case = await Server.cases.heading(id)
   live shown = await Server.docket.one(id, number)
+
+  task mark_opened {
+    run while @shown.is_new
+
+    await Server.inbox.mark_opened(id, number)
+  }
 
   <title>"Filing {number} in {@case.caption.title}"</title>
   <BackToCase id={id} title={@case.caption.title}/>

@@ -7,6 +7,7 @@ import widgets/toasts
 import ../../src/account
 import ../../src/follow_ups
 import ../../src/gaps
+import ../../src/inbox
 import ./sign_in { SignInAgain }
 
 // Goes around every screen, including those that a visitor sees.
@@ -29,6 +30,7 @@ pub view Lobby(children: view()) in Layout { <main class="flow narrow">children(
 // Goes around the screens that need an account.
 pub view Shell(children: view()) in Layout {
   live me = await Server.account.me()
+  live new_copies = await Server.inbox.count_new()
 
   task live { await Server.follow_changes() }
 
@@ -39,6 +41,11 @@ pub view Shell(children: view()) in Layout {
         <NavLink href="/" is_current={is_at("") or is_at("cases")}>
           <Icon name={icons.folders}/>"Cases"
         </NavLink>
+        if @me.has_inbox {
+          <NavLink href="/inbox" is_current={is_at("inbox")}>
+            <Icon name={icons.inbox}/>"Served on you"<Count count={@new_copies}/>
+          </NavLink>
+        }
         if @me.is_clerk {
           <NavLink href="/desk" is_current={is_at("desk")}>
             <Icon name={icons.flag}/>"Desk"<DeskCount/>

@@ -19,6 +19,14 @@ pub fn Entry.recipients(self) -> Set<Text> {
   Set.of(at_first + later)
 }
 
+pub fn Entry.first_served_on(self, account_id: Str) -> Stamp? {
+  if @filing.service_list.any(line => line.service.account_ids().has(account_id)) {
+    return @filing.filed
+  }
+
+  @follow_ups.first_where(it => it.step is :served(how) and how.account_ids().has(account_id))?.made
+}
+
 // Returns the flag or the unposted copy that a clerk has to deal with for this party, if any.
 pub fn Entry.outstanding(self, line: ServiceLine) -> Service? {
   // A flag doesn't go away by itself, or because another party's was dealt with.
