@@ -7,6 +7,7 @@ import ./model/entry { Entry }
 import ./model/filing { Document, Filing }
 import ./model/person
 import ./model/service { ServiceLine, service_list }
+import ./service_mail { Notice }
 import ./state { State }
 
 pub type Audience = service.Audience
@@ -58,12 +59,25 @@ export mutation enter(
     "The service list has changed. Check it, and file again.",
   )
 
+  add_to_docket(edit db, edit tx, case_id, issued, Document { title: new.title, text: new.text })
+}
+
+fn add_to_docket(
+  edit db: State,
+  edit tx: Tx,
+  case_id: Str,
+  issued: Filing,
+  document: Document,
+) -> Int {
   number = db.entries.count_under(case_id) + 1
-  db.entries.insert((case_id, number), Entry { filing: issued })
-  db.documents.insert((case_id, number), Private(case_id, Document {
-    title: new.title,
-    text: new.text,
-  }))
+  added = Entry { filing: issued }
+  db.entries.insert((case_id, number), added)
+  db.documents.insert((case_id, number), Private(case_id, document))
+  for account_id in added.recipients() {
+    if account_id != issued.filer_id {
+      service_mail.queue(edit tx, Notice { account_id, case_id, number })
+    }
+  }
 
   number
 }

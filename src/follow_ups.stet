@@ -7,6 +7,7 @@ import ./model/court_case { Caption, Case }
 import ./model/entry { Entry, FollowUp, Step }
 import ./model/person
 import ./model/service { Audience, Service, ServiceLine, service_for }
+import ./service_mail { Notice }
 import ./state { EntryKey, State }
 
 pub type Reason = entry.Reason
@@ -54,6 +55,9 @@ export mutation serve(_: Staff, edit db: State, edit tx: Tx, seen: Seen<Task>) {
   }
 
   add_follow_up(edit db, tx, task, :served(task.today))
+  for account_id in task.today.account_ids() {
+    service_mail.queue(edit tx, Notice { account_id, case_id: task.case_id, number: task.number })
+  }
 }
 
 export mutation mark_posted(_: Staff, edit db: State, edit tx: Tx, seen: Seen<Task>) {

@@ -15,6 +15,7 @@ import ./gaps
 import ./inbox
 import ./people
 import ./reset
+import ./service_mail
 import ./state { database }
 
 // To keep one user from filling the server, add `calls_per_tenant` (`stet doc OVERLOAD`).
@@ -42,6 +43,7 @@ pub fn add(edit router: backend.Router) {
   backend.add_sign_out(edit router, database)
   router.background(() => account_mail.send_codes(database))
   router.background(() => account_mail.send_links(database))
+  router.background(() => service_mail.send_queued())
 }
 
 // Says who sent each request.

@@ -1,0 +1,47 @@
+// Tells people by email that they've been served. The mail has only a link, and never a filing's
+// title or text, since it can't be taken back when a lawyer leaves.
+import error
+import json { Json }
+import smtp
+import server/jobs
+import server/mail
+import server/saved_state { Tx }
+import ./mail_settings { Mailer }
+import ./state { database }
+
+pub data Notice { account_id: Text, case_id: Text, number: Int }
+
+pub Notice is Json { is_saved = true }
+
+data Notices {}
+
+Notices is jobs.Queue {
+  name = "service_notices"
+  Value = Notice
+}
+
+// Call this in the change that serves them, so that a crash can't lose the mail.
+pub fn queue(edit tx: Tx, notice: Notice) { Notices {}.add(edit tx, notice.account_id, notice) }
+
+// Runs until the server stops. account_mail logs what's wrong with the settings, if anything is.
+pub fn send_queued() {
+  (mailer, site_url) = (mail_settings.mailer(), mail_settings.site_url()) catch _ { return }
+  Notices {}.run_calls(database, :one_peer, job => send(mailer, site_url, job.value))
+}
+
+fn send(mailer: Mailer, site_url: Href, notice: Notice) {
+  email = database.members().get(notice.account_id)?.name else return
+  address =
+    smtp.Address.parse_international(email) else fail jobs.give_up(error.other("bad address"))
+  caption =
+    database.state().cases.get(notice.case_id)?.caption else panic("a case is never removed")
+  link: Href = "{site_url}/cases/{notice.case_id}/filings/{notice.number}"
+  message = smtp.Mail {
+    sender: smtp.Mailbox { name: "", address: mailer.sender },
+    to: [smtp.Mailbox { name: "", address }],
+    subject: "You've been served with a filing",
+    text: "You've been served with filing {notice.number} in {caption.title} ({caption.number}).\n\nSign in to read it:\n{link}\n",
+  }
+
+  with mail.Transport = mailer.relay { jobs.require_sent(mail.try_send("", message)) }
+}
