@@ -73,3 +73,20 @@ test "each party's card says how they'd be served today" with test_tabs {
     expect tab.texts(css(".service"))[0] == "No recipient: their lawyer can't sign in"
   })
 }
+
+// The chart runs from March 1 to 30 days after March 21, so each of its 50 days is 2% wide.
+test "the chart puts each lawyer's bar at their dates" with test_tabs {
+  play(() => {
+    suit = new_suit()
+    acme = suit.add_party("Acme")
+    _ = suit.appoint(enrolled("max"), acme, march_term(21))
+    _ = suit.appoint(enrolled("lee"), acme, march_term(1, 11))
+    wait(48h)
+    tab = suit.tab_for(suit.clerk, "parties")
+    expect tab.attribute(css(".bar-acting"), "title") == "lee"
+    expect tab.attribute(css(".bar-acting"), "style") == "margin-left: 0%; width: 20%;"
+    expect tab.attribute(css(".bar-upcoming"), "style") == "margin-left: 40%; width: 60%;"
+    expect tab.attribute(css(".today"), "style") == "left: 4%;"
+    expect tab.texts(css(".ends small")) == ["Mar 1, 2027", "Apr 20, 2027"]
+  })
+}

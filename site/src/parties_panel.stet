@@ -11,11 +11,13 @@ import ./counsel_dialogs { AppointDialog }
 import ./lawyer_row { LawyerRow }
 import ./party_dialogs { EditPartyDialog, NewPartyDialog }
 import ./service_views { ServiceText }
+import ./timeline { Timeline }
 
 pub view PartiesPanel(case: Heading, listed: List<ListedParty>) {
   var is_adding = false
 
   if listed.is_empty() { <p class="empty">"No parties have been recorded yet."</p> }
+  if listed.any(party => not party.lawyers.is_empty()) { <Timeline parties={listed} today={case.today}/> }
   <div class="parties">
     for party in listed { <PartyCard case={case} party={party}/> }
   </div>
