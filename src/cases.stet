@@ -12,16 +12,28 @@ import ./state { State }
 pub type Caption = court_case.Caption
 pub type Standing = court_case.Standing
 
-pub data ListedCase { key id: Text, caption: Caption, is_closed: Bool, standing: Standing }
+pub data ListedCase {
+  key id: Text,
+  caption: Caption,
+  is_closed: Bool,
+  standing: Standing,
+  filings: Int,
+  last_filed: Date?,
+}
 
 pub ListedCase is fields.Fields
 
 export query list(user: User, now: Now, db: State) -> List<ListedCase> {
-  access.visits(db, user, now).map(visit => ListedCase {
-    id: visit.case_id,
-    caption: visit.case.caption,
-    is_closed: visit.case.is_closed,
-    standing: visit.standing(),
+  access.visits(db, user, now).map(visit => {
+    entries = access.entries(db, visit)
+    ListedCase {
+      id: visit.case_id,
+      caption: visit.case.caption,
+      is_closed: visit.case.is_closed,
+      standing: visit.standing(),
+      filings: entries.size,
+      last_filed: entries.last().map(((_, entry)) => entry.filing.filed.day),
+    }
   })
 }
 

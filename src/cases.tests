@@ -1,8 +1,9 @@
 import test_tabs { css }
-import server/scenarios
+import server/scenarios { wait }
 import ./account { joined, signed_in }
 import ./main { play }
-import ./scenes { new_suit }
+import ./model/party { march_term }
+import ./scenes { contested_suit, enrolled, new_suit }
 
 with scenarios
 
@@ -53,5 +54,19 @@ test "a clerk renames and closes a case, and its history says so" with test_tabs
       "Opened Pat v. Dee, no. 27-CV-1.",
     ]
     expect tab.texts(css(".history small"))[0] == "Chief Clerk · Mar 1, 2027, 9:00 AM"
+  })
+}
+
+test "the list counts only the filings that each person may know of" with test_tabs {
+  play(() => {
+    ((suit, pat, lee, dee), max) = (contested_suit(), enrolled("max"))
+    _ = suit.appoint(max, dee.party_id, march_term(1, 2))
+    _ = suit.file(lee.client, pat.party_id)
+    wait(24h)
+    _ = suit.file(lee.client, pat.party_id)
+    expect lee.client.open_tab("/").texts(css("tbody td"))
+      == ["Pat v. Dee", "27-CV-1", "Counsel of record", "2", "Mar 2, 2027", "Open"]
+    expect max.client.open_tab("/").texts(css("tbody td"))
+      == ["Pat v. Dee", "27-CV-1", "Not on the record", "1", "Mar 1, 2027", "Open"]
   })
 }

@@ -1,5 +1,6 @@
 // The first screen, which lists the cases that this person may see.
 import icons { Icon }
+import locale
 import router
 import extra/data_table { column }
 import ../../src/account
@@ -41,6 +42,8 @@ view CaseTable(listed: List<ListedCase>) {
     column("caption.title", "Case", cell_class: "wrap"),
     column("caption.number", "Number"),
     column("standing", "Your part"),
+    column("filings", "Filings"),
+    column("last_filed", "Last filed"),
     column("is_closed", "Status"),
   ]
   live table = data_table.table(listed, case => case.id, @columns, default_sort: "-caption.number")
@@ -56,6 +59,7 @@ view CaseTable(listed: List<ListedCase>) {
         "is_closed" => <span class="status" class.success={not case.is_closed}>
           if case.is_closed { "Closed" } else { "Open" }
         </span>
+        "last_filed" => "{case.last_filed.map(day => locale.date(day)) else ""}"
         else => "{@table.cell_text(case, field)}"
       }
     }
