@@ -10,12 +10,13 @@
 }
 
 /* The frame */
-.shell > header, .shell > header nav { background: var(--oxblood); --accent: rgb(255 255 255 / .1) }
-.shell > header nav a[aria-current] { color: #fff }
+.shell > header, .shell > header nav { background: var(--oxblood) }
+.shell > header nav a[aria-current] { color: #fff; background: rgb(255 255 255 / .1) }
 .shell > header nav a[aria-current] svg { color: var(--brass) }
 .brand { font-family: var(--font-heading); white-space: nowrap }
 .brand svg { color: var(--brass) }
-.count { margin-inline-start: auto; padding: 0 .45em; border-radius: 1em; background: var(--brass); color: var(--oxblood); font-size: .75rem; font-weight: 700 }
+.shell > header nav a { position: relative }
+.count { position: absolute; top: .45rem; inset-inline-end: .6rem; padding: 0 .45em; border-radius: 1em; background: var(--brass); color: var(--oxblood); font-size: .75rem; font-weight: 700 }
 .whoami { flex-wrap: nowrap; justify-content: space-between }
 .whoami a { display: flex; align-items: center; gap: .5rem; min-width: 0; color: inherit; text-decoration: none }
 
@@ -36,11 +37,13 @@ h2 { font-family: var(--font-heading); font-size: 1.25rem }
 .filing-title { font-weight: 600 }
 .filing-title.withheld { font-weight: 400; font-style: italic; color: var(--muted-foreground) }
 .back { display: inline-flex; gap: .4rem; align-items: center; text-decoration: none }
+@media print { .case-bar { display: none } }
 .with-aside { display: grid; gap: 1.5rem; align-items: start }
 @media (min-width: 68rem) { .with-aside { grid-template-columns: minmax(0, 1fr) 21rem } }
 .task { flex-wrap: wrap }
 .task > div:first-child { flex: 1 1 22rem; display: grid; gap: .2rem }
 .task > .row { flex: none }
+.list small { white-space: normal }
 .short-form { max-width: 30rem }
 
 /* Signing in */

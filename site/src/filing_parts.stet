@@ -22,6 +22,9 @@ pub view AudienceBadge(audience: Audience) {
   }
 }
 
-pub view BackToCase(id: Text, title: Text) {
-  <nav><a class="back" href="/cases/{id}"><Icon name={icons.arrow_left}/>{title}</a></nav>
+pub view BackToCase(id: Text, title: Text, children: view()) {
+  <nav class="spread case-bar">
+    <a class="back" href="/cases/{id}"><Icon name={icons.arrow_left}/>{title}</a>
+    children()
+  </nav>
 }

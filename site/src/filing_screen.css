@@ -14,7 +14,7 @@
 .paper h1 { margin: 0; font-size: 1.4rem; text-align: center }
 .paper :global(.badge) { margin-top: .4rem; font-family: var(--font-sans) }
 .court { text-align: center; letter-spacing: .12em; text-transform: uppercase; font-size: .9rem }
-.caption { display: grid; grid-template-columns: 3fr 2fr; align-items: center; border-block: 3px double var(--border) }
+.caption { display: grid; grid-template-columns: 1fr fit-content(50%); align-items: center; border-block: 3px double var(--border) }
 .caption > p { padding: 1rem 1rem 1rem 0; font-style: italic }
 .caption > div { padding: 1rem 0 1rem 1rem; border-left: 1px solid var(--border) }
 .text { white-space: pre-wrap; line-height: 1.7 }
