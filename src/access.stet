@@ -68,6 +68,14 @@ pub fn case_to_keep(db: State, tx: Tx, case_id: Str) -> Case {
   case
 }
 
+// Otherwise a clerk who is a party could disable the other side's lawyer.
+pub fn check_may_keep_account(db: State, tx: Tx, account_id: Str) {
+  own_cases = db.cases.all_with_key(it => it.named, tx.user_id).values()
+  if own_cases.any(case => case.names(account_id)) {
+    fail calls.forbidden("That account is in a case that names you, so another clerk has to do this.")
+  }
+}
+
 pub fn history(db: State, by: Visit) -> List<HistoryNote> {
   if by.standing() is not :clerk {
     fail calls.forbidden("Only a case's clerks can read its history.")

@@ -10,6 +10,7 @@ import time { Date }
 import server/backend { After, Staff, Tx }
 import server/members
 import server/password_reset
+import ./access
 import ./account_mail
 import ./model/person { Name, Person, Profile }
 import ./roles { Role }
@@ -68,6 +69,7 @@ Invitation is backend.Change {
   fn save(self, staff: Staff, edit db: State, edit tx: Tx) {
     if @role is not :member { roles.check_is_chief(staff.role) }
     member = password_reset.invite(edit tx, @email, members.as_staff(staff), database)
+    access.check_may_keep_account(db, tx, member.id)
     members.set_role(edit tx, member.id, @role.rank, members.as_staff(staff), database)
 
     // Someone who is invited again stays on the roll.
@@ -85,6 +87,7 @@ export mutation update(
   id: Text,
   change: Edit<Profile>,
 ) -> Profile {
+  access.check_may_keep_account(db, tx, id)
   var saved = db.people.get(id) else fail calls.not_found("That account has been deleted.")
   saved.profile = change.over(saved.profile)
   if saved.profile.bar_number is none { check_has_no_clients(db, id, db.court.date_at(tx.now)) }
@@ -127,6 +130,7 @@ export mutation set_disabled(
   id: Text,
   is_disabled: Bool,
 ) {
+  access.check_may_keep_account(db, tx, id)
   if is_disabled {
     members.disable(edit tx, id, members.as_staff(staff), database)
   } else {

@@ -5,6 +5,7 @@ import ./main { play }
 import ./people
 import ./reset
 import ./roles { Role }
+import ./scenes { contested_suit }
 
 // Returns someone whom the admin has invited, and their account's id.
 pub fn invited(name: Str, role: Role = :member) -> (TestClient, Text) {
@@ -74,5 +75,18 @@ test "a clerk puts someone on the roll, which they can't do themselves" with sce
     tab.type("Bar number", "48213")
     tab.click("Save")
     expect tab.has_text(css("tbody"), "Bar no. 48213")
+  })
+}
+
+test "a clerk who is a party can't disable or rename anyone in their case" with scenarios {
+  play(() => {
+    (suit, _, lee, dee) = contested_suit()
+    suit.clerk.send(Server.people.set_role(dee.account_id, :clerk))
+    was = Profile { name: "lee", bar_number: "1" }
+    renaming = Server.people.update(lee.id, Edit.of(was, Profile { ..was, name: "Liar" }))
+    expect dee.client.send(renaming) fails e and e.message.contains("another clerk")
+    expect dee.client.send(Server.people.set_disabled(lee.id, true)) fails e
+      and e.message.contains("another clerk")
+    dee.client.send(Server.people.set_disabled(invited("ann").1, true))
   })
 }
