@@ -72,7 +72,9 @@ pub fn case_to_keep(db: State, tx: Tx, case_id: Str) -> Case {
 pub fn check_may_keep_account(db: State, tx: Tx, account_id: Str) {
   own_cases = db.cases.all_with_key(it => it.named, tx.user_id).values()
   if own_cases.any(case => case.names(account_id)) {
-    fail calls.forbidden("That account is in a case that names you, so another clerk has to do this.")
+    fail calls.forbidden(
+      "That account is in a case that names you, so another clerk has to do this."
+    )
   }
 }
 

@@ -1,10 +1,12 @@
 import server/access_test { Customer }
-import server/scenarios { anonymous }
+import server/scenarios { TestClient, anonymous }
 import server/two_worlds
 import ./account { joined, signed_in }
+import ./counsel { Appointment }
+import ./model/party { march_term }
 import ./main { play }
 import ./people { invited }
-import ./scenes { new_suit }
+import ./scenes { contested_suit, enrolled, new_suit }
 
 // This fails if a user can see or change what's another's, or use what's only for staff. It finds
 // each export by itself. If the app is meant to share
@@ -19,8 +21,7 @@ test "each route keeps users apart" with scenarios {
 }
 
 // The test above lets a `:shared` route send anything. This one plays a scene twice, changing only
-// a secret, and fails if any route then sends an outsider something different. Copy it for each
-// thing that your app hides, such as a private title or a bid.
+// a secret, and fails if any route then sends an outsider something different.
 test "only staff can tell what a member's email address is" with scenarios {
   set_time_limit(5m)
   two_worlds.run(play, worlds => {
@@ -31,7 +32,35 @@ test "only staff can tell what a member's email address is" with scenarios {
       () => admin.post_call(Server.people.invite("Ann", "ann@example.com", :member)),
       () => admin.post_call(Server.people.invite("Ann", "amy@example.com", :member)),
     )
+    for outsider in [bo, anonymous()] { try_to_appoint(outsider, "case", "party", "lawyer") }
   })
+}
+
+test "no route tells a party or a former lawyer what a lawyers-only filing says" with scenarios {
+  set_time_limit(5m)
+  two_worlds.run(play, worlds => {
+    ((suit, pat, lee, dee), max) = (contested_suit(), enrolled("max"))
+    appearance = suit.appoint(max, dee.party_id)
+    outsiders = [copy pat.client, copy dee.client, copy max.client]
+    _ = worlds.secretly_either(
+      owner: lee.client,
+      outsiders: outsiders,
+      () => lee.client.post_call(
+        suit.filing_call(lee.client, pat.party_id, :lawyers_only, "Offer")
+      ),
+      () => lee.client.post_call(
+        suit.filing_call(lee.client, pat.party_id, :lawyers_only, "Ultimatum")
+      ),
+    )
+    suit.set_term(appearance, march_term(1, 1))
+    for outsider in outsiders { try_to_appoint(outsider, suit.id, dee.party_id, max.id) }
+  })
+}
+
+// two_worlds can't make up this call by itself.
+fn try_to_appoint(outsider: TestClient, case_id: Str, party_id: Str, lawyer_id: Str) {
+  appointment = Appointment { lawyer_id, term: march_term(1) }
+  expect outsider.send(Server.counsel.appoint(case_id, party_id, appointment)) fails _
 }
 
 // List what a lower role may use after `except`, so that a route that's added later is refused too.
@@ -45,13 +74,17 @@ const only_for_the_chief = """
 fn set_up_users(name: Str) -> Customer {
   suit = new_suit(name)
   party = suit.add_litigant(name)
+  (lawyer, client_id) = (enrolled("counsel-{name}"), suit.add_party("{name} Ltd"))
+  _ = suit.appoint(lawyer, client_id)
   _ = suit.file(party.client, party.party_id, title: name)
+  _ = suit.file(lawyer.client, client_id, :everyone, name)
+  _ = suit.file(lawyer.client, client_id, :lawyers_only, name)
   (signed_out, admin) = (joined("old-{name}"), signed_in("admin"))
   expect signed_out.post("/_calls/sign_out", "").status() == 204
   ((clerk, _), (leaver, leaver_id)) =
     (invited("clerk-{name}", :clerk), invited("left-{name}", :clerk))
   Customer {
-    people: [party.client],
+    people: [lawyer.client, party.client],
     staff: [copy admin, copy clerk],  // They may see every user's data.
     staff_only: [
       "/_calls/people/*", "/_calls/parties/*", "/_calls/gaps/*", "/_calls/follow_ups/*",
