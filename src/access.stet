@@ -48,13 +48,13 @@ pub fn visit(db: State, user: User, now: Moment, case_id: Str) -> Visit {
 
 // A visit to each case that the user may see.
 pub fn visits(db: State, user: User, now: Moment) -> List<Visit> {
-  ids = if user.role >= Role.clerk.rank {
-    db.cases.all().keys()
-  } else {
-    db.cases.all_with_key(it => it.named, user.id).keys()
-  }
+  if user.role < Role.clerk.rank { return own_visits(db, user, now) }
+  db.cases.all().keys().map(id => visit(db, user, now, id))
+}
 
-  ids.map(id => visit(db, user, now, id))
+// A visit to each case that names the user.
+pub fn own_visits(db: State, user: User, now: Moment) -> List<Visit> {
+  db.cases.all_with_key(it => it.named, user.id).keys().map(id => visit(db, user, now, id))
 }
 
 // Returns the case if the caller may change its record.
@@ -146,17 +146,6 @@ pub fn entries_needing(db: State, clerk: User, now: Moment) -> List<(Visit, Int,
     .to_list()
     .map(((key, found)) => (visit(db, clerk, now, key.0), key.1, found))
     .filter(((by, _, _)) => by.standing() is :clerk)
-}
-
-// This leaves out any case that the user has since been struck from.
-pub fn entries_served_on(db: State, user: User, now: Moment) -> List<(Visit, Int, Entry)> {
-  var served = List<(Visit, Int, Entry)>()
-  for (key, found) in db.entries.all_with_key(it => it.recipient, user.id).to_list() {
-    by = visit(db, user, now, key.0) catch _ { continue }
-    if by.sight_of(found) is not :hidden { served.push((by, key.1, found)) }
-  }
-
-  served
 }
 
 // Returns a filing's title and text, if the visitor may read them today. A claim in main.stet says

@@ -1,9 +1,10 @@
 // The filings that have been served on one person, across their cases.
 import fields
 import server/backend { Now, Tx, User }
-import ./access
+import ./access { Visit }
 import ./model/court { Stamp }
 import ./model/court_case { Caption }
+import ./model/entry { Entry }
 import ./model/service { Audience }
 import ./state { State }
 
@@ -21,25 +22,33 @@ pub data ServedCopy {
 
 pub ServedCopy is fields.Fields
 
-// Gives the last one served first, and leaves out what they filed themselves.
+// Gives the last one served first.
 export query list(user: User, now: Now, db: State) -> List<ServedCopy> {
   var copies = List<ServedCopy>()
-  for (visit, number, entry) in access.entries_served_on(db, user, now) {
-    if entry.filing.filer_id == user.id { continue }
-    title = access.document(db, visit, number)?.title
-    copies.push(ServedCopy {
-      case_id: visit.case_id,
-      number,
-      caption: visit.case.caption,
-      title,
-      audience: entry.filing.audience,
-      filer_name: entry.filing.filer_name,
-      served: entry.first_served_on(user.id) else panic("they're a recipient"),
-      is_new: title is not none and not db.opened.has((user.id, visit.case_id, number)),
-    })
+  for visit in access.own_visits(db, user, now) {
+    for (number, entry) in access.entries(db, visit) {
+      if served_copy(db, visit, number, entry) is some(found) { copies.push(found) }
+    }
   }
 
   copies.sorted_by(it => it.served.moment).reversed()
+}
+
+// Returns none if the filing wasn't served on the visitor, or is their own.
+fn served_copy(db: State, visit: Visit, number: Int, found: Entry) -> ServedCopy? {
+  if found.filing.filer_id == visit.account_id { return none }
+  served = try found.first_served_on(visit.account_id)
+  title = access.document(db, visit, number)?.title
+  ServedCopy {
+    case_id: visit.case_id,
+    number,
+    caption: visit.case.caption,
+    title,
+    audience: found.filing.audience,
+    filer_name: found.filing.filer_name,
+    served,
+    is_new: title is not none and not db.opened.has((visit.account_id, visit.case_id, number)),
+  }
 }
 
 export query count_new(user: User, now: Now, db: State) -> Int {

@@ -30,12 +30,11 @@ pub data HistoryNote { made: Stamp, clerk: Text, summary: Text }
 // A case's id, and a filing's number on its docket.
 pub type EntryKey = (Text, Int)
 
-pub data EntryIndexes { needing_clerk: store.Index<Moment>, recipient: store.Index<Text> }
+pub data EntryIndexes { needing_clerk: store.Index<Moment> }
 
 pub EntryIndexes is store.Indexes<EntryKey, Entry> {
   fn add_keys(edit self, _key: EntryKey, saved: Entry) {
     if saved.needs_clerk() { @needing_clerk.add(saved.filing.filed.moment) }
-    for account_id in saved.recipients() { @recipient.add(account_id) }
   }
 }
 
