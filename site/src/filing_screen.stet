@@ -20,7 +20,9 @@ view FilingScreen(id: Text, number: Int) at "/cases/{id}/filings/{number}" in Sh
 
   <title>"Filing {number} in {@case.caption.title}"</title>
   <BackToCase id={id} title={@case.caption.title}>
-    if @shown.document is not none { <button on.click={Window.print()}><Icon name={icons.printer}/>"Print"</button> }
+    if @shown.document is not none {
+      <button on.click={Window.print()}><Icon name={icons.printer}/>"Print"</button>
+    }
   </BackToCase>
   <div class="with-aside">
     <Paper case={@case} number={number} shown={@shown}/>

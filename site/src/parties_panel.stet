@@ -17,7 +17,9 @@ pub view PartiesPanel(case: Heading, listed: List<ListedParty>) {
   var is_adding = false
 
   if listed.is_empty() { <p class="empty">"No parties have been recorded yet."</p> }
-  if listed.any(party => not party.lawyers.is_empty()) { <Timeline parties={listed} today={case.today}/> }
+  if listed.any(party => not party.lawyers.is_empty()) {
+    <Timeline parties={listed} today={case.today}/>
+  }
   <div class="parties">
     for party in listed { <PartyCard case={case} party={party}/> }
   </div>

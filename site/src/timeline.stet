@@ -25,7 +25,9 @@ fn Span.percent(self, day: Date) -> F64 {
   100.0 * F64(offset) / F64(@last - @first)
 }
 
-fn Span.label(self, days: Int) -> Text { @today.plus_days(days).map(day => locale.date(day)) else "" }
+fn Span.label(self, days: Int) -> Text {
+  @today.plus_days(days).map(day => locale.date(day)) else ""
+}
 
 // The parties' cards give the same dates in words, so screen readers skip this.
 pub view Timeline(parties: List<ListedParty>, today: Date) {
@@ -42,14 +44,22 @@ pub view Timeline(parties: List<ListedParty>, today: Date) {
         if party.lawyers.is_empty() { <small class="muted">"No lawyer"</small> }
       </div>
     }
-    <div class="ends muted"><small>{@span.label(@span.first)}</small><small>{@span.label(@span.last)}</small></div>
+    <div class="ends muted">
+      <small>{@span.label(@span.first)}</small><small>{@span.label(@span.last)}</small>
+    </div>
   </div>
 }
 
 view Bar(lawyer: ListedLawyer, span: Span) {
   left = span.percent(lawyer.term.starts)
   right = lawyer.term.stops.map(day => span.percent(day)) else 100.0
-  <div class="bar bar-{lawyer.stage.name}" title={lawyer.profile.name} style.margin-left="{left}%" style.width="{right - left}%">
+
+  <div
+    class="bar bar-{lawyer.stage.name}"
+    title={lawyer.profile.name}
+    style.margin-left="{left}%"
+    style.width="{right - left}%"
+  >
     {lawyer.profile.name}
   </div>
 }

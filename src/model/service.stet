@@ -99,6 +99,24 @@ pub fn service_for(client: Party, audience: Audience, day: Date, people: People)
   if client.details.address is some(address) { :by_post(address) } else { :flagged(:no_address) }
 }
 
+// Service is no use to someone who can't open the filing. Whoever is served stands as counsel that
+// day, or else as a party, and then the filing is an ordinary one.
+pub proof fn recipients_may_read(
+  case: Case,
+  at: Int,
+  audience: Audience,
+  day: Date,
+  people: People,
+  is_clerk: Bool,
+) {
+  require 0 <= at < case.parties.size
+  require not case.has_party_as_lawyer()  // `State.rules` keeps this true of every saved case.
+  claim every id in service_for(case.parties[at], audience, day, people).account_ids() {
+    case.standing_of(id, is_clerk, day) is :counsel
+      or (case.standing_of(id, is_clerk, day) is :party and audience is :everyone)
+  }
+}
+
 fn reachable_counsel(client: Party, day: Date, people: People) -> List<Recipient> {
   client.appearances
     .filter(it => it.term.covers(day) and can_sign_in(people, it.lawyer_id))
