@@ -16,14 +16,37 @@
 .brand { font-family: var(--font-heading); white-space: nowrap }
 .brand svg { color: var(--brass) }
 .shell > header nav a { position: relative }
-.count { position: absolute; top: .45rem; inset-inline-end: .6rem; padding: 0 .45em; border-radius: 1em; background: var(--brass); color: var(--oxblood); font-size: .75rem; font-weight: 700 }
+.count {
+  position: absolute;
+  top: .45rem;
+  inset-inline-end: .6rem;
+  padding: 0 .45em;
+  border-radius: 1em;
+  background: var(--brass);
+  color: var(--oxblood);
+  font-size: .75rem;
+  font-weight: 700;
+}
 .whoami { flex-wrap: nowrap; justify-content: space-between }
-.whoami a { display: flex; align-items: center; gap: .5rem; min-width: 0; color: inherit; text-decoration: none }
+.whoami a {
+  display: flex;
+  align-items: center;
+  gap: .5rem;
+  min-width: 0;
+  color: inherit;
+  text-decoration: none;
+}
 
 /* Shared by several screens */
 h2 { font-family: var(--font-heading); font-size: 1.25rem }
 .case-name { font-family: var(--font-heading); font-size: 1.08em; font-weight: 600 }
-.eyebrow { font-size: .75rem; font-weight: 600; letter-spacing: .07em; text-transform: uppercase; color: var(--muted-foreground) }
+.eyebrow {
+  font-size: .75rem;
+  font-weight: 600;
+  letter-spacing: .07em;
+  text-transform: uppercase;
+  color: var(--muted-foreground);
+}
 .standing { display: flex; gap: .5rem; align-items: center; color: var(--muted-foreground) }
 .standing svg { flex: none }
 .spread { display: flex; gap: .75rem; align-items: center; justify-content: space-between }
@@ -47,12 +70,27 @@ h2 { font-family: var(--font-heading); font-size: 1.25rem }
 .short-form { max-width: 30rem }
 
 /* Signing in */
-.welcome { display: grid; min-height: 100dvh; grid-template-columns: repeat(auto-fit, minmax(min(24rem, 100%), 1fr)) }
-.welcome > div { display: grid; gap: 1rem; align-content: center; padding: clamp(1.5rem, 6vw, 5rem) }
+.welcome {
+  display: grid;
+  min-height: 100dvh;
+  grid-template-columns: repeat(auto-fit, minmax(min(24rem, 100%), 1fr));
+}
+.welcome > div {
+  display: grid;
+  gap: 1rem;
+  align-content: center;
+  padding: clamp(1.5rem, 6vw, 5rem);
+}
 .welcome > .dark { background: var(--oxblood) }
 .welcome > .dark svg { width: 3.5rem; height: 3.5rem; color: var(--brass); stroke-width: 1.25 }
 .welcome > .dark h1 { margin: 0; font-size: clamp(2rem, 4vw, 3.25rem) }
-.welcome > .dark p { margin: 0; max-width: 27rem; font-size: 1.1rem; line-height: 1.6; color: #e3d5d2 }
+.welcome > .dark p {
+  margin: 0;
+  max-width: 27rem;
+  font-size: 1.1rem;
+  line-height: 1.6;
+  color: #e3d5d2;
+}
 .sign-in { width: 100%; max-width: 24rem; margin-inline: auto }
 .signed-out { visibility: hidden }
 .sign-in-again { width: 26rem; border: 0; background: none; box-shadow: none }

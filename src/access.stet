@@ -15,7 +15,7 @@ import ./state { HistoryNote, State }
 // ## Cases
 
 // One person's look at one case, on one day. Only this module can make one, so an export can't skip
-// the check, ask as someone else, or choose its own day.
+// the check, or ask as someone else.
 pub check Visit {
   pub readonly case_id: Text,
   pub readonly case: Case,

@@ -47,7 +47,8 @@ pub type State {
   pub history: store.Table<(Text, Text), HistoryNote> = store.Table(),  // by case, oldest first
   pub entries: Entries = store.Table(),
   pub documents: store.Table<EntryKey, Private<Document>> = store.Table(),
-  // by account, case and number
+
+  // When each person opened each of their copies, by account, case and number.
   pub opened: store.Table<(Text, Text, Int), Moment> = store.Table(),
 }
 
@@ -60,8 +61,7 @@ pub const store_options: saved_state.Options = saved_state.Options {
   members: members.Options {
     token_transport: :cookie,
     names: :confirmed_emails,
-    // So that an admin who leaves can be removed by another. Any admin can then demote or disable
-    // the rest, so say that in your README.
+    // This lets one chief clerk remove another who has left.
     top_role: Role.chief_clerk.rank,
   },
 }

@@ -24,4 +24,8 @@
 }
 .bar-acting { background: var(--primary); color: var(--primary-foreground) }
 .bar-ended { background: var(--border) }
-.bar-upcoming { background: var(--card); outline: 1px dashed var(--primary-text); outline-offset: -1px }
+.bar-upcoming {
+  background: var(--card);
+  outline: 1px dashed var(--primary-text);
+  outline-offset: -1px;
+}

@@ -35,10 +35,9 @@ pub fn refusal(case: Case, account_id: Str, party_id: Str, audience: Audience, d
 
   if case.is_closed { return "This case is closed, and takes no more filings." }
   client = case.party(party_id) else return "That party has been removed from the case."
-  if client.signs_in_as(account_id) and not client.is_represented_by(account_id, day) {
+  if not client.is_represented_by(account_id, day) {
+    if not client.signs_in_as(account_id) { return "You don't represent that party today." }
     if client.is_represented_on(day) { return "You have a lawyer, so they have to file for you." }
-  } else if not client.is_represented_by(account_id, day) {
-    return "You don't represent that party today."
   }
 
   if audience is :lawyers_only and case.has_party(account_id) {
