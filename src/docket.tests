@@ -98,7 +98,7 @@ test "a party's docket lists every filing, and opens only the ordinary ones" wit
 
     tab.click("Answer")
     expect tab.is_visible("The text of Answer.") and tab.is_visible("Filed by dee")
-    expect tab.texts(css(".issued b")) == ["pat", "dee"]
+    expect tab.texts(css(".issued li p")) == ["pat · Defendant", "dee · Defendant"]
     expect tab.texts(css(".issued .service")) == ["Through lee", "In person, through their account"]
 
     tab.back()

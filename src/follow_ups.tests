@@ -118,6 +118,25 @@ test "a start date in the past flags the filings that the lawyer missed" {
   })
 }
 
+test "a correction flags a copy that was posted, and doesn't flag it again once it's excused" {
+  play(() => {
+    (suit, pat, lee, _) = contested_suit()
+    acme = suit.add_party("Acme")
+    suit.set_address(acme, "1 Quay St")
+    wait(24h)
+    _ = suit.file(lee.client, pat.party_id)
+    expect suit.clerk.send(Server.follow_ups.serve(first_task(suit))) fails e
+      and e.message.contains("nobody new")
+    suit.clerk.send(Server.follow_ups.mark_posted(first_task(suit)))
+    _ = suit.appoint(enrolled("max"), acme, march_term(1))
+    expect corrected_filings(suit) == [1]
+
+    suit.clerk.send(Server.follow_ups.excuse(first_task(suit), "Max has a copy."))
+    suit.set_address(acme, "2 Quay St")
+    expect open_tasks(suit).is_empty()
+  })
+}
+
 test "unlinking the wrong account flags the filings that were served on it" {
   play(() => {
     (suit, pat, lee, dee) = contested_suit()

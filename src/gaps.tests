@@ -3,6 +3,7 @@ import server/scenarios
 import ./cases
 import ./main { play }
 import ./model/party { Term, march, march_term }
+import ./people { invited }
 import ./scenes { enrolled, new_suit }
 
 with scenarios
@@ -34,5 +35,14 @@ test "the desk lists who has no recipient now, and who won't within 30 days" wit
     suit.clerk.send(Server.cases.set_closed(suit.id, true))
     expect suit.clerk.send(Server.gaps.list()).is_empty()
     expect lee.client.send(Server.gaps.list()) fails e and e.kind is :forbidden
+  })
+}
+
+test "a clerk isn't warned about a case that names them" {
+  play(() => {
+    (suit, (cy, cy_id)) = (new_suit(), invited("cy", :clerk))
+    _ = (suit.add_party("Cy", cy_id), suit.add_party("Acme"))
+    expect suit.clerk.send(Server.gaps.list()).size == 1
+    expect cy.send(Server.gaps.list()).is_empty()
   })
 }

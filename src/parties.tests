@@ -2,7 +2,7 @@ import test_tabs { css }
 import server/scenarios
 import ./main { play }
 import ./people { id_of, invited }
-import ./scenes { new_suit }
+import ./scenes { enrolled, new_suit }
 import ./roster
 import ./cases
 
@@ -101,5 +101,15 @@ test "a party who is on a service list can't be removed" {
     _ = suit.file(pat.client, pat.party_id)
     removing = Server.parties.remove(suit.id, acme, Seen.of(suit.details_of(acme)))
     expect suit.clerk.send(removing) fails e and e.message.contains("on a service list")
+  })
+}
+
+test "a party who has a lawyer on record can't be removed" {
+  play(() => {
+    suit = new_suit()
+    acme = suit.add_party("Acme")
+    _ = suit.appoint(enrolled("lee"), acme)
+    removing = Server.parties.remove(suit.id, acme, Seen.of(suit.details_of(acme)))
+    expect suit.clerk.send(removing) fails e and e.message.contains("has lawyers on record")
   })
 }

@@ -90,3 +90,14 @@ test "the chart puts each lawyer's bar at their dates" with test_tabs {
     expect tab.texts(css(".ends small")) == ["Mar 1, 2027", "Apr 20, 2027"]
   })
 }
+
+test "a lawyer who is off the record isn't told a party's address" {
+  play(() => {
+    (suit, lee) = (new_suit(), enrolled("lee"))
+    acme = suit.add_party("Acme")
+    _ = suit.appoint(lee, acme, march_term(1, 1))
+    suit.set_address(acme, "1 Quay St")
+    reply = lee.client.post_call(Server.roster.list(suit.id))
+    expect reply.contains("Acme") and not reply.contains("Quay")
+  })
+}
