@@ -9,6 +9,7 @@ The brief leaves these open. Each has the answer that the app gives today.
 4. **May a party know that a lawyers-only filing exists?** Yes. They see its number, date, filer and service list, but neither its title nor its text.
 5. **Is the docket public?** No. A case is seen only by clerks and the people that it names.
 6. **Can a party be dismissed from a case?** Not yet. Once a service list has named a party, they're on every later one.
+7. **May one lawyer act for opposing parties?** The app allows it, and leaves conflicts of interest to the court.
 
 ## Rules that always hold
 
@@ -28,11 +29,11 @@ The brief leaves these open. Each has the answer that the app gives today.
 
 ### Serving
 - Every party is on every service list once: through their lawyers, in person, or as a flag for the clerk.
-- A party who has a lawyer is never served directly.
+- No list or late service names a party directly on a day when they have a lawyer.
 - Nobody is served as a party's lawyer unless they act for that party on that day.
 - A lawyers-only filing is never served on a party.
 - A filing and its service list stay exactly as issued. What the clerk does later is added below the list, and stays too.
-- A flag stays on the clerk's desk until a clerk serves the party or records why not.
+- A flag stays on the clerk's desk until a clerk serves the party or records why not, even if the case is closed.
 
 ### Recording
 - Nobody files in someone else's name, for a party that they don't speak for today, or in a closed case.
@@ -41,3 +42,18 @@ The brief leaves these open. Each has the answer that the app gives today.
 - Every change to a case is in its history, which is never rewritten.
 - Only a clerk changes a name, or puts someone on the roll of lawyers.
 - Only the chief clerk changes the court's settings. Once there's a case, that never turns the court's date back.
+
+## Other rules that a user would notice
+- A party with no lawyer is served through their account, or by post if they can't sign in. With neither, they're flagged. Both ways count as "in person".
+- A party with no lawyer is always flagged for a lawyers-only filing, and can't enter one.
+- An account that's disabled, or whose invitation hasn't been accepted, is never a recipient. If that's true of all of a party's lawyers, the party is flagged.
+- The filer's own party is on the list too. The filer gets no mail, and no copy in their inbox.
+- A filing is refused if its list has changed since the filer saw it. A title has up to 150 characters, and a text up to 10,000.
+- A party or a lawyer who joins late can read the earlier filings that their standing allows, but isn't served with them.
+- A list shows a postal address, and a follow-up shows a clerk's reason, to everyone who can see that filing's entry.
+- If a clerk backdates a lawyer's dates, strikes their entry or changes a party's account, each copy that went to the wrong person is flagged afresh. A lawyer who joined or left on the day of service is taken to have done so afterward.
+- If a party gets a lawyer or a new address before their copy is posted, the desk offers to serve them that way instead.
+- A lawyer's terms for one party can't overlap. A lawyer can't leave the roll until all of their terms have ended.
+- A party can be removed only if no list names them and they have no lawyer on record. An invitation can't be withdrawn while a case names that account.
+- A clerk can't edit or disable an account that's in a case which names the clerk, and that case isn't on their desk.
+- No two cases have the same number, whatever its capitals. Clerks can still correct a closed case.
