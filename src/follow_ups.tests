@@ -137,6 +137,19 @@ test "a correction flags a copy that was posted, and doesn't flag it again once 
   })
 }
 
+test "a correction doesn't flag a copy that was excused in place of being posted" {
+  play(() => {
+    (suit, pat, lee, _) = contested_suit()
+    acme = suit.add_party("Acme")
+    suit.set_address(acme, "1 Quay St")
+    wait(24h)
+    _ = suit.file(lee.client, pat.party_id)
+    suit.clerk.send(Server.follow_ups.excuse(first_task(suit), "They've waived service."))
+    _ = suit.appoint(enrolled("max"), acme, march_term(1))
+    expect open_tasks(suit).is_empty()
+  })
+}
+
 test "unlinking the wrong account flags the filings that were served on it" {
   play(() => {
     (suit, pat, lee, dee) = contested_suit()
