@@ -27,7 +27,7 @@ A chief clerk appoints other clerks, and can demote or disable another chief.
 
 | Proved | Only tested |
 |-|-|
-| Just one function can open a saved filing's title and text. It never opens a lawyers-only filing to a party, or to a lawyer who has left or hasn't started, and opens nothing to a stranger. It opens every filing to acting lawyers, and ordinary ones to parties. | That each query passes it the real time, and the court's date for that time. That no reply or mail gives the text away otherwise. Which ordinary filings a former lawyer keeps. |
+| Just one function can open a saved filing's title and text. It never opens a lawyers-only filing to a party, or to a lawyer who has left or hasn't started, and opens nothing to a stranger. It opens every filing to acting lawyers, and ordinary ones to parties. | That a filing is saved with its text and the audience that was chosen. That each query passes it the real time, and the court's date for that time. That no reply or mail gives the text away otherwise. Which ordinary filings a former lawyer keeps. |
 | Every new service list has a line for each party. A party with acting lawyers is served through just those who can sign in, or else flagged. A lawyers-only filing is never served on a party. A clerk's later service follows the same rules. | Knowing who can sign in, the names on a list, the inbox and the mail. |
 | No change alters or removes a filing or its list. Follow-ups are only added, and only by a clerk whom the case doesn't name. | That flags reach the desk, the 30-day warnings, and the flags that a correction to the record raises. |
 | A filing is saved under its filer's own account, in an open case, for a party that they speak for that day. | That a filing which is sent twice is entered once, even across a crash. |
