@@ -8,6 +8,7 @@ import ./model/court_case { Case, Standing }
 import ./model/entry { Entry }
 import ./model/filing { Document }
 import ./model/party { Party }
+import ./model/plain
 import ./model/service { Audience }
 import ./roles { Role }
 import ./state { HistoryNote, State }
@@ -37,7 +38,7 @@ pub fn visit(db: State, user: User, now: Moment, case_id: Str) -> Visit {
       and result.today == db.court.date_at(now)
   }
 
-  claim if succeeds { result.is_clerk or result.case.names(user.id) }
+  claim if succeeds { result.is_clerk or plain.is_named(result.case, user.id) }
 
   case = db.cases.get(case_id) else fail calls.not_found(no_such_case)
   is_clerk = user.role >= Role.clerk.rank

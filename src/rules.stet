@@ -1,9 +1,11 @@
 // The tests behind `State.rules`, which names them. Each compares the saved data before and after a
-// change, and returns whether the change is allowed.
+// change, and returns whether the change is allowed. They ask model/plain.stet who is in a case,
+// and not the helpers that the mutations use.
 import server/saved_state { Tx }
 import ./model/court_case { Case }
 import ./model/filing { Filing }
 import ./model/person { Profile }
+import ./model/plain
 import ./model/service { service_for, service_list }
 import ./roles { Role }
 import ./state { State }
@@ -35,13 +37,16 @@ pub fn only_clerks_keep_roll(before: State, after: State, tx: Tx) -> Bool {
 pub fn only_clerks_keep_cases(before: State, after: State, tx: Tx) -> Bool {
   after.cases.all_changes(before.cases, (_, was, now) => {
     changed = now else return false
-    was_named = was is some(original) and original.names(tx.user_id)
-    is_by_clerk(tx) and not was_named and not changed.names(tx.user_id)
+    was_named = was is some(original) and plain.is_named(original, tx.user_id)
+    is_by_clerk(tx) and not was_named and not plain.is_named(changed, tx.user_id)
   })
 }
 
 pub fn no_party_is_a_lawyer(before: State, after: State) -> Bool {
-  after.cases.all_changes(before.cases, (_, _, now) => now?.has_party_as_lawyer() != true)
+  after.cases.all_changes(before.cases, (_, _, now) => {
+    changed = now else return true
+    plain.no_lawyer_is_a_party(changed)
+  })
 }
 
 pub fn history_is_complete(before: State, after: State) -> Bool {
@@ -64,7 +69,7 @@ pub fn filers_speak_for_their_party(before: State, after: State, tx: Tx) -> Bool
   all_new_filings(before, after, (case, new) => {
     new.filer_id == tx.user_id
       and new.filed == after.court.stamp(tx.now)
-      and filing.refusal(case, tx.user_id, new.party_id, new.audience, new.filed.day) is none
+      and plain.may_file(case, tx.user_id, new.party_id, new.audience, new.filed.day)
   })
 }
 
@@ -92,7 +97,9 @@ fn all_new_filings(before: State, after: State, is_right: fn(Case, Filing) -> Bo
 pub fn only_clerks_add_follow_ups(before: State, after: State, tx: Tx) -> Bool {
   after.entries.all_changes(before.entries, (key, was, now) => {
     (earlier, current) = (was?.follow_ups else [], now?.follow_ups else [])
-    is_neutral = is_by_clerk(tx) and after.cases.get(key.0)?.names(tx.user_id) == false
+    is_neutral = is_by_clerk(tx)
+      and after.cases.get(key.0) is some(case)
+      and not plain.is_named(case, tx.user_id)
     current == earlier
       or (is_neutral and current.size > earlier.size and current[..earlier.size] == earlier)
   })
@@ -105,7 +112,8 @@ pub fn late_service_follows_the_record(before: State, after: State, tx: Tx) -> B
     entry.follow_ups[min(earlier.size, entry.follow_ups.size)..].all(added => {
       :served(how) = added.step else return true
       how is :flagged(_)
-        or (after.cases.get(key.0)?.party(added.party_id) is some(party)
+        or (after.cases.get(key.0) is some(case)
+          and plain.party_in(case, added.party_id) is some(party)
           and how
             == service_for(party, entry.filing.audience, after.court.date_at(tx.now), after.people))
     })

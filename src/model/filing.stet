@@ -2,6 +2,7 @@
 import time { Date }
 import ./court { Stamp }
 import ./court_case { Case }
+import ./plain
 import ./service { Audience, ServiceLine }
 
 pub type Title = Text
@@ -26,12 +27,7 @@ pub data Filing {
 
 // Returns why someone may not file this, or none if they may.
 pub fn refusal(case: Case, account_id: Str, party_id: Str, audience: Audience, day: Date) -> Str? {
-  claim (result is none)
-    == (not case.is_closed
-      and case.party(party_id) is some(it)
-      and (it.is_represented_by(account_id, day)
-        or (it.signs_in_as(account_id) and not it.is_represented_on(day)))
-      and (audience is :everyone or not case.has_party(account_id)))
+  claim (result is none) == plain.may_file(case, account_id, party_id, audience, day)
 
   if case.is_closed { return "This case is closed, and takes no more filings." }
   client = case.party(party_id) else return "That party has been removed from the case."

@@ -34,7 +34,6 @@ pub fn Term.stage_on(self, day: Date) -> Stage {
 }
 
 pub fn Term.covers(self, day: Date) -> Bool {
-  // The claims about reading and serving all call this, so only this one would notice a slip here.
   claim result == (@starts <= day and if @stops is some(stops) { day < stops })
 
   @stage_on(day) is :acting

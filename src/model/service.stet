@@ -3,6 +3,7 @@ import time { Date }
 import ./court_case { Case }
 import ./party { Party, Side }
 import ./person { People, can_sign_in, name_of }
+import ./plain
 
 // Who a filing is for.
 pub type Audience = everyone | lawyers_only
@@ -55,31 +56,34 @@ pub fn service_for(client: Party, audience: Audience, day: Date, people: People)
   // Those who are served as counsel are the party's lawyers on that day who can sign in: all of
   // them, nobody else, and at least one.
   claim every it in client.appearances {
-    if it.term.covers(day) and can_sign_in(people, it.lawyer_id) {
+    if plain.is_in_term(it.term, day) and plain.is_reachable(people, it.lawyer_id) {
       result is :through_counsel(lawyers) and lawyers.any(one => one.account_id == it.lawyer_id)
     }
   }
 
   claim if result is :through_counsel(lawyers) {
     not lawyers.is_empty() and every it in lawyers {
-      client.is_represented_by(it.account_id, day) and can_sign_in(people, it.account_id)
+      plain.acts_for(client, it.account_id, day) and plain.is_reachable(people, it.account_id)
     }
   }
 
   // A party is never sent a lawyers-only filing, or approached behind their lawyer's back.
-  spec may_serve_directly = audience is :everyone and not client.is_represented_on(day)
+  spec may_serve_directly = audience is :everyone and not plain.has_counsel(client, day)
   claim if result is :in_person(them) {
     may_serve_directly
-      and client.signs_in_as(them.account_id)
-      and can_sign_in(people, them.account_id)
+      and client.details.account_id == them.account_id
+      and plain.is_reachable(people, them.account_id)
   }
 
-  claim if result is :by_post(to) { may_serve_directly and client.details.address == to }
+  spec can_use_account =
+    client.details.account_id is some(theirs) and plain.is_reachable(people, theirs)
+  claim if result is :by_post(to) {
+    may_serve_directly and client.details.address == to and not can_use_account
+  }
 
   // A party isn't flagged if they could have been served directly.
   claim if result is :flagged(_) and may_serve_directly {
-    client.details.address is none
-      and if client.details.account_id is some(theirs) { not can_sign_in(people, theirs) }
+    client.details.address is none and not can_use_account
   }
 
   if client.is_represented_on(day) {
@@ -110,7 +114,7 @@ pub proof fn recipients_may_read(
   is_clerk: Bool,
 ) {
   require 0 <= at < case.parties.size
-  require not case.has_party_as_lawyer()  // `State.rules` keeps this true of every saved case.
+  require plain.no_lawyer_is_a_party(case)  // `State.rules` keeps this true of every saved case.
   claim every id in service_for(case.parties[at], audience, day, people).account_ids() {
     case.standing_of(id, is_clerk, day) is :counsel
       or (case.standing_of(id, is_clerk, day) is :party and audience is :everyone)

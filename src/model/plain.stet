@@ -1,0 +1,61 @@
+// What the words in NOTES.md mean, spelled out from the saved fields. Rules and claims are written
+// in these, and the code that they judge has helpers of its own. Never have one call the other,
+// however alike they look, or one slip would change both.
+import time { Date }
+import ./court_case { Case }
+import ./party { Party, Term }
+import ./person { People }
+import ./service { Audience }
+
+// ## Who is in a case
+
+pub fn is_in_term(term: Term, day: Date) -> Bool {
+  term.starts <= day and not (term.stops is some(stops) and stops <= day)
+}
+
+pub fn acts_for(client: Party, account_id: Str, day: Date) -> Bool {
+  client.appearances.any(it => it.lawyer_id == account_id and is_in_term(it.term, day))
+}
+
+pub fn has_counsel(client: Party, day: Date) -> Bool {
+  client.appearances.any(it => is_in_term(it.term, day))
+}
+
+pub fn is_party(case: Case, account_id: Str) -> Bool {
+  case.parties.any(it => it.details.account_id == account_id)
+}
+
+// This is true before they start, and after they've left.
+pub fn is_lawyer(case: Case, account_id: Str) -> Bool {
+  case.parties.any(client => client.appearances.any(it => it.lawyer_id == account_id))
+}
+
+pub fn is_acting(case: Case, account_id: Str, day: Date) -> Bool {
+  case.parties.any(client => acts_for(client, account_id, day))
+}
+
+pub fn is_named(case: Case, account_id: Str) -> Bool {
+  is_party(case, account_id) or is_lawyer(case, account_id)
+}
+
+pub fn no_lawyer_is_a_party(case: Case) -> Bool {
+  case.parties.all(client => client.appearances.all(it => not is_party(case, it.lawyer_id)))
+}
+
+pub fn party_in(case: Case, party_id: Str) -> Party? {
+  case.parties.first_where(it => it.id == party_id)
+}
+
+pub fn is_reachable(people: People, account_id: Str) -> Bool {
+  people.get(account_id) is some(it) and not (it.is_invited or it.is_disabled)
+}
+
+// ## Filing
+
+pub fn may_file(case: Case, account_id: Str, party_id: Str, audience: Audience, day: Date) -> Bool {
+  client = party_in(case, party_id) else return false
+  is_for_self = client.details.account_id == account_id and not has_counsel(client, day)
+  not case.is_closed
+    and (acts_for(client, account_id, day) or is_for_self)
+    and (audience is :everyone or not is_party(case, account_id))
+}
