@@ -3,7 +3,7 @@
 import calls
 import time { Date }
 import server/backend { Tx, User }
-import server/private_rows
+import server/private_rows { Private }
 import ./model/court_case { Case, Standing }
 import ./model/entry { Entry }
 import ./model/filing { Document }
@@ -177,7 +177,27 @@ pub fn document(db: State, by: Visit, number: Int) -> Document? {
     result is not none
   }
 
+  // It opens just what NOTES.md says, so a lawyer who has left keeps only the ordinary filings that
+  // were served on them, and a clerk whom the case doesn't name reads them all.
+  claim (result is not none)
+    == (is_saved
+      and db.entries.get((by.case_id, number)) is some(found)
+      and plain.may_read(by.case, found, by.account_id, by.is_clerk, by.today))
+
+  // What it opens is this filing's own document.
+  claim if result is some(opened) {
+    db.documents.get((by.case_id, number)) == Private(by.case_id, opened)
+  }
+
   if by.sight_of(try db.entries.get((by.case_id, number))) is not :document { return none }
   stored = try db.documents.get((by.case_id, number))
   stored.read(private_rows.read_as(by.case_id))
+}
+
+// The same rule from a query's side, which also covers finding the case and the court's date.
+pub spec fn may_read_now(db: State, user: User, now: Moment, case_id: Str, number: Int) -> Bool {
+  db.cases.get(case_id) is some(case)
+    and db.entries.get((case_id, number)) is some(found)
+    and db.documents.get((case_id, number))?.owner == case_id
+    and plain.may_read(case, found, user.id, user.role >= Role.clerk.rank, db.court.date_at(now))
 }

@@ -2,9 +2,10 @@
 import fields
 import time { Date }
 import server/backend { Now, User }
+import server/private_rows { Private }
 import ./access
 import ./model/entry { FollowUp }
-import ./model/filing { Filing }
+import ./model/filing { Document, Filing }
 import ./model/service { Audience }
 import ./state { State }
 
@@ -21,6 +22,12 @@ pub data DocketRow {
 pub DocketRow is fields.Fields
 
 export query list(user: User, now: Now, db: State, case_id: Text) -> List<DocketRow> {
+  claim if succeeds {
+    every row in result {
+      (row.title is not none) == access.may_read_now(db, user, now, case_id, row.number)
+    }
+  }
+
   visit = access.visit(db, user, now, case_id)
   access.entries(db, visit).map(((number, entry)) => DocketRow {
     number,
@@ -43,6 +50,17 @@ pub data ShownFiling {
 }
 
 export query one(user: User, now: Now, db: State, case_id: Text, number: Int) -> ShownFiling {
+  // It shows the saved title and text to everyone who may read them now, and to nobody else.
+  claim (succeeds and result.document is not none)
+    == access.may_read_now(db, user, now, case_id, number)
+  claim if succeeds and result.document is some(shown) {
+    db.documents.get((case_id, number))
+      == Private(case_id, Document { title: shown.title, text: shown.text })
+  }
+
+  // The list that it shows is the one that was issued.
+  claim if succeeds { db.entries.get((case_id, number))?.filing == result.filing }
+
   visit = access.visit(db, user, now, case_id)
   entry = access.one_entry(db, visit, number)
   document =

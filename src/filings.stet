@@ -6,6 +6,7 @@ import ./access
 import ./model/entry { Entry }
 import ./model/filing { Document, Filing }
 import ./model/person
+import ./model/plain
 import ./model/service { ServiceLine, service_list }
 import ./service_mail { Notice }
 import ./state { State }
@@ -38,6 +39,24 @@ export mutation enter(
   seen: Seen<List<ServiceLine>>,
   new: NewFiling,
 ) -> Int {
+  // It's saved as it was written, for the audience that was chosen, with the list that was seen.
+  claim if succeeds {
+    db.documents.get((case_id, result))
+        == Private(case_id, Document { title: new.title, text: new.text })
+      and db.entries.get((case_id, result)) is some(saved)
+      and saved.filing.audience == new.audience
+      and saved.filing.party_id == new.party_id
+      and saved.filing.service_list == seen.value
+  }
+
+  // Someone who may file is refused only if the list has changed since they saw it.
+  spec today = (old db).court.date_at((old tx).now)
+  claim if (old db).cases.get(case_id) is some(case)
+      and plain.may_file(case, user.id, new.party_id, new.audience, today)
+      and seen.value == service_list(case, new.audience, today, (old db).people) {
+    succeeds
+  }
+
   visit = access.visit(db, user, tx.now, case_id)
   if filing.refusal(visit.case, user.id, new.party_id, new.audience, visit.today) is some(reason) {
     fail calls.forbidden(reason)

@@ -1,6 +1,7 @@
 // A filing's entry on the docket: the filing as it was issued, and what the clerks have done since.
 import ./court { Stamp }
 import ./filing { Filing }
+import ./plain
 import ./service { Service, ServiceLine }
 
 pub type Reason = Text
@@ -14,6 +15,8 @@ pub data Entry { filing: Filing, follow_ups: List<FollowUp> = [] }
 
 // The accounts that have been served with it.
 pub fn Entry.recipients(self) -> Set<Text> {
+  claim every id: Text { result.has(id) == plain.was_served_on(self, id) }
+
   at_first = @filing.service_list.flat_map(line => line.service.account_ids())
   later = @follow_ups.flat_map(it => if it.step is :served(how) { how.account_ids() } else { [] })
   Set.of(at_first + later)

@@ -3,9 +3,10 @@
 // however alike they look, or one slip would change both.
 import time { Date }
 import ./court_case { Case }
+import ./entry { Entry }
 import ./party { Party, Term }
 import ./person { People }
-import ./service { Audience }
+import ./service { Audience, Service }
 
 // ## Who is in a case
 
@@ -58,4 +59,25 @@ pub fn may_file(case: Case, account_id: Str, party_id: Str, audience: Audience, 
   not case.is_closed
     and (acts_for(client, account_id, day) or is_for_self)
     and (audience is :everyone or not is_party(case, account_id))
+}
+
+// ## Reading
+
+pub spec fn goes_to(how: Service, account_id: Str) -> Bool {
+  (how is :through_counsel(lawyers) and any it in lawyers { it.account_id == account_id })
+    or (how is :in_person(them) and them.account_id == account_id)
+}
+
+pub spec fn was_served_on(found: Entry, account_id: Str) -> Bool {
+  (any line in found.filing.service_list { goes_to(line.service, account_id) })
+    or any it in found.follow_ups { it.step is :served(how) and goes_to(how, account_id) }
+}
+
+// The table in NOTES.md, under "Who may see and do what".
+pub spec fn may_read(case: Case, found: Entry, account_id: Str, is_clerk: Bool, day: Date) -> Bool {
+  is_ordinary = found.filing.audience is :everyone
+  if is_party(case, account_id) { return is_ordinary }
+  if is_acting(case, account_id, day) { return true }
+  if is_lawyer(case, account_id) { return is_ordinary and was_served_on(found, account_id) }
+  is_clerk
 }
