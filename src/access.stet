@@ -27,15 +27,18 @@ pub check Visit {
 
 pub fn Visit.standing(self) -> Standing { @case.standing_of(@account_id, @is_clerk, @today) }
 
+pub spec fn Visit.is_made_by(self, db: State, user: User, now: Moment) -> Bool {
+  db.cases.get(@case_id) == @case
+    and @account_id == user.id
+    and @is_clerk == (user.role >= Role.clerk.rank)
+    and @today == db.court.date_at(now)
+}
+
 const no_such_case = "There's no such case, or it isn't one of yours."
 
 pub fn visit(db: State, user: User, now: Moment, case_id: Str) -> Visit {
   claim if succeeds {
-    db.cases.get(case_id) == result.case
-      and result.case_id == case_id
-      and result.account_id == user.id
-      and result.is_clerk == (user.role >= Role.clerk.rank)
-      and result.today == db.court.date_at(now)
+    result.case_id == case_id and result.is_made_by(db, user, now)
   }
 
   claim if succeeds { result.is_clerk or plain.is_named(result.case, user.id) }
@@ -142,6 +145,10 @@ pub fn one_entry(db: State, by: Visit, number: Int) -> Entry {
 
 // The entries that wait for a clerk, in the cases that this one may keep.
 pub fn entries_needing(db: State, clerk: User, now: Moment) -> List<(Visit, Int, Entry)> {
+  claim if succeeds {
+    every it in result { it.0.is_made_by(db, clerk, now) }
+  }
+
   db.entries
     .all_by(it => it.needing_clerk)
     .to_list()
@@ -192,12 +199,4 @@ pub fn document(db: State, by: Visit, number: Int) -> Document? {
   if by.sight_of(try db.entries.get((by.case_id, number))) is not :document { return none }
   stored = try db.documents.get((by.case_id, number))
   stored.read(private_rows.read_as(by.case_id))
-}
-
-// The same rule from a query's side, which also covers finding the case and the court's date.
-pub spec fn may_read_now(db: State, user: User, now: Moment, case_id: Str, number: Int) -> Bool {
-  db.cases.get(case_id) is some(case)
-    and db.entries.get((case_id, number)) is some(found)
-    and db.documents.get((case_id, number))?.owner == case_id
-    and plain.may_read(case, found, user.id, user.role >= Role.clerk.rank, db.court.date_at(now))
 }

@@ -7,6 +7,7 @@ import ./access
 import ./model/entry { FollowUp }
 import ./model/filing { Document, Filing }
 import ./model/service { Audience }
+import ./privacy
 import ./state { State }
 
 // The title is none if this person may not read the filing.
@@ -24,7 +25,7 @@ pub DocketRow is fields.Fields
 export query list(user: User, now: Now, db: State, case_id: Text) -> List<DocketRow> {
   claim if succeeds {
     every row in result {
-      (row.title is not none) == access.may_read_now(db, user, now, case_id, row.number)
+      (row.title is not none) == privacy.may_read_now(db, user, now, case_id, row.number)
     }
   }
 
@@ -52,7 +53,7 @@ pub data ShownFiling {
 export query one(user: User, now: Now, db: State, case_id: Text, number: Int) -> ShownFiling {
   // It shows the saved title and text to everyone who may read them now, and to nobody else.
   claim (succeeds and result.document is not none)
-    == access.may_read_now(db, user, now, case_id, number)
+    == privacy.may_read_now(db, user, now, case_id, number)
   claim if succeeds and result.document is some(shown) {
     db.documents.get((case_id, number))
       == Private(case_id, Document { title: shown.title, text: shown.text })

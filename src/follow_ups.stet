@@ -2,10 +2,10 @@
 import calls { Seen }
 import time { Date }
 import server/backend { Now, Staff, Tx, User }
-import ./access
+import ./access { Visit }
 import ./model/court_case { Caption, Case }
 import ./model/entry { Entry, FollowUp, Step }
-import ./model/person
+import ./model/person { People }
 import ./model/service { Audience, Service, ServiceLine, service_for }
 import ./service_mail { Notice }
 import ./state { EntryKey, State }
@@ -27,24 +27,33 @@ pub data ListedTask {
 
 // Gives the oldest first.
 export query waiting(staff: Staff, now: Now, db: State) -> List<ListedTask> {
-  var listed = List<ListedTask>()
-  for (visit, number, found) in access.entries_needing(db, User.of_staff(staff), now) {
-    for line in found.filing.service_list {
-      task =
-        task_for(db, visit.case, (visit.case_id, number), found, line, visit.today) else continue
-      listed.push(ListedTask {
-        may_serve: task.may_serve(),
-        task,
-        party_name: line.party_name,
-        caption: visit.case.caption,
-        title: access.document(db, visit, number)?.title,
-        audience: found.filing.audience,
-        filed_on: found.filing.filed.day,
-      })
-    }
-  }
+  needing = access.entries_needing(db, User.of_staff(staff), now)
+  by_entry = needing.map(((visit, number, found)) => {
+    listed_tasks(db.people, visit, number, found, access.document(db, visit, number)?.title)
+  })
 
-  listed.sorted_by(it => it.filed_on)
+  by_entry.flatten().sorted_by(it => it.filed_on)
+}
+
+fn listed_tasks(
+  people: People,
+  visit: Visit,
+  number: Int,
+  found: Entry,
+  title: Text?,
+) -> List<ListedTask> {
+  found.filing.service_list.filter_map(line => {
+    task = try task_for(people, visit.case, (visit.case_id, number), found, line, visit.today)
+    ListedTask {
+      may_serve: task.may_serve(),
+      task,
+      party_name: line.party_name,
+      caption: visit.case.caption,
+      title,
+      audience: found.filing.audience,
+      filed_on: found.filing.filed.day,
+    }
+  })
 }
 
 // Serves whoever stands for the party now.
@@ -75,7 +84,7 @@ export mutation excuse(_: Staff, edit db: State, edit tx: Tx, seen: Seen<Task>, 
 fn Task.may_serve(self) -> Bool { @today is not :flagged(_) and @today != @outstanding }
 
 fn task_for(
-  db: State,
+  people: People,
   case: Case,
   key: EntryKey,
   found: Entry,
@@ -84,7 +93,7 @@ fn task_for(
 ) -> Task? {
   outstanding = try found.outstanding(line)
   party = case.party(line.party_id) else panic("a party on a service list is never removed")
-  today = service_for(party, found.filing.audience, day, db.people)
+  today = service_for(party, found.filing.audience, day, people)
   Task { case_id: key.0, number: key.1, party_id: line.party_id, outstanding, today }
 }
 
@@ -95,7 +104,7 @@ fn current_task(db: State, tx: Tx, seen: Seen<Task>) -> Task {
   found = db.entries.get((case_id, number)) else fail calls.not_found()
   line =
     found.filing.service_list.first_where(it => it.party_id == party_id) else fail calls.not_found()
-  task = task_for(db, case, (case_id, number), found, line, db.court.date_at(tx.now))
+  task = task_for(db.people, case, (case_id, number), found, line, db.court.date_at(tx.now))
     else fail calls.invalid("A clerk has already dealt with that.")
   seen.check_unchanged(task)
   task

@@ -24,31 +24,33 @@ pub ServedCopy is fields.Fields
 
 // Gives the last one served first.
 export query list(user: User, now: Now, db: State) -> List<ServedCopy> {
-  var copies = List<ServedCopy>()
-  for visit in access.own_visits(db, user, now) {
-    for (number, entry) in access.entries(db, visit) {
-      if served_copy(db, visit, number, entry) is some(found) { copies.push(found) }
-    }
-  }
-
-  copies.sorted_by(it => it.served.moment).reversed()
+  by_case = access.own_visits(db, user, now).map(visit => copies_in(db, visit))
+  by_case.flatten().sorted_by(it => it.served.moment).reversed()
 }
 
-// Returns none if the filing wasn't served on the visitor, or is their own.
-fn served_copy(db: State, visit: Visit, number: Int, found: Entry) -> ServedCopy? {
-  if found.filing.filer_id == visit.account_id { return none }
-  served = try found.first_served_on(visit.account_id)
-  title = access.document(db, visit, number)?.title
-  ServedCopy {
-    case_id: visit.case_id,
-    number,
-    caption: visit.case.caption,
-    title,
-    audience: found.filing.audience,
-    filer_name: found.filing.filer_name,
-    served,
-    is_new: title is not none and not db.opened.has((visit.account_id, visit.case_id, number)),
-  }
+// Titles are fetched last, by a `map`, which is the shape that privacy.stet's proof can follow.
+fn copies_in(db: State, visit: Visit) -> List<ServedCopy> {
+  served_on(access.entries(db, visit), visit.account_id).map(((number, found, served)) => {
+    title = access.document(db, visit, number)?.title
+    ServedCopy {
+      case_id: visit.case_id,
+      number,
+      caption: visit.case.caption,
+      title,
+      audience: found.filing.audience,
+      filer_name: found.filing.filer_name,
+      served,
+      is_new: title is not none and not db.opened.has((visit.account_id, visit.case_id, number)),
+    }
+  })
+}
+
+// Leaves out their own filings.
+fn served_on(entries: [(Int, Entry)], account_id: Str) -> List<(Int, Entry, Stamp)> {
+  entries.filter_map(((number, found)) => {
+    if found.filing.filer_id == account_id { return none }
+    (number, found, try found.first_served_on(account_id))
+  })
 }
 
 export query count_new(user: User, now: Now, db: State) -> Int {

@@ -63,18 +63,18 @@ pub fn may_file(case: Case, account_id: Str, party_id: Str, audience: Audience, 
 
 // ## Reading
 
-pub spec fn goes_to(how: Service, account_id: Str) -> Bool {
-  (how is :through_counsel(lawyers) and any it in lawyers { it.account_id == account_id })
+pub fn goes_to(how: Service, account_id: Str) -> Bool {
+  (how is :through_counsel(lawyers) and lawyers.any(it => it.account_id == account_id))
     or (how is :in_person(them) and them.account_id == account_id)
 }
 
-pub spec fn was_served_on(found: Entry, account_id: Str) -> Bool {
-  (any line in found.filing.service_list { goes_to(line.service, account_id) })
-    or any it in found.follow_ups { it.step is :served(how) and goes_to(how, account_id) }
+pub fn was_served_on(found: Entry, account_id: Str) -> Bool {
+  found.filing.service_list.any(line => goes_to(line.service, account_id))
+    or found.follow_ups.any(it => it.step is :served(how) and goes_to(how, account_id))
 }
 
 // The table in NOTES.md, under "Who may see and do what".
-pub spec fn may_read(case: Case, found: Entry, account_id: Str, is_clerk: Bool, day: Date) -> Bool {
+pub fn may_read(case: Case, found: Entry, account_id: Str, is_clerk: Bool, day: Date) -> Bool {
   is_ordinary = found.filing.audience is :everyone
   if is_party(case, account_id) { return is_ordinary }
   if is_acting(case, account_id, day) { return true }
