@@ -1,12 +1,14 @@
 import server/access_test { Customer }
-import server/scenarios { TestClient, anonymous }
-import server/two_worlds
+import server/scenarios { TestClient, anonymous, wait }
+import server/two_worlds { Worlds }
 import ./account { joined, signed_in }
 import ./counsel { Appointment }
+import ./follow_ups { open_tasks }
+import ./inbox
 import ./model/party { march_term }
 import ./main { play }
-import ./people { invited }
-import ./scenes { contested_suit, enrolled, new_suit }
+import ./people { id_of, invited }
+import ./scenes { Lawyer, Suit, contested_suit, enrolled, new_suit }
 
 // This fails if a user can see or change what's another's, or use what's only for staff. It finds
 // each export by itself. If the app is meant to share
@@ -42,18 +44,64 @@ test "no route tells a party or a former lawyer what a lawyers-only filing says"
     ((suit, pat, lee, dee), max) = (contested_suit(), enrolled("max"))
     appearance = suit.appoint(max, dee.party_id)
     outsiders = [copy pat.client, copy dee.client, copy max.client]
-    _ = worlds.secretly_either(
-      owner: lee.client,
-      outsiders: outsiders,
-      () => lee.client.post_call(
-        suit.filing_call(lee.client, pat.party_id, :lawyers_only, "Offer")
-      ),
-      () => lee.client.post_call(
-        suit.filing_call(lee.client, pat.party_id, :lawyers_only, "Ultimatum")
-      ),
-    )
+    file_secretly(edit worlds, suit, lee, pat.party_id, outsiders)
     suit.set_term(appearance, march_term(1, 1))
     for outsider in outsiders { try_to_appoint(outsider, suit.id, dee.party_id, max.id) }
+  })
+}
+
+// Has Lee enter one lawyers-only filing or another.
+fn file_secretly(
+  edit worlds: Worlds,
+  suit: Suit,
+  lee: Lawyer,
+  party_id: Str,
+  outsiders: [TestClient],
+) {
+  _ = worlds.secretly_either(
+    owner: lee.client,
+    outsiders: outsiders,
+    () => lee.client.post_call(suit.filing_call(lee.client, party_id, :lawyers_only, "Offer")),
+    () => lee.client.post_call(suit.filing_call(lee.client, party_id, :lawyers_only, "Ultimatum")),
+  )
+}
+
+// Nothing is saved at midnight, so only the date shuts Olga out. She was served, and had read it.
+test "no route tells a lawyer who hasn't started, or whose term ran out at midnight"
+    with scenarios {
+  set_time_limit(5m)
+  two_worlds.run(play, worlds => {
+    ((suit, pat, lee, dee), olga, sam) = (contested_suit(), enrolled("olga"), enrolled("sam"))
+    _ = suit.appoint(olga, dee.party_id, march_term(1, 2))
+    _ = suit.appoint(sam, dee.party_id, march_term(3))
+    outsiders = [copy olga.client, copy sam.client]
+    file_secretly(edit worlds, suit, lee, pat.party_id, outsiders)
+    olga.client.send(Server.inbox.mark_opened(suit.id, 1))
+    wait(15h)
+    expect suit.titles_for(olga.client) == ["(withheld)"]
+    for outsider in outsiders { try_to_appoint(outsider, suit.id, dee.party_id, sam.id) }
+  })
+}
+
+// Dee has no lawyer, so the filing is on the desk, with its title.
+test "no route tells a clerk whom the case names, as a party or as a former lawyer" with scenarios {
+  set_time_limit(10m)
+  two_worlds.run(play, worlds => {
+    ((suit, pat, lee, dee), max) = (contested_suit(), enrolled("max"))
+    appearance = suit.appoint(max, pat.party_id)
+    suit.clerk.send(Server.people.set_role(dee.account_id, :chief_clerk))
+    suit.clerk.send(Server.people.set_role(max.id, :clerk))
+    outsiders = [copy dee.client, copy max.client]
+    file_secretly(edit worlds, suit, lee, pat.party_id, outsiders)
+    suit.set_term(appearance, march_term(1, 1))
+    expect open_tasks(suit).size == 1
+    for outsider in outsiders {
+      try_to_appoint(outsider, suit.id, dee.party_id, max.id)
+
+      // two_worlds can't make up a withdrawal either.
+      suit.clerk.send(Server.people.invite("Ivy", "ivy@example.com", :member))
+      outsider.send(Server.people.withdraw(id_of(suit.clerk, "ivy")))
+    }
   })
 }
 
