@@ -11,7 +11,7 @@ import ./model/party { Party }
 import ./model/plain
 import ./model/service { Audience }
 import ./roles { Role }
-import ./state { HistoryNote, State }
+import ./state { EntryKey, HistoryNote, State }
 
 // ## Cases
 
@@ -41,7 +41,9 @@ pub fn visit(db: State, user: User, now: Moment, case_id: Str) -> Visit {
     result.case_id == case_id and result.is_made_by(db, user, now)
   }
 
-  claim if succeeds { result.is_clerk or plain.is_named(result.case, user.id) }
+  claim succeeds
+    == (db.cases.get(case_id) is some(saved)
+      and (user.role >= Role.clerk.rank or plain.is_named(saved, user.id)))
 
   case = db.cases.get(case_id) else fail calls.not_found(no_such_case)
   is_clerk = user.role >= Role.clerk.rank
@@ -143,10 +145,34 @@ pub fn one_entry(db: State, by: Visit, number: Int) -> Entry {
   fail calls.not_found("There's no such filing, or it isn't one that you may see.")
 }
 
+pub spec fn is_neutral(db: State, clerk: User, case_id: Str) -> Bool {
+  clerk.role >= Role.clerk.rank
+    and db.cases.get(case_id) is some(case)
+    and not plain.is_named(case, clerk.id)
+}
+
 // The entries that wait for a clerk, in the cases that this one may keep.
 pub fn entries_needing(db: State, clerk: User, now: Moment) -> List<(Visit, Int, Entry)> {
+  claim if clerk.role >= Role.clerk.rank and every key: EntryKey {
+    if db.entries.has(key) { db.cases.has(key.0) }
+  } {
+    succeeds
+  }
+
   claim if succeeds {
     every it in result { it.0.is_made_by(db, clerk, now) }
+  }
+
+  claim if succeeds {
+    every key: EntryKey {
+      if is_neutral(db, clerk, key.0)
+          and db.entries.get(key) is some(found)
+          and found.needs_clerk() {
+        any it in result {
+          it.0.case_id == key.0 and it.1 == key.1 and identical(it.2, found)
+        }
+      }
+    }
   }
 
   db.entries

@@ -6,7 +6,9 @@ import ./access { Visit }
 import ./model/court_case { Caption, Case }
 import ./model/entry { Entry, FollowUp, Step }
 import ./model/person { People }
+import ./model/plain
 import ./model/service { Audience, Service, ServiceLine, service_for }
+import ./roles { Role }
 import ./service_mail { Notice }
 import ./state { EntryKey, State }
 
@@ -27,12 +29,49 @@ pub data ListedTask {
 
 // Gives the oldest first.
 export query waiting(staff: Staff, now: Now, db: State) -> List<ListedTask> {
+  // Every open flag and unposted copy is on the desk of every clerk whom its case doesn't name.
+  claim if succeeds {
+    every key: EntryKey {
+      if access.is_neutral(db, User.of_staff(staff), key.0) and db.entries.get(key) is some(found) {
+        every line in found.filing.service_list {
+          if plain.has_open_flag(found, line) or plain.awaits_post(found, line) {
+            any it in result { it.task.is_for(key, found, line) }
+          }
+        }
+      }
+    }
+  }
+
+  // A clerk is never refused their desk, as long as each entry has its case.
+  claim if staff.role >= Role.clerk.rank and every key: EntryKey {
+    if db.entries.has(key) { db.cases.has(key.0) }
+  } {
+    succeeds
+  }
+
   needing = access.entries_needing(db, User.of_staff(staff), now)
   by_entry = needing.map(((visit, number, found)) => {
     listed_tasks(db.people, visit, number, found, access.document(db, visit, number)?.title)
   })
 
-  by_entry.flatten().sorted_by(it => it.filed_on)
+  listed = by_entry.flatten().sorted_by(it => it.filed_on)
+
+  // Sorting loses no entry's tasks.
+  prove every (visit, number, found) in needing {
+    every line in found.filing.service_list {
+      if found.outstanding(line) is not none {
+        any it in listed { it.task.is_for((visit.case_id, number), found, line) }
+      }
+    }
+  }
+
+  listed
+}
+
+spec fn Task.is_for(self, key: EntryKey, found: Entry, line: ServiceLine) -> Bool {
+  (@case_id, @number) == key
+    and @party_id == line.party_id
+    and found.outstanding(line) == @outstanding
 }
 
 fn listed_tasks(
@@ -42,6 +81,12 @@ fn listed_tasks(
   found: Entry,
   title: Text?,
 ) -> List<ListedTask> {
+  claim every line in found.filing.service_list {
+    if found.outstanding(line) is not none {
+      any it in result { it.task.is_for((visit.case_id, number), found, line) }
+    }
+  }
+
   found.filing.service_list.filter_map(line => {
     task = try task_for(people, visit.case, (visit.case_id, number), found, line, visit.today)
     ListedTask {

@@ -2,6 +2,7 @@
 import calls
 import server/backend { Tx }
 import ./model/corrections
+import ./model/court { Stamp }
 import ./model/court_case { Case }
 import ./model/person
 import ./state { Entries, EntryKey, HistoryNote, State }
@@ -30,10 +31,14 @@ pub fn save(edit db: State, edit tx: Tx, case_id: Str, case: Case, summary: Str)
 }
 
 fn flag_stray_copies(edit entries: Entries, case_id: Str, case: Case, note: HistoryNote) {
-  claim every key: EntryKey { only_gains_flags(old entries, entries, case_id, key) }
+  claim every key: EntryKey {
+    only_gains_flags(old entries, entries, case_id, note.made, key)
+  }
 
   for key in entries.all().under(case_id).keys() {
-    invariant every other: EntryKey { only_gains_flags(old entries, entries, case_id, other) }
+    invariant every other: EntryKey {
+      only_gains_flags(old entries, entries, case_id, note.made, other)
+    }
 
     var entry = entries.get(key) else continue
     flags = corrections.flags_for(entry, case, note.made, note.clerk)
@@ -43,7 +48,13 @@ fn flag_stray_copies(edit entries: Entries, case_id: Str, case: Case, note: Hist
   }
 }
 
-spec fn only_gains_flags(before: Entries, after: Entries, case_id: Str, key: EntryKey) -> Bool {
+spec fn only_gains_flags(
+  before: Entries,
+  after: Entries,
+  case_id: Str,
+  made: Stamp,
+  key: EntryKey,
+) -> Bool {
   if identical(after.row(key), before.row(key)) { return true }
   (some(was), some(now)) = (before.row(key), after.row(key)) else return false
   kept = was.follow_ups.size
@@ -51,5 +62,7 @@ spec fn only_gains_flags(before: Entries, after: Entries, case_id: Str, key: Ent
     and now.filing == was.filing
     and now.follow_ups.size > kept
     and now.follow_ups[..kept] == was.follow_ups
-    and every i in kept..now.follow_ups.size { now.follow_ups[i].step is :served(:flagged(_)) }
+    and every i in kept..now.follow_ups.size {
+      corrections.is_flag_on(was, made, now.follow_ups[i])
+    }
 }

@@ -119,3 +119,17 @@ pub fn late_service_follows_the_record(before: State, after: State, tx: Tx) -> B
     })
   })
 }
+
+// A correction judges a late copy by its date, and the desk finds a follow-up by its party.
+pub fn follow_ups_fit_their_entry(before: State, after: State, tx: Tx) -> Bool {
+  after.entries.all_changes(before.entries, (_, was, now) => {
+    entry = now else return true
+    earlier = was?.follow_ups else []
+    entry.follow_ups[min(earlier.size, entry.follow_ups.size)..].all(added => {
+      added.made == after.court.stamp(tx.now) and entry.filing.service_list.any(line => {
+        line.party_id == added.party_id
+          and (added.step is not :posted or (was is some(it) and plain.awaits_post(it, line)))
+      })
+    })
+  })
+}

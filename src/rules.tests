@@ -141,7 +141,7 @@ test "only its reader marks a copy as opened" {
 }
 
 fn for_dee(step: Step) -> FollowUp {
-  FollowUp { party_id: "dee", step, made: note.made, clerk: "Cy" }
+  FollowUp { party_id: "dee", step, made: Court {}.stamp(march(9).start_of_day()), clerk: "Cy" }
 }
 
 fn set_follow_ups(edit db: State, number: Int, steps: [Step]) {
@@ -161,4 +161,17 @@ test "late service follows the record" {
   to_the_party = Step.served(:by_post("1 Quay St"))
   expect broken_by("clerk", :clerk, db => set_follow_ups(edit db, 1, [to_the_party]))
     == "late service follows the record"
+}
+
+test "a follow-up is dated now, for a listed party, and only post is marked as posted" {
+  rule = "a follow-up is dated now, for a listed party, and only post is marked as posted"
+  excuse = for_dee(:excused("Why."))
+  added = each(
+    for_dee(:posted),
+    FollowUp { ..excuse, party_id: "acme" },
+    FollowUp { ..excuse, made: note.made },
+  )
+  expect broken_by("clerk", :clerk, db => {
+    _ = db.entries.update(("1", 1), it => it.follow_ups.push(added))
+  }) == rule
 }

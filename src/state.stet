@@ -141,6 +141,12 @@ pub State is saved_state.Stored {
     )
     proved require kept_late_service
 
+    kept_fitting = tx.keeps_rule(
+      "a follow-up is dated now, for a listed party, and only post is marked as posted",
+      rules.follow_ups_fit_their_entry(before, after, tx),
+    )
+    proved require kept_fitting
+
     kept_opened = tx.keeps_rule(
       "only its reader marks a copy as opened",
       rules.only_readers_mark_opened(before, after, tx),

@@ -9,7 +9,7 @@ import ./service { Service, ServiceLine }
 
 // Returns a new flag for each party whose copy of this filing went astray.
 pub fn flags_for(found: Entry, case: Case, made: Stamp, clerk: Str) -> List<FollowUp> {
-  claim every it in result { it.step is :served(:flagged(_)) }
+  claim every it in result { is_flag_on(found, made, it) }
 
   found.filing.service_list.filter(line => went_astray(found, line, case)).map(line => FollowUp {
     party_id: line.party_id,
@@ -19,21 +19,16 @@ pub fn flags_for(found: Entry, case: Case, made: Stamp, clerk: Str) -> List<Foll
   })
 }
 
-fn went_astray(found: Entry, line: ServiceLine, case: Case) -> Bool {
-  (how, day) = latest_service(found, line) else return false
-  client = case.party(line.party_id) else panic("a party on a service list is never removed")
-  not was_proper(how, client, day)
+pub spec fn is_flag_on(found: Entry, made: Stamp, it: FollowUp) -> Bool {
+  it.step == :served(:flagged(:record_corrected))
+    and it.made == made
+    and any line in found.filing.service_list { line.party_id == it.party_id }
 }
 
-// Returns none if the party has been excused since.
-fn latest_service(found: Entry, line: ServiceLine) -> (Service, Date)? {
-  for it in reverse found.follow_ups {
-    if it.party_id != line.party_id { continue }
-    if it.step is :served(how) { return (how, it.made.day) }
-    if it.step is :excused(_) { return none }
-  }
-
-  (line.service, found.filing.filed.day)
+fn went_astray(found: Entry, line: ServiceLine, case: Case) -> Bool {
+  (how, day) = found.latest_service(line) else return false
+  client = case.party(line.party_id) else panic("a party on a service list is never removed")
+  not was_proper(how, client, day)
 }
 
 // The record has no times of day, so a lawyer who joined or left on the day of service is taken to

@@ -1,4 +1,5 @@
 // A filing's entry on the docket: the filing as it was issued, and what the clerks have done since.
+import time { Date }
 import ./court { Stamp }
 import ./filing { Filing }
 import ./plain
@@ -32,15 +33,21 @@ pub fn Entry.first_served_on(self, account_id: Str) -> Stamp? {
 
 // Returns the flag or the unposted copy that a clerk has to deal with for this party, if any.
 pub fn Entry.outstanding(self, line: ServiceLine) -> Service? {
-  // A flag doesn't go away by itself, or because another party's was dealt with.
-  claim if line.service is :flagged(_)
-      and every it in @follow_ups { it.party_id != line.party_id } {
-    result == line.service
-  }
+  claim (result is some(:flagged(_))) == plain.has_open_flag(self, line)
+  claim (result is some(:by_post(_))) == plain.awaits_post(self, line)
+  claim result is none | some(:flagged(_) | :by_post(_))
 
-  latest =
-    @follow_ups.last_where(it => it.party_id == line.party_id)?.step else :served(line.service)
-  if latest is :served(how) and how is :flagged(_) | :by_post(_) { how } else { none }
+  (how, _) = try @latest_service(line)
+  is_posted = @follow_ups.last_where(it => it.party_id == line.party_id)?.step == :posted
+  if how is :flagged(_) or (how is :by_post(_) and not is_posted) { how } else { none }
+}
+
+// Returns how the party was last served or flagged, and on what day, or none if they've been
+// excused since.
+pub fn Entry.latest_service(self, line: ServiceLine) -> (Service, Date)? {
+  latest = @follow_ups.last_where(it => it.party_id == line.party_id and it.step is not :posted)
+    else return (line.service, @filing.filed.day)
+  if latest.step is :served(how) { (how, latest.made.day) } else { none }
 }
 
 pub fn Entry.needs_clerk(self) -> Bool {

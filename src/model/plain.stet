@@ -3,10 +3,10 @@
 // however alike they look, or one slip would change both.
 import time { Date }
 import ./court_case { Case }
-import ./entry { Entry }
+import ./entry { Entry, FollowUp }
 import ./party { Party, Term }
 import ./person { People }
-import ./service { Audience, Service }
+import ./service { Audience, Service, ServiceLine }
 
 // ## Who is in a case
 
@@ -80,4 +80,30 @@ pub fn may_read(case: Case, found: Entry, account_id: Str, is_clerk: Bool, day: 
   if is_acting(case, account_id, day) { return true }
   if is_lawyer(case, account_id) { return is_ordinary and was_served_on(found, account_id) }
   is_clerk
+}
+
+// ## Flags and post
+
+spec fn settles(it: FollowUp, party_id: Str) -> Bool {
+  it.party_id == party_id
+    and (it.step is :excused(_) or (it.step is :served(how) and how is not :flagged(_)))
+}
+
+// The party was flagged, on the list or below it, and has been neither served nor excused since.
+pub spec fn has_open_flag(found: Entry, line: ServiceLine) -> Bool {
+  later = found.follow_ups
+  (line.service is :flagged(_) and every it in later { not settles(it, line.party_id) })
+    or any i in 0..later.size {
+      later[i].party_id == line.party_id
+        and later[i].step is :served(:flagged(_))
+        and every j in i + 1..later.size { not settles(later[j], line.party_id) }
+    }
+}
+
+// The last thing recorded for the party is that they're to be served by post.
+pub fn awaits_post(found: Entry, line: ServiceLine) -> Bool {
+  match found.follow_ups.last_where(it => it.party_id == line.party_id) {
+    some(last) => last.step is :served(:by_post(_))
+    none => line.service is :by_post(_)
+  }
 }

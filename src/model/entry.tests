@@ -1,0 +1,43 @@
+import ./court { Court }
+import ./party { march }
+
+fn flagged_entry(steps: [(Text, Step)]) -> Entry {
+  made = Court {}.stamp(march(1).start_of_day())
+  line = ServiceLine {
+    party_id: "dee",
+    party_name: "Dee",
+    side: :defendant,
+    service: :flagged(:no_address),
+  }
+
+  Entry {
+    filing: Filing {
+      filed: made,
+      filer_id: "pat",
+      filer_name: "Pat",
+      party_id: "pat",
+      party_name: "Pat",
+      audience: :everyone,
+      service_list: [line],
+    },
+    follow_ups: steps.map(((party_id, step)) => FollowUp { party_id, step, made, clerk: "Cy" }),
+  }
+}
+
+fn left_after(steps: [Step], party_id: Str = "dee") -> Service? {
+  found = flagged_entry(steps.map(step => (Text(party_id), step)))
+  found.outstanding(found.filing.service_list[0])
+}
+
+test "marking a copy as posted doesn't clear a flag" {
+  (to_post, corrected) = (Service.by_post("1 Quay St"), Service.flagged(:record_corrected))
+  expect left_after([:posted]) == :flagged(:no_address)
+  expect left_after([:served(to_post)]) == to_post
+  expect left_after([:served(to_post), :posted]) is none
+  expect left_after([:served(to_post), :posted, :served(corrected), :posted]) == corrected
+}
+
+test "an excuse clears only its own party's flag" {
+  expect left_after([:excused("Ruled.")]) is none
+  expect left_after([:excused("Ruled.")], party_id: "pat") == :flagged(:no_address)
+}
