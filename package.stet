@@ -9,7 +9,7 @@ limits src/main.stet
   may edit ($DATA or data) including $MORE_DATA
 
   // The rules and claims judge the code by these definitions, so the code can't share them.
-  only src/rules, src/privacy may use src/model/plain.stet
+  only src/rules, src/invariants, src/privacy may use src/model/plain.stet
 
 // The sites that the page may load from or send to. It checks each address against this as it runs (stet doc NEEDS, Pages).
 limits site

@@ -5,6 +5,7 @@ import server/backend { Staff, Tx }
 import ./access
 import ./model/party { Appearance, Party }
 import ./model/person
+import ./model/plain
 import ./parties
 import ./record
 import ./state { State }
@@ -37,8 +38,7 @@ export mutation appoint(
   }
 
   check_is_on_roll(db, lawyer_id)
-  check_no_overlap(client, added)
-  client.appearances.push(added)
+  put_on_record(edit client, client.appearances.size, added)
   record.save(edit db, edit tx, case_id, case, summary)
   AppearanceId { case_id, party_id, id: added.id }
 }
@@ -53,14 +53,14 @@ export mutation change_dates(
   var case = access.case_to_keep(db, tx, which.case_id)
   edit client = case.parties[parties.position_of(case, which.party_id)]
   at = position_of(client, which.id)
-  term = change.over(client.appearances[at].term)
-  changed = Appearance { ..client.appearances[at], term }
+  original = take_off_record(edit client, at)
+  term = change.over(original.term)
+  changed = Appearance { ..original, term }
   if term.stage_on(db.court.date_at(tx.now)) is not :ended {
     check_is_on_roll(db, changed.lawyer_id)
   }
 
-  check_no_overlap(client, changed)
-  client.appearances[at] = changed
+  put_on_record(edit client, at, changed)
   summary = "Changed the dates of {describe(db, client, changed)}."
   record.save(edit db, edit tx, which.case_id, case, summary)
   term
@@ -76,7 +76,7 @@ export mutation strike(
 ) {
   var case = access.case_to_keep(db, tx, which.case_id)
   edit client = case.parties[parties.position_of(case, which.party_id)]
-  struck = client.appearances.remove(position_of(client, which.id))
+  struck = take_off_record(edit client, position_of(client, which.id))
   seen.check_unchanged(struck.term)
   summary = "Struck the entry of {describe(db, client, struck)}."
   record.save(edit db, edit tx, which.case_id, case, summary)
@@ -88,6 +88,8 @@ fn position_of(client: Party, appearance_id: Str) -> Int {
 }
 
 fn stop_for_successor(edit client: Party, appearance_id: Str, day: Date) -> Appearance {
+  claim if plain.has_no_overlap(old client) { plain.has_no_overlap(client) }
+
   edit replaced = client.appearances[position_of(client, appearance_id)]
   if not replaced.term.covers(day) and replaced.term.stops != day {
     fail calls.invalid(
@@ -107,12 +109,22 @@ fn check_is_on_roll(db: State, account_id: Str) {
 }
 
 // This keeps a lawyer from being listed twice for one party.
-fn check_no_overlap(client: Party, proposed: Appearance) {
-  others =
-    client.appearances.filter(it => it.lawyer_id == proposed.lawyer_id and it.id != proposed.id)
-  if others.any(it => it.term.overlaps(proposed.term)) {
+fn put_on_record(edit client: Party, at: Int, added: Appearance) {
+  claim if plain.has_no_overlap(old client) { plain.has_no_overlap(client) }
+
+  if client.appearances.any(
+    it => it.lawyer_id == added.lawyer_id and it.term.overlaps(added.term)
+  ) {
     fail calls.invalid("That lawyer already represents this party on some of those days.")
   }
+
+  client.appearances.insert(at, added)
+}
+
+fn take_off_record(edit client: Party, at: Int) -> Appearance {
+  claim if plain.has_no_overlap(old client) { plain.has_no_overlap(client) }
+
+  client.appearances.remove(at)
 }
 
 fn describe(db: State, client: Party, appearance: Appearance) -> Text {

@@ -1,11 +1,12 @@
 // These tests break each rule on purpose. The mutations never do, so nothing else would notice if a
 // rule were weakened or removed.
 import server/private_rows { Private }
+import ./invariants
 import ./model/court { Court }
 import ./model/court_case { case_with }
 import ./model/entry { Entry, FollowUp, Step }
 import ./model/filing { Document }
-import ./model/party { march, march_term, party_with }
+import ./model/party { Appearance, Term, march, march_term, party_with }
 import ./model/person { Person }
 import ./state { HistoryNote }
 
@@ -25,9 +26,11 @@ fn sample_state() -> State {
     follow_ups: [for_dee(:excused("Ruled."))],
   })
 
-  db.documents.put(("1", 1), Private("1", Document { title: "Offer", text: "We offer $5." }))
+  for number in [1, 9] { db.documents.put(("1", number), Private("1", offer)) }
   db
 }
+
+const offer = Document { title: "Offer", text: "We offer $5." }
 
 // It's for lawyers only, so Dee is flagged.
 fn lees_filing(db: State) -> Filing {
@@ -54,8 +57,8 @@ fn broken_by(user_id: Str, role: Role = :member, make_edit: fn(edit State)) -> T
 
 const note = HistoryNote { made: Court {}.stamp(Moment.epoch()), clerk: "Cy", summary: "Changed." }
 
-fn replace_case(edit db: State) {
-  db.cases.put("1", case_with([]))
+fn edit_case(edit db: State, make_edit: fn(edit Case)) {
+  _ = db.cases.update("1", case => make_edit(edit case))
   db.history.put(("1", "b"), note)
 }
 
@@ -80,7 +83,7 @@ test "only a clerk changes a name or the roll" {
 
 test "only a neutral clerk changes a case" {
   rule = "only a neutral clerk changes a case"
-  expect broken_by("clerk", :clerk, db => replace_case(edit db)) is none
+  expect broken_by("clerk", :clerk, db => edit_case(edit db, it => { it.is_closed = true })) is none
   expect broken_by("ann", db => db.cases.put(each("1", "2"), case_with([]))) == rule
   expect broken_by(each("pat", "lee", "old"), :clerk, db => db.cases.put("1", case_with([])))
     == rule
@@ -108,6 +111,7 @@ fn broken_by_filing(number: Int, tamper: fn(edit Filing)) -> Text? {
     var tampered = lees_filing(db)
     tamper(edit tampered)
     db.entries.put(("1", number), Entry { filing: tampered })
+    db.documents.put(("1", number), Private("1", offer))
   })
 }
 
@@ -174,4 +178,49 @@ test "a follow-up is dated now, for a listed party, and only post is marked as p
   expect broken_by("clerk", :clerk, db => {
     _ = db.entries.update(("1", 1), it => it.follow_ups.push(added))
   }) == rule
+}
+
+// ## Invariants
+
+fn broken_by_case(make_edit: fn(edit Case)) -> Text? {
+  broken_by("clerk", :clerk, db => edit_case(edit db, case => make_edit(edit case)))
+}
+
+test "a party whom a list names stays in the case" {
+  rule = "a party whom a list names stays in the case"
+  expect broken_by_case(it => it.parties.push(party_with("acme"))) is none
+  expect broken_by_case(it => it.parties.truncate(1)) == rule
+  expect broken_by_case(it => { it.parties[1].id = "new" }) == rule
+}
+
+// A new list that names an outsider breaks an earlier rule, so this matters only at a start.
+test "a list names only its case's parties" {
+  var db = sample_state()
+  expect invariants.listed_parties_are_in_the_case(State {}, db)
+  edit_case(edit db, it => it.parties.truncate(1))
+  expect not invariants.listed_parties_are_in_the_case(State {}, db)
+}
+
+test "an entry and its document go together" {
+  rule = "an entry and its document go together"
+  expect broken_by("lee", db => db.entries.put(("1", 2), Entry { filing: lees_filing(db) })) == rule
+  expect broken_by("lee", db => db.documents.put(("1", 2), Private("1", offer))) == rule
+  expect broken_by("lee", db => {
+    db.entries.put(("1", 2), Entry { filing: lees_filing(db) })
+    db.documents.put(("1", 2), Private("another case", offer))
+  }) == rule
+}
+
+test "a lawyer's terms for one party never overlap" {
+  rule = "a lawyer's terms for one party never overlap"
+  (back, too_soon) = (march_term(2), march_term(1, 3))
+  expect broken_by_case(it => it.parties[0].appearances.push(olds(back))) is none
+  expect broken_by_case(it => it.parties[1].appearances.push(olds(too_soon))) is none
+  expect broken_by_case(it => it.parties[0].appearances.push(olds(too_soon))) == rule
+}
+
+fn olds(term: Term) -> Appearance { Appearance { id: "again", lawyer_id: "old", term } }
+
+test "no two parties share an id" {
+  expect broken_by_case(it => it.parties.push(party_with("dee"))) == "no two parties share an id"
 }

@@ -5,6 +5,7 @@ import server/members
 import server/private_rows { Private }
 import server/saved_state
 import server/store
+import ./invariants
 import ./model/court { Court, Stamp }
 import ./model/court_case { Case }
 import ./model/entry { Entry }
@@ -152,5 +153,35 @@ pub State is saved_state.Stored {
       rules.only_readers_mark_opened(before, after, tx),
     )
     proved require kept_opened
+  }
+
+  // These run after every change too. A start also runs them on rows that another release saved.
+  fn invariants(before: State, after: State, edit checks: saved_state.Checks) {
+    kept_listed = checks.keeps_rule(
+      "a list names only its case's parties",
+      invariants.listed_parties_are_in_the_case(before, after),
+    )
+    proved require kept_listed
+
+    kept_parties = checks.keeps_rule(
+      "a party whom a list names stays in the case",
+      invariants.listed_parties_stay(before, after),
+    )
+    proved require kept_parties
+
+    kept_documents = checks.keeps_rule(
+      "an entry and its document go together",
+      invariants.entries_have_documents(before, after),
+    )
+    proved require kept_documents
+
+    kept_terms = checks.keeps_rule(
+      "a lawyer's terms for one party never overlap",
+      invariants.terms_never_overlap(before, after),
+    )
+    proved require kept_terms
+
+    // A proof doesn't know that a new id is unused, so this one is only checked.
+    checks.guard_rule("no two parties share an id", invariants.party_ids_are_unique(before, after))
   }
 }

@@ -43,6 +43,22 @@ pub fn no_lawyer_is_a_party(case: Case) -> Bool {
   case.parties.all(client => client.appearances.all(it => not is_party(case, it.lawyer_id)))
 }
 
+pub fn share_a_day(a: Term, b: Term) -> Bool {
+  claim result == any day: Date { is_in_term(a, day) and is_in_term(b, day) }
+
+  [a.starts, b.starts].any(day => is_in_term(a, day) and is_in_term(b, day))
+}
+
+// No lawyer is on record twice for this party on any day.
+pub fn has_no_overlap(client: Party) -> Bool {
+  all = client.appearances
+  every i in 0..all.size {
+    every j in 0..i {
+      all[i].lawyer_id != all[j].lawyer_id or not share_a_day(all[i].term, all[j].term)
+    }
+  }
+}
+
 pub fn party_in(case: Case, party_id: Str) -> Party? {
   case.parties.first_where(it => it.id == party_id)
 }
