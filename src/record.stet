@@ -5,6 +5,7 @@ import ./model/corrections
 import ./model/court { Stamp }
 import ./model/court_case { Case }
 import ./model/person
+import ./model/plain
 import ./state { Entries, EntryKey, HistoryNote, State }
 
 // `summary` says what changed, for the case's history.
@@ -32,10 +33,19 @@ pub fn save(edit db: State, edit tx: Tx, case_id: Str, case: Case, summary: Str)
 
 fn flag_stray_copies(edit entries: Entries, case_id: Str, case: Case, note: HistoryNote) {
   claim every key: EntryKey {
+    if key.0 == case_id and entries.row(key) is some(it) { plain.has_no_stray_copy(it, case) }
+  }
+
+  claim every key: EntryKey {
     only_gains_flags(old entries, entries, case_id, note.made, key)
   }
 
-  for key in entries.all().under(case_id).keys() {
+  keys = entries.all().under(case_id).keys()
+  for done, key in keys {
+    invariant every i in 0..done {
+      if entries.row(keys[i]) is some(it) { plain.has_no_stray_copy(it, case) }
+    }
+
     invariant every other: EntryKey {
       only_gains_flags(old entries, entries, case_id, note.made, other)
     }

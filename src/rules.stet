@@ -56,6 +56,13 @@ pub fn history_is_complete(before: State, after: State) -> Bool {
     })
 }
 
+pub fn stray_copies_are_flagged(before: State, after: State) -> Bool {
+  after.cases.all_changes(before.cases, (id, _, now) => {
+    changed = now else return true
+    after.entries.all().under(id).values().all(entry => plain.has_no_stray_copy(entry, changed))
+  })
+}
+
 // ## Filings
 
 pub fn filings_are_fixed(before: State, after: State) -> Bool {

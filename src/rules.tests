@@ -62,6 +62,10 @@ fn edit_case(edit db: State, make_edit: fn(edit Case)) {
   db.history.put(("1", "b"), note)
 }
 
+fn broken_by_case(make_edit: fn(edit Case)) -> Text? {
+  broken_by("clerk", :clerk, db => edit_case(edit db, case => make_edit(edit case)))
+}
+
 test "only the chief clerk changes the settings, and the date never goes back" {
   expect broken_by("chief", :chief_clerk, db => { db.court.zone = "Asia/Tokyo" }) is none
   expect broken_by("clerk", :clerk, db => { db.court.zone = "Asia/Tokyo" })
@@ -83,7 +87,7 @@ test "only a clerk changes a name or the roll" {
 
 test "only a neutral clerk changes a case" {
   rule = "only a neutral clerk changes a case"
-  expect broken_by("clerk", :clerk, db => edit_case(edit db, it => { it.is_closed = true })) is none
+  expect broken_by_case(it => { it.is_closed = true }) is none
   expect broken_by("ann", db => db.cases.put(each("1", "2"), case_with([]))) == rule
   expect broken_by(each("pat", "lee", "old"), :clerk, db => db.cases.put("1", case_with([])))
     == rule
@@ -103,6 +107,14 @@ test "every change to a case stays in its history" {
   expect broken_by("clerk", :clerk, db => db.cases.put("1", case_with([]))) == rule
   expect broken_by("clerk", :clerk, db => db.history.put(("1", "a"), rewritten)) == rule
   expect broken_by("clerk", :clerk, db => db.history.remove(("1", "a"))) == rule
+}
+
+// Both of the sample's filings were served on Lee, on March 9.
+test "a correction flags each copy that went astray" {
+  rule = "a correction flags each copy that went astray"
+  expect broken_by_case(it => { it.parties[0].appearances[0].term = march_term(1, 9) }) is none
+  expect broken_by_case(it => { it.parties[0].appearances[0].term = march_term(1, 8) }) == rule
+  expect broken_by_case(it => it.parties[0].appearances.clear()) == rule
 }
 
 // Has Lee save their filing under `number`, once `tamper` has changed it.
@@ -181,10 +193,6 @@ test "a follow-up is dated now, for a listed party, and only post is marked as p
 }
 
 // ## Invariants
-
-fn broken_by_case(make_edit: fn(edit Case)) -> Text? {
-  broken_by("clerk", :clerk, db => edit_case(edit db, case => make_edit(edit case)))
-}
 
 test "a party whom a list names stays in the case" {
   rule = "a party whom a list names stays in the case"

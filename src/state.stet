@@ -114,6 +114,12 @@ pub State is saved_state.Stored {
     )
     proved require kept_history
 
+    kept_corrections = tx.keeps_rule(
+      "a correction flags each copy that went astray",
+      rules.stray_copies_are_flagged(before, after),
+    )
+    proved require kept_corrections
+
     kept_fixed =
       tx.keeps_rule("a filing and its list stay as issued", rules.filings_are_fixed(before, after))
     proved require kept_fixed

@@ -5,11 +5,26 @@ import ./court { Stamp }
 import ./court_case { Case }
 import ./entry { Entry, FollowUp }
 import ./party { Party }
-import ./service { Service, ServiceLine }
+import ./person { People }
+import ./plain
+import ./service { Audience, Service, ServiceLine, service_for }
 
 // Returns a new flag for each party whose copy of this filing went astray.
 pub fn flags_for(found: Entry, case: Case, made: Stamp, clerk: Str) -> List<FollowUp> {
   claim every it in result { is_flag_on(found, made, it) }
+
+  // Every stray copy is flagged, and no other.
+  claim every line in found.filing.service_list {
+    if plain.has_stray_copy(found, line, case) {
+      any it in result { it.party_id == line.party_id }
+    }
+  }
+
+  claim every it in result {
+    any line in found.filing.service_list {
+      line.party_id == it.party_id and plain.has_stray_copy(found, line, case)
+    }
+  }
 
   found.filing.service_list.filter(line => went_astray(found, line, case)).map(line => FollowUp {
     party_id: line.party_id,
@@ -26,6 +41,8 @@ pub spec fn is_flag_on(found: Entry, made: Stamp, it: FollowUp) -> Bool {
 }
 
 fn went_astray(found: Entry, line: ServiceLine, case: Case) -> Bool {
+  claim result == plain.has_stray_copy(found, line, case)
+
   (how, day) = found.latest_service(line) else return false
   client = case.party(line.party_id) else panic("a party on a service list is never removed")
   not was_proper(how, client, day)
@@ -34,6 +51,8 @@ fn went_astray(found: Entry, line: ServiceLine, case: Case) -> Bool {
 // The record has no times of day, so a lawyer who joined or left on the day of service is taken to
 // have done so afterward.
 fn was_proper(how: Service, client: Party, day: Date) -> Bool {
+  claim result == not plain.is_misdirected(how, client, day)
+
   had_lawyer = client.appearances.any(it => it.term.covers(day) and it.term.starts != day)
   match how {
     :through_counsel(_) => client.appearances.any(it => {
@@ -43,4 +62,21 @@ fn was_proper(how: Service, client: Party, day: Date) -> Bool {
     :by_post(_) => not had_lawyer
     :flagged(_) => true
   }
+}
+
+// Two harms, worded without the rule above. The desk isn't buried in false alarms: service that the
+// record calls for is never flagged.
+pub proof fn right_service_stands(client: Party, audience: Audience, day: Date, people: People) {
+  claim was_proper(service_for(client, audience, day, people), client, day)
+}
+
+// And nobody counts as served when each copy went to an account that's neither theirs nor that of
+// a lawyer whom they've ever had.
+pub proof fn service_on_strangers_falls(how: Service, client: Party, day: Date) {
+  require how is :through_counsel(_) | :in_person(_)
+  require every id in how.account_ids() {
+    client.details.account_id != id and every it in client.appearances { it.lawyer_id != id }
+  }
+
+  claim not was_proper(how, client, day)
 }

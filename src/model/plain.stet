@@ -123,3 +123,35 @@ pub fn awaits_post(found: Entry, line: ServiceLine) -> Bool {
     none => line.service is :by_post(_)
   }
 }
+
+// ## Corrections
+
+pub fn has_no_stray_copy(found: Entry, case: Case) -> Bool {
+  found.filing.service_list.all(line => not has_stray_copy(found, line, case))
+}
+
+// The record shows that the party's latest copy went to the wrong person, and no clerk has been
+// told.
+pub fn has_stray_copy(found: Entry, line: ServiceLine, case: Case) -> Bool {
+  client = party_in(case, line.party_id) else return false
+  match found.follow_ups.last_where(it => it.party_id == line.party_id and it.step is not :posted) {
+    some(last) => last.step is :served(how) and is_misdirected(how, client, last.made.day)
+    none => is_misdirected(line.service, client, found.filing.filed.day)
+  }
+}
+
+// A lawyer's first day, and their first day off, count whichever way makes the service right.
+pub fn is_misdirected(how: Service, client: Party, day: Date) -> Bool {
+  surely_had_counsel =
+    client.appearances.any(it => it.term.starts < day and is_in_term(it.term, day))
+  match how {
+    :through_counsel(_) => client.appearances.all(it => {
+      not goes_to(how, it.lawyer_id)
+        or day < it.term.starts
+        or (it.term.stops is some(stops) and stops < day)
+    })
+    :in_person(them) => surely_had_counsel or client.details.account_id != them.account_id
+    :by_post(_) => surely_had_counsel
+    :flagged(_) => false
+  }
+}
