@@ -5,20 +5,35 @@ import cores
 import settings
 import system
 import server/backend
+import server/backend_password_reset
 import server/built_page
 import server/compression
 import server/config
 import server/earlier_pages
 import server/http
+import server/members
+import server/password_reset
 import server/private_rows
 import server/saved_state
 import ./access
 import ./people
+import ./reset
 import ./routes
 import ./state { database }
 
 // Only access.document can look at a saved filing's title or text.
 claim never uses private_rows.read_as except [access.document]
+
+// A person's row copies whether their account can sign in. Only the calls that keep that row in
+// step can change the account.
+claim never uses members.disable except [people.set_disabled]
+claim never uses members.enable except [people.set_disabled]
+claim never uses password_reset.invite except [people.Invitation.save]
+claim never uses backend_password_reset.finish except [reset.set_password]
+claim never uses members.withdraw_invitation except [people.withdraw]
+claim never uses members.remove_account except [people.withdraw]
+claim never uses members.delete_account
+claim never uses members.set_password
 
 fn main() {
   system.private_file_modes()  // so that this machine's other users can't read what it saves

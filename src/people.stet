@@ -130,6 +130,8 @@ export mutation set_disabled(
   id: Text,
   is_disabled: Bool,
 ) {
+  claim if succeeds and db.people.get(id) is some(it) { it.is_disabled == is_disabled }
+
   access.check_may_keep_account(db, tx, id)
   if is_disabled {
     members.disable(edit tx, id, members.as_staff(staff), database)

@@ -1,11 +1,12 @@
 import test_tabs { css }
-import server/scenarios { TestClient, anonymous, checkpoint }
+import server/scenarios { TestClient, anonymous, checkpoint, wait }
 import ./account { mailed_code, signed_in }
 import ./main { play }
 import ./people
 import ./reset
 import ./roles { Role }
-import ./scenes { contested_suit }
+import ./roster
+import ./scenes { Suit, contested_suit, new_suit }
 
 // Returns someone whom the admin has invited, and their account's id.
 pub fn invited(name: Str, role: Role = :member) -> (TestClient, Text) {
@@ -88,5 +89,43 @@ test "a clerk who is a party can't disable or rename anyone in their case" with 
     expect dee.client.send(Server.people.set_disabled(lee.id, true)) fails e
       and e.message.contains("another clerk")
     dee.client.send(Server.people.set_disabled(invited("ann").1, true))
+  })
+}
+
+// ## Who can be served
+
+fn is_served_by_account(suit: Suit) -> Bool {
+  suit.clerk.send(Server.roster.list(suit.id))[0].service is some(:in_person(_))
+}
+
+fn really_signs_in(name: Str) -> Bool {
+  anonymous().post_call(Server.account.sign_in("{name}@example.com", "a-password")).status() == 200
+}
+
+type AccountStep = invite_again | use_link | forget_password | disable | enable
+
+// Any step may be refused, but none may leave the person's row behind their account.
+test "a party is served through their account just when they can sign in" with scenarios {
+  set_time_limit(5m)
+  steps = [AccountStep.all[each(0..5)], AccountStep.all[each(0..5)], AccountStep.all[each(0..5)]]
+  play(() => {
+    (suit, since) = (new_suit(), checkpoint())
+    inviting = Server.people.invite("ivy", "ivy@example.com", :member)
+    suit.clerk.send(inviting)
+    id = id_of(suit.clerk, "ivy")
+    _ = suit.add_party("Ivy", id)
+    for step in steps {
+      wait(11m)  // Links are mailed at most this often.
+      reply = match step {
+        :invite_again => suit.clerk.post_call(inviting)
+        :use_link =>
+          anonymous().post_call(Server.reset.set_password(mailed_code("ivy", since), "a-password"))
+        :forget_password => anonymous().post_call(Server.reset.send_link("ivy@example.com"))
+        :disable | :enable => suit.clerk.post_call(Server.people.set_disabled(id, step is :disable))
+      }
+
+      expect reply.status() < 500
+      expect is_served_by_account(suit) == really_signs_in("ivy")
+    }
   })
 }

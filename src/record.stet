@@ -6,6 +6,7 @@ import ./model/court { Stamp }
 import ./model/court_case { Case }
 import ./model/person
 import ./model/plain
+import ./rules
 import ./state { Entries, EntryKey, HistoryNote, State }
 
 // `summary` says what changed, for the case's history.
@@ -32,10 +33,7 @@ pub fn save(edit db: State, edit tx: Tx, case_id: Str, case: Case, summary: Str)
 }
 
 fn flag_stray_copies(edit entries: Entries, case_id: Str, case: Case, note: HistoryNote) {
-  claim every key: EntryKey {
-    if key.0 == case_id and entries.row(key) is some(it) { plain.has_no_stray_copy(it, case) }
-  }
-
+  claim rules.no_copy_is_stray(entries, case_id, case)
   claim every key: EntryKey {
     only_gains_flags(old entries, entries, case_id, note.made, key)
   }

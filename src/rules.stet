@@ -3,12 +3,13 @@
 // and not the helpers that the mutations use.
 import server/saved_state { Tx }
 import ./model/court_case { Case }
+import ./model/entry { Entry, FollowUp }
 import ./model/filing { Filing }
 import ./model/person { Profile }
 import ./model/plain
 import ./model/service { service_for, service_list }
 import ./roles { Role }
-import ./state { State }
+import ./state { Entries, EntryKey, State }
 
 fn is_by_clerk(tx: Tx) -> Bool { tx.role >= Role.clerk.rank }
 
@@ -30,6 +31,36 @@ pub fn only_clerks_keep_roll(before: State, after: State, tx: Tx) -> Bool {
     profile = now?.profile else return false
     id == tx.user_id and profile == (was?.profile else Profile { name: profile.name })
   })
+}
+
+// A clerk reads every filing, so giving that role is as good as giving those away.
+pub fn only_chief_appoints_clerks(tx: Tx) -> Bool {
+  tx.role >= Role.chief_clerk.rank or tx.members.new_roles().all(it => it.role < Role.clerk.rank)
+}
+
+// A rule isn't told which accounts have changed. So this looks at the caller, at each person whose
+// row has changed, and, whenever a filing is served, at everyone in its case.
+pub fn people_match_their_accounts(before: State, after: State, tx: Tx) -> Bool {
+  matches_account(after, tx, tx.user_id)
+    and after.people.all_changes(before.people, (id, _, _) => matches_account(after, tx, id))
+    and after.entries.all_changes(before.entries, (key, was, now) => {
+      (some(entry), some(case)) = (now, after.cases.get(key.0)) else return true
+      is_serving = was is none
+        or added_follow_ups(was, entry)
+          .any(it => it.step is :served(how) and how is not :flagged(_))
+      not is_serving or case.parties.all(client => {
+        (client.details.account_id.map(id => matches_account(after, tx, id)) else true)
+          and client.appearances.all(it => matches_account(after, tx, it.lawyer_id))
+      })
+    })
+}
+
+// The only account that's ever removed is an invitee's, who is never served (main.stet).
+fn matches_account(db: State, tx: Tx, id: Str) -> Bool {
+  account = tx.members.get(id) else return true
+  db.people.get(id) is some(it)
+    and it.is_invited == account.invited
+    and it.is_disabled == account.disabled
 }
 
 // ## Cases
@@ -59,8 +90,23 @@ pub fn history_is_complete(before: State, after: State) -> Bool {
 pub fn stray_copies_are_flagged(before: State, after: State) -> Bool {
   after.cases.all_changes(before.cases, (id, _, now) => {
     changed = now else return true
-    after.entries.all().under(id).values().all(entry => plain.has_no_stray_copy(entry, changed))
+    finds_no_stray_copy(after.entries, id, changed)
   })
+}
+
+// Each mutation's proof takes this whole from record.stet, and is slow if it looks inside.
+pub spec fn no_copy_is_stray(entries: Entries, case_id: Str, case: Case) -> Bool {
+  opaque
+
+  every key: EntryKey {
+    if key.0 == case_id and entries.row(key) is some(it) { plain.has_no_stray_copy(it, case) }
+  }
+}
+
+fn finds_no_stray_copy(entries: Entries, case_id: Str, case: Case) -> Bool {
+  claim result == no_copy_is_stray(entries, case_id, case)
+
+  entries.all().under(case_id).values().all(it => plain.has_no_stray_copy(it, case))
 }
 
 // ## Filings
@@ -115,8 +161,7 @@ pub fn only_clerks_add_follow_ups(before: State, after: State, tx: Tx) -> Bool {
 pub fn late_service_follows_the_record(before: State, after: State, tx: Tx) -> Bool {
   after.entries.all_changes(before.entries, (key, was, now) => {
     entry = now else return true
-    earlier = was?.follow_ups else []
-    entry.follow_ups[min(earlier.size, entry.follow_ups.size)..].all(added => {
+    added_follow_ups(was, entry).all(added => {
       :served(how) = added.step else return true
       how is :flagged(_)
         or (after.cases.get(key.0) is some(case)
@@ -131,12 +176,17 @@ pub fn late_service_follows_the_record(before: State, after: State, tx: Tx) -> B
 pub fn follow_ups_fit_their_entry(before: State, after: State, tx: Tx) -> Bool {
   after.entries.all_changes(before.entries, (_, was, now) => {
     entry = now else return true
-    earlier = was?.follow_ups else []
-    entry.follow_ups[min(earlier.size, entry.follow_ups.size)..].all(added => {
+    added_follow_ups(was, entry).all(added => {
       added.made == after.court.stamp(tx.now) and entry.filing.service_list.any(line => {
         line.party_id == added.party_id
           and (added.step is not :posted or (was is some(it) and plain.awaits_post(it, line)))
       })
     })
   })
+}
+
+fn added_follow_ups(was: Entry?, now: Entry) -> [FollowUp] {
+  from now
+
+  now.follow_ups[min(was?.follow_ups.size else 0, now.follow_ups.size)..]
 }

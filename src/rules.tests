@@ -1,5 +1,6 @@
 // These tests break each rule on purpose. The mutations never do, so nothing else would notice if a
 // rule were weakened or removed.
+import server/members
 import server/private_rows { Private }
 import ./invariants
 import ./model/court { Court }
@@ -36,7 +37,7 @@ const offer = Document { title: "Offer", text: "We offer $5." }
 fn lees_filing(db: State) -> Filing {
   case = db.cases.get("1") else panic("the sample has that case")
   Filing {
-    filed: db.court.stamp(march(9).start_of_day()),
+    filed: db.court.stamp(today),
     filer_id: "lee",
     filer_name: "Lee",
     party_id: "pat",
@@ -49,12 +50,17 @@ fn lees_filing(db: State) -> Filing {
 // Returns the name of the rule that this edit would break, if it were made by `user_id`.
 fn broken_by(user_id: Str, role: Role = :member, make_edit: fn(edit State)) -> Text? {
   before = sample_state()
-  var after = copy before, tx = saved_state.fake_tx(user_id, march(9).start_of_day(), role.rank)
+  var after = copy before, tx = saved_state.fake_tx(user_id, today, role.rank)
   make_edit(edit after)
+  broken_between(before, after, edit tx)
+}
+
+fn broken_between(before: State, after: State, edit tx: Tx) -> Text? {
   saved_state.run_rules(before, after, edit tx)
   tx.broken_rule.map(rule => Text("{rule.text()}"))
 }
 
+const today = march(9).start_of_day()
 const note = HistoryNote { made: Court {}.stamp(Moment.epoch()), clerk: "Cy", summary: "Changed." }
 
 fn edit_case(edit db: State, make_edit: fn(edit Case)) {
@@ -83,6 +89,71 @@ test "only a clerk changes a name or the roll" {
   expect broken_by("pat", db => db.people.put("pat", Person("Lee"))) == rule
   expect broken_by("pat", db => db.people.put("pat", lawyer)) == rule
   expect broken_by("ann", db => db.people.put("ann", lawyer)) == rule
+}
+
+// Returns the id of a new account, which is an invitee's since it has no password.
+fn new_invitee(edit tx: Tx) -> Text {
+  members.add_account(edit tx, "ivy@example.com", members.no_password(), state.database).id
+}
+
+test "only the chief clerk appoints clerks" {
+  (by, given) = (Role.all[each(0..3)], Role.all[each(0..3)])
+  var tx = saved_state.fake_tx("cy", today, by.rank)
+  members.set_role(
+    edit tx,
+    new_invitee(edit tx),
+    given.rank,
+    members.allowed_by_app(),
+    state.database,
+  )
+  refusal: Text? = if by is :chief_clerk or given is :member {
+    none
+  } else {
+    "only the chief clerk appoints clerks"
+  }
+
+  expect broken_between(State {}, State {}, edit tx) == refusal
+}
+
+const mismatch = "a person's row matches their account"
+
+test "a person's row is saved only as their account has it" {
+  var tx = saved_state.fake_tx("cy", today, Role.clerk.rank), after = State {}
+  (is_invited, is_disabled) = (each(true, false), each(true, false))
+  after.people.put(new_invitee(edit tx), Person { ..Person("Ivy"), is_invited, is_disabled })
+  expect broken_between(State {}, after, edit tx)
+    == if is_invited and not is_disabled { none } else { some(Text(mismatch)) }
+}
+
+test "someone whose own account has changed has their row changed with it" {
+  var tx = saved_state.fake_tx("", today), db = State {}
+  ivy = new_invitee(edit tx)
+  db.people.put(ivy, Person("Ivy"))
+  saved_state.act_as(edit tx, ivy)
+  expect broken_between(db, db, edit tx) == mismatch
+}
+
+test "nothing is served by a row that has fallen behind its account" {
+  (is_late, is_in_step) = (each(false, true), each(false, true))
+  var tx = saved_state.fake_tx(if is_late { "cy" } else { "lee" }, today, Role.clerk.rank)
+  var before = sample_state()
+  ivy = new_invitee(edit tx)
+  before.people.put(ivy, Person { ..Person("Ivy"), is_invited: is_in_step })
+  edit_case(edit before, it => {
+    it.parties[1] = party_with("dee", [("lee", march_term(1)), (ivy, march_term(1))])
+  })
+
+  var after = copy before
+  filing = lees_filing(before)
+  if is_late {
+    set_follow_ups(edit after, 1, [:served(filing.service_list[1].service)])
+  } else {
+    after.entries.put(("1", 2), Entry { filing })
+    after.documents.put(("1", 2), Private("1", offer))
+  }
+
+  expect broken_between(before, after, edit tx)
+    == if is_in_step { none } else { some(Text(mismatch)) }
 }
 
 test "only a neutral clerk changes a case" {
@@ -157,7 +228,7 @@ test "only its reader marks a copy as opened" {
 }
 
 fn for_dee(step: Step) -> FollowUp {
-  FollowUp { party_id: "dee", step, made: Court {}.stamp(march(9).start_of_day()), clerk: "Cy" }
+  FollowUp { party_id: "dee", step, made: Court {}.stamp(today), clerk: "Cy" }
 }
 
 fn set_follow_ups(edit db: State, number: Int, steps: [Step]) {

@@ -96,6 +96,13 @@ pub State is saved_state.Stored {
     )
     proved require kept_roll
 
+    // A proof can't see inside the accounts, so these two are only checked.
+    tx.guard_rule("only the chief clerk appoints clerks", rules.only_chief_appoints_clerks(tx))
+    tx.guard_rule(
+      "a person's row matches their account",
+      rules.people_match_their_accounts(before, after, tx),
+    )
+
     kept_cases = tx.keeps_rule(
       "only a neutral clerk changes a case",
       rules.only_clerks_keep_cases(before, after, tx),
