@@ -1,0 +1,311 @@
+// Plays random days at the court on the real server, and on a small model that's written from
+// NOTES.md and calls none of the server's code. After each step they have to agree on what everyone
+// can read, what's in their inbox, every list, and the clerk's desk.
+import calls { Seen }
+import random
+import server/scenarios { TestClient, kill, start, wait }
+import ./account { signed_in }
+import ./counsel { AppearanceId }
+import ./docket
+import ./filings
+import ./follow_ups { open_tasks }
+import ./inbox
+import ./main { play }
+import ./model/party { march_term }
+import ./model/service { Service }
+import ./people
+import ./scenes { Lawyer, Suit, enrolled, new_suit }
+
+// ## The model
+
+type Who = pat | lee | max
+type Client = pat | acme  // Pat has an account, and Acme may have an address.
+
+// Days are those of March. A term with no end stops on the 31st, which no scene reaches.
+data Spell { which: AppearanceId, client: Client, lawyer: Who, starts: Int, stops: Int }
+
+type Route = accounts(List<Who>) | post | flag
+
+// What was last done for one party.
+data Delivery { route: Route, day: Int, is_done: Bool = false, is_excused: Bool = false }
+
+data Paper {
+  filer: Who,
+  is_secret: Bool,
+  issued: List<Route>,
+  latest: List<Delivery>,
+  served_on: List<Who>,
+}
+
+data Model {
+  today: Int = 1,
+  spells: List<Spell> = [],
+  papers: List<Paper> = [],
+  disabled: Set<Who> = Set(),
+  has_address: Bool = false,
+}
+
+fn Model.counsel_for(self, client: Client) -> List<Who> {
+  @spells.filter(it => it.client == client and it.starts <= @today < it.stops).map(it => it.lawyer)
+}
+
+fn Model.route_to(self, client: Client, is_secret: Bool) -> Route {
+  lawyers = @counsel_for(client)
+  if lawyers.is_empty() and is_secret { return :flag }
+  if lawyers.is_empty() and client is :acme {
+    return if @has_address { :post } else { :flag }
+  }
+
+  wanted: List<Who> = if lawyers.is_empty() { [:pat] } else { lawyers }
+  reached = wanted.filter(it => not @disabled.has(it))
+  if reached.is_empty() { :flag } else { :accounts(reached) }
+}
+
+fn Route.accounts_in(self) -> List<Who> {
+  if self is :accounts(all) { all } else { [] }
+}
+
+fn Model.may_file(self, filer: Who, client: Client, is_secret: Bool) -> Bool {
+  if filer is not :pat { return @counsel_for(client).has(filer) }
+  client is :pat and @counsel_for(:pat).is_empty() and not is_secret
+}
+
+// Gives the numbers and titles that they see, or none if they can't see the case.
+fn Model.docket_for(self, reader: Who) -> List<(Int, Text?)>? {
+  if reader is not :pat and not @spells.any(it => it.lawyer == reader) { return none }
+  is_acting = Client.all.any(it => @counsel_for(it).has(reader))
+  var rows = List<(Int, Text?)>()
+  for i, paper in @papers {
+    if not (reader is :pat or is_acting or paper.served_on.has(reader)) { continue }
+    rows.push((i + 1, if paper.is_secret and not is_acting { none } else { "No. {i + 1}" }))
+  }
+
+  rows
+}
+
+fn Model.desk(self) -> List<(Int, Client, Route)> {
+  var tasks = List<(Int, Client, Route)>()
+  for i, paper in @papers {
+    for client in Client.all {
+      last = paper.latest[Int(client)]
+      if last.route is :post | :flag and not last.is_done {
+        tasks.push((i + 1, client, last.route))
+      }
+    }
+  }
+
+  tasks
+}
+
+fn Model.flag_stray_copies(edit self) {
+  for edit paper in @papers {
+    for client in Client.all {
+      edit last = paper.latest[Int(client)]
+      if last.is_excused or last.route is :flag { continue }
+      spells = @spells.filter(it => it.client == client)
+      is_right = if last.route is :post or last.route.accounts_in().has(:pat) {
+        not spells.any(it => it.starts < last.day < it.stops)
+      } else {
+        spells.any(
+          it => last.route.accounts_in().has(it.lawyer) and it.starts <= last.day <= it.stops
+        )
+      }
+
+      if not is_right { last = Delivery { route: :flag, day: @today } }
+    }
+  }
+}
+
+// ## Taking each step on both
+
+data World {
+  suit: Suit,
+  clients: List<TestClient>,
+  ids: List<Text>,
+  party_ids: List<Text>,
+  model: Model = Model {},
+}
+
+fn new_world() -> World {
+  suit = new_suit()
+  (pat, lee, max) = (suit.add_litigant("pat"), enrolled("lee"), enrolled("max"))
+  World {
+    party_ids: [pat.party_id, suit.add_party("Acme")],
+    suit,
+    clients: [pat.client, lee.client, max.client],
+    ids: [pat.account_id, lee.id, max.id],
+  }
+}
+
+// Records a new term, or new dates for the one `at` that position.
+fn World.record(edit self, client: Client, lawyer: Who, starts: Int, stops: Int, at: Int? = none) {
+  term = march_term(starts, if stops == 31 { none } else { stops })
+  others = @model.spells.filter(it => it.which != at.map(i => @model.spells[i].which))
+  overlaps = others.any(it => {
+    it.client == client and it.lawyer == lawyer and max(it.starts, starts) < min(it.stops, stops)
+  })
+
+  {
+    if at is some(i) {
+      @suit.set_term(@model.spells[i].which, term)
+      @model.spells[i] = Spell { ..@model.spells[i], starts, stops }
+    } else {
+      them = Lawyer { client: @clients[Int(lawyer)], id: @ids[Int(lawyer)] }
+      which = @suit.appoint(them, @party_ids[Int(client)], term)
+      @model.spells.push(Spell { which, client, lawyer, starts, stops })
+    }
+  } catch e {
+    expect overlaps and e.message.contains("already represents")
+    return
+  }
+
+  expect not overlaps
+  @model.flag_stray_copies()
+}
+
+fn World.strike(edit self, at: Int) {
+  Spell { which, starts, stops, .. } = @model.spells.remove(at)
+  seen = Seen.of(march_term(starts, if stops == 31 { none } else { stops }))
+  @suit.clerk.send(Server.counsel.strike(which, seen))
+  @model.flag_stray_copies()
+}
+
+fn World.file(edit self, filer: Who, client: Client, is_secret: Bool) {
+  number = @model.papers.size + 1
+  audience: filings.Audience = if is_secret { :lawyers_only } else { :everyone }
+  reply = @clients[Int(filer)].post_call(
+    @suit.filing_call(@clients[Int(filer)], @party_ids[Int(client)], audience, "No. {number}")
+  )
+
+  is_allowed = @model.may_file(filer, client, is_secret) and not @model.disabled.has(filer)
+  expect if is_allowed { reply.status() == 200 } else { reply.status() is 401 | 403 | 404 }
+  if not is_allowed { return }
+  issued = Client.all.map(it => @model.route_to(it, is_secret))
+  @model.papers.push(Paper {
+    filer,
+    is_secret,
+    latest: issued.map(route => Delivery { route, day: @model.today }),
+    served_on: issued.flat_map(it => it.accounts_in()),
+    issued,
+  })
+}
+
+type Remedy = serve | post | excuse
+
+fn World.follow_up(edit self, at: Int, remedy: Remedy) {
+  (number, client, waiting) = @model.desk()[at]
+  now = @model.route_to(client, @model.papers[number - 1].is_secret)
+  seen = Seen.of(open_tasks(@suit)[at])
+  (call, is_allowed) = match remedy {
+    :serve => (Server.follow_ups.serve(seen), now is not :flag and now != waiting)
+    :post => (Server.follow_ups.mark_posted(seen), waiting is :post)
+    :excuse => (Server.follow_ups.excuse(seen, "Ruled."), true)
+  }
+
+  if not is_allowed {
+    expect @suit.clerk.send(call) fails e and e.kind is :invalid
+    return
+  }
+
+  @suit.clerk.send(call)
+  day = @model.today
+  edit paper = @model.papers[number - 1]
+  if remedy is :serve { paper.served_on += now.accounts_in() }
+  edit last = paper.latest[Int(client)]
+  last = match remedy {
+    :serve => Delivery { route: now, day }
+    :post => Delivery { ..last, is_done: true }
+    :excuse => Delivery { ..last, is_done: true, is_excused: true }
+  }
+}
+
+fn World.set_disabled(edit self, who: Who, is_disabled: Bool) {
+  @suit.clerk.send(Server.people.set_disabled(@ids[Int(who)], is_disabled))
+  if is_disabled {
+    _ = @model.disabled.add(who)
+  } else {
+    _ = @model.disabled.swap_remove(who)
+    @clients[Int(who)] = signed_in(who.name)
+  }
+}
+
+fn World.take_a_step(edit self, edit rng: random.Rng) {
+  (who, client) = (Who.all[rng.below(3)], Client.all[rng.below(2)])
+  starts = max(1, @model.today + 1 - rng.below(4))
+  stops = if rng.below(2) == 0 { 31 } else { starts + rng.below(4) }
+  (spells, tasks) = (@model.spells.size, @model.desk().size)
+  match rng.below(20) {
+    0..=2 => @record(client, Who.all[1 + rng.below(2)], starts, stops)
+    3..=4 if spells > 0 => {
+      at = rng.below(spells)
+      @record(@model.spells[at].client, @model.spells[at].lawyer, starts, stops, at)
+    }
+    5 if spells > 0 => @strike(rng.below(spells))
+    6..=9 if tasks > 0 => @follow_up(rng.below(tasks), Remedy.all[rng.below(5) % 3])
+    10..=12 if @model.today < 20 => {
+      wait(24h)
+      @model.today += 1
+    }
+    13 => @set_disabled(who, not @model.disabled.has(who))
+    14 => {
+      @suit.set_address(@party_ids[Int(Client.acme)], "1 Quay St")
+      @model.has_address = true
+      kill()
+      start([])
+    }
+    else => for filer in Who.all { @file(filer, client, rng.below(2) == 0) }
+  }
+}
+
+// ## Comparing them
+
+fn World.route_of(self, how: Service) -> Route {
+  match how {
+    :through_counsel(lawyers) => :accounts(lawyers.map(it => @who_is(it.account_id)))
+    :in_person(them) => :accounts([@who_is(them.account_id)])
+    :by_post(_) => :post
+    :flagged(_) => :flag
+  }
+}
+
+fn World.who_is(self, id: Str) -> Who { Who.all[@ids.find(id) else panic("that's nobody")] }
+
+fn World.expect_agreement(self) {
+  for reader in Who.all {
+    if @model.disabled.has(reader) { continue }
+    (them, rows) = (@clients[Int(reader)], @model.docket_for(reader))
+    if rows is some(expected) {
+      expect them.send(Server.docket.list(@suit.id)).map(it => (it.number, it.title)) == expected
+    } else {
+      expect them.send(Server.docket.list(@suit.id)) fails e and e.kind is :not_found
+    }
+
+    copies = (rows else []).filter(((number, _)) => {
+      @model.papers[number - 1].served_on.has(reader) and @model.papers[number - 1].filer != reader
+    })
+
+    expect them.send(Server.inbox.list()).map(it => (it.number, it.title)).sorted_by(it => it.0)
+      == copies
+  }
+
+  desk = open_tasks(@suit).map(it => (it.number, it.party_id, @route_of(it.outstanding)))
+  expect desk
+    == @model.desk().map(((number, client, route)) => (number, @party_ids[Int(client)], route))
+}
+
+test "the server agrees with a plain model of the court" (seed: u32) with scenarios {
+  set_time_limit(5m)
+  play(() => {
+    var world = new_world(), rng = random.new(seed)
+    for _ in 0..40 {
+      world.take_a_step(edit rng)
+      world.expect_agreement()
+    }
+
+    // Every list is still the one that the model issued.
+    for i, paper in world.model.papers {
+      shown = world.suit.clerk.send(Server.docket.one(world.suit.id, i + 1))
+      expect shown.filing.service_list.map(it => world.route_of(it.service)) == paper.issued
+    }
+  })
+}
