@@ -3,9 +3,12 @@ import test_tabs { BrowserTab, css }
 import server/scenarios { TestClient, wait }
 import ./account { joined }
 import ./cases
+import ./counsel
+import ./follow_ups { open_tasks }
 import ./main { play }
 import ./model/party { march_term }
-import ./scenes { Suit, contested_suit, enrolled }
+import ./parties
+import ./scenes { Suit, contested_suit, enrolled, new_suit }
 
 with scenarios
 
@@ -62,6 +65,48 @@ test "filings that arrive together are numbered with no gap or repeat" {
     simulate(only: [], () => {
       numbers = tasks.map_index(4, i => suit.file(filers[i % 2].0, filers[i % 2].1))
       expect numbers.sorted() == [1, 2, 3, 4]
+    })
+  })
+}
+
+test "of a filing and the removal of a party on its list, just one goes through" {
+  play(() => {
+    suit = new_suit()
+    (pat, acme) = (suit.add_litigant("pat"), suit.add_party("Acme"))
+    calls = [
+      pat.client.new_call(suit.filing_call(pat.client, pat.party_id, :everyone)),
+      suit.clerk.new_call(Server.parties.remove(suit.id, acme, Seen.of(suit.details_of(acme)))),
+    ]
+
+    first = each(0, 1)
+    simulate(only: [], () => {
+      replies = tasks.map_index(2, i => calls[(first + i) % 2].send())
+      expect replies.count(it => it.status() == 200) == 1
+      expect replies.count(it => it.contains("service list")) == 1
+      expect open_tasks(suit).size == suit.titles_for(pat.client).size
+    })
+  })
+}
+
+test "a filing that races a correction is refused or flagged, and is never left astray" {
+  play(() => {
+    ((suit, pat, lee, dee), max) = (contested_suit(), enrolled("max"))
+    appearance = suit.appoint(max, dee.party_id)
+    calls = [
+      lee.client.new_call(suit.filing_call(lee.client, pat.party_id, :lawyers_only)),
+      suit.clerk.new_call(Server.counsel.strike(appearance, Seen.of(march_term(1)))),
+    ]
+
+    first = each(0, 1)
+    simulate(only: [], () => {
+      replies = tasks.map_index(2, i => calls[(first + i) % 2].send())
+      (filed, struck) = (replies[first], replies[1 - first])
+      expect struck.status() == 200
+      if filed.status() == 200 {
+        expect open_tasks(suit).map(it => it.outstanding) == [:flagged(:record_corrected)]
+      } else {
+        expect filed.contains("service list has changed") and suit.titles_for(lee.client).is_empty()
+      }
     })
   })
 }

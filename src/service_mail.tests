@@ -1,5 +1,6 @@
 import calls { Seen }
 import server/scenarios { Checkpoint, checkpoint, last_as_reply, wait }
+import ./docket
 import ./follow_ups { open_tasks }
 import ./main { play }
 import ./scenes { contested_suit, enrolled }
@@ -32,5 +33,23 @@ test "a lawyer who is served late is mailed then, and their client never is" {
     expect mail_counts(since, ["dee", "max"]) == [0, 0]
     suit.clerk.send(Server.follow_ups.serve(Seen.of(open_tasks(suit)[0])))
     expect mail_counts(since, ["dee", "max"]) == [0, 1]
+  })
+}
+
+test "a lawyers-only filing's words reach no mail or log, when it's filed, read or served late" {
+  play(() => {
+    ((suit, pat, lee, dee), max) = (contested_suit(), enrolled("max"))
+    _ = suit.appoint(max, pat.party_id)
+    since = checkpoint()
+    number = suit.file(lee.client, pat.party_id, :lawyers_only, "Ultimatum")
+    expect max.client.send(Server.docket.one(suit.id, number)).document is not none
+    _ = suit.appoint(enrolled("sam"), dee.party_id)
+    suit.clerk.send(Server.follow_ups.serve(Seen.of(open_tasks(suit)[0])))
+    expect mail_counts(since, ["pat", "dee", "max"]) == [0, 0, 1]
+
+    // The search does find the case's title, which the mail is meant to give.
+    expect since.places_reached("Pat v. Dee")
+      == [:mail("max@example.com"), :mail("sam@example.com")]
+    expect since.places_reached("Ultimatum").is_empty()
   })
 }
