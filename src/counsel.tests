@@ -97,3 +97,15 @@ test "a lawyer can't change their own dates, and loses the case when their entry
     expect standing_in(suit, lee) fails e and e.kind is :not_found
   })
 }
+
+test "a former lawyer who becomes a clerk can't put themselves back on the case, or strike their entry" {
+  play(() => {
+    (suit, lee, ended) = (new_suit(), enrolled("lee"), march_term(1, 1))
+    entry = suit.appoint(lee, suit.add_party("Acme"), ended)
+    suit.clerk.send(Server.people.set_role(lee.id, :chief_clerk))
+    returning = Server.counsel.change_dates(entry, Edit.of(ended, march_term(1)))
+    expect lee.client.send(returning) fails e and e.message.contains("names you")
+    expect lee.client.send(Server.counsel.strike(entry, Seen.of(ended))) fails e
+      and e.message.contains("names you")
+  })
+}

@@ -1,6 +1,7 @@
 // A case, as the clerk records it, and where each person stands in it.
 import time { Date }
 import ./party { Party }
+import ./plain
 
 // A form shows the message that follows each `where`.
 pub type CaseNumber = Text
@@ -35,10 +36,14 @@ pub fn Case.has_lawyer(self, account_id: Str) -> Bool {
 }
 
 pub fn Case.names(self, account_id: Str) -> Bool {
+  claim result == plain.is_named(self, account_id)
+
   @has_party(account_id) or @has_lawyer(account_id)
 }
 
 pub fn Case.has_party_as_lawyer(self) -> Bool {
+  claim result == not plain.no_lawyer_is_a_party(self)
+
   @parties.any(client => client.appearances.any(it => @has_party(it.lawyer_id)))
 }
 
