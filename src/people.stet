@@ -117,8 +117,9 @@ export mutation withdraw(staff: Staff, edit db: State, edit tx: Tx, id: Text) {
   db.people.remove(id)
 }
 
-export mutation set_role(staff: Staff, edit _db: State, edit tx: Tx, id: Text, role: Role) {
+export mutation set_role(staff: Staff, edit db: State, edit tx: Tx, id: Text, role: Role) {
   roles.check_is_chief(staff.role)
+  access.check_may_keep_account(db, tx, id)
   members.set_role(edit tx, id, role.rank, members.as_staff(staff), database)
 }
 

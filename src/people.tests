@@ -92,6 +92,16 @@ test "a clerk who is a party can't disable or rename anyone in their case" with 
   })
 }
 
+test "a chief clerk who is a party can't change the role of anyone in their case" with scenarios {
+  play(() => {
+    (suit, _, lee, dee) = contested_suit()
+    suit.clerk.send(Server.people.set_role(dee.account_id, :chief_clerk))
+    expect dee.client.send(Server.people.set_role(lee.id, :clerk)) fails e
+      and e.message.contains("another clerk")
+    dee.client.send(Server.people.set_role(invited("ann").1, :clerk))
+  })
+}
+
 // ## Who can be served
 
 fn is_served_by_account(suit: Suit) -> Bool {
