@@ -10,6 +10,7 @@ limits src/main.stet
 
   // The rules and claims judge the code by these definitions, so the code can't share them.
   only src/rules, src/invariants, src/privacy may use src/model/plain.stet
+  nobody may use saved_state.Tx.skip_proof  // README.md calls the rules proved for every change.
 
 // The sites that the page may load from or send to. It checks each address against this as it runs (stet doc NEEDS, Pages).
 limits site

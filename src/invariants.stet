@@ -1,8 +1,7 @@
 // The tests behind `State.invariants`, which names them. They say how saved rows agree with each
 // other. Each looks at just the rows that changed, and at a start every row counts as new.
-import ./model/entry { Entry }
 import ./model/plain
-import ./state { EntryKey, State }
+import ./state { Entries, EntryKey, State }
 
 // The desk and every correction look up each party whom a list names.
 pub fn listed_parties_are_in_the_case(before: State, after: State) -> Bool {
@@ -20,13 +19,28 @@ pub fn listed_parties_stay(before: State, after: State) -> Bool {
     changed = now else return false
     original.parties.all(client => {
       plain.party_in(changed, client.id) is not none
-        or not after.entries.all().under(id).values().any(it => lists(it, client.id))
+        or not finds_listed(after.entries, id, client.id)
     })
   })
 }
 
-fn lists(entry: Entry, party_id: Str) -> Bool {
-  entry.filing.service_list.any(line => line.party_id == party_id)
+pub spec fn is_listed(entries: Entries, case_id: Str, party_id: Str) -> Bool {
+  opaque
+
+  any key: EntryKey {
+    key.0 == case_id
+      and entries.row(key) is some(it)
+      and any line in it.filing.service_list { line.party_id == party_id }
+  }
+}
+
+fn finds_listed(entries: Entries, case_id: Str, party_id: Str) -> Bool {
+  claim result == is_listed(entries, case_id, party_id)
+
+  entries.all()
+    .under(case_id)
+    .values()
+    .any(it => it.filing.service_list.any(line => line.party_id == party_id))
 }
 
 pub fn entries_have_documents(before: State, after: State) -> Bool {

@@ -17,6 +17,7 @@ import server/private_rows
 import server/saved_state
 import ./access
 import ./people
+import ./privacy  // so that its proofs are part of every release
 import ./reset
 import ./routes
 import ./state { database }
@@ -32,6 +33,7 @@ claim never uses password_reset.invite except [people.Invitation.save]
 claim never uses backend_password_reset.finish except [reset.set_password]
 claim never uses members.withdraw_invitation except [people.withdraw]
 claim never uses members.remove_account except [people.withdraw]
+claim never uses password_reset.invite_by_hand
 claim never uses members.delete_account
 claim never uses members.set_password
 

@@ -2,10 +2,11 @@
 import calls { Edit, Seen }
 import server/backend { Staff, Tx }
 import ./access
+import ./invariants
 import ./model/court_case { Case }
 import ./model/party { Party }
 import ./record
-import ./state { State }
+import ./state { Entries, State }
 
 pub type PartyDetails = party.PartyDetails
 pub type Side = party.Side
@@ -54,8 +55,7 @@ export mutation remove(
   var case = access.case_to_keep(db, tx, case_id)
   removed = case.parties.remove(position_of(case, party_id))
   seen.check_unchanged(removed.details)
-  lists = db.entries.all().under(case_id).values().map(entry => entry.filing.service_list)
-  if lists.any(lines => lines.any(line => line.party_id == party_id)) {
+  if is_on_a_list(db.entries, case_id, party_id) {
     fail calls.invalid("This party is on a service list, so they have to stay in the case.")
   }
 
@@ -64,6 +64,13 @@ export mutation remove(
   }
 
   record.save(edit db, edit tx, case_id, case, "Removed {removed.details.name}.")
+}
+
+fn is_on_a_list(entries: Entries, case_id: Str, party_id: Str) -> Bool {
+  claim result == invariants.is_listed(entries, case_id, party_id)
+
+  lists = entries.all().under(case_id).values().map(entry => entry.filing.service_list)
+  lists.any(lines => lines.any(line => line.party_id == party_id))
 }
 
 pub fn position_of(case: Case, party_id: Str) -> Int {

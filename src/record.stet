@@ -1,6 +1,7 @@
 // Saving a clerk's change to a case. Every mutation that changes one ends here.
 import calls
 import server/backend { Tx }
+import ./invariants
 import ./model/corrections
 import ./model/court { Stamp }
 import ./model/court_case { Case }
@@ -36,6 +37,12 @@ fn flag_stray_copies(edit entries: Entries, case_id: Str, case: Case, note: Hist
   claim rules.no_copy_is_stray(entries, case_id, case)
   claim every key: EntryKey {
     only_gains_flags(old entries, entries, case_id, note.made, key)
+  }
+
+  claim every party_id: Text {
+    if invariants.is_listed(entries, case_id, party_id) {
+      invariants.is_listed(old entries, case_id, party_id)
+    }
   }
 
   keys = entries.all().under(case_id).keys()
