@@ -33,14 +33,18 @@ The brief leaves these open. Each has the answer that the app gives today.
 - Nobody is served as a party's lawyer unless they act for that party on that day.
 - A lawyers-only filing is never served on a party.
 - A filing and its service list stay exactly as issued. What the clerk does later is added below the list, and stays too.
-- A flag stays on the clerk's desk until a clerk serves the party or records why not, even if the case is closed.
+- A flag stays on the clerk's desk until a clerk serves the party or records why not, even if the case is closed. Marking a copy as posted never clears one.
+- If a change to a case shows that a party's copy went to the wrong person, that party is flagged afresh.
+- A party whom a list names stays in the case, and every entry on a docket has its document.
 
 ### Recording
 - Nobody files in someone else's name, for a party that they don't speak for today, or in a closed case.
 - Only a clerk changes a case, and never one that names them.
 - Nobody is both a party and a lawyer in one case.
+- A lawyer's terms for one party never overlap.
 - Every change to a case is in its history, which is never rewritten.
 - Only a clerk changes a name, or puts someone on the roll of lawyers.
+- Only the chief clerk appoints clerks.
 - Only the chief clerk changes the court's settings. Once there's a case, that never turns the court's date back.
 
 ## Other rules that a user would notice
@@ -51,9 +55,9 @@ The brief leaves these open. Each has the answer that the app gives today.
 - A filing is refused if its list has changed since the filer saw it. A title has up to 150 characters, and a text up to 10,000.
 - A party or a lawyer who joins late can read the earlier filings that their standing allows, but isn't served with them.
 - A list shows a postal address, and a follow-up shows a clerk's reason, to everyone who can see that filing's entry.
-- If a clerk backdates a lawyer's dates, strikes their entry or changes a party's account, each copy that went to the wrong person is flagged afresh. A lawyer who joined or left on the day of service is taken to have done so afterward.
+- A copy goes astray when a clerk backdates a lawyer's dates, strikes their entry or changes a party's account. The party isn't flagged if another of their lawyers was rightly served, or if they've been excused. A lawyer's first day, and their first day off, count whichever way makes the service right.
 - If a party gets a lawyer or a new address before their copy is posted, the desk offers to serve them that way instead.
-- A lawyer's terms for one party can't overlap. A lawyer can't leave the roll until all of their terms have ended.
+- A lawyer can't leave the roll until all of their terms have ended.
 - A party can be removed only if no list names them and they have no lawyer on record. An invitation can't be withdrawn while a case names that account.
-- A clerk can't edit or disable an account that's in a case which names the clerk, and that case isn't on their desk.
+- A clerk can't edit, disable or change the role of an account that's in a case which names the clerk, and that case isn't on their desk.
 - No two cases have the same number, whatever its capitals. Clerks can still correct a closed case.

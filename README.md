@@ -27,21 +27,33 @@ A chief clerk appoints other clerks, and can demote or disable another chief.
 
 | Proved | Only tested |
 |-|-|
-| Just one function can open a saved filing's title and text. It never opens a lawyers-only filing to a party, or to a lawyer who has left or hasn't started, and opens nothing to a stranger. It opens every filing to acting lawyers, and ordinary ones to parties. | That a filing is saved with its text and the audience that was chosen. That each query passes it the real time, and the court's date for that time. That no reply or mail gives the text away otherwise. Which ordinary filings a former lawyer keeps. |
-| Every new service list has a line for each party. A party with acting lawyers is served through just those who can sign in, or else flagged. A lawyers-only filing is never served on a party. A clerk's later service follows the same rules. | Knowing who can sign in, the names on a list, the inbox and the mail. |
-| No change alters or removes a filing or its list. Follow-ups are only added, and only by a clerk whom the case doesn't name. | That flags reach the desk, the 30-day warnings, and the flags that a correction to the record raises. |
-| A filing is saved under its filer's own account, in an open case, for a party that they speak for that day. | That a filing which is sent twice is entered once, even across a crash. |
-| Only a clerk whom a case doesn't name changes it. Each change adds to a history that's never rewritten, and none makes an account both a party and a lawyer in it. | What the history says, that counsel are on the roll, and that a screen which is out of date overwrites nothing. |
-| Only clerks change names and the roll. Only a chief changes the court's settings, and once there's a case, that never turns the date back. | Joining, signing in, and giving roles. |
+| Just one function can open a saved filing's title and text, and it opens exactly what the table in NOTES.md says. A lawyers-only filing never opens to a party, or to a lawyer who has left or hasn't started. Such a lawyer reads only the ordinary filings that were served on them. Acting lawyers, and clerks whom the case doesn't name, read every filing. | Turning a moment into the court's date. Who sees a filing's entry when they can't read it. |
+| A filing's screen shows the saved title, text and list. Rewording a filing makes no difference to that screen's reply, the docket, the inbox or the desk, refusals included, for anyone who may not read it. | That no other call, mail or log gives its words away. |
+| Every new service list has a line for each party. A party with acting lawyers is served through just those who can sign in, or else flagged. A lawyers-only filing is never served on a party. A clerk's later service follows the same rules. | The names on a list, the reason that a flag gives, what's in each inbox, and who is mailed. |
+| A flag is on the desk of every clerk whom the case doesn't name, until the party is served or excused. So is a copy that waits for the post, and only such a copy is marked as posted. | That a settled one leaves the desk, that a clerk can settle it, and the 30-day warnings. |
+| A change to a case leaves no copy unflagged that the new record shows went astray, and the search for those finds no others. Service that the record calls for never counts as astray. | |
+| No change alters or removes a filing or its list. Follow-ups are only added, dated when they're made, by a clerk whom the case doesn't name. A party whom a list names stays in the case. | |
+| A filing is saved under its filer's own account, in an open case, for a party that they speak for that day, with the words and the audience that they chose and the list that they saw. Someone who may file is refused only if that list has changed. No entry is saved without its document. | That filings are numbered with no gap, and that one which is sent twice is entered once, even across a crash. |
+| Only a clerk whom a case doesn't name changes it. Each change adds to a history that's never rewritten. None makes an account both a party and a lawyer in it, or makes a lawyer's terms for one party overlap. | What the history says, that counsel are on the roll, and that a screen which is out of date overwrites nothing. |
+| Only clerks change names and the roll. Only a chief changes the court's settings, and once there's a case, that never turns the date back. | Joining and signing in. That a clerk can't touch the accounts in a case that names them. |
 
-The rules about changes are also checked on every save. Some of them call the same small helpers as the code does, such as whether a case names an account, and those helpers are only tested. The proofs trust Stet's store. Nothing about the page is proved.
+**Checked on every save, and not proved:**
+- Only a chief clerk appoints clerks.
+- No two parties in a case share an id.
+- "Can sign in", above, is read from a copy in each person's row. That copy is compared with the account when the row changes, when its owner saves anything, and whenever a filing in their case is served. The compiler checks that no other call disables, enables, invites or removes an account.
+
+The proved rules about changes are checked on every save as well. A new release also checks the rows that it finds for listed parties, documents, overlapping terms and party ids, and won't start if one is wrong.
+
+**Where the proofs stop.** They're about calls that return, so they don't rule out a panic, and they say nothing of how long a reply takes. They trust Stet's store and its accounts. Nothing about the page is proved. The rules and claims say who is in a case, and who may read, in words of their own (src/model/plain.stet), which the compiler keeps the code from calling. They do share the court's date and the roles' ranks with the code. The rules about lists call the function that makes one, which has its own claims.
+
+src/whole_court.tests also plays random days on the real server and on a separate model, and compares every docket, inbox, list and the desk.
 
 The app knows people by their accounts. It can't tell that a lawyer or a clerk is also a party until a clerk links that party to their account.
 
 ## Reading the code
 
 - src/model/ has the plain rules. Start with service.stet, which makes a service list.
-- src/access.stet says who may see what, and src/state.stet has the saved data and the rules for changing it.
+- src/access.stet says who may see what, and src/state.stet has the saved data and the rules for changing it, which are spelled out in src/rules.stet and src/invariants.stet. src/privacy.stet proves that replies keep a filing's secret.
 - Most other files in src/ export the calls that the screens in site/src/ make. The .tests files play scenes against the real server and page.
 
 The page uses Stet's look, data table, dialogs, menus, tabs, toasts, combobox and icons. Service lists and the desk are the look's plain lists and not data tables: a service list has to keep the order that it was issued in, and a row on the desk is a few lines of text with buttons. The chart of lawyers' dates is drawn by hand, since there's no part for charts.
