@@ -36,6 +36,18 @@ test "a lawyer who is served late is mailed then, and their client never is" {
   })
 }
 
+test "a filer isn't mailed their own filing when it's served late on a new client of theirs" {
+  play(() => {
+    (suit, pat, lee, _) = contested_suit()
+    acme = suit.add_party("Acme")
+    _ = suit.file(lee.client, pat.party_id)
+    _ = suit.appoint(lee, acme)
+    since = checkpoint()
+    suit.clerk.send(Server.follow_ups.serve(Seen.of(open_tasks(suit)[0])))
+    expect mail_counts(since, ["lee"]) == [0]
+  })
+}
+
 test "a lawyers-only filing's words reach no mail or log, when it's filed, read or served late" {
   play(() => {
     ((suit, pat, lee, dee), max) = (contested_suit(), enrolled("max"))
