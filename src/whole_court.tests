@@ -1,9 +1,9 @@
 // Plays random days at the court on the real server, and on a small model that's written from
 // NOTES.md and calls none of the server's code. After each step they have to agree on what everyone
-// can read, what's in their inbox, every list, and the clerk's desk.
+// can read, what's in their inbox, what they've been mailed, every list, and the clerk's desk.
 import calls { Seen }
 import random
-import server/scenarios { TestClient, kill, start, wait }
+import server/scenarios { Checkpoint, TestClient, checkpoint, kill, start, wait }
 import ./account { signed_in }
 import ./counsel { AppearanceId }
 import ./docket
@@ -43,6 +43,15 @@ data Model {
   papers: List<Paper> = [],
   disabled: Set<Who> = Set(),
   has_address: Bool = false,
+  mails: List<(Who, Int)> = [],  // To whom, and about which filing.
+}
+
+// Each act of service mails a person once, however many parties they stand for, unless they filed
+// it.
+fn Model.mail(edit self, number: Int, served: [Who]) {
+  for who in Who.all {
+    if served.has(who) and who != @papers[number - 1].filer { @mails.push((who, number)) }
+  }
 }
 
 fn Model.counsel_for(self, client: Client) -> List<Who> {
@@ -123,6 +132,7 @@ data World {
   clients: List<TestClient>,
   ids: List<Text>,
   party_ids: List<Text>,
+  since: Checkpoint,
   model: Model = Model {},
 }
 
@@ -134,6 +144,7 @@ fn new_world() -> World {
     suit,
     clients: [pat.client, lee.client, max.client],
     ids: [pat.account_id, lee.id, max.id],
+    since: checkpoint(),
   }
 }
 
@@ -188,6 +199,8 @@ fn World.file(edit self, filer: Who, client: Client, is_secret: Bool) {
     served_on: issued.flat_map(it => it.accounts_in()),
     issued,
   })
+
+  @model.mail(number, issued.flat_map(it => it.accounts_in()))
 }
 
 type Remedy = serve | post | excuse
@@ -208,6 +221,7 @@ fn World.follow_up(edit self, at: Int, remedy: Remedy) {
   }
 
   @suit.clerk.send(call)
+  if remedy is :serve { @model.mail(number, now.accounts_in()) }
   day = @model.today
   edit paper = @model.papers[number - 1]
   if remedy is :serve { paper.served_on += now.accounts_in() }
@@ -270,8 +284,18 @@ fn World.route_of(self, how: Service) -> Route {
 
 fn World.who_is(self, id: Str) -> Who { Who.all[@ids.find(id) else panic("that's nobody")] }
 
+// Gives the number of the filing that each of their mails links to.
+fn World.mailed_to(self, who: Who) -> List<Int> {
+  @since.outgoing_calls("MAIL {who.name}@example.com").map(mail => {
+    mail.body.cut_text("/filings/").1?.trim().to_int() else panic("that mail has no such link")
+  })
+}
+
 fn World.expect_agreement(self) {
+  wait(5s)  // The mail goes out meanwhile.
   for reader in Who.all {
+    expect @mailed_to(reader).sorted()
+      == @model.mails.filter(it => it.0 == reader).map(it => it.1).sorted()
     if @model.disabled.has(reader) { continue }
     (them, rows) = (@clients[Int(reader)], @model.docket_for(reader))
     if rows is some(expected) {
