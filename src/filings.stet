@@ -8,7 +8,7 @@ import ./model/filing { Document, Filing }
 import ./model/person
 import ./model/plain
 import ./model/service { ServiceLine, service_list }
-import ./service_mail { Notice }
+import ./service_mail
 import ./state { State }
 
 pub type Audience = service.Audience
@@ -92,11 +92,6 @@ fn add_to_docket(
   added = Entry { filing: issued }
   db.entries.insert((case_id, number), added)
   db.documents.insert((case_id, number), Private(case_id, document))
-  for account_id in added.recipients() {
-    if account_id != issued.filer_id {
-      service_mail.queue(edit tx, Notice { account_id, case_id, number })
-    }
-  }
-
+  service_mail.queue(edit tx, (case_id, number), issued, added.recipients())
   number
 }

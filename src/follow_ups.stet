@@ -9,7 +9,7 @@ import ./model/person { People }
 import ./model/plain
 import ./model/service { Audience, Service, ServiceLine, service_for }
 import ./roles { Role }
-import ./service_mail { Notice }
+import ./service_mail
 import ./state { EntryKey, State }
 
 pub type Reason = entry.Reason
@@ -109,9 +109,9 @@ export mutation serve(_: Staff, edit db: State, edit tx: Tx, seen: Seen<Task>) {
   }
 
   add_follow_up(edit db, tx, task, :served(task.today))
-  for account_id in task.today.account_ids() {
-    service_mail.queue(edit tx, Notice { account_id, case_id: task.case_id, number: task.number })
-  }
+  key = (task.case_id, task.number)
+  filed = db.entries.get(key)?.filing else panic("a task has its entry")
+  service_mail.queue(edit tx, key, filed, Set.of(task.today.account_ids()))
 }
 
 export mutation mark_posted(_: Staff, edit db: State, edit tx: Tx, seen: Seen<Task>) {

@@ -7,7 +7,8 @@ import server/jobs
 import server/mail
 import server/saved_state { Tx }
 import ./mail_settings { Mailer }
-import ./state { database }
+import ./model/filing { Filing }
+import ./state { database, EntryKey }
 
 pub data Notice { account_id: Text, case_id: Text, number: Int }
 
@@ -20,8 +21,15 @@ Notices is jobs.Queue {
   Value = Notice
 }
 
-// Call this in the change that serves them, so that a crash can't lose the mail.
-pub fn queue(edit tx: Tx, notice: Notice) { Notices {}.add(edit tx, notice.account_id, notice) }
+// Mails those who are `served`, apart from the filer. Call this in the change that serves them, so
+// that a crash can't lose the mail.
+pub fn queue(edit tx: Tx, key: EntryKey, filed: Filing, served: Set<Text>) {
+  (case_id, number) = key
+  for account_id in served {
+    if account_id == filed.filer_id { continue }
+    Notices {}.add(edit tx, account_id, Notice { account_id, case_id, number })
+  }
+}
 
 // Runs until the server stops. account_mail logs what's wrong with the settings, if anything is.
 pub fn send_queued() {
