@@ -1,8 +1,11 @@
-import calls { Seen }
-import server/scenarios { Checkpoint, checkpoint, last_as_reply, wait }
+import calls { Edit, Seen }
+import server/scenarios { Checkpoint, checkpoint, last_as_reply, set_peer, wait }
+import ./counsel
 import ./docket
 import ./follow_ups { open_tasks }
 import ./main { play }
+import ./model/party { PartyDetails, march_term }
+import ./parties
 import ./scenes { contested_suit, enrolled }
 
 with scenarios
@@ -45,6 +48,25 @@ test "a filer isn't mailed their own filing when it's served late on a new clien
     since = checkpoint()
     suit.clerk.send(Server.follow_ups.serve(Seen.of(open_tasks(suit)[0])))
     expect mail_counts(since, ["lee"]) == [0]
+  })
+}
+
+test "mail that was held up goes only to those whom the case still names" {
+  play(() => {
+    ((suit, pat, lee, dee), max, sam) = (contested_suit(), enrolled("max"), enrolled("sam"))
+    (mistake, leaving) = (suit.appoint(max, pat.party_id), suit.appoint(sam, pat.party_id))
+    set_peer("smtp", :down)
+    _ = suit.file(lee.client, pat.party_id)
+    suit.clerk.send(Server.counsel.strike(mistake, Seen.of(march_term(1))))
+    suit.set_term(leaving, march_term(1, 1))
+    was = suit.details_of(dee.party_id)
+    unlinking = Edit.of(was, PartyDetails { ..was, account_id: none })
+    _ = suit.clerk.send(Server.parties.update(suit.id, dee.party_id, unlinking))
+
+    since = checkpoint()
+    set_peer("smtp", :ok)
+    wait(15m)
+    expect since.places_reached("Pat v. Dee") == [:mail("sam@example.com")]
   })
 }
 
