@@ -4,7 +4,7 @@ import calls
 import time { Date }
 import server/backend { Tx, User }
 import server/private_rows { Private }
-import ./model/court_case { Case, Standing }
+import ./model/court_case { Caption, Case, Standing }
 import ./model/entry { Entry }
 import ./model/filing { Document }
 import ./model/party { Party }
@@ -90,6 +90,18 @@ pub fn history(db: State, by: Visit) -> List<HistoryNote> {
   }
 
   db.history.all().under(by.case_id).reversed().values()
+}
+
+// Returns the case's number and title, if a mail may give them to this account.
+pub fn caption_to_mail(db: State, account_id: Str, case_id: Str) -> Caption? {
+  claim if db.cases.get(case_id) is some(saved) and plain.is_named(saved, account_id) {
+    result == saved.caption
+  } else {
+    result is none
+  }
+
+  case = db.cases.get(case_id) else panic("a case is never removed")
+  case.caption
 }
 
 // ## Filing

@@ -6,6 +6,7 @@ import smtp
 import server/jobs
 import server/mail
 import server/saved_state { Tx }
+import ./access
 import ./mail_settings { Mailer }
 import ./model/filing { Filing }
 import ./state { database, EntryKey }
@@ -38,11 +39,15 @@ pub fn send_queued() {
 }
 
 fn send(mailer: Mailer, site_url: Href, notice: Notice) {
+  // Each try asks afresh, since they may have been taken off the case while the mail waited.
+  claim before mail.try_send(_, _) {
+    access.caption_to_mail(account_id: notice.account_id, case_id: notice.case_id) returned some(_)
+  }
+
   email = database.members().get(notice.account_id)?.name else return
   address =
     smtp.Address.parse_international(email) else fail jobs.give_up(error.other("bad address"))
-  caption =
-    database.state().cases.get(notice.case_id)?.caption else panic("a case is never removed")
+  caption = access.caption_to_mail(database.state(), notice.account_id, notice.case_id) else return
   link: Href = "{site_url}/cases/{notice.case_id}/filings/{notice.number}"
   message = smtp.Mail {
     sender: smtp.Mailbox { name: "", address: mailer.sender },
