@@ -51,7 +51,8 @@ The brief leaves these open. Each has the answer that the app gives today.
 - A party with no lawyer is served through their account, or by post if they can't sign in. With neither, they're flagged. Both ways count as "in person".
 - A party with no lawyer is always flagged for a lawyers-only filing, and can't enter one.
 - An account that's disabled, or whose invitation hasn't been accepted, is never a recipient. If that's true of all of a party's lawyers, the party is flagged.
-- The filer's own party is on the list too. The filer gets no mail, and no copy in their inbox.
+- The filer's own party is on the list too. The filer gets no mail, and no copy in their inbox, even when they're served late.
+- A mail gives the case's title and number, so it's dropped if the case has stopped naming that person by the time it can be sent. It's tried for three days, and only the log says if it never went.
 - A filing is refused if its list has changed since the filer saw it. A title has up to 150 characters, and a text up to 10,000.
 - A party or a lawyer who joins late can read the earlier filings that their standing allows, but isn't served with them.
 - A list shows a postal address, and a follow-up shows a clerk's reason, to everyone who can see that filing's entry.

@@ -101,7 +101,7 @@ pub fn caption_to_mail(db: State, account_id: Str, case_id: Str) -> Caption? {
   }
 
   case = db.cases.get(case_id) else panic("a case is never removed")
-  case.caption
+  if case.names(account_id) { case.caption } else { none }
 }
 
 // ## Filing
