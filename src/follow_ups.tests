@@ -97,6 +97,19 @@ test "a stop date in the past flags the filings that were served on that lawyer 
   })
 }
 
+test "a party is flagged when their only copy went to a lawyer on their first day off" {
+  play(() => {
+    ((suit, pat, lee, dee), max) = (contested_suit(), enrolled("max"))
+    appearance = suit.appoint(max, dee.party_id)
+    wait(24h)
+    _ = suit.file(lee.client, pat.party_id, :lawyers_only)
+    wait(each(1m, 120h))
+    suit.set_term(appearance, march_term(1, 2))
+    expect suit.titles_for(max.client) == ["(withheld)"]
+    expect corrected_filings(suit) == [1]
+  })
+}
+
 test "a party isn't flagged if their other lawyer was served too" {
   play(() => {
     (suit, pat, _, dee) = contested_suit()
