@@ -71,11 +71,11 @@ pub proof fn right_service_stands(client: Party, audience: Audience, day: Date, 
 }
 
 // And nobody counts as served when each copy went to an account that's neither theirs nor that of
-// a lawyer whom they've ever had.
+// a lawyer who acted for them that day.
 pub proof fn service_on_strangers_falls(how: Service, client: Party, day: Date) {
   require how is :through_counsel(_) | :in_person(_)
   require every id in how.account_ids() {
-    client.details.account_id != id and every it in client.appearances { it.lawyer_id != id }
+    client.details.account_id != id and not plain.acts_for(client, id, day)
   }
 
   claim not was_proper(how, client, day)
