@@ -5,7 +5,7 @@ The brief leaves these open. Each has the answer that the app gives today.
 
 1. **May a clerk read a lawyers-only filing?** Yes, as an officer of the court, unless the case names them as a party or a lawyer.
 2. **What does a lawyer keep after leaving?** Only the ordinary filings that were served on them, which include their own.
-3. **Is a lawyer still acting on the day that they stop?** No. The stop date is their first day off the case, so stopping someone "today" shuts them out at once.
+3. **Is a lawyer still acting on the day that they stop?** No. The stop date is their first day off the case, so stopping someone "today" shuts them out at once. If they alone were served for a party that day, even hours earlier, the party is flagged. Letting that service stand would spare the clerk a click, but could leave the party's side without a copy.
 4. **May a party know that a lawyers-only filing exists?** Yes. They see its number, date, filer and service list, but neither its title nor its text.
 5. **Is the docket public?** No. A case is seen only by clerks and the people that it names.
 6. **Can a party be dismissed from a case?** Not yet. Once a service list has named a party, they're on every later one.
@@ -56,7 +56,7 @@ The brief leaves these open. Each has the answer that the app gives today.
 - A filing is refused if its list has changed since the filer saw it. A title has up to 150 characters, and a text up to 10,000.
 - A party or a lawyer who joins late can read the earlier filings that their standing allows, but isn't served with them.
 - A list shows a postal address, and a follow-up shows a clerk's reason, to everyone who can see that filing's entry.
-- A copy goes astray when a clerk backdates a lawyer's dates, strikes their entry or changes a party's account. The party isn't flagged if another of their lawyers was rightly served, or if they've been excused. A lawyer's first day, and their first day off, count whichever way makes the service right.
+- A copy goes astray when a clerk backdates a lawyer's dates, strikes their entry or changes a party's account. The party isn't flagged if another of their lawyers was rightly served, or if they've been excused. A copy that was served on the party on their lawyer's first day stands.
 - If a party gets a lawyer or a new address before their copy is posted, the desk offers to serve them that way instead.
 - A lawyer can't leave the roll until all of their terms have ended.
 - A party can be removed only if no list names them and they have no lawyer on record. An invitation can't be withdrawn while a case names that account.

@@ -90,8 +90,8 @@ test "a stop date in the past flags the filings that were served on that lawyer 
     }
 
     suit.set_term(appearance, march_term(1, 2))
-    expect corrected_filings(suit) == [3]
-    suit.clerk.send(Server.follow_ups.serve(first_task(suit)))
+    expect corrected_filings(suit) == [2, 3]
+    suit.clerk.send(Server.follow_ups.serve(Seen.of(open_tasks(suit)[1])))
     suit.clerk.send(Server.counsel.strike(appearance, Seen.of(march_term(1, 2))))
     expect corrected_filings(suit) == [1, 2]
   })

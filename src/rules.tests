@@ -183,8 +183,8 @@ test "every change to a case stays in its history" {
 // Both of the sample's filings were served on Lee, on March 9.
 test "a correction flags each copy that went astray" {
   rule = "a correction flags each copy that went astray"
-  expect broken_by_case(it => { it.parties[0].appearances[0].term = march_term(1, 9) }) is none
-  expect broken_by_case(it => { it.parties[0].appearances[0].term = march_term(1, 8) }) == rule
+  expect broken_by_case(it => { it.parties[0].appearances[0].term = march_term(1, 10) }) is none
+  expect broken_by_case(it => { it.parties[0].appearances[0].term = march_term(1, 9) }) == rule
   expect broken_by_case(it => it.parties[0].appearances.clear()) == rule
 }
 

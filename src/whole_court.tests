@@ -116,7 +116,7 @@ fn Model.flag_stray_copies(edit self) {
         not spells.any(it => it.starts < last.day < it.stops)
       } else {
         spells.any(
-          it => last.route.accounts_in().has(it.lawyer) and it.starts <= last.day <= it.stops
+          it => last.route.accounts_in().has(it.lawyer) and it.starts <= last.day < it.stops
         )
       }
 

@@ -48,16 +48,14 @@ fn went_astray(found: Entry, line: ServiceLine, case: Case) -> Bool {
   not was_proper(how, client, day)
 }
 
-// The record has no times of day, so a lawyer who joined or left on the day of service is taken to
-// have done so afterward.
+// The record has no times of day. A party who was served directly on their lawyer's first day does
+// have the copy, so that stands. One that went to a lawyer on their first day off doesn't.
 fn was_proper(how: Service, client: Party, day: Date) -> Bool {
   claim result == not plain.is_misdirected(how, client, day)
 
   had_lawyer = client.appearances.any(it => it.term.covers(day) and it.term.starts != day)
   match how {
-    :through_counsel(_) => client.appearances.any(it => {
-      how.account_ids().has(it.lawyer_id) and (it.term.covers(day) or it.term.stops == day)
-    })
+    :through_counsel(_) => how.account_ids().any(id => client.is_represented_by(id, day))
     :in_person(them) => client.signs_in_as(them.account_id) and not had_lawyer
     :by_post(_) => not had_lawyer
     :flagged(_) => true

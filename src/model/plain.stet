@@ -140,15 +140,13 @@ pub fn has_stray_copy(found: Entry, line: ServiceLine, case: Case) -> Bool {
   }
 }
 
-// A lawyer's first day, and their first day off, count whichever way makes the service right.
+// On a lawyer's first day, it's right to have served either them or their client.
 pub fn is_misdirected(how: Service, client: Party, day: Date) -> Bool {
   surely_had_counsel =
     client.appearances.any(it => it.term.starts < day and is_in_term(it.term, day))
   match how {
     :through_counsel(_) => client.appearances.all(it => {
-      not goes_to(how, it.lawyer_id)
-        or day < it.term.starts
-        or (it.term.stops is some(stops) and stops < day)
+      not (goes_to(how, it.lawyer_id) and is_in_term(it.term, day))
     })
     :in_person(them) => surely_had_counsel or client.details.account_id != them.account_id
     :by_post(_) => surely_had_counsel
