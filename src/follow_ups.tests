@@ -207,3 +207,18 @@ test "a clerk works through the desk, and each step shows below the list" with t
     expect tab.texts(css(".since p")) == ["In person, by post to 1 Quay St", "The copy was posted."]
   })
 }
+
+test "the desk warns against posting to an address that has been taken off the record"
+    with test_tabs {
+  play(() => {
+    (suit, pat, lee, _) = contested_suit()
+    acme = suit.add_party("Acme")
+    suit.set_address(acme, "1 Wrong St")
+    _ = suit.file(lee.client, pat.party_id)
+    suit.set_address(acme, "")
+    tab = suit.clerk.open_tab("/desk")
+    expect tab.texts(css(".post .service"))
+      == ["In person, by post to 1 Wrong St", "No recipient: no lawyer, working account or address"]
+    expect tab.texts(css(".post a.button")) == ["Find a recipient"]
+  })
+}
