@@ -1,13 +1,11 @@
-import calls { Edit }
 import tasks
 import test_tabs { css }
 import server/scenarios { wait }
 import ./cases
 import ./docket
 import ./main { play }
-import ./model/party { PartyDetails, march_term }
+import ./model/party { march_term }
 import ./counsel
-import ./parties
 import ./people { invited }
 import ./scenes { Suit, contested_suit, enrolled }
 
@@ -167,9 +165,7 @@ test "unlinking the wrong account flags the filings that were served on it" {
   play(() => {
     (suit, pat, lee, dee) = contested_suit()
     _ = suit.file(lee.client, pat.party_id)
-    was = suit.details_of(dee.party_id)
-    change = Edit.of(was, PartyDetails { ..was, account_id: none })
-    _ = suit.clerk.send(Server.parties.update(suit.id, dee.party_id, change))
+    suit.set_account(dee.party_id, none)
     expect corrected_filings(suit) == [1]
   })
 }
@@ -220,5 +216,30 @@ test "the desk warns against posting to an address that has been taken off the r
     expect tab.texts(css(".post .service"))
       == ["In person, by post to 1 Wrong St", "No recipient: no lawyer, working account or address"]
     expect tab.texts(css(".post a.button")) == ["Find a recipient"]
+  })
+}
+
+// Whatever the record comes to say, a copy that waits for the post shows it too.
+test "a copy to post shows how its party's card says to serve them, if that has changed"
+    with test_tabs {
+  set_time_limit(5m)
+  address = each("1 Quay St", "2 Quay St", "")
+  (has_account, has_lawyer, is_disabled) = (each(false, true), each(false, true), each(false, true))
+  play(() => {
+    ((suit, pat, lee, _), max, (_, ann)) = (contested_suit(), enrolled("max"), invited("ann"))
+    acme = suit.add_party("Acme")
+    suit.set_address(acme, "1 Quay St")
+    _ = suit.file(lee.client, pat.party_id)
+
+    suit.set_address(acme, address)
+    if has_account { suit.set_account(acme, ann) }
+    if has_lawyer { _ = suit.appoint(max, acme) }
+    for id in [max.id, ann] { suit.clerk.send(Server.people.set_disabled(id, is_disabled)) }
+
+    tab = suit.tab_for(suit.clerk, "parties")
+    (listed, today) = ("In person, by post to 1 Quay St", tab.texts(css(".party .service"))[2])
+    tab.visit("/desk")
+    expected: List<Text> = if today == listed { [listed] } else { [listed, today] }
+    expect tab.texts(css(".post .service")) == expected
   })
 }

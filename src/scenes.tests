@@ -52,6 +52,12 @@ pub fn Suit.set_address(self, party_id: Str, address: Str) {
   _ = @clerk.send(Server.parties.update(@id, party_id, change))
 }
 
+pub fn Suit.set_account(self, party_id: Str, account_id: Text?) {
+  was = @details_of(party_id)
+  change = Edit.of(was, PartyDetails { ..was, account_id })
+  _ = @clerk.send(Server.parties.update(@id, party_id, change))
+}
+
 // ## Lawyers
 
 pub data Lawyer { client: TestClient, id: Text }

@@ -1,11 +1,10 @@
-import calls { Edit, Seen }
+import calls { Seen }
 import server/scenarios { Checkpoint, checkpoint, last_as_reply, set_peer, wait }
 import ./counsel
 import ./docket
 import ./follow_ups { open_tasks }
 import ./main { play }
-import ./model/party { PartyDetails, march_term }
-import ./parties
+import ./model/party { march_term }
 import ./scenes { contested_suit, enrolled }
 
 with scenarios
@@ -59,9 +58,7 @@ test "mail that was held up goes only to those whom the case still names" {
     _ = suit.file(lee.client, pat.party_id)
     suit.clerk.send(Server.counsel.strike(mistake, Seen.of(march_term(1))))
     suit.set_term(leaving, march_term(1, 1))
-    was = suit.details_of(dee.party_id)
-    unlinking = Edit.of(was, PartyDetails { ..was, account_id: none })
-    _ = suit.clerk.send(Server.parties.update(suit.id, dee.party_id, unlinking))
+    suit.set_account(dee.party_id, none)
 
     since = checkpoint()
     set_peer("smtp", :ok)
