@@ -57,7 +57,7 @@ The brief leaves these open. Each has the answer that the app gives today.
 - A party or a lawyer who joins late can read the earlier filings that their standing allows, but isn't served with them.
 - A list shows a postal address, and a follow-up shows a clerk's reason, to everyone who can see that filing's entry.
 - A copy goes astray when a clerk backdates a lawyer's dates, strikes their entry or changes a party's account. The party isn't flagged if another of their lawyers was rightly served, or if they've been excused. A copy that was served on the party on their lawyer's first day stands.
-- If a party gets a lawyer or a new address before their copy is posted, the desk offers to serve them that way instead.
+- If a party gets a lawyer or a new address before their copy is posted, the desk offers to serve them that way instead. If they're left with no recipient, it warns against posting. The copy can still be marked as posted, since it may have gone already.
 - A lawyer can't leave the roll until all of their terms have ended.
 - A party can be removed only if no list names them and they have no lawyer on record. An invitation can't be withdrawn while a case names that account.
 - A clerk can't edit, disable or change the role of an account that's in a case which names the clerk, and that case isn't on their desk.

@@ -27,6 +27,8 @@ pub view TaskRow(listed: ListedTask) {
       <ServiceText service={@job.outstanding}/>
       if listed.may_serve {
         <span class="row success">"Can be served now:"<ServiceText service={@job.today}/></span>
+      } else if @job.outstanding is :by_post(_) and @job.today is :flagged(_) {
+        <span class="row danger">"Check before posting:"<ServiceText service={@job.today}/></span>
       }
     </div>
     <div class="row">
@@ -38,7 +40,7 @@ pub view TaskRow(listed: ListedTask) {
         >
           "Serve"
         </button>
-      } else if @job.outstanding is :flagged(_) {
+      } else if @job.today is :flagged(_) {
         <a class="button" href="/cases/{@job.case_id}?section=parties">"Find a recipient"</a>
       }
       if @job.outstanding is :by_post(_) {
