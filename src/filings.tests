@@ -58,6 +58,27 @@ test "a filing isn't sent to a lawyer who joined after the filer checked the lis
   })
 }
 
+test "a flood of filings stops at 100 for that account, case and day, even in a race" {
+  set_time_limit(5m)
+  play(() => {
+    ((suit, pat, lee, dee), other) = (contested_suit(), new_suit("27-CV-2"))
+    filing_it = suit.filing_call(dee.client, dee.party_id, :everyone)
+    for number in 1..=99 { expect dee.client.send(filing_it) == number }
+    simulate(only: [], () => {
+      replies = tasks.map_index(2, _ => dee.client.post_call(filing_it))
+      expect replies.count(it => it.status() == 200) == 1
+      expect replies.count(it => it.contains("100 filings in this case today")) == 1
+    })
+
+    expect suit.file(lee.client, pat.party_id) == 101
+    expect other.file(dee.client, other.add_party("Dee", dee.account_id)) == 1
+    wait(14h)
+    expect dee.client.send(filing_it) fails e and e.kind is :forbidden
+    wait(1h)
+    expect dee.client.send(filing_it) == 102
+  })
+}
+
 test "filings that arrive together are numbered with no gap or repeat" {
   play(() => {
     (suit, pat, lee, dee) = contested_suit()
