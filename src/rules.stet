@@ -126,6 +126,14 @@ pub fn filers_speak_for_their_party(before: State, after: State, tx: Tx) -> Bool
   })
 }
 
+// Filings are never removed, and the desk, the inbox and the docket each read all of theirs.
+pub fn nobody_floods_a_case(before: State, after: State) -> Bool {
+  after.entries.all_changes(before.entries, (key, was, now) => {
+    (none, some(Entry { filing: new, .. })) = (was, now) else return true
+    after.entries.count_by(it => it.filed, (key.0, new.filer_id, new.filed.day)) <= 100
+  })
+}
+
 pub fn lists_follow_the_record(before: State, after: State) -> Bool {
   all_new_filings(before, after, (case, new) => {
     new.service_list == service_list(case, new.audience, new.filed.day, after.people)

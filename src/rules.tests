@@ -215,6 +215,22 @@ test "a filer speaks for their party today" {
   expect broken_by_filing(2, it => { it.filed.day = march(8) }) == rule
 }
 
+// The sample already has two of Lee's filings from today.
+test "nobody enters over 100 filings in a case in one day" {
+  total = each(100, 101)
+  expect broken_by("lee", db => {
+    for number in 10..8 + total {
+      db.entries.put(("1", number), Entry { filing: lees_filing(db) })
+      db.documents.put(("1", number), Private("1", offer))
+    }
+  })
+    == if total == 100 {
+      none
+    } else {
+      some(Text("nobody enters over 100 filings in a case in one day"))
+    }
+}
+
 test "a new service list follows the record" {
   rule = "a new service list follows the record"
   expect broken_by_filing(2, it => it.service_list.truncate(1)) == rule

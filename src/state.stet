@@ -1,5 +1,6 @@
 // What the server saves, and the rules that it follows. Rows are held in memory, and each change is
 // synced to a log on disk before the reply is sent.
+import time { Date }
 import unicode
 import server/members
 import server/private_rows { Private }
@@ -31,10 +32,14 @@ pub data HistoryNote { made: Stamp, clerk: Text, summary: Text }
 // A case's id, and a filing's number on its docket.
 pub type EntryKey = (Text, Int)
 
-pub data EntryIndexes { needing_clerk: store.Index<Moment> }
+pub data EntryIndexes {
+  needing_clerk: store.Index<Moment>,
+  filed: store.Index<(Text, Text, Date)>,  // by case, filer and day
+}
 
 pub EntryIndexes is store.Indexes<EntryKey, Entry> {
-  fn add_keys(edit self, _key: EntryKey, saved: Entry) {
+  fn add_keys(edit self, key: EntryKey, saved: Entry) {
+    @filed.add((key.0, saved.filing.filer_id, saved.filing.filed.day))
     if saved.needs_clerk() { @needing_clerk.add(saved.filing.filed.moment) }
   }
 }
@@ -136,6 +141,12 @@ pub State is saved_state.Stored {
       rules.filers_speak_for_their_party(before, after, tx),
     )
     proved require kept_filers
+
+    kept_pace = tx.keeps_rule(
+      "nobody enters over 100 filings in a case in one day",
+      rules.nobody_floods_a_case(before, after),
+    )
+    proved require kept_pace
 
     kept_lists = tx.keeps_rule(
       "a new service list follows the record",
