@@ -10,6 +10,7 @@ The brief leaves these open. Each has the answer that the app gives today.
 5. **Is the docket public?** No. A case is seen only by clerks and the people that it names.
 6. **Can a party be dismissed from a case?** Not yet. Once a service list has named a party, they're on every later one.
 7. **May one lawyer act for opposing parties?** The app allows it, and leaves conflicts of interest to the court.
+8. **How much may one person file?** Up to 100 filings in a case on one day. With no limit, one party's script could make the desk and the inbox too long to load, for good. A clerk can't raise the limit, so someone with a deadline and more to file needs co-counsel.
 
 ## Rules that always hold
 
@@ -39,6 +40,7 @@ The brief leaves these open. Each has the answer that the app gives today.
 
 ### Recording
 - Nobody files in someone else's name, for a party that they don't speak for today, or in a closed case.
+- Nobody enters over 100 filings in a case in one day.
 - Only a clerk changes a case, and never one that names them.
 - Nobody is both a party and a lawyer in one case.
 - A lawyer's terms for one party never overlap.

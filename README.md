@@ -33,7 +33,7 @@ A chief clerk appoints other clerks, and can demote or disable another chief.
 | A flag is on the desk of every clerk whom the case doesn't name, until the party is served or excused. So is a copy that waits for the post, and only such a copy is marked as posted. | That a settled one leaves the desk, that a clerk can settle it, and the 30-day warnings. |
 | A change to a case leaves no copy unflagged that the new record shows went astray, and the search for those finds no others. Service that the record calls for never counts as astray. | |
 | No change alters or removes a filing or its list. Follow-ups are only added, dated when they're made, by a clerk whom the case doesn't name. A party whom a list names stays in the case. | |
-| A filing is saved under its filer's own account, in an open case, for a party that they speak for that day, with the words and the audience that they chose and the list that they saw. Someone who may file is refused only if that list has changed. No entry is saved without its document. | That filings are numbered with no gap, and that one which is sent twice is entered once, even across a crash. |
+| A filing is saved under its filer's own account, in an open case, for a party that they speak for that day, with the words and the audience that they chose and the list that they saw. Nobody enters over 100 in a case in a day, and someone who may file is refused only at that limit, or if the list has changed. No entry is saved without its document. | That filings are numbered with no gap, and that one which is sent twice is entered once, even across a crash. |
 | Only a clerk whom a case doesn't name changes it. Each change adds to a history that's never rewritten. None makes an account both a party and a lawyer in it, or makes a lawyer's terms for one party overlap. | What the history says, that counsel are on the roll, and that a screen which is out of date overwrites nothing. |
 | Only clerks change names and the roll. Only a chief changes the court's settings, and once there's a case, that never turns the date back. | Joining and signing in. That a clerk can't touch the accounts in a case that names them. |
 

@@ -15,6 +15,10 @@ pub type Audience = service.Audience
 pub type Title = filing.Title
 pub type Body = filing.Body
 
+// For one account in one case. It's far more than a lawyer needs, and leaves a clerk time to stop a
+// flood before it makes the desk too long to load.
+const max_daily_filings = 100
+
 pub data NewFiling { party_id: Text, audience: Audience, title: Title, text: Body }
 
 // The service list that a filing would get if it were entered now.
@@ -49,10 +53,12 @@ export mutation enter(
       and saved.filing.service_list == seen.value
   }
 
-  // Someone who may file is refused only if the list has changed since they saw it.
+  // Someone who may file is refused only if the list has changed since they saw it, or they've
+  // entered 100 in this case today.
   spec today = (old db).court.date_at((old tx).now)
   claim if (old db).cases.get(case_id) is some(case)
       and plain.may_file(case, user.id, new.party_id, new.audience, today)
+      and (old db).entries.count_by(it => it.filed, (case_id, user.id, today)) < 100
       and seen.value == service_list(case, new.audience, today, (old db).people) {
     succeeds
   }
@@ -60,6 +66,12 @@ export mutation enter(
   visit = access.visit(db, user, tx.now, case_id)
   if filing.refusal(visit.case, user.id, new.party_id, new.audience, visit.today) is some(reason) {
     fail calls.forbidden(reason)
+  }
+
+  if db.entries.count_by(it => it.filed, (case_id, user.id, visit.today)) >= max_daily_filings {
+    fail calls.forbidden(
+      "You've entered {max_daily_filings} filings in this case today, which is the limit. You can file again tomorrow."
+    )
   }
 
   issued = Filing {
