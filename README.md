@@ -28,7 +28,7 @@ A chief clerk appoints other clerks, and can demote or disable another chief.
 | Proved | Only tested |
 |-|-|
 | Just one function can open a saved filing's title and text, and it opens exactly what the table in NOTES.md says. A lawyers-only filing never opens to a party, or to a lawyer who has left or hasn't started. Such a lawyer reads only the ordinary filings that were served on them. Acting lawyers, and clerks whom the case doesn't name, read every filing. | Turning a moment into the court's date. Who sees a filing's entry when they can't read it. |
-| A filing's screen shows the saved title, text and list. Rewording a filing makes no difference to that screen's reply, the docket, the inbox or the desk, refusals included, for anyone who may not read it. | That no other call, mail or log gives its words away. |
+| The docket lists every filing that its reader may read, with its title. A filing's screen shows the saved title, text and list. Rewording a filing makes no difference to that screen's reply, the docket, the inbox or the desk, refusals included, for anyone who may not read it. | That no other call, mail or log gives its words away. |
 | Every new service list has a line for each party. A party with acting lawyers is served through just those who can sign in, or else flagged. A lawyers-only filing is never served on a party. A clerk's later service follows the same rules. | The names on a list, the reason that a flag gives, what's in each inbox, and who is mailed. |
 | A flag is on the desk of every clerk whom the case doesn't name, until the party is served or excused. So is a copy that waits for the post, and only such a copy is marked as posted. | That a settled one leaves the desk, that a clerk can settle it, and the 30-day warnings. |
 | A change to a case leaves no copy unflagged that the new record shows went astray, and the search for those finds no others. Service that the record calls for never counts as astray. | |

@@ -137,14 +137,28 @@ table sight(standing: Standing, audience: Audience, was_served: Bool) -> Sight {
 }
 
 fn Visit.sight_of(self, found: Entry) -> Sight {
+  claim (result is :document) == plain.may_read(@case, found, @account_id, @is_clerk, @today)
+
   sight(@standing(), found.filing.audience, found.recipients().has(@account_id))
 }
 
 // The entries that the visitor may know of, in order, with their numbers.
 pub fn entries(db: State, by: Visit) -> List<(Int, Entry)> {
-  db.entries.all()
-    .under(by.case_id)
-    .to_list()
+  claim every number: Int {
+    if db.entries.get((by.case_id, number)) is some(found)
+        and plain.may_read(by.case, found, by.account_id, by.is_clerk, by.today) {
+      any it in result { it.0 == number }
+    }
+  }
+
+  rows = db.entries.all().under(by.case_id).to_list()
+  prove every number: Int {
+    if db.entries.get((by.case_id, number)) is some(found) {
+      any row in rows { row.0.1 == number and identical(row.1, found) }
+    }
+  }
+
+  rows
     .filter(((_, found)) => by.sight_of(found) is not :hidden)
     .map(((key, found)) => (key.1, found))
 }

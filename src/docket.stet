@@ -29,6 +29,13 @@ export query list(user: User, now: Now, db: State, case_id: Text) -> List<Docket
     }
   }
 
+  // It lists every filing that they may read now.
+  claim every number: Int {
+    if privacy.may_read_now(db, user, now, case_id, number) {
+      succeeds and any row in result { row.number == number }
+    }
+  }
+
   visit = access.visit(db, user, now, case_id)
   access.entries(db, visit).map(((number, entry)) => DocketRow {
     number,
