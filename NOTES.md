@@ -11,6 +11,11 @@ The brief leaves these open. Each has the answer that the app gives today.
 6. **Can a party be dismissed from a case?** Not yet. Once a service list has named a party, they're on every later one.
 7. **May one lawyer act for opposing parties?** The app allows it, and leaves conflicts of interest to the court.
 8. **How much may one person file?** Up to 100 filings in a case on one day. With no limit, one party's script could make the desk and the inbox too long to load, for good. A clerk can't raise the limit, so someone with a deadline and more to file needs co-counsel.
+9. **Does a clerk stay shut out of a case that once named them?** No. If a clerk is a party, and that party is moved to another account or to none, the clerk's account can read the lawyers-only filings and keep the record. So can a former lawyer's, once their entry is struck. The app takes the old entry for a mistake. Barring them for good would close that, but a real mistake could then never be undone.
+10. **Is the chief clerk trusted even in their own case?** In effect, yes. Their own account is shut out, but they can make a second account a clerk, and read with that. They can also disable every neutral clerk, which leaves that case's flags on nobody's desk, or move the court's midnight by changing its zone. Stopping that would take a second chief's approval, or barring a chief from that office while a case names them.
+11. **Is a party flagged if their address changes after a copy was posted?** No, since the app can't tell a move from a wrong address. The clerk could be asked which it was.
+12. **Is a party flagged if their lawyer was rightly served, but leaves before opening the copy?** No. If it's for lawyers only and there's no successor, nobody on that side can then read it. The app could flag such a copy when the term ends.
+13. **May a postal address be kept from the other side?** No. A list shows it to everyone who can see that filing's entry, and so does a late service, even to a lawyer who had left by then. It could be shown to clerks alone.
 
 ## Rules that always hold
 
@@ -57,7 +62,8 @@ The brief leaves these open. Each has the answer that the app gives today.
 - A mail gives the case's title and number, so it's dropped if the case has stopped naming that person by the time it can be sent. It's tried for three days, and only the log says if it never went.
 - A filing is refused if its list has changed since the filer saw it. A title has up to 150 characters, and a text up to 10,000.
 - A party or a lawyer who joins late can read the earlier filings that their standing allows, but isn't served with them.
-- A list shows a postal address, and a follow-up shows a clerk's reason, to everyone who can see that filing's entry.
+- A follow-up shows a clerk's reason to everyone who can see that filing's entry.
+- A filing is headed with the names that its case and the court have today. An inbox dates a copy from the first time that it was served on that account.
 - A copy goes astray when a clerk backdates a lawyer's dates, strikes their entry or changes a party's account. The party isn't flagged if another of their lawyers was rightly served, or if they've been excused. A copy that was served on the party on their lawyer's first day stands.
 - If a party gets a lawyer or a new address before their copy is posted, the desk offers to serve them that way instead. If they're left with no recipient, it warns against posting. The copy can still be marked as posted, since it may have gone already.
 - A lawyer can't leave the roll until all of their terms have ended.

@@ -31,10 +31,11 @@ A chief clerk appoints other clerks, and can demote or disable another chief.
 | The docket lists every filing that its reader may read, with its title. A filing's screen shows the saved title, text and list. Rewording a filing makes no difference to that screen's reply, the docket, the inbox or the desk, refusals included, for anyone who may not read it. | That no other call, mail or log gives its words away. |
 | Every new service list has a line for each party. A party with acting lawyers is served through just those who can sign in, or else flagged. A lawyers-only filing is never served on a party. A clerk's later service follows the same rules. | The names on a list, the reason that a flag gives, what's in each inbox, and who is mailed. |
 | A flag is on the desk of every clerk whom the case doesn't name, until the party is served or excused. So is a copy that waits for the post, and only such a copy is marked as posted. | That a settled one leaves the desk, that a clerk can settle it, and the 30-day warnings. |
-| A change to a case leaves no copy unflagged that the new record shows went astray, and the search for those finds no others. Service that the record calls for never counts as astray. | |
+| A change to a case leaves no copy unflagged that the new record shows went astray, and the search for those finds no others. Service that the record calls for never counts as astray. Service through accounts always does if none was the party's own, or that of a lawyer who acted for them that day. NOTES.md says what else counts: a changed address doesn't. | That the desk warns of a change before a copy is posted. |
 | No change alters or removes a filing or its list. Follow-ups are only added, dated when they're made, by a clerk whom the case doesn't name. A party whom a list names stays in the case. | |
 | A filing is saved under its filer's own account, in an open case, for a party that they speak for that day, with the words and the audience that they chose and the list that they saw. Nobody enters over 100 in a case in a day, and someone who may file is refused only at that limit, or if the list has changed. No entry is saved without its document. | That filings are numbered with no gap, and that one which is sent twice is entered once, even across a crash. |
 | Only a clerk whom a case doesn't name changes it. Each change adds to a history that's never rewritten. None makes an account both a party and a lawyer in it, or makes a lawyer's terms for one party overlap. | What the history says, that counsel are on the roll, and that a screen which is out of date overwrites nothing. |
+| A notice of service is mailed only if its case names that account when the mail is tried. | That it goes to that account's address. |
 | Only clerks change names and the roll. Only a chief changes the court's settings, and once there's a case, that never turns the date back. | Joining and signing in. That a clerk can't touch the accounts in a case that names them. |
 
 **Checked on every save, and not proved:**
@@ -44,11 +45,13 @@ A chief clerk appoints other clerks, and can demote or disable another chief.
 
 The proved rules about changes are checked on every save as well. A new release also checks the rows that it finds for listed parties, documents, overlapping terms and party ids, and won't start if one is wrong.
 
-**Where the proofs stop.** They're about calls that return, so they don't rule out a panic, and they say nothing of how long a reply takes. They trust Stet's store and its accounts. Nothing about the page is proved. The rules and claims say who is in a case, and who may read, in words of their own (src/model/plain.stet), which the compiler keeps the code from calling. They do share the court's date and the roles' ranks with the code. The rules about lists call the function that makes one, which has its own claims.
+**Where the proofs stop.** They're about calls that return, so they don't rule out a panic, and they say nothing of how long a reply takes, or whether it fits in memory. "On the desk" means nothing if every clerk is named in the case. Replies are compressed, so someone who can both file and watch a lawyer's traffic might test guesses at a title by a reply's length. They trust Stet's store and its accounts. Nothing about the page is proved. The rules and claims say who is in a case, and who may read, in words of their own (src/model/plain.stet), which the compiler keeps the code from calling. They do share the court's date and the roles' ranks with the code. The rules about lists call the function that makes one, which has its own claims.
 
-src/whole_court.tests also plays random days on the real server and on a separate model, and compares every docket, inbox, list and the desk.
+src/whole_court.tests also plays random days on the real server and on a separate model, and compares every docket, inbox, mail, list and the desk.
 
-The app knows people by their accounts. It can't tell that a lawyer or a clerk is also a party until a clerk links that party to their account.
+The app knows people by their accounts. It can't tell that a lawyer or a clerk is also a party until a clerk links that party to their account, and it forgets that if they're unlinked. Read questions 9 and 10 in NOTES.md before a clerk or a chief has a case of their own.
+
+The desk, an inbox and a docket each load whole. With twelve parties in a case, the desk loaded with 200,000 copies waiting and was refused with 300,000, and the docket and the inbox loaded with 30,000 filings and were refused with 80,000. The daily limit on filings gives a clerk time to disable an account that's heading there.
 
 ## Reading the code
 
@@ -65,5 +68,5 @@ For a hosting service, run `stet release --verify --target x86_64-linux-gnu` and
 - HOST=0.0.0.0 serves other machines, and PORT is 8080 by default. HOSTS lists the names that people call it by, separated by commas, such as notes.example.com or a router's nas.lan or nas.fritz.box. The server refuses any other, apart from an address or a local name such as localhost.
 - STET_BEHIND_PROXY=https says that a proxy in front of it handles TLS. With no proxy, as on a local network, set it to `none`. Passwords and cookies then travel unencrypted.
 - DATA is the folder that it saves in, which has to be on a disk that lasts. After the first start, set DATA_THERE=1, so that it won't start empty if that disk is missing. Back it up with `out/backup --from FOLDER --to NEW_FOLDER`, and never with cp.
-- ADMIN_EMAIL and ADMIN_PASSWORD add a chief clerk. Use an address that's yours, since its mail can reset the password. If no chief clerk can sign in, a new address adds another.
+- ADMIN_EMAIL and ADMIN_PASSWORD add a chief clerk. Use an address that's yours, since its mail can reset the password. Starting with a new address adds another chief, which is the way back in if none can sign in.
 - SMTP is the mail relay's HOST:PORT, and SMTP_LOGIN is user:password@HOST if it needs a login. MAIL_FROM is the sender's address, and SITE_URL is where a mail's links lead.
