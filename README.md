@@ -45,7 +45,7 @@ A chief clerk appoints other clerks, and can demote or disable another chief.
 
 The proved rules about changes are checked on every save as well. A new release also checks the rows that it finds for listed parties, documents, overlapping terms and party ids, and won't start if one is wrong.
 
-**Where the proofs stop.** They're about calls that return, so they don't rule out a panic, and they say nothing of how long a reply takes, or whether it fits in memory. "On the desk" means nothing if every clerk is named in the case. Replies are compressed, so someone who can both file and watch a lawyer's traffic might test guesses at a title by a reply's length. They trust Stet's store and its accounts. Nothing about the page is proved. The rules and claims say who is in a case, and who may read, in words of their own (src/model/plain.stet), which the compiler keeps the code from calling. They do share the court's date and the roles' ranks with the code. The rules about lists call the function that makes one, which has its own claims.
+**Where the proofs stop.** They're about calls that return, so they don't rule out a panic, and they say nothing of how long a reply takes, or whether it fits in memory. "On the desk" means nothing if every clerk is named in the case. Replies are compressed, so someone who can both file and watch a lawyer's traffic might test guesses at a title by a reply's length. They trust Stet's store and its accounts. Nothing about the page is proved. The rules and claims say who is in a case, and who may read, in words of their own (src/model/plain.stet), which the compiler keeps the code from calling. They do share the court's date, the roles' ranks and the index that counts a day's filings with the code. The rules about lists call the function that makes one, which has its own claims.
 
 src/whole_court.tests also plays random days on the real server and on a separate model, and compares every docket, inbox, mail, list and the desk.
 
