@@ -1,0 +1,94 @@
+// Scenes in which a clerk has a case of their own, or once had. The suit's clerk is a neutral one.
+import calls { Seen }
+import server/scenarios { TestClient, kill, start, wait }
+import ./cases
+import ./counsel
+import ./docket
+import ./follow_ups { open_tasks }
+import ./gaps
+import ./main { play }
+import ./model/party { march_term }
+import ./parties { PartyDetails }
+import ./people { invited }
+import ./scenes { Lawyer, Suit, enrolled, new_suit }
+
+with scenarios
+
+// Returns a case with a party who has no account, that party's lawyer Lee, and the party's id.
+fn lees_suit() -> (Suit, Lawyer, Text) {
+  (suit, lee) = (new_suit(), enrolled("lee"))
+  acme = suit.add_party("Acme")
+  _ = suit.appoint(lee, acme)
+  (suit, lee, acme)
+}
+
+fn expect_cant_open(suit: Suit, clerk: TestClient) {
+  expect not clerk.send(Server.cases.list()).any(it => it.id == suit.id)
+  expect clerk.send(Server.cases.heading(suit.id)) fails e and e.kind is :not_found
+  expect clerk.send(Server.docket.one(suit.id, 1)) fails e and e.kind is :not_found
+  expect clerk.send(Server.cases.history(suit.id)) fails e and e.kind is :not_found
+}
+
+fn expect_cant_keep(suit: Suit, clerk: TestClient) {
+  adding = Server.parties.add(suit.id, PartyDetails { name: "Zed", side: :intervenor })
+  expect clerk.send(adding) fails e and e.kind is :forbidden and e.message.contains("another clerk")
+}
+
+test "a clerk who is a party stays out once the party has another account, or none" {
+  (has_new_account, restarts) = (each(false, true), each(false, true))
+  play(() => {
+    ((suit, lee, acme), (cy, cy_id)) = (lees_suit(), invited("cy", :clerk))
+    party_id = suit.add_party("Cy", cy_id)
+    _ = suit.file(lee.client, acme, :lawyers_only, "Offer")
+    other = new_suit("27-CV-2")
+    _ = other.appoint(lee, other.add_party("Acme"))
+    suit.set_account(party_id, if has_new_account { invited("cy2").1 } else { none })
+    if restarts {
+      kill()
+      start([])
+    }
+
+    expect_cant_open(suit, cy)
+    expect_cant_keep(suit, cy)
+    expect cy.send(Server.people.set_disabled(lee.id, true)) fails e
+      and e.message.contains("another clerk")
+    expect cy.send(Server.follow_ups.excuse(Seen.of(open_tasks(suit)[0]), "No need.")) fails e
+      and e.kind is :forbidden
+    expect suit.titles_for(suit.clerk) == ["Offer"]
+
+    // He still keeps the other case, which is all that's on his desk.
+    _ = Suit { ..other, clerk: cy }.add_party("Zed")
+    _ = other.file(lee.client, lee.client.send(Server.cases.heading(other.id)).may_file_for[0].id)
+    expect cy.send(Server.cases.list()).map(it => it.id) == [copy other.id]
+    expect cy.send(Server.follow_ups.waiting()).map(it => it.task.case_id) == [copy other.id]
+    expect cy.send(Server.gaps.list()).map(it => it.case_id) == [copy other.id]
+  })
+}
+
+test "a lawyer turned clerk stays out once struck, and comes back only as a lawyer" {
+  play(() => {
+    ((suit, lee, acme), max) = (lees_suit(), enrolled("max"))
+    dee = suit.add_party("Dee")
+    appearance = suit.appoint(max, dee, march_term(1, 2))
+    wait(24h)
+    suit.clerk.send(Server.people.set_role(max.id, :clerk))
+    _ = suit.file(lee.client, acme, :lawyers_only, "Offer")
+    suit.clerk.send(Server.counsel.strike(appearance, Seen.of(march_term(1, 2))))
+    expect_cant_open(suit, max.client)
+    expect_cant_keep(suit, max.client)
+
+    _ = suit.appoint(max, dee, march_term(2))
+    expect suit.titles_for(max.client) == ["Offer"]
+    expect_cant_keep(suit, max.client)
+  })
+}
+
+test "a clerk who was named by mistake stays out too" {
+  play(() => {
+    (suit, (cy, cy_id)) = (new_suit(), invited("cy", :clerk))
+    party_id = suit.add_party("Cy", cy_id)
+    suit.clerk.send(Server.parties.remove(suit.id, party_id, Seen.of(suit.details_of(party_id))))
+    expect_cant_open(suit, cy)
+    expect_cant_keep(suit, cy)
+  })
+}
