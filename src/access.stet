@@ -43,7 +43,7 @@ pub fn visit(db: State, user: User, now: Moment, case_id: Str) -> Visit {
 
   claim succeeds
     == (db.cases.get(case_id) is some(saved)
-      and (user.role >= Role.clerk.rank or plain.is_named(saved, user.id)))
+      and (is_neutral(db, user, case_id) or plain.is_named(saved, user.id)))
 
   case = db.cases.get(case_id) else fail calls.not_found(no_such_case)
   is_clerk = user.role >= Role.clerk.rank
@@ -174,7 +174,7 @@ pub fn one_entry(db: State, by: Visit, number: Int) -> Entry {
 pub spec fn is_neutral(db: State, clerk: User, case_id: Str) -> Bool {
   clerk.role >= Role.clerk.rank
     and db.cases.get(case_id) is some(case)
-    and not plain.is_named(case, clerk.id)
+    and not plain.was_ever_named(case, clerk.id)
 }
 
 // The entries that wait for a clerk, in the cases that this one may keep.
@@ -226,8 +226,11 @@ pub fn document(db: State, by: Visit, number: Int) -> Document? {
     result is none
   }
 
-  // No filing opens to a stranger.
+  // No filing opens to a stranger, or to a clerk who has been taken off the case.
   claim if not (is_party or has_appeared or by.is_clerk) { result is none }
+  claim if not (is_party or has_appeared) and by.case.named_before.has(by.account_id) {
+    result is none
+  }
 
   // Acting lawyers can read every filing, and parties can read the ordinary ones.
   spec is_saved =
@@ -237,7 +240,7 @@ pub fn document(db: State, by: Visit, number: Int) -> Document? {
   }
 
   // It opens just what NOTES.md says, so a lawyer who has left keeps only the ordinary filings that
-  // were served on them, and a clerk whom the case doesn't name reads them all.
+  // were served on them, and a clerk whom the case has never named reads them all.
   claim (result is not none)
     == (is_saved
       and db.entries.get((by.case_id, number)) is some(found)

@@ -29,7 +29,8 @@ pub data ListedTask {
 
 // Gives the oldest first.
 export query waiting(staff: Staff, now: Now, db: State) -> List<ListedTask> {
-  // Every open flag and unposted copy is on the desk of every clerk whom its case doesn't name.
+  // Every open flag and unposted copy is on the desk of every clerk whom its case has never
+  // named.
   claim if succeeds {
     every key: EntryKey {
       if access.is_neutral(db, User.of_staff(staff), key.0) and db.entries.get(key) is some(found) {

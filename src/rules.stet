@@ -68,8 +68,16 @@ fn matches_account(db: State, tx: Tx, id: Str) -> Bool {
 pub fn only_clerks_keep_cases(before: State, after: State, tx: Tx) -> Bool {
   after.cases.all_changes(before.cases, (_, was, now) => {
     changed = now else return false
-    was_named = was is some(original) and plain.is_named(original, tx.user_id)
-    is_by_clerk(tx) and not was_named and not plain.is_named(changed, tx.user_id)
+    was_named = was is some(original) and plain.was_ever_named(original, tx.user_id)
+    is_by_clerk(tx) and not was_named and not plain.was_ever_named(changed, tx.user_id)
+  })
+}
+
+pub fn cases_remember_their_people(before: State, after: State) -> Bool {
+  after.cases.all_changes(before.cases, (_, was, now) => {
+    changed = now else return true
+    original = was else return changed.named_before.is_empty()
+    plain.remembers(changed, original)
   })
 }
 
@@ -160,7 +168,7 @@ pub fn only_clerks_add_follow_ups(before: State, after: State, tx: Tx) -> Bool {
     (earlier, current) = (was?.follow_ups else [], now?.follow_ups else [])
     is_neutral = is_by_clerk(tx)
       and after.cases.get(key.0) is some(case)
-      and not plain.is_named(case, tx.user_id)
+      and not plain.was_ever_named(case, tx.user_id)
     current == earlier
       or (is_neutral and current.size > earlier.size and current[..earlier.size] == earlier)
   })

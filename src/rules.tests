@@ -11,15 +11,17 @@ import ./model/party { Appearance, Term, march, march_term, party_with }
 import ./model/person { Person }
 import ./state { HistoryNote }
 
-// Lee represents Pat, as Old once did. Dee has no lawyer.
+// Lee represents Pat, as Old once did. Dee has no lawyer, and Gus's entry has been struck.
 fn sample_state() -> State {
   var db = State {}
   db.people.put("pat", Person("Pat"))
   db.people.put("lee", Person("Lee"))
-  db.cases.put("1", case_with([
+  case = case_with([
     party_with("pat", [("lee", march_term(1)), ("old", march_term(1, 2))]),
     party_with("dee"),
-  ]))
+  ])
+
+  db.cases.put("1", Case { ..case, named_before: Set.of(["pat", "lee", "old", "dee", "gus"]) })
   db.history.put(("1", "a"), note)
   db.entries.put(("1", 1), Entry { filing: lees_filing(db) })
   db.entries.put(("1", 9), Entry {
@@ -160,7 +162,7 @@ test "only a neutral clerk changes a case" {
   rule = "only a neutral clerk changes a case"
   expect broken_by_case(it => { it.is_closed = true }) is none
   expect broken_by("ann", db => db.cases.put(each("1", "2"), case_with([]))) == rule
-  expect broken_by(each("pat", "lee", "old"), :clerk, db => db.cases.put("1", case_with([])))
+  expect broken_by(each("pat", "lee", "old", "gus"), :clerk, db => db.cases.put("1", case_with([])))
     == rule
   expect broken_by("cy", :clerk, db => db.cases.put("1", case_with([party_with("cy")]))) == rule
   expect broken_by("clerk", :clerk, db => db.cases.remove("1")) == rule
@@ -186,6 +188,17 @@ test "a correction flags each copy that went astray" {
   expect broken_by_case(it => { it.parties[0].appearances[0].term = march_term(1, 10) }) is none
   expect broken_by_case(it => { it.parties[0].appearances[0].term = march_term(1, 9) }) == rule
   expect broken_by_case(it => it.parties[0].appearances.clear()) == rule
+}
+
+test "a case remembers each account that it has named" {
+  rule = "a case remembers each account that it has named"
+  expect broken_by_case(it => { it.parties[1].details.account_id = none }) is none
+  expect broken_by_case(it => it.named_before.add("ann")) == rule
+  expect broken_by_case(it => {
+    it.parties[1].details.account_id = none
+    it.parties[0].appearances.truncate(1)
+    it.named_before.swap_remove(each("dee", "old", "gus"))
+  }) == rule
 }
 
 // Has Lee save their filing under `number`, once `tamper` has changed it.
@@ -255,7 +268,8 @@ test "follow-ups are only added, by a neutral clerk" {
   rule = "follow-ups are only added, by a neutral clerk"
   expect broken_by("clerk", :clerk, db => set_follow_ups(edit db, 1, [:excused("Why.")])) is none
   expect broken_by("ann", db => set_follow_ups(edit db, 1, [:excused("Why.")])) == rule
-  expect broken_by("pat", :clerk, db => set_follow_ups(edit db, 1, [:excused("Why.")])) == rule
+  expect broken_by(each("pat", "gus"), :clerk, db => set_follow_ups(edit db, 1, [:excused("Why.")]))
+    == rule
   expect broken_by("clerk", :clerk, db => set_follow_ups(edit db, 9, [])) == rule
   expect broken_by("clerk", :clerk, db => set_follow_ups(edit db, 9, [:posted, :posted])) == rule
 }

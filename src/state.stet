@@ -132,6 +132,12 @@ pub State is saved_state.Stored {
     )
     proved require kept_corrections
 
+    kept_memory = tx.keeps_rule(
+      "a case remembers each account that it has named",
+      rules.cases_remember_their_people(before, after),
+    )
+    proved require kept_memory
+
     kept_fixed =
       tx.keeps_rule("a filing and its list stay as issued", rules.filings_are_fixed(before, after))
     proved require kept_fixed

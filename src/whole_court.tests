@@ -1,10 +1,11 @@
 // Plays random days at the court on the real server, and on a small model that's written from
 // NOTES.md and calls none of the server's code. After each step they have to agree on what everyone
-// can read, what's in their inbox, what they've been mailed, every list, and the clerk's desk.
+// can read, what's in their inbox, what they've been mailed, every list, and the clerks' desks.
 import calls { Seen }
 import random
 import server/scenarios { Checkpoint, TestClient, checkpoint, kill, start, wait }
 import ./account { signed_in }
+import ./cases
 import ./counsel { AppearanceId }
 import ./docket
 import ./filings
@@ -19,7 +20,7 @@ import ./scenes { Lawyer, Suit, enrolled, new_suit }
 // ## The model
 
 type Who = pat | lee | max
-type Client = pat | acme  // Pat has an account, and Acme may have an address.
+type Client = pat | acme  // Pat's account may be linked, and Acme may have an address.
 
 // Days are those of March. A term with no end stops on the 31st, which no scene reaches.
 data Spell { which: AppearanceId, client: Client, lawyer: Who, starts: Int, stops: Int }
@@ -42,6 +43,9 @@ data Model {
   spells: List<Spell> = [],
   papers: List<Paper> = [],
   disabled: Set<Who> = Set(),
+  clerks: Set<Who> = Set(),
+  ever_named: Set<Who> = Set.of([Who.pat]),
+  is_pat_linked: Bool = true,
   has_address: Bool = false,
   mails: List<(Who, Int)> = [],  // To whom, and about which filing.
 }
@@ -53,6 +57,12 @@ fn Model.mail(edit self, number: Int, served: [Who]) {
     if served.has(who) and who != @papers[number - 1].filer { @mails.push((who, number)) }
   }
 }
+
+fn Model.names(self, who: Who) -> Bool {
+  if who is :pat { @is_pat_linked } else { @spells.any(it => it.lawyer == who) }
+}
+
+fn Model.is_neutral_clerk(self, who: Who) -> Bool { @clerks.has(who) and not @ever_named.has(who) }
 
 fn Model.counsel_for(self, client: Client) -> List<Who> {
   @spells.filter(it => it.client == client and it.starts <= @today < it.stops).map(it => it.lawyer)
@@ -66,7 +76,7 @@ fn Model.route_to(self, client: Client, is_secret: Bool) -> Route {
   }
 
   wanted: List<Who> = if lawyers.is_empty() { [:pat] } else { lawyers }
-  reached = wanted.filter(it => not @disabled.has(it))
+  reached = wanted.filter(it => @names(it) and not @disabled.has(it))
   if reached.is_empty() { :flag } else { :accounts(reached) }
 }
 
@@ -76,17 +86,17 @@ fn Route.accounts_in(self) -> List<Who> {
 
 fn Model.may_file(self, filer: Who, client: Client, is_secret: Bool) -> Bool {
   if filer is not :pat { return @counsel_for(client).has(filer) }
-  client is :pat and @counsel_for(:pat).is_empty() and not is_secret
+  client is :pat and @is_pat_linked and @counsel_for(:pat).is_empty() and not is_secret
 }
 
 // Gives the numbers and titles that they see, or none if they can't see the case.
 fn Model.docket_for(self, reader: Who) -> List<(Int, Text?)>? {
-  if reader is not :pat and not @spells.any(it => it.lawyer == reader) { return none }
-  is_acting = Client.all.any(it => @counsel_for(it).has(reader))
+  if not (@names(reader) or @is_neutral_clerk(reader)) { return none }
+  reads_all = @is_neutral_clerk(reader) or Client.all.any(it => @counsel_for(it).has(reader))
   var rows = List<(Int, Text?)>()
   for i, paper in @papers {
-    if not (reader is :pat or is_acting or paper.served_on.has(reader)) { continue }
-    rows.push((i + 1, if paper.is_secret and not is_acting { none } else { "No. {i + 1}" }))
+    if not (reader is :pat or reads_all or paper.served_on.has(reader)) { continue }
+    rows.push((i + 1, if paper.is_secret and not reads_all { none } else { "No. {i + 1}" }))
   }
 
   rows
@@ -113,7 +123,8 @@ fn Model.flag_stray_copies(edit self) {
       if last.is_excused or last.route is :flag { continue }
       spells = @spells.filter(it => it.client == client)
       is_right = if last.route is :post or last.route.accounts_in().has(:pat) {
-        not spells.any(it => it.starts < last.day < it.stops)
+        (last.route is :post or @is_pat_linked)
+          and not spells.any(it => it.starts < last.day < it.stops)
       } else {
         spells.any(
           it => last.route.accounts_in().has(it.lawyer) and it.starts <= last.day < it.stops
@@ -171,6 +182,7 @@ fn World.record(edit self, client: Client, lawyer: Who, starts: Int, stops: Int,
   }
 
   expect not overlaps
+  @model.ever_named.add(lawyer)
   @model.flag_stray_copies()
 }
 
@@ -243,12 +255,24 @@ fn World.set_disabled(edit self, who: Who, is_disabled: Bool) {
   }
 }
 
+fn World.set_clerk(edit self, who: Who, is_clerk: Bool) {
+  @suit.clerk.send(Server.people.set_role(@ids[Int(who)], if is_clerk { :clerk } else { :member }))
+  if is_clerk { @model.clerks.add(who) } else { @model.clerks.swap_remove(who) }
+}
+
+fn World.link_pat(edit self, is_linked: Bool) {
+  account_id: Text? = if is_linked { @ids[Int(Who.pat)] } else { none }
+  @suit.set_account(@party_ids[Int(Client.pat)], account_id)
+  @model.is_pat_linked = is_linked
+  @model.flag_stray_copies()
+}
+
 fn World.take_a_step(edit self, edit rng: random.Rng) {
   (who, client) = (Who.all[rng.below(3)], Client.all[rng.below(2)])
   starts = max(1, @model.today + 1 - rng.below(4))
   stops = if rng.below(2) == 0 { 31 } else { starts + rng.below(4) }
   (spells, tasks) = (@model.spells.size, @model.desk().size)
-  match rng.below(20) {
+  match rng.below(24) {
     0..=2 => @record(client, Who.all[1 + rng.below(2)], starts, stops)
     3..=4 if spells > 0 => {
       at = rng.below(spells)
@@ -267,6 +291,8 @@ fn World.take_a_step(edit self, edit rng: random.Rng) {
       kill()
       start([])
     }
+    15..=17 => @set_clerk(who, not @model.clerks.has(who))
+    18 => @link_pat(not @model.is_pat_linked)
     else => for filer in Who.all { @file(filer, client, rng.below(2) == 0) }
   }
 }
@@ -291,6 +317,20 @@ fn World.mailed_to(self, who: Who) -> List<Int> {
   })
 }
 
+fn World.expect_clerks_powers(self, clerk: TestClient, is_neutral: Bool) {
+  expect clerk.send(Server.follow_ups.waiting()).size
+    == if is_neutral { @model.desk().size } else { 0 }
+
+  // These would change nothing, since the case is open and each account stays as it is.
+  expect clerk.post_call(Server.cases.set_closed(@suit.id, false)).status()
+    == if is_neutral { 200 } else { 403 }
+  for who in Who.all.filter(it => not @model.clerks.has(it)) {
+    keeping = Server.people.set_disabled(@ids[Int(who)], @model.disabled.has(who))
+    expect clerk.post_call(keeping).status()
+      == if is_neutral or not @model.names(who) { 200 } else { 403 }
+  }
+}
+
 fn World.expect_agreement(self) {
   wait(5s)  // The mail goes out meanwhile.
   for reader in Who.all {
@@ -303,6 +343,9 @@ fn World.expect_agreement(self) {
     } else {
       expect them.send(Server.docket.list(@suit.id)) fails e and e.kind is :not_found
     }
+
+    expect them.send(Server.cases.list()).size == if rows is none { 0 } else { 1 }
+    if @model.clerks.has(reader) { @expect_clerks_powers(them, @model.is_neutral_clerk(reader)) }
 
     copies = (rows else []).filter(((number, _)) => {
       @model.papers[number - 1].served_on.has(reader) and @model.papers[number - 1].filer != reader
@@ -321,7 +364,7 @@ test "the server agrees with a plain model of the court" (seed: u32) with scenar
   set_time_limit(5m)
   play(() => {
     var world = new_world(), rng = random.new(seed)
-    for _ in 0..40 {
+    for _ in 0..48 {
       world.take_a_step(edit rng)
       world.expect_agreement()
     }

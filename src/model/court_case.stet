@@ -12,7 +12,14 @@ pub type CaseTitle = Text
 
 pub data Caption { number: CaseNumber, title: CaseTitle }
 
-pub data Case { caption: Caption, parties: List<Party> = [], is_closed: Bool = false }
+pub data Case {
+  caption: Caption,
+  parties: List<Party> = [],
+  is_closed: Bool = false,
+
+  // The accounts that it named before its latest change, whether or not it still does.
+  named_before: Set<Text> = Set(),
+}
 
 // What someone is to a case on some day. A lawyer who is `off_record` has left, or hasn't started.
 pub type Standing = party | counsel | off_record | clerk | stranger

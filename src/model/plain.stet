@@ -39,6 +39,24 @@ pub fn is_named(case: Case, account_id: Str) -> Bool {
   is_party(case, account_id) or is_lawyer(case, account_id)
 }
 
+pub fn was_ever_named(case: Case, account_id: Str) -> Bool {
+  case.named_before.has(account_id) or is_named(case, account_id)
+}
+
+// A change forgets nobody whom the case has named, and makes nobody up.
+pub fn remembers(changed: Case, original: Case) -> Bool {
+  claim result == every id: Text {
+    was_ever_named(changed, id) == (was_ever_named(original, id) or is_named(changed, id))
+  }
+
+  changed.named_before.all(id => was_ever_named(original, id) or is_named(changed, id))
+    and original.named_before.all(id => was_ever_named(changed, id))
+    and original.parties.all(client => {
+      (client.details.account_id.map(id => was_ever_named(changed, id)) else true)
+        and client.appearances.all(it => was_ever_named(changed, it.lawyer_id))
+    })
+}
+
 pub fn no_lawyer_is_a_party(case: Case) -> Bool {
   case.parties.all(client => client.appearances.all(it => not is_party(case, it.lawyer_id)))
 }
@@ -95,7 +113,7 @@ pub fn may_read(case: Case, found: Entry, account_id: Str, is_clerk: Bool, day: 
   if is_party(case, account_id) { return is_ordinary }
   if is_acting(case, account_id, day) { return true }
   if is_lawyer(case, account_id) { return is_ordinary and was_served_on(found, account_id) }
-  is_clerk
+  is_clerk and not was_ever_named(case, account_id)
 }
 
 // ## Flags and post
