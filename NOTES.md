@@ -11,7 +11,6 @@ The brief leaves these open. Each has the answer that the app gives today.
 6. **Can a party be dismissed from a case?** Not yet. Once a service list has named a party, they're on every later one.
 7. **May one lawyer act for opposing parties?** The app allows it, and leaves conflicts of interest to the court.
 8. **How much may one person file?** Up to 100 filings in a case on one day. With no limit, one party's script could make the desk and the inbox too long to load, for good. A clerk can't raise the limit, so someone with a deadline and more to file needs co-counsel.
-9. **Does a clerk stay shut out of a case that once named them?** No. If a clerk is a party, and that party is moved to another account or to none, the clerk's account can read the lawyers-only filings and keep the record. So can a former lawyer's, once their entry is struck. The app takes the old entry for a mistake. Barring them for good would close that, but a real mistake could then never be undone.
 10. **Is the chief clerk trusted even in their own case?** In effect, yes. Their own account is shut out, but they can make a second account a clerk, and read with that. They can also disable every neutral clerk, which leaves that case's flags on nobody's desk, or move the court's midnight by changing its zone. Stopping that would take a second chief's approval, or barring a chief from that office while a case names them.
 11. **Is a party flagged if their address changes after a copy was posted?** No, since the app can't tell a move from a wrong address. The clerk could be asked which it was.
 12. **Is a party flagged if their lawyer was rightly served, but leaves before opening the copy?** No. If it's for lawyers only and there's no successor, nobody on that side can then read it. The app could flag such a copy when the term ends.
@@ -26,8 +25,10 @@ The brief leaves these open. Each has the answer that the app gives today.
 | A party | Their case, and its ordinary filings | Files for themselves, on days when they have no lawyer |
 | A lawyer who is acting today | The case, and all of its filings | Files for a party that they represent, for everyone or for lawyers only |
 | A lawyer who has left, or hasn't started | Who is in the case, and the ordinary filings that were served on them | Nothing |
-| A clerk | Every case and filing, and each party who is left without a recipient | Records cases, parties, lawyers and dates, and follows up flags. Never files |
+| A clerk | Every case that has never named them, with its filings, and each party who is left without a recipient | Records cases, parties, lawyers and dates, and follows up flags. Never files |
 | The chief clerk | The same | Also appoints clerks, and sets the court's name and time zone |
+
+- Being a clerk never opens a filing, or allows a change, in a case that has ever named that account as a party or a lawyer, even by mistake. There it sees and does only what it could if it weren't a clerk.
 
 ### Reading
 - A lawyers-only filing never opens to a party, even one who is a lawyer or a clerk by trade.
@@ -46,7 +47,7 @@ The brief leaves these open. Each has the answer that the app gives today.
 ### Recording
 - Nobody files in someone else's name, for a party that they don't speak for today, or in a closed case.
 - Nobody enters over 100 filings in a case in one day.
-- Only a clerk changes a case, and never one that names them.
+- Only a clerk changes a case.
 - Nobody is both a party and a lawyer in one case.
 - A lawyer's terms for one party never overlap.
 - Every change to a case is in its history, which is never rewritten.
@@ -68,5 +69,5 @@ The brief leaves these open. Each has the answer that the app gives today.
 - If a party gets a lawyer or a new address before their copy is posted, the desk offers to serve them that way instead. If they're left with no recipient, it warns against posting. The copy can still be marked as posted, since it may have gone already.
 - A lawyer can't leave the roll until all of their terms have ended.
 - A party can be removed only if no list names them and they have no lawyer on record. An invitation can't be withdrawn while a case names that account.
-- A clerk can't edit, disable or change the role of an account that's in a case which names the clerk, and that case isn't on their desk.
+- If a case has ever named a clerk, it isn't on their desk, and they can't edit, disable or change the role of an account that it names today. A neutral clerk may name them again. A case that was saved before the app kept track starts from the accounts that it named then.
 - No two cases have the same number, whatever its capitals. Clerks can still correct a closed case.

@@ -45,17 +45,22 @@ pub fn visit(db: State, user: User, now: Moment, case_id: Str) -> Visit {
     == (db.cases.get(case_id) is some(saved)
       and (is_neutral(db, user, case_id) or plain.is_named(saved, user.id)))
 
-  case = db.cases.get(case_id) else fail calls.not_found(no_such_case)
-  is_clerk = user.role >= Role.clerk.rank
-  found = Visit { case_id, case, account_id: user.id, is_clerk, today: db.court.date_at(now) }
+  found = approach(db, user, now, case_id)
   if found.standing() is :stranger { fail calls.not_found(no_such_case) }
   found
+}
+
+// This may be a stranger's visit, even if they're a clerk, so test its standing before giving it out.
+fn approach(db: State, user: User, now: Moment, case_id: Str) -> Visit {
+  case = db.cases.get(case_id) else fail calls.not_found(no_such_case)
+  is_clerk = user.role >= Role.clerk.rank
+  Visit { case_id, case, account_id: user.id, is_clerk, today: db.court.date_at(now) }
 }
 
 // A visit to each case that the user may see.
 pub fn visits(db: State, user: User, now: Moment) -> List<Visit> {
   if user.role < Role.clerk.rank { return own_visits(db, user, now) }
-  db.cases.all().keys().map(id => visit(db, user, now, id))
+  db.cases.all().keys().map(id => approach(db, user, now, id)).filter(it => it.standing() is not :stranger)
 }
 
 // A visit to each case that names the user.
@@ -67,8 +72,8 @@ pub fn own_visits(db: State, user: User, now: Moment) -> List<Visit> {
 pub fn case_to_keep(db: State, tx: Tx, case_id: Str) -> Case {
   if tx.role < Role.clerk.rank { fail calls.forbidden("Only a clerk can do that.") }
   case = db.cases.get(case_id) else fail calls.not_found(no_such_case)
-  if case.names(tx.user_id) {
-    fail calls.forbidden("This case names you, so another clerk has to keep its record.")
+  if case.has_ever_named(tx.user_id) {
+    fail calls.forbidden("This case names you, or once did, so another clerk has to keep its record.")
   }
 
   case
@@ -76,10 +81,10 @@ pub fn case_to_keep(db: State, tx: Tx, case_id: Str) -> Case {
 
 // Otherwise a clerk who is a party could disable the other side's lawyer.
 pub fn check_may_keep_account(db: State, tx: Tx, account_id: Str) {
-  own_cases = db.cases.all_with_key(it => it.named, tx.user_id).values()
+  own_cases = db.cases.all_with_key(it => it.ever_named, tx.user_id).values()
   if own_cases.any(case => case.names(account_id)) {
     fail calls.forbidden(
-      "That account is in a case that names you, so another clerk has to do this."
+      "That account is in a case that names you, or once did, so another clerk has to do this."
     )
   }
 }
@@ -204,7 +209,7 @@ pub fn entries_needing(db: State, clerk: User, now: Moment) -> List<(Visit, Int,
   db.entries
     .all_by(it => it.needing_clerk)
     .to_list()
-    .map(((key, found)) => (visit(db, clerk, now, key.0), key.1, found))
+    .map(((key, found)) => (approach(db, clerk, now, key.0), key.1, found))
     .filter(((by, _, _)) => by.standing() is :clerk)
 }
 

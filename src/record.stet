@@ -11,9 +11,11 @@ import ./rules
 import ./state { Entries, EntryKey, HistoryNote, State }
 
 // `summary` says what changed, for the case's history.
-pub fn save(edit db: State, edit tx: Tx, case_id: Str, case: Case, summary: Str) {
-  if db.cases.get(case_id) == case { return }
+pub fn save(edit db: State, edit tx: Tx, case_id: Str, changed: Case, summary: Str) {
+  saved = db.cases.get(case_id)
+  if saved == changed { return }
 
+  case = Case { ..changed, named_before: saved.map(it => it.ever_named()) else Set() }
   if case.names(tx.user_id) {
     fail calls.forbidden("You can't record yourself in a case. Ask another clerk.")
   }

@@ -15,15 +15,17 @@ import ./model/person { People }
 import ./roles { Role }
 import ./rules
 
-pub data CaseIndexes { number: store.Index<Text>, named: store.Index<Text> }
+pub data CaseIndexes {
+  number: store.Index<Text>,
+  named: store.Index<Text>,
+  ever_named: store.Index<Text>,
+}
 
 pub CaseIndexes is store.Indexes<Text, Case> {
   fn add_keys(edit self, _id: Text, case: Case) {
     @number.add_unique(unicode.name_key(case.caption.number))
-    for party in case.parties {
-      if party.details.account_id is some(account_id) { @named.add(account_id) }
-      for appearance in party.appearances { @named.add(appearance.lawyer_id) }
-    }
+    for account_id in case.account_ids() { @named.add(account_id) }
+    for account_id in case.ever_named() { @ever_named.add(account_id) }
   }
 }
 

@@ -25,12 +25,12 @@ pub data Case {
 pub type Standing = party | counsel | off_record | clerk | stranger
 
 // The order matters: a party is a party even if they're a lawyer by trade, and a clerk whom the
-// case names gets nothing from being a clerk.
+// case has ever named gets nothing from being a clerk.
 pub fn Case.standing_of(self, account_id: Str, is_clerk: Bool, day: Date) -> Standing {
   if @has_party(account_id) { return :party }
   if @parties.any(it => it.is_represented_by(account_id, day)) { return :counsel }
   if @has_lawyer(account_id) { return :off_record }
-  if is_clerk { :clerk } else { :stranger }
+  if is_clerk and not @named_before.has(account_id) { :clerk } else { :stranger }
 }
 
 pub fn Case.has_party(self, account_id: Str) -> Bool {
@@ -46,6 +46,26 @@ pub fn Case.names(self, account_id: Str) -> Bool {
   claim result == plain.is_named(self, account_id)
 
   @has_party(account_id) or @has_lawyer(account_id)
+}
+
+pub fn Case.has_ever_named(self, account_id: Str) -> Bool {
+  claim result == plain.was_ever_named(self, account_id)
+
+  @named_before.has(account_id) or @names(account_id)
+}
+
+// The accounts that it names today. A lawyer is listed once for each of their terms.
+pub fn Case.account_ids(self) -> List<Text> {
+  claim every id: Text { result.has(id) == plain.is_named(self, id) }
+
+  @parties.filter_map(it => it.details.account_id)
+    + @parties.flat_map(client => client.appearances.map(it => it.lawyer_id))
+}
+
+pub fn Case.ever_named(self) -> Set<Text> {
+  claim every id: Text { result.has(id) == plain.was_ever_named(self, id) }
+
+  Set.of(@account_ids()).union(@named_before)
 }
 
 pub fn Case.has_party_as_lawyer(self) -> Bool {
