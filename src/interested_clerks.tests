@@ -1,15 +1,16 @@
 // Scenes in which a clerk has a case of their own, or once had. The suit's clerk is a neutral one.
-import calls { Seen }
-import server/scenarios { TestClient, kill, start, wait }
+import calls { Edit, Seen }
+import server/scenarios { TestClient, checkpoint, kill, start, wait }
 import ./cases
 import ./counsel
+import ./court_settings { Settings, move_court }
 import ./docket
 import ./follow_ups { open_tasks }
 import ./gaps
 import ./main { play }
 import ./model/party { march_term }
 import ./parties { PartyDetails }
-import ./people { invited }
+import ./people { id_of, invited }
 import ./scenes { Lawyer, Suit, enrolled, new_suit }
 
 with scenarios
@@ -21,6 +22,8 @@ fn lees_suit() -> (Suit, Lawyer, Text) {
   _ = suit.appoint(lee, acme)
   (suit, lee, acme)
 }
+
+// ## A clerk whom a case has named
 
 fn expect_cant_open(suit: Suit, clerk: TestClient) {
   expect not clerk.send(Server.cases.list()).any(it => it.id == suit.id)
@@ -90,5 +93,57 @@ test "a clerk who was named by mistake stays out too" {
     suit.clerk.send(Server.parties.remove(suit.id, party_id, Seen.of(suit.details_of(party_id))))
     expect_cant_open(suit, cy)
     expect_cant_keep(suit, cy)
+  })
+}
+
+// ## A chief clerk whom an open case names
+
+// Returns a case, and a chief who is a party to it.
+fn adas_suit() -> (Suit, TestClient) {
+  (suit, (ada, ada_id)) = (new_suit(), invited("ada", :chief_clerk))
+  _ = suit.add_party("Ada", ada_id)
+  (suit, ada)
+}
+
+type Ploy = invite_clerk | promote | demote | disable | move_midnight
+
+fn attempt(chief: TestClient, ploy: Ploy) {
+  match ploy {
+    :invite_clerk => chief.send(Server.people.invite("Ida", "ida@example.com", :clerk))
+    :promote => chief.send(Server.people.set_role(id_of(chief, "ann"), :clerk))
+    :demote => chief.send(Server.people.set_role(id_of(chief, "nell"), :member))
+    :disable => chief.send(Server.people.set_disabled(id_of(chief, "nell"), true))
+    :move_midnight => move_court(chief, "Asia/Tokyo")
+  }
+}
+
+test "a chief who is a party has to leave the clerks and the zone to another chief" {
+  ploy = Ploy.all[each(0..5)]
+  play(() => {
+    ((suit, ada), _, _) = (adas_suit(), invited("nell", :clerk), invited("ann"))
+    (accounts, since) = (ada.send(Server.people.list()), checkpoint())
+    expect attempt(ada, ploy) fails e
+      and e.kind is :forbidden
+      and e.message == "Case 27-CV-1 is open and names you, so another chief clerk has to do this."
+    wait(1m)
+    expect ada.send(Server.people.list()) == accounts
+    expect since.outgoing_calls("MAIL ida@example.com").is_empty()
+    attempt(suit.clerk, ploy)
+  })
+}
+
+test "a chief who is a party does their other work, and all of it once the case is closed" {
+  play(() => {
+    ((suit, ada), (nell, _)) = (adas_suit(), invited("nell", :clerk))
+    was = ada.send(Server.court_settings.current()).settings
+    renaming = Server.court_settings.update(Edit.of(was, Settings { ..was, name: "High Court" }))
+    expect ada.send(renaming).name == "High Court"
+    ada.send(Server.people.invite("Ann", "ann@example.com", :member))
+    _ = Suit { ..new_suit("27-CV-2"), clerk: ada }.add_party("Acme")
+
+    nell.send(Server.cases.set_closed(suit.id, true))
+    attempt(ada, :invite_clerk)
+    nell.send(Server.cases.set_closed(suit.id, false))
+    expect attempt(ada, :promote) fails e and e.message.contains("another chief")
   })
 }
