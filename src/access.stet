@@ -50,7 +50,8 @@ pub fn visit(db: State, user: User, now: Moment, case_id: Str) -> Visit {
   found
 }
 
-// This may be a stranger's visit, even if they're a clerk, so test its standing before giving it out.
+// This may be a stranger's visit, even if they're a clerk, so test its standing before giving it
+// out.
 fn approach(db: State, user: User, now: Moment, case_id: Str) -> Visit {
   case = db.cases.get(case_id) else fail calls.not_found(no_such_case)
   is_clerk = user.role >= Role.clerk.rank
@@ -60,7 +61,10 @@ fn approach(db: State, user: User, now: Moment, case_id: Str) -> Visit {
 // A visit to each case that the user may see.
 pub fn visits(db: State, user: User, now: Moment) -> List<Visit> {
   if user.role < Role.clerk.rank { return own_visits(db, user, now) }
-  db.cases.all().keys().map(id => approach(db, user, now, id)).filter(it => it.standing() is not :stranger)
+  db.cases.all()
+    .keys()
+    .map(id => approach(db, user, now, id))
+    .filter(it => it.standing() is not :stranger)
 }
 
 // A visit to each case that names the user.
@@ -73,7 +77,9 @@ pub fn case_to_keep(db: State, tx: Tx, case_id: Str) -> Case {
   if tx.role < Role.clerk.rank { fail calls.forbidden("Only a clerk can do that.") }
   case = db.cases.get(case_id) else fail calls.not_found(no_such_case)
   if case.has_ever_named(tx.user_id) {
-    fail calls.forbidden("This case names you, or once did, so another clerk has to keep its record.")
+    fail calls.forbidden(
+      "This case names you, or once did, so another clerk has to keep its record."
+    )
   }
 
   case

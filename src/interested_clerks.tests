@@ -1,5 +1,5 @@
 // Scenes in which a clerk has a case of their own, or once had. The suit's clerk is a neutral one.
-import calls { Edit, Seen }
+import calls { Edit, ExportCall, Seen }
 import server/scenarios { TestClient, checkpoint, kill, start, wait }
 import ./cases
 import ./counsel
@@ -10,7 +10,8 @@ import ./gaps
 import ./main { play }
 import ./model/party { march_term }
 import ./parties { PartyDetails }
-import ./people { id_of, invited }
+import ./people { Account, id_of, invited }
+import ./roles { Role }
 import ./scenes { Lawyer, Suit, enrolled, new_suit }
 
 with scenarios
@@ -145,5 +146,62 @@ test "a chief who is a party does their other work, and all of it once the case 
     attempt(ada, :invite_clerk)
     nell.send(Server.cases.set_closed(suit.id, false))
     expect attempt(ada, :promote) fails e and e.message.contains("another chief")
+  })
+}
+
+type Act = invite(Role) | set_role(Role) | set_disabled(Bool) | withdraw
+
+fn Act.call_on(self, account: Account) -> ExportCall<()> {
+  match self {
+    :invite(role) => Server.people.invite("Ivy", account.email, role)
+    :set_role(role) => Server.people.set_role(account.id, role)
+    :set_disabled(is_disabled) => Server.people.set_disabled(account.id, is_disabled)
+    :withdraw => Server.people.withdraw(account.id)
+  }
+}
+
+// Adds an invited, a working and a disabled account for each role, and returns them.
+fn accounts_of_each_kind(admin: TestClient) -> List<Account> {
+  for role in Role.all {
+    admin.send(Server.people.invite("x-invited", "x-invited-{role.name}@example.com", role))
+    _ = invited("x-working-{role.name}", role)
+    admin.send(Server.people.set_disabled(invited("x-disabled-{role.name}", role).1, true))
+  }
+
+  admin.send(Server.people.list()).filter(it => it.email.starts_with("x-"))
+}
+
+fn clerks_seen_by(admin: TestClient) -> List<Account> {
+  admin.send(Server.people.list()).filter(it => it.role is not :member)
+}
+
+test "whatever a named chief does to any account, the clerks stay as they were" {
+  set_time_limit(5m)
+  acts: List<Act> = Role.all.flat_map(role => [Act.invite(role), Act.set_role(role)])
+    + [:set_disabled(true), :set_disabled(false), :withdraw]
+  (act, is_party) = (acts[each(0..9)], each(true, false))
+  play(() => {
+    (suit, ada) = (new_suit(), enrolled("ada"))
+    suit.clerk.send(Server.people.set_role(ada.id, :chief_clerk))
+    party_id = suit.add_party("Acme", if is_party { copy ada.id } else { none })
+    if not is_party { _ = suit.appoint(ada, party_id, march_term(1, 1)) }
+
+    for account in accounts_of_each_kind(suit.clerk) {
+      clerks = clerks_seen_by(suit.clerk)
+      reply = ada.client.post_call(act.call_on(account))
+      expect clerks_seen_by(suit.clerk) == clerks
+
+      // Only an invitee can be invited again, or withdrawn. She's refused no other work on members.
+      is_possible = account.is_invited or act is :set_role(_) | :set_disabled(_)
+      if not is_possible {
+        expect reply.status() is 403 | 409
+      } else if account.role is :member
+          and not (act is :invite(role) | :set_role(role) and role is not :member) {
+        expect reply.status() == 200
+      } else {
+        expect reply.status() == 403 and reply.contains("another chief")
+        suit.clerk.send(act.call_on(account))
+      }
+    }
   })
 }

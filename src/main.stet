@@ -37,6 +37,9 @@ claim never uses password_reset.invite_by_hand
 claim never uses members.delete_account
 claim never uses members.set_password
 
+// Like those above, this one claims that a chief with an open case leaves the clerks alone.
+claim never uses members.set_role except [people.give_role]
+
 fn main() {
   system.private_file_modes()  // so that this machine's other users can't read what it saves
   host = settings.host("HOST") else "127.0.0.1"

@@ -14,6 +14,7 @@ import ./access
 import ./account_mail
 import ./model/person { Name, Person, Profile }
 import ./roles { Role }
+import ./rules
 import ./state { database, State }
 
 // If the role went to whoever joined first, a stranger could take over a new server. A new
@@ -69,8 +70,7 @@ Invitation is backend.Change {
   fn save(self, staff: Staff, edit db: State, edit tx: Tx) {
     if @role is not :member { roles.check_is_chief(staff.role) }
     member = password_reset.invite(edit tx, @email, members.as_staff(staff), database)
-    access.check_may_keep_account(db, tx, member.id)
-    members.set_role(edit tx, member.id, @role.rank, members.as_staff(staff), database)
+    give_role(staff, db, edit tx, member.id, @role)
 
     // Someone who is invited again stays on the roll.
     var invitee = db.people.get(member.id) else Person(@name)
@@ -109,6 +109,8 @@ fn check_has_no_clients(db: State, lawyer_id: Str, today: Date) {
 
 // Removes someone who hasn't accepted, which ends their link and frees their address.
 export mutation withdraw(staff: Staff, edit db: State, edit tx: Tx, id: Text) {
+  claim if succeeds { rules.spares_the_clerks(old db, old tx, id, none) }
+
   if db.cases.count_by(it => it.named, id) > 0 {
     fail calls.invalid("A case names this person. Take them off it first.")
   }
@@ -119,6 +121,12 @@ export mutation withdraw(staff: Staff, edit db: State, edit tx: Tx, id: Text) {
 
 export mutation set_role(staff: Staff, edit db: State, edit tx: Tx, id: Text, role: Role) {
   roles.check_is_chief(staff.role)
+  give_role(staff, db, edit tx, id, role)
+}
+
+fn give_role(staff: Staff, db: State, edit tx: Tx, id: Str, role: Role) {
+  claim if succeeds { rules.spares_the_clerks(db, old tx, id, role.rank) }
+
   access.check_may_keep_account(db, tx, id)
   members.set_role(edit tx, id, role.rank, members.as_staff(staff), database)
 }
@@ -132,6 +140,7 @@ export mutation set_disabled(
   is_disabled: Bool,
 ) {
   claim if succeeds and db.people.get(id) is some(it) { it.is_disabled == is_disabled }
+  claim if succeeds { rules.spares_the_clerks(old db, old tx, id, none) }
 
   access.check_may_keep_account(db, tx, id)
   if is_disabled {

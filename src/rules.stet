@@ -19,6 +19,27 @@ pub fn only_chief_sets_court(before: State, after: State, tx: Tx) -> Bool {
   after.court == before.court or tx.role >= Role.chief_clerk.rank
 }
 
+pub fn is_in_open_case(db: State, account_id: Str) -> Bool {
+  claim result == any id: Text {
+    db.cases.row(id) is some(case) and not case.is_closed and plain.is_named(case, account_id)
+  }
+
+  db.cases.all().values().any(case => not case.is_closed and plain.is_named(case, account_id))
+}
+
+pub fn only_neutral_chief_moves_midnight(before: State, after: State, tx: Tx) -> Bool {
+  after.court.zone == before.court.zone or not is_in_open_case(before, tx.user_id)
+}
+
+// A chief whom an open case names never changes who the clerks are. A rule isn't told what role an
+// account had, so people.stet claims this at each call that changes one. `given` is any new rank.
+pub spec fn spares_the_clerks(db: State, tx: Tx, account_id: Str, given: Int?) -> Bool {
+  if tx.role >= Role.chief_clerk.rank and is_in_open_case(db, tx.user_id) {
+    (if given is some(rank) { rank < Role.clerk.rank })
+      and if tx.members.get(account_id) is some(account) { account.role < Role.clerk.rank }
+  }
+}
+
 pub fn date_never_goes_back(before: State, after: State, tx: Tx) -> Bool {
   after.court == before.court
     or before.cases.size() == 0

@@ -82,6 +82,14 @@ test "only the chief clerk changes the settings, and the date never goes back" {
     == "the court's date never goes back"
 }
 
+test "nobody whom an open case names changes the time zone" {
+  chief = each("pat", "lee", "old")
+  expect broken_by(chief, :chief_clerk, db => { db.court.name = "High Court" }) is none
+  expect broken_by("gus", :chief_clerk, db => { db.court.zone = "Asia/Tokyo" }) is none
+  expect broken_by(chief, :chief_clerk, db => { db.court.zone = "Asia/Tokyo" })
+    == "nobody whom an open case names changes the time zone"
+}
+
 test "only a clerk changes a name or the roll" {
   rule = "only a clerk changes a name or the roll"
   lawyer = Person { profile: Profile { name: "Pat", bar_number: "1" } }

@@ -97,6 +97,12 @@ pub State is saved_state.Stored {
     )
     proved require kept_date
 
+    kept_midnight = tx.keeps_rule(
+      "nobody whom an open case names changes the time zone",
+      rules.only_neutral_chief_moves_midnight(before, after, tx),
+    )
+    proved require kept_midnight
+
     kept_roll = tx.keeps_rule(
       "only a clerk changes a name or the roll",
       rules.only_clerks_keep_roll(before, after, tx),
