@@ -11,10 +11,10 @@ The brief leaves these open. Each has the answer that the app gives today.
 6. **Can a party be dismissed from a case?** Not yet. Once a service list has named a party, they're on every later one.
 7. **May one lawyer act for opposing parties?** The app allows it, and leaves conflicts of interest to the court.
 8. **How much may one person file?** Up to 100 filings in a case on one day. With no limit, one party's script could make the desk and the inbox too long to load, for good. A clerk can't raise the limit, so someone with a deadline and more to file needs co-counsel.
-10. **Is the chief clerk trusted even in their own case?** In effect, yes. Their own account is shut out, but they can make a second account a clerk, and read with that. They can also disable every neutral clerk, which leaves that case's flags on nobody's desk, or move the court's midnight by changing its zone. Stopping that would take a second chief's approval, or barring a chief from that office while a case names them.
 11. **Is a party flagged if their address changes after a copy was posted?** No, since the app can't tell a move from a wrong address. The clerk could be asked which it was.
 12. **Is a party flagged if their lawyer was rightly served, but leaves before opening the copy?** No. If it's for lawyers only and there's no successor, nobody on that side can then read it. The app could flag such a copy when the term ends.
 13. **May a postal address be kept from the other side?** No. A list shows it to everyone who can see that filing's entry, and so does a late service, even to a lawyer who had left by then. It could be shown to clerks alone.
+14. **Is a chief still restricted once an open case has stopped naming them?** No. They stay shut out of the case, but can appoint clerks again. So a chief who is still the party, and whose account another clerk unlinks, could read through a second account. Restricting them until the case closes would stop that, but would do the same to a chief who was named by mistake.
 
 ## Rules that always hold
 
@@ -53,6 +53,7 @@ The brief leaves these open. Each has the answer that the app gives today.
 - Every change to a case is in its history, which is never rewritten.
 - Only a clerk changes a name, or puts someone on the roll of lawyers.
 - Only the chief clerk appoints clerks.
+- A chief whom an open case names never changes who the clerks are, or the court's time zone.
 - Only the chief clerk changes the court's settings. Once there's a case, that never turns the court's date back.
 
 ## Other rules that a user would notice
@@ -70,4 +71,5 @@ The brief leaves these open. Each has the answer that the app gives today.
 - A lawyer can't leave the roll until all of their terms have ended.
 - A party can be removed only if no list names them and they have no lawyer on record. An invitation can't be withdrawn while a case names that account.
 - If a case has ever named a clerk, it isn't on their desk, and they can't edit, disable or change the role of an account that it names today. A neutral clerk may name them again. A case that was saved before the app kept track starts from the accounts that it named then.
+- A chief whom an open case names can't give or take away the role of clerk or chief, send or withdraw an invitation for one, or disable or enable one. The refusal gives the case's number, and says that another chief has to do it. A lawyer who has left is still named.
 - No two cases have the same number, whatever its capitals. Clerks can still correct a closed case.

@@ -20,6 +20,18 @@ Open http://127.0.0.1:8081, and sign in as that chief clerk. Mail is printed ins
 
 A chief clerk appoints other clerks, and can demote or disable another chief.
 
+## When a clerk has a case of their own
+
+An account that a case has ever named, as a party or a lawyer, never again counts as a clerk in that case. That holds even if it was named by mistake, and can't be undone.
+
+While an open case names a chief clerk, another chief has to appoint, demote, disable or enable clerks, and change the time zone. **If the only chief is named,** whoever runs the server restarts it with a new ADMIN_EMAIL and ADMIN_PASSWORD, which adds another. That address has to be a neutral person's, and have no account yet.
+
+The app can't know who is behind an account, so it can't stop a party from reading through:
+- another account of theirs that was made a clerk beforehand, or after the case closed;
+- one that a chief makes a clerk once their own account has been taken off the case (NOTES.md, question 14);
+- their former account, if a clerk records it as a lawyer's;
+- any clerk's account, their own included, that was never linked to them as a party.
+
 ## What's proved, and what's only tested
 
     stet prove --thorough
@@ -48,8 +60,6 @@ The proved rules about changes are checked on every save as well. A new release 
 **Where the proofs stop.** They're about calls that return, so they don't rule out a panic, and they say nothing of how long a reply takes, or whether it fits in memory. "On the desk" means nothing if every clerk is named in the case. Replies are compressed, so someone who can both file and watch a lawyer's traffic might test guesses at a title by a reply's length. They trust Stet's store and its accounts. Nothing about the page is proved. The rules and claims say who is in a case, and who may read, in words of their own (src/model/plain.stet), which the compiler keeps the code from calling. They do share the court's date, the roles' ranks and the index that counts a day's filings with the code. The rules about lists call the function that makes one, which has its own claims.
 
 src/whole_court.tests also plays random days on the real server and on a separate model, and compares every docket, inbox, mail, list and the desk.
-
-The app knows people by their accounts. It can't tell that a lawyer or a clerk is also a party until a clerk links that party to their account, and it forgets that if they're unlinked. Read questions 9 and 10 in NOTES.md before a clerk or a chief has a case of their own.
 
 The desk, an inbox and a docket each load whole. With twelve parties in a case, the desk loaded with 200,000 copies waiting and was refused with 300,000, and the docket and the inbox loaded with 30,000 filings and were refused with 80,000. The daily limit on filings gives a clerk time to disable an account that's heading there.
 

@@ -11,6 +11,7 @@ import ./model/party { Party }
 import ./model/plain
 import ./model/service { Audience }
 import ./roles { Role }
+import ./rules
 import ./state { EntryKey, HistoryNote, State }
 
 // ## Cases
@@ -91,6 +92,25 @@ pub fn check_may_keep_account(db: State, tx: Tx, account_id: Str) {
   if own_cases.any(case => case.names(account_id)) {
     fail calls.forbidden(
       "That account is in a case that names you, or once did, so another clerk has to do this."
+    )
+  }
+}
+
+// Otherwise a chief clerk who is a party could read their case through a second account, or leave
+// it with no clerk.
+pub fn check_may_choose_clerks(db: State, tx: Tx, account_id: Str, given: Role? = none) {
+  is_clerk = tx.members.get(account_id) is some(account) and account.role >= Role.clerk.rank
+  if is_clerk or given is some(:clerk | :chief_clerk) { check_chief_has_no_open_case(db, tx) }
+}
+
+pub fn check_chief_has_no_open_case(db: State, tx: Tx) {
+  claim fails == (tx.role >= Role.chief_clerk.rank and rules.is_in_open_case(db, tx.user_id))
+
+  if tx.role < Role.chief_clerk.rank { return }
+  own_cases = db.cases.all_with_key(it => it.named, tx.user_id).values()
+  if own_cases.first_where(case => not case.is_closed) is some(case) {
+    fail calls.forbidden(
+      "Case {case.caption.number} is open and names you, so another chief clerk has to do this."
     )
   }
 }

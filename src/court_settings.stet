@@ -3,6 +3,7 @@ import calls { Edit }
 import time { Date }
 import tzdata
 import server/backend { Now, Staff, Tx, User }
+import ./access
 import ./model/court { Court }
 import ./model/person { Name }
 import ./roles
@@ -22,6 +23,7 @@ export query zones(_: Staff) -> List<Text> { tzdata.names() }
 export mutation update(_: Staff, edit db: State, edit tx: Tx, change: Edit<Settings>) -> Settings {
   roles.check_is_chief(tx.role)
   Settings { name, zone } = change.over(Settings(db.court))
+  if zone != db.court.zone { access.check_chief_has_no_open_case(db, tx) }
   changed = Court { name, zone }
   if tzdata.load(zone) is none {
     fail calls.invalid("Choose a time zone from the list.", field: "zone")

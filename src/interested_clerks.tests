@@ -1,6 +1,8 @@
 // Scenes in which a clerk has a case of their own, or once had. The suit's clerk is a neutral one.
 import calls { Edit, ExportCall, Seen }
+import test_tabs { css }
 import server/scenarios { TestClient, checkpoint, kill, start, wait }
+import ./account { signed_in }
 import ./cases
 import ./counsel
 import ./court_settings { Settings, move_court }
@@ -13,6 +15,7 @@ import ./parties { PartyDetails }
 import ./people { Account, id_of, invited }
 import ./roles { Role }
 import ./scenes { Lawyer, Suit, enrolled, new_suit }
+import ./roster
 
 with scenarios
 
@@ -106,6 +109,8 @@ fn adas_suit() -> (Suit, TestClient) {
   (suit, ada)
 }
 
+const refusal = "Case 27-CV-1 is open and names you, so another chief clerk has to do this."
+
 type Ploy = invite_clerk | promote | demote | disable | move_midnight
 
 fn attempt(chief: TestClient, ploy: Ploy) {
@@ -123,9 +128,7 @@ test "a chief who is a party has to leave the clerks and the zone to another chi
   play(() => {
     ((suit, ada), _, _) = (adas_suit(), invited("nell", :clerk), invited("ann"))
     (accounts, since) = (ada.send(Server.people.list()), checkpoint())
-    expect attempt(ada, ploy) fails e
-      and e.kind is :forbidden
-      and e.message == "Case 27-CV-1 is open and names you, so another chief clerk has to do this."
+    expect attempt(ada, ploy) fails e and e.kind is :forbidden and e.message == refusal
     wait(1m)
     expect ada.send(Server.people.list()) == accounts
     expect since.outgoing_calls("MAIL ida@example.com").is_empty()
@@ -203,5 +206,39 @@ test "whatever a named chief does to any account, the clerks stay as they were" 
         suit.clerk.send(act.call_on(account))
       }
     }
+  })
+}
+
+test "a chief whom an open case no longer names stays out of it, but chooses clerks again" {
+  play(() => {
+    (suit, ada) = adas_suit()
+    suit.set_account(suit.clerk.send(Server.roster.list(suit.id))[0].id, none)
+    expect_cant_open(suit, ada)
+    attempt(ada, :invite_clerk)
+  })
+}
+
+test "the page tells a named chief why they're refused" with test_tabs {
+  play(() => {
+    ((_, ada), _) = (adas_suit(), invited("nell", :clerk))
+    tab = ada.open_tab("/people")
+    tab.click("Actions for nell@example.com")
+    tab.click("Disable")
+    expect tab.screen().contains(refusal)
+    tab.visit("/court")
+    tab.type("Time zone", "Asia/Tokyo")
+    tab.click("Save")
+    expect tab.has_text(css("form"), refusal)
+  })
+}
+
+test "a court whose only chief is named gets another by starting with a new address" {
+  play(() => {
+    (suit, (nell, _)) = (new_suit(), invited("nell", :clerk))
+    _ = Suit { ..suit, clerk: nell }.add_party("The chief", id_of(nell, "admin"))
+    expect attempt(suit.clerk, :invite_clerk) fails e and e.message == refusal
+    kill()
+    start(["ADMIN_EMAIL=second@example.com"])
+    attempt(signed_in("second"), :invite_clerk)
   })
 }

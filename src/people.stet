@@ -111,6 +111,7 @@ fn check_has_no_clients(db: State, lawyer_id: Str, today: Date) {
 export mutation withdraw(staff: Staff, edit db: State, edit tx: Tx, id: Text) {
   claim if succeeds { rules.spares_the_clerks(old db, old tx, id, none) }
 
+  access.check_may_choose_clerks(db, tx, id)
   if db.cases.count_by(it => it.named, id) > 0 {
     fail calls.invalid("A case names this person. Take them off it first.")
   }
@@ -127,6 +128,7 @@ export mutation set_role(staff: Staff, edit db: State, edit tx: Tx, id: Text, ro
 fn give_role(staff: Staff, db: State, edit tx: Tx, id: Str, role: Role) {
   claim if succeeds { rules.spares_the_clerks(db, old tx, id, role.rank) }
 
+  access.check_may_choose_clerks(db, tx, id, role)
   access.check_may_keep_account(db, tx, id)
   members.set_role(edit tx, id, role.rank, members.as_staff(staff), database)
 }
@@ -142,6 +144,7 @@ export mutation set_disabled(
   claim if succeeds and db.people.get(id) is some(it) { it.is_disabled == is_disabled }
   claim if succeeds { rules.spares_the_clerks(old db, old tx, id, none) }
 
+  access.check_may_choose_clerks(db, tx, id)
   access.check_may_keep_account(db, tx, id)
   if is_disabled {
     members.disable(edit tx, id, members.as_staff(staff), database)

@@ -7,6 +7,7 @@ import ./reset
 import ./roles { Role }
 import ./roster
 import ./scenes { Suit, contested_suit, new_suit }
+import ./cases
 
 // Returns someone whom the admin has invited, and their account's id.
 pub fn invited(name: Str, role: Role = :member) -> (TestClient, Text) {
@@ -96,6 +97,9 @@ test "a chief clerk who is a party can't change the role of anyone in their case
   play(() => {
     (suit, _, lee, dee) = contested_suit()
     suit.clerk.send(Server.people.set_role(dee.account_id, :chief_clerk))
+
+    // Until then, she makes no clerk at all.
+    suit.clerk.send(Server.cases.set_closed(suit.id, true))
     expect dee.client.send(Server.people.set_role(lee.id, :clerk)) fails e
       and e.message.contains("another clerk")
     dee.client.send(Server.people.set_role(invited("ann").1, :clerk))

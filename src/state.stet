@@ -12,6 +12,7 @@ import ./model/court_case { Case }
 import ./model/entry { Entry }
 import ./model/filing { Document }
 import ./model/person { People }
+import ./model/plain
 import ./roles { Role }
 import ./rules
 
@@ -23,6 +24,10 @@ pub data CaseIndexes {
 
 pub CaseIndexes is store.Indexes<Text, Case> {
   fn add_keys(edit self, _id: Text, case: Case) {
+    claim every id: Text {
+      @named.has(id) == ((old @named).has(id) or plain.is_named(case, id))
+    }
+
     @number.add_unique(unicode.name_key(case.caption.number))
     for account_id in case.account_ids() { @named.add(account_id) }
     for account_id in case.ever_named() { @ever_named.add(account_id) }
