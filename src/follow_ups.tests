@@ -211,7 +211,7 @@ test "the desk warns against posting to an address that has been taken off the r
     acme = suit.add_party("Acme")
     suit.set_address(acme, "1 Wrong St")
     _ = suit.file(lee.client, pat.party_id)
-    suit.set_address(acme, "")
+    suit.set_address(acme, "", :moved)
     tab = suit.clerk.open_tab("/desk")
     expect tab.texts(css(".post .service"))
       == ["In person, by post to 1 Wrong St", "No recipient: no lawyer, working account or address"]
@@ -231,7 +231,7 @@ test "a copy to post shows how its party's card says to serve them, if that has 
     suit.set_address(acme, "1 Quay St")
     _ = suit.file(lee.client, pat.party_id)
 
-    suit.set_address(acme, address)
+    suit.set_address(acme, address, :moved)
     if has_account { suit.set_account(acme, ann) }
     if has_lawyer { _ = suit.appoint(max, acme) }
     for id in [max.id, ann] { suit.clerk.send(Server.people.set_disabled(id, is_disabled)) }

@@ -5,6 +5,7 @@ import ./access
 import ./invariants
 import ./model/court_case { Case }
 import ./model/party { Party }
+import ./model/plain
 import ./record
 import ./state { Entries, State }
 
@@ -26,6 +27,9 @@ export mutation add(
   id
 }
 
+// Why a party's address is being changed or removed.
+pub type AddressChange = moved | was_wrong
+
 export mutation update(
   _: Staff,
   edit db: State,
@@ -33,7 +37,27 @@ export mutation update(
   case_id: Text,
   party_id: Text,
   change: Edit<PartyDetails>,
+  why: AddressChange?,
 ) -> PartyDetails {
+  spec was = (old db).cases.get(case_id).map(it => plain.party_in(it, party_id)?.details.address)
+
+  // An address that a copy depends on isn't given up until the clerk says why. If it was wrong,
+  // each such copy is flagged, and so none still counts as service.
+  claim if succeeds and was is some(some(address)) and result.address != address {
+    every number: Int {
+      if (old db).entries.row((case_id, number)) is some(found) {
+        every line in found.filing.service_list {
+          if line.party_id == party_id and plain.is_served_at(found, line, address) {
+            why is some(:moved)
+              or (why is some(:was_wrong)
+                and db.entries.row((case_id, number)) is some(now)
+                and plain.has_open_flag(now, line))
+          }
+        }
+      }
+    }
+  }
+
   var case = access.case_to_keep(db, tx, case_id)
   at = position_of(case, party_id)
   details = change.over(case.parties[at].details)

@@ -61,8 +61,12 @@ test "a clerk whose screen is out of date can't overwrite or remove a party" {
     acme = suit.add_party("Acme")
     seen = suit.details_of(acme)
     suit.set_address(acme, "1 Quay St")
-    renaming =
-      Server.parties.update(suit.id, acme, Edit.of(seen, PartyDetails { ..seen, name: "Ace" }))
+    renaming = Server.parties.update(
+      suit.id,
+      acme,
+      Edit.of(seen, PartyDetails { ..seen, name: "Ace" }),
+      none,
+    )
     expect suit.clerk.send(renaming) fails e and e.code == "changed_elsewhere"
     expect suit.clerk.send(Server.parties.remove(suit.id, acme, Seen.of(seen))) fails e
       and e.code == "changed_elsewhere"

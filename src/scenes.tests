@@ -10,7 +10,7 @@ import ./filings { Audience, NewFiling }
 import ./model/filing { Title }
 import ./model/party { Address, Term, march_term }
 import ./model/person { Name, Profile }
-import ./parties { PartyDetails }
+import ./parties { AddressChange, PartyDetails }
 import ./people { invited }
 import ./roster
 
@@ -46,16 +46,16 @@ pub fn Suit.details_of(self, party_id: Str) -> PartyDetails {
   listed.first_where(it => it.id == party_id)?.details else panic("that party isn't listed")
 }
 
-pub fn Suit.set_address(self, party_id: Str, address: Str) {
+pub fn Suit.set_address(self, party_id: Str, address: Str, why: AddressChange? = none) {
   was = @details_of(party_id)
   change = Edit.of(was, PartyDetails { ..was, address: Address.of(address) })
-  _ = @clerk.send(Server.parties.update(@id, party_id, change))
+  _ = @clerk.send(Server.parties.update(@id, party_id, change, why))
 }
 
 pub fn Suit.set_account(self, party_id: Str, account_id: Text?) {
   was = @details_of(party_id)
   change = Edit.of(was, PartyDetails { ..was, account_id })
-  _ = @clerk.send(Server.parties.update(@id, party_id, change))
+  _ = @clerk.send(Server.parties.update(@id, party_id, change, none))
 }
 
 // ## Lawyers

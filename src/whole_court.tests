@@ -14,6 +14,7 @@ import ./inbox
 import ./main { play }
 import ./model/party { march_term }
 import ./model/service { Service }
+import ./parties { AddressChange }
 import ./people
 import ./scenes { Lawyer, Suit, enrolled, new_suit }
 
@@ -25,7 +26,7 @@ type Client = pat | acme  // Pat's account may be linked, and Acme may have an a
 // Days are those of March. A term with no end stops on the 31st, which no scene reaches.
 data Spell { which: AppearanceId, client: Client, lawyer: Who, starts: Int, stops: Int }
 
-type Route = accounts(List<Who>) | post | flag
+type Route = accounts(List<Who>) | post(address: Text) | flag
 
 // What was last done for one party.
 data Delivery { route: Route, day: Int, is_done: Bool = false, is_excused: Bool = false }
@@ -46,7 +47,7 @@ data Model {
   clerks: Set<Who> = Set(),
   ever_named: Set<Who> = Set.of([Who.pat]),
   is_pat_linked: Bool = true,
-  has_address: Bool = false,
+  address: Text = "",            // Acme's, if it isn't blank.
   mails: List<(Who, Int)> = [],  // To whom, and about which filing.
 }
 
@@ -72,7 +73,7 @@ fn Model.route_to(self, client: Client, is_secret: Bool) -> Route {
   lawyers = @counsel_for(client)
   if lawyers.is_empty() and is_secret { return :flag }
   if lawyers.is_empty() and client is :acme {
-    return if @has_address { :post } else { :flag }
+    return if @address.is_empty() { :flag } else { :post(@address) }
   }
 
   wanted: List<Who> = if lawyers.is_empty() { [:pat] } else { lawyers }
@@ -107,7 +108,7 @@ fn Model.desk(self) -> List<(Int, Client, Route)> {
   for i, paper in @papers {
     for client in Client.all {
       last = paper.latest[Int(client)]
-      if last.route is :post | :flag and not last.is_done {
+      if last.route is :post(_) | :flag and not last.is_done {
         tasks.push((i + 1, client, last.route))
       }
     }
@@ -122,8 +123,8 @@ fn Model.flag_stray_copies(edit self) {
       edit last = paper.latest[Int(client)]
       if last.is_excused or last.route is :flag { continue }
       spells = @spells.filter(it => it.client == client)
-      is_right = if last.route is :post or last.route.accounts_in().has(:pat) {
-        (last.route is :post or @is_pat_linked)
+      is_right = if last.route is :post(_) or last.route.accounts_in().has(:pat) {
+        (last.route is :post(_) or @is_pat_linked)
           and not spells.any(it => it.starts < last.day < it.stops)
       } else {
         spells.any(
@@ -223,7 +224,7 @@ fn World.follow_up(edit self, at: Int, remedy: Remedy) {
   seen = Seen.of(open_tasks(@suit)[at])
   (call, is_allowed) = match remedy {
     :serve => (Server.follow_ups.serve(seen), now is not :flag and now != waiting)
-    :post => (Server.follow_ups.mark_posted(seen), waiting is :post)
+    :post => (Server.follow_ups.mark_posted(seen), waiting is :post(_))
     :excuse => (Server.follow_ups.excuse(seen, "Ruled."), true)
   }
 
@@ -267,6 +268,29 @@ fn World.link_pat(edit self, is_linked: Bool) {
   @model.flag_stray_copies()
 }
 
+fn World.change_address(edit self, edit rng: random.Rng) {
+  address = ["1 Quay St", "7 Quay St", ""][rng.below(3)]
+  why = AddressChange.all.get(rng.below(3)).map(it => copy it)
+  acme = Int(Client.acme)
+  left_behind = @model.papers.map(it => {
+    last = it.latest[acme]
+    address != @model.address and last.route == :post(@model.address) and not last.is_excused
+  })
+
+  if why is none and left_behind.has(true) {
+    expect @suit.set_address(@party_ids[acme], address) fails e and e.kind is :invalid
+    return
+  }
+
+  @suit.set_address(@party_ids[acme], address, why)
+  @model.address = address
+  for i, is_left in left_behind {
+    if is_left and why is some(:was_wrong) {
+      @model.papers[i].latest[acme] = Delivery { route: :flag, day: @model.today }
+    }
+  }
+}
+
 fn World.take_a_step(edit self, edit rng: random.Rng) {
   (who, client) = (Who.all[rng.below(3)], Client.all[rng.below(2)])
   starts = max(1, @model.today + 1 - rng.below(4))
@@ -286,8 +310,7 @@ fn World.take_a_step(edit self, edit rng: random.Rng) {
     }
     13 => @set_disabled(who, not @model.disabled.has(who))
     14 => {
-      @suit.set_address(@party_ids[Int(Client.acme)], "1 Quay St")
-      @model.has_address = true
+      @change_address(edit rng)
       kill()
       start([])
     }
@@ -297,13 +320,24 @@ fn World.take_a_step(edit self, edit rng: random.Rng) {
   }
 }
 
+// Few of the steps above post a copy, or change its address afterwards.
+fn World.take_a_postal_step(edit self, edit rng: random.Rng) {
+  tasks = @model.desk().size
+  match rng.below(10) {
+    0..=2 => @change_address(edit rng)
+    3..=5 if tasks > 0 => @follow_up(rng.below(tasks), Remedy.all[rng.below(5) % 3])
+    6 => @take_a_step(edit rng)
+    else => @file(:pat, :pat, is_secret: false)
+  }
+}
+
 // ## Comparing them
 
 fn World.route_of(self, how: Service) -> Route {
   match how {
     :through_counsel(lawyers) => :accounts(lawyers.map(it => @who_is(it.account_id)))
     :in_person(them) => :accounts([@who_is(them.account_id)])
-    :by_post(_) => :post
+    :by_post(address) => :post(address)
     :flagged(_) => :flag
   }
 }
@@ -362,10 +396,11 @@ fn World.expect_agreement(self) {
 
 test "the server agrees with a plain model of the court" (seed: u32) with scenarios {
   set_time_limit(5m)
+  is_postal = each(false, true)
   play(() => {
     var world = new_world(), rng = random.new(seed)
     for _ in 0..48 {
-      world.take_a_step(edit rng)
+      if is_postal { world.take_a_postal_step(edit rng) } else { world.take_a_step(edit rng) }
       world.expect_agreement()
     }
 

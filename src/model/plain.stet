@@ -142,6 +142,15 @@ pub fn awaits_post(found: Entry, line: ServiceLine) -> Bool {
   }
 }
 
+// The party's latest service is by post to this address, whether or not it has been posted yet, and
+// they haven't been excused since.
+pub fn is_served_at(found: Entry, line: ServiceLine, address: Str) -> Bool {
+  match found.follow_ups.last_where(it => it.party_id == line.party_id and it.step is not :posted) {
+    some(last) => last.step is :served(:by_post(to)) and to == address
+    none => line.service is :by_post(to) and to == address
+  }
+}
+
 // ## Corrections
 
 pub fn has_no_stray_copy(found: Entry, case: Case) -> Bool {
