@@ -11,7 +11,6 @@ The brief leaves these open. Each has the answer that the app gives today.
 6. **Can a party be dismissed from a case?** Not yet. Once a service list has named a party, they're on every later one.
 7. **May one lawyer act for opposing parties?** The app allows it, and leaves conflicts of interest to the court.
 8. **How much may one person file?** Up to 100 filings in a case on one day. With no limit, one party's script could make the desk and the inbox too long to load, for good. A clerk can't raise the limit, so someone with a deadline and more to file needs co-counsel.
-11. **Is a party flagged if their address changes after a copy was posted?** No, since the app can't tell a move from a wrong address. The clerk could be asked which it was.
 12. **Is a party flagged if their lawyer was rightly served, but leaves before opening the copy?** No. If it's for lawyers only and there's no successor, nobody on that side can then read it. The app could flag such a copy when the term ends.
 13. **May a postal address be kept from the other side?** No. A list shows it to everyone who can see that filing's entry, and so does a late service, even to a lawyer who had left by then. It could be shown to clerks alone.
 14. **Is a chief still restricted once an open case has stopped naming them?** No. They stay shut out of the case, but can appoint clerks again. So a chief who is still the party, and whose account another clerk unlinks, could read through a second account. Restricting them until the case closes would stop that, but would do the same to a chief who was named by mistake.
@@ -42,6 +41,7 @@ The brief leaves these open. Each has the answer that the app gives today.
 - A filing and its service list stay exactly as issued. What the clerk does later is added below the list, and stays too.
 - A flag stays on the clerk's desk until a clerk serves the party or records why not, even if the case is closed. Marking a copy as posted never clears one.
 - If a change to a case shows that a party's copy went to the wrong person, that party is flagged afresh.
+- Once a clerk says that a party's address was wrong, no copy that went to them there until then counts as service.
 - A party whom a list names stays in the case, and every entry on a docket has its document.
 
 ### Recording
@@ -67,7 +67,8 @@ The brief leaves these open. Each has the answer that the app gives today.
 - A follow-up shows a clerk's reason to everyone who can see that filing's entry.
 - A filing is headed with the names that its case and the court have today. An inbox dates a copy from the first time that it was served on that account.
 - A copy goes astray when a clerk backdates a lawyer's dates, strikes their entry or changes a party's account. The party isn't flagged if another of their lawyers was rightly served, or if they've been excused. A copy that was served on the party on their lawyer's first day stands.
-- If a party gets a lawyer or a new address before their copy is posted, the desk offers to serve them that way instead. If they're left with no recipient, it warns against posting. The copy can still be marked as posted, since it may have gone already.
+- A clerk who changes or removes an address has to choose "They moved" or "The address was wrong" if any copy's latest service on that party is by post to exactly that address, posted or waiting, and not excused. A wrong address flags the party once for each of those copies, even in a closed case, and a move flags nothing. The history says which was chosen. With no such copy nothing is asked, and an answer is ignored.
+- If a party gets a lawyer or moves before their copy is posted, the desk offers to serve them that way instead. If they're left with no recipient, it warns against posting. The copy can still be marked as posted, since it may have gone already.
 - A lawyer can't leave the roll until all of their terms have ended.
 - A party can be removed only if no list names them and they have no lawyer on record. An invitation can't be withdrawn while a case names that account.
 - If a case has ever named a clerk, it isn't on their desk, and they can't edit, disable or change the role of an account that it names today. A neutral clerk may name them again. A case that was saved before the app kept track starts from the accounts that it named then.

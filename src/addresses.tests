@@ -1,9 +1,14 @@
 // Scenes in which a clerk changes the address of a party who is served by post.
-import calls { Seen }
-import server/scenarios
+import calls { Edit, Seen }
+import tasks
+import server/scenarios { wait }
 import ./cases
-import ./follow_ups { open_tasks }
+import ./docket
+import ./follow_ups { Task, open_tasks }
 import ./main { play }
+import ./model/service { Service }
+import ./parties { AddressChange, PartyDetails }
+import ./people { invited }
 import ./scenes { Lawyer, Suit, enrolled, new_suit }
 
 with scenarios
@@ -20,7 +25,7 @@ fn new_scene() -> Scene {
 }
 
 // Returns the copy that then waits for the post.
-fn Scene.file(self) -> Seen<follow_ups.Task> {
+fn Scene.file(self) -> Seen<Task> {
   number = @suit.file(@lee.client, @acme)
   Seen.of(open_tasks(@suit).first_where(it => it.number == number) else panic("it isn't waiting"))
 }
@@ -47,5 +52,115 @@ test "an address that copies went to isn't changed or removed until the clerk sa
     (details, desk, history) = (suit.details_of(bo), open_tasks(suit), history_of(suit))
     expect suit.set_address(bo, address) fails e and e.kind is :invalid
     expect (suit.details_of(bo), open_tasks(suit), history_of(suit)) == (details, desk, history)
+  })
+}
+
+const astray = Service.flagged(:record_corrected)
+
+fn desk_of(suit: Suit) -> List<(Int, Service)> {
+  open_tasks(suit).map(it => (it.number, it.outstanding))
+}
+
+test "a wrong address flags each copy that was posted there or waits, even in a closed case" {
+  is_closed = each(false, true)
+  play(() => {
+    Scene { suit, bo, .. } = scene_with_three_copies()
+    waiting = Seen.of(open_tasks(suit)[0])
+    suit.clerk.send(Server.cases.set_closed(suit.id, is_closed))
+    suit.set_address(bo, "7 Quay St", :was_wrong)
+    expect desk_of(suit) == [(1, astray), (2, astray)]
+    expect history_of(suit)[0]
+      == "Changed Bo to Bo (Defendant), with no account and the address 7 Quay St. The address was wrong, so the copies for 1 Quay St were flagged."
+
+    expect suit.clerk.send(Server.follow_ups.mark_posted(waiting)) fails e
+      and e.code == "changed_elsewhere"
+    for task in open_tasks(suit) {
+      expect suit.clerk.send(Server.follow_ups.mark_posted(Seen.of(task))) fails e
+        and e.message.contains("isn't one to post")
+    }
+
+    for number in 1..=3 {
+      shown = suit.clerk.send(Server.docket.one(suit.id, number))
+      expect shown.filing.service_list[1].service == :by_post("1 Quay St")
+      expect shown.follow_ups.count(it => it.step == :served(astray)) == [1, 1, 0][number - 1]
+    }
+
+    suit.clerk.send(Server.follow_ups.serve(Seen.of(open_tasks(suit)[0])))
+    expect desk_of(suit) == [(1, :by_post("7 Quay St")), (2, astray)]
+  })
+}
+
+test "a move flags nothing, and the desk offers the new address for a copy that waits" {
+  play(() => {
+    Scene { suit, bo, .. } = scene_with_three_copies()
+    suit.set_address(bo, "7 Quay St", :moved)
+    expect desk_of(suit) == [(2, :by_post("1 Quay St"))]
+    offered = suit.clerk.send(Server.follow_ups.waiting())[0]
+    expect offered.may_serve and offered.task.today == :by_post("7 Quay St")
+    expect history_of(suit)[0].ends_with("the address 7 Quay St. They moved from 1 Quay St.")
+  })
+}
+
+test "removing a wrong address leaves the copies that went to an earlier one" {
+  play(() => {
+    scene = new_scene()
+    scene.file_and_post()
+    scene.suit.set_address(scene.bo, "7 Quay St", :moved)
+    scene.file_and_post()
+    scene.suit.set_address(scene.bo, "", :was_wrong)
+    expect desk_of(scene.suit) == [(2, astray)]
+  })
+}
+
+test "nothing is asked or flagged for a new name, or for an address that no copy depends on" {
+  why = each<AddressChange?>(none, :was_wrong)
+  play(() => {
+    scene = new_scene()
+    Scene { suit, acme, bo, .. } = scene
+    suit.set_address(acme, "1 Quay St")
+    scene.file_and_post()
+    was = suit.details_of(bo)
+    renaming = Edit.of(was, PartyDetails { ..was, name: "Bo Ng" })
+    _ = suit.clerk.send(Server.parties.update(suit.id, bo, renaming, why))
+    suit.set_address(acme, "2 Mill Rd", why)
+    expect desk_of(suit).is_empty() and not history_of(suit).any(it => it.contains("wrong"))
+  })
+}
+
+test "a wrong address flags nobody else who is served there, and no later copy" {
+  play(() => {
+    scene = new_scene()
+    Scene { suit, bo, .. } = scene
+    neighbor = suit.add_party("Neighbor")
+    suit.set_address(neighbor, "1 Quay St")
+    scene.file_and_post()
+    suit.set_address(bo, "7 Quay St", :was_wrong)
+    expect desk_of(suit) == [(1, astray), (1, :by_post("1 Quay St"))]
+
+    // It turns out to have been right after all. The flag stays until Bo is served again.
+    suit.set_address(bo, "1 Quay St")
+    suit.clerk.send(Server.follow_ups.serve(Seen.of(open_tasks(suit)[0])))
+    suit.clerk.send(Server.cases.set_closed(suit.id, true))
+    expect desk_of(suit) == [(1, :by_post("1 Quay St")), (1, :by_post("1 Quay St"))]
+  })
+}
+
+test "of two clerks who correct an address at once, one is refused and the other's answer holds" {
+  play(() => {
+    Scene { suit, bo, .. } = scene_with_three_copies()
+    (clerks, was) = ([copy suit.clerk, invited("cy", :clerk).0], suit.details_of(bo))
+    change = Edit.of(was, PartyDetails { ..was, address: "7 Quay St" })
+    simulate(only: [], () => {
+      replies = tasks.map_index(2, i => {
+        clerks[i].post_call(Server.parties.update(suit.id, bo, change, AddressChange.all[i]))
+      })
+
+      expect replies.count(reply => reply.status() == 200) == 1
+      if replies[Int(AddressChange.was_wrong)].status() == 200 {
+        expect desk_of(suit) == [(1, astray), (2, astray)]
+      } else {
+        expect desk_of(suit) == [(2, :by_post("1 Quay St"))]
+      }
+    })
   })
 }

@@ -4,10 +4,11 @@ import server/backend { Staff, Tx }
 import ./access
 import ./invariants
 import ./model/court_case { Case }
+import ./model/entry { Mailbox }
 import ./model/party { Party }
 import ./model/plain
 import ./record
-import ./state { Entries, State }
+import ./state { Entries, EntryKey, State }
 
 pub type PartyDetails = party.PartyDetails
 pub type Side = party.Side
@@ -30,6 +31,8 @@ export mutation add(
 // Why a party's address is being changed or removed.
 pub type AddressChange = moved | was_wrong
 
+const ask_why = "Copies were served at the old address. Say whether they moved, or it was wrong."
+
 export mutation update(
   _: Staff,
   edit db: State,
@@ -47,7 +50,7 @@ export mutation update(
     every number: Int {
       if (old db).entries.row((case_id, number)) is some(found) {
         every line in found.filing.service_list {
-          if line.party_id == party_id and plain.is_served_at(found, line, address) {
+          if plain.is_served_at(found, line, Mailbox { party_id, address }) {
             why is some(:moved)
               or (why is some(:was_wrong)
                 and db.entries.row((case_id, number)) is some(now)
@@ -60,11 +63,37 @@ export mutation update(
 
   var case = access.case_to_keep(db, tx, case_id)
   at = position_of(case, party_id)
-  details = change.over(case.parties[at].details)
-  summary = "Changed {case.parties[at].details.name} to {describe(tx, details)}."
+  original = case.parties[at].details
+  details = change.over(original)
+  var summary = "Changed {original.name} to {describe(tx, details)}.", wrong: Mailbox? = none
+  if original.address is some(address) and details.address != address {
+    mailbox = Mailbox { party_id, address }
+    if has_copies(db.entries, case_id, mailbox) {
+      match why else fail calls.invalid(ask_why, field: "why") {
+        :moved => summary += " They moved from {address}."
+        :was_wrong => {
+          summary += " The address was wrong, so the copies for {address} were flagged."
+          wrong = mailbox
+        }
+      }
+    }
+  }
+
   case.parties[at].details = details
-  record.save(edit db, edit tx, case_id, case, summary)
+  record.save(edit db, edit tx, case_id, case, summary, wrong)
   details
+}
+
+fn has_copies(entries: Entries, case_id: Str, mailbox: Mailbox) -> Bool {
+  claim result == any key: EntryKey {
+    key.0 == case_id
+      and entries.row(key) is some(found)
+      and any line in found.filing.service_list { plain.is_served_at(found, line, mailbox) }
+  }
+
+  entries.all().under(case_id).values().any(found => {
+    found.filing.service_list.any(line => found.is_posted_to(line, mailbox))
+  })
 }
 
 // This is for a party who was entered by mistake.

@@ -5,13 +5,22 @@ import ./invariants
 import ./model/corrections
 import ./model/court { Stamp }
 import ./model/court_case { Case }
+import ./model/entry { Mailbox }
 import ./model/person
 import ./model/plain
 import ./rules
 import ./state { Entries, EntryKey, HistoryNote, State }
 
-// `summary` says what changed, for the case's history.
-pub fn save(edit db: State, edit tx: Tx, case_id: Str, changed: Case, summary: Str) {
+// `summary` says what changed, for the case's history. `wrong` is an address that the change gives
+// up, if the clerk says that it was wrong.
+pub fn save(
+  edit db: State,
+  edit tx: Tx,
+  case_id: Str,
+  changed: Case,
+  summary: Str,
+  wrong: Mailbox? = none,
+) {
   saved = db.cases.get(case_id)
   if saved == changed { return }
 
@@ -32,10 +41,16 @@ pub fn save(edit db: State, edit tx: Tx, case_id: Str, changed: Case, summary: S
   clerk = person.name_of(db.people, tx.user_id)
   note = HistoryNote { made: db.court.stamp(tx.now), clerk, summary }
   db.history.insert((case_id, tx.new_id()), note)
-  flag_stray_copies(edit db.entries, case_id, case, note)
+  flag_stray_copies(edit db.entries, case_id, case, wrong, note)
 }
 
-fn flag_stray_copies(edit entries: Entries, case_id: Str, case: Case, note: HistoryNote) {
+fn flag_stray_copies(
+  edit entries: Entries,
+  case_id: Str,
+  case: Case,
+  wrong: Mailbox?,
+  note: HistoryNote,
+) {
   claim rules.no_copy_is_stray(entries, case_id, case)
   claim every key: EntryKey {
     only_gains_flags(old entries, entries, case_id, note.made, key)
@@ -44,6 +59,12 @@ fn flag_stray_copies(edit entries: Entries, case_id: Str, case: Case, note: Hist
   claim every party_id: Text {
     if invariants.is_listed(entries, case_id, party_id) {
       invariants.is_listed(old entries, case_id, party_id)
+    }
+  }
+
+  claim if wrong is some(mailbox) {
+    every number: Int {
+      flags_copies_for(mailbox, old entries, entries, (case_id, number))
     }
   }
 
@@ -57,8 +78,16 @@ fn flag_stray_copies(edit entries: Entries, case_id: Str, case: Case, note: Hist
       only_gains_flags(old entries, entries, case_id, note.made, other)
     }
 
+    invariant every i in done..keys.size {
+      identical(entries.row(keys[i]), (old entries).row(keys[i]))
+    }
+
+    invariant if wrong is some(mailbox) {
+      every i in 0..done { flags_copies_for(mailbox, old entries, entries, keys[i]) }
+    }
+
     var entry = entries.get(key) else continue
-    flags = corrections.flags_for(entry, case, note.made, note.clerk)
+    flags = corrections.flags_for(entry, case, wrong, note.made, note.clerk)
     if flags.is_empty() { continue }
     entry.follow_ups += flags
     entries.put(key, entry)
@@ -82,4 +111,13 @@ spec fn only_gains_flags(
     and every i in kept..now.follow_ups.size {
       corrections.is_flag_on(was, made, now.follow_ups[i])
     }
+}
+
+spec fn flags_copies_for(mailbox: Mailbox, before: Entries, after: Entries, key: EntryKey) -> Bool {
+  was = before.row(key) else return true
+  every line in was.filing.service_list {
+    if plain.is_served_at(was, line, mailbox) {
+      after.row(key) is some(now) and plain.has_open_flag(now, line)
+    }
+  }
 }

@@ -41,5 +41,5 @@ table reason(flag: Flag) -> Str {
   :no_address         => "no lawyer, working account or address"
   :needs_lawyer       => "no lawyer to take a lawyers-only filing"
   :lawyer_unreachable => "their lawyer can't sign in"
-  :record_corrected   => "by the corrected record, the copy went to the wrong person"
+  :record_corrected   => "by the corrected record, the copy went to the wrong person or address"
 }

@@ -1,37 +1,45 @@
-// A clerk can enter dates in the past, strike a lawyer's entry or change a party's account. No list
-// changes then, but the record may now show that a copy went to the wrong person.
+// A clerk can enter dates in the past, strike a lawyer's entry, change a party's account or say
+// that an address was wrong. No list changes then, but a copy may turn out to have gone astray.
 import time { Date }
 import ./court { Stamp }
 import ./court_case { Case }
-import ./entry { Entry, FollowUp }
+import ./entry { Entry, FollowUp, Mailbox }
 import ./party { Party }
 import ./person { People }
 import ./plain
 import ./service { Audience, Service, ServiceLine, service_for }
 
 // Returns a new flag for each party whose copy of this filing went astray.
-pub fn flags_for(found: Entry, case: Case, made: Stamp, clerk: Str) -> List<FollowUp> {
+pub fn flags_for(
+  found: Entry,
+  case: Case,
+  wrong: Mailbox?,
+  made: Stamp,
+  clerk: Str,
+) -> List<FollowUp> {
   claim every it in result { is_flag_on(found, made, it) }
 
   // Every stray copy is flagged, and no other.
   claim every line in found.filing.service_list {
-    if plain.has_stray_copy(found, line, case) {
+    if plain.needs_new_flag(found, line, case, wrong) {
       any it in result { it.party_id == line.party_id }
     }
   }
 
   claim every it in result {
     any line in found.filing.service_list {
-      line.party_id == it.party_id and plain.has_stray_copy(found, line, case)
+      line.party_id == it.party_id and plain.needs_new_flag(found, line, case, wrong)
     }
   }
 
-  found.filing.service_list.filter(line => went_astray(found, line, case)).map(line => FollowUp {
-    party_id: line.party_id,
-    step: :served(:flagged(:record_corrected)),
-    made,
-    clerk,
-  })
+  found.filing.service_list
+    .filter(line => went_astray(found, line, case, wrong))
+    .map(line => FollowUp {
+      party_id: line.party_id,
+      step: :served(:flagged(:record_corrected)),
+      made,
+      clerk,
+    })
 }
 
 pub spec fn is_flag_on(found: Entry, made: Stamp, it: FollowUp) -> Bool {
@@ -40,9 +48,10 @@ pub spec fn is_flag_on(found: Entry, made: Stamp, it: FollowUp) -> Bool {
     and any line in found.filing.service_list { line.party_id == it.party_id }
 }
 
-fn went_astray(found: Entry, line: ServiceLine, case: Case) -> Bool {
-  claim result == plain.has_stray_copy(found, line, case)
+fn went_astray(found: Entry, line: ServiceLine, case: Case, wrong: Mailbox?) -> Bool {
+  claim result == plain.needs_new_flag(found, line, case, wrong)
 
+  if wrong is some(mailbox) and found.is_posted_to(line, mailbox) { return true }
   (how, day) = found.latest_service(line) else return false
   client = case.party(line.party_id) else panic("a party on a service list is never removed")
   not was_proper(how, client, day)

@@ -12,6 +12,9 @@ pub type Step = served(Service) | posted | excused(Reason)
 
 pub data FollowUp { party_id: Text, step: Step, made: Stamp, clerk: Text }
 
+// Where one party's copies are posted.
+pub data Mailbox { party_id: Text, address: Text }
+
 pub data Entry { filing: Filing, follow_ups: List<FollowUp> = [] }
 
 // The accounts that have been served with it.
@@ -48,6 +51,15 @@ pub fn Entry.latest_service(self, line: ServiceLine) -> (Service, Date)? {
   latest = @follow_ups.last_where(it => it.party_id == line.party_id and it.step is not :posted)
     else return (line.service, @filing.filed.day)
   if latest.step is :served(how) { (how, latest.made.day) } else { none }
+}
+
+// Whether the line's latest copy was posted there, or is waiting to be.
+pub fn Entry.is_posted_to(self, line: ServiceLine, mailbox: Mailbox) -> Bool {
+  claim result == plain.is_served_at(self, line, mailbox)
+
+  line.party_id == mailbox.party_id
+    and @latest_service(line) is some((:by_post(address), _))
+    and address == mailbox.address
 }
 
 pub fn Entry.needs_clerk(self) -> Bool {

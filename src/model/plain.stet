@@ -3,7 +3,7 @@
 // however alike they look, or one slip would change both.
 import time { Date }
 import ./court_case { Case }
-import ./entry { Entry, FollowUp }
+import ./entry { Entry, FollowUp, Mailbox }
 import ./party { Party, Term }
 import ./person { People }
 import ./service { Audience, Service, ServiceLine }
@@ -144,10 +144,11 @@ pub fn awaits_post(found: Entry, line: ServiceLine) -> Bool {
 
 // The party's latest service is by post to this address, whether or not it has been posted yet, and
 // they haven't been excused since.
-pub fn is_served_at(found: Entry, line: ServiceLine, address: Str) -> Bool {
+pub fn is_served_at(found: Entry, line: ServiceLine, mailbox: Mailbox) -> Bool {
+  if line.party_id != mailbox.party_id { return false }
   match found.follow_ups.last_where(it => it.party_id == line.party_id and it.step is not :posted) {
-    some(last) => last.step is :served(:by_post(to)) and to == address
-    none => line.service is :by_post(to) and to == address
+    some(last) => last.step is :served(:by_post(to)) and to == mailbox.address
+    none => line.service is :by_post(to) and to == mailbox.address
   }
 }
 
@@ -165,6 +166,12 @@ pub fn has_stray_copy(found: Entry, line: ServiceLine, case: Case) -> Bool {
     some(last) => last.step is :served(how) and is_misdirected(how, client, last.made.day)
     none => is_misdirected(line.service, client, found.filing.filed.day)
   }
+}
+
+// `wrong` is an address that a clerk has just said was wrong.
+pub fn needs_new_flag(found: Entry, line: ServiceLine, case: Case, wrong: Mailbox?) -> Bool {
+  has_stray_copy(found, line, case)
+    or (wrong is some(mailbox) and is_served_at(found, line, mailbox))
 }
 
 // On a lawyer's first day, it's right to have served either them or their client.
