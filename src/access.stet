@@ -2,7 +2,7 @@
 // test the user themselves.
 import calls
 import time { Date }
-import server/backend { Tx, User }
+import server/backend { Staff, Tx, User }
 import server/private_rows { Private }
 import ./model/court_case { Caption, Case, Standing }
 import ./model/entry { Entry }
@@ -73,15 +73,19 @@ pub fn own_visits(db: State, user: User, now: Moment) -> List<Visit> {
   db.cases.all_with_key(it => it.named, user.id).keys().map(id => visit(db, user, now, id))
 }
 
+const not_neutral = "This case names you, or once did, so another clerk has to keep its record."
+
+pub fn clerks_visit(db: State, staff: Staff, now: Moment, case_id: Str) -> Visit {
+  found = approach(db, User.of_staff(staff), now, case_id)
+  if found.standing() is not :clerk { fail calls.forbidden(not_neutral) }
+  found
+}
+
 // Returns the case if the caller may change its record.
 pub fn case_to_keep(db: State, tx: Tx, case_id: Str) -> Case {
   if tx.role < Role.clerk.rank { fail calls.forbidden("Only a clerk can do that.") }
   case = db.cases.get(case_id) else fail calls.not_found(no_such_case)
-  if case.has_ever_named(tx.user_id) {
-    fail calls.forbidden(
-      "This case names you, or once did, so another clerk has to keep its record."
-    )
-  }
+  if case.has_ever_named(tx.user_id) { fail calls.forbidden(not_neutral) }
 
   case
 }

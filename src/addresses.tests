@@ -1,6 +1,7 @@
 // Scenes in which a clerk changes the address of a party who is served by post.
 import calls { Edit, Seen }
 import tasks
+import test_tabs { BrowserTab, css }
 import server/scenarios { wait }
 import ./cases
 import ./docket
@@ -162,5 +163,97 @@ test "of two clerks who correct an address at once, one is refused and the other
         expect desk_of(suit) == [(2, :by_post("1 Quay St"))]
       }
     })
+  })
+}
+
+// ## Through the page
+
+fn start_editing(tab: BrowserTab, name: Str) {
+  tab.click("Actions for {name}")
+  tab.click("Edit name, account or address")
+}
+
+fn is_asked(tab: BrowserTab) -> Bool { tab.is_visible("They moved") }
+
+fn has_answer(tab: BrowserTab) -> Bool {
+  tab.is_checked("They moved") or tab.is_checked("The address was wrong")
+}
+
+test "the form asks why an address is changing, and saves nothing until it's told" with test_tabs {
+  (address, is_wrong) = (each("7 Quay St", ""), each(false, true))
+  play(() => {
+    Scene { suit, bo, .. } = scene_with_three_copies()
+    tab = suit.tab_for(suit.clerk, "parties")
+    start_editing(tab, "Bo")
+    tab.type("Postal address", address)
+    expect tab.texts(css("legend"))
+      == ["Copies were served by post at 1 Quay St. Why is it changing?"]
+    expect not has_answer(tab)
+    tab.click("Save")
+    expect suit.details_of(bo).address == "1 Quay St" and is_asked(tab)
+
+    tab.click(if is_wrong { "The address was wrong" } else { "They moved" })
+    tab.click("Save")
+    tab.click("History")
+    expect tab.texts(css(".history p"))[0]
+      .contains(if is_wrong { "The address was wrong" } else { "They moved" })
+    tab.visit("/desk")
+    flag = "No recipient: by the corrected record, the copy went to the wrong person or address"
+    expected: List<Text> = if is_wrong { [flag, flag] } else { [] }
+    expect tab.texts(css(".flags .service.danger")) == expected
+  })
+}
+
+test "the form asks nothing for a new name, or of a party who is served through a lawyer"
+    with test_tabs {
+  play(() => {
+    scene = new_scene()
+    Scene { suit, acme, bo, .. } = scene
+    suit.set_address(acme, "2 Mill Rd")
+    scene.file_and_post()
+    tab = suit.tab_for(suit.clerk, "parties")
+    for (name, field, text) in [("Bo", "Name", "Bo Ng"), ("Acme", "Postal address", "3 Mill Rd")] {
+      start_editing(tab, name)
+      tab.type(field, text)
+      expect not is_asked(tab)
+      tab.click("Save")
+    }
+
+    expect suit.details_of(bo).name == "Bo Ng" and suit.details_of(acme).address == "3 Mill Rd"
+    expect desk_of(suit).is_empty()
+  })
+}
+
+test "the question comes with a copy that's served while the form is open" with test_tabs {
+  play(() => {
+    scene = new_scene()
+    tab = scene.suit.tab_for(scene.suit.clerk, "parties")
+    start_editing(tab, "Bo")
+    tab.type("Postal address", "7 Quay St")
+    expect not is_asked(tab)
+    scene.file_and_post()
+    wait(1m)
+    expect is_asked(tab)
+  })
+}
+
+test "an answer isn't kept for another address, or for the next time" with test_tabs {
+  play(() => {
+    scene = scene_with_three_copies()
+    tab = scene.suit.tab_for(scene.suit.clerk, "parties")
+    start_editing(tab, "Bo")
+    tab.type("Postal address", "7 Quay St")
+    tab.click("The address was wrong")
+    tab.click("Cancel")
+    start_editing(tab, "Bo")
+    tab.type("Postal address", "7 Quay St")
+    expect not has_answer(tab)
+
+    tab.click("The address was wrong")
+    scene.suit.set_address(scene.bo, "9 Mill Rd", :moved)
+    scene.file_and_post()
+    wait(1m)
+    expect tab.is_visible("Copies were served by post at 9 Mill Rd. Why is it changing?")
+    expect not has_answer(tab)
   })
 }

@@ -1,6 +1,6 @@
 // Recording who the parties to a case are.
 import calls { Edit, Seen }
-import server/backend { Staff, Tx }
+import server/backend { Now, Staff, Tx }
 import ./access
 import ./invariants
 import ./model/court_case { Case }
@@ -82,6 +82,19 @@ export mutation update(
   case.parties[at].details = details
   record.save(edit db, edit tx, case_id, case, summary, wrong)
   details
+}
+
+// Whether `update` would need to be told why, if this party's address were changed now.
+export query must_explain_address(
+  staff: Staff,
+  now: Now,
+  db: State,
+  case_id: Text,
+  party_id: Text,
+) -> Bool {
+  visit = access.clerks_visit(db, staff, now, case_id)
+  address = visit.case.party(party_id)?.details.address else return false
+  has_copies(db.entries, case_id, Mailbox { party_id, address })
 }
 
 fn has_copies(entries: Entries, case_id: Str, mailbox: Mailbox) -> Bool {

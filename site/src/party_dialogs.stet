@@ -24,6 +24,7 @@ pub view NewPartyDialog(case_id: Text, on.close) {
 
 pub view EditPartyDialog(case_id: Text, party_id: Text, details: PartyDetails, on.close) {
   var draft = Draft.of(details)
+  live must_explain = Server.parties.must_explain_address(case_id, party_id)
 
   <FormDialog heading="Edit {details.name}" on.close={on.close()}>
     <form
@@ -35,6 +36,11 @@ pub view EditPartyDialog(case_id: Text, party_id: Text, details: PartyDetails, o
       }
     >
       <PartyFields party={edit @draft} saved_account={details.account_id}/>
+      if @must_explain == true
+          and details.address is some(address)
+          and @draft.address.text() != address {
+        <AddressQuestion key={address} address={address}/>
+      }
       <FormButtons submit="Save" on.cancel={on.close()}/>
     </form>
   </FormDialog>
@@ -55,4 +61,18 @@ view PartyFields(edit party: Draft<PartyDetails>, saved_account: Text?) {
     value={edit @party.address}
     autocomplete="off"
   />
+}
+
+// Neither is chosen at first, since only the clerk can tell whether the party has their copies.
+view AddressQuestion(address: Str) {
+  <fieldset name="why">
+    <legend>"Copies were served by post at {address}. Why is it changing?"</legend>
+    <label><input type="radio" name="why" value="moved" required/>"They moved"</label>
+    <label>
+      <input type="radio" name="why" value="was_wrong" required/>"The address was wrong"
+    </label>
+    <small class="muted">
+      "If it was wrong, those copies are flagged on the desk, to be served again."
+    </small>
+  </fieldset>
 }
