@@ -39,7 +39,8 @@ fn expect_cant_open(suit: Suit, clerk: TestClient) {
 fn expect_cant_keep(suit: Suit, clerk: TestClient) {
   adding = Server.parties.add(suit.id, PartyDetails { name: "Zed", side: :intervenor })
   expect clerk.send(adding) fails e and e.kind is :forbidden and e.message.contains("another clerk")
-  expect clerk.send(Server.parties.must_explain_address(suit.id, "")) fails e and e.kind is :forbidden
+  expect clerk.send(Server.parties.must_explain_address(suit.id, "")) fails e
+    and e.kind is :forbidden
 }
 
 test "a clerk who is a party stays out once the party has another account, or none" {

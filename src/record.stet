@@ -24,7 +24,8 @@ pub fn save(
   saved = db.cases.get(case_id)
   if saved == changed { return }
 
-  case = Case { ..changed, named_before: saved.map(it => it.ever_named()) else Set() }
+  named_so_far = saved.map(it => it.ever_named()) else Set()
+  case = Case { ..changed, named_before: named_so_far.filter(id => not changed.names(id)) }
   if case.names(tx.user_id) {
     fail calls.forbidden("You can't record yourself in a case. Ask another clerk.")
   }

@@ -21,7 +21,7 @@ fn sample_state() -> State {
     party_with("dee"),
   ])
 
-  db.cases.put("1", Case { ..case, named_before: Set.of(["pat", "lee", "old", "dee", "gus"]) })
+  db.cases.put("1", Case { ..case, named_before: Set.of(["gus"]) })
   db.history.put(("1", "a"), note)
   db.entries.put(("1", 1), Entry { filing: lees_filing(db) })
   db.entries.put(("1", 9), Entry {
@@ -200,13 +200,14 @@ test "a correction flags each copy that went astray" {
 
 test "a case remembers each account that it has named" {
   rule = "a case remembers each account that it has named"
-  expect broken_by_case(it => { it.parties[1].details.account_id = none }) is none
+  expect broken_by_case(it => { it.parties[1].details.account_id = none }) == rule
+  expect broken_by_case(it => it.parties[0].appearances.truncate(1)) == rule
+  expect broken_by_case(it => it.named_before.clear()) == rule
   expect broken_by_case(it => it.named_before.add("ann")) == rule
   expect broken_by_case(it => {
     it.parties[1].details.account_id = none
-    it.parties[0].appearances.truncate(1)
-    it.named_before.swap_remove(each("dee", "old", "gus"))
-  }) == rule
+    it.named_before.add("dee")
+  }) is none
 }
 
 // Has Lee save their filing under `number`, once `tamper` has changed it.
@@ -306,7 +307,11 @@ test "a follow-up is dated now, for a listed party, and only post is marked as p
 test "a party whom a list names stays in the case" {
   rule = "a party whom a list names stays in the case"
   expect broken_by_case(it => it.parties.push(party_with("acme"))) is none
-  expect broken_by_case(it => it.parties.truncate(1)) == rule
+  expect broken_by_case(it => {
+    it.parties.truncate(1)
+    it.named_before.add("dee")
+  }) == rule
+
   expect broken_by_case(it => { it.parties[1].id = "new" }) == rule
 }
 

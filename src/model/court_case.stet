@@ -17,7 +17,7 @@ pub data Case {
   parties: List<Party> = [],
   is_closed: Bool = false,
 
-  // The accounts that it named before its latest change, whether or not it still does.
+  // The accounts that it once named, and no longer does.
   named_before: Set<Text> = Set(),
 }
 
