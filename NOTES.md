@@ -1,19 +1,10 @@
 # Notes
 
 ## Open questions
-The brief leaves these open. Each has the answer that the app gives today.
+Each has the answer that the app gives today. The other numbers have been settled.
 
-1. **May a clerk read a lawyers-only filing?** Yes, as an officer of the court, unless the case names them as a party or a lawyer.
-2. **What does a lawyer keep after leaving?** Only the ordinary filings that were served on them, which include their own.
-3. **Is a lawyer still acting on the day that they stop?** No. The stop date is their first day off the case, so stopping someone "today" shuts them out at once. If they alone were served for a party that day, even hours earlier, the party is flagged. Letting that service stand would spare the clerk a click, but could leave the party's side without a copy.
-4. **May a party know that a lawyers-only filing exists?** Yes. They see its number, date, filer and service list, but neither its title nor its text.
-5. **Is the docket public?** No. A case is seen only by clerks and the people that it names.
-6. **Can a party be dismissed from a case?** Not yet. Once a service list has named a party, they're on every later one.
-7. **May one lawyer act for opposing parties?** The app allows it, and leaves conflicts of interest to the court.
-8. **How much may one person file?** Up to 100 filings in a case on one day. With no limit, one party's script could make the desk and the inbox too long to load, for good. A clerk can't raise the limit, so someone with a deadline and more to file needs co-counsel.
-12. **Is a party flagged if their lawyer was rightly served, but leaves before opening the copy?** No. If it's for lawyers only and there's no successor, nobody on that side can then read it. The app could flag such a copy when the term ends.
-13. **May a postal address be kept from the other side?** No. A list shows it to everyone who can see that filing's entry, and so does a late service, even to a lawyer who had left by then. It could be shown to clerks alone.
-14. **Is a chief still restricted once an open case has stopped naming them?** No. They stay shut out of the case, but can appoint clerks again. So a chief who is still the party, and whose account another clerk unlinks, could read through a second account. Restricting them until the case closes would stop that, but would do the same to a chief who was named by mistake.
+- **Question 6. Can a party be dismissed from a case?** Not yet. Once a service list has named a party, they're on every later one.
+- **Question 14. Is a chief still restricted once an open case has stopped naming them?** No, since the restriction is for while it names them. They stay shut out of the case, but can appoint clerks again. So a chief who is still the party, and whose account another clerk unlinks, could read through a second account. Restricting them until the case closes would stop that, but would do the same to a chief who was named by mistake.
 
 ## Rules that always hold
 
@@ -30,6 +21,9 @@ The brief leaves these open. Each has the answer that the app gives today.
 - Being a clerk never opens a filing, or allows a change, in a case that has ever named that account as a party or a lawyer, even by mistake. There it sees and does only what it could if it weren't a clerk.
 
 ### Reading
+- The docket isn't public. A case is seen only by its clerks and the people that it names.
+- A clerk reads lawyers-only filings, as an officer of the court, unless the case has ever named them.
+- A lawyer who has left keeps only the ordinary filings that were served on them, which include their own.
 - A lawyers-only filing never opens to a party, even one who is a lawyer or a clerk by trade.
 - A lawyers-only filing never opens to a lawyer who has left or hasn't started, even the one who wrote it.
 
@@ -46,7 +40,7 @@ The brief leaves these open. Each has the answer that the app gives today.
 
 ### Recording
 - Nobody files in someone else's name, for a party that they don't speak for today, or in a closed case.
-- Nobody enters over 100 filings in a case in one day.
+- Nobody enters over 100 filings in a case in one day. A clerk can't raise the limit.
 - Only a clerk changes a case.
 - Nobody is both a party and a lawyer in one case.
 - A lawyer's terms for one party never overlap.
@@ -57,6 +51,11 @@ The brief leaves these open. Each has the answer that the app gives today.
 - Only the chief clerk changes the court's settings. Once there's a case, that never turns the court's date back.
 
 ## Other rules that a user would notice
+- A lawyer's stop date is their first day off the case, so stopping someone "today" shuts them out at once. If they alone were served for a party that day, even hours earlier, the party is flagged.
+- One lawyer may act for opposing parties. Conflicts of interest are left to the court.
+- A party sees a lawyers-only filing's number, date, filer and service list, but neither its title nor its text.
+- A party isn't flagged when a lawyer who was rightly served leaves before opening the copy, even if nobody on that side can then read it.
+- A list shows a postal address to everyone who can see that filing's entry. So does a late service, even to a lawyer who had left by then.
 - A party with no lawyer is served through their account, or by post if they can't sign in. With neither, they're flagged. Both ways count as "in person".
 - A party with no lawyer is always flagged for a lawyers-only filing, and can't enter one.
 - An account that's disabled, or whose invitation hasn't been accepted, is never a recipient. If that's true of all of a party's lawyers, the party is flagged.
@@ -66,7 +65,7 @@ The brief leaves these open. Each has the answer that the app gives today.
 - A party or a lawyer who joins late can read the earlier filings that their standing allows, but isn't served with them.
 - A follow-up shows a clerk's reason to everyone who can see that filing's entry.
 - A filing is headed with the names that its case and the court have today. An inbox dates a copy from the first time that it was served on that account.
-- A copy goes astray when a clerk backdates a lawyer's dates, strikes their entry or changes a party's account. The party isn't flagged if another of their lawyers was rightly served, or if they've been excused. A copy that was served on the party on their lawyer's first day stands.
+- A copy goes astray when a clerk backdates a lawyer's dates, strikes their entry, changes a party's account or says that an address was wrong. The party isn't flagged if another of their lawyers was rightly served, or if they've been excused. A copy that was served on the party on their lawyer's first day stands.
 - A clerk who changes or removes an address has to choose "They moved" or "The address was wrong" if any copy's latest service on that party is by post to exactly that address, posted or waiting, and not excused. A wrong address flags the party once for each of those copies, even in a closed case, and a move flags nothing. The history says which was chosen. With no such copy nothing is asked, and an answer is ignored.
 - If a party gets a lawyer or moves before their copy is posted, the desk offers to serve them that way instead. If they're left with no recipient, it warns against posting. The copy can still be marked as posted, since it may have gone already.
 - A lawyer can't leave the roll until all of their terms have ended.

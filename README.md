@@ -6,7 +6,7 @@ A court docket that works out who may read each filing, and who must be sent a c
 - **Lawyers, and parties without one,** enter filings, and see the service list before they do. A lawyer can mark a filing for lawyers only.
 - **Everyone** sees the filings that they may read today. Whoever is served through their account gets the filing in an inbox, and a link by email.
 
-NOTES.md has the rules, and the questions that the brief leaves open.
+NOTES.md has the rules, and the questions that are still open.
 
 ## Starting it
 
@@ -28,9 +28,9 @@ While an open case names a chief clerk, another chief has to appoint, demote, di
 
 The app can't know who is behind an account, so it can't stop a party from reading through:
 - another account of theirs that was made a clerk beforehand, or after the case closed;
-- one that a chief makes a clerk once their own account has been taken off the case (NOTES.md, question 14);
 - their former account, if a clerk records it as a lawyer's;
-- any clerk's account, their own included, that was never linked to them as a party.
+- an account that they make a clerk, as chief, after their own has been unlinked from the case (NOTES.md, question 14);
+- their own clerk's account, if it was never linked to the party, or was unlinked before the app began to keep track.
 
 ## What's proved, and what's only tested
 
@@ -39,27 +39,29 @@ The app can't know who is behind an account, so it can't stop a party from readi
 
 | Proved | Only tested |
 |-|-|
-| Just one function can open a saved filing's title and text, and it opens exactly what the table in NOTES.md says. A lawyers-only filing never opens to a party, or to a lawyer who has left or hasn't started. Such a lawyer reads only the ordinary filings that were served on them. Acting lawyers, and clerks whom the case doesn't name, read every filing. | Turning a moment into the court's date. Who sees a filing's entry when they can't read it. |
+| Just one function can open a saved filing's title and text, and it opens exactly what the table in NOTES.md says. A lawyers-only filing never opens to a party, or to a lawyer who has left or hasn't started. Such a lawyer reads only the ordinary filings that were served on them. Acting lawyers, and clerks whom the case has never named, read every filing. Being a clerk opens none in a case that has ever named that account, and no change makes a case forget one. | Turning a moment into the court's date. Who sees a filing's entry when they can't read it. |
 | The docket lists every filing that its reader may read, with its title. A filing's screen shows the saved title, text and list. Rewording a filing makes no difference to that screen's reply, the docket, the inbox or the desk, refusals included, for anyone who may not read it. | That no other call, mail or log gives its words away. |
 | Every new service list has a line for each party. A party with acting lawyers is served through just those who can sign in, or else flagged. A lawyers-only filing is never served on a party. A clerk's later service follows the same rules. | The names on a list, the reason that a flag gives, what's in each inbox, and who is mailed. |
-| A flag is on the desk of every clerk whom the case doesn't name, until the party is served or excused. So is a copy that waits for the post, and only such a copy is marked as posted. | That a settled one leaves the desk, that a clerk can settle it, and the 30-day warnings. |
-| A change to a case leaves no copy unflagged that the new record shows went astray, and the search for those finds no others. Service that the record calls for never counts as astray. Service through accounts always does if none was the party's own, or that of a lawyer who acted for them that day. NOTES.md says what else counts: a changed address doesn't. | That the desk warns of a change before a copy is posted. |
-| No change alters or removes a filing or its list. Follow-ups are only added, dated when they're made, by a clerk whom the case doesn't name. A party whom a list names stays in the case. | |
+| A flag is on the desk of every clerk whom the case has never named, until the party is served or excused. So is a copy that waits for the post, and only such a copy is marked as posted. | That a settled one leaves the desk, that a clerk can settle it, and the 30-day warnings. |
+| A change to a case leaves no copy unflagged that the new record shows went astray, and the search for those finds no others. Service that the record calls for never counts as astray. Service through accounts always does if none was the party's own, or that of a lawyer who acted for them that day. NOTES.md says what else counts. | That the desk warns of a change before a copy is posted. |
+| Editing a party doesn't change or remove an address that one of their copies depends on unless the clerk says why. If they say that it was wrong, each such copy becomes an open flag. | That it's flagged just once, that a move flags nothing, and that nothing is asked otherwise. |
+| No change alters or removes a filing or its list. Follow-ups are only added, dated when they're made, by a clerk whom the case has never named. A party whom a list names stays in the case. | |
 | A filing is saved under its filer's own account, in an open case, for a party that they speak for that day, with the words and the audience that they chose and the list that they saw. Nobody enters over 100 in a case in a day, and someone who may file is refused only at that limit, or if the list has changed. No entry is saved without its document. | That filings are numbered with no gap, and that one which is sent twice is entered once, even across a crash. |
-| Only a clerk whom a case doesn't name changes it. Each change adds to a history that's never rewritten. None makes an account both a party and a lawyer in it, or makes a lawyer's terms for one party overlap. | What the history says, that counsel are on the roll, and that a screen which is out of date overwrites nothing. |
+| Only a clerk whom a case has never named changes it. Each change adds to a history that's never rewritten. None makes an account both a party and a lawyer in it, or makes a lawyer's terms for one party overlap. | What the history says, that counsel are on the roll, and that a screen which is out of date overwrites nothing. |
 | A notice of service is mailed only if its case names that account when the mail is tried. | That it goes to that account's address. |
-| Only clerks change names and the roll. Only a chief changes the court's settings, and once there's a case, that never turns the date back. | Joining and signing in. That a clerk can't touch the accounts in a case that names them. |
+| Only clerks change names and the roll. Only a chief changes the court's settings, and once there's a case, that never turns the date back. | Joining and signing in. That a clerk can't touch the accounts in a case that has ever named them. |
+| A chief whom an open case names doesn't change the time zone, or give anyone the role of clerk or chief. Nor do they change the role of a clerk or a chief, disable or enable one, or withdraw their invitation. | That such a chief can still do their other work, and what the refusal says. |
 
 **Checked on every save, and not proved:**
 - Only a chief clerk appoints clerks.
 - No two parties in a case share an id.
 - "Can sign in", above, is read from a copy in each person's row. That copy is compared with the account when the row changes, when its owner saves anything, and whenever a filing in their case is served. The compiler checks that no other call disables, enables, invites or removes an account.
 
-The proved rules about changes are checked on every save as well. A new release also checks the rows that it finds for listed parties, documents, overlapping terms and party ids, and won't start if one is wrong.
+The proved rules in src/state.stet are checked on every save as well. A new release also checks the rows that it finds for listed parties, documents, overlapping terms and party ids, and won't start if one is wrong.
 
-**Where the proofs stop.** They're about calls that return, so they don't rule out a panic, and they say nothing of how long a reply takes, or whether it fits in memory. "On the desk" means nothing if every clerk is named in the case. Replies are compressed, so someone who can both file and watch a lawyer's traffic might test guesses at a title by a reply's length. They trust Stet's store and its accounts. Nothing about the page is proved. The rules and claims say who is in a case, and who may read, in words of their own (src/model/plain.stet), which the compiler keeps the code from calling. They do share the court's date, the roles' ranks and the index that counts a day's filings with the code. The rules about lists call the function that makes one, which has its own claims.
+**Where the proofs stop.** They're about calls that return, so they don't rule out a panic, and they say nothing of how long a reply takes, or whether it fits in memory. "On the desk" means nothing if the case has named every clerk. Replies are compressed, so someone who can both file and watch a lawyer's traffic might test guesses at a title by a reply's length. They trust Stet's store and its accounts. Nothing about the page is proved. The rules and claims say who is in a case, and who may read, in words of their own (src/model/plain.stet), which the compiler keeps the code from calling. They do share the court's date, the roles' ranks and the index that counts a day's filings with the code. The rules about lists call the function that makes one, which has its own claims.
 
-src/whole_court.tests also plays random days on the real server and on a separate model, and compares every docket, inbox, mail, list and the desk.
+src/whole_court.tests also plays random days on the real server and on a separate model, and compares every docket, inbox, mail, list and desk, and what each clerk may change.
 
 The desk, an inbox and a docket each load whole. With twelve parties in a case, the desk loaded with 200,000 copies waiting and was refused with 300,000, and the docket and the inbox loaded with 30,000 filings and were refused with 80,000. The daily limit on filings gives a clerk time to disable an account that's heading there.
 
@@ -78,5 +80,5 @@ For a hosting service, run `stet release --verify --target x86_64-linux-gnu` and
 - HOST=0.0.0.0 serves other machines, and PORT is 8080 by default. HOSTS lists the names that people call it by, separated by commas, such as notes.example.com or a router's nas.lan or nas.fritz.box. The server refuses any other, apart from an address or a local name such as localhost.
 - STET_BEHIND_PROXY=https says that a proxy in front of it handles TLS. With no proxy, as on a local network, set it to `none`. Passwords and cookies then travel unencrypted.
 - DATA is the folder that it saves in, which has to be on a disk that lasts. After the first start, set DATA_THERE=1, so that it won't start empty if that disk is missing. Back it up with `out/backup --from FOLDER --to NEW_FOLDER`, and never with cp.
-- ADMIN_EMAIL and ADMIN_PASSWORD add a chief clerk. Use an address that's yours, since its mail can reset the password. Starting with a new address adds another chief, which is the way back in if none can sign in.
+- ADMIN_EMAIL and ADMIN_PASSWORD add a chief clerk. Use an address that's yours, since its mail can reset the password. Starting with a new address adds another chief, which is the way back in if none can sign in, or if an open case names them all.
 - SMTP is the mail relay's HOST:PORT, and SMTP_LOGIN is user:password@HOST if it needs a login. MAIL_FROM is the sender's address, and SITE_URL is where a mail's links lead.

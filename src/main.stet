@@ -37,7 +37,8 @@ claim never uses password_reset.invite_by_hand
 claim never uses members.delete_account
 claim never uses members.set_password
 
-// Like those above, this one claims that a chief with an open case leaves the clerks alone.
+// Each call that gives a role, or disables, enables or withdraws an account, claims that a chief
+// with an open case leaves the clerks alone. The lines above and this one rule out any other.
 claim never uses members.set_role except [people.give_role]
 
 fn main() {
