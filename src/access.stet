@@ -86,7 +86,6 @@ pub fn case_to_keep(db: State, tx: Tx, case_id: Str) -> Case {
   if tx.role < Role.clerk.rank { fail calls.forbidden("Only a clerk can do that.") }
   case = db.cases.get(case_id) else fail calls.not_found(no_such_case)
   if case.has_ever_named(tx.user_id) { fail calls.forbidden(not_neutral) }
-
   case
 }
 

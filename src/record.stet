@@ -24,8 +24,7 @@ pub fn save(
   saved = db.cases.get(case_id)
   if saved == changed { return }
 
-  named_so_far = saved.map(it => it.ever_named()) else Set()
-  case = Case { ..changed, named_before: named_so_far.filter(id => not changed.names(id)) }
+  case = if saved is some(original) { changed.remembering(original) } else { changed }
   if case.names(tx.user_id) {
     fail calls.forbidden("You can't record yourself in a case. Ask another clerk.")
   }

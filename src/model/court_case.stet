@@ -68,6 +68,14 @@ pub fn Case.ever_named(self) -> Set<Text> {
   Set.of(@account_ids()).union(@named_before)
 }
 
+// Returns this case, with a record of each account that it has dropped since it was the `original`.
+pub fn Case.remembering(self, original: Case) -> Case {
+  claim plain.remembers(result, original)
+
+  dropped = original.ever_named().keys().filter(id => not @names(id))
+  Case { ..self, named_before: Set.of(dropped) }
+}
+
 pub fn Case.has_party_as_lawyer(self) -> Bool {
   claim result == not plain.no_lawyer_is_a_party(self)
 
