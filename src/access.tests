@@ -9,6 +9,8 @@ import ./model/party { march_term }
 import ./main { play }
 import ./people { id_of, invited }
 import ./scenes { Lawyer, Suit, contested_suit, enrolled, new_suit }
+import ./parties
+import ./filings
 
 // This fails if a user can see or change what's another's, or use what's only for staff. It finds
 // each export by itself. If the app is meant to share
@@ -34,7 +36,13 @@ test "only staff can tell what a member's email address is" with scenarios {
       () => admin.post_call(Server.people.invite("Ann", "ann@example.com", :member)),
       () => admin.post_call(Server.people.invite("Ann", "amy@example.com", :member)),
     )
-    for outsider in [bo, anonymous()] { try_to_appoint(outsider, "case", "party", "lawyer") }
+    for outsider in [bo, anonymous()] {
+      try_to_appoint(outsider, "case", "party", "lawyer")
+
+      // These have too many combinations of arguments for two_worlds to try them all.
+      expect outsider.send(Server.parties.must_explain_address("case", "party")) fails _
+      expect outsider.send(Server.filings.preview("case", :everyone)) fails _
+    }
   })
 }
 
