@@ -5,7 +5,7 @@ import server/backend { Now, User }
 import server/private_rows { Private }
 import ./access
 import ./model/entry { FollowUp }
-import ./model/filing { Document, Filing }
+import ./model/filing { Document, Filing, Kind }
 import ./model/service { Audience }
 import ./privacy
 import ./state { State }
@@ -16,7 +16,7 @@ pub data DocketRow {
   title: Text?,
   filed_on: Date,
   filer_name: Text,
-  party_name: Text,
+  kind: Kind,
   audience: Audience,
 }
 
@@ -42,7 +42,7 @@ export query list(user: User, now: Now, db: State, case_id: Text) -> List<Docket
     title: access.document(db, visit, number)?.title,
     filed_on: entry.filing.filed.day,
     filer_name: entry.filing.filer_name,
-    party_name: entry.filing.party_name,
+    kind: entry.filing.kind,
     audience: entry.filing.audience,
   })
 }

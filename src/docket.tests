@@ -93,11 +93,12 @@ test "a party's docket lists every filing, and opens only the ordinary ones" wit
     _ = suit.file(lee.client, pat.party_id, :lawyers_only, "Offer")
     tab = suit.tab_for(pat.client)
     expect tab.texts(css(".filing-title")) == ["Title withheld", "Answer"]
-    expect tab.texts(css("tbody .two-lines > *")) == ["lee", "for pat", "dee", "for dee"]
+    expect tab.texts(css("tbody .two-lines > *")) == ["lee", "for pat", "dee", "without a lawyer"]
     expect tab.texts(css("tbody td:last-child")) == ["Mar 2, 2027", "Mar 1, 2027"]
 
     tab.click("Answer")
-    expect tab.is_visible("The text of Answer.") and tab.is_visible("Filed by dee")
+    expect tab.is_visible("The text of Answer.")
+    expect tab.texts(css(".signature p")) == ["Filed by dee", "without a lawyer"]
     expect tab.texts(css(".issued li p")) == ["pat · Defendant", "dee · Defendant"]
     expect tab.texts(css(".issued .service")) == ["Through lee", "In person, through their account"]
 
@@ -106,6 +107,22 @@ test "a party's docket lists every filing, and opens only the ordinary ones" wit
     expect tab.is_visible("This filing is for lawyers only") and not tab.screen().contains("Offer")
     expect tab.texts(css(".issued .service"))
       == ["Through lee", "No recipient: no lawyer to take a lawyers-only filing"]
+  })
+}
+
+test "a byline goes by who signed, whatever the names are, and the docket is searched by it"
+    with test_tabs {
+  play(() => {
+    ((suit, _, lee, dee), max) = (contested_suit(), enrolled("max"))
+    (namesake, acme) = (suit.add_party("max"), suit.add_party("Acme", dee.account_id))
+    _ = suit.appoint(max, namesake)
+    _ = (suit.file(max.client, namesake, title: "Answer"), suit.file(dee.client, acme))
+    tab = suit.tab_for(lee.client)
+    expect tab.texts(css("tbody .two-lines > *"))
+      == ["dee", "for Acme, without a lawyer", "max", "for max"]
+    tab.type("Search the docket", "acme")
+    wait(1s)
+    expect tab.texts(css(".filing-title")) == ["Motion"]
   })
 }
 

@@ -4,7 +4,7 @@ import server/backend { Now, Tx, User }
 import server/private_rows { Private }
 import ./access
 import ./model/entry { Entry }
-import ./model/filing { Document, Filing }
+import ./model/filing { Document, Filing, Signature }
 import ./model/person
 import ./model/plain
 import ./model/service { ServiceLine, service_list }
@@ -49,7 +49,8 @@ export mutation enter(
         == Private(case_id, Document { title: new.title, text: new.text })
       and db.entries.get((case_id, result)) is some(saved)
       and saved.filing.audience == new.audience
-      and saved.filing.party_id == new.party_id
+      and saved.filing.kind is :direct(signed)
+      and signed.party_id == new.party_id
       and saved.filing.service_list == seen.value
   }
 
@@ -74,13 +75,19 @@ export mutation enter(
     )
   }
 
+  client = visit.case.party(new.party_id) else panic("it would have been refused")
+  signature = Signature {
+    party_id: new.party_id,
+    party_name: client.details.name,
+    signer_name: person.name_of(db.people, user.id),
+    lawyer_id: if client.is_represented_by(user.id, visit.today) { user.id } else { none },
+  }
+
   issued = Filing {
     filed: db.court.stamp(tx.now),
     filer_id: user.id,
     filer_name: person.name_of(db.people, user.id),
-    party_id: new.party_id,
-    party_name: visit.case.party(new.party_id)?.details.name
-      else panic("it would have been refused"),
+    kind: :direct(signature),
     audience: new.audience,
     service_list: service_list(visit.case, new.audience, visit.today, db.people),
   }

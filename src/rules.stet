@@ -149,9 +149,10 @@ pub fn filings_are_fixed(before: State, after: State) -> Bool {
 
 pub fn filers_speak_for_their_party(before: State, after: State, tx: Tx) -> Bool {
   all_new_filings(before, after, (case, new) => {
+    :direct(signed) = new.kind
     new.filer_id == tx.user_id
       and new.filed == after.court.stamp(tx.now)
-      and plain.may_file(case, tx.user_id, new.party_id, new.audience, new.filed.day)
+      and plain.may_file(case, tx.user_id, signed.party_id, new.audience, new.filed.day)
   })
 }
 

@@ -6,7 +6,7 @@ import ./invariants
 import ./model/court { Court }
 import ./model/court_case { case_with }
 import ./model/entry { Entry, FollowUp, Step }
-import ./model/filing { Document }
+import ./model/filing { Document, Signature }
 import ./model/party { Appearance, Term, march, march_term, party_with }
 import ./model/person { Person }
 import ./state { HistoryNote }
@@ -35,6 +35,13 @@ fn sample_state() -> State {
 
 const offer = Document { title: "Offer", text: "We offer $5." }
 
+const lee_for_pat = Signature {
+  party_id: "pat",
+  party_name: "pat",
+  signer_name: "Lee",
+  lawyer_id: "lee",
+}
+
 // It's for lawyers only, so Dee is flagged.
 fn lees_filing(db: State) -> Filing {
   case = db.cases.get("1") else panic("the sample has that case")
@@ -42,8 +49,7 @@ fn lees_filing(db: State) -> Filing {
     filed: db.court.stamp(today),
     filer_id: "lee",
     filer_name: "Lee",
-    party_id: "pat",
-    party_name: "pat",
+    kind: :direct(lee_for_pat),
     audience: :lawyers_only,
     service_list: service_list(case, :lawyers_only, march(9), db.people),
   }
@@ -233,7 +239,10 @@ test "a filer speaks for their party today" {
   rule = "a filer speaks for their party today"
   expect broken_by_filing(2, _ => {}) is none
   expect broken_by_filing(2, it => { it.filer_id = "old" }) == rule
-  expect broken_by_filing(2, it => { it.party_id = "dee" }) == rule
+  expect broken_by_filing(2, it => {
+    it.kind = :direct(Signature { ..lee_for_pat, party_id: "dee" })
+  }) == rule
+
   expect broken_by_filing(2, it => { it.filed.day = march(8) }) == rule
 }
 

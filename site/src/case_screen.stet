@@ -50,7 +50,7 @@ view CaseScreen(id: Text, edit section: Section = :docket) at "/cases/{id}" in S
   </tabs.Tabs>
   <tabs.Panel id="case" class="stack">
     match @shown {
-      :docket => <DocketPanel case_id={id} rows={@rows}/>
+      :docket => <DocketPanel case_id={id} filings={@rows}/>
       :parties => <PartiesPanel case={@case} listed={@parties}/>
       :history => <History case_id={id}/>
     }

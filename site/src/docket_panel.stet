@@ -1,19 +1,27 @@
 // A case's filings, newest first.
+import fields
 import locale
 import extra/data_table { column }
 import ../../src/docket { DocketRow }
-import ./filing_parts { FilingLink }
+import ./filing_parts { BylineCell, FilingLink }
+import ./wording { Byline }
 
-pub view DocketPanel(case_id: Text, rows: List<DocketRow>) {
+// The table sorts and searches by a row's fields, so the byline's words have to be among them.
+data Row { filing: DocketRow, byline: Byline }
+
+Row is fields.Fields
+
+pub view DocketPanel(case_id: Text, filings: List<DocketRow>) {
+  live rows = filings.map(filing => Row { filing, byline: wording.byline(filing.kind) })
   live columns = [
-    column("number", "No.", width: 72),
-    column("title", "Filing", cell_class: "wrap card-top"),
-    column("filer_name", "Filed by", cell_class: "wrap", also_shows: ["party_name"]),
-    column("filed_on", "Date", width: 130),
+    column("filing.number", "No.", width: 72),
+    column("filing.title", "Filing", cell_class: "wrap card-top"),
+    column("byline.author", "Filed by", cell_class: "wrap", also_shows: ["byline.details"]),
+    column("filing.filed_on", "Date", width: 130),
   ]
-  live table = data_table.table(rows, row => "{row.number}", @columns, default_sort: "-number")
+  live table = data_table.table(@rows, row => "{row.filing.number}", @columns, default_sort: "-filing.number")
 
-  if rows.is_empty() {
+  if filings.is_empty() {
     <p class="empty">"There are no filings to show yet."</p>
     return
   }
@@ -22,16 +30,14 @@ pub view DocketPanel(case_id: Text, rows: List<DocketRow>) {
   <data_table.Table table={@table} label="Docket">
     view cell(row, field) {
       match field {
-        "title" => <FilingLink
+        "filing.title" => <FilingLink
           case_id={case_id}
-          number={row.number}
-          title={row.title}
-          audience={row.audience}
+          number={row.filing.number}
+          title={row.filing.title}
+          audience={row.filing.audience}
         />
-        "filer_name" => <div class="two-lines">
-          <span>{row.filer_name}</span><small>"for {row.party_name}"</small>
-        </div>
-        "filed_on" => "{locale.date(row.filed_on)}"
+        "byline.author" => <BylineCell byline={row.byline}/>
+        "filing.filed_on" => "{locale.date(row.filing.filed_on)}"
         else => "{@table.cell_text(row, field)}"
       }
     }

@@ -1,6 +1,7 @@
 // How a filing is named wherever it's listed.
 import icons { Icon }
 import ../../src/filings { Audience }
+import ./wording { Byline }
 
 // The title is none if this person may not read the filing.
 pub view FilingLink(case_id: Text, number: Int, title: Text?, audience: Audience) {
@@ -20,6 +21,13 @@ pub view AudienceBadge(audience: Audience) {
   if audience is :lawyers_only {
     <span class="badge warning"><Icon name={icons.lock}/>"Lawyers only"</span>
   }
+}
+
+pub view BylineCell(byline: Byline) {
+  <div class="two-lines">
+    <span>{byline.author}</span>
+    for i, detail in byline.details key i { <small>{detail}</small> }
+  </div>
 }
 
 pub view BackToCase(id: Text, title: Text, children: view()) {

@@ -57,8 +57,9 @@ view Paper(case: Heading, number: Int, shown: ShownFiling) {
       <Withheld is_party={case.standing is :party}/>
     }
     <div class="signature">
-      <p>"Filed by {shown.filing.filer_name}"</p>
-      <p class="muted">"for {shown.filing.party_name}"</p>
+      byline = wording.byline(shown.filing.kind)
+      <p>"Filed by {byline.author}"</p>
+      for i, detail in byline.details key i { <p class="muted">{detail}</p> }
     </div>
   </article>
 }

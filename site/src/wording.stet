@@ -2,8 +2,25 @@
 import locale
 import ../../src/cases { Standing }
 import ../../src/model/court { Stamp }
+import ../../src/model/filing { Kind, Signature }
 
 pub fn date_and_time(stamp: Stamp) -> Text { "{locale.date(stamp.day)}, {locale.time(stamp.time)}" }
+
+// Who a filing is from, and then a line for each other thing to say about that.
+pub data Byline { author: Text, details: List<Text> }
+
+pub fn byline(kind: Kind) -> Byline {
+  match kind {
+    :direct(signed) => Byline { author: signed.signer_name, details: [on_behalf(signed)] }
+  }
+}
+
+// A party's account may have another name than the party, as when that's a company.
+fn on_behalf(signed: Signature) -> Text {
+  if signed.lawyer_id is not none { return "for {signed.party_name}" }
+  if signed.signer_name == signed.party_name { return "without a lawyer" }
+  "for {signed.party_name}, without a lawyer"
+}
 
 pub table standing_label(standing: Standing) -> Str {
   :party      => "Party"

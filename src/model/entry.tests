@@ -1,4 +1,5 @@
 import ./court { Court }
+import ./filing { Signature }
 import ./party { march }
 
 fn flagged_entry(steps: [(Text, Step)]) -> Entry {
@@ -15,8 +16,12 @@ fn flagged_entry(steps: [(Text, Step)]) -> Entry {
       filed: made,
       filer_id: "pat",
       filer_name: "Pat",
-      party_id: "pat",
-      party_name: "Pat",
+      kind: :direct(Signature {
+        party_id: "pat",
+        party_name: "Pat",
+        signer_name: "Pat",
+        lawyer_id: none,
+      }),
       audience: :everyone,
       service_list: [line],
     },

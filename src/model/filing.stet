@@ -1,5 +1,6 @@
 // A filing, and who may enter one.
 import time { Date }
+import server/store
 import ./court { Stamp }
 import ./court_case { Case }
 import ./plain
@@ -14,8 +15,52 @@ pub type Body = Text
 // What a filing says. Even its title can give a secret away, so that's kept here too.
 pub data Document { title: Title, text: Body }
 
-// The rest of what's fixed at the moment of filing.
+// Who signed a filing, and for which party. `lawyer_id` is none if the party signed it themselves.
+// The names are copied, so that they stay as entered.
+pub data Signature { party_id: Text, party_name: Text, signer_name: Text, lawyer_id: Text? }
+
+// A `direct` filing is one that its signer entered themselves.
+pub type Kind = direct(Signature)
+
+// The rest of what's fixed at the moment of filing. The filer is whoever entered it.
 pub data Filing {
+  filed: Stamp,
+  filer_id: Text,
+  filer_name: Text,
+  kind: Kind,
+  audience: Audience,
+  service_list: List<ServiceLine>,
+}
+
+pub Filing is store.Row {
+  version = 2
+
+  // A party who filed had no lawyer that day, so the list shows which of the two the filer was.
+  fn upgrade(take old: FilingV1) -> Filing {
+    had_lawyer = old.service_list.any(line => {
+      line.party_id == old.party_id and line.service is :through_counsel(_)
+    })
+
+    signature = Signature {
+      party_id: old.party_id,
+      party_name: old.party_name,
+      signer_name: old.filer_name,
+      lawyer_id: if had_lawyer { old.filer_id } else { none },
+    }
+
+    Filing {
+      filed: old.filed,
+      filer_id: old.filer_id,
+      filer_name: old.filer_name,
+      kind: :direct(signature),
+      audience: old.audience,
+      service_list: old.service_list,
+    }
+  }
+}
+
+// A filing as it was saved when they were all direct.
+data FilingV1 {
   filed: Stamp,
   filer_id: Text,
   filer_name: Text,
@@ -24,6 +69,8 @@ pub data Filing {
   audience: Audience,
   service_list: List<ServiceLine>,
 }
+
+pub FilingV1 is store.Row
 
 // Returns why someone may not file this, or none if they may.
 pub fn refusal(case: Case, account_id: Str, party_id: Str, audience: Audience, day: Date) -> Str? {
