@@ -156,6 +156,15 @@ pub fn visit_to_file(db: State, user: User, now: Moment, case_id: Str) -> Visit 
   found
 }
 
+pub fn clerks_visit_to_file(db: State, staff: Staff, now: Moment, case_id: Str) -> Visit {
+  found = clerks_visit(db, staff, now, case_id)
+  if found.case.parties.is_empty() {
+    fail calls.forbidden("This case has no parties yet, so there's nobody to serve.")
+  }
+
+  found
+}
+
 // ## Reading
 
 // Someone who sees just the `entry` learns who filed it, when, and who was served.

@@ -2,9 +2,9 @@
 import calls { Seen }
 import server/backend { Now, Tx, User }
 import server/private_rows { Private }
-import ./access
+import ./access { Visit }
 import ./model/entry { Entry }
-import ./model/filing { Document, Filing, Signature }
+import ./model/filing { Document, Filing, Kind, Signature }
 import ./model/person
 import ./model/plain
 import ./model/service { ServiceLine, service_list }
@@ -69,12 +69,6 @@ export mutation enter(
     fail calls.forbidden(reason)
   }
 
-  if db.entries.count_by(it => it.filed, (case_id, user.id, visit.today)) >= max_daily_filings {
-    fail calls.forbidden(
-      "You've entered {max_daily_filings} filings in this case today, which is the limit. You can file again tomorrow."
-    )
-  }
-
   client = visit.case.party(new.party_id) else panic("it would have been refused")
   signature = Signature {
     party_id: new.party_id,
@@ -83,13 +77,35 @@ export mutation enter(
     lawyer_id: if client.is_represented_by(user.id, visit.today) { user.id } else { none },
   }
 
+  document = Document { title: new.title, text: new.text }
+  issue(edit db, edit tx, visit, seen, :direct(signature), new.audience, document)
+}
+
+// Numbers, saves and serves a filing of any kind. The caller has checked that the visitor may enter
+// it.
+pub fn issue(
+  edit db: State,
+  edit tx: Tx,
+  visit: Visit,
+  seen: Seen<List<ServiceLine>>,
+  kind: Kind,
+  audience: Audience,
+  document: Document,
+) -> Int {
+  (case_id, filer_id) = (visit.case_id, visit.account_id)
+  if db.entries.count_by(it => it.filed, (case_id, filer_id, visit.today)) >= max_daily_filings {
+    fail calls.forbidden(
+      "You've entered {max_daily_filings} filings in this case today, which is the limit. You can file again tomorrow."
+    )
+  }
+
   issued = Filing {
     filed: db.court.stamp(tx.now),
-    filer_id: user.id,
-    filer_name: person.name_of(db.people, user.id),
-    kind: :direct(signature),
-    audience: new.audience,
-    service_list: service_list(visit.case, new.audience, visit.today, db.people),
+    filer_id,
+    filer_name: person.name_of(db.people, filer_id),
+    kind,
+    audience,
+    service_list: service_list(visit.case, audience, visit.today, db.people),
   }
 
   seen.check_unchanged(
@@ -97,16 +113,6 @@ export mutation enter(
     "The service list has changed. Check it, and file again.",
   )
 
-  add_to_docket(edit db, edit tx, case_id, issued, Document { title: new.title, text: new.text })
-}
-
-fn add_to_docket(
-  edit db: State,
-  edit tx: Tx,
-  case_id: Str,
-  issued: Filing,
-  document: Document,
-) -> Int {
   number = db.entries.count_under(case_id) + 1
   added = Entry { filing: issued }
   db.entries.insert((case_id, number), added)

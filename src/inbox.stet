@@ -5,6 +5,7 @@ import ./access { Visit }
 import ./model/court { Stamp }
 import ./model/court_case { Caption }
 import ./model/entry { Entry }
+import ./model/filing { Kind }
 import ./model/service { Audience }
 import ./state { State }
 
@@ -16,6 +17,7 @@ pub data ServedCopy {
   title: Text?,
   audience: Audience,
   filer_name: Text,
+  kind: Kind,
   served: Stamp,
   is_new: Bool,
 }
@@ -39,6 +41,7 @@ fn copies_in(db: State, visit: Visit) -> List<ServedCopy> {
       title,
       audience: found.filing.audience,
       filer_name: found.filing.filer_name,
+      kind: found.filing.kind,
       served,
       is_new: title is not none and not db.opened.has((visit.account_id, visit.case_id, number)),
     }
@@ -48,7 +51,7 @@ fn copies_in(db: State, visit: Visit) -> List<ServedCopy> {
 // Leaves out their own filings.
 fn served_on(entries: [(Int, Entry)], account_id: Str) -> List<(Int, Entry, Stamp)> {
   entries.filter_map(((number, found)) => {
-    if found.filing.filer_id == account_id { return none }
+    if found.filing.is_own(account_id) { return none }
     (number, found, try found.first_served_on(account_id))
   })
 }

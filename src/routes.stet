@@ -9,6 +9,7 @@ import ./parties
 import ./roster
 import ./counsel
 import ./filings
+import ./clerk_filings
 import ./docket
 import ./follow_ups
 import ./gaps
@@ -34,6 +35,7 @@ pub fn add(edit router: backend.Router) {
   roster.add_routes(edit router)
   counsel.add_routes(edit router)
   filings.add_routes(edit router)
+  clerk_filings.add_routes(edit router)
   docket.add_routes(edit router)
   follow_ups.add_routes(edit router)
   gaps.add_routes(edit router)

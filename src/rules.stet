@@ -149,10 +149,22 @@ pub fn filings_are_fixed(before: State, after: State) -> Bool {
 
 pub fn filers_speak_for_their_party(before: State, after: State, tx: Tx) -> Bool {
   all_new_filings(before, after, (case, new) => {
-    :direct(signed) = new.kind
+    :direct(signed) = new.kind else return true
     new.filer_id == tx.user_id
       and new.filed == after.court.stamp(tx.now)
       and plain.may_file(case, tx.user_id, signed.party_id, new.audience, new.filed.day)
+  })
+}
+
+pub fn neutral_clerks_enter_the_rest(before: State, after: State, tx: Tx) -> Bool {
+  all_new_filings(before, after, (case, new) => {
+    new.kind is :direct(_)
+      or (is_by_clerk(tx)
+        and not plain.was_ever_named(case, tx.user_id)
+        and new.filer_id == tx.user_id
+        and new.filer_name == (after.people.get(tx.user_id)?.profile.name else "")
+        and new.filed == after.court.stamp(tx.now)
+        and not case.parties.is_empty())
   })
 }
 

@@ -16,6 +16,7 @@ fn sample_state() -> State {
   var db = State {}
   db.people.put("pat", Person("Pat"))
   db.people.put("lee", Person("Lee"))
+  db.people.put("nell", Person("Nell"))
   case = case_with([
     party_with("pat", [("lee", march_term(1)), ("old", march_term(1, 2))]),
     party_with("dee"),
@@ -244,6 +245,39 @@ test "a filer speaks for their party today" {
   }) == rule
 
   expect broken_by_filing(2, it => { it.filed.day = march(8) }) == rule
+}
+
+// Has someone save a notice as filing 2, once `tamper` has changed it.
+fn broken_by_entering(user_id: Str, role: Role = :clerk, tamper: fn(edit Filing)) -> Text? {
+  broken_by(user_id, role, db => {
+    filer_name = person.name_of(db.people, user_id)
+    var entered = Filing { ..lees_filing(db), filer_id: user_id, filer_name, kind: :court(:notice) }
+    tamper(edit entered)
+    db.entries.put(("1", 2), Entry { filing: entered })
+    db.documents.put(("1", 2), Private("1", offer))
+  })
+}
+
+test "any other filing names the neutral clerk who entered it, in a case with parties" {
+  rule = "any other filing names the neutral clerk who entered it, in a case with parties"
+  expect broken_by_entering("nell", _ => {}) is none
+  expect broken_by_entering("nell", :member, _ => {}) == rule
+  expect broken_by_entering(each("pat", "lee", "old", "gus"), _ => {}) == rule
+  expect broken_by_entering("nell", it => { it.filer_id = "cy" }) == rule
+  expect broken_by_entering("nell", it => { it.filer_name = "Cy" }) == rule
+  expect broken_by_entering("nell", it => { it.filed.day = march(8) }) == rule
+  expect broken_by("nell", :clerk, db => {
+    db.cases.put("2", case_with([]))
+    db.history.put(("2", "a"), note)
+    notice = Filing {
+      ..lees_filing(db),
+      filer_id: "nell",
+      filer_name: "Nell",
+      kind: :court(:notice),
+    }
+
+    db.entries.put(("2", 1), Entry { filing: Filing { ..notice, service_list: [] } })
+  }) == rule
 }
 
 // The sample already has two of Lee's filings from today.

@@ -4,12 +4,14 @@ import test_tabs { BrowserTab }
 import server/scenarios { TestClient }
 import ./account { signed_in }
 import ./cases { Caption }
+import ./clerk_filings { CourtKind, NewCourtFiling }
 import ./counsel { AppearanceId, Appointment }
 import ./docket
 import ./filings { Audience, NewFiling }
 import ./model/filing { Title }
 import ./model/party { Address, Term, march_term }
 import ./model/person { Name, Profile }
+import ./model/service { ServiceLine }
 import ./parties { AddressChange, PartyDetails }
 import ./people { invited }
 import ./roster
@@ -116,6 +118,16 @@ pub fn Suit.file(
   title: Title = "Motion",
 ) -> Int {
   filer.send(@filing_call(filer, party_id, audience, title))
+}
+
+fn Suit.clerks_list(self, audience: Audience) -> Seen<List<ServiceLine>> {
+  Seen.of(@clerk.send(Server.clerk_filings.preview(@id, audience)) catch _ { [] })
+}
+
+// Returns the call that enters an order or a notice, with the list that the suit's clerk sees now.
+pub fn Suit.court_call(self, kind: CourtKind, audience: Audience = :everyone, title: Title = "Ruling") -> ExportCall<Int> {
+  new = NewCourtFiling { kind, audience, title, text: "The text of {title}." }
+  Server.clerk_filings.enter_for_court(@id, @clerks_list(audience), new)
 }
 
 pub fn Suit.titles_for(self, reader: TestClient) -> List<Text> {

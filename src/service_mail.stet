@@ -22,12 +22,12 @@ Notices is jobs.Queue {
   Value = Notice
 }
 
-// Mails those who are `served`, apart from the filer. Call this in the change that serves them, so
-// that a crash can't lose the mail.
+// Mails those who are `served`, unless it's their own filing. Call this in the change that serves
+// them, so that a crash can't lose the mail.
 pub fn queue(edit tx: Tx, key: EntryKey, filed: Filing, served: Set<Text>) {
   (case_id, number) = key
   for account_id in served {
-    if account_id == filed.filer_id { continue }
+    if filed.is_own(account_id) { continue }
     Notices {}.add(edit tx, account_id, Notice { account_id, case_id, number })
   }
 }

@@ -9,7 +9,7 @@ import ./scenes { contested_suit, enrolled }
 
 with scenarios
 
-fn mail_counts(since: Checkpoint, names: [Str]) -> List<Int> {
+pub fn mail_counts(since: Checkpoint, names: [Str]) -> List<Int> {
   wait(30s)
   names.map(name => Int(since.outgoing_calls("MAIL {name}@example.com").size))
 }

@@ -161,6 +161,12 @@ pub State is saved_state.Stored {
     )
     proved require kept_filers
 
+    kept_clerks_filings = tx.keeps_rule(
+      "any other filing names the neutral clerk who entered it, in a case with parties",
+      rules.neutral_clerks_enter_the_rest(before, after, tx),
+    )
+    proved require kept_clerks_filings
+
     kept_pace = tx.keeps_rule(
       "nobody enters over 100 filings in a case in one day",
       rules.nobody_floods_a_case(before, after),

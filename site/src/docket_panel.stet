@@ -12,7 +12,7 @@ data Row { filing: DocketRow, byline: Byline }
 Row is fields.Fields
 
 pub view DocketPanel(case_id: Text, filings: List<DocketRow>) {
-  live rows = filings.map(filing => Row { filing, byline: wording.byline(filing.kind) })
+  live rows = filings.map(filing => Row { filing, byline: wording.byline(filing.kind, filing.filer_name) })
   live columns = [
     column("filing.number", "No.", width: 72),
     column("filing.title", "Filing", cell_class: "wrap card-top"),

@@ -24,7 +24,7 @@ pub view AudienceBadge(audience: Audience) {
 }
 
 pub view BylineCell(byline: Byline) {
-  <div class="two-lines">
+  <div class="two-lines byline">
     <span>{byline.author}</span>
     for i, detail in byline.details key i { <small>{detail}</small> }
   </div>

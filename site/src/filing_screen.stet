@@ -57,8 +57,13 @@ view Paper(case: Heading, number: Int, shown: ShownFiling) {
       <Withheld is_party={case.standing is :party}/>
     }
     <div class="signature">
-      byline = wording.byline(shown.filing.kind)
-      <p>"Filed by {byline.author}"</p>
+      byline = wording.byline(shown.filing.kind, shown.filing.filer_name)
+      <p>
+        match shown.filing.kind {
+          :direct(_) => "Filed by {byline.author}"
+          :court(_) => "{byline.author}"
+        }
+      </p>
       for i, detail in byline.details key i { <p class="muted">{detail}</p> }
     </div>
   </article>

@@ -1,9 +1,11 @@
 // The filings that have been served on this person.
+import fields
 import locale
 import extra/data_table { column }
 import ../../src/inbox { ServedCopy }
-import ./filing_parts { FilingLink }
+import ./filing_parts { BylineCell, FilingLink }
 import ./layout { Shell }
+import ./wording { Byline }
 
 view InboxScreen() at "/inbox" in Shell {
   live copies = await Server.inbox.list()
@@ -22,20 +24,27 @@ view InboxScreen() at "/inbox" in Shell {
   }
 }
 
+// The table sorts and searches by a row's fields, so the byline's words have to be among them.
+data Row { filing: ServedCopy, byline: Byline }
+
+Row is fields.Fields
+
 view CopyTable(copies: List<ServedCopy>) {
+  live rows = copies.map(it => Row { filing: it, byline: wording.byline(it.kind, it.filer_name) })
   live columns = [
-    column("title", "Filing", cell_class: "wrap"),
-    column("caption.title", "Case", cell_class: "wrap", also_shows: ["caption.number"]),
-    column("filer_name", "Filed by"),
-    column("served.moment", "Served"),
+    column("filing.title", "Filing", cell_class: "wrap"),
+    column("filing.caption.title", "Case", cell_class: "wrap", also_shows: ["filing.caption.number"]),
+    column("byline.author", "Filed by", cell_class: "wrap", also_shows: ["byline.details"]),
+    column("filing.served.moment", "Served"),
   ]
-  live table = data_table.table(copies, it => "{it.case_id} {it.number}", @columns)
+  live table = data_table.table(@rows, row => "{row.filing.case_id} {row.filing.number}", @columns)
 
   <data_table.Search table={@table} label="Search your copies"/>
   <data_table.Table table={@table} label="Your copies">
-    view cell(it, field) {
+    view cell(row, field) {
+      it = row.filing
       match field {
-        "title" => <div class="row">
+        "filing.title" => <div class="row">
           <FilingLink
             case_id={it.case_id}
             number={it.number}
@@ -44,11 +53,12 @@ view CopyTable(copies: List<ServedCopy>) {
           />
           if it.is_new { <span class="badge primary">"New"</span> }
         </div>
-        "caption.title" => <div class="two-lines">
+        "filing.caption.title" => <div class="two-lines">
           {it.caption.title}<small>{it.caption.number}</small>
         </div>
-        "served.moment" => "{locale.date(it.served.day)}"
-        else => "{@table.cell_text(it, field)}"
+        "byline.author" => <BylineCell byline={row.byline}/>
+        "filing.served.moment" => "{locale.date(it.served.day)}"
+        else => "{@table.cell_text(row, field)}"
       }
     }
   </data_table.Table>

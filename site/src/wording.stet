@@ -9,9 +9,12 @@ pub fn date_and_time(stamp: Stamp) -> Text { "{locale.date(stamp.day)}, {locale.
 // Who a filing is from, and then a line for each other thing to say about that.
 pub data Byline { author: Text, details: List<Text> }
 
-pub fn byline(kind: Kind) -> Byline {
+pub fn byline(kind: Kind, filer_name: Str) -> Byline {
+  entered = "entered by {filer_name}"
   match kind {
     :direct(signed) => Byline { author: signed.signer_name, details: [on_behalf(signed)] }
+    :court(:order(judge)) => Byline { author: "Order of {judge}", details: [entered] }
+    :court(:notice) => Byline { author: "Notice of the court", details: [entered] }
   }
 }
 

@@ -3,6 +3,7 @@ import time { Date }
 import server/store
 import ./court { Stamp }
 import ./court_case { Case }
+import ./person { Name }
 import ./plain
 import ./service { Audience, ServiceLine }
 
@@ -19,8 +20,11 @@ pub data Document { title: Title, text: Body }
 // The names are copied, so that they stay as entered.
 pub data Signature { party_id: Text, party_name: Text, signer_name: Text, lawyer_id: Text? }
 
-// A `direct` filing is one that its signer entered themselves.
-pub type Kind = direct(Signature)
+// What the court itself files, which belongs to no party.
+pub type CourtKind = order(judge: Name) | notice
+
+// A `direct` filing is one that its signer entered themselves. A clerk enters the rest.
+pub type Kind = direct(Signature) | court(CourtKind)
 
 // The rest of what's fixed at the moment of filing. The filer is whoever entered it.
 pub data Filing {
@@ -71,6 +75,11 @@ data FilingV1 {
 }
 
 pub FilingV1 is store.Row
+
+// Nobody is sent a copy of their own filing. What a clerk enters isn't theirs, or its signer's.
+pub fn Filing.is_own(self, account_id: Str) -> Bool {
+  @kind is :direct(_) and @filer_id == account_id
+}
 
 // Returns why someone may not file this, or none if they may.
 pub fn refusal(case: Case, account_id: Str, party_id: Str, audience: Audience, day: Date) -> Str? {

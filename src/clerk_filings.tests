@@ -1,0 +1,137 @@
+import test_tabs { css }
+import server/scenarios { TestClient, checkpoint, wait }
+import ./account { signed_in }
+import ./cases
+import ./docket
+import ./follow_ups { open_tasks }
+import ./inbox
+import ./main { play }
+import ./model/party { march_term }
+import ./model/service { Recipient, Service }
+import ./people { invited }
+import ./scenes { Lawyer, Litigant, Suit, enrolled, new_suit }
+import ./service_mail { mail_counts }
+
+with scenarios
+
+// Lee has acted for Pat since March 1. Bo has only an address, and Cam only an account.
+pub data Cast { suit: Suit, nell_id: Text, pat: Litigant, lee: Lawyer, bo: Text, cam: Litigant }
+
+// It's then March 10, and the suit's clerk is Nell.
+pub fn on_march_10() -> Cast {
+  wait(216h)
+  (nell, nell_id) = invited("nell", :clerk)
+  suit = Suit { ..new_suit(), clerk: nell }
+  (pat, bo, cam) = (suit.add_litigant("pat"), suit.add_party("Bo"), suit.add_litigant("cam"))
+  lee = enrolled("lee")
+  suit.set_address(bo, "1 Quay St")
+  _ = suit.appoint(lee, pat.party_id)
+  Cast { suit, nell_id, pat, lee, bo, cam }
+}
+
+pub fn list_of(suit: Suit, number: Int) -> List<Service> {
+  suit.clerk.send(Server.docket.one(suit.id, number)).filing.service_list.map(it => it.service)
+}
+
+pub fn inbox_of(person: TestClient) -> List<Int> {
+  person.send(Server.inbox.list()).map(it => it.number)
+}
+
+// Gives the filing's number and the party's id for each task.
+pub fn desk_of(suit: Suit) -> List<(Int, Text)> {
+  open_tasks(suit).map(it => (it.number, it.party_id))
+}
+
+fn through(lawyer: Lawyer, name: Str) -> Service {
+  :through_counsel([Recipient { account_id: lawyer.id, name }])
+}
+
+// ## Orders and notices
+
+test "an order names its judge and its clerk, and is served on every party" with test_tabs {
+  play(() => {
+    (Cast { suit, pat, lee, bo, cam, .. }, since) = (on_march_10(), checkpoint())
+    expect suit.clerk.send(suit.court_call(:order("Judge Amari"))) == 1
+    expect list_of(suit, 1) == [
+      through(lee, "lee"),
+      :by_post("1 Quay St"),
+      :in_person(Recipient { account_id: cam.account_id, name: "cam" }),
+    ]
+
+    expect inbox_of(lee.client) == [1] and inbox_of(cam.client) == [1]
+    expect inbox_of(pat.client).is_empty() and suit.titles_for(pat.client) == ["Ruling"]
+    expect mail_counts(since, ["lee", "cam", "pat", "nell"]) == [1, 1, 0, 0]
+    expect desk_of(suit) == [(1, bo)]
+
+    byline: List<Text> = ["Order of Judge Amari", "entered by nell"]
+    expect cam.client.open_tab("/inbox").texts(css(".byline > *")) == byline
+    tab = suit.tab_for(pat.client)
+    expect tab.texts(css(".byline > *")) == byline
+    tab.click("Ruling")
+    expect tab.texts(css(".signature p")) == byline and tab.is_visible("The text of Ruling.")
+  })
+}
+
+// Returns a clerk whom the case once named, and no longer does.
+fn once_named_clerk(suit: Suit) -> TestClient {
+  (cy, cy_id) = invited("cy", :clerk)
+  suit.set_account(suit.add_party("Cy", cy_id), none)
+  cy
+}
+
+test "only a clerk whom the case has never named enters anything for others" {
+  play(() => {
+    Cast { suit, lee, cam, .. } = on_march_10()
+    for other in [copy lee.client, copy cam.client, once_named_clerk(suit)] {
+      expect other.send(Server.clerk_filings.preview(suit.id, :everyone)) fails e
+        and e.kind is :forbidden
+      for call in [suit.court_call(:order("Judge Amari")), suit.court_call(:notice)] {
+        expect other.send(call) fails e and e.kind is :forbidden
+      }
+    }
+
+    expect suit.titles_for(suit.clerk).is_empty()
+  })
+}
+
+test "a lawyers-only order shows a party its judge and none of its words, and flags those with no lawyer"
+    with test_tabs {
+  play(() => {
+    Cast { suit, pat, lee, bo, cam, .. } = on_march_10()
+    _ = suit.clerk.send(suit.court_call(:order("Judge Amari"), :lawyers_only))
+    expect suit.titles_for(lee.client) == ["Ruling"]
+    for party in [pat, cam] {
+      tab = suit.tab_for(party.client)
+      expect tab.is_visible("Order of Judge Amari")
+      tab.click("Title withheld")
+      expect tab.is_visible("Order of Judge Amari") and not tab.screen().contains("Ruling")
+    }
+
+    expect desk_of(suit) == [(1, bo), (1, cam.party_id)]
+    expect open_tasks(suit).all(it => it.outstanding is :flagged(:needs_lawyer))
+  })
+}
+
+test "a closed case takes orders and notices, and a case with no parties takes neither" {
+  play(() => {
+    (suit, empty) = (on_march_10().suit, new_suit("27-CV-2"))
+    suit.clerk.send(Server.cases.set_closed(suit.id, true))
+    for i, kind in [CourtKind.order("Judge Amari"), :notice] {
+      expect suit.clerk.send(suit.court_call(kind)) == i + 1
+      expect empty.clerk.send(empty.court_call(kind)) fails e and e.message.contains("no parties")
+    }
+  })
+}
+
+test "entering an order gives a clerk no right to read it, and doesn't cost them a copy" {
+  play(() => {
+    (Cast { suit, nell_id, bo, .. }, since) = (on_march_10(), checkpoint())
+    _ = suit.clerk.send(suit.court_call(:notice))
+    _ = suit.clerk.send(suit.court_call(:notice, :lawyers_only))
+    chiefs = Suit { ..suit, clerk: signed_in("admin") }
+    chiefs.set_account(bo, nell_id)
+    expect suit.titles_for(suit.clerk) == ["Ruling", "(withheld)"]
+    chiefs.clerk.send(Server.follow_ups.serve(Seen.of(open_tasks(chiefs)[0])))
+    expect inbox_of(suit.clerk) == [1] and mail_counts(since, ["nell"]) == [1]
+  })
+}
