@@ -145,7 +145,8 @@ fn set_up_users(name: Str) -> Customer {
     staff_only: [
       "/_calls/people/*", "/_calls/parties/*", "/_calls/gaps/*", "/_calls/follow_ups/*",
       "/_calls/counsel/*", "/_calls/cases/open", "/_calls/cases/rename", "/_calls/cases/set_closed",
-      "/_calls/clerk_filings/*", "/_calls/cases/history", "/_calls/court_settings/update", "/_calls/court_settings/zones",
+      "/_calls/clerk_filings/*", "/_calls/cases/history", "/_calls/court_settings/update",
+      "/_calls/court_settings/zones",
     ],
     refused: [(signed_out, "/_calls/account/me"), (clerk, only_for_the_chief)],
     leavers: [(leaver, admin.new_call(Server.people.set_disabled(leaver_id, true)))],

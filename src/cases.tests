@@ -47,7 +47,9 @@ test "a clerk renames and closes a case, and its history says so" with test_tabs
     tab.click("Save")
     tab.click("Manage")
     tab.click("Close the case")
-    expect tab.is_visible("This case is closed, and takes no more filings.")
+    expect tab.is_visible(
+      "This case is closed, and takes no more filings, apart from the court's orders and notices."
+    )
     expect tab.texts(css(".history p")) == [
       "Closed the case.",
       "Renamed it Pat v. Dee Ltd, no. 27-CV-1.",

@@ -1,4 +1,4 @@
-import test_tabs { css }
+import test_tabs { BrowserTab, css }
 import server/scenarios { TestClient, checkpoint, wait }
 import ./account { signed_in }
 import ./cases
@@ -6,7 +6,6 @@ import ./docket
 import ./follow_ups { open_tasks }
 import ./inbox
 import ./main { play }
-import ./model/party { march_term }
 import ./model/service { Recipient, Service }
 import ./people { invited }
 import ./scenes { Lawyer, Litigant, Suit, enrolled, new_suit }
@@ -133,5 +132,56 @@ test "entering an order gives a clerk no right to read it, and doesn't cost them
     expect suit.titles_for(suit.clerk) == ["Ruling", "(withheld)"]
     chiefs.clerk.send(Server.follow_ups.serve(Seen.of(open_tasks(chiefs)[0])))
     expect inbox_of(suit.clerk) == [1] and mail_counts(since, ["nell"]) == [1]
+  })
+}
+
+// ## Through the page
+
+pub fn draft_an_order(tab: BrowserTab) {
+  tab.type("Title", "Ruling")
+  tab.type("Text", "So ordered.")
+  tab.click("Everyone in the case")
+}
+
+test "a clerk sees who will be served with an order, which needs its judge" with test_tabs {
+  play(() => {
+    suit = on_march_10().suit
+    tab = suit.tab_for(suit.clerk)
+    tab.click("Enter an order or notice")
+    draft_an_order(tab)
+    listed: List<Text> = [
+      "Through lee",
+      "In person, by post to 1 Quay St",
+      "In person, through their account",
+    ]
+    expect tab.texts(css(".service")) == listed
+    for judge in [Text(""), "  ", "A".repeat(101)] {
+      tab.type("Judge", judge)
+      tab.click("Enter and serve")
+      expect tab.count(css(".field-error")) == 1 and suit.titles_for(suit.clerk).is_empty()
+    }
+
+    tab.type("Judge", "A".repeat(100))
+    tab.click("Enter and serve")
+    expect tab.is_visible("Order of {"A".repeat(100)}") and tab.is_visible("So ordered.")
+    expect tab.texts(css(".issued .service")) == listed
+  })
+}
+
+test "a notice needs no judge, and the form is offered only to the case's clerks" with test_tabs {
+  play(() => {
+    (Cast { suit, lee, .. }, empty) = (on_march_10(), new_suit("27-CV-2"))
+    expect not suit.tab_for(lee.client).is_visible("Enter an order or notice")
+    expect not empty.tab_for(empty.clerk).is_visible("Enter an order or notice")
+    suit.clerk.send(Server.cases.set_closed(suit.id, true))
+    tab = suit.tab_for(suit.clerk)
+    tab.click("Enter an order or notice")
+    tab.type("Kind", "Notice")
+    draft_an_order(tab)
+    tab.click("Lawyers only")
+    expect tab.count(css(".service.danger")) == 2
+    tab.click("Enter and serve")
+    expect tab.texts(css(".signature p")) == ["Notice of the court", "entered by nell"]
+    expect tab.count(css(".issued .service.danger")) == 2
   })
 }

@@ -125,7 +125,12 @@ fn Suit.clerks_list(self, audience: Audience) -> Seen<List<ServiceLine>> {
 }
 
 // Returns the call that enters an order or a notice, with the list that the suit's clerk sees now.
-pub fn Suit.court_call(self, kind: CourtKind, audience: Audience = :everyone, title: Title = "Ruling") -> ExportCall<Int> {
+pub fn Suit.court_call(
+  self,
+  kind: CourtKind,
+  audience: Audience = :everyone,
+  title: Title = "Ruling",
+) -> ExportCall<Int> {
   new = NewCourtFiling { kind, audience, title, text: "The text of {title}." }
   Server.clerk_filings.enter_for_court(@id, @clerks_list(audience), new)
 }

@@ -9,6 +9,7 @@ import ./court_screen
 import ./case_screen
 import ./filing_screen
 import ./new_filing_screen
+import ./court_filing_screen
 import ./desk_screen
 import ./inbox_screen
 import ./people_screen

@@ -50,16 +50,29 @@ view CaseScreen(id: Text, edit section: Section = :docket) at "/cases/{id}" in S
   </tabs.Tabs>
   <tabs.Panel id="case" class="stack">
     match @shown {
-      :docket => <DocketPanel case_id={id} filings={@rows}/>
+      :docket => {
+        if @case.standing is :clerk and not @parties.is_empty() { <ClerkActions case={@case}/> }
+        <DocketPanel case_id={id} filings={@rows}/>
+      }
       :parties => <PartiesPanel case={@case} listed={@parties}/>
       :history => <History case_id={id}/>
     }
   </tabs.Panel>
 }
 
+view ClerkActions(case: Heading) {
+  <div class="row">
+    <a class="button" href="/cases/{case.id}/new-order">
+      <Icon name={icons.gavel}/>"Enter an order or notice"
+    </a>
+  </div>
+}
+
 view StandingNote(case: Heading) {
   if case.is_closed {
-    <p class="alert">"This case is closed, and takes no more filings."</p>
+    <p class="alert">
+      "This case is closed, and takes no more filings, apart from the court's orders and notices."
+    </p>
   }
   if explain(case.standing) is some(explanation) {
     <p class="standing"><Icon name={icons.info}/>{explanation}</p>

@@ -12,14 +12,16 @@ data Row { filing: DocketRow, byline: Byline }
 Row is fields.Fields
 
 pub view DocketPanel(case_id: Text, filings: List<DocketRow>) {
-  live rows = filings.map(filing => Row { filing, byline: wording.byline(filing.kind, filing.filer_name) })
+  live rows =
+    filings.map(filing => Row { filing, byline: wording.byline(filing.kind, filing.filer_name) })
   live columns = [
     column("filing.number", "No.", width: 72),
     column("filing.title", "Filing", cell_class: "wrap card-top"),
     column("byline.author", "Filed by", cell_class: "wrap", also_shows: ["byline.details"]),
     column("filing.filed_on", "Date", width: 130),
   ]
-  live table = data_table.table(@rows, row => "{row.filing.number}", @columns, default_sort: "-filing.number")
+  live table =
+    data_table.table(@rows, row => "{row.filing.number}", @columns, default_sort: "-filing.number")
 
   if filings.is_empty() {
     <p class="empty">"There are no filings to show yet."</p>

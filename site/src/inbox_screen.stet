@@ -33,7 +33,9 @@ view CopyTable(copies: List<ServedCopy>) {
   live rows = copies.map(it => Row { filing: it, byline: wording.byline(it.kind, it.filer_name) })
   live columns = [
     column("filing.title", "Filing", cell_class: "wrap"),
-    column("filing.caption.title", "Case", cell_class: "wrap", also_shows: ["filing.caption.number"]),
+    column("filing.caption.title", "Case", cell_class: "wrap", also_shows: [
+      "filing.caption.number",
+    ]),
     column("byline.author", "Filed by", cell_class: "wrap", also_shows: ["byline.details"]),
     column("filing.served.moment", "Served"),
   ]

@@ -2,12 +2,11 @@
 import calls
 import router
 import widgets/toasts
-import ../../src/cases { Heading }
+import ../../src/cases
 import ../../src/filings { Audience, Body, NewFiling, Title }
+import ./filing_fields { AudienceChoice, DocumentFields, ListPreview }
 import ./filing_parts { BackToCase }
-import ./forms { Field }
 import ./layout { Shell }
-import ./service_views { ServiceList }
 
 view NewFilingScreen(id: Text) at "/cases/{id}/new-filing" in Shell {
   live case = await Server.cases.heading(id)
@@ -30,9 +29,15 @@ view NewFilingScreen(id: Text) at "/cases/{id}/new-filing" in Shell {
   <div class="with-aside">
     // allow(unchecked-edit): this only adds a filing, and replaces nothing.
     <form key={id} on.submit={await file(form)}>
-      <DocumentFields case={@case}/>
+      <label>
+        "On behalf of"
+        <select name="party_id">
+          for party in @case.may_file_for { <option value={party.id}>{party.name}</option> }
+        </select>
+      </label>
+      <DocumentFields example_title="Motion to extend time"/>
       if @case.standing is :counsel {
-        <AudienceChoice on.choose={@audience = value}/>
+        <AudienceChoice is_for_lawyer={true} on.choose={@audience = value}/>
       } else {
         <input type="hidden" name="audience" value="everyone"/>
       }
@@ -41,61 +46,6 @@ view NewFilingScreen(id: Text) at "/cases/{id}/new-filing" in Shell {
         <button class="primary">"File and serve"</button>
       </div>
     </form>
-    <aside class="card stack">
-      <hgroup>
-        <h2>"Who will be served"</h2>
-        <p>"A party with no recipient is flagged for the clerk."</p>
-      </hgroup>
-      <ServiceList lines={if @audience is :everyone { @ordinary_list } else { @lawyers_list }}/>
-    </aside>
+    <ListPreview lines={if @audience is :everyone { @ordinary_list } else { @lawyers_list }}/>
   </div>
-}
-
-view DocumentFields(case: Heading) {
-  <label>
-    "On behalf of"
-    <select name="party_id">
-      for party in case.may_file_for { <option value={party.id}>{party.name}</option> }
-    </select>
-  </label>
-  <Field
-    label="Title"
-    name="title"
-    placeholder="Motion to extend time"
-    required
-    autocomplete="off"
-  />
-  <div class="field">
-    <label>"Text" <textarea name="text" required style.min-height="14rem"></textarea></label>
-  </div>
-}
-
-// Neither is chosen at first, so that nothing reaches the parties by an oversight.
-view AudienceChoice(on.choose: Audience) {
-  <fieldset name="audience">
-    <legend>"Who may read it"</legend>
-    <label>
-      <input
-        type="radio"
-        name="audience"
-        value="everyone"
-        required
-        on.change={on.choose(:everyone)}
-      />
-      "Everyone in the case"
-    </label>
-    <label>
-      <input
-        type="radio"
-        name="audience"
-        value="lawyers_only"
-        required
-        on.change={on.choose(:lawyers_only)}
-      />
-      "Lawyers only"
-    </label>
-    <small class="muted">
-      "A lawyers-only filing opens to every side's current lawyers and to the clerk, but never to a party, even your own client."
-    </small>
-  </fieldset>
 }
