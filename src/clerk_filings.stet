@@ -1,9 +1,11 @@
-// The filings that a clerk enters: the court's orders and notices.
+// The filings that a clerk enters: the court's orders and notices, and papers that it has received.
 import calls { Seen }
+import time { Date }
 import server/backend { Now, Staff, Tx }
 import ./access
 import ./filings { Audience, Body, Title }
-import ./model/filing { Document }
+import ./model/filing { Document, Paper, Signature }
+import ./model/person
 import ./model/service { ServiceLine, service_list }
 import ./state { State }
 
@@ -35,4 +37,37 @@ export mutation enter_for_court(
   visit = access.clerks_visit_to_file(db, staff, tx.now, case_id)
   document = Document { title: new.title, text: new.text }
   filings.issue(edit db, edit tx, visit, seen, :court(new.kind), new.audience, document)
+}
+
+// `lawyer_id` is its signer, or none if the party signed it.
+pub data NewPaper {
+  party_id: Text,
+  lawyer_id: Text?,
+  received: Date,
+  audience: Audience,
+  title: Title,
+  text: Body,
+}
+
+// Returns the filing's number. It's served by today's record, whenever it was received.
+export mutation enter_paper(
+  staff: Staff,
+  edit db: State,
+  edit tx: Tx,
+  case_id: Text,
+  seen: Seen<List<ServiceLine>>,
+  new: NewPaper,
+) -> Int {
+  NewPaper { party_id, lawyer_id, received, audience, title, text } = new
+  visit = access.clerks_visit_to_file(db, staff, tx.now, case_id)
+  if filing.paper_refusal(visit.case, party_id, lawyer_id, received, audience, visit.today)
+      is some(reason) {
+    fail calls.invalid(reason)
+  }
+
+  party_name: Text =
+    visit.case.party(party_id)?.details.name else panic("it would have been refused")
+  signer_name = lawyer_id.map(id => person.name_of(db.people, id)) else party_name
+  paper = Paper { signed: Signature { party_id, party_name, signer_name, lawyer_id }, received }
+  filings.issue(edit db, edit tx, visit, seen, :paper(paper), audience, Document { title, text })
 }

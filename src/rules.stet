@@ -4,7 +4,7 @@
 import server/saved_state { Tx }
 import ./model/court_case { Case }
 import ./model/entry { Entry, FollowUp }
-import ./model/filing { Filing }
+import ./model/filing { Filing, Paper }
 import ./model/person { Profile }
 import ./model/plain
 import ./model/service { service_for, service_list }
@@ -153,6 +153,8 @@ pub fn filers_speak_for_their_party(before: State, after: State, tx: Tx) -> Bool
     new.filer_id == tx.user_id
       and new.filed == after.court.stamp(tx.now)
       and plain.may_file(case, tx.user_id, signed.party_id, new.audience, new.filed.day)
+      and (signed.lawyer_id is none or signed.lawyer_id == tx.user_id)
+      and plain.spoke_for(case, signed.party_id, signed.lawyer_id, new.filed.day)
   })
 }
 
@@ -165,6 +167,15 @@ pub fn neutral_clerks_enter_the_rest(before: State, after: State, tx: Tx) -> Boo
         and new.filer_name == (after.people.get(tx.user_id)?.profile.name else "")
         and new.filed == after.court.stamp(tx.now)
         and not case.parties.is_empty())
+  })
+}
+
+pub fn signers_spoke_for_their_party(before: State, after: State) -> Bool {
+  all_new_filings(before, after, (case, new) => {
+    :paper(Paper { signed, received }) = new.kind else return true
+    plain.may_take_paper(
+      case, signed.party_id, signed.lawyer_id, received, new.audience, new.filed.day,
+    ) and plain.has_true_names(signed, case, after.people)
   })
 }
 

@@ -244,6 +244,11 @@ test "a filer speaks for their party today" {
     it.kind = :direct(Signature { ..lee_for_pat, party_id: "dee" })
   }) == rule
 
+  for lawyer_id in [some(Text("old")), none] {
+    expect broken_by_filing(2, it => { it.kind = :direct(Signature { ..lee_for_pat, lawyer_id }) })
+      == rule
+  }
+
   expect broken_by_filing(2, it => { it.filed.day = march(8) }) == rule
 }
 
@@ -278,6 +283,26 @@ test "any other filing names the neutral clerk who entered it, in a case with pa
 
     db.entries.put(("2", 1), Entry { filing: Filing { ..notice, service_list: [] } })
   }) == rule
+}
+
+// Has Nell enter a lawyers-only paper that Lee signed today, once `tamper` has changed it.
+fn broken_by_paper(tamper: fn(edit Paper)) -> Text? {
+  var paper = Paper { signed: lee_for_pat, received: march(9) }
+  tamper(edit paper)
+  broken_by_entering("nell", it => { it.kind = :paper(paper) })
+}
+
+test "a paper is recent, in an open case, and its signer spoke for the party that day" {
+  rule = "a paper is recent, in an open case, and its signer spoke for the party that day"
+  by_old = Signature { ..lee_for_pat, signer_name: "", lawyer_id: "old" }
+  by_dee = Signature { party_id: "dee", party_name: "dee", signer_name: "dee", lawyer_id: none }
+  expect broken_by_paper(_ => {}) is none
+  expect broken_by_paper(it => { it = Paper { signed: by_old, received: march(1) } }) is none
+  expect broken_by_paper(it => { it = Paper { signed: by_old, received: march(2) } }) == rule
+  expect broken_by_paper(it => { it.received = march(10) }) == rule
+  expect broken_by_paper(it => { it.signed.signer_name = "Old" }) == rule
+  expect broken_by_paper(it => { it.signed.party_name = "dee" }) == rule
+  expect broken_by_paper(it => { it.signed = by_dee }) == rule  // It's for lawyers only.
 }
 
 // The sample already has two of Lee's filings from today.

@@ -1,10 +1,11 @@
 // What the scenes share: a case, and short ways for its clerk to record things in it.
 import calls { Edit, ExportCall, Seen }
 import test_tabs { BrowserTab }
+import time { Date }
 import server/scenarios { TestClient }
 import ./account { signed_in }
 import ./cases { Caption }
-import ./clerk_filings { CourtKind, NewCourtFiling }
+import ./clerk_filings { CourtKind, NewCourtFiling, NewPaper }
 import ./counsel { AppearanceId, Appointment }
 import ./docket
 import ./filings { Audience, NewFiling }
@@ -133,6 +134,12 @@ pub fn Suit.court_call(
 ) -> ExportCall<Int> {
   new = NewCourtFiling { kind, audience, title, text: "The text of {title}." }
   Server.clerk_filings.enter_for_court(@id, @clerks_list(audience), new)
+}
+
+// The same for a paper. `lawyer_id` is none if the party signed it.
+pub fn Suit.paper_call(self, party_id: Str, lawyer_id: Text?, received: Date, audience: Audience = :everyone, title: Title = "Answer") -> ExportCall<Int> {
+  new = NewPaper { party_id, lawyer_id, received, audience, title, text: "The text of {title}." }
+  Server.clerk_filings.enter_paper(@id, @clerks_list(audience), new)
 }
 
 pub fn Suit.titles_for(self, reader: TestClient) -> List<Text> {

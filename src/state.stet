@@ -167,6 +167,12 @@ pub State is saved_state.Stored {
     )
     proved require kept_clerks_filings
 
+    kept_signers = tx.keeps_rule(
+      "a paper is recent, in an open case, and its signer spoke for the party that day",
+      rules.signers_spoke_for_their_party(before, after),
+    )
+    proved require kept_signers
+
     kept_pace = tx.keeps_rule(
       "nobody enters over 100 filings in a case in one day",
       rules.nobody_floods_a_case(before, after),

@@ -61,6 +61,7 @@ view Paper(case: Heading, number: Int, shown: ShownFiling) {
       <p>
         match shown.filing.kind {
           :direct(_) => "Filed by {byline.author}"
+          :paper(_) => "Signed by {byline.author}"
           :court(_) => "{byline.author}"
         }
       </p>

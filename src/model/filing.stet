@@ -20,11 +20,13 @@ pub data Document { title: Title, text: Body }
 // The names are copied, so that they stay as entered.
 pub data Signature { party_id: Text, party_name: Text, signer_name: Text, lawyer_id: Text? }
 
+pub data Paper { signed: Signature, received: Date }
+
 // What the court itself files, which belongs to no party.
 pub type CourtKind = order(judge: Name) | notice
 
 // A `direct` filing is one that its signer entered themselves. A clerk enters the rest.
-pub type Kind = direct(Signature) | court(CourtKind)
+pub type Kind = direct(Signature) | paper(Paper) | court(CourtKind)
 
 // The rest of what's fixed at the moment of filing. The filer is whoever entered it.
 pub data Filing {
@@ -81,12 +83,15 @@ pub fn Filing.is_own(self, account_id: Str) -> Bool {
   @kind is :direct(_) and @filer_id == account_id
 }
 
+const case_is_closed = "This case is closed, and takes no more filings."
+const party_is_gone = "That party has been removed from the case."
+
 // Returns why someone may not file this, or none if they may.
 pub fn refusal(case: Case, account_id: Str, party_id: Str, audience: Audience, day: Date) -> Str? {
   claim (result is none) == plain.may_file(case, account_id, party_id, audience, day)
 
-  if case.is_closed { return "This case is closed, and takes no more filings." }
-  client = case.party(party_id) else return "That party has been removed from the case."
+  if case.is_closed { return case_is_closed }
+  client = case.party(party_id) else return party_is_gone
   if not client.is_represented_by(account_id, day) {
     if not client.signs_in_as(account_id) { return "You don't represent that party today." }
     if client.is_represented_on(day) { return "You have a lawyer, so they have to file for you." }
@@ -97,4 +102,29 @@ pub fn refusal(case: Case, account_id: Str, party_id: Str, audience: Audience, d
   }
 
   none
+}
+
+const max_paper_days = 30
+
+// Returns why a clerk may not enter this paper, or none if they may. `lawyer_id` is none if the party signed it.
+pub fn paper_refusal(case: Case, party_id: Str, lawyer_id: Text?, received: Date, audience: Audience, today: Date) -> Str? {
+  claim (result is none) == plain.may_take_paper(case, party_id, lawyer_id, received, audience, today)
+
+  if case.is_closed { return case_is_closed }
+  client = case.party(party_id) else return party_is_gone
+  days_ago = Int(today.day_number()) - received.day_number()
+  if days_ago < 0 or days_ago > max_paper_days {
+    return "A paper has to have been received today, or up to 30 days before."
+  }
+
+  if lawyer_id is some(id) {
+    if client.is_represented_by(id, received) { return none }
+    return "That lawyer didn't act for this party on the day that it was received."
+  }
+
+  if client.is_represented_on(received) {
+    return "This party had a lawyer on the day that it was received, so a lawyer has to have signed it."
+  }
+
+  if audience is :lawyers_only { "Only a lawyer's paper can be for lawyers only." } else { none }
 }

@@ -4,6 +4,7 @@
 import time { Date }
 import ./court_case { Case }
 import ./entry { Entry, FollowUp, Mailbox }
+import ./filing { Signature }
 import ./party { Party, Term }
 import ./person { People }
 import ./service { Audience, Service, ServiceLine }
@@ -93,6 +94,26 @@ pub fn may_file(case: Case, account_id: Str, party_id: Str, audience: Audience, 
   not case.is_closed
     and (acts_for(client, account_id, day) or is_for_self)
     and (audience is :everyone or not is_party(case, account_id))
+}
+
+// `lawyer_id` is none for the party themselves.
+pub fn spoke_for(case: Case, party_id: Str, lawyer_id: Text?, day: Date) -> Bool {
+  client = party_in(case, party_id) else return false
+  if lawyer_id is some(id) { acts_for(client, id, day) } else { not has_counsel(client, day) }
+}
+
+pub fn may_take_paper(case: Case, party_id: Str, lawyer_id: Text?, received: Date, audience: Audience, today: Date) -> Bool {
+  not case.is_closed
+    and Int(today.day_number()) - 30 <= received.day_number() <= today.day_number()
+    and spoke_for(case, party_id, lawyer_id, received)
+    and (audience is :everyone or lawyer_id is not none)
+}
+
+// The names are those that the party and the signer have on the record.
+pub fn has_true_names(signed: Signature, case: Case, people: People) -> Bool {
+  client = party_in(case, signed.party_id) else return false
+  signer_name: Text = if signed.lawyer_id is some(id) { people.get(id)?.profile.name else "" } else { client.details.name }
+  signed.party_name == client.details.name and signed.signer_name == signer_name
 }
 
 // ## Reading
