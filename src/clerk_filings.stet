@@ -39,6 +39,20 @@ export mutation enter_for_court(
   filings.issue(edit db, edit tx, visit, seen, :court(new.kind), new.audience, document)
 }
 
+pub data LawyerChoice { key id: Text, name: Text }
+pub data Signers { key party_id: Text, party_name: Text, lawyers: List<LawyerChoice> }
+
+// Each party, with every lawyer who is on record for them, whatever their dates.
+export query signers(staff: Staff, now: Now, db: State, case_id: Text) -> List<Signers> {
+  access.clerks_visit(db, staff, now, case_id).case.parties.map(client => Signers {
+    party_id: client.id,
+    party_name: client.details.name,
+    lawyers: Set.of(client.appearances.map(it => it.lawyer_id))
+      .keys()
+      .map(id => LawyerChoice { id, name: person.name_of(db.people, id) }),
+  })
+}
+
 // `lawyer_id` is its signer, or none if the party signed it.
 pub data NewPaper {
   party_id: Text,

@@ -89,6 +89,7 @@ test "only a clerk whom the case has never named enters anything for others" {
     for other in [copy lee.client, copy cam.client, once_named_clerk(suit)] {
       expect other.send(Server.clerk_filings.preview(suit.id, :everyone)) fails e
         and e.kind is :forbidden
+      expect other.send(Server.clerk_filings.signers(suit.id)) fails e and e.kind is :forbidden
       for call in [
         suit.court_call(:order("Judge Amari")),
         suit.court_call(:notice),
@@ -270,7 +271,7 @@ test "what a clerk enters counts toward their own 100 a day, and not the signer'
 
 // ## Through the page
 
-pub fn draft_an_order(tab: BrowserTab) {
+pub fn fill_in_document(tab: BrowserTab) {
   tab.type("Title", "Ruling")
   tab.type("Text", "So ordered.")
   tab.click("Everyone in the case")
@@ -281,7 +282,7 @@ test "a clerk sees who will be served with an order, which needs its judge" with
     suit = on_march_10().suit
     tab = suit.tab_for(suit.clerk)
     tab.click("Enter an order or notice")
-    draft_an_order(tab)
+    fill_in_document(tab)
     listed: List<Text> = [
       "Through lee",
       "In person, by post to 1 Quay St",
@@ -308,13 +309,54 @@ test "a notice needs no judge, and the form is offered only to the case's clerks
     expect not empty.tab_for(empty.clerk).is_visible("Enter an order or notice")
     suit.clerk.send(Server.cases.set_closed(suit.id, true))
     tab = suit.tab_for(suit.clerk)
+    expect not tab.is_visible("Enter a paper filing")
     tab.click("Enter an order or notice")
     tab.type("Kind", "Notice")
-    draft_an_order(tab)
+    fill_in_document(tab)
     tab.click("Lawyers only")
     expect tab.count(css(".service.danger")) == 2
     tab.click("Enter and serve")
     expect tab.texts(css(".signature p")) == ["Notice of the court", "entered by nell"]
     expect tab.count(css(".issued .service.danger")) == 2
+  })
+}
+
+test "a clerk picks a paper's signer from its party's lawyers, past and present" with test_tabs {
+  play(() => {
+    (Cast { suit, cam, .. }, max) = (on_march_10(), enrolled("max"))
+    for term in [march_term(1, 3), march_term(5, 9)] { _ = suit.appoint(max, cam.party_id, term) }
+    tab = suit.tab_for(suit.clerk)
+    tab.click("Enter a paper filing")
+    fill_in_document(tab)
+    tab.click("Enter and serve")
+    expect tab.count(css(".field-error")) == 1
+
+    tab.type("On behalf of", "cam")
+    expect tab.texts(css("[name=lawyer_id] option")) == ["The party, without a lawyer", "max"]
+    tab.type("Signed by", "max")
+    tab.click("Enter and serve")
+    expect tab.has_text(css(".form-error"), "didn't act for this party")
+    tab.type("Received on", "2027-03-08")
+    tab.click("Enter and serve")
+    expect tab.texts(css(".signature p"))
+      == ["Signed by max", "for cam", "received on paper on Mar 8, 2027", "entered by nell"]
+  })
+}
+
+test "choosing another party for a paper drops the first one's lawyer" with test_tabs {
+  play(() => {
+    suit = on_march_10().suit
+    tab = suit.clerk.open_tab("/cases/{suit.id}/new-paper")
+    fill_in_document(tab)
+    tab.type("On behalf of", "pat")
+    tab.type("Signed by", "lee")
+    tab.type("On behalf of", "Bo")
+    tab.click("Enter and serve")
+    expect tab.texts(css(".signature p")) == [
+      "Signed by Bo",
+      "without a lawyer",
+      "received on paper on Mar 10, 2027",
+      "entered by nell",
+    ]
   })
 }

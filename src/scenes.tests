@@ -137,7 +137,14 @@ pub fn Suit.court_call(
 }
 
 // The same for a paper. `lawyer_id` is none if the party signed it.
-pub fn Suit.paper_call(self, party_id: Str, lawyer_id: Text?, received: Date, audience: Audience = :everyone, title: Title = "Answer") -> ExportCall<Int> {
+pub fn Suit.paper_call(
+  self,
+  party_id: Str,
+  lawyer_id: Text?,
+  received: Date,
+  audience: Audience = :everyone,
+  title: Title = "Answer",
+) -> ExportCall<Int> {
   new = NewPaper { party_id, lawyer_id, received, audience, title, text: "The text of {title}." }
   Server.clerk_filings.enter_paper(@id, @clerks_list(audience), new)
 }

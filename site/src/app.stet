@@ -10,6 +10,7 @@ import ./case_screen
 import ./filing_screen
 import ./new_filing_screen
 import ./court_filing_screen
+import ./paper_screen
 import ./desk_screen
 import ./inbox_screen
 import ./people_screen

@@ -65,6 +65,11 @@ view ClerkActions(case: Heading) {
     <a class="button" href="/cases/{case.id}/new-order">
       <Icon name={icons.gavel}/>"Enter an order or notice"
     </a>
+    if not case.is_closed {
+      <a class="button" href="/cases/{case.id}/new-paper">
+        <Icon name={icons.file_text}/>"Enter a paper filing"
+      </a>
+    }
   </div>
 }
 

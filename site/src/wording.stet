@@ -15,7 +15,11 @@ pub fn byline(kind: Kind, filer_name: Str) -> Byline {
     :direct(signed) => Byline { author: signed.signer_name, details: [on_behalf(signed)] }
     :paper(paper) => Byline {
       author: paper.signed.signer_name,
-      details: [on_behalf(paper.signed), "received on paper on {locale.date(paper.received)}", entered],
+      details: [
+        on_behalf(paper.signed),
+        "received on paper on {locale.date(paper.received)}",
+        entered,
+      ],
     }
     :court(:order(judge)) => Byline { author: "Order of {judge}", details: [entered] }
     :court(:notice) => Byline { author: "Notice of the court", details: [entered] }

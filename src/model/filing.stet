@@ -106,9 +106,18 @@ pub fn refusal(case: Case, account_id: Str, party_id: Str, audience: Audience, d
 
 const max_paper_days = 30
 
-// Returns why a clerk may not enter this paper, or none if they may. `lawyer_id` is none if the party signed it.
-pub fn paper_refusal(case: Case, party_id: Str, lawyer_id: Text?, received: Date, audience: Audience, today: Date) -> Str? {
-  claim (result is none) == plain.may_take_paper(case, party_id, lawyer_id, received, audience, today)
+// Returns why a clerk may not enter this paper, or none if they may. `lawyer_id` is none if the
+// party signed it.
+pub fn paper_refusal(
+  case: Case,
+  party_id: Str,
+  lawyer_id: Text?,
+  received: Date,
+  audience: Audience,
+  today: Date,
+) -> Str? {
+  claim (result is none)
+    == plain.may_take_paper(case, party_id, lawyer_id, received, audience, today)
 
   if case.is_closed { return case_is_closed }
   client = case.party(party_id) else return party_is_gone

@@ -102,7 +102,14 @@ pub fn spoke_for(case: Case, party_id: Str, lawyer_id: Text?, day: Date) -> Bool
   if lawyer_id is some(id) { acts_for(client, id, day) } else { not has_counsel(client, day) }
 }
 
-pub fn may_take_paper(case: Case, party_id: Str, lawyer_id: Text?, received: Date, audience: Audience, today: Date) -> Bool {
+pub fn may_take_paper(
+  case: Case,
+  party_id: Str,
+  lawyer_id: Text?,
+  received: Date,
+  audience: Audience,
+  today: Date,
+) -> Bool {
   not case.is_closed
     and Int(today.day_number()) - 30 <= received.day_number() <= today.day_number()
     and spoke_for(case, party_id, lawyer_id, received)
@@ -112,7 +119,12 @@ pub fn may_take_paper(case: Case, party_id: Str, lawyer_id: Text?, received: Dat
 // The names are those that the party and the signer have on the record.
 pub fn has_true_names(signed: Signature, case: Case, people: People) -> Bool {
   client = party_in(case, signed.party_id) else return false
-  signer_name: Text = if signed.lawyer_id is some(id) { people.get(id)?.profile.name else "" } else { client.details.name }
+  signer_name: Text = if signed.lawyer_id is some(id) {
+    people.get(id)?.profile.name else ""
+  } else {
+    client.details.name
+  }
+
   signed.party_name == client.details.name and signed.signer_name == signer_name
 }
 

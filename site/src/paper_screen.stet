@@ -1,0 +1,82 @@
+// A clerk's form for a filing that came on paper, beside the service list that it would get.
+import calls
+import router
+import widgets/toasts
+import ../../src/cases
+import ../../src/clerk_filings { NewPaper, Signers }
+import ../../src/filings { Audience }
+import ./filing_fields { AudienceChoice, DocumentFields, ListPreview }
+import ./filing_parts { BackToCase }
+import ./forms { Field }
+import ./layout { Shell }
+
+view PaperScreen(id: Text) at "/cases/{id}/new-paper" in Shell {
+  live case = await Server.cases.heading(id)
+  live signers = await Server.clerk_filings.signers(id)
+  live ordinary_list = await Server.clerk_filings.preview(id, :everyone)
+  live lawyers_list = await Server.clerk_filings.preview(id, :lawyers_only)
+  live ordinary = calls.deciding_on(@ordinary_list)
+  live for_lawyers = calls.deciding_on(@lawyers_list)
+  var audience = Audience.everyone
+
+  fn enter(new: NewPaper) {
+    seen = if new.audience is :everyone { @ordinary.seen } else { @for_lawyers.seen }
+    number = await Server.clerk_filings.enter_paper(id, seen, new)
+    toasts.show("Entered as no. {number}.", kind: :success)
+    router.replace("/cases/{id}/filings/{number}")
+  }
+
+  <title>"Filing received on paper"</title>
+  <BackToCase id={id} title={@case.caption.title}/>
+  <h1>"Filing received on paper"</h1>
+  <div class="with-aside">
+    // allow(unchecked-edit): this only adds a filing, and replaces nothing.
+    <form key={id} on.submit={await enter(form)}>
+      <SignerFields parties={@signers}/>
+      <Field
+        label="Received on"
+        name="received"
+        type="date"
+        value={@case.today}
+        hint="Today, or up to 30 days before."
+        required
+      />
+      <DocumentFields example_title="Answer"/>
+      <AudienceChoice on.choose={@audience = value}/>
+      <div class="spread">
+        <p class="muted">"It will name you as its clerk, and can't be changed."</p>
+        <button class="primary">"Enter and serve"</button>
+      </div>
+    </form>
+    <ListPreview lines={if @audience is :everyone { @ordinary_list } else { @lawyers_list }}/>
+  </div>
+}
+
+// No party is chosen at first, so that a paper isn't put down to the wrong one by an oversight.
+view SignerFields(parties: List<Signers>) {
+  var party_id = ""
+  live lawyers = parties.first_where(it => it.party_id == @party_id)?.lawyers else []
+
+  <div class="pair">
+    <div class="field">
+      <label>
+        "On behalf of"
+        <select name="party_id" required on.change={@party_id = value}>
+          <option value="">"Choose a party"</option>
+          for party in parties {
+            <option value={party.party_id}>{party.party_name}</option>
+          }
+        </select>
+      </label>
+    </div>
+    <div class="field">
+      <label>
+        "Signed by"
+        <select name="lawyer_id" key={@party_id}>
+          <option value="">"The party, without a lawyer"</option>
+          for lawyer in @lawyers { <option value={lawyer.id}>{lawyer.name}</option> }
+        </select>
+      </label>
+    </div>
+  </div>
+}
