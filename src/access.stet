@@ -182,7 +182,10 @@ table sight(standing: Standing, audience: Audience, was_served: Bool) -> Sight {
 fn Visit.sight_of(self, found: Entry) -> Sight {
   claim (result is :document) == plain.may_read(@case, found, @account_id, @is_clerk, @today)
 
-  sight(@standing(), found.filing.audience, found.recipients().has(@account_id))
+  standing = @standing()
+  usual = sight(standing, found.filing.audience, found.recipients().has(@account_id))
+  is_shut = found.struck_by is not none and standing is not :clerk
+  if is_shut and usual is :document { :entry } else { usual }
 }
 
 // The entries that the visitor may know of, in order, with their numbers.
@@ -275,10 +278,18 @@ pub fn document(db: State, by: Visit, number: Int) -> Document? {
     result is none
   }
 
-  // Acting lawyers can read every filing, and parties can read the ordinary ones.
+  // A struck filing opens to nobody but a clerk whom the case has never named.
+  spec is_struck = db.entries.get((by.case_id, number)) is some(it) and it.struck_by is not none
+  claim if is_struck and result is not none {
+    by.is_clerk and not (is_party or has_appeared or by.case.named_before.has(by.account_id))
+  }
+
+  // Of the rest, acting lawyers can read every one, and parties can read the ordinary ones.
   spec is_saved =
     audience is not none and db.documents.get((by.case_id, number))?.owner == by.case_id
-  claim if is_saved and ((is_acting and not is_party) or (is_party and audience == :everyone)) {
+  claim if is_saved
+      and not is_struck
+      and ((is_acting and not is_party) or (is_party and audience == :everyone)) {
     result is not none
   }
 

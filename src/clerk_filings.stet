@@ -4,10 +4,10 @@ import time { Date }
 import server/backend { Now, Staff, Tx }
 import ./access
 import ./filings { Audience, Body, Title }
-import ./model/filing { Document, Paper, Signature }
+import ./model/filing { CourtFiling, Document, Paper, Signature }
 import ./model/person
 import ./model/service { ServiceLine, service_list }
-import ./state { State }
+import ./state { EntryKey, State }
 
 pub type CourtKind = filing.CourtKind
 
@@ -23,7 +23,14 @@ export query preview(
   service_list(visit.case, audience, visit.today, db.people)
 }
 
-pub data NewCourtFiling { kind: CourtKind, audience: Audience, title: Title, text: Body }
+// `strikes` is the number of a filing to strike, if any.
+pub data NewCourtFiling {
+  kind: CourtKind,
+  strikes: Int?,
+  audience: Audience,
+  title: Title,
+  text: Body,
+}
 
 // Enters an order or a notice, even in a closed case, and returns its number.
 export mutation enter_for_court(
@@ -35,8 +42,37 @@ export mutation enter_for_court(
   new: NewCourtFiling,
 ) -> Int {
   visit = access.clerks_visit_to_file(db, staff, tx.now, case_id)
-  document = Document { title: new.title, text: new.text }
-  filings.issue(edit db, edit tx, visit, seen, :court(new.kind), new.audience, document)
+  NewCourtFiling { kind, strikes, audience, title, text } = new
+  if strikes is some(target) { check_may_strike(db, (case_id, target), audience) }
+  number = filings.issue(
+    edit db,
+    edit tx,
+    visit,
+    seen,
+    :court(CourtFiling { kind, strikes }),
+    audience,
+    Document { title, text },
+  )
+  if strikes is some(target) {
+    _ = db.entries.update((case_id, target), it => { it.struck_by = number })
+  }
+
+  number
+}
+
+fn check_may_strike(db: State, key: EntryKey, audience: Audience) {
+  if audience is :lawyers_only {
+    fail calls.invalid("To strike a filing, this has to be for everyone.", field: "audience")
+  }
+
+  found = db.entries.get(key)
+    else fail calls.invalid("This case has no filing {key.1}.", field: "strikes")
+  if found.struck_by is some(striker) {
+    fail calls.invalid(
+      "Filing {key.1} has already been struck, by filing {striker}.",
+      field: "strikes",
+    )
+  }
 }
 
 pub data LawyerChoice { key id: Text, name: Text }

@@ -18,6 +18,7 @@ pub data DocketRow {
   filer_name: Text,
   kind: Kind,
   audience: Audience,
+  struck_by: Int?,
 }
 
 pub DocketRow is fields.Fields
@@ -44,6 +45,7 @@ export query list(user: User, now: Now, db: State, case_id: Text) -> List<Docket
     filer_name: entry.filing.filer_name,
     kind: entry.filing.kind,
     audience: entry.filing.audience,
+    struck_by: entry.struck_by,
   })
 }
 
@@ -53,6 +55,7 @@ pub data ShownDocument { title: Text, text: Text }
 pub data ShownFiling {
   filing: Filing,
   follow_ups: List<FollowUp>,
+  struck_by: Int?,
   document: ShownDocument?,
   is_new: Bool,
 }
@@ -76,5 +79,11 @@ export query one(user: User, now: Now, db: State, case_id: Text, number: Int) ->
   is_new = document is not none
     and entry.recipients().has(user.id)
     and not db.opened.has((user.id, case_id, number))
-  ShownFiling { filing: entry.filing, follow_ups: entry.follow_ups, document, is_new }
+  ShownFiling {
+    filing: entry.filing,
+    follow_ups: entry.follow_ups,
+    struck_by: entry.struck_by,
+    document,
+    is_new,
+  }
 }

@@ -148,6 +148,10 @@ fn current_task(db: State, tx: Tx, seen: Seen<Task>) -> Task {
   Task { case_id, number, party_id, .. } = seen.value
   case = access.case_to_keep(db, tx, case_id)
   found = db.entries.get((case_id, number)) else fail calls.not_found()
+  if found.struck_by is not none {
+    fail calls.invalid("That filing has been struck, so nobody is to be served with it.")
+  }
+
   line =
     found.filing.service_list.first_where(it => it.party_id == party_id) else fail calls.not_found()
   task = task_for(db.people, case, (case_id, number), found, line, db.court.date_at(tx.now))

@@ -18,6 +18,7 @@ pub data ServedCopy {
   audience: Audience,
   filer_name: Text,
   kind: Kind,
+  struck_by: Int?,
   served: Stamp,
   is_new: Bool,
 }
@@ -42,6 +43,7 @@ fn copies_in(db: State, visit: Visit) -> List<ServedCopy> {
       audience: found.filing.audience,
       filer_name: found.filing.filer_name,
       kind: found.filing.kind,
+      struck_by: found.struck_by,
       served,
       is_new: title is not none and not db.opened.has((visit.account_id, visit.case_id, number)),
     }

@@ -106,6 +106,8 @@ spec fn only_gains_flags(
   kept = was.follow_ups.size
   key.0 == case_id
     and now.filing == was.filing
+    and not plain.is_struck(was)
+    and not plain.is_struck(now)
     and now.follow_ups.size > kept
     and now.follow_ups[..kept] == was.follow_ups
     and every i in kept..now.follow_ups.size {

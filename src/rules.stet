@@ -4,7 +4,7 @@
 import server/saved_state { Tx }
 import ./model/court_case { Case }
 import ./model/entry { Entry, FollowUp }
-import ./model/filing { Filing, Paper }
+import ./model/filing { CourtFiling, Filing, Paper }
 import ./model/person { Profile }
 import ./model/plain
 import ./model/service { service_for, service_list }
@@ -203,6 +203,36 @@ fn all_new_filings(before: State, after: State, is_right: fn(Case, Filing) -> Bo
       or (now is some(entry)
         and after.cases.get(key.0) is some(case)
         and is_right(case, entry.filing))
+  })
+}
+
+// ## Striking
+
+// That covers its mark, so it's struck once, and its follow-ups, so it gets no more.
+pub fn struck_filings_are_fixed(before: State, after: State) -> Bool {
+  after.entries.all_changes(before.entries, (_, was, now) => {
+    original = was else return true
+    not plain.is_struck(original) or now == original
+  })
+}
+
+// A filing that's struck was there before the change, and the one that strikes it wasn't.
+pub fn only_the_court_strikes(before: State, after: State) -> Bool {
+  after.entries.all_changes(before.entries, (key, was, now) => {
+    some(Entry { struck_by: some(number), .. }) = now else return true
+    was is not none
+      and not before.entries.has((key.0, number))
+      and after.entries.get((key.0, number)) is some(striker)
+      and after.cases.get(key.0) is some(case)
+      and plain.can_strike(striker.filing, key.1, case)
+  })
+}
+
+pub fn strikes_take_effect(before: State, after: State) -> Bool {
+  after.entries.all_changes(before.entries, (key, was, now) => {
+    (none, some(added)) = (was, now) else return true
+    :court(CourtFiling { strikes: some(number), .. }) = added.filing.kind else return true
+    after.entries.get((key.0, number)) is some(struck) and struck.struck_by == key.1
   })
 }
 

@@ -256,7 +256,13 @@ test "a filer speaks for their party today" {
 fn broken_by_entering(user_id: Str, role: Role = :clerk, tamper: fn(edit Filing)) -> Text? {
   broken_by(user_id, role, db => {
     filer_name = person.name_of(db.people, user_id)
-    var entered = Filing { ..lees_filing(db), filer_id: user_id, filer_name, kind: :court(:notice) }
+    var entered = Filing {
+      ..lees_filing(db),
+      filer_id: user_id,
+      filer_name,
+      kind: :court(CourtFiling { kind: :notice }),
+    }
+
     tamper(edit entered)
     db.entries.put(("1", 2), Entry { filing: entered })
     db.documents.put(("1", 2), Private("1", offer))
@@ -278,7 +284,7 @@ test "any other filing names the neutral clerk who entered it, in a case with pa
       ..lees_filing(db),
       filer_id: "nell",
       filer_name: "Nell",
-      kind: :court(:notice),
+      kind: :court(CourtFiling { kind: :notice }),
     }
 
     db.entries.put(("2", 1), Entry { filing: Filing { ..notice, service_list: [] } })
@@ -368,6 +374,73 @@ test "a follow-up is dated now, for a listed party, and only post is marked as p
   expect broken_by("clerk", :clerk, db => {
     _ = db.entries.update(("1", 1), it => it.follow_ups.push(added))
   }) == rule
+}
+
+// ## Striking
+
+// Nell enters a notice as filing 2, and marks filing 1 as struck by it.
+fn strike_first(edit db: State) {
+  case = db.cases.get("1") else panic("the sample has that case")
+  notice = Filing {
+    filed: db.court.stamp(today),
+    filer_id: "nell",
+    filer_name: "Nell",
+    kind: :court(CourtFiling { kind: :notice, strikes: 1 }),
+    audience: :everyone,
+    service_list: service_list(case, :everyone, march(9), db.people),
+  }
+
+  db.entries.put(("1", 2), Entry { filing: notice })
+  db.documents.put(("1", 2), Private("1", offer))
+  mark(edit db, 1, 2)
+}
+
+fn mark(edit db: State, number: Int, struck_by: Int?) {
+  _ = db.entries.update(("1", number), it => { it.struck_by = struck_by })
+}
+
+fn broken_by_striking(tamper: fn(edit State)) -> Text? {
+  broken_by("nell", :clerk, db => {
+    strike_first(edit db)
+    tamper(edit db)
+  })
+}
+
+test "a struck filing stays as it is" {
+  var before = sample_state(), tx = saved_state.fake_tx("nell", today, Role.clerk.rank)
+  strike_first(edit before)
+  var after = copy before
+  match each(0, 1, 2) {
+    0 => mark(edit after, 1, none)
+    1 => mark(edit after, 1, 9)
+    else => set_follow_ups(edit after, 1, [:excused("Why.")])
+  }
+
+  expect broken_between(before, after, edit tx) == "a struck filing stays as it is"
+}
+
+test "only a new order or notice to every party strikes a filing" {
+  rule = "only a new order or notice to every party strikes a filing"
+  expect broken_by_striking(_ => {}) is none
+  expect broken_by("nell", :clerk, db => mark(edit db, 1, each(2, 9))) == rule
+  expect broken_by_striking(db => mark(edit db, each(2, 9), 2)) == rule
+  expect broken_by_striking(db => {
+    secret = lees_filing(db)
+    _ = db.entries.update(("1", 2), it => {
+      it.filing = Filing { ..it.filing, audience: :lawyers_only, service_list: secret.service_list }
+    })
+  }) == rule
+
+  // A list that leaves a party out breaks an earlier rule too.
+  var after = sample_state()
+  strike_first(edit after)
+  _ = after.entries.update(("1", 2), it => it.filing.service_list.truncate(1))
+  expect not only_the_court_strikes(sample_state(), after)
+}
+
+test "a filing that's said to be struck is marked so" {
+  expect broken_by_striking(db => mark(edit db, 1, none))
+    == "a filing that's said to be struck is marked so"
 }
 
 // ## Invariants

@@ -131,8 +131,9 @@ pub fn Suit.court_call(
   kind: CourtKind,
   audience: Audience = :everyone,
   title: Title = "Ruling",
+  strikes: Int? = none,
 ) -> ExportCall<Int> {
-  new = NewCourtFiling { kind, audience, title, text: "The text of {title}." }
+  new = NewCourtFiling { kind, strikes, audience, title, text: "The text of {title}." }
   Server.clerk_filings.enter_for_court(@id, @clerks_list(audience), new)
 }
 

@@ -185,6 +185,22 @@ pub State is saved_state.Stored {
     )
     proved require kept_lists
 
+    kept_struck =
+      tx.keeps_rule("a struck filing stays as it is", rules.struck_filings_are_fixed(before, after))
+    proved require kept_struck
+
+    kept_strikers = tx.keeps_rule(
+      "only a new order or notice to every party strikes a filing",
+      rules.only_the_court_strikes(before, after),
+    )
+    proved require kept_strikers
+
+    kept_strikes = tx.keeps_rule(
+      "a filing that's said to be struck is marked so",
+      rules.strikes_take_effect(before, after),
+    )
+    proved require kept_strikes
+
     kept_follow_ups = tx.keeps_rule(
       "follow-ups are only added, by a neutral clerk",
       rules.only_clerks_add_follow_ups(before, after, tx),

@@ -21,8 +21,10 @@ pub fn byline(kind: Kind, filer_name: Str) -> Byline {
         entered,
       ],
     }
-    :court(:order(judge)) => Byline { author: "Order of {judge}", details: [entered] }
-    :court(:notice) => Byline { author: "Notice of the court", details: [entered] }
+    :court(it) => Byline {
+      author: if it.kind is :order(judge) { "Order of {judge}" } else { "Notice of the court" },
+      details: [entered],
+    }
   }
 }
 

@@ -15,7 +15,8 @@ pub data FollowUp { party_id: Text, step: Step, made: Stamp, clerk: Text }
 // Where one party's copies are posted.
 pub data Mailbox { party_id: Text, address: Text }
 
-pub data Entry { filing: Filing, follow_ups: List<FollowUp> = [] }
+// `struck_by` is the number of the order or the notice that struck it.
+pub data Entry { filing: Filing, follow_ups: List<FollowUp> = [], struck_by: Int? = none }
 
 // The accounts that have been served with it.
 pub fn Entry.recipients(self) -> Set<Text> {
@@ -46,8 +47,9 @@ pub fn Entry.outstanding(self, line: ServiceLine) -> Service? {
 }
 
 // Returns how the party was last served or flagged, and on what day, or none if they've been
-// excused since.
+// excused since. Nobody is owed a struck filing, so that gives none too.
 pub fn Entry.latest_service(self, line: ServiceLine) -> (Service, Date)? {
+  if @struck_by is not none { return none }
   latest = @follow_ups.last_where(it => it.party_id == line.party_id and it.step is not :posted)
     else return (line.service, @filing.filed.day)
   if latest.step is :served(how) { (how, latest.made.day) } else { none }

@@ -25,8 +25,11 @@ pub data Paper { signed: Signature, received: Date }
 // What the court itself files, which belongs to no party.
 pub type CourtKind = order(judge: Name) | notice
 
+// `strikes` is the number of an earlier filing in its case.
+pub data CourtFiling { kind: CourtKind, strikes: Int? = none }
+
 // A `direct` filing is one that its signer entered themselves. A clerk enters the rest.
-pub type Kind = direct(Signature) | paper(Paper) | court(CourtKind)
+pub type Kind = direct(Signature) | paper(Paper) | court(CourtFiling)
 
 // The rest of what's fixed at the moment of filing. The filer is whoever entered it.
 pub data Filing {

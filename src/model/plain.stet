@@ -4,7 +4,7 @@
 import time { Date }
 import ./court_case { Case }
 import ./entry { Entry, FollowUp, Mailbox }
-import ./filing { Signature }
+import ./filing { Filing, Signature }
 import ./party { Party, Term }
 import ./person { People }
 import ./service { Audience, Service, ServiceLine }
@@ -128,6 +128,18 @@ pub fn has_true_names(signed: Signature, case: Case, people: People) -> Bool {
   signed.party_name == client.details.name and signed.signer_name == signer_name
 }
 
+// ## Striking
+
+pub fn is_struck(found: Entry) -> Bool { found.struck_by is not none }
+
+// It's an order or a notice for everyone that says so, and every party is on its list.
+pub fn can_strike(striker: Filing, number: Int, case: Case) -> Bool {
+  striker.kind is :court(it)
+    and it.strikes == number
+    and striker.audience is :everyone
+    and case.parties.all(client => striker.service_list.any(line => line.party_id == client.id))
+}
+
 // ## Reading
 
 pub fn goes_to(how: Service, account_id: Str) -> Bool {
@@ -142,6 +154,7 @@ pub fn was_served_on(found: Entry, account_id: Str) -> Bool {
 
 // The table in NOTES.md, under "Who may see and do what".
 pub fn may_read(case: Case, found: Entry, account_id: Str, is_clerk: Bool, day: Date) -> Bool {
+  if is_struck(found) { return is_clerk and not was_ever_named(case, account_id) }
   is_ordinary = found.filing.audience is :everyone
   if is_party(case, account_id) { return is_ordinary }
   if is_acting(case, account_id, day) { return true }
@@ -150,6 +163,7 @@ pub fn may_read(case: Case, found: Entry, account_id: Str, is_clerk: Bool, day: 
 }
 
 // ## Flags and post
+// A struck filing has neither, and no copy of it is ever astray.
 
 spec fn settles(it: FollowUp, party_id: Str) -> Bool {
   it.party_id == party_id
@@ -158,6 +172,7 @@ spec fn settles(it: FollowUp, party_id: Str) -> Bool {
 
 // The party was flagged, on the list or below it, and has been neither served nor excused since.
 pub spec fn has_open_flag(found: Entry, line: ServiceLine) -> Bool {
+  if is_struck(found) { return false }
   later = found.follow_ups
   (line.service is :flagged(_) and every it in later { not settles(it, line.party_id) })
     or any i in 0..later.size {
@@ -169,6 +184,7 @@ pub spec fn has_open_flag(found: Entry, line: ServiceLine) -> Bool {
 
 // The last thing recorded for the party is that they're to be served by post.
 pub fn awaits_post(found: Entry, line: ServiceLine) -> Bool {
+  if is_struck(found) { return false }
   match found.follow_ups.last_where(it => it.party_id == line.party_id) {
     some(last) => last.step is :served(:by_post(_))
     none => line.service is :by_post(_)
@@ -178,7 +194,7 @@ pub fn awaits_post(found: Entry, line: ServiceLine) -> Bool {
 // The party's latest service is by post to this address, whether or not it has been posted yet, and
 // they haven't been excused since.
 pub fn is_served_at(found: Entry, line: ServiceLine, mailbox: Mailbox) -> Bool {
-  if line.party_id != mailbox.party_id { return false }
+  if is_struck(found) or line.party_id != mailbox.party_id { return false }
   match found.follow_ups.last_where(it => it.party_id == line.party_id and it.step is not :posted) {
     some(last) => last.step is :served(:by_post(to)) and to == mailbox.address
     none => line.service is :by_post(to) and to == mailbox.address
@@ -194,6 +210,7 @@ pub fn has_no_stray_copy(found: Entry, case: Case) -> Bool {
 // The record shows that the party's latest copy went to the wrong person, and no clerk has been
 // told.
 pub fn has_stray_copy(found: Entry, line: ServiceLine, case: Case) -> Bool {
+  if is_struck(found) { return false }
   client = party_in(case, line.party_id) else return false
   match found.follow_ups.last_where(it => it.party_id == line.party_id and it.step is not :posted) {
     some(last) => last.step is :served(how) and is_misdirected(how, client, last.made.day)
