@@ -1,9 +1,10 @@
 import calls { Seen }
 import tasks
+import test_tabs { css }
 import server/scenarios { checkpoint, kill, start, wait }
 import ./account { signed_in }
 import ./cases
-import ./clerk_filings { Cast, desk_of, inbox_of, list_of, on_march_10 }
+import ./clerk_filings { Cast, desk_of, fill_in_document, inbox_of, list_of, on_march_10 }
 import ./docket
 import ./follow_ups { open_tasks }
 import ./inbox
@@ -186,5 +187,60 @@ test "an order strikes a lawyers-only paper in a closed case, and its flags leav
     expect open_tasks(suit).size == 2
     expect suit.clerk.send(suit.court_call(:order("Judge Amari"), strikes: 1)) == 2
     expect desk_of(suit) == [(2, bo)] and suit.titles_for(lee.client) == ["(withheld)", "Ruling"]
+  })
+}
+
+// ## Through the page
+
+test "a clerk strikes a filing from its page, after a warning, and it closes on a reader's screen"
+    with test_tabs {
+  play(() => {
+    Cast { suit, cam, .. } = with_a_secret_filed()
+    (tab, cams) = (suit.tab_for(suit.clerk), suit.tab_for(cam.client))
+    cams.click("Secret")
+    expect cams.is_visible("The text of Secret.") and not cams.is_visible("Strike this filing")
+    tab.click("Secret")
+    tab.click("Strike this filing")
+    expect tab.value("Filing to strike, if any") == "1. Secret"
+    expect tab.screen()
+      .contains("Striking can't be undone, and can't recall a copy that's been read or posted.")
+    tab.type("Kind", "Notice")
+    fill_in_document(tab)
+    tab.click("Enter and serve")
+    tab.click("Strikes filing 1")
+    expect tab.is_visible("Struck by filing 2") and tab.is_visible("The text of Secret.")
+    expect not tab.is_visible("Strike this filing")
+
+    wait(5s)
+    expect cams.is_visible("Struck by filing 2") and cams.is_visible("This filing has been struck")
+    expect not cams.screen().contains("Secret") and cams.count(css(".issued .service")) == 3
+    for address in [Text("/cases/{suit.id}"), "/inbox"] {
+      cams.visit(address)
+      expect cams.texts(css(".filing-title")) == ["Ruling", "Title withheld"]
+      expect cams.texts(css(".badge.danger")) == ["Struck by filing 2"]
+      expect cams.is_visible("striking filing 1") and not cams.screen().contains("Secret")
+    }
+  })
+}
+
+test "a form whose filing another clerk has struck is refused, and isn't entered without it"
+    with test_tabs {
+  is_picked = each(false, true)
+  play(() => {
+    suit = with_a_secret_filed().suit
+    tab = suit.clerk.open_tab(
+      "/cases/{suit.id}/new-order{if is_picked { "" } else { "?strikes=1" }}"
+    )
+    if is_picked {
+      tab.type("Filing to strike, if any", "secr")
+      tab.click("1. Secret")
+    }
+
+    tab.type("Judge", "Judge Amari")
+    fill_in_document(tab)
+    _ = signed_in("admin").send(suit.court_call(:notice, strikes: 1))
+    wait(5s)
+    tab.click("Enter and serve")
+    expect tab.has_text(css(".field-error"), "already been struck") and marks(suit) == [2, none]
   })
 }

@@ -85,8 +85,8 @@ view StandingNote(case: Heading) {
 }
 
 table explain(standing: Standing) -> Str? {
-  :party              => "You're a party. You can read every filing except those for lawyers only."
-  :counsel            => "You're counsel of record, and can read every filing."
+  :party              => "You're a party. You can read every filing except those that are struck or for lawyers only."
+  :counsel            => "You're counsel of record, and can read every filing that isn't struck."
   :off_record         => "You aren't on the record today, so you can read only the ordinary filings that were served on you."
   :clerk or :stranger => none
 }

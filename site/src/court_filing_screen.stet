@@ -1,17 +1,21 @@
 // A clerk's form for an order or a notice, beside the service list that it would get.
 import calls
 import router
+import text_search
+import widgets/combobox { Option }
 import widgets/toasts
 import ../../src/cases
 import ../../src/clerk_filings { NewCourtFiling }
+import ../../src/docket { DocketRow }
 import ../../src/filings { Audience }
 import ./filing_fields { AudienceChoice, DocumentFields, ListPreview }
 import ./filing_parts { BackToCase }
 import ./forms { Field }
 import ./layout { Shell }
 
-view CourtFilingScreen(id: Text) at "/cases/{id}/new-order" in Shell {
+view CourtFilingScreen(id: Text, strikes: Int? = none) at "/cases/{id}/new-order" in Shell {
   live case = await Server.cases.heading(id)
+  live earlier = await Server.docket.list(id)
   live ordinary_list = await Server.clerk_filings.preview(id, :everyone)
   live lawyers_list = await Server.clerk_filings.preview(id, :lawyers_only)
   live ordinary = calls.deciding_on(@ordinary_list)
@@ -30,8 +34,9 @@ view CourtFilingScreen(id: Text) at "/cases/{id}/new-order" in Shell {
   <h1>"New order or notice"</h1>
   <div class="with-aside">
     // allow(unchecked-edit): this only adds a filing, and replaces nothing.
-    <form key={id} on.submit={await enter(form)}>
+    <form key="{id} {strikes else 0}" on.submit={await enter(form)}>
       <KindFields/>
+      <StrikeField earlier={@earlier} initial={strikes}/>
       <DocumentFields example_title="Scheduling order"/>
       <AudienceChoice on.choose={@audience = value}/>
       <div class="spread">
@@ -59,5 +64,38 @@ view KindFields() {
     if @kind == "order" {
       <Field label="Judge" name="kind.order" placeholder="Judge Amari" required/>
     }
+  </div>
+}
+
+const max_options = 50
+
+fn option_for(filing: DocketRow) -> Option {
+  Option { value: "{filing.number}", label: "{filing.number}. {filing.title else ""}" }
+}
+
+// Gives the newest first.
+fn strikable(earlier: [DocketRow], typed: Str) -> List<Option> {
+  standing = earlier.filter(it => it.struck_by is none).reversed()
+  var options = standing.map(option_for).filter(it => text_search.contains(it.label, typed))
+  options.truncate(max_options)
+  options
+}
+
+view StrikeField(earlier: List<DocketRow>, initial: Int?) {
+  var typed = ""
+
+  <div class="field">
+    <label for="strikes">"Filing to strike, if any"</label>
+    <combobox.SearchableSelect
+      id="strikes"
+      name="strikes"
+      options={strikable(earlier, @typed)}
+      initial={earlier.first_where(it => it.number == initial).map(option_for)}
+      placeholder="Search by number or title"
+      on.search={@typed = value}
+    />
+    <small class="warning">
+      "Striking can't be undone, and can't recall a copy that's been read or posted. Everyone in the case will read this order or notice, so don't quote what it strikes."
+    </small>
   </div>
 }

@@ -37,6 +37,7 @@ pub view DocketPanel(case_id: Text, filings: List<DocketRow>) {
           number={row.filing.number}
           title={row.filing.title}
           audience={row.filing.audience}
+          struck_by={row.filing.struck_by}
         />
         "byline.author" => <BylineCell byline={row.byline}/>
         "filing.filed_on" => "{locale.date(row.filing.filed_on)}"

@@ -4,7 +4,7 @@ import ../../src/filings { Audience }
 import ./wording { Byline }
 
 // The title is none if this person may not read the filing.
-pub view FilingLink(case_id: Text, number: Int, title: Text?, audience: Audience) {
+pub view FilingLink(case_id: Text, number: Int, title: Text?, audience: Audience, struck_by: Int?) {
   <span class="row">
     <a
       class="row-link filing-title"
@@ -14,6 +14,9 @@ pub view FilingLink(case_id: Text, number: Int, title: Text?, audience: Audience
       {title else "Title withheld"}
     </a>
     <AudienceBadge audience={audience}/>
+    if struck_by is some(striker) {
+      <span class="badge danger">"Struck by filing {striker}"</span>
+    }
   </span>
 }
 

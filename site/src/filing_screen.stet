@@ -20,9 +20,16 @@ view FilingScreen(id: Text, number: Int) at "/cases/{id}/filings/{number}" in Sh
 
   <title>"Filing {number} in {@case.caption.title}"</title>
   <BackToCase id={id} title={@case.caption.title}>
-    if @shown.document is not none {
-      <button on.click={Window.print()}><Icon name={icons.printer}/>"Print"</button>
-    }
+    <div class="row">
+      if @case.standing is :clerk and @shown.struck_by is none {
+        <a class="button" href="/cases/{id}/new-order?strikes={number}">
+          <Icon name={icons.ban}/>"Strike this filing"
+        </a>
+      }
+      if @shown.document is not none {
+        <button on.click={Window.print()}><Icon name={icons.printer}/>"Print"</button>
+      }
+    </div>
   </BackToCase>
   <div class="with-aside">
     <Paper case={@case} number={number} shown={@shown}/>
@@ -50,9 +57,23 @@ view Paper(case: Heading, number: Int, shown: ShownFiling) {
         <AudienceBadge audience={shown.filing.audience}/>
       </div>
     </div>
+    if shown.struck_by is some(striker) {
+      <p class="alert danger">
+        <a href="/cases/{case.id}/filings/{striker}">"Struck by filing {striker}"</a>
+      </p>
+    }
+    if shown.filing.kind is :court(it) and it.strikes is some(struck) {
+      <p class="alert"><a href="/cases/{case.id}/filings/{struck}">"Strikes filing {struck}"</a></p>
+    }
     if shown.document is some(document) {
       <h1>{document.title}</h1>
       <p class="text">{document.text}</p>
+    } else if shown.struck_by is not none {
+      <div class="sealed">
+        <Icon name={icons.ban}/>
+        <h1>"This filing has been struck"</h1>
+        <p class="muted">"It opens only to the case's clerks."</p>
+      </div>
     } else {
       <Withheld is_party={case.standing is :party}/>
     }

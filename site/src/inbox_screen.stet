@@ -52,6 +52,7 @@ view CopyTable(copies: List<ServedCopy>) {
             number={it.number}
             title={it.title}
             audience={it.audience}
+            struck_by={it.struck_by}
           />
           if it.is_new { <span class="badge primary">"New"</span> }
         </div>

@@ -23,7 +23,11 @@ pub fn byline(kind: Kind, filer_name: Str) -> Byline {
     }
     :court(it) => Byline {
       author: if it.kind is :order(judge) { "Order of {judge}" } else { "Notice of the court" },
-      details: [entered],
+      details: if it.strikes is some(number) {
+        ["striking filing {number}", entered]
+      } else {
+        [entered]
+      },
     }
   }
 }
