@@ -69,7 +69,7 @@ These hold for every kind of filing.
 - A party who signs for themselves is shown "without a lawyer". If their account has another name than the party, both are shown.
 - A party isn't flagged when a lawyer who was rightly served leaves before opening the copy, even if nobody on that side can then read it.
 - A list shows a postal address to everyone who can see that filing's entry. So does a late service, even to a lawyer who had left by then.
-- A party with no lawyer is served through their account, or by post if they can't sign in. With neither, they're flagged. Both ways count as "in person".
+- A party with no lawyer is served through their account, or by post if they can't sign in. With neither, they're flagged. Both ways count as "in person" in these rules.
 - A party with no lawyer is always flagged for a lawyers-only filing, and can't enter one.
 - An account that's disabled, or whose invitation hasn't been accepted, is never a recipient. If that's true of all of a party's lawyers, the party is flagged.
 - The filer's own party is on the list too. A lawyer or a party who enters a filing gets no mail, and no copy in their inbox, even when they're served late. Whatever a clerk enters goes to everyone who's served: its signer too, by account or by post, and that clerk if they're later served in the case.

@@ -283,11 +283,7 @@ test "a clerk sees who will be served with an order, which needs its judge" with
     tab = suit.tab_for(suit.clerk)
     tab.click("Enter an order or notice")
     fill_in_document(tab)
-    listed: List<Text> = [
-      "Through lee",
-      "In person, by post to 1 Quay St",
-      "In person, through their account",
-    ]
+    listed: List<Text> = ["Through lee", "By post to 1 Quay St", "In person, through their account"]
     expect tab.texts(css(".service")) == listed
     for judge in [Text(""), "  ", "A".repeat(101)] {
       tab.type("Judge", judge)

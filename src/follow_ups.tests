@@ -187,7 +187,7 @@ test "a clerk works through the desk, and each step shows below the list" with t
 
     tab.click("Serve filing 1 for Acme")
     expect tab.texts(css(".stats dd"))[..2] == ["2", "1"]
-    expect tab.texts(css(".post .service")) == ["In person, by post to 1 Quay St"]
+    expect tab.texts(css(".post .service")) == ["By post to 1 Quay St"]
     tab.click("Mark as posted: filing 1 for Acme")
     tab.click("Excuse filing 2 for dee")
     tab.type("Reason", "By order of March 1.")
@@ -200,7 +200,7 @@ test "a clerk works through the desk, and each step shows below the list" with t
     tab.visit("/cases/{suit.id}/filings/1")
     expect tab.texts(css(".issued .service"))[2]
       == "No recipient: no lawyer, working account or address"
-    expect tab.texts(css(".since p")) == ["In person, by post to 1 Quay St", "The copy was posted."]
+    expect tab.texts(css(".since p")) == ["By post to 1 Quay St", "The copy was posted."]
   })
 }
 
@@ -214,7 +214,7 @@ test "the desk warns against posting to an address that has been taken off the r
     suit.set_address(acme, "", :moved)
     tab = suit.clerk.open_tab("/desk")
     expect tab.texts(css(".post .service"))
-      == ["In person, by post to 1 Wrong St", "No recipient: no lawyer, working account or address"]
+      == ["By post to 1 Wrong St", "No recipient: no lawyer, working account or address"]
     expect tab.texts(css(".post a.button")) == ["Find a recipient"]
   })
 }
@@ -237,7 +237,7 @@ test "a copy to post shows how its party's card says to serve them, if that has 
     for id in [max.id, ann] { suit.clerk.send(Server.people.set_disabled(id, is_disabled)) }
 
     tab = suit.tab_for(suit.clerk, "parties")
-    (listed, today) = ("In person, by post to 1 Quay St", tab.texts(css(".party .service"))[2])
+    (listed, today) = ("By post to 1 Quay St", tab.texts(css(".party .service"))[2])
     tab.visit("/desk")
     expected: List<Text> = if today == listed { [listed] } else { [listed, today] }
     expect tab.texts(css(".post .service")) == expected

@@ -64,7 +64,7 @@ test "each party's card says how they'd be served today" with test_tabs {
     expect tab.texts(css(".service")) == [
       "Through lee and max",
       "In person, through their account",
-      "In person, by post to 1 Quay St",
+      "By post to 1 Quay St",
       "No recipient: no lawyer, working account or address",
     ]
 

@@ -32,7 +32,7 @@ fn describe(given: Service) -> Text {
   match given {
     :through_counsel(lawyers) => "Through {locale.list(lawyers.map(it => it.name))}"
     :in_person(_) => "In person, through their account"
-    :by_post(address) => "In person, by post to {address}"
+    :by_post(address) => "By post to {address}"
     :flagged(flag) => "No recipient: {reason(flag)}"
   }
 }
