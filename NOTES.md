@@ -63,6 +63,7 @@ These hold for every kind of filing.
 
 ## Other rules that a user would notice
 - A lawyer's stop date is their first day off the case, so stopping someone "today" shuts them out at once. If they alone were served for a party that day, even hours earlier, the party is flagged.
+- The chart marks the days on which a party has no lawyer between one who stops and one who starts. It doesn't mark those before the first or after the last.
 - One lawyer may act for opposing parties. Conflicts of interest are left to the court.
 - A party sees a lawyers-only filing's number, date, kind, filer and service list, and any judge, signer and day received, but neither its title nor its text. The same goes for a struck filing, which says what struck it.
 - A filing's kind, the clerk who entered it, and its judge, signer, party and day received stay as they were entered. A judge's name has 1 to 100 characters. A paper's signer needn't be able to sign in.

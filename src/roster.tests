@@ -91,6 +91,33 @@ test "the chart puts each lawyer's bar at their dates" with test_tabs {
   })
 }
 
+// This chart has 50 days too.
+test "the chart marks just the days between two lawyers on which a party has none" with test_tabs {
+  play(() => {
+    (suit, lee, max, sam) = (new_suit(), enrolled("lee"), enrolled("max"), enrolled("sam"))
+    (acme, bolt, cog) = (suit.add_party("Acme"), suit.add_party("Bolt"), suit.add_party("Cog"))
+    for (lawyer, party_id, term) in [
+      (copy lee, copy acme, march_term(1, 11)),
+      (copy max, copy acme, march_term(2, 4)),    // Lee outlasts Max.
+      (copy sam, copy acme, march_term(13, 13)),  // This covers no day.
+      (copy max, acme, march_term(21)),
+      (copy lee, copy bolt, march_term(3, 5)),  // This is a handover, and nobody follows it.
+      (copy max, bolt, march_term(5, 9)),
+      (lee, copy cog, march_term(1)),  // Lee covers the days between the others.
+      (max, copy cog, march_term(2, 4)),
+      (sam, cog, march_term(8)),
+    ] {
+      _ = suit.appoint(lawyer, party_id, term)
+    }
+
+    tab = suit.tab_for(suit.clerk, "parties")
+    expect tab.texts(css(".bar-gap")) == ["No lawyer"]
+    expect tab.attribute(css(".bar-gap"), "title")
+      == "No lawyer from Mar 11, 2027 until Mar 21, 2027"
+    expect tab.attribute(css(".bar-gap"), "style") == "margin-left: 20%; width: 20%;"
+  })
+}
+
 test "a lawyer who is off the record isn't told a party's address" {
   play(() => {
     (suit, lee) = (new_suit(), enrolled("lee"))

@@ -29,3 +29,8 @@
   outline: 1px dashed var(--primary-text);
   outline-offset: -1px;
 }
+.bar-gap {
+  background: light-dark(#fdf0d5, #4a3712);
+  outline: 1px dashed light-dark(#9a6200, #e8b95a);
+  outline-offset: -1px;
+}

@@ -29,6 +29,22 @@ fn Span.label(self, days: Int) -> Text {
   @today.plus_days(days).map(day => locale.date(day)) else ""
 }
 
+// The days with no lawyer between one who stops and the next who starts.
+data Gap { key starts: Date, stops: Date }
+
+fn gaps_between(lawyers: [ListedLawyer]) -> List<Gap> {
+  terms = lawyers.map(it => it.term).filter(it => it.stops != it.starts).sorted_by(it => it.starts)
+  var gaps = List<Gap>()
+  var covered_until: Date = terms.first()?.starts else return []
+  for term in terms {
+    if covered_until < term.starts { gaps.push(Gap { starts: covered_until, stops: term.starts }) }
+    stops = term.stops else break
+    if covered_until < stops { covered_until = stops }
+  }
+
+  gaps
+}
+
 // The parties' cards give the same dates in words, so screen readers skip this.
 pub view Timeline(parties: List<ListedParty>, today: Date) {
   live span = Span(parties, today)
@@ -41,6 +57,7 @@ pub view Timeline(parties: List<ListedParty>, today: Date) {
       <div class="track">
         <div class="today" style.left="{@span.percent(today)}%"></div>
         for lawyer in party.lawyers { <Bar lawyer={lawyer} span={@span}/> }
+        for gap in gaps_between(party.lawyers) { <GapBar gap={gap} span={@span}/> }
         if party.lawyers.is_empty() { <small class="muted">"No lawyer"</small> }
       </div>
     }
@@ -61,5 +78,18 @@ view Bar(lawyer: ListedLawyer, span: Span) {
     style.width="{right - left}%"
   >
     {lawyer.profile.name}
+  </div>
+}
+
+view GapBar(gap: Gap, span: Span) {
+  (left, right) = (span.percent(gap.starts), span.percent(gap.stops))
+
+  <div
+    class="bar bar-gap"
+    title="No lawyer from {locale.date(gap.starts)} until {locale.date(gap.stops)}"
+    style.margin-left="{left}%"
+    style.width="{right - left}%"
+  >
+    "No lawyer"
   </div>
 }
