@@ -95,7 +95,7 @@ view StrikeField(earlier: List<DocketRow>, initial: Int?) {
       on.search={@typed = value}
     />
     <small class="warning">
-      "Striking can't be undone, and can't recall a copy that's been read or posted. Everyone in the case will read this order or notice, so don't quote what it strikes."
+      "Striking can't be undone, and can't recall a copy that's been read or posted. An order or a notice that strikes is for everyone, so don't quote the filing in it."
     </small>
   </div>
 }
