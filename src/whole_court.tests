@@ -1,7 +1,7 @@
 // Plays random days at the court on the real server, and on a small model that's written from
 // NOTES.md and calls none of the server's code. After each step they have to agree on what everyone
 // can read, what's in their inbox, what they've been mailed, every list, and the clerks' desks.
-import calls { Seen }
+import calls { ExportCall, Seen }
 import random
 import server/scenarios { Checkpoint, TestClient, checkpoint, kill, start, wait }
 import ./account { signed_in }
@@ -12,7 +12,7 @@ import ./filings
 import ./follow_ups { open_tasks }
 import ./inbox
 import ./main { play }
-import ./model/party { march_term }
+import ./model/party { march, march_term }
 import ./model/service { Service }
 import ./parties { AddressChange }
 import ./people
@@ -32,11 +32,12 @@ type Route = accounts(List<Who>) | post(address: Text) | flag
 data Delivery { route: Route, day: Int, is_done: Bool = false, is_excused: Bool = false }
 
 data Paper {
-  filer: Who,
+  filer: Who?,  // This is none if a clerk entered it.
   is_secret: Bool,
   issued: List<Route>,
   latest: List<Delivery>,
   served_on: List<Who>,
+  struck_by: Int? = none,
 }
 
 data Model {
@@ -85,6 +86,14 @@ fn Route.accounts_in(self) -> List<Who> {
   if self is :accounts(all) { all } else { [] }
 }
 
+fn Model.issue(edit self, filer: Who?, is_secret: Bool) {
+  issued = Client.all.map(it => @route_to(it, is_secret))
+  served_on = issued.flat_map(it => it.accounts_in())
+  latest = issued.map(route => Delivery { route, day: @today })
+  @papers.push(Paper { filer, is_secret, issued, latest, served_on })
+  @mail(@papers.size, served_on)
+}
+
 fn Model.may_file(self, filer: Who, client: Client, is_secret: Bool) -> Bool {
   if filer is not :pat { return @counsel_for(client).has(filer) }
   client is :pat and @is_pat_linked and @counsel_for(:pat).is_empty() and not is_secret
@@ -97,7 +106,9 @@ fn Model.docket_for(self, reader: Who) -> List<(Int, Text?)>? {
   var rows = List<(Int, Text?)>()
   for i, paper in @papers {
     if not (reader is :pat or reads_all or paper.served_on.has(reader)) { continue }
-    rows.push((i + 1, if paper.is_secret and not reads_all { none } else { "No. {i + 1}" }))
+    is_shut = (paper.is_secret and not reads_all)
+      or (paper.struck_by is not none and not @is_neutral_clerk(reader))
+    rows.push((i + 1, if is_shut { none } else { "No. {i + 1}" }))
   }
 
   rows
@@ -106,6 +117,7 @@ fn Model.docket_for(self, reader: Who) -> List<(Int, Text?)>? {
 fn Model.desk(self) -> List<(Int, Client, Route)> {
   var tasks = List<(Int, Client, Route)>()
   for i, paper in @papers {
+    if paper.struck_by is not none { continue }
     for client in Client.all {
       last = paper.latest[Int(client)]
       if last.route is :post(_) | :flag and not last.is_done {
@@ -119,6 +131,7 @@ fn Model.desk(self) -> List<(Int, Client, Route)> {
 
 fn Model.flag_stray_copies(edit self) {
   for edit paper in @papers {
+    if paper.struck_by is not none { continue }
     for client in Client.all {
       edit last = paper.latest[Int(client)]
       if last.is_excused or last.route is :flag { continue }
@@ -196,24 +209,74 @@ fn World.strike(edit self, at: Int) {
 
 fn World.file(edit self, filer: Who, client: Client, is_secret: Bool) {
   number = @model.papers.size + 1
-  audience: filings.Audience = if is_secret { :lawyers_only } else { :everyone }
+  audience = audience_for(is_secret)
   reply = @clients[Int(filer)].post_call(
     @suit.filing_call(@clients[Int(filer)], @party_ids[Int(client)], audience, "No. {number}")
   )
 
   is_allowed = @model.may_file(filer, client, is_secret) and not @model.disabled.has(filer)
   expect if is_allowed { reply.status() == 200 } else { reply.status() is 401 | 403 | 404 }
-  if not is_allowed { return }
-  issued = Client.all.map(it => @model.route_to(it, is_secret))
-  @model.papers.push(Paper {
-    filer,
-    is_secret,
-    latest: issued.map(route => Delivery { route, day: @model.today }),
-    served_on: issued.flat_map(it => it.accounts_in()),
-    issued,
-  })
+  if is_allowed { @model.issue(filer, is_secret) }
+}
 
-  @model.mail(number, issued.flat_map(it => it.accounts_in()))
+// Has `by` send a clerk's call, or else the suit's own clerk, and returns whether it's entered.
+fn World.enter(
+  edit self,
+  by: Who?,
+  call: ExportCall<Int>,
+  is_secret: Bool,
+  is_valid: Bool,
+) -> Bool {
+  reply = (by.map(who => @clients[Int(who)]) else @suit.clerk).post_call(call)
+  if by is some(who) and (@model.disabled.has(who) or not @model.is_neutral_clerk(who)) {
+    expect reply.status() == if @model.disabled.has(who) { 401 } else { 403 }
+    return false
+  }
+
+  expect reply.status() == if is_valid { 200 } else { 400 }
+  if is_valid { @model.issue(none, is_secret) }
+  is_valid
+}
+
+fn World.enter_order(edit self, by: Who?, is_secret: Bool, strikes: Int?) {
+  number = @model.papers.size + 1
+  call = @suit.court_call(
+    if number % 2 == 0 { :notice } else { :order("Amari") },
+    audience_for(is_secret),
+    "No. {number}",
+    strikes,
+  )
+  target = strikes else {
+    _ = @enter(by, call, is_secret, is_valid: true)
+    return
+  }
+
+  is_valid = not is_secret and target < number and @model.papers[target - 1].struck_by is none
+  if @enter(by, call, is_secret, is_valid) { @model.papers[target - 1].struck_by = number }
+}
+
+// The `signer` is a lawyer, or none for the party.
+fn World.enter_paper(edit self, by: Who?, client: Client, signer: Who?, day: Int, is_secret: Bool) {
+  (party_id, lawyer_id) = (@party_ids[Int(client)], signer.map(who => @ids[Int(who)]))
+  call = @suit.paper_call(
+    party_id,
+    lawyer_id,
+    march(day),
+    audience_for(is_secret),
+    "No. {@model.papers.size + 1}",
+  )
+  acting = @model.spells.filter(it => it.client == client and it.starts <= day < it.stops)
+  may_sign = if signer is some(who) {
+    acting.any(it => it.lawyer == who)
+  } else {
+    acting.is_empty() and not is_secret
+  }
+
+  _ = @enter(by, call, is_secret, is_valid: may_sign and day <= @model.today)
+}
+
+fn audience_for(is_secret: Bool) -> filings.Audience {
+  if is_secret { :lawyers_only } else { :everyone }
 }
 
 type Remedy = serve | post | excuse
@@ -274,7 +337,10 @@ fn World.change_address(edit self, edit rng: random.Rng) {
   acme = Int(Client.acme)
   left_behind = @model.papers.map(it => {
     last = it.latest[acme]
-    address != @model.address and last.route == :post(@model.address) and not last.is_excused
+    address != @model.address
+      and last.route == :post(@model.address)
+      and not last.is_excused
+      and it.struck_by is none
   })
 
   if why is none and left_behind.has(true) {
@@ -328,6 +394,22 @@ fn World.take_a_postal_step(edit self, edit rng: random.Rng) {
     3..=5 if tasks > 0 => @follow_up(rng.below(tasks), Remedy.all[rng.below(5) % 3])
     6 => @take_a_step(edit rng)
     else => @file(:pat, :pat, is_secret: false)
+  }
+}
+
+// These add what a clerk enters. Now and then, someone who may not be a clerk tries it.
+fn World.take_a_clerical_step(edit self, edit rng: random.Rng) {
+  by: Who? = if rng.below(4) == 0 { Who.all[rng.below(3)] } else { none }
+  (client, is_secret) = (Client.all[rng.below(2)], rng.below(4) == 0)
+  match rng.below(12) {
+    0 => @enter_order(by, is_secret, strikes: none)
+    1..=2 => @enter_order(by, is_secret, strikes: 1 + rng.below(@model.papers.size + 1))
+    3..=4 => {
+      signer: Who? = if rng.below(3) == 0 { none } else { Who.all[1 + rng.below(2)] }
+      @enter_paper(by, client, signer, max(1, @model.today + 1 - rng.below(5)), is_secret)
+    }
+    5 => @change_address(edit rng)
+    else => @take_a_step(edit rng)
   }
 }
 
@@ -389,18 +471,27 @@ fn World.expect_agreement(self) {
       == copies
   }
 
+  expect @suit.clerk.send(Server.docket.list(@suit.id)).map(it => it.struck_by)
+    == @model.papers.map(it => it.struck_by)
   desk = open_tasks(@suit).map(it => (it.number, it.party_id, @route_of(it.outstanding)))
   expect desk
     == @model.desk().map(((number, client, route)) => (number, @party_ids[Int(client)], route))
 }
 
+type Mix = general | postal | clerical
+
 test "the server agrees with a plain model of the court" (seed: u32) with scenarios {
   set_time_limit(5m)
-  is_postal = each(false, true)
+  mix = each(Mix.general, :postal, :clerical)
   play(() => {
     var world = new_world(), rng = random.new(seed)
     for _ in 0..48 {
-      if is_postal { world.take_a_postal_step(edit rng) } else { world.take_a_step(edit rng) }
+      match mix {
+        :general => world.take_a_step(edit rng)
+        :postal => world.take_a_postal_step(edit rng)
+        :clerical => world.take_a_clerical_step(edit rng)
+      }
+
       world.expect_agreement()
     }
 
