@@ -5,12 +5,13 @@ import ./account { joined, signed_in }
 import ./counsel { Appointment }
 import ./follow_ups { open_tasks }
 import ./inbox
-import ./model/party { march_term }
+import ./model/party { march, march_term }
 import ./main { play }
 import ./people { id_of, invited }
 import ./scenes { Lawyer, Suit, contested_suit, enrolled, new_suit }
 import ./parties
 import ./filings
+import ./clerk_filings
 
 // This fails if a user can see or change what's another's, or use what's only for staff. It finds
 // each export by itself. If the app is meant to share
@@ -42,6 +43,7 @@ test "only staff can tell what a member's email address is" with scenarios {
       // These have too many combinations of arguments for two_worlds to try them all.
       expect outsider.send(Server.parties.must_explain_address("case", "party")) fails _
       expect outsider.send(Server.filings.preview("case", :everyone)) fails _
+      expect outsider.send(Server.clerk_filings.preview("case", :everyone)) fails _
     }
   })
 }
@@ -87,7 +89,10 @@ test "no route tells a lawyer who hasn't started, or whose term ran out at midni
     olga.client.send(Server.inbox.mark_opened(suit.id, 1))
     wait(15h)
     expect suit.titles_for(olga.client) == ["(withheld)"]
-    for outsider in outsiders { try_to_appoint(outsider, suit.id, dee.party_id, sam.id) }
+    for outsider in outsiders {
+      try_to_appoint(outsider, suit.id, dee.party_id, sam.id)
+      try_previews(outsider, suit.id, dee.party_id)
+    }
   })
 }
 
@@ -105,6 +110,7 @@ test "no route tells a clerk whom the case names, as a party or as a former lawy
     expect open_tasks(suit).size == 1
     for outsider in outsiders {
       try_to_appoint(outsider, suit.id, dee.party_id, max.id)
+      try_previews(outsider, suit.id, dee.party_id)
 
       // two_worlds can't make up a withdrawal either.
       suit.clerk.send(Server.people.invite("Ivy", "ivy@example.com", :member))
@@ -113,10 +119,42 @@ test "no route tells a clerk whom the case names, as a party or as a former lawy
   })
 }
 
+// Lee signed it, Dee was served with it, and Max joins later.
+test "no route tells its signer, a party or a lawyer what a struck filing said" with scenarios {
+  set_time_limit(5m)
+  two_worlds.run(play, worlds => {
+    ((suit, pat, lee, dee), max) = (contested_suit(), enrolled("max"))
+    outsiders = [copy lee.client, copy dee.client, copy max.client]
+    _ = worlds.secretly_either(
+      owner: suit.clerk,
+      outsiders: outsiders,
+      () => suit.clerk.post_call(suit.paper_call(pat.party_id, lee.id, march(1), title: "Offer")),
+      () => suit.clerk.post_call(
+        suit.paper_call(pat.party_id, lee.id, march(1), title: "Ultimatum")
+      ),
+    )
+
+    _ = suit.clerk.send(suit.court_call(:notice, strikes: 1))
+    _ = suit.appoint(max, pat.party_id)
+    for i, outsider in outsiders {
+      try_to_appoint(outsider, suit.id, dee.party_id, max.id)
+      try_previews(outsider, suit.id, dee.party_id)
+      _ = suit.file(outsider, if i == 1 { dee.party_id } else { pat.party_id })
+    }
+  })
+}
+
 // two_worlds can't make up this call by itself.
 fn try_to_appoint(outsider: TestClient, case_id: Str, party_id: Str, lawyer_id: Str) {
   appointment = Appointment { lawyer_id, term: march_term(1) }
   expect outsider.send(Server.counsel.appoint(case_id, party_id, appointment)) fails _
+}
+
+// These have too many combinations of arguments for two_worlds to try them all.
+fn try_previews(outsider: TestClient, case_id: Str, party_id: Str) {
+  expect outsider.send(Server.parties.must_explain_address(case_id, party_id)) fails _
+  expect outsider.send(Server.clerk_filings.preview(case_id, :everyone)) fails _
+  _ = outsider.post_call(Server.filings.preview(case_id, :everyone))
 }
 
 // List what a lower role may use after `except`, so that a route that's added later is refused too.
