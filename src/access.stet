@@ -156,13 +156,17 @@ pub fn visit_to_file(db: State, user: User, now: Moment, case_id: Str) -> Visit 
   found
 }
 
-pub fn clerks_visit_to_file(db: State, staff: Staff, now: Moment, case_id: Str) -> Visit {
-  found = clerks_visit(db, staff, now, case_id)
-  if found.case.parties.is_empty() {
+// This is `case_to_keep`, for a change that enters a filing.
+pub fn clerks_visit_to_file(db: State, tx: Tx, case_id: Str) -> Visit {
+  case = case_to_keep(db, tx, case_id)
+  check_has_parties(case)
+  Visit { case_id, case, account_id: tx.user_id, is_clerk: true, today: db.court.date_at(tx.now) }
+}
+
+pub fn check_has_parties(case: Case) {
+  if case.parties.is_empty() {
     fail calls.forbidden("This case has no parties yet, so there's nobody to serve.")
   }
-
-  found
 }
 
 // ## Reading

@@ -2,11 +2,14 @@
 import calls { Seen }
 import time { Date }
 import server/backend { Now, Staff, Tx }
+import server/private_rows { Private }
 import ./access
 import ./filings { Audience, Body, Title }
-import ./model/filing { CourtFiling, Document, Paper, Signature }
+import ./model/filing { CourtFiling, Document, Filing, Paper, Signature }
 import ./model/person
+import ./model/plain
 import ./model/service { ServiceLine, service_list }
+import ./roles { Role }
 import ./state { EntryKey, State }
 
 pub type CourtKind = filing.CourtKind
@@ -19,7 +22,8 @@ export query preview(
   case_id: Text,
   audience: Audience,
 ) -> List<ServiceLine> {
-  visit = access.clerks_visit_to_file(db, staff, now, case_id)
+  visit = access.clerks_visit(db, staff, now, case_id)
+  access.check_has_parties(visit.case)
   service_list(visit.case, audience, visit.today, db.people)
 }
 
@@ -34,14 +38,32 @@ pub data NewCourtFiling {
 
 // Enters an order or a notice, even in a closed case, and returns its number.
 export mutation enter_for_court(
-  staff: Staff,
+  _: Staff,
   edit db: State,
   edit tx: Tx,
   case_id: Text,
   seen: Seen<List<ServiceLine>>,
   new: NewCourtFiling,
 ) -> Int {
-  visit = access.clerks_visit_to_file(db, staff, tx.now, case_id)
+  // It's saved as it was written, with the list that was seen, and strikes what was asked.
+  claim if succeeds {
+    saved_as(db, (case_id, result), seen.value, new.audience, new.title, new.text) is some(saved)
+      and saved.kind is :court(it)
+      and it.kind == new.kind
+      and it.strikes == new.strikes
+  }
+
+  // A clerk who may enter it is refused only over what it strikes, even if the case is closed.
+  claim if may_enter(old db, old tx, case_id, seen.value, new.audience)
+      and if new.strikes is some(target) {
+        new.audience is :everyone
+          and (old db).entries.get((case_id, target)) is some(found)
+          and not plain.is_struck(found)
+      } {
+    succeeds
+  }
+
+  visit = access.clerks_visit_to_file(db, tx, case_id)
   NewCourtFiling { kind, strikes, audience, title, text } = new
   if strikes is some(target) { check_may_strike(db, (case_id, target), audience) }
   number = filings.issue(
@@ -101,15 +123,34 @@ pub data NewPaper {
 
 // Returns the filing's number. It's served by today's record, whenever it was received.
 export mutation enter_paper(
-  staff: Staff,
+  _: Staff,
   edit db: State,
   edit tx: Tx,
   case_id: Text,
   seen: Seen<List<ServiceLine>>,
   new: NewPaper,
 ) -> Int {
+  // It's saved as it was written, with the list that was seen, and the party, signer and day given.
+  claim if succeeds {
+    saved_as(db, (case_id, result), seen.value, new.audience, new.title, new.text) is some(saved)
+      and saved.kind is :paper(it)
+      and it.signed.party_id == new.party_id
+      and it.signed.lawyer_id == new.lawyer_id
+      and it.received == new.received
+  }
+
+  // A clerk who may enter it is refused only if the paper is one that the court can't take.
+  spec today = (old db).court.date_at((old tx).now)
+  claim if may_enter(old db, old tx, case_id, seen.value, new.audience)
+      and (old db).cases.get(case_id) is some(case)
+      and plain.may_take_paper(
+        case, new.party_id, new.lawyer_id, new.received, new.audience, today,
+      ) {
+    succeeds
+  }
+
   NewPaper { party_id, lawyer_id, received, audience, title, text } = new
-  visit = access.clerks_visit_to_file(db, staff, tx.now, case_id)
+  visit = access.clerks_visit_to_file(db, tx, case_id)
   if filing.paper_refusal(visit.case, party_id, lawyer_id, received, audience, visit.today)
       is some(reason) {
     fail calls.invalid(reason)
@@ -120,4 +161,38 @@ export mutation enter_paper(
   signer_name = lawyer_id.map(id => person.name_of(db.people, id)) else party_name
   paper = Paper { signed: Signature { party_id, party_name, signer_name, lawyer_id }, received }
   filings.issue(edit db, edit tx, visit, seen, :paper(paper), audience, Document { title, text })
+}
+
+// Gives the filing under this key, if it has that list, audience, title and text.
+spec fn saved_as(
+  db: State,
+  key: EntryKey,
+  lines: List<ServiceLine>,
+  audience: Audience,
+  title: Title,
+  text: Body,
+) -> Filing? {
+  saved = try db.entries.get(key)?.filing
+  is_same = saved.service_list == lines
+    and saved.audience == audience
+    and db.documents.get(key) == Private(key.0, Document { title, text })
+  if is_same { saved } else { none }
+}
+
+// The case has parties and has never named this clerk, who has seen today's list, and has entered
+// fewer than 100 in it today.
+spec fn may_enter(
+  db: State,
+  tx: Tx,
+  case_id: Text,
+  lines: List<ServiceLine>,
+  audience: Audience,
+) -> Bool {
+  today = db.court.date_at(tx.now)
+  tx.role >= Role.clerk.rank
+    and db.cases.get(case_id) is some(case)
+    and not plain.was_ever_named(case, tx.user_id)
+    and not case.parties.is_empty()
+    and lines == service_list(case, audience, today, db.people)
+    and db.entries.count_by(it => it.filed, (case_id, tx.user_id, today)) < 100
 }
