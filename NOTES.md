@@ -3,7 +3,7 @@
 ## Open questions
 Each has the answer that the app gives today. The other numbers have been settled.
 
-- **Question 6. Can a party be dismissed from a case?** Not yet. Once a service list has named a party, they're on every later one. An order dismisses nobody by itself.
+- **Question 15. Should a party see which filing a lawyers-only or a struck filing responds to?** They do, since it's part of the entry, like its filer and its list. So a party can tell that a motion has been answered or ruled on, though not how.
 
 ## Rules that always hold
 
@@ -38,6 +38,7 @@ These hold for every kind of filing.
 - A flag stays on the clerk's desk until a clerk serves the party, records why not or strikes the filing, even if the case is closed. Marking a copy as posted never clears one.
 - If a change to a case shows that a party's copy went to the wrong person, that party is flagged afresh, unless the filing is struck.
 - Once a clerk says that a party's address was wrong, no copy that went to them there until then counts as service.
+- No party is dismissed, even by an order. Once a service list has named a party, they're on every later one.
 - A party whom a list names stays in the case, and every entry on a docket has its document.
 
 ### Recording
@@ -61,11 +62,21 @@ These hold for every kind of filing.
 - A filing is struck once, and for good, even if the one that struck it is struck later.
 - A struck filing keeps its number, list and follow-ups, and gets no more. Its flags and unposted copies leave the desk, it can't be served, marked as posted or excused, and no correction flags it.
 
+### Responding
+- A filing responds to one filing at most, which is an earlier one in the same case. That choice never changes once it's entered.
+- A filing's page lists as its responses only filings that respond to it.
+- A response opens nothing. Where one filing names another, its title shows only to those who may read that other one, and a response is listed only to those who may see its entry.
+- A printed copy may go to a party, whoever prints it. So it never gives the title of a struck filing that it responds to, or of a lawyers-only one unless it's for lawyers only too, and it lists no responses.
+
 ## Other rules that a user would notice
+- Any filing may respond to any earlier one, even one that's struck, or that its filer can't read. An order or a notice may also strike a filing, whether that one or another.
+- Where a title is withheld, the line is just "Responds to filing 2". A lawyer who has left sees that number even if they can't see that filing's entry.
+- A filing's page lists its direct responses, oldest first, with the day that each was entered. One that's struck stays there, and is marked.
+- Searching the docket for a title also finds the responses to that filing, if the searcher may read it. An inbox's search doesn't.
 - A lawyer's stop date is their first day off the case, so stopping someone "today" shuts them out at once. If they alone were served for a party that day, even hours earlier, the party is flagged.
 - The chart marks the days on which a party has no lawyer between one who stops and one who starts. It doesn't mark those before the first or after the last.
 - One lawyer may act for opposing parties. Conflicts of interest are left to the court.
-- A party sees a lawyers-only filing's number, date, kind, filer and service list, and any judge, signer and day received, but neither its title nor its text. The same goes for a struck filing, which says what struck it.
+- A party sees a lawyers-only filing's number, date, kind, filer and service list, and any judge, signer, day received and filing that it responds to, but neither its title nor its text. The same goes for a struck filing, which says what struck it.
 - A filing's kind, the clerk who entered it, and its judge, signer, party and day received stay as they were entered. A judge's name has 1 to 100 characters. A paper's signer needn't be able to sign in.
 - A party who signs for themselves is shown "without a lawyer". If their account has another name than the party, both are shown.
 - A party isn't flagged when a lawyer who was rightly served leaves before opening the copy, even if nobody on that side can then read it.
