@@ -31,6 +31,7 @@ export query preview(
 pub data NewCourtFiling {
   kind: CourtKind,
   strikes: Int?,
+  responds_to: Int?,
   audience: Audience,
   title: Title,
   text: Body,
@@ -48,13 +49,16 @@ export mutation enter_for_court(
   // It's saved as it was written, with the list that was seen, and strikes what was asked.
   claim if succeeds {
     saved_as(db, (case_id, result), seen.value, new.audience, new.title, new.text) is some(saved)
+      and saved.responds_to == new.responds_to
       and saved.kind is :court(it)
       and it.kind == new.kind
       and it.strikes == new.strikes
   }
 
-  // A clerk who may enter it is refused only over what it strikes, even if the case is closed.
+  // A clerk who may enter it is refused only over what it responds to or strikes, even if the case
+  // is closed.
   claim if may_enter(old db, old tx, case_id, seen.value, new.audience)
+      and filings.may_respond_to(old db, case_id, new.responds_to)
       and if new.strikes is some(target) {
         new.audience is :everyone
           and (old db).entries.get((case_id, target)) is some(found)
@@ -64,7 +68,7 @@ export mutation enter_for_court(
   }
 
   visit = access.clerks_visit_to_file(db, tx, case_id)
-  NewCourtFiling { kind, strikes, audience, title, text } = new
+  NewCourtFiling { kind, strikes, responds_to, audience, title, text } = new
   if strikes is some(target) { check_may_strike(db, (case_id, target), audience) }
   number = filings.issue(
     edit db,
@@ -72,6 +76,7 @@ export mutation enter_for_court(
     visit,
     seen,
     :court(CourtFiling { kind, strikes }),
+    responds_to,
     audience,
     Document { title, text },
   )
@@ -116,6 +121,7 @@ pub data NewPaper {
   party_id: Text,
   lawyer_id: Text?,
   received: Date,
+  responds_to: Int?,
   audience: Audience,
   title: Title,
   text: Body,
@@ -133,15 +139,18 @@ export mutation enter_paper(
   // It's saved as it was written, with the list that was seen, and the party, signer and day given.
   claim if succeeds {
     saved_as(db, (case_id, result), seen.value, new.audience, new.title, new.text) is some(saved)
+      and saved.responds_to == new.responds_to
       and saved.kind is :paper(it)
       and it.signed.party_id == new.party_id
       and it.signed.lawyer_id == new.lawyer_id
       and it.received == new.received
   }
 
-  // A clerk who may enter it is refused only if the paper is one that the court can't take.
+  // A clerk who may enter it is refused only if the paper is one that the court can't take, or over
+  // what it responds to.
   spec today = (old db).court.date_at((old tx).now)
   claim if may_enter(old db, old tx, case_id, seen.value, new.audience)
+      and filings.may_respond_to(old db, case_id, new.responds_to)
       and (old db).cases.get(case_id) is some(case)
       and plain.may_take_paper(
         case, new.party_id, new.lawyer_id, new.received, new.audience, today,
@@ -149,7 +158,7 @@ export mutation enter_paper(
     succeeds
   }
 
-  NewPaper { party_id, lawyer_id, received, audience, title, text } = new
+  NewPaper { party_id, lawyer_id, received, responds_to, audience, title, text } = new
   visit = access.clerks_visit_to_file(db, tx, case_id)
   if filing.paper_refusal(visit.case, party_id, lawyer_id, received, audience, visit.today)
       is some(reason) {
@@ -160,7 +169,8 @@ export mutation enter_paper(
     visit.case.party(party_id)?.details.name else panic("it would have been refused")
   signer_name = lawyer_id.map(id => person.name_of(db.people, id)) else party_name
   paper = Paper { signed: Signature { party_id, party_name, signer_name, lawyer_id }, received }
-  filings.issue(edit db, edit tx, visit, seen, :paper(paper), audience, Document { title, text })
+  document = Document { title, text }
+  filings.issue(edit db, edit tx, visit, seen, :paper(paper), responds_to, audience, document)
 }
 
 // Gives the filing under this key, if it has that list, audience, title and text.

@@ -19,7 +19,7 @@ pub type Body = filing.Body
 // flood before it makes the desk too long to load.
 const max_daily_filings = 100
 
-pub data NewFiling { party_id: Text, audience: Audience, title: Title, text: Body }
+pub data NewFiling { party_id: Text, responds_to: Int?, audience: Audience, title: Title, text: Body }
 
 // The service list that a filing would get if it were entered now.
 export query preview(
@@ -49,18 +49,20 @@ export mutation enter(
         == Private(case_id, Document { title: new.title, text: new.text })
       and db.entries.get((case_id, result)) is some(saved)
       and saved.filing.audience == new.audience
+      and saved.filing.responds_to == new.responds_to
       and saved.filing.kind is :direct(signed)
       and signed.party_id == new.party_id
       and saved.filing.service_list == seen.value
   }
 
-  // Someone who may file is refused only if the list has changed since they saw it, or they've
-  // entered 100 in this case today.
+  // Someone who may file is refused only if the list has changed since they saw it, they've entered
+  // 100 in this case today, or it responds to a filing that the case doesn't have.
   spec today = (old db).court.date_at((old tx).now)
   claim if (old db).cases.get(case_id) is some(case)
       and plain.may_file(case, user.id, new.party_id, new.audience, today)
       and (old db).entries.count_by(it => it.filed, (case_id, user.id, today)) < 100
-      and seen.value == service_list(case, new.audience, today, (old db).people) {
+      and seen.value == service_list(case, new.audience, today, (old db).people)
+      and may_respond_to(old db, case_id, new.responds_to) {
     succeeds
   }
 
@@ -78,7 +80,11 @@ export mutation enter(
   }
 
   document = Document { title: new.title, text: new.text }
-  issue(edit db, edit tx, visit, seen, :direct(signature), new.audience, document)
+  issue(edit db, edit tx, visit, seen, :direct(signature), new.responds_to, new.audience, document)
+}
+
+pub spec fn may_respond_to(db: State, case_id: Text, responds_to: Int?) -> Bool {
+  if responds_to is some(number) { db.entries.has((case_id, number)) }
 }
 
 // Numbers, saves and serves a filing of any kind. The caller has checked that the visitor may enter
@@ -89,6 +95,7 @@ pub fn issue(
   visit: Visit,
   seen: Seen<List<ServiceLine>>,
   kind: Kind,
+  responds_to: Int?,
   audience: Audience,
   document: Document,
 ) -> Int {
@@ -99,6 +106,11 @@ pub fn issue(
     )
   }
 
+  // Whoever may file sees every entry in the case, so this gives nothing away.
+  if responds_to is some(earlier) and not db.entries.has((case_id, earlier)) {
+    fail calls.invalid("This case has no filing {earlier}.", field: "responds_to")
+  }
+
   issued = Filing {
     filed: db.court.stamp(tx.now),
     filer_id,
@@ -106,6 +118,7 @@ pub fn issue(
     kind,
     audience,
     service_list: service_list(visit.case, audience, visit.today, db.people),
+    responds_to,
   }
 
   seen.check_unchanged(

@@ -193,6 +193,15 @@ pub fn lists_follow_the_record(before: State, after: State) -> Bool {
   })
 }
 
+// `filings_are_fixed` keeps the choice from changing afterwards.
+pub fn responses_follow_their_filing(before: State, after: State) -> Bool {
+  after.entries.all_changes(before.entries, (key, was, now) => {
+    (none, some(added)) = (was, now) else return true
+    number = added.filing.responds_to else return true
+    before.entries.has((key.0, number))
+  })
+}
+
 pub fn only_readers_mark_opened(before: State, after: State, tx: Tx) -> Bool {
   after.opened.all_changes(before.opened, (key, _, _) => key.0 == tx.user_id)
 }

@@ -232,6 +232,7 @@ test "a filing and its list stay as issued" {
   reworded = Private("1", Document { title: "Offer", text: "We offer $4." })
   expect broken_by_filing(1, it => { it.service_list[1].service = :by_post("1 Quay St") }) == rule
   expect broken_by_filing(1, it => { it.audience = :everyone }) == rule
+  expect broken_by_filing(9, it => { it.responds_to = 1 }) == rule
   expect broken_by("chief", :chief_clerk, db => db.entries.remove(("1", 1))) == rule
   expect broken_by("lee", db => db.documents.put(("1", 1), reworded)) == rule
 }
@@ -331,6 +332,18 @@ test "a new service list follows the record" {
   rule = "a new service list follows the record"
   expect broken_by_filing(2, it => it.service_list.truncate(1)) == rule
   expect broken_by_filing(2, it => { it.service_list[1].service = :by_post("1 Quay St") }) == rule
+}
+
+test "a filing responds only to an earlier one in its case" {
+  rule = "a filing responds only to an earlier one in its case"
+  expect broken_by_filing(2, it => { it.responds_to = 1 }) is none
+  for number in [0, 2, 3] {
+    expect broken_by_filing(2, it => { it.responds_to = number }) == rule
+  }
+
+  var after = sample_state()
+  after.entries.put(("2", 2), Entry { filing: Filing { ..lees_filing(after), responds_to: 1 } })
+  expect not responses_follow_their_filing(sample_state(), after)
 }
 
 test "only its reader marks a copy as opened" {

@@ -105,9 +105,10 @@ pub fn Suit.filing_call(
   party_id: Str,
   audience: Audience,
   title: Title = "Motion",
+  responds_to: Int? = none,
 ) -> ExportCall<Int> {
   preview = filer.send(Server.filings.preview(@id, audience)) catch _ { [] }
-  new = NewFiling { party_id, audience, title, text: "The text of {title}." }
+  new = NewFiling { party_id, responds_to, audience, title, text: "The text of {title}." }
   Server.filings.enter(@id, Seen.of(preview), new)
 }
 
@@ -117,8 +118,9 @@ pub fn Suit.file(
   party_id: Str,
   audience: Audience = :everyone,
   title: Title = "Motion",
+  responds_to: Int? = none,
 ) -> Int {
-  filer.send(@filing_call(filer, party_id, audience, title))
+  filer.send(@filing_call(filer, party_id, audience, title, responds_to))
 }
 
 fn Suit.clerks_list(self, audience: Audience) -> Seen<List<ServiceLine>> {
@@ -132,8 +134,9 @@ pub fn Suit.court_call(
   audience: Audience = :everyone,
   title: Title = "Ruling",
   strikes: Int? = none,
+  responds_to: Int? = none,
 ) -> ExportCall<Int> {
-  new = NewCourtFiling { kind, strikes, audience, title, text: "The text of {title}." }
+  new = NewCourtFiling { kind, strikes, responds_to, audience, title, text: "The text of {title}." }
   Server.clerk_filings.enter_for_court(@id, @clerks_list(audience), new)
 }
 
@@ -145,8 +148,9 @@ pub fn Suit.paper_call(
   received: Date,
   audience: Audience = :everyone,
   title: Title = "Answer",
+  responds_to: Int? = none,
 ) -> ExportCall<Int> {
-  new = NewPaper { party_id, lawyer_id, received, audience, title, text: "The text of {title}." }
+  new = NewPaper { party_id, lawyer_id, received, responds_to, audience, title, text: "The text of {title}." }
   Server.clerk_filings.enter_paper(@id, @clerks_list(audience), new)
 }
 

@@ -185,6 +185,12 @@ pub State is saved_state.Stored {
     )
     proved require kept_lists
 
+    kept_responses = tx.keeps_rule(
+      "a filing responds only to an earlier one in its case",
+      rules.responses_follow_their_filing(before, after),
+    )
+    proved require kept_responses
+
     kept_struck =
       tx.keeps_rule("a struck filing stays as it is", rules.struck_filings_are_fixed(before, after))
     proved require kept_struck

@@ -32,6 +32,7 @@ pub data CourtFiling { kind: CourtKind, strikes: Int? = none }
 pub type Kind = direct(Signature) | paper(Paper) | court(CourtFiling)
 
 // The rest of what's fixed at the moment of filing. The filer is whoever entered it.
+// `responds_to` is the number of an earlier filing in its case.
 pub data Filing {
   filed: Stamp,
   filer_id: Text,
@@ -39,6 +40,7 @@ pub data Filing {
   kind: Kind,
   audience: Audience,
   service_list: List<ServiceLine>,
+  responds_to: Int? = none,
 }
 
 pub Filing is store.Row {
