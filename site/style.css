@@ -57,8 +57,11 @@ h2 { font-family: var(--font-heading); font-size: 1.25rem }
 .field { display: grid; gap: .3rem; align-content: start }
 .field input { width: 100% }
 .pair { display: grid; gap: 1rem; grid-template-columns: repeat(auto-fit, minmax(11rem, 1fr)) }
+.filing-cell { display: grid }
 .filing-title { font-weight: 600 }
 .filing-title.withheld { font-weight: 400; font-style: italic; color: var(--muted-foreground) }
+/* This lifts it above the link that covers its table row. */
+.responds-to { position: relative; z-index: 1 }
 .back { display: inline-flex; gap: .4rem; align-items: center; text-decoration: none }
 @media print { .case-bar { display: none } }
 .with-aside { display: grid; gap: 1.5rem; align-items: start }

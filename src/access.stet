@@ -6,7 +6,7 @@ import server/backend { Staff, Tx, User }
 import server/private_rows { Private }
 import ./model/court_case { Caption, Case, Standing }
 import ./model/entry { Entry }
-import ./model/filing { Document }
+import ./model/filing { Document, Reference }
 import ./model/party { Party }
 import ./model/plain
 import ./model/service { Audience }
@@ -312,4 +312,10 @@ pub fn document(db: State, by: Visit, number: Int) -> Document? {
   if by.sight_of(try db.entries.get((by.case_id, number))) is not :document { return none }
   stored = try db.documents.get((by.case_id, number))
   stored.read(private_rows.read_as(by.case_id))
+}
+
+// Names the filing that this one responds to, if any.
+pub fn responded_to(db: State, by: Visit, response: Entry) -> Reference? {
+  number = try response.filing.responds_to
+  Reference { number, title: document(db, by, number)?.title }
 }

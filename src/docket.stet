@@ -5,7 +5,7 @@ import server/backend { Now, User }
 import server/private_rows { Private }
 import ./access
 import ./model/entry { FollowUp }
-import ./model/filing { Document, Filing, Kind }
+import ./model/filing { Document, Filing, Kind, Reference }
 import ./model/service { Audience }
 import ./privacy
 import ./state { State }
@@ -19,6 +19,7 @@ pub data DocketRow {
   kind: Kind,
   audience: Audience,
   struck_by: Int?,
+  responds_to: Reference?,
 }
 
 pub DocketRow is fields.Fields
@@ -46,16 +47,20 @@ export query list(user: User, now: Now, db: State, case_id: Text) -> List<Docket
     kind: entry.filing.kind,
     audience: entry.filing.audience,
     struck_by: entry.struck_by,
+    responds_to: access.responded_to(db, visit, entry),
   })
 }
 
 pub data ShownDocument { title: Text, text: Text }
 
-// The document is none if this person may not read it.
+// The document is none if this person may not read it. A printed copy says `printed_responds_to`,
+// since it may go to someone who can read less than they can.
 pub data ShownFiling {
   filing: Filing,
   follow_ups: List<FollowUp>,
   struck_by: Int?,
+  responds_to: Reference?,
+  printed_responds_to: Reference?,
   document: ShownDocument?,
   is_new: Bool,
 }
@@ -79,10 +84,19 @@ export query one(user: User, now: Now, db: State, case_id: Text, number: Int) ->
   is_new = document is not none
     and entry.recipients().has(user.id)
     and not db.opened.has((user.id, case_id, number))
+  responds_to = access.responded_to(db, visit, entry)
+  printed_responds_to = responds_to.map(it => {
+    may_quote = db.entries.get((case_id, it.number)) is some(earlier)
+      and earlier.may_be_quoted_by(entry.filing)
+    Reference { number: it.number, title: if may_quote { it.title } else { none } }
+  })
+
   ShownFiling {
     filing: entry.filing,
     follow_ups: entry.follow_ups,
     struck_by: entry.struck_by,
+    responds_to,
+    printed_responds_to,
     document,
     is_new,
   }

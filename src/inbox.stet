@@ -5,7 +5,7 @@ import ./access { Visit }
 import ./model/court { Stamp }
 import ./model/court_case { Caption }
 import ./model/entry { Entry }
-import ./model/filing { Kind }
+import ./model/filing { Kind, Reference }
 import ./model/service { Audience }
 import ./state { State }
 
@@ -19,6 +19,7 @@ pub data ServedCopy {
   filer_name: Text,
   kind: Kind,
   struck_by: Int?,
+  responds_to: Reference?,
   served: Stamp,
   is_new: Bool,
 }
@@ -44,6 +45,7 @@ fn copies_in(db: State, visit: Visit) -> List<ServedCopy> {
       filer_name: found.filing.filer_name,
       kind: found.filing.kind,
       struck_by: found.struck_by,
+      responds_to: access.responded_to(db, visit, found),
       served,
       is_new: title is not none and not db.opened.has((visit.account_id, visit.case_id, number)),
     }

@@ -1,9 +1,13 @@
 import tasks
+import test_tabs { BrowserTab, css }
 import server/scenarios { checkpoint, wait }
-import ./clerk_filings { Cast, on_march_10 }
+import ./cases
+import ./clerk_filings { Cast, list_of, on_march_10 }
 import ./docket
+import ./inbox
 import ./main { play }
 import ./model/party { march, march_term }
+import ./model/service { Recipient }
 import ./scenes { Suit, enrolled, new_suit }
 import ./service_mail { mail_counts }
 
@@ -22,6 +26,21 @@ fn targets(suit: Suit) -> List<Int?> {
     suit.clerk.send(Server.docket.one(suit.id, row.number)).filing.responds_to
   })
 }
+
+// Filings 2, 4 and 5 respond to filing 1, and filing 3 to filing 2.
+fn with_five_filings() -> Cast {
+  cast = with_a_motion_filed()
+  Cast { suit, pat, lee, bo, cam, .. } = cast
+  _ = suit.file(cam.client, cam.party_id, title: "Opposition", responds_to: 1)
+  _ = suit.file(lee.client, pat.party_id, title: "Reply", responds_to: 2)
+  _ = suit.clerk.send(suit.paper_call(bo, none, march(8), title: "Objection", responds_to: 1))
+  _ = suit.clerk.send(
+    suit.court_call(:order("Judge Amari"), title: "Order to produce", responds_to: 1)
+  )
+  cast
+}
+
+const to_the_motion = "Responds to filing 1: Motion to compel"
 
 // ## Entering one
 
@@ -78,5 +97,118 @@ test "responses that are sent at once are all entered, even while their filing i
     })
 
     expect targets(suit) == [none, 1, 1, 1]
+  })
+}
+
+// ## What it responds to
+
+// Gives each line that shows on the screen, or on paper, and says what a filing responds to.
+fn response_lines(tab: BrowserTab) -> List<Text> {
+  tab.texts(css("td small, .paper p")).filter(it => it.starts_with("Responds to"))
+}
+
+fn print(tab: BrowserTab) -> List<Text> {
+  tab.set_printing(true)
+  lines = response_lines(tab)
+  tab.set_printing(false)
+  lines
+}
+
+test "the docket, the inbox, its page and its printed copy say what a filing responds to"
+    with test_tabs {
+  set_time_limit(2m)
+  play(() => {
+    Cast { suit, pat, lee, cam, .. } = with_a_motion_filed()
+    expect suit.file(cam.client, cam.party_id, title: "Opposition", responds_to: 1) == 2
+    for reader in [copy pat.client, copy lee.client, copy cam.client, copy suit.clerk] {
+      tab = suit.tab_for(reader)
+      expect response_lines(tab) == [to_the_motion]
+      tab.click(to_the_motion)
+      expect tab.is_visible("The text of Motion to compel.") and response_lines(tab).is_empty()
+      tab.back()
+      tab.click("Opposition")
+      expect response_lines(tab) == [to_the_motion] and print(tab) == [to_the_motion]
+      tab.click(to_the_motion)
+      expect tab.is_visible("The text of Motion to compel.")
+      tab.close()
+    }
+
+    lees = lee.client.open_tab("/inbox")
+    lees.click(to_the_motion)
+    expect lees.address() == "/cases/{suit.id}/filings/1"
+    expect list_of(suit, 2) == [
+      :through_counsel([Recipient { account_id: lee.id, name: "lee" }]),
+      :by_post("1 Quay St"),
+      :in_person(Recipient { account_id: cam.account_id, name: "cam" }),
+    ]
+  })
+}
+
+test "searching the docket for a title finds its responses, and not the responses to those"
+    with test_tabs {
+  play(() => {
+    Cast { suit, pat, .. } = with_five_filings()
+    tab = suit.tab_for(pat.client)
+    tab.type("Search the docket", "compel")
+    wait(1s)
+    expect tab.texts(css("tbody td:first-child")) == ["5", "4", "2", "1"]
+  })
+}
+
+// Filing 1 is for lawyers only, or else it's struck. Filing 2 is a notice that responds to it.
+fn with_a_secret_answered(is_struck: Bool) -> Cast {
+  cast = on_march_10()
+  Cast { suit, pat, lee, .. } = cast
+  _ = suit.file(
+    lee.client,
+    pat.party_id,
+    if is_struck { :everyone } else { :lawyers_only },
+    "Secret",
+  )
+  _ = suit.clerk.send(suit.court_call(:notice, responds_to: 1))
+  if is_struck { _ = suit.clerk.send(suit.court_call(:notice, strikes: 1)) }
+  cast
+}
+
+const bare = "Responds to filing 1"
+const titled = "Responds to filing 1: Secret"
+
+test "a response shows a lawyers-only or a struck title only to those who may read it"
+    with test_tabs {
+  set_time_limit(2m)
+  is_struck = each(false, true)
+  play(() => {
+    Cast { suit, lee, cam, .. } = with_a_secret_answered(is_struck)
+    expect not cam.client.post_call(Server.docket.list(suit.id)).contains("Secret")
+    expect not cam.client.post_call(Server.docket.one(suit.id, 2)).contains("Secret")
+    expect not cam.client.post_call(Server.inbox.list()).contains("Secret")
+    (cams, lees) = (cam.client.open_tab("/"), lee.client.open_tab("/"))
+    for address in [Text("/inbox"), "/cases/{suit.id}/filings/2", "/cases/{suit.id}"] {
+      cams.visit(address)
+      lees.visit(address)
+      expect response_lines(cams) == [bare]
+      expect response_lines(lees) == [if is_struck { bare } else { titled }]
+    }
+
+    cams.type("Search the docket", "secret")
+    wait(1s)
+    expect cams.count(css(".filing-title")) == 0
+  })
+}
+
+test "a copy that a clerk prints gives no title that its audience may not read" with test_tabs {
+  set_time_limit(2m)
+  is_struck = each(false, true)
+  play(() => {
+    Cast { suit, pat, lee, .. } = with_a_secret_answered(is_struck)
+    tab = suit.clerk.open_tab("/cases/{suit.id}/filings/2")
+    expect response_lines(tab) == [titled] and print(tab) == [bare]
+    tab.set_printing(true)
+    expect tab.is_visible("The text of Ruling.") and not tab.screen().contains("Secret")
+
+    // A lawyers-only copy never goes to a party.
+    number = suit.file(lee.client, pat.party_id, :lawyers_only, responds_to: 1)
+    tab.visit("/cases/{suit.id}/filings/{number}")
+    expect print(tab) == [if is_struck { bare } else { titled }]
   })
 }

@@ -3,7 +3,7 @@ import fields
 import locale
 import extra/data_table { column }
 import ../../src/docket { DocketRow }
-import ./filing_parts { BylineCell, FilingLink }
+import ./filing_parts { BylineCell, FilingLink, RespondsTo }
 import ./wording { Byline }
 
 // The table sorts and searches by a row's fields, so the byline's words have to be among them.
@@ -16,7 +16,7 @@ pub view DocketPanel(case_id: Text, filings: List<DocketRow>) {
     filings.map(filing => Row { filing, byline: wording.byline(filing.kind, filing.filer_name) })
   live columns = [
     column("filing.number", "No.", width: 72),
-    column("filing.title", "Filing", cell_class: "wrap card-top"),
+    column("filing.title", "Filing", cell_class: "wrap card-top", also_shows: ["filing.responds_to.title"]),
     column("byline.author", "Filed by", cell_class: "wrap", also_shows: ["byline.details"]),
     column("filing.filed_on", "Date", width: 130),
   ]
@@ -32,13 +32,18 @@ pub view DocketPanel(case_id: Text, filings: List<DocketRow>) {
   <data_table.Table table={@table} label="Docket">
     view cell(row, field) {
       match field {
-        "filing.title" => <FilingLink
-          case_id={case_id}
-          number={row.filing.number}
-          title={row.filing.title}
-          audience={row.filing.audience}
-          struck_by={row.filing.struck_by}
-        />
+        "filing.title" => <div class="filing-cell">
+          <FilingLink
+            case_id={case_id}
+            number={row.filing.number}
+            title={row.filing.title}
+            audience={row.filing.audience}
+            struck_by={row.filing.struck_by}
+          />
+          if row.filing.responds_to is some(earlier) {
+            <small><RespondsTo case_id={case_id} earlier={earlier}/></small>
+          }
+        </div>
         "byline.author" => <BylineCell byline={row.byline}/>
         "filing.filed_on" => "{locale.date(row.filing.filed_on)}"
         else => "{@table.cell_text(row, field)}"

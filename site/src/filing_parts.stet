@@ -1,6 +1,7 @@
 // How a filing is named wherever it's listed.
 import icons { Icon }
 import ../../src/filings { Audience }
+import ../../src/model/filing { Reference }
 import ./wording { Byline }
 
 // The title is none if this person may not read the filing.
@@ -18,6 +19,12 @@ pub view FilingLink(case_id: Text, number: Int, title: Text?, audience: Audience
       <span class="badge danger">"Struck by filing {striker}"</span>
     }
   </span>
+}
+
+pub view RespondsTo(case_id: Text, earlier: Reference) {
+  <a class="responds-to" href="/cases/{case_id}/filings/{earlier.number}">
+    {wording.responds_to(earlier)}
+  </a>
 }
 
 pub view AudienceBadge(audience: Audience) {

@@ -37,3 +37,7 @@
   text-align: center;
 }
 .sealed :global(svg) { width: 2.5rem; height: 2.5rem; color: var(--primary-text) }
+
+/* A printed copy may go to a party, so it leaves out titles that its printer can see on screen. */
+@media print { .screen-only { display: none } }
+@media not print { .print-only { display: none } }

@@ -3,7 +3,7 @@ import icons { Icon }
 import ../../src/cases { Heading }
 import ../../src/docket { ShownFiling }
 import ../../src/inbox
-import ./filing_parts { AudienceBadge, BackToCase }
+import ./filing_parts { AudienceBadge, BackToCase, RespondsTo }
 import ./layout { Shell }
 import ./service_views { ServiceList, ServiceText }
 import ./wording
@@ -64,6 +64,12 @@ view Paper(case: Heading, number: Int, shown: ShownFiling) {
     }
     if shown.filing.kind is :court(it) and it.strikes is some(struck) {
       <p class="alert"><a href="/cases/{case.id}/filings/{struck}">"Strikes filing {struck}"</a></p>
+    }
+    if shown.responds_to is some(earlier) {
+      <p class="screen-only"><RespondsTo case_id={case.id} earlier={earlier}/></p>
+    }
+    if shown.printed_responds_to is some(earlier) {
+      <p class="print-only">{wording.responds_to(earlier)}</p>
     }
     if shown.document is some(document) {
       <h1>{document.title}</h1>

@@ -3,7 +3,7 @@ import fields
 import locale
 import extra/data_table { column }
 import ../../src/inbox { ServedCopy }
-import ./filing_parts { BylineCell, FilingLink }
+import ./filing_parts { BylineCell, FilingLink, RespondsTo }
 import ./layout { Shell }
 import ./wording { Byline }
 
@@ -46,15 +46,20 @@ view CopyTable(copies: List<ServedCopy>) {
     view cell(row, field) {
       it = row.filing
       match field {
-        "filing.title" => <div class="row">
-          <FilingLink
-            case_id={it.case_id}
-            number={it.number}
-            title={it.title}
-            audience={it.audience}
-            struck_by={it.struck_by}
-          />
-          if it.is_new { <span class="badge primary">"New"</span> }
+        "filing.title" => <div class="filing-cell">
+          <div class="row">
+            <FilingLink
+              case_id={it.case_id}
+              number={it.number}
+              title={it.title}
+              audience={it.audience}
+              struck_by={it.struck_by}
+            />
+            if it.is_new { <span class="badge primary">"New"</span> }
+          </div>
+          if it.responds_to is some(earlier) {
+            <small><RespondsTo case_id={it.case_id} earlier={earlier}/></small>
+          }
         </div>
         "filing.caption.title" => <div class="two-lines">
           {it.caption.title}<small>{it.caption.number}</small>

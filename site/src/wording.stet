@@ -2,7 +2,7 @@
 import locale
 import ../../src/cases { Standing }
 import ../../src/model/court { Stamp }
-import ../../src/model/filing { Kind, Signature }
+import ../../src/model/filing { Kind, Reference, Signature }
 
 pub fn date_and_time(stamp: Stamp) -> Text { "{locale.date(stamp.day)}, {locale.time(stamp.time)}" }
 
@@ -37,6 +37,11 @@ fn on_behalf(signed: Signature) -> Text {
   if signed.lawyer_id is not none { return "for {signed.party_name}" }
   if signed.signer_name == signed.party_name { return "without a lawyer" }
   "for {signed.party_name}, without a lawyer"
+}
+
+pub fn responds_to(earlier: Reference) -> Text {
+  title = earlier.title else return "Responds to filing {earlier.number}"
+  "Responds to filing {earlier.number}: {title}"
 }
 
 pub table standing_label(standing: Standing) -> Str {

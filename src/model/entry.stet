@@ -64,6 +64,12 @@ pub fn Entry.is_posted_to(self, line: ServiceLine, mailbox: Mailbox) -> Bool {
     and address == mailbox.address
 }
 
+// Whether a printed copy of the response may give this filing's title. Whoever prints it, that copy
+// may be handed to anyone in the response's audience.
+pub fn Entry.may_be_quoted_by(self, response: Filing) -> Bool {
+  @struck_by is none and (@filing.audience is :everyone or response.audience is :lawyers_only)
+}
+
 pub fn Entry.needs_clerk(self) -> Bool {
   @filing.service_list.any(line => @outstanding(line) is not none)
 }

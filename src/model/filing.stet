@@ -16,6 +16,9 @@ pub type Body = Text
 // What a filing says. Even its title can give a secret away, so that's kept here too.
 pub data Document { title: Title, text: Body }
 
+// Names a filing to one reader. The title is none if they may not read it.
+pub data Reference { number: Int, title: Text? }
+
 // Who signed a filing, and for which party. `lawyer_id` is none if the party signed it themselves.
 // The names are copied, so that they stay as entered.
 pub data Signature { party_id: Text, party_name: Text, signer_name: Text, lawyer_id: Text? }
