@@ -213,6 +213,14 @@ pub fn entries(db: State, by: Visit) -> List<(Int, Entry)> {
     .map(((key, found)) => (key.1, found))
 }
 
+// The same, for just those that respond to one filing.
+pub fn responses(db: State, by: Visit, number: Int) -> List<(Int, Entry)> {
+  db.entries.all_with_key(it => it.responding_to, (by.case_id, number))
+    .to_list()
+    .filter(((_, found)) => by.sight_of(found) is not :hidden)
+    .map(((key, found)) => (key.1, found))
+}
+
 pub fn one_entry(db: State, by: Visit, number: Int) -> Entry {
   if db.entries.get((by.case_id, number)) is some(found) and by.sight_of(found) is not :hidden {
     return found

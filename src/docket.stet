@@ -53,6 +53,9 @@ export query list(user: User, now: Now, db: State, case_id: Text) -> List<Docket
 
 pub data ShownDocument { title: Text, text: Text }
 
+// The title is none if this person may not read the response.
+pub data ListedResponse { key number: Int, title: Text?, filed_on: Date, audience: Audience, struck_by: Int? }
+
 // The document is none if this person may not read it. A printed copy says `printed_responds_to`,
 // since it may go to someone who can read less than they can.
 pub data ShownFiling {
@@ -61,6 +64,7 @@ pub data ShownFiling {
   struck_by: Int?,
   responds_to: Reference?,
   printed_responds_to: Reference?,
+  responses: List<ListedResponse>,
   document: ShownDocument?,
   is_new: Bool,
 }
@@ -91,12 +95,21 @@ export query one(user: User, now: Now, db: State, case_id: Text, number: Int) ->
     Reference { number: it.number, title: if may_quote { it.title } else { none } }
   })
 
+  responses = access.responses(db, visit, number).map(((later, response)) => ListedResponse {
+    number: later,
+    title: access.document(db, visit, later)?.title,
+    filed_on: response.filing.filed.day,
+    audience: response.filing.audience,
+    struck_by: response.struck_by,
+  })
+
   ShownFiling {
     filing: entry.filing,
     follow_ups: entry.follow_ups,
     struck_by: entry.struck_by,
     responds_to,
     printed_responds_to,
+    responses,
     document,
     is_new,
   }

@@ -1,6 +1,6 @@
 import tasks
 import test_tabs { BrowserTab, css }
-import server/scenarios { checkpoint, wait }
+import server/scenarios { TestClient, checkpoint, kill, start, wait }
 import ./cases
 import ./clerk_filings { Cast, list_of, on_march_10 }
 import ./docket
@@ -38,6 +38,10 @@ fn with_five_filings() -> Cast {
     suit.court_call(:order("Judge Amari"), title: "Order to produce", responds_to: 1)
   )
   cast
+}
+
+fn responses_to(number: Int, suit: Suit, reader: TestClient) -> List<Int> {
+  reader.send(Server.docket.one(suit.id, number)).responses.map(it => it.number)
 }
 
 const to_the_motion = "Responds to filing 1: Motion to compel"
@@ -96,7 +100,7 @@ test "responses that are sent at once are all entered, even while their filing i
       expect tasks.map_index(3, i => calls[i].send()).all(it => it.status() == 200)
     })
 
-    expect targets(suit) == [none, 1, 1, 1]
+    expect targets(suit) == [none, 1, 1, 1] and responses_to(1, suit, cam.client) == [2, 3, 4]
   })
 }
 
@@ -210,5 +214,97 @@ test "a copy that a clerk prints gives no title that its audience may not read" 
     number = suit.file(lee.client, pat.party_id, :lawyers_only, responds_to: 1)
     tab.visit("/cases/{suit.id}/filings/{number}")
     expect print(tab) == [if is_struck { bare } else { titled }]
+  })
+}
+
+// ## Its responses
+
+test "a filing's page lists its own responses, oldest first, by the day that each was entered"
+    with test_tabs {
+  set_time_limit(2m)
+  restarts = each(false, true)
+  play(() => {
+    Cast { suit, pat, .. } = with_five_filings()
+    wait(24h)
+    if restarts {
+      kill()
+      start([])
+    }
+
+    tab = pat.client.open_tab("/cases/{suit.id}/filings/1")
+    expect tab.texts(css(".responses a")) == ["Opposition", "Objection", "Order to produce"]
+    expect tab.texts(css(".responses small")) == [2, 4, 5].map(it => "Filing {it} · Mar 10, 2027")
+    tab.click("Opposition")
+    expect response_lines(tab) == [to_the_motion] and tab.texts(css(".responses a")) == ["Reply"]
+    tab.click("Reply")
+    expect response_lines(tab) == ["Responds to filing 2: Opposition"]
+    expect not tab.is_visible("Responses")
+  })
+}
+
+test "a filer can respond to their own filing, and another case's responses aren't listed" {
+  play(() => {
+    (Cast { suit, pat, lee, .. }, other) = (with_a_motion_filed(), new_suit("27-CV-2"))
+    _ = other.add_party("Acme")
+    _ = other.clerk.send(other.court_call(:notice))
+    expect other.clerk.send(other.court_call(:notice, responds_to: 1)) == 2
+    expect suit.file(lee.client, pat.party_id, title: "Affidavit") == 2
+    expect suit.file(lee.client, pat.party_id, title: "Supplement", responds_to: 1) == 3
+    expect targets(suit) == [none, none, 1] and responses_to(1, suit, suit.clerk) == [3]
+  })
+}
+
+test "an order in a closed case responds to one filing and strikes another" with test_tabs {
+  play(() => {
+    Cast { suit, pat, lee, .. } = with_a_motion_filed()
+    _ = suit.file(lee.client, pat.party_id)
+    suit.clerk.send(Server.cases.set_closed(suit.id, true))
+    expect suit.clerk.send(suit.court_call(:order("Judge Amari"), strikes: 2, responds_to: 1)) == 3
+    tab = pat.client.open_tab("/cases/{suit.id}/filings/3")
+    expect tab.is_visible("Strikes filing 2")
+    tab.click(to_the_motion)
+    expect tab.is_visible("The text of Motion to compel.") and not tab.screen().contains("Struck")
+    expect tab.texts(css(".responses small")) == ["Filing 3 · Mar 10, 2027"]
+    tab.click("Ruling")
+    tab.click("Strikes filing 2")
+    expect tab.is_visible("Struck by filing 3") and not tab.is_visible("Responses")
+  })
+}
+
+test "a lawyers-only or a struck response is listed without its title, and no list is printed"
+    with test_tabs {
+  set_time_limit(2m)
+  play(() => {
+    Cast { suit, pat, lee, cam, .. } = with_a_motion_filed()
+    _ = suit.file(lee.client, pat.party_id, :lawyers_only, "Secret offer", responds_to: 1)
+    _ = suit.file(cam.client, cam.party_id, title: "Secret slur", responds_to: 1)
+    _ = suit.clerk.send(suit.court_call(:notice, strikes: 3))
+    expect not cam.client.post_call(Server.docket.one(suit.id, 1)).contains("Secret")
+    (cams, nells) = (
+      cam.client.open_tab("/cases/{suit.id}/filings/1"),
+      suit.clerk.open_tab("/cases/{suit.id}/filings/1"),
+    )
+    expect cams.texts(css(".responses a")) == ["Title withheld", "Title withheld"]
+    expect cams.texts(css(".responses .badge")) == ["Lawyers only", "Struck by filing 4"]
+    expect nells.texts(css(".responses a")) == ["Secret offer", "Secret slur"]
+    nells.set_printing(true)
+    expect nells.is_visible("The text of Motion to compel.")
+      and not nells.screen().contains("Secret")
+  })
+}
+
+test "a lawyer who has left learns nothing of a filing that wasn't served on them, but its number" {
+  play(() => {
+    (Cast { suit, pat, lee, cam, .. }, max) = (with_a_motion_filed(), enrolled("max"))
+    leaving = suit.appoint(max, cam.party_id, march_term(10))
+    _ = suit.file(max.client, cam.party_id, title: "Opposition", responds_to: 1)
+    _ = suit.file(lee.client, pat.party_id, title: "Reply", responds_to: 2)
+    suit.set_term(leaving, march_term(10, 11))
+    wait(24h)
+    _ = suit.file(lee.client, pat.party_id, title: "Further reply", responds_to: 2)
+    expect responses_to(2, suit, max.client) == [3] and responses_to(2, suit, lee.client) == [3, 4]
+    expect max.client.send(Server.docket.one(suit.id, 2)).responds_to?.number == 1
+    expect not max.client.post_call(Server.docket.one(suit.id, 2)).contains("compel")
+    expect not max.client.post_call(Server.docket.list(suit.id)).contains("compel")
   })
 }

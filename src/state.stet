@@ -42,11 +42,13 @@ pub type EntryKey = (Text, Int)
 pub data EntryIndexes {
   needing_clerk: store.Index<Moment>,
   filed: store.Index<(Text, Text, Date)>,  // by case, filer and day
+  responding_to: store.Index<EntryKey>,
 }
 
 pub EntryIndexes is store.Indexes<EntryKey, Entry> {
   fn add_keys(edit self, key: EntryKey, saved: Entry) {
     @filed.add((key.0, saved.filing.filer_id, saved.filing.filed.day))
+    if saved.filing.responds_to is some(number) { @responding_to.add((key.0, number)) }
     if saved.needs_clerk() { @needing_clerk.add(saved.filing.filed.moment) }
   }
 }

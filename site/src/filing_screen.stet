@@ -1,9 +1,10 @@
 // One filing, set out as a court paper, beside its service list.
 import icons { Icon }
+import locale
 import ../../src/cases { Heading }
-import ../../src/docket { ShownFiling }
+import ../../src/docket { ListedResponse, ShownFiling }
 import ../../src/inbox
-import ./filing_parts { AudienceBadge, BackToCase, RespondsTo }
+import ./filing_parts { AudienceBadge, BackToCase, FilingLink, RespondsTo }
 import ./layout { Shell }
 import ./service_views { ServiceList, ServiceText }
 import ./wording
@@ -42,6 +43,7 @@ view FilingScreen(id: Text, number: Int) at "/cases/{id}/filings/{number}" in Sh
         <ServiceList lines={@shown.filing.service_list}/>
       </div>
       if not @shown.follow_ups.is_empty() { <FollowUps shown={@shown}/> }
+      if not @shown.responses.is_empty() { <Responses case_id={id} responses={@shown.responses}/> }
     </aside>
   </div>
 }
@@ -129,6 +131,28 @@ view FollowUps(shown: ShownFiling) {
               }
             </p>
             <small>"{it.clerk} · {wording.date_and_time(it.made)}"</small>
+          </div>
+        </li>
+      }
+    </ul>
+  </div>
+}
+
+view Responses(case_id: Text, responses: List<ListedResponse>) {
+  <div class="card stack responses screen-only">
+    <h2>"Responses"</h2>
+    <ul class="list">
+      for it in responses {
+        <li>
+          <div>
+            <FilingLink
+              case_id={case_id}
+              number={it.number}
+              title={it.title}
+              audience={it.audience}
+              struck_by={it.struck_by}
+            />
+            <small>"Filing {it.number} · {locale.date(it.filed_on)}"</small>
           </div>
         </li>
       }
