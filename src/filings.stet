@@ -19,7 +19,13 @@ pub type Body = filing.Body
 // flood before it makes the desk too long to load.
 const max_daily_filings = 100
 
-pub data NewFiling { party_id: Text, responds_to: Int?, audience: Audience, title: Title, text: Body }
+pub data NewFiling {
+  party_id: Text,
+  responds_to: Int?,
+  audience: Audience,
+  title: Title,
+  text: Body,
+}
 
 // The service list that a filing would get if it were entered now.
 export query preview(

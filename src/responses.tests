@@ -2,7 +2,7 @@ import tasks
 import test_tabs { BrowserTab, css }
 import server/scenarios { TestClient, checkpoint, kill, start, wait }
 import ./cases
-import ./clerk_filings { Cast, list_of, on_march_10 }
+import ./clerk_filings { Cast, fill_in_document, list_of, on_march_10 }
 import ./docket
 import ./inbox
 import ./main { play }
@@ -306,5 +306,93 @@ test "a lawyer who has left learns nothing of a filing that wasn't served on the
     expect max.client.send(Server.docket.one(suit.id, 2)).responds_to?.number == 1
     expect not max.client.post_call(Server.docket.one(suit.id, 2)).contains("compel")
     expect not max.client.post_call(Server.docket.list(suit.id)).contains("compel")
+  })
+}
+
+// ## Picking it on the form
+
+const picker = "Filing that it responds to, if any"
+
+fn pick(tab: BrowserTab, typed: Str, label: Str) {
+  tab.type(picker, typed)
+  tab.click(label)
+}
+
+fn file_from_form(tab: BrowserTab, title: Str) {
+  tab.type("Title", title)
+  tab.type("Text", "As follows.")
+  tab.click("File and serve")
+}
+
+test "a party picks a filing by its title or its number, even one that they can't read, or none"
+    with test_tabs {
+  set_time_limit(2m)
+  play(() => {
+    Cast { suit, pat, lee, cam, .. } = with_a_motion_filed()
+    _ = suit.file(lee.client, pat.party_id, :lawyers_only, "Secret")
+    form = "/cases/{suit.id}/new-filing"
+    tab = cam.client.open_tab(form)
+    pick(tab, "compel", "1. Motion to compel")
+    file_from_form(tab, "Opposition")
+    expect response_lines(tab) == [to_the_motion]
+
+    tab.visit(form)
+    pick(tab, "2", "2. Title withheld")
+    file_from_form(tab, "Request")
+    expect response_lines(tab) == ["Responds to filing 2"]
+
+    tab.visit(form)
+    tab.type(picker, "5")
+    file_from_form(tab, "Affidavit")
+    expect tab.has_text(css(".field-error"), "Choose one of the options.")
+    tab.type(picker, "")
+    file_from_form(tab, "Affidavit")
+    expect tab.is_visible("Filing 5") and response_lines(tab).is_empty()
+    expect targets(suit) == [none, none, 1, 2, none]
+  })
+}
+
+test "a clerk picks one for a paper, and for a notice that also strikes" with test_tabs {
+  set_time_limit(2m)
+  play(() => {
+    suit = with_a_motion_filed().suit
+    tab = suit.clerk.open_tab("/cases/{suit.id}/new-paper")
+    tab.type("On behalf of", "Bo")
+    pick(tab, "1", "1. Motion to compel")
+    fill_in_document(tab)
+    tab.click("Enter and serve")
+    tab.click("Strike this filing")
+    tab.type("Kind", "Notice")
+    pick(tab, "motion", "1. Motion to compel")
+    fill_in_document(tab)
+    tab.click("Enter and serve")
+    expect tab.is_visible("Strikes filing 2") and targets(suit) == [none, 1, 1]
+  })
+}
+
+// Stet can't put a pick back, so it quotes the typing instead (stet doc WEB.typing).
+test "a reload keeps what was typed, and never refills the form without its pick" with test_tabs {
+  is_picked = each(false, true)
+  play(() => {
+    Cast { suit, cam, .. } = with_a_motion_filed()
+    tab = cam.client.open_tab("/cases/{suit.id}/new-filing")
+    tab.type("Text", "As follows.")
+    if is_picked { pick(tab, "compel", "1. Motion to compel") }
+    wait(5s)
+    tab.reload()
+    wait(5s)
+    expect tab.value("Text") == if is_picked { "" } else { "As follows." }
+    expect tab.screen().contains("As follows.") and tab.value(picker) == ""
+  })
+}
+
+test "a filing can be picked by its number, however many newer ones match it too" with test_tabs {
+  set_time_limit(2m)
+  play(() => {
+    Cast { suit, pat, lee, cam, .. } = with_a_motion_filed()
+    for _ in 0..51 { _ = suit.file(lee.client, pat.party_id, title: "Exhibit 1") }
+    tab = cam.client.open_tab("/cases/{suit.id}/new-filing")
+    tab.type(picker, "1")
+    expect tab.texts(css("[role=option]"))[..2] == ["1. Motion to compel", "52. Exhibit 1"]
   })
 }

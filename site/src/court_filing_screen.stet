@@ -1,14 +1,13 @@
 // A clerk's form for an order or a notice, beside the service list that it would get.
 import calls
 import router
-import text_search
-import widgets/combobox { Option }
+import widgets/combobox
 import widgets/toasts
 import ../../src/cases
 import ../../src/clerk_filings { NewCourtFiling }
 import ../../src/docket { DocketRow }
 import ../../src/filings { Audience }
-import ./filing_fields { AudienceChoice, DocumentFields, ListPreview }
+import ./filing_fields { AudienceChoice, DocumentFields, ListPreview, RespondsToField, matching, option_for }
 import ./filing_parts { BackToCase }
 import ./forms { Field }
 import ./layout { Shell }
@@ -36,6 +35,7 @@ view CourtFilingScreen(id: Text, strikes: Int? = none) at "/cases/{id}/new-order
     // allow(unchecked-edit): this only adds a filing, and replaces nothing.
     <form key="{id} {strikes else 0}" on.submit={await enter(form)}>
       <KindFields/>
+      <RespondsToField case_id={id}/>
       <StrikeField earlier={@earlier} initial={strikes}/>
       <DocumentFields example_title="Scheduling order"/>
       <AudienceChoice on.choose={@audience = value}/>
@@ -67,20 +67,6 @@ view KindFields() {
   </div>
 }
 
-const max_options = 50
-
-fn option_for(filing: DocketRow) -> Option {
-  Option { value: "{filing.number}", label: "{filing.number}. {filing.title else ""}" }
-}
-
-// Gives the newest first.
-fn strikable(earlier: [DocketRow], typed: Str) -> List<Option> {
-  standing = earlier.filter(it => it.struck_by is none).reversed()
-  var options = standing.map(option_for).filter(it => text_search.contains(it.label, typed))
-  options.truncate(max_options)
-  options
-}
-
 view StrikeField(earlier: List<DocketRow>, initial: Int?) {
   var typed = ""
 
@@ -89,7 +75,7 @@ view StrikeField(earlier: List<DocketRow>, initial: Int?) {
     <combobox.SearchableSelect
       id="strikes"
       name="strikes"
-      options={strikable(earlier, @typed)}
+      options={matching(earlier.filter(it => it.struck_by is none), @typed)}
       initial={earlier.first_where(it => it.number == initial).map(option_for)}
       placeholder="Search by number or title"
       on.search={@typed = value}

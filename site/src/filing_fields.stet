@@ -1,4 +1,7 @@
 // The parts that a lawyer's form for a filing shares with a clerk's.
+import text_search
+import widgets/combobox { Option }
+import ../../src/docket { DocketRow }
 import ../../src/filings { Audience }
 import ../../src/model/service { ServiceLine }
 import ./forms { Field }
@@ -8,6 +11,43 @@ pub view DocumentFields(example_title: Str) {
   <Field label="Title" name="title" placeholder={example_title} required autocomplete="off"/>
   <div class="field">
     <label>"Text" <textarea name="text" required style.min-height="14rem"></textarea></label>
+  </div>
+}
+
+const max_options = 50
+
+pub fn option_for(filing: DocketRow) -> Option {
+  Option { value: "{filing.number}", label: "{filing.number}. {filing.title else "Title withheld"}" }
+}
+
+// Gives the newest first.
+pub fn matching(earlier: [DocketRow], typed: Str) -> List<Option> {
+  var options = earlier.reversed().map(option_for).filter(it => text_search.contains(it.label, typed))
+  options.truncate(max_options)
+  options
+}
+
+// On a long docket, newer filings that have a 1 in them would crowd out filing 1 itself.
+fn numbered_first(earlier: [DocketRow], typed: Str) -> List<Option> {
+  number = typed.cut('.').0.trim().to_int()
+  numbered = earlier.filter(it => it.number == number).map(option_for)
+  numbered + matching(earlier, typed).filter(it => not numbered.has(it))
+}
+
+pub view RespondsToField(case_id: Text) {
+  // This isn't awaited, so that a long docket doesn't hold up the form.
+  live earlier = Server.docket.list(case_id)
+  var typed = ""
+
+  <div class="field">
+    <label for="responds-to">"Filing that it responds to, if any"</label>
+    <combobox.SearchableSelect
+      id="responds-to"
+      name="responds_to"
+      options={@earlier.map(rows => numbered_first(rows, @typed))}
+      placeholder="Search by number or title"
+      on.search={@typed = value}
+    />
   </div>
 }
 

@@ -4,7 +4,7 @@ import router
 import widgets/toasts
 import ../../src/cases
 import ../../src/filings { Audience, Body, NewFiling, Title }
-import ./filing_fields { AudienceChoice, DocumentFields, ListPreview }
+import ./filing_fields { AudienceChoice, DocumentFields, ListPreview, RespondsToField }
 import ./filing_parts { BackToCase }
 import ./layout { Shell }
 
@@ -35,6 +35,7 @@ view NewFilingScreen(id: Text) at "/cases/{id}/new-filing" in Shell {
           for party in @case.may_file_for { <option value={party.id}>{party.name}</option> }
         </select>
       </label>
+      <RespondsToField case_id={id}/>
       <DocumentFields example_title="Motion to extend time"/>
       if @case.standing is :counsel {
         <AudienceChoice is_for_lawyer={true} on.choose={@audience = value}/>

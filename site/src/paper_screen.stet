@@ -5,7 +5,7 @@ import widgets/toasts
 import ../../src/cases
 import ../../src/clerk_filings { NewPaper, Signers }
 import ../../src/filings { Audience }
-import ./filing_fields { AudienceChoice, DocumentFields, ListPreview }
+import ./filing_fields { AudienceChoice, DocumentFields, ListPreview, RespondsToField }
 import ./filing_parts { BackToCase }
 import ./forms { Field }
 import ./layout { Shell }
@@ -41,6 +41,7 @@ view PaperScreen(id: Text) at "/cases/{id}/new-paper" in Shell {
         hint="Today, or up to 30 days before."
         required
       />
+      <RespondsToField case_id={id}/>
       <DocumentFields example_title="Answer"/>
       <AudienceChoice on.choose={@audience = value}/>
       <div class="spread">
