@@ -215,7 +215,8 @@ pub fn entries(db: State, by: Visit) -> List<(Int, Entry)> {
 
 // The same, for just those that respond to one filing.
 pub fn responses(db: State, by: Visit, number: Int) -> List<(Int, Entry)> {
-  db.entries.all_with_key(it => it.responding_to, (by.case_id, number))
+  db.entries
+    .all_with_key(it => it.responding_to, (by.case_id, number))
     .to_list()
     .filter(((_, found)) => by.sight_of(found) is not :hidden)
     .map(((key, found)) => (key.1, found))

@@ -12,6 +12,7 @@ import ./scenes { Lawyer, Suit, contested_suit, enrolled, new_suit }
 import ./parties
 import ./filings
 import ./clerk_filings
+import ./docket
 
 // This fails if a user can see or change what's another's, or use what's only for staff. It finds
 // each export by itself. If the app is meant to share
@@ -67,12 +68,17 @@ fn file_secretly(
   lee: Lawyer,
   party_id: Str,
   outsiders: [TestClient],
+  responds_to: Int? = none,
 ) {
   _ = worlds.secretly_either(
     owner: lee.client,
     outsiders: outsiders,
-    () => lee.client.post_call(suit.filing_call(lee.client, party_id, :lawyers_only, "Offer")),
-    () => lee.client.post_call(suit.filing_call(lee.client, party_id, :lawyers_only, "Ultimatum")),
+    () => lee.client.post_call(
+      suit.filing_call(lee.client, party_id, :lawyers_only, "Offer", responds_to)
+    ),
+    () => lee.client.post_call(
+      suit.filing_call(lee.client, party_id, :lawyers_only, "Ultimatum", responds_to)
+    ),
   )
 }
 
@@ -144,6 +150,21 @@ test "no route tells its signer, a party or a lawyer what a struck filing said" 
   })
 }
 
+// The secret is filing 2. It responds to filing 1, and filing 3 responds to it.
+test "no route tells a party a title through a response, or through a list of them" with scenarios {
+  set_time_limit(5m)
+  two_worlds.run(play, worlds => {
+    (suit, pat, lee, dee) = contested_suit()
+    _ = suit.file(dee.client, dee.party_id)
+    outsiders = [copy dee.client]
+    file_secretly(edit worlds, suit, lee, pat.party_id, outsiders, responds_to: 1)
+    _ = suit.file(lee.client, pat.party_id, responds_to: 2)
+    for number in 1..=3 { _ = dee.client.send(Server.docket.one(suit.id, number)) }
+    try_to_appoint(dee.client, suit.id, dee.party_id, lee.id)
+    try_previews(dee.client, suit.id, dee.party_id)
+  })
+}
+
 // two_worlds can't make up this call by itself.
 fn try_to_appoint(outsider: TestClient, case_id: Str, party_id: Str, lawyer_id: Str) {
   appointment = Appointment { lawyer_id, term: march_term(1) }
@@ -172,7 +193,7 @@ fn set_up_users(name: Str) -> Customer {
   _ = suit.appoint(lawyer, client_id)
   _ = suit.file(party.client, party.party_id, title: name)
   _ = suit.file(lawyer.client, client_id, :everyone, name)
-  _ = suit.file(lawyer.client, client_id, :lawyers_only, name)
+  _ = suit.file(lawyer.client, client_id, :lawyers_only, name, responds_to: 1)
   (signed_out, admin) = (joined("old-{name}"), signed_in("admin"))
   expect signed_out.post("/_calls/sign_out", "").status() == 204
   ((clerk, _), (leaver, leaver_id)) =

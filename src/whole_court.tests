@@ -12,6 +12,7 @@ import ./filings
 import ./follow_ups { open_tasks }
 import ./inbox
 import ./main { play }
+import ./model/filing { Reference }
 import ./model/party { march, march_term }
 import ./model/service { Service }
 import ./parties { AddressChange }
@@ -37,6 +38,7 @@ data Paper {
   issued: List<Route>,
   latest: List<Delivery>,
   served_on: List<Who>,
+  responds_to: Int?,
   struck_by: Int? = none,
 }
 
@@ -86,17 +88,27 @@ fn Route.accounts_in(self) -> List<Who> {
   if self is :accounts(all) { all } else { [] }
 }
 
-fn Model.issue(edit self, filer: Who?, is_secret: Bool) {
+fn Model.issue(edit self, filer: Who?, is_secret: Bool, responds_to: Int?) {
   issued = Client.all.map(it => @route_to(it, is_secret))
   served_on = issued.flat_map(it => it.accounts_in())
   latest = issued.map(route => Delivery { route, day: @today })
-  @papers.push(Paper { filer, is_secret, issued, latest, served_on })
+  @papers.push(Paper { filer, is_secret, issued, latest, served_on, responds_to })
   @mail(@papers.size, served_on)
 }
 
 fn Model.may_file(self, filer: Who, client: Client, is_secret: Bool) -> Bool {
   if filer is not :pat { return @counsel_for(client).has(filer) }
   client is :pat and @is_pat_linked and @counsel_for(:pat).is_empty() and not is_secret
+}
+
+fn Model.may_respond_to(self, number: Int?) -> Bool {
+  number.map(it => 1 <= it <= @papers.size) else true
+}
+
+// Gives what a filing responds to, with the title that's on this reader's docket, if any.
+fn Model.reference_in(self, number: Int, docket: [(Int, Text?)]) -> Reference? {
+  earlier = try @papers[number - 1].responds_to
+  Reference { number: earlier, title: docket.first_where(it => it.0 == earlier)?.1 }
 }
 
 // Gives the numbers and titles that they see, or none if they can't see the case.
@@ -159,6 +171,7 @@ data World {
   party_ids: List<Text>,
   since: Checkpoint,
   model: Model = Model {},
+  responds_to: Int? = none,  // What this step's filings respond to, which may not exist.
 }
 
 fn new_world() -> World {
@@ -211,12 +224,24 @@ fn World.file(edit self, filer: Who, client: Client, is_secret: Bool) {
   number = @model.papers.size + 1
   audience = audience_for(is_secret)
   reply = @clients[Int(filer)].post_call(
-    @suit.filing_call(@clients[Int(filer)], @party_ids[Int(client)], audience, "No. {number}")
+    @suit.filing_call(
+      @clients[Int(filer)],
+      @party_ids[Int(client)],
+      audience,
+      "No. {number}",
+      @responds_to,
+    )
   )
 
   is_allowed = @model.may_file(filer, client, is_secret) and not @model.disabled.has(filer)
-  expect if is_allowed { reply.status() == 200 } else { reply.status() is 401 | 403 | 404 }
-  if is_allowed { @model.issue(filer, is_secret) }
+  if not is_allowed {
+    expect reply.status() is 401 | 403 | 404
+    return
+  }
+
+  is_valid = @model.may_respond_to(@responds_to)
+  expect reply.status() == if is_valid { 200 } else { 400 }
+  if is_valid { @model.issue(filer, is_secret, @responds_to) }
 }
 
 // Has `by` send a clerk's call, or else the suit's own clerk, and returns whether it's entered.
@@ -233,9 +258,10 @@ fn World.enter(
     return false
   }
 
-  expect reply.status() == if is_valid { 200 } else { 400 }
-  if is_valid { @model.issue(none, is_secret) }
-  is_valid
+  is_entered = is_valid and @model.may_respond_to(@responds_to)
+  expect reply.status() == if is_entered { 200 } else { 400 }
+  if is_entered { @model.issue(none, is_secret, @responds_to) }
+  is_entered
 }
 
 fn World.enter_order(edit self, by: Who?, is_secret: Bool, strikes: Int?) {
@@ -245,6 +271,7 @@ fn World.enter_order(edit self, by: Who?, is_secret: Bool, strikes: Int?) {
     audience_for(is_secret),
     "No. {number}",
     strikes,
+    @responds_to,
   )
   target = strikes else {
     _ = @enter(by, call, is_secret, is_valid: true)
@@ -264,6 +291,7 @@ fn World.enter_paper(edit self, by: Who?, client: Client, signer: Who?, day: Int
     march(day),
     audience_for(is_secret),
     "No. {@model.papers.size + 1}",
+    @responds_to,
   )
   acting = @model.spells.filter(it => it.client == client and it.starts <= day < it.stops)
   may_sign = if signer is some(who) {
@@ -357,6 +385,15 @@ fn World.change_address(edit self, edit rng: random.Rng) {
   }
 }
 
+fn World.choose_what_to_answer(edit self, edit rng: random.Rng) {
+  size = @model.papers.size
+  @responds_to = match rng.below(20) {
+    0 => [0, size + 1][rng.below(2)]
+    1..=12 if size > 0 => 1 + rng.below(size)
+    else => none
+  }
+}
+
 fn World.take_a_step(edit self, edit rng: random.Rng) {
   (who, client) = (Who.all[rng.below(3)], Client.all[rng.below(2)])
   starts = max(1, @model.today + 1 - rng.below(4))
@@ -447,6 +484,15 @@ fn World.expect_clerks_powers(self, clerk: TestClient, is_neutral: Bool) {
   }
 }
 
+// The page lists just the responses that are on this reader's docket, with the same titles.
+fn World.expect_responses(self, reader: TestClient, number: Int, docket: [(Int, Text?)]) {
+  if not docket.any(it => it.0 == number) { return }
+  shown = reader.send(Server.docket.one(@suit.id, number))
+  expect shown.responds_to == @model.reference_in(number, docket)
+  expect shown.responses.map(it => (it.number, it.title))
+    == docket.filter(it => @model.papers[it.0 - 1].responds_to == number)
+}
+
 fn World.expect_agreement(self) {
   wait(5s)  // The mail goes out meanwhile.
   for reader in Who.all {
@@ -455,7 +501,10 @@ fn World.expect_agreement(self) {
     if @model.disabled.has(reader) { continue }
     (them, rows) = (@clients[Int(reader)], @model.docket_for(reader))
     if rows is some(expected) {
-      expect them.send(Server.docket.list(@suit.id)).map(it => (it.number, it.title)) == expected
+      listed = them.send(Server.docket.list(@suit.id))
+      expect listed.map(it => (it.number, it.title)) == expected
+      expect listed.all(it => it.responds_to == @model.reference_in(it.number, expected))
+      if @responds_to is some(number) { @expect_responses(them, number, expected) }
     } else {
       expect them.send(Server.docket.list(@suit.id)) fails e and e.kind is :not_found
     }
@@ -467,8 +516,9 @@ fn World.expect_agreement(self) {
       @model.papers[number - 1].served_on.has(reader) and @model.papers[number - 1].filer != reader
     })
 
-    expect them.send(Server.inbox.list()).map(it => (it.number, it.title)).sorted_by(it => it.0)
-      == copies
+    served = them.send(Server.inbox.list())
+    expect served.map(it => (it.number, it.title)).sorted_by(it => it.0) == copies
+    expect served.all(it => it.responds_to == @model.reference_in(it.number, rows else []))
   }
 
   expect @suit.clerk.send(Server.docket.list(@suit.id)).map(it => it.struck_by)
@@ -486,6 +536,7 @@ test "the server agrees with a plain model of the court" (seed: u32) with scenar
   play(() => {
     var world = new_world(), rng = random.new(seed)
     for _ in 0..48 {
+      world.choose_what_to_answer(edit rng)
       match mix {
         :general => world.take_a_step(edit rng)
         :postal => world.take_a_postal_step(edit rng)
@@ -495,10 +546,11 @@ test "the server agrees with a plain model of the court" (seed: u32) with scenar
       world.expect_agreement()
     }
 
-    // Every list is still the one that the model issued.
+    // Every list is still the one that the model issued, and each filing responds to what it did.
     for i, paper in world.model.papers {
       shown = world.suit.clerk.send(Server.docket.one(world.suit.id, i + 1))
       expect shown.filing.service_list.map(it => world.route_of(it.service)) == paper.issued
+      expect shown.filing.responds_to == paper.responds_to
     }
   })
 }
