@@ -1,3 +1,5 @@
+import bytes
+import codec
 import ./court { Court }
 import ./filing { Signature }
 import ./party { march }
@@ -45,4 +47,16 @@ test "marking a copy as posted doesn't clear a flag" {
 test "an excuse clears only its own party's flag" {
   expect left_after([:excused("Ruled.")]) is none
   expect left_after([:excused("Ruled.")], party_id: "pat") == :flagged(:no_address)
+}
+
+test "an entry that was saved before there were responses opens as it was, and responds to nothing" {
+  // That release wrote these bytes for the entry below.
+  row = codec.from_base64(
+    "g4l6p6Q5xKEEzzBL3enfofNCQ3nBEOFGUnVsZWQug8bBssXYxh4AQNeymWgGGY5RAENkZWXghwAAggdQO3RM3E4EtLPJAoPG"
+      + "wbLF2MYeAEDXsploBhmOUQDBe1uE6AHXfKXLofNDUGF04ENQYXRDcGF0Q1BhdKEE6AHkSbuIofNDRGVlwIyiwd3zwO31Q2Rl"
+      + "ZcAADkNwYXQ="
+  ) else panic("that's base64")
+  opened = bytes.read_row<Entry>(row) else panic("it should open")
+  expect opened == flagged_entry([("dee", :excused("Ruled."))])
+    and opened.filing.responds_to is none
 }
