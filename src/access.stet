@@ -194,6 +194,10 @@ fn Visit.sight_of(self, found: Entry) -> Sight {
 
 // The entries that the visitor may know of, in order, with their numbers.
 pub fn entries(db: State, by: Visit) -> List<(Int, Entry)> {
+  claim every it in result {
+    db.entries.get((by.case_id, it.0)) is some(found) and identical(it.1, found)
+  }
+
   claim every number: Int {
     if db.entries.get((by.case_id, number)) is some(found)
         and plain.may_read(by.case, found, by.account_id, by.is_clerk, by.today) {
@@ -215,9 +219,26 @@ pub fn entries(db: State, by: Visit) -> List<(Int, Entry)> {
 
 // The same, for just those that respond to one filing.
 pub fn responses(db: State, by: Visit, number: Int) -> List<(Int, Entry)> {
-  db.entries
-    .all_with_key(it => it.responding_to, (by.case_id, number))
-    .to_list()
+  claim every it in result {
+    db.entries.get((by.case_id, it.0))?.filing.responds_to == number
+  }
+
+  claim every later: Int {
+    if db.entries.get((by.case_id, later)) is some(found)
+        and found.filing.responds_to == number
+        and plain.may_read(by.case, found, by.account_id, by.is_clerk, by.today) {
+      any it in result { it.0 == later }
+    }
+  }
+
+  rows = db.entries.all_with_key(it => it.responding_to, (by.case_id, number)).to_list()
+  prove every later: Int {
+    if db.entries.get((by.case_id, later)) is some(found) and found.filing.responds_to == number {
+      any row in rows { row.0.1 == later and identical(row.1, found) }
+    }
+  }
+
+  rows
     .filter(((_, found)) => by.sight_of(found) is not :hidden)
     .map(((key, found)) => (key.1, found))
 }

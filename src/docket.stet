@@ -6,6 +6,7 @@ import server/private_rows { Private }
 import ./access
 import ./model/entry { FollowUp }
 import ./model/filing { Document, Filing, Kind, Reference }
+import ./model/plain
 import ./model/service { Audience }
 import ./privacy
 import ./state { State }
@@ -31,6 +32,12 @@ export query list(user: User, now: Now, db: State, case_id: Text) -> List<Docket
     }
   }
 
+  claim if succeeds {
+    every row in result {
+      is_true_reference(db, user, now, case_id, row.number, row.responds_to)
+    }
+  }
+
   // It lists every filing that they may read now.
   claim every number: Int {
     if privacy.may_read_now(db, user, now, case_id, number) {
@@ -51,10 +58,31 @@ export query list(user: User, now: Now, db: State, case_id: Text) -> List<Docket
   })
 }
 
+// It's what that filing responds to, with a title just when the user may read that now.
+spec fn is_true_reference(
+  db: State,
+  user: User,
+  now: Now,
+  case_id: Text,
+  number: Int,
+  shown: Reference?,
+) -> Bool {
+  shown?.number == db.entries.get((case_id, number))?.filing.responds_to
+    and if shown is some(it) {
+      (it.title is not none) == privacy.may_read_now(db, user, now, case_id, it.number)
+    }
+}
+
 pub data ShownDocument { title: Text, text: Text }
 
 // The title is none if this person may not read the response.
-pub data ListedResponse { key number: Int, title: Text?, filed_on: Date, audience: Audience, struck_by: Int? }
+pub data ListedResponse {
+  key number: Int,
+  title: Text?,
+  filed_on: Date,
+  audience: Audience,
+  struck_by: Int?,
+}
 
 // The document is none if this person may not read it. A printed copy says `printed_responds_to`,
 // since it may go to someone who can read less than they can.
@@ -80,6 +108,43 @@ export query one(user: User, now: Now, db: State, case_id: Text, number: Int) ->
 
   // The list that it shows is the one that was issued.
   claim if succeeds { db.entries.get((case_id, number))?.filing == result.filing }
+
+  claim if succeeds {
+    is_true_reference(db, user, now, case_id, number, result.responds_to)
+  }
+
+  // It lists as responses only filings that respond to it, and every one that they may read now.
+  claim if succeeds {
+    every it in result.responses {
+      db.entries.get((case_id, it.number))?.filing.responds_to == number
+        and (it.title is not none) == privacy.may_read_now(db, user, now, case_id, it.number)
+    }
+  }
+
+  claim if succeeds {
+    every later: Int {
+      if db.entries.get((case_id, later))?.filing.responds_to == number
+          and privacy.may_read_now(db, user, now, case_id, later) {
+        any it in result.responses { it.number == later }
+      }
+    }
+  }
+
+  // A party who may be given the printed copy learns no title from it that they may not read.
+  claim if succeeds and result.printed_responds_to is some(printed) and printed.title is not none {
+    every other: User {
+      if db.cases.get(case_id) is some(case)
+          and plain.is_party(case, other.id)
+          and privacy.may_read_now(db, other, now, case_id, number) {
+        privacy.may_read_now(db, other, now, case_id, printed.number)
+      }
+    }
+  }
+
+  // Nor does anyone learn a struck filing's title from it.
+  claim if succeeds and result.printed_responds_to is some(printed) and printed.title is not none {
+    db.entries.get((case_id, printed.number)) is some(found) and not plain.is_struck(found)
+  }
 
   visit = access.visit(db, user, now, case_id)
   entry = access.one_entry(db, visit, number)

@@ -150,7 +150,16 @@ pub fn Suit.paper_call(
   title: Title = "Answer",
   responds_to: Int? = none,
 ) -> ExportCall<Int> {
-  new = NewPaper { party_id, lawyer_id, received, responds_to, audience, title, text: "The text of {title}." }
+  new = NewPaper {
+    party_id,
+    lawyer_id,
+    received,
+    responds_to,
+    audience,
+    title,
+    text: "The text of {title}.",
+  }
+
   Server.clerk_filings.enter_paper(@id, @clerks_list(audience), new)
 }
 

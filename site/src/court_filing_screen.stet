@@ -7,7 +7,9 @@ import ../../src/cases
 import ../../src/clerk_filings { NewCourtFiling }
 import ../../src/docket { DocketRow }
 import ../../src/filings { Audience }
-import ./filing_fields { AudienceChoice, DocumentFields, ListPreview, RespondsToField, matching, option_for }
+import ./filing_fields {
+  AudienceChoice, DocumentFields, ListPreview, RespondsToField, matching, option_for,
+}
 import ./filing_parts { BackToCase }
 import ./forms { Field }
 import ./layout { Shell }

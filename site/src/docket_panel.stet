@@ -16,7 +16,9 @@ pub view DocketPanel(case_id: Text, filings: List<DocketRow>) {
     filings.map(filing => Row { filing, byline: wording.byline(filing.kind, filing.filer_name) })
   live columns = [
     column("filing.number", "No.", width: 72),
-    column("filing.title", "Filing", cell_class: "wrap card-top", also_shows: ["filing.responds_to.title"]),
+    column("filing.title", "Filing", cell_class: "wrap card-top", also_shows: [
+      "filing.responds_to.title",
+    ]),
     column("byline.author", "Filed by", cell_class: "wrap", also_shows: ["byline.details"]),
     column("filing.filed_on", "Date", width: 130),
   ]

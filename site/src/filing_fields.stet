@@ -17,12 +17,16 @@ pub view DocumentFields(example_title: Str) {
 const max_options = 50
 
 pub fn option_for(filing: DocketRow) -> Option {
-  Option { value: "{filing.number}", label: "{filing.number}. {filing.title else "Title withheld"}" }
+  Option {
+    value: "{filing.number}",
+    label: "{filing.number}. {filing.title else "Title withheld"}",
+  }
 }
 
 // Gives the newest first.
 pub fn matching(earlier: [DocketRow], typed: Str) -> List<Option> {
-  var options = earlier.reversed().map(option_for).filter(it => text_search.contains(it.label, typed))
+  var options =
+    earlier.reversed().map(option_for).filter(it => text_search.contains(it.label, typed))
   options.truncate(max_options)
   options
 }
