@@ -20,6 +20,14 @@ Open http://127.0.0.1:8081, and sign in as that chief clerk. Mail is printed ins
 
 A chief clerk appoints other clerks, and can demote or disable another chief.
 
+**A party can't be dismissed from a case,** even by an order. Once a service list has named them, they're on every later one.
+
+## Responding to a filing
+
+Whoever enters a filing can pick one earlier filing that it responds to, by its number or title. The docket, the inbox, its page and its printed copy then say so, and the earlier filing's page lists its responses. That choice can't be changed.
+
+Someone who may not read the earlier filing sees just its number. A printed copy may be posted to a party, so it gives just the number of a struck filing, and of a lawyers-only one unless the copy is for lawyers only too. The list of responses isn't printed. **The app can't stop a filer from quoting such a filing in their own title or text.**
+
 ## Striking a filing
 
 A clerk opens the filing, chooses **Strike this filing**, and enters an order or a notice for everyone. The filing keeps its number and its list, and from then on its title and text open only to the case's clerks.
@@ -53,9 +61,11 @@ Nor can it stop them from reading through their former account, if a clerk recor
 | A change to a case leaves no copy unflagged that the new record shows went astray, unless its filing is struck, and the search for those finds no others. Service that the record calls for never counts as astray. Service through accounts always does if none was the party's own, or that of a lawyer who acted for them that day. NOTES.md says what else counts. | That the desk warns of a change before a copy is posted. |
 | Editing a party doesn't change or remove an address that one of their copies depends on unless the clerk says why. If they say that it was wrong, each such copy becomes an open flag. A struck filing's copies don't count. | That it's flagged just once, that a move flags nothing, and that nothing is asked otherwise. |
 | No change alters or removes a filing or its list. Follow-ups are only added, dated when they're made, by a clerk whom the case has never named. A party whom a list names stays in the case. | |
-| A lawyer's or a party's own filing is saved under their account, in an open case, for a party that they speak for that day, with the words and the audience that they chose and the list that they saw. Nobody enters over 100 in a case in a day, and someone who may file is refused only at that limit, or if the list has changed. No entry is saved without its document. | That filings are numbered with no gap, and that one which is sent twice is entered once, even across a crash. The names that it's signed with. |
-| An order, a notice or a paper names the clerk who entered it, whom the case has never named, and counts toward that clerk's 100. Its case has parties. It's saved with the words, audience, judge, party, signer and day that were given, and the list that the clerk saw. A paper's case is open, and it was received that day or up to 30 days before. Its signer spoke for the party on that day, by the record when it was entered, and is a lawyer if it's for lawyers only. Short of a changed list or a strike that isn't allowed, nothing else is refused. | That its signer gets a copy and a mail. The signers that the form offers. |
+| A lawyer's or a party's own filing is saved under their account, in an open case, for a party that they speak for that day, with the words and the audience that they chose and the list that they saw. Nobody enters over 100 in a case in a day, and someone who may file is refused only at that limit, if the list has changed, or if it responds to a filing that the case doesn't have. No entry is saved without its document. | That filings are numbered with no gap, and that one which is sent twice is entered once, even across a crash. The names that it's signed with. |
+| An order, a notice or a paper names the clerk who entered it, whom the case has never named, and counts toward that clerk's 100. Its case has parties. It's saved with the words, audience, judge, party, signer and day that were given, and the list that the clerk saw. A paper's case is open, and it was received that day or up to 30 days before. Its signer spoke for the party on that day, by the record when it was entered, and is a lawyer if it's for lawyers only. Short of a changed list, a strike that isn't allowed or a response to a filing that the case doesn't have, nothing else is refused. | That its signer gets a copy and a mail. The signers that the form offers. |
 | Nothing is struck except by a new order or notice in its case that's for everyone, says which earlier filing it strikes, and has every party on its list. One that says so always does strike it. A struck filing never changes again, so it's struck once, for good, and gets no more follow-ups. | What each refusal says. |
+| A filing responds to one filing at most, which is the one that its filer chose, and was already in its case. That never changes. A filing's screen is sent as its responses only filings that respond to it, including every one that its reader may read. That screen and the docket are sent the number that a filing responds to. They get a title for that filing, or for a response, just when the reader may read it. | The order and the dates of responses, and which are listed to someone who can't read them. That each of those titles is the right one. The inbox's line, the docket's search and the form's choices. |
+| The line that's sent for a printed copy never has a struck filing's title, or one that's closed to a party who may read that copy. | That it has the title otherwise, and that the page prints that line and no list of responses. |
 | Only a clerk whom a case has never named changes it. Each change adds to a history that's never rewritten. None makes an account both a party and a lawyer in it, or makes a lawyer's terms for one party overlap. | What the history says, that counsel are on the roll, and that a screen which is out of date overwrites nothing. |
 | A notice of service is mailed only if its case names that account when the mail is tried. | That it goes to that account's address. |
 | Only clerks change names and the roll. Only a chief changes the court's settings, and once there's a case, that never turns the date back. | Joining and signing in. That a clerk can't touch the accounts in a case that has ever named them. |
@@ -68,11 +78,11 @@ Nor can it stop them from reading through their former account, if a clerk recor
 
 The proved rules in src/state.stet are checked on every save as well. A new release also checks the rows that it finds for listed parties, documents, overlapping terms and party ids, and won't start if one is wrong.
 
-**Where the proofs stop.** They're about calls that return, so they don't rule out a panic, and they say nothing of how long a reply takes, or whether it fits in memory. "On the desk" means nothing if the case has named every clerk. Replies are compressed, so someone who can both file and watch a lawyer's traffic might test guesses at a title by a reply's length. They trust Stet's store and its accounts. Reading a filing that was saved before filings had kinds is only tested. Nothing about the page is proved. The rules and claims say who is in a case, and who may read, in words of their own (src/model/plain.stet), which the compiler keeps the code from calling. They do share the court's date, the count of days between two dates, the roles' ranks and the index that counts a day's filings with the code. The rules about lists call the function that makes one, which has its own claims.
+**Where the proofs stop.** They're about calls that return, so they don't rule out a panic, and they say nothing of how long a reply takes, or whether it fits in memory. "On the desk" means nothing if the case has named every clerk. Replies are compressed, so someone who can both file and watch a lawyer's traffic might test guesses at a title by a reply's length. They trust Stet's store and its accounts. Reading a filing that was saved before filings had kinds or responses is only tested. Nothing about the page is proved. The rules and claims say who is in a case, and who may read, in words of their own (src/model/plain.stet), which the compiler keeps the code from calling. They do share the court's date, the count of days between two dates, the roles' ranks and the index that counts a day's filings with the code. The rules about lists call the function that makes one, which has its own claims.
 
-src/whole_court.tests also plays random days on the real server and on a separate model, and compares every docket, inbox, mail, list and desk, and what each clerk may change, enter and strike.
+src/whole_court.tests also plays random days on the real server and on a separate model, and compares every docket, inbox, mail, list and desk, what responds to what, and what each clerk may change, enter and strike.
 
-The desk, an inbox and a docket each load whole. With twelve parties in a case, the desk loaded with 200,000 copies waiting and was refused with 300,000, and the docket and the inbox loaded with 30,000 filings and were refused with 80,000. The desk holds less for a case with many accounts: with 300 former ones, it was refused with 30,000 filings waiting. The daily limit on filings gives a clerk time to disable an account that's heading there.
+The desk, an inbox, a docket and a filing's responses each load whole, and each form for a filing loads the docket to pick from. With twelve parties in a case, the desk loaded with 200,000 copies waiting and was refused with 300,000, and the docket and the inbox loaded with 30,000 filings and were refused with 80,000. The server also answered for both, and for a filing's screen, when 30,000 responded to that filing. The desk holds less for a case with many accounts: with 300 former ones, it was refused with 30,000 filings waiting. The daily limit on filings gives a clerk time to disable an account that's heading there.
 
 ## Reading the code
 
@@ -80,7 +90,7 @@ The desk, an inbox and a docket each load whole. With twelve parties in a case, 
 - src/access.stet says who may see what, and src/state.stet has the saved data and the rules for changing it, which are spelled out in src/rules.stet and src/invariants.stet. src/privacy.stet proves that replies keep a filing's secret.
 - Most other files in src/ export the calls that the screens in site/src/ make. The .tests files play scenes against the real server and page.
 
-The page uses Stet's look, data table, dialogs, menus, tabs, toasts, combobox and icons. Service lists and the desk are the look's plain lists and not data tables: a service list has to keep the order that it was issued in, and a row on the desk is a few lines of text with buttons. The chart of lawyers' dates is drawn by hand, since there's no part for charts.
+The page uses Stet's look, data table, dialogs, menus, tabs, toasts, combobox and icons. Service lists, responses and the desk are the look's plain lists and not data tables: a service list has to keep the order that it was issued in, responses are always oldest first, and a row on the desk is a few lines of text with buttons. The chart of lawyers' dates is drawn by hand, since there's no part for charts.
 
 ## Putting it online
 Stet's pages are experimental.
@@ -92,4 +102,4 @@ For a hosting service, run `stet release --verify --target x86_64-linux-gnu` and
 - ADMIN_EMAIL and ADMIN_PASSWORD add a chief clerk. Use an address that's yours, since its mail can reset the password. Starting with a new address adds another chief, which is the way back in if none can sign in, or if an open case names them all.
 - SMTP is the mail relay's HOST:PORT, and SMTP_LOGIN is user:password@HOST if it needs a login. MAIL_FROM is the sender's address, and SITE_URL is where a mail's links lead.
 
-Take a backup before upgrading from a release that had no orders or paper filings. The old data opens as it is, but the old release refuses it once a filing has been entered or followed up.
+Take a backup before upgrading from a release that had no orders or paper filings. The old data opens as it is, but the old release refuses it once a filing has been entered or followed up. The same goes for a release that had no responses, which refuses the data once a filing responds to another.
