@@ -52,24 +52,60 @@ Nor can it stop them from reading through their former account, if a clerk recor
     stet prove --thorough
     stet test --thorough --scripts
 
+The proofs are about what the server saves and sends. **Nothing is proved about what the page draws or prints.** They know people only by their accounts, so "a party" is the account that's linked to that party now. A "neutral clerk" is one whom the case has never named.
+
+### Reading
+
 | Proved | Only tested |
 |-|-|
-| Just one function can open a saved filing's title and text, and it opens exactly what the table in NOTES.md says. A lawyers-only filing never opens to a party, or to a lawyer who has left or hasn't started. Such a lawyer reads only the ordinary filings that were served on them. Acting lawyers read every filing that isn't struck. Clerks whom the case has never named read them all, and a struck one opens to nobody else. All that holds for every kind of filing, whoever signed or entered it. Being a clerk opens none in a case that has ever named that account, and no change makes a case forget one. | Turning a moment into the court's date. Who sees a filing's entry when they can't read it. |
-| The docket lists every filing that its reader may read, with its title. A filing's screen shows the saved title, text and list. Rewording a filing makes no difference to that screen's reply, the docket, the inbox or the desk, refusals included, for anyone who may not read it. | That no other call, mail or log gives its words away. That the docket, an inbox and a filing's screen show its kind, its names and any strike. |
-| Every new service list has a line for each party. A party with acting lawyers is served through just those who can sign in, or else flagged. A lawyers-only filing is never served on a party. A clerk's later service follows the same rules. | The names on a list, the reason that a flag gives, what's in each inbox, and who is mailed. |
-| A flag is on the desk of every clerk whom the case has never named, until the party is served or excused, or the filing is struck. So is a copy that waits for the post, and only such a copy is marked as posted. | That a settled or struck one leaves the desk, that a clerk can settle it, and the 30-day warnings. |
-| A change to a case leaves no copy unflagged that the new record shows went astray, unless its filing is struck, and the search for those finds no others. Service that the record calls for never counts as astray. Service through accounts always does if none was the party's own, or that of a lawyer who acted for them that day. NOTES.md says what else counts. | That the desk warns of a change before a copy is posted. |
-| Editing a party doesn't change or remove an address that one of their copies depends on unless the clerk says why. If they say that it was wrong, each such copy becomes an open flag. A struck filing's copies don't count. | That it's flagged just once, that a move flags nothing, and that nothing is asked otherwise. |
-| No change alters or removes a filing or its list. Follow-ups are only added, dated when they're made, by a clerk whom the case has never named. A party whom a list names stays in the case. | |
-| A lawyer's or a party's own filing is saved under their account, in an open case, for a party that they speak for that day, with the words and the audience that they chose and the list that they saw. Nobody enters over 100 in a case in a day, and someone who may file is refused only at that limit, if the list has changed, or if it responds to a filing that the case doesn't have. No entry is saved without its document. | That filings are numbered with no gap, and that one which is sent twice is entered once, even across a crash. The names that it's signed with. |
-| An order, a notice or a paper names the clerk who entered it, whom the case has never named, and counts toward that clerk's 100. Its case has parties. It's saved with the words, audience, judge, party, signer and day that were given, and the list that the clerk saw. A paper's case is open, and it was received that day or up to 30 days before. Its signer spoke for the party on that day, by the record when it was entered, and is a lawyer if it's for lawyers only. Short of a changed list, a strike that isn't allowed or a response to a filing that the case doesn't have, nothing else is refused. | That its signer gets a copy and a mail. The signers that the form offers. |
-| Nothing is struck except by a new order or notice in its case that's for everyone, says which earlier filing it strikes, and has every party on its list. One that says so always does strike it. A struck filing never changes again, so it's struck once, for good, and gets no more follow-ups. | What each refusal says. |
-| A filing responds to one filing at most, which is the one that its filer chose, and was already in its case. That never changes. A filing's screen is sent as its responses only filings that respond to it, including every one that its reader may read. That screen and the docket are sent the number that a filing responds to. They get a title for that filing, or for a response, just when the reader may read it. | The order and the dates of responses, and which are listed to someone who can't read them. That each of those titles is the right one. The inbox's line, the docket's search and the form's choices. |
-| The line that's sent for a printed copy never has a struck filing's title, or one that's closed to a party who may read that copy. | That it has the title otherwise, and that the page prints that line and no list of responses. |
-| Only a clerk whom a case has never named changes it. Each change adds to a history that's never rewritten. None makes an account both a party and a lawyer in it, or makes a lawyer's terms for one party overlap. | What the history says, that counsel are on the roll, and that a screen which is out of date overwrites nothing. |
-| A notice of service is mailed only if its case names that account when the mail is tried. | That it goes to that account's address. |
+| A filing's title and text open to just those whom the table in NOTES.md allows, whatever its kind, and whoever signed or entered it. Only one function in the server can open them. | Who sees a filing's entry when they can't read it. |
+| A lawyers-only filing never opens to a party, or to a lawyer who has left or hasn't started. Such a lawyer reads only the ordinary filings that were served on them. | Working out the court's date, which decides who has left. |
+| Acting lawyers read every filing that isn't struck. Neutral clerks read them all, and a struck one opens to nobody else. | |
+| Being a clerk opens nothing in a case that has ever named that account, and a case never forgets whom it has named. | |
+| The docket lists every filing that its reader may read, and gives a title for just those. A filing's screen gets the saved title, text and service list. | That the docket has the right title for each filing. The kinds, names and strikes on the docket, in an inbox and on a filing's screen. |
+| If someone may not read a filing, its words make no difference to their docket, inbox or desk, or to any filing's screen. | That no other call, mail or log gives those words away. |
+
+### Serving
+
+| Proved | Only tested |
+|-|-|
+| Every new service list has a line for each party. A party with acting lawyers is served through those who can sign in, and is flagged if none can. A lawyers-only filing is never served on a party. A clerk's later service follows the same rules. | The names on a list, the reason that a flag gives, what's in each inbox, and who is mailed. |
+| A flag is on every neutral clerk's desk until the party is served or excused, or the filing is struck. So is a copy that waits for the post, and only such a copy can be marked as posted. | That a clerk can settle one, and that a settled or struck one leaves the desk. The desk's list of parties who have no recipient, or will lose theirs within 30 days. |
+| If a change to a case shows that a copy went astray, it's flagged, unless its filing is struck. A copy that went only to accounts which were neither the party's nor their lawyer's that day always counts as astray. One that was served as the record requires never does. NOTES.md has the cases in between. | That the desk warns of a change before a copy is posted. |
+| A clerk can't change or remove an address that a party's copies depend on without saying why. If it was wrong, each of those copies is flagged, unless its filing is struck. | That it's flagged just once, that a move flags nothing, and that nothing is asked otherwise. |
+| A notice of service is mailed only if its case still names that account. | That it goes to that account's address. |
+
+### Entering filings
+
+| Proved | Only tested |
+|-|-|
+| A filing is saved with the words and the audience that its filer chose, and the list that they saw. | That filings are numbered with no gap, and that one which is sent twice is entered once, even across a crash. |
+| A lawyer or a party files under their own account, in an open case, for a party that they speak for that day. | The names that it's signed with. |
+| An order, a notice or a paper names the neutral clerk who entered it, and its case has parties. It's saved with the judge, party, signer and day that were given. | The signers that the form offers. |
+| A paper's case is open, and it was received that day or up to 30 days before. By the record when it's entered, its signer spoke for the party on the day received. Only a lawyer's paper is for lawyers only. | That its signer gets a copy and a mail, if they're on its list. |
+| Nobody enters over 100 filings in a case in a day. What a clerk enters counts toward their own 100. | |
+| A filing that meets these rules, and the limits on length, is refused only if its list has changed, it responds to a filing that the case doesn't have, or it asks for a strike that isn't allowed. | What each refusal says. |
+| A filing and its list are never changed or removed, and every entry has its title and text. Follow-ups are only added, by a neutral clerk, and dated when they're made. A party whom a list names stays in the case. | |
+
+### Striking and responding
+
+| Proved | Only tested |
+|-|-|
+| A filing is struck only by a later order or notice in its case, which says so, is for everyone, and has every party on its list. One that says so always does strike it. A struck filing never changes again, so it's struck once, for good, and gets no more follow-ups. | |
+| A filing responds to one filing at most, which its filer chose from those already in its case. That never changes. | The form's choices. |
+| The docket and a filing's screen give the number of the filing that it responds to, and a title just when the reader may read that one. | That the title is the right one. The inbox's line, and the docket's search. |
+| A filing's screen lists only filings that respond to it, including every one that its reader may read. It gives a title for just those. | Their order, dates and titles, and which are listed to someone who can't read them. |
+| The "Responds to" line for a printed copy has no title if the filing that it names is struck, or is closed to a party who may read that copy. **For a lawyers-only title, that's proved only if some party in the case has an account.** | That the line has the right number and title, and that no list of responses is printed. No test prints in a case where no party has an account. |
+
+### The record and the clerks
+
+| Proved | Only tested |
+|-|-|
+| Only a neutral clerk changes a case, and each change adds to a history that's never rewritten. Nobody is both a party and a lawyer in one case, and a lawyer's terms for one party never overlap. | What the history says, that counsel are on the roll, and that a screen which is out of date overwrites nothing. |
 | Only clerks change names and the roll. Only a chief changes the court's settings, and once there's a case, that never turns the date back. | Joining and signing in. That a clerk can't touch the accounts in a case that has ever named them. |
-| A chief whom an open case names doesn't change the time zone, or give anyone the role of clerk or chief. Nor do they change the role of a clerk or a chief, disable or enable one, or withdraw their invitation. | That such a chief can still do their other work, and what the refusal says. |
+| A chief whom an open case names can't change the time zone, or make anyone a clerk or a chief. Nor can they change such a person's role, disable or enable them, or withdraw their invitation. | That such a chief can still do their other work, and what the refusal says. |
+
+### Beyond the proofs
 
 **Checked on every save, and not proved:**
 - Only a chief clerk appoints clerks.
@@ -78,11 +114,26 @@ Nor can it stop them from reading through their former account, if a clerk recor
 
 The proved rules in src/state.stet are checked on every save as well. A new release also checks the rows that it finds for listed parties, documents, overlapping terms and party ids, and won't start if one is wrong.
 
-**Where the proofs stop.** They're about calls that return, so they don't rule out a panic, and they say nothing of how long a reply takes, or whether it fits in memory. "On the desk" means nothing if the case has named every clerk. Replies are compressed, so someone who can both file and watch a lawyer's traffic might test guesses at a title by a reply's length. They trust Stet's store and its accounts. Reading a filing that was saved before filings had kinds or responses is only tested. Nothing about the page is proved. The rules and claims say who is in a case, and who may read, in words of their own (src/model/plain.stet), which the compiler keeps the code from calling. They do share the court's date, the count of days between two dates, the roles' ranks and the index that counts a day's filings with the code. The rules about lists call the function that makes one, which has its own claims.
+**Where the proofs stop:**
+- They don't rule out a crash, a slow reply, or one that's refused for its size, as described below.
+- A flag is on nobody's desk if its case has named every clerk.
+- Replies are compressed, so someone who can both file and watch a lawyer's traffic might test guesses at a title by a reply's length.
+- They trust Stet's store and its accounts. Reading a filing that was saved before filings had kinds or responses is only tested.
+- The claims have their own definitions of who is in a case and who may read (src/model/plain.stet), which the code can't call. But they share four things with the code, so they'd miss a mistake in one: the court's date, the days between two dates, the roles' ranks and the count of a day's filings. The rules about lists also call the function that makes one, which has its own claims.
 
 src/whole_court.tests also plays random days on the real server and on a separate model, and compares every docket, inbox, mail, list and desk, what responds to what, and what each clerk may change, enter and strike.
 
-The desk, an inbox, a docket and a filing's responses each load whole, and each form for a filing loads the docket to pick from. With twelve parties in a case, the desk loaded with 200,000 copies waiting and was refused with 300,000, and the docket and the inbox loaded with 30,000 filings and were refused with 80,000. The server also answered for both, and for a filing's screen, when 30,000 responded to that filing. The desk holds less for a case with many accounts: with 300 former ones, it was refused with 30,000 filings waiting. The daily limit on filings gives a clerk time to disable an account that's heading there.
+**A large case can be too big to load.** The desk, an inbox, a docket and a filing's responses each load whole, and each form for a filing loads the docket to pick from. The more parties a case has, the less fits:
+
+| | Loaded | Refused |
+|-|-|-|
+| The docket and the inbox, with 12 parties | 30,000 filings, even if they all respond to one | 80,000 |
+| The docket, with 200 parties | 2,400 filings | 2,500 |
+| The desk, with 12 parties | 200,000 copies waiting | 300,000 |
+| The desk, with 200 parties | 500 filings waiting | About 1,000 |
+| The desk, with 300 former accounts in a case | | 30,000 filings waiting |
+
+Once a docket is refused, the case's parties and acting lawyers can't open their other cases either, and clerks lose their list of cases (REVIEWS.md). The daily limit on filings gives a clerk time to disable an account that's flooding a case.
 
 ## Reading the code
 
