@@ -34,3 +34,36 @@ README.md or NOTES.md allows each of these. I saw each happen, and it could hurt
 ### Smaller things
 - On a docket of 159, typing "1" in **Filing to strike** offers filings 159 to 110, and not filing 1, with no sign that the list is cut short. "1." finds it, and so does **Strike this filing**.
 - A printed copy is headed by the app's bar, with the name of whoever printed it and the sign-out icon.
+
+## 8 January 2027, a second look, at b0e004e
+
+### What I tried
+I ran the built server through its calls and in Chromium, where the review above hadn't looked.
+- **Old data:** a case saved by each of three earlier releases (daf56d9, 8917640 and a45937a), as six people see it before and after the upgrade. Then responding to and striking its filings, a restart, and going back.
+- **Accounts:** inviting again, disabling an invitee, acting on a higher rank, two chiefs demoting each other at once, and an ADMIN_EMAIL that's taken. On a shared browser, signing out and pressing Back, and signing in as a party over a lawyer's ended session.
+- **Forms:** the party and lawyer dialogs, half-typed dates, a picker that's typed in but not picked, leaving a form and coming back, and another clerk's change or strike while one is open. Also a phone's width, and printing in dark mode.
+- **Settings and mail:** odd time zones and case numbers, line breaks in a case's title, and mail that waits through a start with no relay.
+- **Size:** 72,000 cases with no filings, and changes to the record of a long case with 12, 60 or 200 parties.
+
+Only the changes to a case with 200 parties showed a new bug.
+
+### Bugs
+**1. The record of a large case can't be corrected, so the wrong people go on reading it.** This starts at about the size of bug 1 above, but here it's saving that fails. I made the calls directly, since that bug already takes the case's screen away.
+- **Input:** 200 parties, all but two with one lawyer each. Pat is linked to a stranger's account by mistake, Bo is served by post at a wrong address, and Max acts for a third party. At 2,400 one-line notices, a clerk links Pat's real account, or just unlinks the stranger's, and says that Bo's address was wrong. At 5,000, the clerk stops Max.
+- **Right answer:** each change is saved. The stranger loses the case, Pat's and Bo's copies are flagged (NOTES.md), and no lawyers-only filing opens to Max once he has left (SPEC.md). README.md warns that a large case may not load, but not that it can't be changed.
+- **What it did:** the corrections worked at 2,300 filings. From 2,400, `parties/update` answered 413, "nothing was saved, so ask for less at once", though there's no smaller change to ask for. The stranger could still open a filing by its number, and Pat couldn't. Stopping Max worked at 4,000, and at 5,000 that and closing the case answered 413 too. He was then served with a new lawyers-only filing, and read it. A clerk could still disable his account, but that shuts him out of all his cases.
+
+Bug 2 above needs no great number of parties. With twelve, one of them served by post, the desk loaded with 10,000 copies waiting and answered 507 with 20,000. README.md gives 200,000 as a size that loads.
+
+### For the owner to decide
+README.md or NOTES.md allows each of these, and the list above doesn't have them. I saw each happen.
+1. **An ordinary clerk can stop the chief from removing them.** Rog opened a made-up case, and named the only chief and the other clerk as its parties. The chief then couldn't disable or demote Rog, invite another chief or close that case, and Rog went on reading lawyers-only filings. It took a restart with a new ADMIN_EMAIL to disable him.
+2. **A clerk can shut the others out of a real case for good.** Rog added the same two as parties, and removed them at once. That case's waiting copies left their desks with no notice, and the chief could no longer read the history that says who did it.
+3. **A reply's length gives away a lawyers-only title.** One read "Offer of 48213 to settle", and a party filed guesses at it. The right figure added 36 to 38 bytes to a lawyer's compressed docket, and each of three wrong ones added 41 to 43, in five tries each. The party would have to be able to watch that lawyer's traffic.
+4. **A lawyer who has left can learn a party's new address.** After Lee had stopped, a clerk recorded Bo's address and served an old filing there. Lee saw the address on that filing, though the list of parties hides it from him.
+5. **One lawyer on both sides means that nobody hears of a filing.** Lee was recorded for Pat and for Cam with no warning, and filed for Pat. Cam counted as served through Lee, and there was no mail, no copy for Cam and no flag.
+6. **A party who is a clerk can read their own case after an upgrade.** Their account had been unlinked under daf56d9, before the app kept track. It then opened a lawyers-only filing.
+
+### Smaller things
+- Searching the list of cases for "Open", or a docket for "Struck" or "Lawyers only", finds nothing, though rows show those words.
+- Someone who has picked a filing to respond to, and then leaves the form and comes back, finds it empty. Their title and text are only quoted in a notice.
