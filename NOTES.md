@@ -70,6 +70,7 @@ These hold for every kind of filing.
 
 ## Other rules that a user would notice
 - Any filing may respond to any earlier one, even one that's struck, or that its filer can't read. An order or a notice may also strike a filing, whether that one or another.
+- A picker offers up to 50 matches. The filing with exactly the number that's typed, or the account with exactly that address, comes before them. "Filing to strike" never offers one that's struck.
 - Where a title is withheld, the line is just "Responds to filing 2". A lawyer who has left sees that number even if they can't see that filing's entry.
 - A filing's page lists its direct responses, oldest first, with the day that each was entered. One that's struck stays there, and is marked.
 - Searching the docket for a title also finds the responses to that filing, if the searcher may read it. An inbox's search doesn't.

@@ -3,8 +3,7 @@ import editing { Draft }
 import text_search
 import widgets/combobox { Option }
 import ../../src/people { Account }
-
-const max_options = 50
+import ./picking
 
 // Anyone can join under any name, so an option also shows the address, which has been confirmed.
 fn option_for(person: Account) -> Option {
@@ -12,9 +11,8 @@ fn option_for(person: Account) -> Option {
 }
 
 fn matching(accounts: [Account], typed: Str) -> List<Option> {
-  var options = accounts.map(option_for).filter(it => text_search.contains(it.label, typed))
-  options.truncate(max_options)
-  options
+  addressed = accounts.filter(it => text_search.equals_no_case(it.email, typed.trim()))
+  picking.offered(accounts.map(option_for), typed, exact: addressed.map(option_for))
 }
 
 pub view AccountPicker(edit account_id: Draft<Text?>, saved_id: Text?) {

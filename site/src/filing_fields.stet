@@ -1,10 +1,10 @@
 // The parts that a lawyer's form for a filing shares with a clerk's.
-import text_search
 import widgets/combobox { Option }
 import ../../src/docket { DocketRow }
 import ../../src/filings { Audience }
 import ../../src/model/service { ServiceLine }
 import ./forms { Field }
+import ./picking
 import ./service_views { ServiceList }
 
 pub view DocumentFields(example_title: Str) {
@@ -14,8 +14,6 @@ pub view DocumentFields(example_title: Str) {
   </div>
 }
 
-const max_options = 50
-
 pub fn option_for(filing: DocketRow) -> Option {
   Option {
     value: "{filing.number}",
@@ -23,19 +21,11 @@ pub fn option_for(filing: DocketRow) -> Option {
   }
 }
 
-// Gives the newest first.
+// Gives the filing with that number first, and then the newest.
 pub fn matching(earlier: [DocketRow], typed: Str) -> List<Option> {
-  var options =
-    earlier.reversed().map(option_for).filter(it => text_search.contains(it.label, typed))
-  options.truncate(max_options)
-  options
-}
-
-// On a long docket, newer filings that have a 1 in them would crowd out filing 1 itself.
-fn numbered_first(earlier: [DocketRow], typed: Str) -> List<Option> {
   number = typed.cut('.').0.trim().to_int()
   numbered = earlier.filter(it => it.number == number).map(option_for)
-  numbered + matching(earlier, typed).filter(it => not numbered.has(it))
+  picking.offered(earlier.reversed().map(option_for), typed, exact: numbered)
 }
 
 pub view RespondsToField(case_id: Text) {
@@ -48,7 +38,7 @@ pub view RespondsToField(case_id: Text) {
     <combobox.SearchableSelect
       id="responds-to"
       name="responds_to"
-      options={@earlier.map(rows => numbered_first(rows, @typed))}
+      options={@earlier.map(rows => matching(rows, @typed))}
       placeholder="Search by number or title"
       on.search={@typed = value}
     />
