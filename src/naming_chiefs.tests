@@ -103,3 +103,35 @@ test "a second chief names the first, whom a clerk can then correct and unlink, 
     expect_refused(suit, rog, :link_party, ada_id)
   })
 }
+
+// Returns the ids of an invited, a working and a disabled chief, who are all on the roll.
+fn chiefs_of_each_kind(ada: TestClient) -> List<Text> {
+  ada.send(Server.people.invite("Ivy", "ivy@example.com", :chief_clerk))
+  ids = [id_of(ada, "ivy"), invited("bea", :chief_clerk).1, invited("dot", :chief_clerk).1]
+  for id in ids { enroll(ada, id) }
+  ada.send(Server.people.set_disabled(ids[2], true))
+  ids.map(id => copy id)
+}
+
+test "however a chief is to be named, and whatever their account's state, it takes another chief" {
+  (naming, kind) = (Naming.all[each(0..4)], each(0..3))
+  play(() => {
+    (suit, ada) = (on_march_10().suit, signed_in("admin"))
+    id = chiefs_of_each_kind(ada)[kind]
+    expect_refused(suit, suit.clerk, naming, id)
+    enroll(ada, id_of(ada, "admin"))
+    expect_refused(suit, ada, naming, id_of(ada, "admin"))
+    name_in(suit, ada, naming, id)
+  })
+}
+
+test "a clerk can't get round that by inviting an invited chief again, or withdrawing them" {
+  play(() => {
+    (suit, ada) = (on_march_10().suit, signed_in("admin"))
+    id = chiefs_of_each_kind(ada)[0]
+    expect suit.clerk.send(Server.people.invite("Ivy", "ivy@example.com", :member)) fails e
+      and e.kind is :forbidden
+    expect suit.clerk.send(Server.people.withdraw(id)) fails e and e.kind is :forbidden
+    expect_refused(suit, suit.clerk, :add_party, id)
+  })
+}

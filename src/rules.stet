@@ -94,6 +94,25 @@ pub fn only_clerks_keep_cases(before: State, after: State, tx: Tx) -> Bool {
   })
 }
 
+// Being named costs a chief their say over the clerks, and their sight of that case for good. The
+// rule above keeps them from naming themselves.
+pub fn only_chiefs_name_chiefs(before: State, after: State, tx: Tx) -> Bool {
+  tx.role >= Role.chief_clerk.rank or after.cases.all_changes(before.cases, (_, was, now) => {
+    changed = now else return true
+    changed.parties.all(client => {
+      (client.details.account_id.map(id => not is_new_chief(was, tx, id)) else true)
+        and client.appearances.all(it => not is_new_chief(was, tx, it.lawyer_id))
+    })
+  })
+}
+
+// It's a chief's account, even one that's disabled or only invited, and the case didn't name it.
+fn is_new_chief(was: Case?, tx: Tx, id: Str) -> Bool {
+  tx.members.get(id) is some(account)
+    and account.role >= Role.chief_clerk.rank
+    and not (was is some(original) and plain.is_named(original, id))
+}
+
 pub fn cases_remember_their_people(before: State, after: State) -> Bool {
   after.cases.all_changes(before.cases, (_, was, now) => {
     changed = now else return true

@@ -183,6 +183,25 @@ test "only a neutral clerk changes a case" {
   expect broken_by("clerk", :clerk, db => db.cases.remove("1")) == rule
 }
 
+test "only a chief makes a case begin to name a chief" {
+  (by, given) = (each(Role.clerk, :chief_clerk), Role.all[each(0..3)])
+  (is_party, was) = (each(true, false), each("never named", "once named", "named"))
+  var tx = saved_state.fake_tx("cy", today, by.rank), before = State {}
+  ivy = new_invitee(edit tx)
+  members.set_role(edit tx, ivy, given.rank, members.allowed_by_app(), state.database)
+  naming =
+    case_with([if is_party { party_with(ivy) } else { party_with("dee", [(ivy, march_term(1))]) }])
+  if was == "once named" {
+    before.cases.put("1", Case { ..case_with([]), named_before: Set.of([ivy]) })
+  }
+
+  if was == "named" { before.cases.put("1", naming) }
+  var after = copy before
+  after.cases.put("1", Case { ..naming, is_closed: true })
+  expect only_chiefs_name_chiefs(before, after, tx)
+    == (by is :chief_clerk or given is not :chief_clerk or was == "named")
+}
+
 test "nobody is a party and a lawyer in one case" {
   case = case_with([party_with("pat", [("dee", march_term(1, 2))]), party_with("dee")])
   expect broken_by("clerk", :clerk, db => db.cases.put("1", case))

@@ -129,6 +129,12 @@ pub State is saved_state.Stored {
     )
     proved require kept_cases
 
+    kept_chiefs = tx.keeps_rule(
+      "only a chief makes a case begin to name a chief",
+      rules.only_chiefs_name_chiefs(before, after, tx),
+    )
+    proved require kept_chiefs
+
     kept_apart = tx.keeps_rule(
       "nobody is a party and a lawyer in one case",
       rules.no_party_is_a_lawyer(before, after),
