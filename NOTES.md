@@ -1,9 +1,7 @@
 # Notes
 
 ## Open questions
-Each has the answer that the app gives today. The other numbers have been settled.
-
-- **Question 15. Should a party see which filing a lawyers-only or a struck filing responds to?** They do, since it's part of the entry, like its filer and its list. So a party can tell that a motion has been answered or ruled on, though not how.
+There are none.
 
 ## Rules that always hold
 
@@ -65,6 +63,7 @@ These hold for every kind of filing.
 ### Responding
 - A filing responds to one filing at most, which is an earlier one in the same case. That choice never changes once it's entered.
 - A filing's page lists as its responses only filings that respond to it.
+- Whoever sees a filing's entry sees which filing it responds to, even if it's struck or for lawyers only. So a party can tell that a motion has been answered or ruled on, though not how.
 - A response opens nothing. Where one filing names another, its title shows only to those who may read that other one, and a response is listed only to those who may see its entry.
 - A printed copy may go to a party, whoever prints it. So it never gives the title of a struck filing that it responds to, or of a lawyers-only one unless it's for lawyers only too, and it lists no responses.
 
