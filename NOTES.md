@@ -1,7 +1,9 @@
 # Notes
 
 ## Open questions
-There are none.
+Each has the answer that the app gives today. The other numbers have been settled.
+
+- **Question 16. Should it take a chief to reopen a closed case that names a chief?** Any neutral clerk may, since the case names that account already. But if she's the only chief, she then can't demote or disable that clerk until the case is closed again, or she's unlinked, or the server is restarted with another chief.
 
 ## Rules that always hold
 
@@ -52,6 +54,7 @@ These hold for every kind of filing.
 - Every change to a case is in its history, which is never rewritten.
 - Only a clerk changes a name, or puts someone on the roll of lawyers.
 - Only the chief clerk appoints clerks.
+- Only another chief makes a case name a chief's account that it doesn't name already, as a party or a lawyer. That covers a chief who is disabled or only invited, and one whom the case once named. Anyone else is told that another chief clerk has to do it.
 - A chief whom an open case names never changes who the clerks are, or the court's time zone. That lasts only while the case names them, though they stay shut out of it for good.
 - Only the chief clerk changes the court's settings. Once there's a case, that never turns the court's date back.
 
@@ -95,6 +98,6 @@ These hold for every kind of filing.
 - If a party gets a lawyer or moves before their copy is posted, the desk offers to serve them that way instead. If they're left with no recipient, it warns against posting. The copy can still be marked as posted, since it may have gone already.
 - A lawyer can't leave the roll until all of their terms have ended.
 - A party can be removed only if no list names them and they have no lawyer on record. An invitation can't be withdrawn while a case names that account.
-- If a case has ever named a clerk, it isn't on their desk, and they can't edit, disable or change the role of an account that it names today. A neutral clerk may name them again. A case that was saved before the app kept track starts from the accounts that it named then.
+- If a case has ever named a clerk, it isn't on their desk, and they can't edit, disable or change the role of an account that it names today. Any neutral clerk may name an ordinary clerk, even again, and may correct or unlink a chief who is already named. A case that was saved before the app kept track starts from the accounts that it named then.
 - A chief whom an open case names can't give or take away the role of clerk or chief, send or withdraw an invitation for one, or disable or enable one. The refusal gives the case's number, and says that another chief has to do it. A lawyer who has left is still named.
 - No two cases have the same number, whatever its capitals. Clerks can still correct a closed case.

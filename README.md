@@ -38,7 +38,9 @@ A clerk opens the filing, chooses **Strike this filing**, and enters an order or
 
 An account that a case has ever named, as a party or a lawyer, never again counts as a clerk in that case. That holds even if it was named by mistake, and can't be undone.
 
-While an open case names a chief clerk, another chief has to appoint, demote, disable or enable clerks, and change the time zone. **If the only chief is named,** whoever runs the server restarts it with a new ADMIN_EMAIL and ADMIN_PASSWORD, which adds another. That address has to be a neutral person's, and have no account yet.
+Only another chief can make a case name a chief's account. So **a sole chief with a case of their own has to appoint a second,** who links them, and they count as that case's clerk until they're linked. Any neutral clerk can correct or unlink them afterwards.
+
+While an open case names a chief clerk, another chief has to appoint, demote, disable or enable clerks, and change the time zone. **If the only chief is named,** as when a clerk reopens her closed case, whoever runs the server restarts it with a new ADMIN_EMAIL and ADMIN_PASSWORD, which adds another. That address has to be a neutral person's, and have no account yet.
 
 The app can't know who is behind an account, so it can't stop a party from acting as the case's clerk, which includes reading, entering and striking filings, through:
 - another account of theirs that was made a clerk beforehand, or after the case closed;
@@ -102,6 +104,7 @@ The proofs are about what the server saves and sends. **Nothing is proved about 
 | Proved | Only tested |
 |-|-|
 | Only a neutral clerk changes a case, and each change adds to a history that's never rewritten. Nobody is both a party and a lawyer in one case, and a lawyer's terms for one party never overlap. | What the history says, that counsel are on the roll, and that a screen which is out of date overwrites nothing. |
+| Only another chief makes a case begin to name an account that has a chief's role. | That a disabled or an invited chief still has that role, that a clerk can correct or unlink one who is named, and what the refusal says. |
 | Only clerks change names and the roll. Only a chief changes the court's settings, and once there's a case, that never turns the date back. | Joining and signing in. That a clerk can't touch the accounts in a case that has ever named them. |
 | A chief whom an open case names can't change the time zone, or make anyone a clerk or a chief. Nor can they change such a person's role, disable or enable them, or withdraw their invitation. | That such a chief can still do their other work, and what the refusal says. |
 

@@ -89,6 +89,27 @@ pub fn case_to_keep(db: State, tx: Tx, case_id: Str) -> Case {
   case
 }
 
+// Otherwise a clerk could name the chiefs in a case, and so keep them from removing him. `original`
+// is none for a new case.
+pub fn check_may_name(tx: Tx, original: Case?, changed: Case) {
+  claim fails == any id: Text {
+    plain.is_named(changed, id)
+      and rules.is_new_chief(original, tx, id)
+      and (tx.role < Role.chief_clerk.rank or id == tx.user_id)
+  }
+
+  needs_another = changed.account_ids().any(id => {
+    is_chief = tx.members.get(id) is some(account) and account.role >= Role.chief_clerk.rank
+    is_chief
+      and not (original is some(case) and case.names(id))
+      and (tx.role < Role.chief_clerk.rank or id == tx.user_id)
+  })
+
+  if needs_another {
+    fail calls.forbidden("That account is a chief clerk's, so another chief clerk has to do this.")
+  }
+}
+
 // Otherwise a clerk who is a party could disable the other side's lawyer.
 pub fn check_may_keep_account(db: State, tx: Tx, account_id: Str) {
   own_cases = db.cases.all_with_key(it => it.ever_named, tx.user_id).values()

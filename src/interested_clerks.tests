@@ -236,8 +236,11 @@ test "the page tells a named chief why they're refused" with test_tabs {
 
 test "a court whose only chief is named gets another by starting with a new address" {
   play(() => {
-    (suit, (nell, _)) = (new_suit(), invited("nell", :clerk))
-    _ = Suit { ..suit, clerk: nell }.add_party("The chief", id_of(nell, "admin"))
+    (suit, (bea, bea_id)) = (new_suit(), invited("bea", :chief_clerk))
+    _ = Suit { ..suit, clerk: bea }.add_party("The chief", id_of(bea, "admin"))
+    bea.send(Server.cases.set_closed(suit.id, true))
+    suit.clerk.send(Server.people.set_role(bea_id, :clerk))
+    bea.send(Server.cases.set_closed(suit.id, false))
     expect attempt(suit.clerk, :invite_clerk) fails e and e.message == refusal
     kill()
     start(["ADMIN_EMAIL=second@example.com"])

@@ -1,6 +1,7 @@
 // Saving a clerk's change to a case. Every mutation that changes one ends here.
 import calls
 import server/backend { Tx }
+import ./access
 import ./invariants
 import ./model/corrections
 import ./model/court { Stamp }
@@ -25,6 +26,7 @@ pub fn save(
   if saved == changed { return }
 
   case = if saved is some(original) { changed.remembering(original) } else { changed }
+  access.check_may_name(tx, saved, case)
   if case.names(tx.user_id) {
     fail calls.forbidden("You can't record yourself in a case. Ask another clerk.")
   }

@@ -107,7 +107,7 @@ pub fn only_chiefs_name_chiefs(before: State, after: State, tx: Tx) -> Bool {
 }
 
 // It's a chief's account, even one that's disabled or only invited, and the case didn't name it.
-fn is_new_chief(was: Case?, tx: Tx, id: Str) -> Bool {
+pub fn is_new_chief(was: Case?, tx: Tx, id: Str) -> Bool {
   tx.members.get(id) is some(account)
     and account.role >= Role.chief_clerk.rank
     and not (was is some(original) and plain.is_named(original, id))
