@@ -5,6 +5,7 @@ import datetime
 import http.client
 import json
 import os
+import pathlib
 import re
 import subprocess
 import tempfile
@@ -211,7 +212,38 @@ def everyone_reads_their_cases(court):
     assert lee("docket/one", case_id=small.id, number=1)["document"]["title"] == "Petition"
 
 
-CHECKS = [everyone_reads_their_cases]
+# Gives each export of this kind, with the names of the arguments that its caller passes.
+def exports(kind):
+    for source in sorted(pathlib.Path(__file__).resolve().parent.parent.glob("src/*.stet")):
+        found = re.findall(rf"export {kind} (\w+)\((.*?)\)", source.read_text(), re.S)
+        for name, parameters in found:
+            names = re.findall(r"(\w+): (?!User|Staff|Now|State|Tx)", parameters)
+            yield f"{source.stem}/{name}", names
+
+
+# This finds the queries by itself, so it covers those that are added later.
+def every_query_answers_everyone(court):
+    large = court.large
+    known = {
+        "id": large.id, "case_id": large.id, "number": 1, "audience": "everyone",
+        "party_id": large.parties["Bo"],
+    }
+    failures = []
+    for call, names in exports("query"):
+        answered = 0
+        for person in court.cast("ada nell sid pat max lee"):
+            try:
+                person(call, **{name: known[name] for name in names})
+                answered += 1
+            except Refused as refusal:
+                if refusal.status not in (403, 404):
+                    failures.append(f"{call} answered {person.name} with {refusal.status}")
+        if answered == 0:
+            failures.append(f"{call} answered nobody")
+    assert not failures, "\n".join(failures)
+
+
+CHECKS = [everyone_reads_their_cases, every_query_answers_everyone]
 
 
 def main():
