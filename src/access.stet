@@ -208,7 +208,8 @@ fn Visit.sight_of(self, found: Entry) -> Sight {
   claim (result is :document) == plain.may_read(@case, found, @account_id, @is_clerk, @today)
 
   standing = @standing()
-  usual = sight(standing, found.filing.audience, found.recipients().has(@account_id))
+  was_served = standing is :off_record and found.first_served_on(@account_id) is not none
+  usual = sight(standing, found.filing.audience, was_served)
   is_shut = found.struck_by is not none and standing is not :clerk
   if is_shut and usual is :document { :entry } else { usual }
 }

@@ -133,7 +133,7 @@ pub fn issue(
   )
 
   number = db.entries.count_under(case_id) + 1
-  added = Entry { filing: issued }
+  added = Entry { filing: Frozen.of(issued) }
   db.entries.insert((case_id, number), added)
   db.documents.insert((case_id, number), Private(case_id, document))
   service_mail.queue(edit tx, (case_id, number), issued, added.recipients())

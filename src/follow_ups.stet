@@ -163,5 +163,5 @@ fn current_task(db: State, tx: Tx, seen: Seen<Task>) -> Task {
 fn add_follow_up(edit db: State, tx: Tx, task: Task, step: Step) {
   clerk = person.name_of(db.people, tx.user_id)
   follow_up = FollowUp { party_id: task.party_id, step, made: db.court.stamp(tx.now), clerk }
-  _ = db.entries.update((task.case_id, task.number), it => it.follow_ups.push(follow_up))
+  _ = db.entries.update((task.case_id, task.number), it => it.add_follow_ups([follow_up]))
 }

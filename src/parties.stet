@@ -135,8 +135,9 @@ export mutation remove(
 fn is_on_a_list(entries: Entries, case_id: Str, party_id: Str) -> Bool {
   claim result == invariants.is_listed(entries, case_id, party_id)
 
-  lists = entries.all().under(case_id).values().map(entry => entry.filing.service_list)
-  lists.any(lines => lines.any(line => line.party_id == party_id))
+  entries.all().under(case_id).values().any(found => {
+    found.filing.service_list.any(line => line.party_id == party_id)
+  })
 }
 
 pub fn position_of(case: Case, party_id: Str) -> Int {

@@ -91,7 +91,7 @@ fn flag_stray_copies(
     var entry = entries.get(key) else continue
     flags = corrections.flags_for(entry, case, wrong, note.made, note.clerk)
     if flags.is_empty() { continue }
-    entry.follow_ups += flags
+    entry.add_follow_ups(flags)
     entries.put(key, entry)
   }
 }
@@ -111,7 +111,7 @@ spec fn only_gains_flags(
     and not plain.is_struck(was)
     and not plain.is_struck(now)
     and now.follow_ups.size > kept
-    and now.follow_ups[..kept] == was.follow_ups
+    and now.follow_ups[..kept] == was.follow_ups.value
     and every i in kept..now.follow_ups.size {
       corrections.is_flag_on(was, made, now.follow_ups[i])
     }

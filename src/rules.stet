@@ -268,7 +268,7 @@ pub fn strikes_take_effect(before: State, after: State) -> Bool {
 
 pub fn only_clerks_add_follow_ups(before: State, after: State, tx: Tx) -> Bool {
   after.entries.all_changes(before.entries, (key, was, now) => {
-    (earlier, current) = (was?.follow_ups else [], now?.follow_ups else [])
+    (earlier, current) = (was?.follow_ups.value else [], now?.follow_ups.value else [])
     is_neutral = is_by_clerk(tx)
       and after.cases.get(key.0) is some(case)
       and not plain.was_ever_named(case, tx.user_id)

@@ -24,10 +24,10 @@ fn sample_state() -> State {
 
   db.cases.put("1", Case { ..case, named_before: Set.of(["gus"]) })
   db.history.put(("1", "a"), note)
-  db.entries.put(("1", 1), Entry { filing: lees_filing(db) })
+  db.entries.put(("1", 1), Entry { filing: Frozen.of(lees_filing(db)) })
   db.entries.put(("1", 9), Entry {
-    filing: lees_filing(db),
-    follow_ups: [for_dee(:excused("Ruled."))],
+    filing: Frozen.of(lees_filing(db)),
+    follow_ups: Frozen.of([for_dee(:excused("Ruled."))]),
   })
 
   for number in [1, 9] { db.documents.put(("1", number), Private("1", offer)) }
@@ -165,7 +165,7 @@ test "nothing is served by a row that has fallen behind its account" {
   if is_late {
     set_follow_ups(edit after, 1, [:served(filing.service_list[1].service)])
   } else {
-    after.entries.put(("1", 2), Entry { filing })
+    after.entries.put(("1", 2), Entry { filing: Frozen.of(filing) })
     after.documents.put(("1", 2), Private("1", offer))
   }
 
@@ -241,7 +241,7 @@ fn broken_by_filing(number: Int, tamper: fn(edit Filing)) -> Text? {
   broken_by("lee", db => {
     var tampered = lees_filing(db)
     tamper(edit tampered)
-    db.entries.put(("1", number), Entry { filing: tampered })
+    db.entries.put(("1", number), Entry { filing: Frozen.of(tampered) })
     db.documents.put(("1", number), Private("1", offer))
   })
 }
@@ -284,7 +284,7 @@ fn broken_by_entering(user_id: Str, role: Role = :clerk, tamper: fn(edit Filing)
     }
 
     tamper(edit entered)
-    db.entries.put(("1", 2), Entry { filing: entered })
+    db.entries.put(("1", 2), Entry { filing: Frozen.of(entered) })
     db.documents.put(("1", 2), Private("1", offer))
   })
 }
@@ -307,7 +307,7 @@ test "any other filing names the neutral clerk who entered it, in a case with pa
       kind: :court(CourtFiling { kind: :notice }),
     }
 
-    db.entries.put(("2", 1), Entry { filing: Filing { ..notice, service_list: [] } })
+    db.entries.put(("2", 1), Entry { filing: Frozen.of(Filing { ..notice, service_list: [] }) })
   }) == rule
 }
 
@@ -336,7 +336,7 @@ test "nobody enters over 100 filings in a case in one day" {
   total = each(100, 101)
   expect broken_by("lee", db => {
     for number in 10..8 + total {
-      db.entries.put(("1", number), Entry { filing: lees_filing(db) })
+      db.entries.put(("1", number), Entry { filing: Frozen.of(lees_filing(db)) })
       db.documents.put(("1", number), Private("1", offer))
     }
   })
@@ -361,7 +361,10 @@ test "a filing responds only to an earlier one in its case" {
   }
 
   var after = sample_state()
-  after.entries.put(("2", 2), Entry { filing: Filing { ..lees_filing(after), responds_to: 1 } })
+  after.entries.put(("2", 2), Entry {
+    filing: Frozen.of(Filing { ..lees_filing(after), responds_to: 1 }),
+  })
+
   expect not responses_follow_their_filing(sample_state(), after)
 }
 
@@ -376,7 +379,7 @@ fn for_dee(step: Step) -> FollowUp {
 }
 
 fn set_follow_ups(edit db: State, number: Int, steps: [Step]) {
-  _ = db.entries.update(("1", number), it => { it.follow_ups = steps.map(for_dee) })
+  _ = db.entries.update(("1", number), it => { it.follow_ups = Frozen.of(steps.map(for_dee)) })
 }
 
 test "follow-ups are only added, by a neutral clerk" {
@@ -404,7 +407,7 @@ test "a follow-up is dated now, for a listed party, and only post is marked as p
     FollowUp { ..excuse, made: note.made },
   )
   expect broken_by("clerk", :clerk, db => {
-    _ = db.entries.update(("1", 1), it => it.follow_ups.push(added))
+    _ = db.entries.update(("1", 1), it => it.add_follow_ups([added]))
   }) == rule
 }
 
@@ -422,7 +425,7 @@ fn strike_first(edit db: State) {
     service_list: service_list(case, :everyone, march(9), db.people),
   }
 
-  db.entries.put(("1", 2), Entry { filing: notice })
+  db.entries.put(("1", 2), Entry { filing: Frozen.of(notice) })
   db.documents.put(("1", 2), Private("1", offer))
   mark(edit db, 1, 2)
 }
@@ -459,14 +462,21 @@ test "only a new order or notice to every party strikes a filing" {
   expect broken_by_striking(db => {
     secret = lees_filing(db)
     _ = db.entries.update(("1", 2), it => {
-      it.filing = Filing { ..it.filing, audience: :lawyers_only, service_list: secret.service_list }
+      it.filing = Frozen.of(Filing {
+        ..it.filing.value,
+        audience: :lawyers_only,
+        service_list: secret.service_list,
+      })
     })
   }) == rule
 
   // A list that leaves a party out breaks an earlier rule too.
   var after = sample_state()
   strike_first(edit after)
-  _ = after.entries.update(("1", 2), it => it.filing.service_list.truncate(1))
+  _ = after.entries.update(
+    ("1", 2),
+    it => it.filing.edit_value(filed => filed.service_list.truncate(1)),
+  )
   expect not only_the_court_strikes(sample_state(), after)
 }
 
@@ -498,10 +508,13 @@ test "a list names only its case's parties" {
 
 test "an entry and its document go together" {
   rule = "an entry and its document go together"
-  expect broken_by("lee", db => db.entries.put(("1", 2), Entry { filing: lees_filing(db) })) == rule
+  expect broken_by("lee", db => db.entries.put(("1", 2), Entry {
+    filing: Frozen.of(lees_filing(db)),
+  })) == rule
+
   expect broken_by("lee", db => db.documents.put(("1", 2), Private("1", offer))) == rule
   expect broken_by("lee", db => {
-    db.entries.put(("1", 2), Entry { filing: lees_filing(db) })
+    db.entries.put(("1", 2), Entry { filing: Frozen.of(lees_filing(db)) })
     db.documents.put(("1", 2), Private("another case", offer))
   }) == rule
 }

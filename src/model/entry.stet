@@ -15,8 +15,17 @@ pub data FollowUp { party_id: Text, step: Step, made: Stamp, clerk: Text }
 // Where one party's copies are posted.
 pub data Mailbox { party_id: Text, address: Text }
 
-// `struck_by` is the number of the order or the notice that struck it.
-pub data Entry { filing: Filing, follow_ups: List<FollowUp> = [], struck_by: Int? = none }
+// `struck_by` is the number of the order or the notice that struck it. The rest grows with the
+// number of parties, so it's frozen: no request could afford a copy of it for all of a large case.
+pub data Entry {
+  filing: Frozen<Filing>,
+  follow_ups: Frozen<List<FollowUp>> = Frozen.of([]),
+  struck_by: Int? = none,
+}
+
+pub fn Entry.add_follow_ups(edit self, added: [FollowUp]) {
+  @follow_ups.edit_value(it => it.extend(added))
+}
 
 // The accounts that have been served with it.
 pub fn Entry.recipients(self) -> Set<Text> {
@@ -28,11 +37,8 @@ pub fn Entry.recipients(self) -> Set<Text> {
 }
 
 pub fn Entry.first_served_on(self, account_id: Str) -> Stamp? {
-  if @filing.service_list.any(line => line.service.account_ids().has(account_id)) {
-    return @filing.filed
-  }
-
-  @follow_ups.first_where(it => it.step is :served(how) and how.account_ids().has(account_id))?.made
+  if @filing.service_list.any(line => line.service.reaches(account_id)) { return @filing.filed }
+  @follow_ups.first_where(it => it.step is :served(how) and how.reaches(account_id))?.made
 }
 
 // Returns the flag or the unposted copy that a clerk has to deal with for this party, if any.

@@ -14,7 +14,7 @@ fn flagged_entry(steps: [(Text, Step)]) -> Entry {
   }
 
   Entry {
-    filing: Filing {
+    filing: Frozen.of(Filing {
       filed: made,
       filer_id: "pat",
       filer_name: "Pat",
@@ -26,8 +26,13 @@ fn flagged_entry(steps: [(Text, Step)]) -> Entry {
       }),
       audience: :everyone,
       service_list: [line],
-    },
-    follow_ups: steps.map(((party_id, step)) => FollowUp { party_id, step, made, clerk: "Cy" }),
+    }),
+    follow_ups: Frozen.of(steps.map(((party_id, step)) => FollowUp {
+      party_id,
+      step,
+      made,
+      clerk: "Cy",
+    })),
   }
 }
 

@@ -29,6 +29,15 @@ pub fn Service.account_ids(self) -> List<Text> {
   }
 }
 
+// This is asked of every line in a case, so it builds no list.
+pub fn Service.reaches(self, account_id: Str) -> Bool {
+  match self {
+    :through_counsel(lawyers) => lawyers.any(it => it.account_id == account_id)
+    :in_person(them) => them.account_id == account_id
+    :by_post(_) | :flagged(_) => false
+  }
+}
+
 pub data ServiceLine { key party_id: Text, party_name: Text, side: Side, service: Service }
 
 pub fn service_list(
