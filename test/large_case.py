@@ -243,7 +243,29 @@ def every_query_answers_everyone(court):
     assert not failures, "\n".join(failures)
 
 
-CHECKS = [everyone_reads_their_cases, every_query_answers_everyone]
+def desk(clerk, pile):
+    outstanding = {"flags": "flagged", "post": "by_post"}[pile]
+    return [it for it in clerk("follow_ups/waiting") if outstanding in it["task"]["outstanding"]]
+
+
+def copies(rows):
+    return [(it["party_name"], it["task"]["number"]) for it in rows]
+
+
+def to_all_filings(*names):
+    return [(name, number) for number in range(1, FILINGS + 1) for name in names]
+
+
+def a_clerk_works_through_the_desk(court):
+    [nell] = court.cast("nell")
+    rows = desk(nell, "post")
+    assert copies(rows) == to_all_filings("Bo") + [("Di", 1)]
+    for row in [rows[-1], rows[-2]]:
+        nell("follow_ups/mark_posted", seen=row["task"])
+    assert copies(desk(nell, "post")) == to_all_filings("Bo")[:-1]
+
+
+CHECKS = [everyone_reads_their_cases, every_query_answers_everyone, a_clerk_works_through_the_desk]
 
 
 def main():
