@@ -95,6 +95,7 @@ These hold for every kind of filing.
 - A filing is headed with the names that its case and the court have today. An inbox dates a copy from the first time that it was served on that account.
 - A copy goes astray when a clerk backdates a lawyer's dates, strikes their entry, changes a party's account or says that an address was wrong. The party isn't flagged if another of their lawyers was rightly served, or if they've been excused. A copy that was served on the party on their lawyer's first day stands.
 - A clerk who changes or removes an address has to choose "They moved" or "The address was wrong" if any copy's latest service on that party is by post to exactly that address, posted or waiting, and neither excused nor struck. A wrong address flags the party once for each of those copies, even in a closed case, and a move flags nothing. The history says which was chosen. With no such copy nothing is asked, and an answer is ignored.
+- The desk shows its flags, and its copies to post, 50 at a time, oldest filing first. Its search covers every page of both, and finds the rows that have each word in the party's name, the filing's title or number, or the case's. Its counts ignore the search.
 - If a party gets a lawyer or moves before their copy is posted, the desk offers to serve them that way instead. If they're left with no recipient, it warns against posting. The copy can still be marked as posted, since it may have gone already.
 - A lawyer can't leave the roll until all of their terms have ended.
 - A party can be removed only if no list names them and they have no lawyer on record. An invitation can't be withdrawn while a case names that account.

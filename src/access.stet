@@ -279,35 +279,34 @@ pub spec fn is_neutral(db: State, clerk: User, case_id: Str) -> Bool {
     and not plain.was_ever_named(case, clerk.id)
 }
 
-// The entries that wait for a clerk, in the cases that this one may keep.
-pub fn entries_needing(db: State, clerk: User, now: Moment) -> List<(Visit, Int, Entry)> {
-  claim if clerk.role >= Role.clerk.rank and every key: EntryKey {
-    if db.entries.has(key) { db.cases.has(key.0) }
-  } {
-    succeeds
-  }
-
-  claim if succeeds {
-    every it in result { it.0.is_made_by(db, clerk, now) }
-  }
-
-  claim if succeeds {
-    every key: EntryKey {
-      if is_neutral(db, clerk, key.0)
-          and db.entries.get(key) is some(found)
-          and found.needs_clerk() {
-        any it in result {
-          it.0.case_id == key.0 and it.1 == key.1 and identical(it.2, found)
-        }
-      }
+// A visit to each case that has work for a clerk, if this one may keep it.
+pub fn visits_needing(db: State, clerk: User, now: Moment) -> List<Visit> {
+  claim every by in result { by.is_made_by(db, clerk, now) }
+  claim every key: EntryKey {
+    if is_neutral(db, clerk, key.0) and db.entries.get(key) is some(found) and found.needs_clerk() {
+      any by in result { by.case_id == key.0 }
     }
   }
 
+  Set.of(db.entries.all_by(it => it.needing_clerk).keys().map(key => key.0))
+    .keys()
+    .map(id => approach(db, clerk, now, id) catch _ { panic("an entry has its case") })
+    .filter(by => by.standing() is :clerk)
+}
+
+// The entries that wait for a clerk in that case, with their numbers.
+pub fn entries_needing(db: State, by: Visit) -> List<(Int, Entry)> {
+  claim every number: Int {
+    if db.entries.get((by.case_id, number)) is some(found) and found.needs_clerk() {
+      any it in result { it.0 == number and identical(it.1, found) }
+    }
+  }
+
+  if by.standing() is not :clerk { panic("only a case's clerks have it on their desk") }
   db.entries
-    .all_by(it => it.needing_clerk)
+    .all_with_key(it => it.needing_clerk, by.case_id)
     .to_list()
-    .map(((key, found)) => (approach(db, clerk, now, key.0), key.1, found))
-    .filter(((by, _, _)) => by.standing() is :clerk)
+    .map(((key, found)) => (key.1, found))
 }
 
 // Returns a filing's title and text, if the visitor may read them today. A claim in main.stet says

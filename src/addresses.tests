@@ -5,7 +5,7 @@ import test_tabs { BrowserTab, css }
 import server/scenarios { wait }
 import ./cases
 import ./docket
-import ./follow_ups { Task, open_tasks }
+import ./follow_ups { Task, desk_rows, open_tasks }
 import ./main { play }
 import ./model/service { Service }
 import ./parties { AddressChange, PartyDetails }
@@ -96,7 +96,7 @@ test "a move flags nothing, and the desk offers the new address for a copy that 
     Scene { suit, bo, .. } = scene_with_three_copies()
     suit.set_address(bo, "7 Quay St", :moved)
     expect desk_of(suit) == [(2, :by_post("1 Quay St"))]
-    offered = suit.clerk.send(Server.follow_ups.waiting())[0]
+    offered = desk_rows(suit.clerk)[0]
     expect offered.may_serve and offered.task.today == :by_post("7 Quay St")
     expect history_of(suit)[0].ends_with("the address 7 Quay St. They moved from 1 Quay St.")
   })

@@ -1,5 +1,6 @@
 // The flags and the unposted copies that wait for a clerk, and the ways to deal with one.
 import calls { Seen }
+import text_search
 import time { Date }
 import server/backend { Now, Staff, Tx, User }
 import ./access { Visit }
@@ -8,7 +9,6 @@ import ./model/entry { Entry, FollowUp, Step }
 import ./model/person { People }
 import ./model/plain
 import ./model/service { Audience, Service, ServiceLine, service_for }
-import ./roles { Role }
 import ./service_mail
 import ./state { EntryKey, State }
 
@@ -27,79 +27,149 @@ pub data ListedTask {
   filed_on: Date,
 }
 
+// The desk's two lists.
+pub type Pile = flags | post
+
+fn pile_of(found: Entry, line: ServiceLine) -> Pile? {
+  claim (result is some(:flags)) == plain.has_open_flag(found, line)
+  claim (result is some(:post)) == plain.awaits_post(found, line)
+
+  if try found.outstanding(line) is :flagged(_) { :flags } else { :post }
+}
+
+pub data Counts { flags: Size, post: Size }
+
+export query count(staff: Staff, now: Now, db: State) -> Counts {
+  clerk = User.of_staff(staff)
+  Counts {
+    flags: places_in(db, clerk, now, :flags).size,
+    post: places_in(db, clerk, now, :post).size,
+  }
+}
+
+// A filing that has tasks. They share it, and it shares its case, since there may be a million.
+data Waiting { key: EntryKey, case: Frozen<Case>, entry: Entry, title: Text? }
+
+// A task, as a line of its filing's list.
+data Place { waiting: Frozen<Waiting>, at: Int }
+
+fn Place.line(self) -> read ServiceLine { @waiting.entry.filing.service_list[@at] }
+
 // Gives the oldest first.
-export query waiting(staff: Staff, now: Now, db: State) -> List<ListedTask> {
-  // Every open flag and unposted copy is on the desk of every clerk whom its case has never
-  // named.
-  claim if succeeds {
-    every key: EntryKey {
-      if access.is_neutral(db, User.of_staff(staff), key.0) and db.entries.get(key) is some(found) {
-        every line in found.filing.service_list {
-          if plain.has_open_flag(found, line) or plain.awaits_post(found, line) {
-            any it in result { it.task.is_for(key, found, line) }
-          }
+fn places_in(db: State, clerk: User, now: Moment, pile: Pile) -> List<Place> {
+  // Every open flag and unposted copy is on the desk of every clerk whom its case has never named.
+  claim every key: EntryKey {
+    if access.is_neutral(db, clerk, key.0) and db.entries.get(key) is some(found) {
+      every at, line in found.filing.service_list {
+        if (pile is :flags and plain.has_open_flag(found, line))
+            or (pile is :post and plain.awaits_post(found, line)) {
+          any it in result { it.is_at(key, found, at) }
         }
       }
     }
   }
 
-  // A clerk is never refused their desk, as long as each entry has its case.
-  claim if staff.role >= Role.clerk.rank and every key: EntryKey {
-    if db.entries.has(key) { db.cases.has(key.0) }
-  } {
-    succeeds
-  }
-
-  needing = access.entries_needing(db, User.of_staff(staff), now)
-  by_entry = needing.map(((visit, number, found)) => {
-    listed_tasks(db.people, visit, number, found, access.document(db, visit, number)?.title)
-  })
-
-  listed = by_entry.flatten().sorted_by(it => it.filed_on)
-
-  // Sorting loses no entry's tasks.
-  prove every (visit, number, found) in needing {
-    every line in found.filing.service_list {
-      if found.outstanding(line) is not none {
-        any it in listed { it.task.is_for((visit.case_id, number), found, line) }
-      }
-    }
-  }
-
-  listed
+  access.visits_needing(db, clerk, now)
+    .map(visit => waiting_in(db, visit))
+    .flatten()
+    .sorted_by(it => (it.entry.filing.filed.day, it.entry.filing.filed.moment))
+    .flat_map(waiting => places_of(waiting, pile))
 }
 
-spec fn Task.is_for(self, key: EntryKey, found: Entry, line: ServiceLine) -> Bool {
-  (@case_id, @number) == key
-    and @party_id == line.party_id
-    and found.outstanding(line) == @outstanding
+spec fn Place.is_at(self, key: EntryKey, found: Entry, at: Int) -> Bool {
+  @waiting.key == key and identical(@waiting.entry, found) and @at == at
 }
 
-fn listed_tasks(
-  people: People,
-  visit: Visit,
-  number: Int,
-  found: Entry,
-  title: Text?,
-) -> List<ListedTask> {
-  claim every line in found.filing.service_list {
-    if found.outstanding(line) is not none {
-      any it in result { it.task.is_for((visit.case_id, number), found, line) }
+// Titles are fetched by a `map`, which is the shape that privacy.stet's proof can follow.
+fn waiting_in(db: State, visit: Visit) -> List<Frozen<Waiting>> {
+  case = Frozen.of(visit.case)
+  access.entries_needing(db, visit).map(((number, entry)) => {
+    title = access.document(db, visit, number)?.title
+    Frozen.of(Waiting { key: (visit.case_id, number), case, entry, title })
+  })
+}
+
+fn places_of(waiting: Frozen<Waiting>, pile: Pile) -> List<Place> {
+  var places = List<Place>()
+  for at, line in waiting.entry.filing.service_list {
+    if pile_of(waiting.entry, line) == pile { places.push(Place { waiting, at }) }
+  }
+
+  places
+}
+
+const page_size = 50
+
+// `total` counts the tasks that the search found, on all of the pages.
+pub data TaskPage { rows: List<ListedTask>, number: Size, page_count: Size, total: Size }
+
+// Pages are numbered from 1. If there's no such page, as when its last task has just been settled,
+// this gives the nearest.
+export query waiting(
+  staff: Staff,
+  now: Now,
+  db: State,
+  pile: Pile,
+  search: Text,
+  page: Int,
+) -> TaskPage {
+  // A clerk is never refused their desk, and with no search, each task in the pile is on its page.
+  claim succeeds
+  spec all = places_in(db, User.of_staff(staff), now, pile)
+  claim if succeeds and search.is_empty() {
+    every i, place in all {
+      i / page_size < result.page_count
+        and if page == i / page_size + 1 {
+          any it in result.rows { it.task.is_for(place) }
+        }
     }
   }
 
-  found.filing.service_list.filter_map(line => {
-    task = try task_for(people, visit.case, (visit.case_id, number), found, line, visit.today)
-    ListedTask {
-      may_serve: task.may_serve(),
-      task,
-      party_name: line.party_name,
-      caption: visit.case.caption,
-      title,
-      audience: found.filing.audience,
-      filed_on: found.filing.filed.day,
-    }
+  var places = places_in(db, User.of_staff(staff), now, pile)
+  if not search.is_empty() { places = matching(places, search) }
+  page_count = max(1, places.size.ceil_div(page_size))
+  number = page.clamp(1, page_count)
+  shown = places[(number - 1) * page_size..min(number * page_size, places.size)]
+  today = db.court.date_at(now)
+  TaskPage {
+    rows: shown.map(it => listed(db.people, it, today)),
+    number,
+    page_count,
+    total: places.size,
+  }
+}
+
+spec fn Task.is_for(self, place: Place) -> Bool {
+  (@case_id, @number) == place.waiting.key
+    and @party_id == place.line().party_id
+    and place.waiting.entry.outstanding(place.line()) == @outstanding
+}
+
+// Keeps those whose party, filing and case have every word of the search between them.
+fn matching(places: [Place], search: Str) -> List<Place> {
+  words = search.words().list()
+  places.filter(place => {
+    Waiting { key, case, title, .. } = place.waiting.value
+    caption = case.caption
+    text =
+      "{place.line().party_name} {title else ""} {caption.number} {caption.title} Filing {key.1}"
+    words.all(word => text_search.contains(text, word))
   })
+}
+
+fn listed(people: People, place: Place, today: Date) -> ListedTask {
+  Waiting { key, case, entry: found, title } = place.waiting.value
+  task = task_for(people, case, key, found, place.line(), today)
+    else panic("a line is in a pile only if it has a task")
+  ListedTask {
+    may_serve: task.may_serve(),
+    task,
+    party_name: place.line().party_name,
+    caption: case.caption,
+    title,
+    audience: found.filing.audience,
+    filed_on: found.filing.filed.day,
+  }
 }
 
 // Serves whoever stands for the party now.

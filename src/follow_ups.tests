@@ -1,19 +1,37 @@
 import tasks
 import test_tabs { css }
-import server/scenarios { wait }
+import server/scenarios { TestClient, wait }
 import ./cases
 import ./docket
 import ./main { play }
 import ./model/party { march_term }
+import ./model/person { Name }
 import ./counsel
 import ./people { invited }
-import ./scenes { Suit, contested_suit, enrolled }
+import ./scenes { Suit, contested_suit, enrolled, new_suit }
 
 with scenarios
 
-pub fn open_tasks(suit: Suit) -> List<Task> {
-  suit.clerk.send(Server.follow_ups.waiting()).map(it => it.task)
+// Gives the rows on every page of one pile.
+fn rows_in(clerk: TestClient, pile: Pile, search: Str = "") -> List<ListedTask> {
+  first = clerk.send(Server.follow_ups.waiting(pile, search, 1))
+  var rows = first.rows
+  for page in 2..=first.page_count {
+    rows += clerk.send(Server.follow_ups.waiting(pile, search, page)).rows
+  }
+
+  expect rows.size == first.total
+  rows
 }
+
+// Gives both piles, by filing and then in the order of its list, which is that of the parties' ids.
+pub fn desk_rows(clerk: TestClient) -> List<ListedTask> {
+  (flags, post) = (rows_in(clerk, :flags), rows_in(clerk, :post))
+  expect clerk.send(Server.follow_ups.count()) == Counts { flags: flags.size, post: post.size }
+  (flags + post).sorted_by(it => (it.task.case_id[..], it.task.number, it.task.party_id[..]))
+}
+
+pub fn open_tasks(suit: Suit) -> List<Task> { desk_rows(suit.clerk).map(it => it.task) }
 
 fn first_task(suit: Suit) -> Seen<Task> { Seen.of(open_tasks(suit)[0]) }
 
@@ -52,9 +70,10 @@ test "a flag outlasts the case, and only a neutral clerk sees or clears it" {
     suit.clerk.send(Server.people.set_role(dee.account_id, :clerk))
     excusing = Server.follow_ups.excuse(first_task(suit), "No need.")
     expect lee.client.send(excusing) fails e and e.kind is :forbidden
-    expect lee.client.send(Server.follow_ups.waiting()) fails e and e.kind is :forbidden
+    expect lee.client.send(Server.follow_ups.waiting(:flags, "", 1)) fails e
+      and e.kind is :forbidden
     expect dee.client.send(excusing) fails e and e.message.contains("names you")
-    expect dee.client.send(Server.follow_ups.waiting()).is_empty()
+    expect desk_rows(dee.client).is_empty()
   })
 }
 
@@ -241,5 +260,70 @@ test "a copy to post shows how its party's card says to serve them, if that has 
     tab.visit("/desk")
     expected: List<Text> = if today == listed { [listed] } else { [listed, today] }
     expect tab.texts(css(".post .service")) == expected
+  })
+}
+
+// ## A long desk
+
+// Lee enters 60 filings, so Acme has 60 flags, and Bo and Cy have 120 copies to post. Di's comes
+// last, in another case.
+fn long_desk() -> Suit {
+  (suit, pat, lee, _) = contested_suit()
+  for name in [Name("Bo"), "Cy"] { suit.set_address(suit.add_party(name), "1 Quay St") }
+  _ = suit.add_party("Acme")
+  for number in 1..=60 {
+    _ = suit.file(lee.client, pat.party_id, title: if number == 58 { "Résumé" } else { "Motion" })
+  }
+
+  other = new_suit("27-XY-9")
+  other.set_address(other.add_party("Di"), "2 Dock Rd")
+  _ = other.clerk.send(other.court_call(:notice))
+  suit
+}
+
+fn copies_in(clerk: TestClient, pile: Pile, search: Str = "") -> List<Text> {
+  rows_in(clerk, pile, search).map(it => "{it.party_name} {it.task.number}")
+}
+
+test "the desk's pages have every row once, oldest first, and its search covers them all" {
+  set_time_limit(2m)
+  play(() => {
+    clerk = long_desk().clerk
+    expect copies_in(clerk, :flags) == List.filled_by(60, i => "Acme {i + 1}")
+    expect copies_in(clerk, :post)
+      == List.filled_by(120, i => "{["Bo", "Cy"][i % 2]} {i / 2 + 1}") + ["Di 1"]
+    expect copies_in(clerk, :post, "RESUME") == ["Bo 58", "Cy 58"]
+    expect copies_in(clerk, :post, " 60  cy ") == ["Cy 60"]
+    expect copies_in(clerk, :post, "27-xy") == ["Di 1"]
+    expect copies_in(clerk, :post, "cy pat") == List.filled_by(60, i => "Cy {i + 1}")
+    expect copies_in(clerk, :flags, "cy").is_empty()
+    for (asked, given) in [(Int.min_value(), 1), (0, 1), (4, 3), (Int.max_value(), 3)] {
+      expect clerk.send(Server.follow_ups.waiting(:post, "", asked)).number == given
+    }
+  })
+}
+
+test "a clerk turns the desk's pages, searches it, and settles a row wherever it is"
+    with test_tabs {
+  set_time_limit(2m)
+  play(() => {
+    tab = long_desk().clerk.open_tab("/desk")
+    expect tab.texts(css(".stats dd"))[..2] == ["60", "121"]
+    expect tab.texts(css("nav .count")) == ["182"]  // Acme has no recipient, too.
+    expect tab.count(css(".flags .task")) == 50 and tab.count(css(".post .task")) == 50
+    tab.click(css(".post nav button", text: "3"))
+    expect tab.count(css(".flags .task")) == 50 and tab.count(css(".post .task")) == 21
+    tab.click("Mark as posted: filing 1 for Di")
+    expect tab.texts(css(".stats dd"))[1] == "120" and tab.count(css(".post .task")) == 20
+
+    // A new search starts from its first page.
+    tab.type("Search the copies", "bo")
+    expect tab.is_visible("60 copies, oldest first")
+      and tab.is_visible("Mark as posted: filing 1 for Bo")
+    expect tab.has_text(css(".flags"), "None of these matches your search.")
+    tab.type("Search the copies", "60")
+    expect tab.texts(css(".flags b")) == ["Acme"] and tab.texts(css(".post b")) == ["Bo", "Cy"]
+    tab.click("Mark as posted: filing 60 for Bo")
+    expect tab.texts(css(".stats dd"))[..2] == ["60", "119"] and tab.texts(css(".post b")) == ["Cy"]
   })
 }

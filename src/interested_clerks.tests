@@ -7,7 +7,7 @@ import ./cases
 import ./counsel
 import ./court_settings { Settings, move_court }
 import ./docket
-import ./follow_ups { open_tasks }
+import ./follow_ups { desk_rows, open_tasks }
 import ./gaps
 import ./main { play }
 import ./model/party { march_term }
@@ -69,7 +69,7 @@ test "a clerk who is a party stays out once the party has another account, or no
     _ = Suit { ..other, clerk: cy }.add_party("Zed")
     _ = other.file(lee.client, lee.client.send(Server.cases.heading(other.id)).may_file_for[0].id)
     expect cy.send(Server.cases.list()).map(it => it.id) == [copy other.id]
-    expect cy.send(Server.follow_ups.waiting()).map(it => it.task.case_id) == [copy other.id]
+    expect desk_rows(cy).map(it => it.task.case_id) == [copy other.id]
     expect cy.send(Server.gaps.list()).map(it => it.case_id) == [copy other.id]
   })
 }

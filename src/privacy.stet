@@ -96,11 +96,14 @@ pub fn desk_keeps_secret(
   staff: Staff,
   now: Now,
   rewording: Rewording,
+  pile: follow_ups.Pile,
+  search: Text,
+  page: Int,
 ) -> ProofOnly<Bool> fails nothing {
   claim result
 
-  before = outcome(() => follow_ups.waiting(staff, now, db))
+  before = outcome(() => follow_ups.waiting(staff, now, db, pile, search, page))
   reword_if_hidden(edit db, User.of_staff(staff), now, rewording)
-  after = outcome(() => follow_ups.waiting(staff, now, db))
+  after = outcome(() => follow_ups.waiting(staff, now, db, pile, search, page))
   proof_only(identical(before, after))
 }

@@ -40,7 +40,7 @@ pub data HistoryNote { made: Stamp, clerk: Text, summary: Text }
 pub type EntryKey = (Text, Int)
 
 pub data EntryIndexes {
-  needing_clerk: store.Index<Moment>,
+  needing_clerk: store.Index<Text>,        // by case
   filed: store.Index<(Text, Text, Date)>,  // by case, filer and day
   responding_to: store.Index<EntryKey>,
 }
@@ -49,7 +49,7 @@ pub EntryIndexes is store.Indexes<EntryKey, Entry> {
   fn add_keys(edit self, key: EntryKey, saved: Entry) {
     @filed.add((key.0, saved.filing.filer_id, saved.filing.filed.day))
     if saved.filing.responds_to is some(number) { @responding_to.add((key.0, number)) }
-    if saved.needs_clerk() { @needing_clerk.add(saved.filing.filed.moment) }
+    if saved.needs_clerk() { @needing_clerk.add(key.0) }
   }
 }
 

@@ -9,7 +9,7 @@ import ./cases
 import ./counsel { AppearanceId }
 import ./docket
 import ./filings
-import ./follow_ups { open_tasks }
+import ./follow_ups { desk_rows, open_tasks }
 import ./inbox
 import ./main { play }
 import ./model/filing { Reference }
@@ -471,8 +471,7 @@ fn World.mailed_to(self, who: Who) -> List<Int> {
 }
 
 fn World.expect_clerks_powers(self, clerk: TestClient, is_neutral: Bool) {
-  expect clerk.send(Server.follow_ups.waiting()).size
-    == if is_neutral { @model.desk().size } else { 0 }
+  expect desk_rows(clerk).size == if is_neutral { @model.desk().size } else { 0 }
 
   // These would change nothing, since the case is open and each account stays as it is.
   expect clerk.post_call(Server.cases.set_closed(@suit.id, false)).status()

@@ -226,7 +226,7 @@ def every_query_answers_everyone(court):
     large = court.large
     known = {
         "id": large.id, "case_id": large.id, "number": 1, "audience": "everyone",
-        "party_id": large.parties["Bo"],
+        "party_id": large.parties["Bo"], "pile": "post", "search": "", "page": 1,
     }
     failures = []
     for call, names in exports("query"):
@@ -243,9 +243,12 @@ def every_query_answers_everyone(court):
     assert not failures, "\n".join(failures)
 
 
-def desk(clerk, pile):
-    outstanding = {"flags": "flagged", "post": "by_post"}[pile]
-    return [it for it in clerk("follow_ups/waiting") if outstanding in it["task"]["outstanding"]]
+# Gives the rows on every page.
+def desk(clerk, pile, search=""):
+    def page(number):
+        return clerk("follow_ups/waiting", pile=pile, search=search, page=number)
+
+    return [row for it in together(page, range(1, page(1)["page_count"] + 1)) for row in it["rows"]]
 
 
 def copies(rows):
@@ -258,10 +261,12 @@ def to_all_filings(*names):
 
 def a_clerk_works_through_the_desk(court):
     [nell] = court.cast("nell")
-    rows = desk(nell, "post")
-    assert copies(rows) == to_all_filings("Bo") + [("Di", 1)]
-    for row in [rows[-1], rows[-2]]:
+    assert nell("follow_ups/count") == {"flags": 0, "post": FILINGS + 1}
+    for search, copy in [("di petition", ("Di", 1)), (f"Bo {FILINGS}", ("Bo", FILINGS))]:
+        [row] = desk(nell, "post", search)
+        assert copies([row]) == [copy]
         nell("follow_ups/mark_posted", seen=row["task"])
+    assert nell("follow_ups/count") == {"flags": 0, "post": FILINGS - 1}
     assert copies(desk(nell, "post")) == to_all_filings("Bo")[:-1]
 
 

@@ -1,35 +1,59 @@
 // Everything that waits for a clerk, across the court's cases.
 import locale
-import ../../src/follow_ups { ListedTask }
+import extra/data_table/pagination
+import ../../src/follow_ups { TaskPage }
 import ../../src/gaps { Gap }
 import ./layout { Shell }
 import ./service_views { ServiceText }
 import ./task_row { TaskRow }
 
-view DeskScreen() at "/desk" in Shell {
-  live waiting = await Server.follow_ups.waiting()
+const no_match = "None of these matches your search."
+
+view DeskScreen(
+  edit search: Text = "",
+  edit flags_page: Int = 1,
+  edit post_page: Int = 1,
+) at "/desk" in Shell {
+  live counts = await Server.follow_ups.count()
+  live flags = await Server.follow_ups.waiting(:flags, @search, @flags_page)
+  live post = await Server.follow_ups.waiting(:post, @search, @post_page)
   live uncovered = await Server.gaps.list()
-  live flags = @waiting.filter(it => it.task.outstanding is :flagged(_))
-  live post = @waiting.filter(it => it.task.outstanding is :by_post(_))
 
   <title>"Clerk's desk"</title>
   <h1>"Clerk's desk"</h1>
   <dl class="stats">
-    <div><dt>"Flagged copies"</dt><dd>"{@flags.size}"</dd></div>
-    <div><dt>"Copies to post"</dt><dd>"{@post.size}"</dd></div>
+    <div><dt>"Flagged copies"</dt><dd>"{@counts.flags}"</dd></div>
+    <div><dt>"Copies to post"</dt><dd>"{@counts.post}"</dd></div>
     <div><dt>"No recipient now"</dt><dd>"{@uncovered.count(gap => gap.starts is none)}"</dd></div>
     <div>
       <dt>"Losing one within 30 days"</dt>
       <dd>"{@uncovered.count(gap => gap.starts is not none)}"</dd>
     </div>
   </dl>
+  <input
+    type="search"
+    aria-label="Search the copies"
+    placeholder="Search by party, filing or case"
+    value={edit @search}
+    on.input={(@flags_page, @post_page) = (1, 1)}
+  />
   <section class="flags">
     <h2>"Flagged on a service list"</h2>
-    <TaskList listed={@flags} empty="No filing is waiting for a recipient."/>
+    <TaskList
+      page={@flags}
+      label="Pages of flags"
+      empty={if @counts.flags == 0 { "No filing is waiting for a recipient." } else { no_match }}
+      on.turn={@flags_page = value}
+    />
   </section>
   <section class="post">
     <h2>"To print and post"</h2>
-    <TaskList listed={@post} empty="There's nothing to post."/>
+    <TaskList
+      page={@post}
+      label="Pages of copies to post"
+      empty={if @counts.post == 0 { "There's nothing to post." } else { no_match }}
+      on.turn={@post_page = value}
+    />
   </section>
   <section class="gaps">
     <h2>"Parties without a recipient"</h2>
@@ -60,13 +84,25 @@ view GapRow(gap: Gap) {
   </li>
 }
 
-view TaskList(listed: List<ListedTask>, empty: Str) {
-  if listed.is_empty() {
+view TaskList(page: TaskPage, label: Str, empty: Str, on.turn: Int) {
+  if page.rows.is_empty() {
     <p class="muted">{empty}</p>
     return
   }
 
+  if page.page_count > 1 {
+    <div class="row">
+      <p class="muted">{page.total.with_noun("copy", "copies")}", oldest first"</p>
+      <pagination.Pagination
+        class="end"
+        label={label}
+        page={page.number}
+        page_count={page.page_count}
+        on.change={on.turn(value)}
+      />
+    </div>
+  }
   <ul class="list">
-    for it in listed key "{it.task.party_id} {it.task.number}" { <TaskRow listed={it}/> }
+    for it in page.rows key "{it.task.party_id} {it.task.number}" { <TaskRow listed={it}/> }
   </ul>
 }

@@ -80,10 +80,10 @@ view NavLink(is_current: Bool, children: view(), ...a) {
 }
 
 view DeskCount() {
-  live waiting = Server.follow_ups.waiting()
+  live waiting = Server.follow_ups.count()
   live uncovered = Server.gaps.list()
 
-  <Count count={(@waiting?.size else 0) + (@uncovered?.size else 0)}/>
+  <Count count={(@waiting.map(it => it.flags + it.post) else 0) + (@uncovered?.size else 0)}/>
 }
 
 view Count(count: Int) {
