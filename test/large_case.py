@@ -270,7 +270,66 @@ def a_clerk_works_through_the_desk(court):
     assert copies(desk(nell, "post")) == to_all_filings("Bo")[:-1]
 
 
-CHECKS = [everyone_reads_their_cases, every_query_answers_everyone, a_clerk_works_through_the_desk]
+def is_refused(person, call, **arguments):
+    try:
+        person(call, **arguments)
+        return False
+    except Refused as refusal:
+        assert refusal.status == 404, refusal
+        return True
+
+
+def change_party(case, name, why=None, **changes):
+    listed = case.clerk("roster/list", case_id=case.id)
+    [was] = [it["details"] for it in listed if it["id"] == case.parties[name]]
+    case.clerk("parties/update", case_id=case.id, party_id=case.parties[name],
+               change=edit(was, **changes), why=why)
+
+
+def some_lists(case):
+    return [case.clerk("docket/one", case_id=case.id, number=number)["filing"]
+            for number in [1, 2, FILINGS // 2, FILINGS]]
+
+
+def a_clerk_corrects_an_account_and_an_address(court):
+    (nell, pat, sid), large = court.cast("nell pat sid"), court.large
+    issued = some_lists(large)
+    change_party(large, "Pat", account_id=pat.id)
+    change_party(large, "Bo", "was_wrong", address="7 Mill Rd")
+    for is_restarted in [False, True]:
+        if is_restarted:
+            court.server.kill()
+            court.server.start()
+        assert is_refused(sid, "cases/heading", id=large.id)
+        assert is_refused(sid, "docket/one", case_id=large.id, number=1)
+        assert pat("docket/one", case_id=large.id, number=1)["document"]["title"] == "Complaint"
+        assert copies(desk(nell, "flags")) == to_all_filings("Pat", "Bo")
+        assert desk(nell, "post", "Quay") == []
+        assert some_lists(large) == issued
+
+
+def a_clerk_stops_a_lawyer_and_closes_the_case(court):
+    (nell, max, lee), large = court.cast("nell max lee"), court.large
+    issued = some_lists(large)
+    nell("counsel/change_dates", which=large.clients["max"],
+         change=edit({"starts": EARLIER}, stops=TODAY))
+    assert copies(desk(nell, "flags", "Cam")) == to_all_filings("Cam")
+    assert some_lists(large) == issued
+
+    assert large.file(lee, "Offer", "lawyers_only") == FILINGS + 1
+    lines = nell("docket/one", case_id=large.id, number=FILINGS + 1)["filing"]["service_list"]
+    assert [it["party_name"] for it in lines if "flagged" in it["service"]] == ["Pat", "Bo", "Cam"]
+    assert is_refused(max, "docket/one", case_id=large.id, number=FILINGS + 1)
+    assert quickly(max, "cases/list")[0]["filings"] == quickly(max, "inbox/count_new") == FILINGS
+    nell("cases/set_closed", id=large.id, is_closed=True)
+    assert nell("cases/heading", id=large.id)["is_closed"]
+
+
+# Each starts from what the one before it left, since the case takes a while to build.
+CHECKS = [
+    everyone_reads_their_cases, every_query_answers_everyone, a_clerk_works_through_the_desk,
+    a_clerk_corrects_an_account_and_an_address, a_clerk_stops_a_lawyer_and_closes_the_case,
+]
 
 
 def main():
