@@ -4,6 +4,7 @@ import server/scenarios { TestClient, wait }
 import ./cases
 import ./docket
 import ./main { play }
+import ./roster
 import ./model/party { march_term }
 import ./model/person { Name }
 import ./counsel
@@ -186,6 +187,42 @@ test "unlinking the wrong account flags the filings that were served on it" {
     _ = suit.file(lee.client, pat.party_id)
     suit.set_account(dee.party_id, none)
     expect corrected_filings(suit) == [1]
+  })
+}
+
+test "a correction is saved with all of its flags or not at all, even if the server crashes" {
+  play(() => {
+    (suit, pat, lee, dee) = contested_suit()
+    appearance = suit.appoint(enrolled("max"), dee.party_id)
+    for _ in 1..=3 { _ = suit.file(lee.client, pat.party_id) }
+    striking = Server.counsel.strike(appearance, Seen.of(march_term(1)))
+    _ = simulate(() => suit.clerk.post_call(striking))
+    is_saved = suit.clerk.send(Server.roster.list(suit.id))[1].lawyers.is_empty()
+    expect corrected_filings(suit) == if is_saved { List.filled_by(3, i => i + 1) } else { [] }
+  })
+}
+
+// Ann is flagged before Dee, though she comes after her on the list.
+test "flags keep their place below the list, whichever is settled first" {
+  settled = each(0, 1)
+  play(() => {
+    (suit, _, _, dee) = contested_suit()
+    (ann, acme) = (suit.add_litigant("ann"), suit.add_party("Acme"))
+    _ = suit.file(dee.client, dee.party_id)
+    suit.clerk.send(Server.follow_ups.excuse(first_task(suit), "First."))
+    suit.set_account(ann.party_id, none)
+    suit.set_account(dee.party_id, none)
+    flag = Step.served(:flagged(:record_corrected))
+    expected: List<(Text, Step)> = [(acme, :excused("First.")), (ann.party_id, flag), (dee.party_id, flag)]
+    shown = suit.clerk.send(Server.docket.one(suit.id, 1)).follow_ups
+    expect shown.map(it => (it.party_id, it.step)) == expected
+
+    tasks_before = open_tasks(suit)
+    wait(1h)
+    suit.clerk.send(Server.follow_ups.excuse(Seen.of(tasks_before[settled]), "Last."))
+    later = suit.clerk.send(Server.docket.one(suit.id, 1)).follow_ups
+    expect later.size == 4 and later[..3] == shown and later[3].step == :excused("Last.")
+    expect open_tasks(suit) == [copy tasks_before[1 - settled]]
   })
 }
 

@@ -135,6 +135,12 @@ pub fn history_is_complete(before: State, after: State) -> Bool {
     })
 }
 
+// An entry is saved whole, with its list, and one change can't write all of those in a large case.
+pub fn corrections_rewrite_no_entry(before: State, after: State) -> Bool {
+  after.cases.all_changes(before.cases, (_, _, _) => false)
+    or after.entries.all_old_rows(before.entries, _ => false)
+}
+
 pub fn stray_copies_are_flagged(before: State, after: State) -> Bool {
   after.cases.all_changes(before.cases, (id, _, now) => {
     changed = now else return true

@@ -224,6 +224,13 @@ test "a correction flags each copy that went astray" {
   expect broken_by_case(it => it.parties[0].appearances.clear()) == rule
 }
 
+test "a change to a case rewrites no entry" {
+  expect broken_by("clerk", :clerk, db => {
+    edit_case(edit db, it => { it.is_closed = true })
+    set_follow_ups(edit db, 1, [:excused("Why.")])
+  }) == "a change to a case rewrites no entry"
+}
+
 test "a case remembers each account that it has named" {
   rule = "a case remembers each account that it has named"
   expect broken_by_case(it => { it.parties[1].details.account_id = none }) == rule

@@ -153,6 +153,12 @@ pub State is saved_state.Stored {
     )
     proved require kept_corrections
 
+    kept_small = tx.keeps_rule(
+      "a change to a case rewrites no entry",
+      rules.corrections_rewrite_no_entry(before, after),
+    )
+    proved require kept_small
+
     kept_memory = tx.keeps_rule(
       "a case remembers each account that it has named",
       rules.cases_remember_their_people(before, after),
