@@ -37,6 +37,7 @@ These hold for every kind of filing.
 - A filing and its service list stay exactly as issued. What the clerk does later is added below the list, and stays too.
 - A flag stays on the clerk's desk until a clerk serves the party, records why not or strikes the filing, even if the case is closed. Marking a copy as posted never clears one.
 - If a change to a case shows that a party's copy went to the wrong person, that party is flagged afresh, unless the filing is struck.
+- A change to a case is saved together with every flag that it raises, or not at all, even if the server stops midway.
 - Once a clerk says that a party's address was wrong, no copy that went to them there until then counts as service.
 - No party is dismissed, even by an order. Once a service list has named a party, they're on every later one.
 - A party whom a list names stays in the case, and every entry on a docket has its document.
@@ -69,6 +70,11 @@ These hold for every kind of filing.
 - Whoever sees a filing's entry sees which filing it responds to, even if it's struck or for lawyers only. So a party can tell that a motion has been answered or ruled on, though not how.
 - A response opens nothing. Where one filing names another, its title shows only to those who may read that other one, and a response is listed only to those who may see its entry.
 - A printed copy may go to a party, whoever prints it. So it never gives the title of a struck filing that it responds to, or of a lawyers-only one unless it's for lawyers only too, and it lists no responses.
+
+### Size
+- There's no limit on a case's parties or filings. Everything works with 200 parties and 5,000 filings, on the server's ordinary settings, and there the list of cases and the count of new copies each take under half a second.
+- If a list comes in parts, every row can be reached, and its search covers them all.
+- Data that an earlier release saved opens with the same lists, flags and follow-ups.
 
 ## Other rules that a user would notice
 - Any filing may respond to any earlier one, even one that's struck, or that its filer can't read. An order or a notice may also strike a filing, whether that one or another.

@@ -4,6 +4,7 @@ import calls
 import time { Date }
 import server/backend { Staff, Tx, User }
 import server/private_rows { Private }
+import ./astray
 import ./model/court_case { Caption, Case, Standing }
 import ./model/entry { Entry }
 import ./model/filing { Document, Reference }
@@ -279,33 +280,81 @@ pub spec fn is_neutral(db: State, clerk: User, case_id: Str) -> Bool {
     and not plain.was_ever_named(case, clerk.id)
 }
 
+pub spec fn has_work(db: State, key: EntryKey) -> Bool {
+  db.entries.get(key) is some(found)
+    and (found.needs_clerk() or any party_id: Text { db.astray.has((key.0, key.1, party_id)) })
+}
+
 // A visit to each case that has work for a clerk, if this one may keep it.
 pub fn visits_needing(db: State, clerk: User, now: Moment) -> List<Visit> {
   claim every by in result { by.is_made_by(db, clerk, now) }
   claim every key: EntryKey {
-    if is_neutral(db, clerk, key.0) and db.entries.get(key) is some(found) and found.needs_clerk() {
+    if is_neutral(db, clerk, key.0) and has_work(db, key) {
       any by in result { by.case_id == key.0 }
     }
   }
 
-  Set.of(db.entries.all_by(it => it.needing_clerk).keys().map(key => key.0))
-    .keys()
-    .map(id => approach(db, clerk, now, id) catch _ { panic("an entry has its case") })
-    .filter(by => by.standing() is :clerk)
+  ids = db.cases.all().keys().filter(id => may_have_work(db, id))
+  prove every key: EntryKey {
+    if db.cases.has(key.0) and has_work(db, key) { ids.has(key.0) }
+  }
+
+  (is_clerk, today) = (clerk.role >= Role.clerk.rank, db.court.date_at(now))
+  approached = ids.filter_map(id => Visit {
+    case_id: id,
+    case: try db.cases.get(id),
+    account_id: clerk.id,
+    is_clerk,
+    today,
+  })
+
+  prove every id in ids {
+    any by in approached { by.case_id == id }
+  }
+
+  approached.filter(by => by.standing() is :clerk)
 }
 
-// The entries that wait for a clerk in that case, with their numbers.
+fn may_have_work(db: State, case_id: Str) -> Bool {
+  claim every key: EntryKey {
+    if key.0 == case_id and has_work(db, key) { result }
+  }
+
+  needing = db.entries.all_with_key(it => it.needing_clerk, case_id).keys()
+  prove every key: EntryKey {
+    if key.0 == case_id and db.entries.get(key) is some(found) and found.needs_clerk() {
+      needing.has(key)
+    }
+  }
+
+  not needing.is_empty() or astray.any_in_case(db.astray, case_id)
+}
+
+// The entries that have work for a clerk in that case, with their numbers.
 pub fn entries_needing(db: State, by: Visit) -> List<(Int, Entry)> {
   claim every number: Int {
-    if db.entries.get((by.case_id, number)) is some(found) and found.needs_clerk() {
+    if db.entries.get((by.case_id, number)) is some(found) and has_work(db, (by.case_id, number)) {
       any it in result { it.0 == number and identical(it.1, found) }
     }
   }
 
   if by.standing() is not :clerk { panic("only a case's clerks have it on their desk") }
-  db.entries
-    .all_with_key(it => it.needing_clerk, by.case_id)
-    .to_list()
+  needing = Set.of(db.entries.all_with_key(it => it.needing_clerk, by.case_id).keys())
+  prove every number: Int {
+    if db.entries.get((by.case_id, number)) is some(found) and found.needs_clerk() {
+      needing.has((by.case_id, number))
+    }
+  }
+
+  rows = db.entries.all().under(by.case_id).to_list()
+  prove every number: Int {
+    if db.entries.get((by.case_id, number)) is some(found) {
+      any row in rows { row.0 == (by.case_id, number) and identical(row.1, found) }
+    }
+  }
+
+  rows
+    .filter(((key, _)) => needing.has(key) or astray.any_on_filing(db.astray, key))
     .map(((key, found)) => (key.1, found))
 }
 

@@ -4,6 +4,7 @@ import time { Date }
 import server/backend { Now, User }
 import server/private_rows { Private }
 import ./access
+import ./astray
 import ./model/entry { FollowUp }
 import ./model/filing { Document, Filing, Kind, Reference }
 import ./model/plain
@@ -170,7 +171,7 @@ export query one(user: User, now: Now, db: State, case_id: Text, number: Int) ->
 
   ShownFiling {
     filing: entry.filing,
-    follow_ups: entry.follow_ups,
+    follow_ups: astray.all_follow_ups(db.astray, (case_id, number), entry),
     struck_by: entry.struck_by,
     responds_to,
     printed_responds_to,

@@ -4,6 +4,7 @@ import text_search
 import time { Date }
 import server/backend { Now, Staff, Tx, User }
 import ./access { Visit }
+import ./astray { Astray }
 import ./model/court_case { Caption, Case }
 import ./model/entry { Entry, FollowUp, Step }
 import ./model/person { People }
@@ -30,21 +31,52 @@ pub data ListedTask {
 // The desk's two lists.
 pub type Pile = flags | post
 
-fn pile_of(found: Entry, line: ServiceLine) -> Pile? {
-  claim (result is some(:flags)) == plain.has_open_flag(found, line)
-  claim (result is some(:post)) == plain.awaits_post(found, line)
-
-  if try found.outstanding(line) is :flagged(_) { :flags } else { :post }
+// `is_astray` is whether a correction has flagged the copy since its entry was saved.
+fn outstanding(found: Entry, line: ServiceLine, is_astray: Bool) -> Service? {
+  if is_astray and found.struck_by is none {
+    :flagged(:record_corrected)
+  } else {
+    found.outstanding(line)
+  }
 }
 
-pub data Counts { flags: Size, post: Size }
+spec fn is_in(pile: Pile, flags: Astray, key: EntryKey, found: Entry, line: ServiceLine) -> Bool {
+  is_astray = flags.has((key.0, key.1, line.party_id)) and not plain.is_struck(found)
+  match pile {
+    :flags => is_astray or plain.has_open_flag(found, line)
+    :post => not is_astray and plain.awaits_post(found, line)
+  }
+}
+
+// Returns where each of the filing's tasks in that pile is on its list.
+fn lines_in(pile: Pile, flags: Astray, key: EntryKey, found: Entry) -> List<Int> {
+  claim every at, line in found.filing.service_list {
+    result.has(at) == is_in(pile, flags, key, found, line)
+  }
+
+  flagged = astray.parties(flags, key)
+  var lines = List<Int>()
+  for at, line in found.filing.service_list {
+    how = outstanding(found, line, flagged.has(line.party_id)) else continue
+    if (how is :flagged(_)) == (pile is :flags) { lines.push(at) }
+  }
+
+  lines
+}
+
+pub data Counts { flags: Int = 0, post: Int = 0 }
 
 export query count(staff: Staff, now: Now, db: State) -> Counts {
-  clerk = User.of_staff(staff)
-  Counts {
-    flags: places_in(db, clerk, now, :flags).size,
-    post: places_in(db, clerk, now, :post).size,
+  var counts = Counts {}
+  for visit in access.visits_needing(db, User.of_staff(staff), now) {
+    for (number, found) in access.entries_needing(db, visit) {
+      key = (visit.case_id, number)
+      counts.flags += lines_in(:flags, db.astray, key, found).size
+      counts.post += lines_in(:post, db.astray, key, found).size
+    }
   }
+
+  counts
 }
 
 // A filing that has tasks. They share it, and it shares its case, since there may be a million.
@@ -55,25 +87,40 @@ data Place { waiting: Frozen<Waiting>, at: Int }
 
 fn Place.line(self) -> read ServiceLine { @waiting.entry.filing.service_list[@at] }
 
-// Gives the oldest first.
 fn places_in(db: State, clerk: User, now: Moment, pile: Pile) -> List<Place> {
   // Every open flag and unposted copy is on the desk of every clerk whom its case has never named.
   claim every key: EntryKey {
     if access.is_neutral(db, clerk, key.0) and db.entries.get(key) is some(found) {
       every at, line in found.filing.service_list {
-        if (pile is :flags and plain.has_open_flag(found, line))
-            or (pile is :post and plain.awaits_post(found, line)) {
+        if is_in(pile, db.astray, key, found, line) {
           any it in result { it.is_at(key, found, at) }
         }
       }
     }
   }
 
-  access.visits_needing(db, clerk, now)
-    .map(visit => waiting_in(db, visit))
-    .flatten()
-    .sorted_by(it => (it.entry.filing.filed.day, it.entry.filing.filed.moment))
-    .flat_map(waiting => places_of(waiting, pile))
+  prove every key: EntryKey {
+    if db.entries.get(key) is some(found) {
+      every line in found.filing.service_list {
+        if is_in(pile, db.astray, key, found, line) { access.has_work(db, key) }
+      }
+    }
+  }
+
+  oldest_first(db, clerk, now).flat_map(waiting => places_of(waiting, db.astray, pile))
+}
+
+fn oldest_first(db: State, clerk: User, now: Moment) -> List<Frozen<Waiting>> {
+  claim every key: EntryKey {
+    if access.is_neutral(db, clerk, key.0)
+        and db.entries.get(key) is some(found)
+        and access.has_work(db, key) {
+      any it in result { it.key == key and identical(it.entry, found) }
+    }
+  }
+
+  by_case = access.visits_needing(db, clerk, now).map(visit => waiting_in(db, visit))
+  by_case.flatten().sorted_by(it => (it.entry.filing.filed.day, it.entry.filing.filed.moment))
 }
 
 spec fn Place.is_at(self, key: EntryKey, found: Entry, at: Int) -> Bool {
@@ -82,6 +129,12 @@ spec fn Place.is_at(self, key: EntryKey, found: Entry, at: Int) -> Bool {
 
 // Titles are fetched by a `map`, which is the shape that privacy.stet's proof can follow.
 fn waiting_in(db: State, visit: Visit) -> List<Frozen<Waiting>> {
+  claim every key: EntryKey {
+    if key.0 == visit.case_id and db.entries.get(key) is some(found) and access.has_work(db, key) {
+      any it in result { it.key == key and identical(it.entry, found) }
+    }
+  }
+
   case = Frozen.of(visit.case)
   access.entries_needing(db, visit).map(((number, entry)) => {
     title = access.document(db, visit, number)?.title
@@ -89,13 +142,14 @@ fn waiting_in(db: State, visit: Visit) -> List<Frozen<Waiting>> {
   })
 }
 
-fn places_of(waiting: Frozen<Waiting>, pile: Pile) -> List<Place> {
-  var places = List<Place>()
-  for at, line in waiting.entry.filing.service_list {
-    if pile_of(waiting.entry, line) == pile { places.push(Place { waiting, at }) }
+fn places_of(waiting: Frozen<Waiting>, flags: Astray, pile: Pile) -> List<Place> {
+  claim every at, line in waiting.entry.filing.service_list {
+    if is_in(pile, flags, waiting.key, waiting.entry, line) {
+      any it in result { it.is_at(waiting.key, waiting.entry, at) }
+    }
   }
 
-  places
+  lines_in(pile, flags, waiting.key, waiting.entry).map(at => Place { waiting, at })
 }
 
 const page_size = 50
@@ -120,7 +174,7 @@ export query waiting(
     every i, place in all {
       i / page_size < result.page_count
         and if page == i / page_size + 1 {
-          any it in result.rows { it.task.is_for(place) }
+          any it in result.rows { it.task.is_for(place, db.astray) }
         }
     }
   }
@@ -132,17 +186,18 @@ export query waiting(
   shown = places[(number - 1) * page_size..min(number * page_size, places.size)]
   today = db.court.date_at(now)
   TaskPage {
-    rows: shown.map(it => listed(db.people, it, today)),
+    rows: shown.map(it => listed(db.people, db.astray, it, today)),
     number,
     page_count,
     total: places.size,
   }
 }
 
-spec fn Task.is_for(self, place: Place) -> Bool {
+spec fn Task.is_for(self, place: Place, flags: Astray) -> Bool {
   (@case_id, @number) == place.waiting.key
     and @party_id == place.line().party_id
-    and place.waiting.entry.outstanding(place.line()) == @outstanding
+    and outstanding(place.waiting.entry, place.line(), flags.has((@case_id, @number, @party_id)))
+      == @outstanding
 }
 
 // Keeps those whose party, filing and case have every word of the search between them.
@@ -157,9 +212,9 @@ fn matching(places: [Place], search: Str) -> List<Place> {
   })
 }
 
-fn listed(people: People, place: Place, today: Date) -> ListedTask {
+fn listed(people: People, flags: Astray, place: Place, today: Date) -> ListedTask {
   Waiting { key, case, entry: found, title } = place.waiting.value
-  task = task_for(people, case, key, found, place.line(), today)
+  task = task_for(people, flags, case, key, found, place.line(), today)
     else panic("a line is in a pile only if it has a task")
   ListedTask {
     may_serve: task.may_serve(),
@@ -201,16 +256,17 @@ fn Task.may_serve(self) -> Bool { @today is not :flagged(_) and @today != @outst
 
 fn task_for(
   people: People,
+  flags: Astray,
   case: Case,
   key: EntryKey,
   found: Entry,
   line: ServiceLine,
   day: Date,
 ) -> Task? {
-  outstanding = try found.outstanding(line)
+  how = try outstanding(found, line, flags.has((key.0, key.1, line.party_id)))
   party = case.party(line.party_id) else panic("a party on a service list is never removed")
   today = service_for(party, found.filing.audience, day, people)
-  Task { case_id: key.0, number: key.1, party_id: line.party_id, outstanding, today }
+  Task { case_id: key.0, number: key.1, party_id: line.party_id, outstanding: how, today }
 }
 
 // What the clerk saw comes from their browser, so this works the task out again and compares them.
@@ -224,8 +280,15 @@ fn current_task(db: State, tx: Tx, seen: Seen<Task>) -> Task {
 
   line =
     found.filing.service_list.first_where(it => it.party_id == party_id) else fail calls.not_found()
-  task = task_for(db.people, case, (case_id, number), found, line, db.court.date_at(tx.now))
-    else fail calls.invalid("A clerk has already dealt with that.")
+  task = task_for(
+    db.people,
+    db.astray,
+    case,
+    (case_id, number),
+    found,
+    line,
+    db.court.date_at(tx.now),
+  ) else fail calls.invalid("A clerk has already dealt with that.")
   seen.check_unchanged(task)
   task
 }
@@ -233,5 +296,7 @@ fn current_task(db: State, tx: Tx, seen: Seen<Task>) -> Task {
 fn add_follow_up(edit db: State, tx: Tx, task: Task, step: Step) {
   clerk = person.name_of(db.people, tx.user_id)
   follow_up = FollowUp { party_id: task.party_id, step, made: db.court.stamp(tx.now), clerk }
-  _ = db.entries.update((task.case_id, task.number), it => it.add_follow_ups([follow_up]))
+  key = (task.case_id, task.number)
+  added = astray.take_from(edit db.astray, key) + [follow_up]
+  _ = db.entries.update(key, it => it.add_follow_ups(added))
 }

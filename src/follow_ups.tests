@@ -213,7 +213,11 @@ test "flags keep their place below the list, whichever is settled first" {
     suit.set_account(ann.party_id, none)
     suit.set_account(dee.party_id, none)
     flag = Step.served(:flagged(:record_corrected))
-    expected: List<(Text, Step)> = [(acme, :excused("First.")), (ann.party_id, flag), (dee.party_id, flag)]
+    expected: List<(Text, Step)> = [
+      (acme, :excused("First.")),
+      (ann.party_id, flag),
+      (dee.party_id, flag),
+    ]
     shown = suit.clerk.send(Server.docket.one(suit.id, 1)).follow_ups
     expect shown.map(it => (it.party_id, it.step)) == expected
 

@@ -50,11 +50,10 @@ export mutation update(
     every number: Int {
       if (old db).entries.row((case_id, number)) is some(found) {
         every line in found.filing.service_list {
-          if plain.is_served_at(found, line, Mailbox { party_id, address }) {
+          if plain.is_served_at(found, line, Mailbox { party_id, address })
+              and not (old db).astray.has((case_id, number, party_id)) {
             why is some(:moved)
-              or (why is some(:was_wrong)
-                and db.entries.row((case_id, number)) is some(now)
-                and plain.has_open_flag(now, line))
+              or (why is some(:was_wrong) and db.astray.has((case_id, number, party_id)))
           }
         }
       }
@@ -68,7 +67,7 @@ export mutation update(
   var summary = "Changed {original.name} to {describe(tx, details)}.", wrong: Mailbox? = none
   if original.address is some(address) and details.address != address {
     mailbox = Mailbox { party_id, address }
-    if has_copies(db.entries, case_id, mailbox) {
+    if has_copies(db, case_id, mailbox) {
       match why else fail calls.invalid(ask_why, field: "why") {
         :moved => summary += " They moved from {address}."
         :was_wrong => {
@@ -94,18 +93,20 @@ export query must_explain_address(
 ) -> Bool {
   visit = access.clerks_visit(db, staff, now, case_id)
   address = visit.case.party(party_id)?.details.address else return false
-  has_copies(db.entries, case_id, Mailbox { party_id, address })
+  has_copies(db, case_id, Mailbox { party_id, address })
 }
 
-fn has_copies(entries: Entries, case_id: Str, mailbox: Mailbox) -> Bool {
+fn has_copies(db: State, case_id: Str, mailbox: Mailbox) -> Bool {
   claim result == any key: EntryKey {
     key.0 == case_id
-      and entries.row(key) is some(found)
+      and db.entries.row(key) is some(found)
+      and not db.astray.has((key.0, key.1, mailbox.party_id))
       and any line in found.filing.service_list { plain.is_served_at(found, line, mailbox) }
   }
 
-  entries.all().under(case_id).values().any(found => {
+  db.entries.all().under(case_id).to_list().any(((key, found)) => {
     found.filing.service_list.any(line => found.is_posted_to(line, mailbox))
+      and not db.astray.has((key.0, key.1, mailbox.party_id))
   })
 }
 

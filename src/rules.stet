@@ -2,6 +2,7 @@
 // change, and returns whether the change is allowed. They ask model/plain.stet who is in a case,
 // and not the helpers that the mutations use.
 import server/saved_state { Tx }
+import ./astray { Astray }
 import ./model/court_case { Case }
 import ./model/entry { Entry, FollowUp }
 import ./model/filing { CourtFiling, Filing, Paper }
@@ -12,6 +13,12 @@ import ./roles { Role }
 import ./state { Entries, EntryKey, State }
 
 fn is_by_clerk(tx: Tx) -> Bool { tx.role >= Role.clerk.rank }
+
+fn is_neutral_clerk(db: State, tx: Tx, case_id: Str) -> Bool {
+  is_by_clerk(tx)
+    and db.cases.get(case_id) is some(case)
+    and not plain.was_ever_named(case, tx.user_id)
+}
 
 // ## The court and its people
 
@@ -144,23 +151,57 @@ pub fn corrections_rewrite_no_entry(before: State, after: State) -> Bool {
 pub fn stray_copies_are_flagged(before: State, after: State) -> Bool {
   after.cases.all_changes(before.cases, (id, _, now) => {
     changed = now else return true
-    finds_no_stray_copy(after.entries, id, changed)
+    finds_no_stray_copy(after.entries, after.astray, id, changed)
   })
 }
 
-// Each mutation's proof takes this whole from record.stet, and is slow if it looks inside.
-pub spec fn no_copy_is_stray(entries: Entries, case_id: Str, case: Case) -> Bool {
+// Each mutation's proof takes this whole from astray.stet, and is slow if it looks inside.
+pub spec fn no_copy_is_stray(entries: Entries, flags: Astray, case_id: Str, case: Case) -> Bool {
   opaque
 
   every key: EntryKey {
-    if key.0 == case_id and entries.row(key) is some(it) { plain.has_no_stray_copy(it, case) }
+    if key.0 == case_id and entries.row(key) is some(it) {
+      flags_stray_copies(flags, key, it, case)
+    }
   }
 }
 
-fn finds_no_stray_copy(entries: Entries, case_id: Str, case: Case) -> Bool {
-  claim result == no_copy_is_stray(entries, case_id, case)
+fn finds_no_stray_copy(entries: Entries, flags: Astray, case_id: Str, case: Case) -> Bool {
+  claim result == no_copy_is_stray(entries, flags, case_id, case)
 
-  entries.all().under(case_id).values().all(it => plain.has_no_stray_copy(it, case))
+  entries.all()
+    .under(case_id)
+    .to_list()
+    .all(((key, it)) => flags_stray_copies(flags, key, it, case))
+}
+
+fn flags_stray_copies(flags: Astray, key: EntryKey, found: Entry, case: Case) -> Bool {
+  found.filing.service_list.all(line => {
+    not plain.has_stray_copy(found, line, case) or flags.has((key.0, key.1, line.party_id))
+  })
+}
+
+pub fn flags_last_until_moved(before: State, after: State, tx: Tx) -> Bool {
+  after.astray.all_changes(before.astray, ((case_id, number, party_id), was, now) => {
+    entry = after.entries.get((case_id, number)) else return false
+    match (was, now) {
+      (none, some(raised)) => is_neutral_clerk(after, tx, case_id)
+        and raised.made == after.court.stamp(tx.now)
+        and not plain.is_struck(entry)
+        and entry.filing.service_list.any(line => line.party_id == party_id)
+      (some(_), none) => added_follow_ups(before.entries.get((case_id, number)), entry)
+        .any(it => it.party_id == party_id and is_moved_flag(before, (case_id, number), it))
+      else => false
+    }
+  })
+}
+
+// It's a flag that a correction had raised, with the same date and clerk.
+fn is_moved_flag(before: State, key: EntryKey, added: FollowUp) -> Bool {
+  before.astray.get((key.0, key.1, added.party_id)) is some(raised)
+    and added.step == :served(:flagged(:record_corrected))
+    and added.made == raised.made
+    and added.clerk == raised.clerk
 }
 
 // ## Filings
@@ -275,9 +316,7 @@ pub fn strikes_take_effect(before: State, after: State) -> Bool {
 pub fn only_clerks_add_follow_ups(before: State, after: State, tx: Tx) -> Bool {
   after.entries.all_changes(before.entries, (key, was, now) => {
     (earlier, current) = (was?.follow_ups.value else [], now?.follow_ups.value else [])
-    is_neutral = is_by_clerk(tx)
-      and after.cases.get(key.0) is some(case)
-      and not plain.was_ever_named(case, tx.user_id)
+    is_neutral = is_neutral_clerk(after, tx, key.0)
     current == earlier
       or (is_neutral and current.size > earlier.size and current[..earlier.size] == earlier)
   })
@@ -297,14 +336,19 @@ pub fn late_service_follows_the_record(before: State, after: State, tx: Tx) -> B
   })
 }
 
-// A correction judges a late copy by its date, and the desk finds a follow-up by its party.
+// A correction judges a late copy by its date, and the desk finds a follow-up by its party. A flag
+// that was left in `astray` would count as the later of the two.
 pub fn follow_ups_fit_their_entry(before: State, after: State, tx: Tx) -> Bool {
-  after.entries.all_changes(before.entries, (_, was, now) => {
+  after.entries.all_changes(before.entries, (key, was, now) => {
     entry = now else return true
     added_follow_ups(was, entry).all(added => {
+      copy_key = (key.0, key.1, added.party_id)
+      if after.astray.has(copy_key) { return false }
+      if is_moved_flag(before, key, added) { return true }
       added.made == after.court.stamp(tx.now) and entry.filing.service_list.any(line => {
-        line.party_id == added.party_id
-          and (added.step is not :posted or (was is some(it) and plain.awaits_post(it, line)))
+        is_for_post =
+          was is some(it) and plain.awaits_post(it, line) and not before.astray.has(copy_key)
+        line.party_id == added.party_id and (added.step is not :posted or is_for_post)
       })
     })
   })

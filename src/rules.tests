@@ -3,7 +3,8 @@
 import server/members
 import server/private_rows { Private }
 import ./invariants
-import ./model/court { Court }
+import ./model/corrections { Correction }
+import ./model/court { Court, Stamp }
 import ./model/court_case { case_with }
 import ./model/entry { Entry, FollowUp, Step }
 import ./model/filing { Document, Signature }
@@ -224,6 +225,49 @@ test "a correction flags each copy that went astray" {
   expect broken_by_case(it => it.parties[0].appearances.clear()) == rule
 }
 
+// Pat's copy of each filing is flagged.
+fn flag_pat(edit db: State, made: Stamp = Court {}.stamp(today)) {
+  for number in [1, 9] {
+    db.astray.put(("1", number, "pat"), Correction { made, clerk: "Cy" })
+  }
+}
+
+test "a correction's flag is a neutral clerk's, and stays until it moves below its list" {
+  rule = "a correction's flag is a neutral clerk's, and stays until it moves below its list"
+  raised = Correction { made: Court {}.stamp(today), clerk: "Cy" }
+  expect broken_by("clerk", :clerk, db => {
+    edit_case(edit db, it => { it.parties[0].appearances[0].term = march_term(1, 9) })
+    flag_pat(edit db)
+  }) is none
+
+  expect broken_by("ann", db => flag_pat(edit db)) == rule
+  expect broken_by("gus", :clerk, db => flag_pat(edit db)) == rule
+  expect broken_by("clerk", :clerk, db => flag_pat(edit db, note.made)) == rule
+  expect broken_by("clerk", :clerk, db => db.astray.put(("1", 1, "acme"), raised)) == rule
+  expect broken_by("clerk", :clerk, db => db.astray.put(("1", 2, "pat"), raised)) == rule
+  expect broken_by_striking(db => flag_pat(edit db)) == rule
+
+  earlier = Correction { ..raised, made: note.made }
+  expect broken_once_flagged(db => move_flag(edit db, [earlier.flag_for("pat")])) is none
+  expect broken_once_flagged(db => move_flag(edit db, [])) == rule
+  expect broken_once_flagged(db => move_flag(edit db, [raised.flag_for("pat")])) == rule
+  expect broken_once_flagged(db => flag_pat(edit db)) == rule
+}
+
+// Pat was flagged some time before this edit.
+fn broken_once_flagged(make_edit: fn(edit State)) -> Text? {
+  var before = sample_state(), tx = saved_state.fake_tx("clerk", today, Role.clerk.rank)
+  flag_pat(edit before, note.made)
+  var after = copy before
+  make_edit(edit after)
+  broken_between(before, after, edit tx)
+}
+
+fn move_flag(edit db: State, added: [FollowUp]) {
+  db.astray.remove(("1", 1, "pat"))
+  _ = db.entries.update(("1", 1), it => it.add_follow_ups(added))
+}
+
 test "a change to a case rewrites no entry" {
   expect broken_by("clerk", :clerk, db => {
     edit_case(edit db, it => { it.is_closed = true })
@@ -415,6 +459,13 @@ test "a follow-up is dated now, for a listed party, and only post is marked as p
   )
   expect broken_by("clerk", :clerk, db => {
     _ = db.entries.update(("1", 1), it => it.add_follow_ups([added]))
+  }) == rule
+
+  // This leaves Pat's flag behind.
+  expect broken_once_flagged(db => {
+    _ = db.entries.update(("1", 1), it => it.add_follow_ups([
+      FollowUp { ..excuse, party_id: "pat" },
+    ]))
   }) == rule
 }
 

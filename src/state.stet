@@ -6,6 +6,7 @@ import server/members
 import server/private_rows { Private }
 import server/saved_state
 import server/store
+import ./astray { Astray }
 import ./invariants
 import ./model/court { Court, Stamp }
 import ./model/court_case { Case }
@@ -61,6 +62,7 @@ pub type State {
   pub cases: store.Table<Text, Case, store.InMemory, CaseIndexes> = store.Table(),  // by id
   pub history: store.Table<(Text, Text), HistoryNote> = store.Table(),  // by case, oldest first
   pub entries: Entries = store.Table(),
+  pub astray: Astray = store.Table(),
   pub documents: store.Table<EntryKey, Private<Document>> = store.Table(),
 
   // When each person opened each of their copies, by account, case and number.
@@ -90,7 +92,16 @@ pub State is saved_state.Stored {
   // nothing is saved. Each `proved require` has `stet prove` show that no change breaks it.
   fn rules(before: State, after: State, edit tx: saved_state.Tx) {
     // A new table won't compile until it's listed here, as a reminder to give it a rule.
-    State { court: _, people: _, cases: _, history: _, entries: _, documents: _, opened: _ } = after
+    State {
+      court: _,
+      people: _,
+      cases: _,
+      history: _,
+      entries: _,
+      astray: _,
+      documents: _,
+      opened: _,
+    } = after
 
     kept_settings = tx.keeps_rule(
       "only the chief clerk changes the settings",
@@ -158,6 +169,12 @@ pub State is saved_state.Stored {
       rules.corrections_rewrite_no_entry(before, after),
     )
     proved require kept_small
+
+    kept_flags = tx.keeps_rule(
+      "a correction's flag is a neutral clerk's, and stays until it moves below its list",
+      rules.flags_last_until_moved(before, after, tx),
+    )
+    proved require kept_flags
 
     kept_memory = tx.keeps_rule(
       "a case remembers each account that it has named",

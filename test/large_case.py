@@ -303,9 +303,9 @@ def a_clerk_corrects_an_account_and_an_address(court):
         assert is_refused(sid, "cases/heading", id=large.id)
         assert is_refused(sid, "docket/one", case_id=large.id, number=1)
         assert pat("docket/one", case_id=large.id, number=1)["document"]["title"] == "Complaint"
-        assert copies(desk(nell, "flags")) == to_all_filings("Pat", "Bo")
-        assert desk(nell, "post", "Quay") == []
+        assert nell("follow_ups/count") == {"flags": 2 * FILINGS, "post": 0}
         assert some_lists(large) == issued
+    assert copies(desk(nell, "flags")) == to_all_filings("Pat", "Bo")
 
 
 def a_clerk_stops_a_lawyer_and_closes_the_case(court):

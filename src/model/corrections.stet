@@ -9,43 +9,24 @@ import ./person { People }
 import ./plain
 import ./service { Audience, Service, ServiceLine, service_for }
 
-// Returns a new flag for each party whose copy of this filing went astray.
-pub fn flags_for(
-  found: Entry,
-  case: Case,
-  wrong: Mailbox?,
-  made: Stamp,
-  clerk: Str,
-) -> List<FollowUp> {
-  claim every it in result { is_flag_on(found, made, it) }
+// When a clerk corrected the record, and their name.
+pub data Correction { made: Stamp, clerk: Text }
 
-  // Every stray copy is flagged, and no other.
-  claim every line in found.filing.service_list {
-    if plain.needs_new_flag(found, line, case, wrong) {
-      any it in result { it.party_id == line.party_id }
-    }
-  }
+pub fn Correction.flag_for(self, party_id: Str) -> FollowUp {
+  FollowUp { party_id, step: :served(:flagged(:record_corrected)), made: @made, clerk: @clerk }
+}
 
-  claim every it in result {
-    any line in found.filing.service_list {
-      line.party_id == it.party_id and plain.needs_new_flag(found, line, case, wrong)
+// Returns the id of each party whose copy of this filing went astray, and of no other.
+pub fn parties_to_flag(found: Entry, case: Case, wrong: Mailbox?) -> List<Text> {
+  claim every id: Text {
+    result.has(id) == any line in found.filing.service_list {
+      line.party_id == id and plain.needs_new_flag(found, line, case, wrong)
     }
   }
 
   found.filing.service_list
     .filter(line => went_astray(found, line, case, wrong))
-    .map(line => FollowUp {
-      party_id: line.party_id,
-      step: :served(:flagged(:record_corrected)),
-      made,
-      clerk,
-    })
-}
-
-pub spec fn is_flag_on(found: Entry, made: Stamp, it: FollowUp) -> Bool {
-  it.step == :served(:flagged(:record_corrected))
-    and it.made == made
-    and any line in found.filing.service_list { line.party_id == it.party_id }
+    .map(line => line.party_id)
 }
 
 fn went_astray(found: Entry, line: ServiceLine, case: Case, wrong: Mailbox?) -> Bool {

@@ -163,7 +163,8 @@ pub fn may_read(case: Case, found: Entry, account_id: Str, is_clerk: Bool, day: 
 }
 
 // ## Flags and post
-// A struck filing has neither, and no copy of it is ever astray.
+// A struck filing has neither, and no copy of it is ever astray. These go by the entry alone, so a
+// claim also has to ask `State.astray` whether a correction has flagged the copy since.
 
 spec fn settles(it: FollowUp, party_id: Str) -> Bool {
   it.party_id == party_id
@@ -203,12 +204,8 @@ pub fn is_served_at(found: Entry, line: ServiceLine, mailbox: Mailbox) -> Bool {
 
 // ## Corrections
 
-pub fn has_no_stray_copy(found: Entry, case: Case) -> Bool {
-  found.filing.service_list.all(line => not has_stray_copy(found, line, case))
-}
-
-// The record shows that the party's latest copy went to the wrong person, and no clerk has been
-// told.
+// The record shows that the party's latest copy went to the wrong person, and its entry has no
+// flag for that.
 pub fn has_stray_copy(found: Entry, line: ServiceLine, case: Case) -> Bool {
   if is_struck(found) { return false }
   client = party_in(case, line.party_id) else return false
