@@ -321,12 +321,6 @@ fn may_have_work(db: State, case_id: Str) -> Bool {
   }
 
   needing = db.entries.all_with_key(it => it.needing_clerk, case_id).keys()
-  prove every key: EntryKey {
-    if key.0 == case_id and db.entries.get(key) is some(found) and found.needs_clerk() {
-      needing.has(key)
-    }
-  }
-
   not needing.is_empty() or astray.any_in_case(db.astray, case_id)
 }
 

@@ -99,14 +99,6 @@ fn places_in(db: State, clerk: User, now: Moment, pile: Pile) -> List<Place> {
     }
   }
 
-  prove every key: EntryKey {
-    if db.entries.get(key) is some(found) {
-      every line in found.filing.service_list {
-        if is_in(pile, db.astray, key, found, line) { access.has_work(db, key) }
-      }
-    }
-  }
-
   oldest_first(db, clerk, now).flat_map(waiting => places_of(waiting, db.astray, pile))
 }
 
