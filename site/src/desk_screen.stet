@@ -33,7 +33,7 @@ view DeskScreen(
   <input
     type="search"
     aria-label="Search the copies"
-    placeholder="Search by party, filing or case"
+    placeholder="Party, filing or case"
     value={edit @search}
     on.input={(@flags_page, @post_page) = (1, 1)}
   />
