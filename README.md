@@ -2,7 +2,7 @@
 
 A court docket that works out who may read each filing, and who must be sent a copy, as lawyers join and leave a case.
 
-- **Clerks** record cases, parties and each lawyer's dates. From a case's docket they enter the court's orders and notices, and filings received on paper. Their desk lists every flagged copy, every copy to post, and each party who has no recipient or will lose theirs within 30 days.
+- **Clerks** record cases, parties and each lawyer's dates. From a case's docket they enter the court's orders and notices, and filings received on paper. Their desk lists every flagged copy and every copy to post, in pages with a search, and each party who has no recipient or will lose theirs within 30 days.
 - **Lawyers, and parties without one,** enter filings, and see the service list before they do. A lawyer can mark a filing for lawyers only.
 - **Everyone** sees the filings that they may read today. Whoever is served through their account gets the filing in an inbox, and a link by email.
 
@@ -72,8 +72,8 @@ The proofs are about what the server saves and sends. **Nothing is proved about 
 | Proved | Only tested |
 |-|-|
 | Every new service list has a line for each party. A party with acting lawyers is served through those who can sign in, and is flagged if none can. A lawyers-only filing is never served on a party. A clerk's later service follows the same rules. | The names on a list, the reason that a flag gives, what's in each inbox, and who is mailed. |
-| A flag is on every neutral clerk's desk until the party is served or excused, or the filing is struck. So is a copy that waits for the post, and only such a copy can be marked as posted. | That a clerk can settle one, and that a settled or struck one leaves the desk. The desk's list of parties who have no recipient, or will lose theirs within 30 days. |
-| If a change to a case shows that a copy went astray, it's flagged, unless its filing is struck. A copy that went only to accounts which were neither the party's nor their lawyer's that day always counts as astray. One that was served as the record requires never does. NOTES.md has the cases in between. | That the desk warns of a change before a copy is posted. |
+| A flag is on a page of every neutral clerk's desk until the party is served or excused, or the filing is struck. So is a copy that waits for the post, and only such a copy can be marked as posted. | That a clerk can settle one, and that a settled or struck one leaves the desk. The desk's order, counts and search. Its list of parties who have no recipient, or will lose theirs within 30 days. |
+| If a change to a case shows that a copy went astray, it's flagged in that same change, unless its filing is struck. The change saves no list again. A copy that went only to accounts which were neither the party's nor their lawyer's that day always counts as astray. One that was served as the record requires never does. NOTES.md has the cases in between. | That a crash saves the change with all of its flags or not at all. That the desk warns of a change before a copy is posted. |
 | A clerk can't change or remove an address that a party's copies depend on without saying why. If it was wrong, each of those copies is flagged, unless its filing is struck. | That it's flagged just once, that a move flags nothing, and that nothing is asked otherwise. |
 | A notice of service is mailed only if its case still names that account. | That it goes to that account's address. |
 
@@ -87,7 +87,7 @@ The proofs are about what the server saves and sends. **Nothing is proved about 
 | A paper's case is open, and it was received that day or up to 30 days before. By the record when it's entered, its signer spoke for the party on the day received. Only a lawyer's paper is for lawyers only. | That its signer gets a copy and a mail, if they're on its list. |
 | Nobody enters over 100 filings in a case in a day. What a clerk enters counts toward their own 100. | |
 | A filing that meets these rules, and the limits on length, is refused only if its list has changed, it responds to a filing that the case doesn't have, or it asks for a strike that isn't allowed. | What each refusal says. |
-| A filing and its list are never changed or removed, and every entry has its title and text. Follow-ups are only added, by a neutral clerk, and dated when they're made. A party whom a list names stays in the case. | |
+| A filing and its list are never changed or removed, and every entry has its title and text. Follow-ups are only added, by a neutral clerk, and dated when they're made. A party whom a list names stays in the case. | That a filing's screen shows its follow-ups, in order. |
 
 ### Striking and responding
 
@@ -118,7 +118,7 @@ The proofs are about what the server saves and sends. **Nothing is proved about 
 The proved rules in src/state.stet are checked on every save as well. A new release also checks the rows that it finds for listed parties, documents, overlapping terms and party ids, and won't start if one is wrong.
 
 **Where the proofs stop:**
-- They don't rule out a crash, a slow reply, or one that's refused for its size, as described below.
+- They don't rule out a crash, a slow reply, or one that's refused for its size. The sizes below are only measured.
 - A flag is on nobody's desk if its case has named every clerk.
 - Replies are compressed, so someone who can both file and watch a lawyer's traffic might test guesses at a title by a reply's length.
 - They trust Stet's store and its accounts. Reading a filing that was saved before filings had kinds or responses is only tested.
@@ -126,25 +126,35 @@ The proved rules in src/state.stet are checked on every save as well. A new rele
 
 src/whole_court.tests also plays random days on the real server and on a separate model, and compares every docket, inbox, mail, list and desk, what responds to what, and what each clerk may change, enter and strike.
 
-**A large case can be too big to load.** The desk, an inbox, a docket and a filing's responses each load whole, and each form for a filing loads the docket to pick from. The more parties a case has, the less fits:
+## How large a case can be
 
-| | Loaded | Refused |
-|-|-|-|
-| The docket and the inbox, with 12 parties | 30,000 filings, even if they all respond to one | 80,000 |
-| The docket, with 200 parties | 2,400 filings | 2,500 |
-| The desk, with 12 parties | 200,000 copies waiting | 300,000 |
-| The desk, with 200 parties | 500 filings waiting | About 1,000 |
-| The desk, with 300 former accounts in a case | | 30,000 filings waiting |
+Nothing limits a case's parties or filings, but the server stops a request that takes over 256 MiB or 10 seconds of CPU. These were measured through the built server's calls, on its ordinary settings, with one-line filings that all respond to the first. Nearly every party had a lawyer, and one was served by post.
 
-Once a docket is refused, the case's parties and acting lawyers can't open their other cases either, and clerks lose their list of cases (REVIEWS.md). The daily limit on filings gives a clerk time to disable an account that's flooding a case.
+| | 200 parties, 5,000 filings | 200 parties, 40,000 | 12 parties, 150,000 |
+|-|-|-|-|
+| The list of cases | 0.03 s | 0.1 s | 0.3 s |
+| The count of new copies | 0.05 s | 0.3 s | 1.1 s |
+| The docket, the inbox or a filing's page | 0.1 s | 0.7 s | 2.8 s |
+| A page of the desk, or a search of it | 0.2 s, with 10,000 rows | 1.3 s, with 200,000 | 1.8 s, with 600,000 |
+| A change to the record that flags every filing | 1.5 s | 11 s | 5.4 s |
+| The server's memory, with its mail unsent | 0.6 GB | 4.4 GB | 1 GB |
+
+The first size was also tried in a browser, and with every lawyer stopped, which left 990,000 flags. The desk then took half a second, and a change up to 3.4 s. test/large_case.py runs that size in the gate. The case with 12 parties also had 300 former accounts.
+
+**Beyond those sizes:**
+- **With 200 parties, a change to the record was refused at 60,000 filings,** for its CPU time, and nothing was saved. Everything still loaded. Each change to a case reads all of its lists, even if it flags nothing, and everyone else's saves wait for it. Until a lawyer can be stopped, only disabling their account shuts them out.
+- **With 12 parties, the inbox and the count of new copies were refused at 250,000 copies,** for their memory. That covers all of a person's cases, and every screen shows the count, so it shuts them out of the app. At 400,000 filings the list of cases, the docket and a desk of 2.4 million rows still loaded, and changes were saved in 11 s. Nothing larger was tried.
+
+The desk comes 50 rows at a time. An inbox, a docket and a filing's responses each load whole, and each form for a filing loads the docket to pick from. The daily limit on filings gives a clerk time to disable an account that's flooding a case.
 
 ## Reading the code
 
 - src/model/ has the plain rules. Start with service.stet, which makes a service list.
 - src/access.stet says who may see what, and src/state.stet has the saved data and the rules for changing it, which are spelled out in src/rules.stet and src/invariants.stet. src/privacy.stet proves that replies keep a filing's secret.
+- src/astray.stet keeps the flags that corrections raise apart from the lists, so that a large case can be corrected.
 - Most other files in src/ export the calls that the screens in site/src/ make. The .tests files play scenes against the real server and page.
 
-The page uses Stet's look, data table, dialogs, menus, tabs, toasts, combobox and icons. Service lists, responses and the desk are the look's plain lists and not data tables: a service list has to keep the order that it was issued in, responses are always oldest first, and a row on the desk is a few lines of text with buttons. The chart of lawyers' dates is drawn by hand, since there's no part for charts.
+The page uses Stet's look, data table, pagination, dialogs, menus, tabs, toasts, combobox and icons. Service lists, responses and the desk are the look's plain lists and not data tables: a service list has to keep the order that it was issued in, responses are always oldest first, and a row on the desk is a few lines of text with buttons. The chart of lawyers' dates is drawn by hand, since there's no part for charts.
 
 ## Putting it online
 Stet's pages are experimental.
@@ -156,4 +166,4 @@ For a hosting service, run `stet release --verify --target x86_64-linux-gnu` and
 - ADMIN_EMAIL and ADMIN_PASSWORD add a chief clerk. Use an address that's yours, since its mail can reset the password. Starting with a new address adds another chief, which is the way back in if none can sign in, or if an open case names them all.
 - SMTP is the mail relay's HOST:PORT, and SMTP_LOGIN is user:password@HOST if it needs a login. MAIL_FROM is the sender's address, and SITE_URL is where a mail's links lead.
 
-Take a backup before upgrading from a release that had no orders or paper filings. The old data opens as it is, but the old release refuses it once a filing has been entered or followed up. The same goes for a release that had no responses, which refuses the data once a filing responds to another.
+Take a backup before upgrading from a release that had no orders or paper filings. The old data opens as it is, but the old release refuses it once a filing has been entered or followed up. The same goes for a release that had no responses, which refuses the data once a filing responds to another, and for one whose desk had no pages, which refuses it once a correction has flagged a copy.

@@ -16,7 +16,7 @@ pub type Title = filing.Title
 pub type Body = filing.Body
 
 // For one account in one case. It's far more than a lawyer needs, and leaves a clerk time to stop a
-// flood before it makes the desk too long to load.
+// flood before it makes the case too large to load.
 const max_daily_filings = 100
 
 pub data NewFiling {
