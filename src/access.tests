@@ -3,7 +3,7 @@ import server/scenarios { TestClient, anonymous, wait }
 import server/two_worlds { Worlds }
 import ./account { joined, signed_in }
 import ./counsel { Appointment }
-import ./follow_ups { open_tasks }
+import ./follow_ups { Pile, open_tasks }
 import ./inbox
 import ./model/party { march, march_term }
 import ./main { play }
@@ -45,6 +45,7 @@ test "only staff can tell what a member's email address is" with scenarios {
       expect outsider.send(Server.parties.must_explain_address("case", "party")) fails _
       expect outsider.send(Server.filings.preview("case", :everyone)) fails _
       expect outsider.send(Server.clerk_filings.preview("case", :everyone)) fails _
+      search_desk(outsider, ["ann@", "amy@"])
     }
   })
 }
@@ -57,7 +58,10 @@ test "no route tells a party or a former lawyer what a lawyers-only filing says"
     outsiders = [copy pat.client, copy dee.client, copy max.client]
     file_secretly(edit worlds, suit, lee, pat.party_id, outsiders)
     suit.set_term(appearance, march_term(1, 1))
-    for outsider in outsiders { try_to_appoint(outsider, suit.id, dee.party_id, max.id) }
+    for outsider in outsiders {
+      try_to_appoint(outsider, suit.id, dee.party_id, max.id)
+      try_previews(outsider, suit.id, dee.party_id)
+    }
   })
 }
 
@@ -176,6 +180,17 @@ fn try_previews(outsider: TestClient, case_id: Str, party_id: Str) {
   expect outsider.send(Server.parties.must_explain_address(case_id, party_id)) fails _
   expect outsider.send(Server.clerk_filings.preview(case_id, :everyone)) fails _
   _ = outsider.post_call(Server.filings.preview(case_id, :everyone))
+  search_desk(outsider, ["Offer", "Ultimatum"])
+}
+
+// Whether a search finds anything could give a secret away, even if its rows don't.
+fn search_desk(outsider: TestClient, guesses: [Str]) {
+  for pile in Pile.all {
+    _ = outsider.post_call(Server.follow_ups.waiting(pile, "", 1))
+    for guess in guesses {
+      _ = outsider.post_call(Server.follow_ups.waiting(pile, guess, 1))
+    }
+  }
 }
 
 // List what a lower role may use after `except`, so that a route that's added later is refused too.
