@@ -36,10 +36,11 @@ class Server:
         self.data, self.log = f"{folder}/data", f"{folder}/log"
         self.process = None
 
-    def start(self):
+    # Mail is printed, or else it waits, since a relay with no sender's address can't be used.
+    def start(self, prints_mail=False):
         settings = {
             "DATA": self.data, "ADMIN_EMAIL": "ada@example.com", "ADMIN_PASSWORD": PASSWORD,
-            "SMTP": "log",
+            "SMTP": "log" if prints_mail else "127.0.0.1:1",
         }
         with open(self.log, "a") as log:
             self.process = subprocess.Popen(
@@ -54,8 +55,13 @@ class Server:
             return False
 
     def kill(self):
-        self.process.kill()
-        self.process.wait()
+        if self.process:
+            self.process.kill()
+            self.process.wait()
+
+    def restart(self):
+        self.kill()
+        self.start()
 
     def mailed_codes(self):
         with open(self.log) as log:
@@ -153,6 +159,7 @@ class Court:
             ada("court_settings/current")["settings"], zone=ZONE))
         others = [f"lawyer{i}" for i in range(PARTIES - 4)]
         self.people = invite(server, ada, ["pat", "sid", "max", "lee"] + others, ["nell"])
+        server.restart()  # Printing a million notices of service would only slow the rest.
         nell, sid, max, lee = self.cast("nell sid max lee")
         for name in ["max", "lee"] + others:
             ada("people/update", id=self.people[name].id,
@@ -298,8 +305,7 @@ def a_clerk_corrects_an_account_and_an_address(court):
     change_party(large, "Bo", "was_wrong", address="7 Mill Rd")
     for is_restarted in [False, True]:
         if is_restarted:
-            court.server.kill()
-            court.server.start()
+            court.server.restart()
         assert is_refused(sid, "cases/heading", id=large.id)
         assert is_refused(sid, "docket/one", case_id=large.id, number=1)
         assert pat("docket/one", case_id=large.id, number=1)["document"]["title"] == "Complaint"
@@ -336,7 +342,7 @@ def main():
     with tempfile.TemporaryDirectory() as folder:
         server = Server(folder)
         try:
-            server.start()
+            server.start(prints_mail=True)
             court = Court(server)
             for check in CHECKS:
                 check(court)
