@@ -1,10 +1,5 @@
 # Notes
 
-## Open questions
-Each has the answer that the app gives today. The other numbers have been settled.
-
-- **Question 16. Should it take a chief to reopen a closed case that names a chief?** Any neutral clerk may, since the case names that account already. But if she's the only chief, she then can't demote or disable that clerk until the case is closed again, or she's unlinked, or the server is restarted with another chief.
-
 ## Rules that always hold
 
 ### Who may see and do what

@@ -6,7 +6,7 @@ A court docket that works out who may read each filing, and who must be sent a c
 - **Lawyers, and parties without one,** enter filings, and see the service list before they do. A lawyer can mark a filing for lawyers only.
 - **Everyone** sees the filings that they may read today. Whoever is served through their account gets the filing in an inbox, and a link by email.
 
-NOTES.md has the rules, and the questions that are still open.
+NOTES.md has the rules.
 
 ## Starting it
 
@@ -40,7 +40,7 @@ An account that a case has ever named, as a party or a lawyer, never again count
 
 Only another chief can make a case name a chief's account. So **a sole chief with a case of their own has to appoint a second,** who links them, and they count as that case's clerk until they're linked. Any neutral clerk can correct or unlink them afterwards.
 
-While an open case names a chief clerk, another chief has to appoint, demote, disable or enable clerks, and change the time zone. **If the only chief is named,** as when a clerk reopens her closed case, whoever runs the server restarts it with a new ADMIN_EMAIL and ADMIN_PASSWORD, which adds another. That address has to be a neutral person's, and have no account yet.
+While an open case names a chief clerk, another chief has to appoint, demote, disable or enable clerks, and change the time zone. Any neutral clerk may reopen a closed case that names a chief. **If she's the only chief,** she then can't demote or disable that clerk until the case is closed again or she's unlinked, unless whoever runs the server restarts it with a new ADMIN_EMAIL and ADMIN_PASSWORD, which adds another. That address has to be a neutral person's, and have no account yet.
 
 The app can't know who is behind an account, so it can't stop a party from acting as the case's clerk, which includes reading, entering and striking filings, through:
 - another account of theirs that was made a clerk beforehand, or after the case closed;
