@@ -3,16 +3,16 @@ import server/scenarios { TestClient, anonymous, wait }
 import server/two_worlds { Worlds }
 import ./account { joined, signed_in }
 import ./counsel { Appointment }
-import ./follow_ups { Pile, open_tasks }
+import ./follow_ups { Pile }
 import ./inbox
 import ./model/party { march, march_term }
 import ./main { play }
 import ./people { id_of, invited }
-import ./scenes { Lawyer, Suit, contested_suit, enrolled, new_suit }
 import ./parties
 import ./filings
 import ./clerk_filings
 import ./docket
+import ./scenes { Lawyer, Suit, contested_suit, enrolled, new_suit, open_tasks }
 
 // This fails if a user can see or change what's another's, or use what's only for staff. It finds
 // each export by itself. If the app is meant to share

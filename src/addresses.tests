@@ -5,22 +5,21 @@ import test_tabs { BrowserTab, css }
 import server/scenarios { wait }
 import ./cases
 import ./docket
-import ./follow_ups { Task, desk_rows, open_tasks }
+import ./follow_ups { Task }
 import ./main { play }
 import ./model/service { Service }
 import ./parties { AddressChange, PartyDetails }
 import ./people { invited }
-import ./scenes { Lawyer, Suit, enrolled, new_suit }
+import ./scenes { Lawyer, Suit, copies_on_desk, desk_rows, lees_suit, open_tasks }
 
 with scenarios
 
 // Lee acts for Acme, and files. Bo has no account, and is served by post at 1 Quay St.
 data Scene { suit: Suit, lee: Lawyer, acme: Text, bo: Text }
 
-fn new_scene() -> Scene {
-  (suit, lee) = (new_suit(), enrolled("lee"))
-  (acme, bo) = (suit.add_party("Acme"), suit.add_party("Bo"))
-  _ = suit.appoint(lee, acme)
+fn scene_with_no_copies() -> Scene {
+  (suit, lee, acme) = lees_suit()
+  bo = suit.add_party("Bo")
   suit.set_address(bo, "1 Quay St")
   Scene { suit, lee, acme, bo }
 }
@@ -35,7 +34,7 @@ fn Scene.file_and_post(self) { @suit.clerk.send(Server.follow_ups.mark_posted(@f
 
 // Filing 1 is marked as posted, filing 2 waits, and filing 3 is excused.
 fn scene_with_three_copies() -> Scene {
-  scene = new_scene()
+  scene = scene_with_no_copies()
   scene.file_and_post()
   _ = scene.file()
   scene.suit.clerk.send(Server.follow_ups.excuse(scene.file(), "Waived."))
@@ -58,10 +57,6 @@ test "an address that copies went to isn't changed or removed until the clerk sa
 
 const astray = Service.flagged(:record_corrected)
 
-fn desk_of(suit: Suit) -> List<(Int, Service)> {
-  open_tasks(suit).map(it => (it.number, it.outstanding))
-}
-
 test "a wrong address flags each copy that was posted there or waits, even in a closed case" {
   is_closed = each(false, true)
   play(() => {
@@ -69,7 +64,7 @@ test "a wrong address flags each copy that was posted there or waits, even in a 
     waiting = Seen.of(open_tasks(suit)[0])
     suit.clerk.send(Server.cases.set_closed(suit.id, is_closed))
     suit.set_address(bo, "7 Quay St", :was_wrong)
-    expect desk_of(suit) == [(1, astray), (2, astray)]
+    expect copies_on_desk(suit) == [(1, astray), (2, astray)]
     expect history_of(suit)[0]
       == "Changed Bo to Bo (Defendant), with no account and the address 7 Quay St. The address was wrong, so the copies for 1 Quay St were flagged."
 
@@ -87,7 +82,7 @@ test "a wrong address flags each copy that was posted there or waits, even in a 
     }
 
     suit.clerk.send(Server.follow_ups.serve(Seen.of(open_tasks(suit)[0])))
-    expect desk_of(suit) == [(1, :by_post("7 Quay St")), (2, astray)]
+    expect copies_on_desk(suit) == [(1, :by_post("7 Quay St")), (2, astray)]
   })
 }
 
@@ -95,7 +90,7 @@ test "a move flags nothing, and the desk offers the new address for a copy that 
   play(() => {
     Scene { suit, bo, .. } = scene_with_three_copies()
     suit.set_address(bo, "7 Quay St", :moved)
-    expect desk_of(suit) == [(2, :by_post("1 Quay St"))]
+    expect copies_on_desk(suit) == [(2, :by_post("1 Quay St"))]
     offered = desk_rows(suit.clerk)[0]
     expect offered.may_serve and offered.task.today == :by_post("7 Quay St")
     expect history_of(suit)[0].ends_with("the address 7 Quay St. They moved from 1 Quay St.")
@@ -104,19 +99,19 @@ test "a move flags nothing, and the desk offers the new address for a copy that 
 
 test "removing a wrong address leaves the copies that went to an earlier one" {
   play(() => {
-    scene = new_scene()
+    scene = scene_with_no_copies()
     scene.file_and_post()
     scene.suit.set_address(scene.bo, "7 Quay St", :moved)
     scene.file_and_post()
     scene.suit.set_address(scene.bo, "", :was_wrong)
-    expect desk_of(scene.suit) == [(2, astray)]
+    expect copies_on_desk(scene.suit) == [(2, astray)]
   })
 }
 
 test "nothing is asked or flagged for a new name, or for an address that no copy depends on" {
   why = each<AddressChange?>(none, :was_wrong)
   play(() => {
-    scene = new_scene()
+    scene = scene_with_no_copies()
     Scene { suit, acme, bo, .. } = scene
     suit.set_address(acme, "1 Quay St")
     scene.file_and_post()
@@ -124,25 +119,25 @@ test "nothing is asked or flagged for a new name, or for an address that no copy
     renaming = Edit.of(was, PartyDetails { ..was, name: "Bo Ng" })
     _ = suit.clerk.send(Server.parties.update(suit.id, bo, renaming, why))
     suit.set_address(acme, "2 Mill Rd", why)
-    expect desk_of(suit).is_empty() and not history_of(suit).any(it => it.contains("wrong"))
+    expect copies_on_desk(suit).is_empty() and not history_of(suit).any(it => it.contains("wrong"))
   })
 }
 
 test "a wrong address flags nobody else who is served there, and no later copy" {
   play(() => {
-    scene = new_scene()
+    scene = scene_with_no_copies()
     Scene { suit, bo, .. } = scene
     neighbor = suit.add_party("Neighbor")
     suit.set_address(neighbor, "1 Quay St")
     scene.file_and_post()
     suit.set_address(bo, "7 Quay St", :was_wrong)
-    expect desk_of(suit) == [(1, astray), (1, :by_post("1 Quay St"))]
+    expect copies_on_desk(suit) == [(1, astray), (1, :by_post("1 Quay St"))]
 
     // It turns out to have been right after all. The flag stays until Bo is served again.
     suit.set_address(bo, "1 Quay St")
     suit.clerk.send(Server.follow_ups.serve(Seen.of(open_tasks(suit)[0])))
     suit.clerk.send(Server.cases.set_closed(suit.id, true))
-    expect desk_of(suit) == [(1, :by_post("1 Quay St")), (1, :by_post("1 Quay St"))]
+    expect copies_on_desk(suit) == [(1, :by_post("1 Quay St")), (1, :by_post("1 Quay St"))]
   })
 }
 
@@ -158,9 +153,9 @@ test "of two clerks who correct an address at once, one is refused and the other
 
       expect replies.count(reply => reply.status() == 200) == 1
       if replies[Int(AddressChange.was_wrong)].status() == 200 {
-        expect desk_of(suit) == [(1, astray), (2, astray)]
+        expect copies_on_desk(suit) == [(1, astray), (2, astray)]
       } else {
-        expect desk_of(suit) == [(2, :by_post("1 Quay St"))]
+        expect copies_on_desk(suit) == [(2, :by_post("1 Quay St"))]
       }
     })
   })
@@ -207,7 +202,7 @@ test "the form asks why an address is changing, and saves nothing until it's tol
 test "the form asks nothing for a new name, or of a party who is served through a lawyer"
     with test_tabs {
   play(() => {
-    scene = new_scene()
+    scene = scene_with_no_copies()
     Scene { suit, acme, bo, .. } = scene
     suit.set_address(acme, "2 Mill Rd")
     scene.file_and_post()
@@ -220,13 +215,13 @@ test "the form asks nothing for a new name, or of a party who is served through 
     }
 
     expect suit.details_of(bo).name == "Bo Ng" and suit.details_of(acme).address == "3 Mill Rd"
-    expect desk_of(suit).is_empty()
+    expect copies_on_desk(suit).is_empty()
   })
 }
 
 test "the question comes with a copy that's served while the form is open" with test_tabs {
   play(() => {
-    scene = new_scene()
+    scene = scene_with_no_copies()
     tab = scene.suit.tab_for(scene.suit.clerk, "parties")
     start_editing(tab, "Bo")
     tab.type("Postal address", "7 Quay St")

@@ -6,45 +6,18 @@ import ./account { signed_in }
 import ./cases
 import ./counsel
 import ./docket
-import ./follow_ups { open_tasks }
-import ./inbox
+import ./follow_ups
 import ./main { play }
 import ./model/party { march, march_term }
 import ./model/person { Profile }
 import ./model/service { Recipient, Service }
 import ./people { invited }
-import ./scenes { Lawyer, Litigant, Suit, enrolled, new_suit }
-import ./service_mail { mail_counts }
+import ./scenes {
+  Cast, Lawyer, Suit, enrolled, fill_in_document, inbox_of, list_of, mail_counts, new_suit,
+  on_march_10, open_tasks, parties_on_desk,
+}
 
 with scenarios
-
-// Lee has acted for Pat since March 1. Bo has only an address, and Cam only an account.
-pub data Cast { suit: Suit, nell_id: Text, pat: Litigant, lee: Lawyer, bo: Text, cam: Litigant }
-
-// It's then March 10, and the suit's clerk is Nell.
-pub fn on_march_10() -> Cast {
-  wait(216h)
-  (nell, nell_id) = invited("nell", :clerk)
-  suit = Suit { ..new_suit(), clerk: nell }
-  (pat, bo, cam) = (suit.add_litigant("pat"), suit.add_party("Bo"), suit.add_litigant("cam"))
-  lee = enrolled("lee")
-  suit.set_address(bo, "1 Quay St")
-  _ = suit.appoint(lee, pat.party_id)
-  Cast { suit, nell_id, pat, lee, bo, cam }
-}
-
-pub fn list_of(suit: Suit, number: Int) -> List<Service> {
-  suit.clerk.send(Server.docket.one(suit.id, number)).filing.service_list.map(it => it.service)
-}
-
-pub fn inbox_of(person: TestClient) -> List<Int> {
-  person.send(Server.inbox.list()).map(it => it.number)
-}
-
-// Gives the filing's number and the party's id for each task.
-pub fn desk_of(suit: Suit) -> List<(Int, Text)> {
-  open_tasks(suit).map(it => (it.number, it.party_id))
-}
 
 fn through(lawyer: Lawyer, name: Str) -> Service {
   :through_counsel([Recipient { account_id: lawyer.id, name }])
@@ -65,7 +38,7 @@ test "an order names its judge and its clerk, and is served on every party" with
     expect inbox_of(lee.client) == [1] and inbox_of(cam.client) == [1]
     expect inbox_of(pat.client).is_empty() and suit.titles_for(pat.client) == ["Ruling"]
     expect mail_counts(since, ["lee", "cam", "pat", "nell"]) == [1, 1, 0, 0]
-    expect desk_of(suit) == [(1, bo)]
+    expect parties_on_desk(suit) == [(1, bo)]
 
     byline: List<Text> = ["Order of Judge Amari", "entered by nell"]
     expect cam.client.open_tab("/inbox").texts(css(".byline > *")) == byline
@@ -116,7 +89,7 @@ test "a lawyers-only order shows a party its judge and none of its words, and fl
       expect tab.is_visible("Order of Judge Amari") and not tab.screen().contains("Ruling")
     }
 
-    expect desk_of(suit) == [(1, bo), (1, cam.party_id)]
+    expect parties_on_desk(suit) == [(1, bo), (1, cam.party_id)]
     expect open_tasks(suit).all(it => it.outstanding is :flagged(:needs_lawyer))
   })
 }
@@ -159,7 +132,7 @@ test "a party's paper shows who signed it, when it came and who entered it, and 
     Cast { suit, pat, lee, bo, .. } = on_march_10()
     _ = suit.file(lee.client, pat.party_id)
     expect suit.clerk.send(suit.paper_call(bo, none, march(8))) == 2
-    expect desk_of(suit) == [(1, copy bo), (2, bo)]
+    expect parties_on_desk(suit) == [(1, copy bo), (2, bo)]
 
     details: List<Text> = [
       "without a lawyer",
@@ -270,12 +243,6 @@ test "what a clerk enters counts toward their own 100 a day, and not the signer'
 }
 
 // ## Through the page
-
-pub fn fill_in_document(tab: BrowserTab) {
-  tab.type("Title", "Ruling")
-  tab.type("Text", "So ordered.")
-  tab.click("Everyone in the case")
-}
 
 test "a clerk sees who will be served with an order, which needs its judge" with test_tabs {
   play(() => {

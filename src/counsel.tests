@@ -1,11 +1,10 @@
 import server/scenarios { wait }
 import ./cases { Standing }
-import ./court_settings { move_court }
 import ./main { play }
 import ./model/party { march_term }
 import ./model/person { Profile }
 import ./people { invited }
-import ./scenes { Lawyer, Suit, enrolled, new_suit }
+import ./scenes { Lawyer, Suit, enrolled, move_court, new_suit }
 
 with scenarios
 

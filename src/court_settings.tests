@@ -4,13 +4,9 @@ import ./account { signed_in }
 import ./cases { Caption }
 import ./main { play }
 import ./people { invited }
+import ./scenes { move_court }
 
 with scenarios
-
-pub fn move_court(chief: TestClient, zone: Str) {
-  was = chief.send(Server.court_settings.current()).settings
-  _ = chief.send(Server.court_settings.update(Edit.of(was, Settings { ..was, zone })))
-}
 
 // A scene starts at 09:00 UTC on March 1, which is 23:00 on February 28 in Honolulu.
 test "the court's date follows the zone that the chief clerk chooses" with test_tabs {

@@ -4,11 +4,10 @@ import server/scenarios { TestClient, wait }
 import ./account { joined }
 import ./cases
 import ./counsel
-import ./follow_ups { open_tasks }
 import ./main { play }
 import ./model/party { march_term }
 import ./parties
-import ./scenes { Suit, contested_suit, enrolled, new_suit }
+import ./scenes { Suit, contested_suit, enrolled, new_suit, open_tasks }
 
 with scenarios
 

@@ -9,32 +9,11 @@ import ./model/party { march_term }
 import ./model/person { Name }
 import ./counsel
 import ./people { invited }
-import ./scenes { Suit, contested_suit, enrolled, new_suit }
+import ./scenes {
+  Suit, contested_suit, desk_rows, enrolled, first_task, new_suit, open_tasks, rows_in,
+}
 
 with scenarios
-
-// Gives the rows on every page of one pile.
-fn rows_in(clerk: TestClient, pile: Pile, search: Str = "") -> List<ListedTask> {
-  first = clerk.send(Server.follow_ups.waiting(pile, search, 1))
-  var rows = first.rows
-  for page in 2..=first.page_count {
-    rows += clerk.send(Server.follow_ups.waiting(pile, search, page)).rows
-  }
-
-  expect rows.size == first.total
-  rows
-}
-
-// Gives both piles, by filing and then in the order of its list, which is that of the parties' ids.
-pub fn desk_rows(clerk: TestClient) -> List<ListedTask> {
-  (flags, post) = (rows_in(clerk, :flags), rows_in(clerk, :post))
-  expect clerk.send(Server.follow_ups.count()) == Counts { flags: flags.size, post: post.size }
-  (flags + post).sorted_by(it => (it.task.case_id[..], it.task.number, it.task.party_id[..]))
-}
-
-pub fn open_tasks(suit: Suit) -> List<Task> { desk_rows(suit.clerk).map(it => it.task) }
-
-fn first_task(suit: Suit) -> Seen<Task> { Seen.of(open_tasks(suit)[0]) }
 
 test "a flagged party is served once they have a lawyer, and the list stays as issued" {
   play(() => {

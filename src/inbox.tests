@@ -2,10 +2,10 @@ import calls { Seen }
 import test_tabs { css }
 import server/scenarios { wait }
 import ./counsel
-import ./follow_ups { open_tasks }
+import ./follow_ups
 import ./main { play }
 import ./model/party { march_term }
-import ./scenes { contested_suit, enrolled }
+import ./scenes { contested_suit, enrolled, open_tasks }
 
 with scenarios
 

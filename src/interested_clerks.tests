@@ -5,27 +5,19 @@ import server/scenarios { TestClient, checkpoint, kill, start, wait }
 import ./account { signed_in }
 import ./cases
 import ./counsel
-import ./court_settings { Settings, move_court }
+import ./court_settings { Settings }
 import ./docket
-import ./follow_ups { desk_rows, open_tasks }
+import ./follow_ups
 import ./gaps
 import ./main { play }
 import ./model/party { march_term }
 import ./parties { PartyDetails }
 import ./people { Account, id_of, invited }
 import ./roles { Role }
-import ./scenes { Lawyer, Suit, enrolled, new_suit }
 import ./roster
+import ./scenes { Suit, desk_rows, enrolled, lees_suit, move_court, new_suit, open_tasks }
 
 with scenarios
-
-// Returns a case with a party who has no account, that party's lawyer Lee, and the party's id.
-fn lees_suit() -> (Suit, Lawyer, Text) {
-  (suit, lee) = (new_suit(), enrolled("lee"))
-  acme = suit.add_party("Acme")
-  _ = suit.appoint(lee, acme)
-  (suit, lee, acme)
-}
 
 // ## A clerk whom a case has named
 

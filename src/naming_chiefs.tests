@@ -4,7 +4,6 @@ import calls { Edit, Seen }
 import server/scenarios { TestClient }
 import ./account { signed_in }
 import ./cases
-import ./clerk_filings { Cast, desk_of, on_march_10 }
 import ./counsel { Appointment }
 import ./docket
 import ./main { play }
@@ -13,7 +12,7 @@ import ./model/person { Profile }
 import ./parties { PartyDetails }
 import ./people { id_of, invited }
 import ./roster
-import ./scenes { Suit }
+import ./scenes { Cast, Suit, on_march_10, parties_on_desk }
 
 with scenarios
 
@@ -69,7 +68,7 @@ test "a clerk can't name the only chief, who can still see what he does, and dis
 
     party_id = suit.add_party("Nell", nell_id)
     rog.send(Server.parties.remove(suit.id, party_id, Seen.of(suit.details_of(party_id))))
-    expect desk_of(Suit { ..suit, clerk: ada }) == [(1, bo)]
+    expect parties_on_desk(Suit { ..suit, clerk: ada }) == [(1, bo)]
     expect ada.send(Server.cases.history(suit.id))[..2].map(it => (it.clerk, it.summary)) == [
       ("rog", "Removed Nell."),
       ("rog", "Added Nell (Defendant), with the account nell@example.com and no address."),

@@ -3,12 +3,11 @@
 import calls { Edit }
 import test_tabs { BrowserTab, css }
 import server/scenarios
-import ./clerk_filings { Cast, on_march_10 }
 import ./main { play }
 import ./model/filing { Title }
 import ./model/person { Profile }
 import ./people { id_of }
-import ./scenes { new_suit }
+import ./scenes { Cast, new_suit, on_march_10 }
 
 with scenarios, test_tabs
 

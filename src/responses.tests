@@ -2,14 +2,14 @@ import tasks
 import test_tabs { BrowserTab, css }
 import server/scenarios { TestClient, checkpoint, kill, start, wait }
 import ./cases
-import ./clerk_filings { Cast, fill_in_document, list_of, on_march_10 }
 import ./docket
 import ./inbox
 import ./main { play }
 import ./model/party { march, march_term }
 import ./model/service { Recipient }
-import ./scenes { Suit, enrolled, new_suit }
-import ./service_mail { mail_counts }
+import ./scenes {
+  Cast, Suit, enrolled, fill_in_document, list_of, mail_counts, new_suit, on_march_10,
+}
 
 with scenarios
 

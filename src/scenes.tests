@@ -1,18 +1,22 @@
-// What the scenes share: a case, and short ways for its clerk to record things in it.
+// What the scenes share: short ways to record things in a case and to read them back, and some
+// cases to start from. They get their users from account.tests and people.tests.
 import calls { Edit, ExportCall, Seen }
 import test_tabs { BrowserTab }
 import time { Date }
-import server/scenarios { TestClient }
+import server/scenarios { Checkpoint, TestClient, wait }
 import ./account { signed_in }
 import ./cases { Caption }
 import ./clerk_filings { CourtKind, NewCourtFiling, NewPaper }
 import ./counsel { AppearanceId, Appointment }
+import ./court_settings { Settings }
 import ./docket
 import ./filings { Audience, NewFiling }
+import ./follow_ups { Counts, ListedTask, Pile, Task }
+import ./inbox
 import ./model/filing { Title }
 import ./model/party { Address, Term, march_term }
 import ./model/person { Name, Profile }
-import ./model/service { ServiceLine }
+import ./model/service { Service, ServiceLine }
 import ./parties { AddressChange, PartyDetails }
 import ./people { invited }
 import ./roster
@@ -27,6 +31,11 @@ pub fn new_suit(number: Str = "27-CV-1") -> Suit {
 
 pub fn Suit.tab_for(self, person: TestClient, section: Str = "docket") -> BrowserTab {
   person.open_tab("/cases/{@id}?section={section}")
+}
+
+pub fn move_court(chief: TestClient, zone: Str) {
+  was = chief.send(Server.court_settings.current()).settings
+  _ = chief.send(Server.court_settings.update(Edit.of(was, Settings { ..was, zone })))
 }
 
 // ## Parties
@@ -89,14 +98,6 @@ pub fn Suit.set_term(self, which: AppearanceId, term: Term) {
 }
 
 // ## Filings
-
-// Returns a case with Pat, their lawyer Lee, and Dee, who has no lawyer.
-pub fn contested_suit() -> (Suit, Litigant, Lawyer, Litigant) {
-  suit = new_suit()
-  (pat, lee, dee) = (suit.add_litigant("pat"), enrolled("lee"), suit.add_litigant("dee"))
-  _ = suit.appoint(lee, pat.party_id)
-  (suit, pat, lee, dee)
-}
 
 // Someone who is refused a preview still gets a call, so that a scene can try it.
 pub fn Suit.filing_call(
@@ -163,6 +164,95 @@ pub fn Suit.paper_call(
   Server.clerk_filings.enter_paper(@id, @clerks_list(audience), new)
 }
 
+pub fn fill_in_document(tab: BrowserTab) {
+  tab.type("Title", "Ruling")
+  tab.type("Text", "So ordered.")
+  tab.click("Everyone in the case")
+}
+
+// ## What people are shown and sent
+
 pub fn Suit.titles_for(self, reader: TestClient) -> List<Text> {
   reader.send(Server.docket.list(@id)).map(row => row.title else "(withheld)")
+}
+
+pub fn list_of(suit: Suit, number: Int) -> List<Service> {
+  suit.clerk.send(Server.docket.one(suit.id, number)).filing.service_list.map(it => it.service)
+}
+
+pub fn inbox_of(person: TestClient) -> List<Int> {
+  person.send(Server.inbox.list()).map(it => it.number)
+}
+
+pub fn mail_counts(since: Checkpoint, names: [Str]) -> List<Int> {
+  wait(30s)
+  names.map(name => Int(since.outgoing_calls("MAIL {name}@example.com").size))
+}
+
+// ## The desk
+
+// Gives the rows on every page of one pile.
+pub fn rows_in(clerk: TestClient, pile: Pile, search: Str = "") -> List<ListedTask> {
+  first = clerk.send(Server.follow_ups.waiting(pile, search, 1))
+  var rows = first.rows
+  for page in 2..=first.page_count {
+    rows += clerk.send(Server.follow_ups.waiting(pile, search, page)).rows
+  }
+
+  expect rows.size == first.total
+  rows
+}
+
+// Gives both piles, by filing and then in the order of its list, which is that of the parties' ids.
+pub fn desk_rows(clerk: TestClient) -> List<ListedTask> {
+  (flags, post) = (rows_in(clerk, :flags), rows_in(clerk, :post))
+  expect clerk.send(Server.follow_ups.count()) == Counts { flags: flags.size, post: post.size }
+  (flags + post).sorted_by(it => (it.task.case_id[..], it.task.number, it.task.party_id[..]))
+}
+
+pub fn open_tasks(suit: Suit) -> List<Task> { desk_rows(suit.clerk).map(it => it.task) }
+
+pub fn first_task(suit: Suit) -> Seen<Task> { Seen.of(open_tasks(suit)[0]) }
+
+// Gives the filing's number and the party's id for each task.
+pub fn parties_on_desk(suit: Suit) -> List<(Int, Text)> {
+  open_tasks(suit).map(it => (it.number, it.party_id))
+}
+
+// Gives the filing's number, and the flag or the address to post to, for each task.
+pub fn copies_on_desk(suit: Suit) -> List<(Int, Service)> {
+  open_tasks(suit).map(it => (it.number, it.outstanding))
+}
+
+// ## Cases to start from
+
+// Returns a case with a party who has no account, that party's lawyer Lee, and the party's id.
+pub fn lees_suit() -> (Suit, Lawyer, Text) {
+  (suit, lee) = (new_suit(), enrolled("lee"))
+  acme = suit.add_party("Acme")
+  _ = suit.appoint(lee, acme)
+  (suit, lee, acme)
+}
+
+// Returns a case with Pat, their lawyer Lee, and Dee, who has no lawyer.
+pub fn contested_suit() -> (Suit, Litigant, Lawyer, Litigant) {
+  suit = new_suit()
+  (pat, lee, dee) = (suit.add_litigant("pat"), enrolled("lee"), suit.add_litigant("dee"))
+  _ = suit.appoint(lee, pat.party_id)
+  (suit, pat, lee, dee)
+}
+
+// Lee has acted for Pat since March 1. Bo has only an address, and Cam only an account.
+pub data Cast { suit: Suit, nell_id: Text, pat: Litigant, lee: Lawyer, bo: Text, cam: Litigant }
+
+// It's then March 10, and the suit's clerk is Nell.
+pub fn on_march_10() -> Cast {
+  wait(216h)
+  (nell, nell_id) = invited("nell", :clerk)
+  suit = Suit { ..new_suit(), clerk: nell }
+  (pat, bo, cam) = (suit.add_litigant("pat"), suit.add_party("Bo"), suit.add_litigant("cam"))
+  lee = enrolled("lee")
+  suit.set_address(bo, "1 Quay St")
+  _ = suit.appoint(lee, pat.party_id)
+  Cast { suit, nell_id, pat, lee, bo, cam }
 }

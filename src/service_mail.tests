@@ -2,17 +2,12 @@ import calls { Seen }
 import server/scenarios { Checkpoint, checkpoint, last_as_reply, set_peer, wait }
 import ./counsel
 import ./docket
-import ./follow_ups { open_tasks }
+import ./follow_ups
 import ./main { play }
 import ./model/party { march_term }
-import ./scenes { contested_suit, enrolled }
+import ./scenes { contested_suit, enrolled, mail_counts, open_tasks }
 
 with scenarios
-
-pub fn mail_counts(since: Checkpoint, names: [Str]) -> List<Int> {
-  wait(30s)
-  names.map(name => Int(since.outgoing_calls("MAIL {name}@example.com").size))
-}
 
 test "everyone on the list but the filer is mailed a link, and nothing of what was filed" {
   play(() => {

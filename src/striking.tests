@@ -4,16 +4,17 @@ import test_tabs { css }
 import server/scenarios { checkpoint, kill, start, wait }
 import ./account { signed_in }
 import ./cases
-import ./clerk_filings { Cast, desk_of, fill_in_document, inbox_of, list_of, on_march_10 }
 import ./docket
-import ./follow_ups { open_tasks }
+import ./follow_ups
 import ./inbox
 import ./main { play }
 import ./model/party { march, march_term }
 import ./parties
 import ./people
-import ./scenes { Suit, enrolled, new_suit }
-import ./service_mail { mail_counts }
+import ./scenes {
+  Cast, Suit, enrolled, fill_in_document, inbox_of, mail_counts, new_suit, on_march_10, open_tasks,
+  parties_on_desk,
+}
 
 with scenarios
 
@@ -55,7 +56,7 @@ test "a struck filing opens only to the clerks, keeps its list and leaves the de
 
     expect inbox_of(cam.client) == [2, 1] and cam.client.send(Server.inbox.count_new()) == 1
     expect suit.clerk.send(reading).document?.text == "The text of Secret."
-    expect desk_of(suit) == [(2, bo)]
+    expect parties_on_desk(suit) == [(2, bo)]
     for call in [
       Server.follow_ups.mark_posted(stale),
       Server.follow_ups.serve(stale),
@@ -95,7 +96,7 @@ test "a struck filing keeps its follow-ups, and no correction or change of addre
     suit.set_address(bo, "7 Quay St")
 
     _ = suit.appoint(kim, cam.party_id, march_term(1))
-    expect desk_of(suit) == [(2, cam.party_id)]
+    expect parties_on_desk(suit) == [(2, cam.party_id)]
     expect suit.titles_for(kim.client) == ["(withheld)", "Ruling"]
     expect suit.clerk.send(Server.docket.one(suit.id, 1)).follow_ups.map(it => it.step) == [:posted]
   })
@@ -161,7 +162,7 @@ test "a copy that's marked as posted while its filing is struck is either record
     simulate(only: [], () => {
       replies = tasks.map_index(2, i => calls[(first + i) % 2].send())
       (posted, shown) = (replies[first], suit.clerk.send(Server.docket.one(suit.id, 1)))
-      expect shown.struck_by == 2 and desk_of(suit) == [(2, copy bo)]
+      expect shown.struck_by == 2 and parties_on_desk(suit) == [(2, copy bo)]
       expect shown.follow_ups.size == if posted.status() == 200 { 1 } else { 0 }
       expect posted.status() == 200 or posted.contains("has been struck")
     })
@@ -186,7 +187,8 @@ test "an order strikes a lawyers-only paper in a closed case, and its flags leav
     suit.clerk.send(Server.cases.set_closed(suit.id, true))
     expect open_tasks(suit).size == 2
     expect suit.clerk.send(suit.court_call(:order("Judge Amari"), strikes: 1)) == 2
-    expect desk_of(suit) == [(2, bo)] and suit.titles_for(lee.client) == ["(withheld)", "Ruling"]
+    expect parties_on_desk(suit) == [(2, bo)]
+      and suit.titles_for(lee.client) == ["(withheld)", "Ruling"]
   })
 }
 

@@ -9,7 +9,7 @@ import ./cases
 import ./counsel { AppearanceId }
 import ./docket
 import ./filings
-import ./follow_ups { desk_rows, open_tasks }
+import ./follow_ups
 import ./inbox
 import ./main { play }
 import ./model/filing { Reference }
@@ -17,7 +17,7 @@ import ./model/party { march, march_term }
 import ./model/service { Service }
 import ./parties { AddressChange }
 import ./people
-import ./scenes { Lawyer, Suit, enrolled, new_suit }
+import ./scenes { Lawyer, Suit, desk_rows, enrolled, new_suit, open_tasks }
 
 // ## The model
 
