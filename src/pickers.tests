@@ -3,6 +3,7 @@
 import calls { Edit }
 import test_tabs { BrowserTab, css }
 import server/scenarios
+import ./account { signed_in }
 import ./main { play }
 import ./model/filing { Title }
 import ./model/person { Profile }
@@ -18,29 +19,37 @@ fn offered(tab: BrowserTab, picker: Str, typed: Str) -> List<Text> {
 
 const crowd = 55
 
-test "each picker of filings offers first the one whose number is typed" {
+const responds_to = "Filing that it responds to, if any"
+
+test "each picker of filings offers first the one whose number is typed, and then the newest 50" {
   set_time_limit(5m)
-  (form, picker) = each(
-    ("new-filing", "Filing that it responds to, if any"),
-    ("new-paper", "Filing that it responds to, if any"),
-    ("new-order", "Filing that it responds to, if any"),
-    ("new-order", "Filing to strike, if any"),
+  (filer, form, picker) = each(
+    ("lee", "new-filing", responds_to),
+    ("cam", "new-filing", responds_to),
+    ("nell", "new-paper", responds_to),
+    ("nell", "new-order", responds_to),
+    ("nell", "new-order", "Filing to strike, if any"),
   )
   play(() => {
     Cast { suit, pat, lee, .. } = on_march_10()
+    for number in 1..=crowd {
+      _ = suit.file(lee.client, pat.party_id, title: title_of(number))
+    }
 
-    // Every filing matches every number that's tried.
-    title: Title = "Exhibits 1. 2. 10. 31. 55."
-    for _ in 0..crowd { _ = suit.file(lee.client, pat.party_id, title: title) }
-    filer = if form == "new-filing" { lee.client } else { suit.clerk }
-    tab = filer.open_tab("/cases/{suit.id}/{form}")
+    tab = signed_in(filer).open_tab("/cases/{suit.id}/{form}")
+    newest = List.filled_by(50, i => crowd - i)
     for number in [1, 2, 10, 31, 55] {
+      expected = [number] + newest.filter(it => it != number)
       for typed in [Text("{number}"), "{number}."] {
-        options = offered(tab, picker, typed)
-        expect options[0] == "{number}. {title}" and Set.of(options).size == options.size
+        expect offered(tab, picker, typed) == expected.map(it => "{it}. {title_of(it)}")
       }
     }
   })
+}
+
+// Every filing but the first matches every number that's tried.
+fn title_of(number: Int) -> Title {
+  if number == 1 { "Motion" } else { "Exhibits 1. 2. 10. 31. 55." }
 }
 
 test "each picker of accounts offers first the one whose address is typed" {

@@ -385,14 +385,3 @@ test "a reload keeps what was typed, and never refills the form without its pick
     expect tab.screen().contains("As follows.") and tab.value(picker) == ""
   })
 }
-
-test "a filing can be picked by its number, however many newer ones match it too" with test_tabs {
-  set_time_limit(2m)
-  play(() => {
-    Cast { suit, pat, lee, cam, .. } = with_a_motion_filed()
-    for _ in 0..51 { _ = suit.file(lee.client, pat.party_id, title: "Exhibit 1") }
-    tab = cam.client.open_tab("/cases/{suit.id}/new-filing")
-    tab.type(picker, "1")
-    expect tab.texts(css("[role=option]"))[..2] == ["1. Motion to compel", "52. Exhibit 1"]
-  })
-}

@@ -246,23 +246,3 @@ test "a form whose filing another clerk has struck is refused, and isn't entered
     expect tab.has_text(css(".field-error"), "already been struck") and marks(suit) == [2, none]
   })
 }
-
-test "the filing to strike is offered first when its number is typed" with test_tabs {
-  set_time_limit(2m)
-  play(() => {
-    Cast { suit, pat, lee, .. } = on_march_10()
-    for number in 1..=90 {
-      _ = suit.file(
-        lee.client,
-        pat.party_id,
-        title: if number <= 30 { "Motion" } else { "Exhibit 1" },
-      )
-    }
-
-    tab = suit.clerk.open_tab("/cases/{suit.id}/new-order")
-    for (typed, first) in [("1", "1. Motion"), ("31", "31. Exhibit 1")] {
-      tab.type("Filing to strike, if any", typed)
-      expect tab.texts(css("[role=option]"))[0] == first
-    }
-  })
-}
