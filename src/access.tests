@@ -14,7 +14,7 @@ import ./clerk_filings
 import ./docket
 import ./scenes { Lawyer, Suit, contested_suit, enrolled, new_suit, open_tasks }
 
-// This fails if a user can see or change what's another's, or use what's only for staff. It finds
+// This fails if a user can see or change what's another's, or use what's only for clerks. It finds
 // each export by itself. If the app is meant to share
 // something, list that here.
 test "each route keeps users apart" with scenarios {
@@ -28,15 +28,15 @@ test "each route keeps users apart" with scenarios {
 
 // The test above lets a `:shared` route send anything. This one plays a scene twice, changing only
 // a secret, and fails if any route then sends an outsider something different.
-test "only staff can tell what a member's email address is" with scenarios {
+test "only clerks can tell what a member's email address is" with scenarios {
   set_time_limit(5m)
   two_worlds.run(play, worlds => {
-    (admin, (bo, _)) = (signed_in("admin"), invited("bo"))
+    (chief, (bo, _)) = (signed_in("admin"), invited("bo"))
     _ = worlds.secretly_either(
-      owner: admin,
+      owner: chief,
       outsiders: [bo, anonymous()],
-      () => admin.post_call(Server.people.invite("Ann", "ann@example.com", :member)),
-      () => admin.post_call(Server.people.invite("Ann", "amy@example.com", :member)),
+      () => chief.post_call(Server.people.invite("Ann", "ann@example.com", :member)),
+      () => chief.post_call(Server.people.invite("Ann", "amy@example.com", :member)),
     )
     for outsider in [bo, anonymous()] {
       try_to_appoint(outsider, "case", "party", "lawyer")
@@ -209,13 +209,13 @@ fn set_up_users(name: Str) -> Customer {
   _ = suit.file(party.client, party.party_id, title: name)
   _ = suit.file(lawyer.client, client_id, :everyone, name)
   _ = suit.file(lawyer.client, client_id, :lawyers_only, name, responds_to: 1)
-  (signed_out, admin) = (joined("old-{name}"), signed_in("admin"))
+  (signed_out, chief) = (joined("old-{name}"), signed_in("admin"))
   expect signed_out.post("/_calls/sign_out", "").status() == 204
   ((clerk, _), (leaver, leaver_id)) =
     (invited("clerk-{name}", :clerk), invited("left-{name}", :clerk))
   Customer {
     people: [lawyer.client, party.client],
-    staff: [copy admin, copy clerk],  // They may see every user's data.
+    staff: [copy chief, copy clerk],  // They may see every user's data.
     staff_only: [
       "/_calls/people/*", "/_calls/parties/*", "/_calls/gaps/*", "/_calls/follow_ups/*",
       "/_calls/counsel/*", "/_calls/cases/open", "/_calls/cases/rename", "/_calls/cases/set_closed",
@@ -223,6 +223,6 @@ fn set_up_users(name: Str) -> Customer {
       "/_calls/court_settings/zones",
     ],
     refused: [(signed_out, "/_calls/account/me"), (clerk, only_for_the_chief)],
-    leavers: [(leaver, admin.new_call(Server.people.set_disabled(leaver_id, true)))],
+    leavers: [(leaver, chief.new_call(Server.people.set_disabled(leaver_id, true)))],
   }
 }

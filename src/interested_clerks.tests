@@ -158,18 +158,18 @@ fn Act.call_on(self, account: Account) -> ExportCall<()> {
 }
 
 // Adds an invited, a working and a disabled account for each role, and returns them.
-fn accounts_of_each_kind(admin: TestClient) -> List<Account> {
+fn accounts_of_each_kind(chief: TestClient) -> List<Account> {
   for role in Role.all {
-    admin.send(Server.people.invite("x-invited", "x-invited-{role.name}@example.com", role))
+    chief.send(Server.people.invite("x-invited", "x-invited-{role.name}@example.com", role))
     _ = invited("x-working-{role.name}", role)
-    admin.send(Server.people.set_disabled(invited("x-disabled-{role.name}", role).1, true))
+    chief.send(Server.people.set_disabled(invited("x-disabled-{role.name}", role).1, true))
   }
 
-  admin.send(Server.people.list()).filter(it => it.email.starts_with("x-"))
+  chief.send(Server.people.list()).filter(it => it.email.starts_with("x-"))
 }
 
-fn clerks_seen_by(admin: TestClient) -> List<Account> {
-  admin.send(Server.people.list()).filter(it => it.role is not :member)
+fn clerks_seen_by(chief: TestClient) -> List<Account> {
+  chief.send(Server.people.list()).filter(it => it.role is not :member)
 }
 
 test "whatever a named chief does to any account, the clerks stay as they were" {

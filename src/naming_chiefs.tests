@@ -1,5 +1,5 @@
-// A chief loses powers once a case names them, so only another chief may make one do that. The
-// admin is Ada, who is the only chief at first.
+// A chief loses powers once a case names them, so only another chief may make one do that. Ada
+// is the only chief at first, and signs in as "admin".
 import calls { Edit, Seen }
 import server/scenarios { TestClient }
 import ./account { signed_in }

@@ -18,7 +18,7 @@ import ./rules
 import ./state { database, State }
 
 // If the role went to whoever joined first, a stranger could take over a new server. A new
-// ADMIN_EMAIL always adds another admin, who can then disable the old ones.
+// ADMIN_EMAIL always adds another chief, who can then disable the old ones.
 pub fn add_first_admin() {
   members.add_admin_from_env_with(
     "ADMIN_EMAIL",

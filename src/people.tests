@@ -9,20 +9,20 @@ import ./roster
 import ./scenes { Suit, contested_suit, new_suit }
 import ./cases
 
-// Returns someone whom the admin has invited, and their account's id.
+// Returns someone whom the chief has invited, and their account's id.
 pub fn invited(name: Str, role: Role = :member) -> (TestClient, Text) {
-  (admin, since) = (signed_in("admin"), checkpoint())
-  admin.send(Server.people.invite(name, "{name}@example.com", role))
+  (chief, since) = (signed_in("admin"), checkpoint())
+  chief.send(Server.people.invite(name, "{name}@example.com", role))
   anonymous().send(Server.reset.set_password(mailed_code(name, since), "a-password"))
-  (signed_in(name), id_of(admin, name))
+  (signed_in(name), id_of(chief, name))
 }
 
-pub fn id_of(staff: TestClient, name: Str) -> Text {
-  everyone = staff.send(Server.people.list())
+pub fn id_of(clerk: TestClient, name: Str) -> Text {
+  everyone = clerk.send(Server.people.list())
   copy (everyone.first_where(it => it.email == "{name}@example.com") else panic("not listed")).id
 }
 
-test "an admin invites someone as staff, demotes them, and disables them"
+test "the chief invites someone as a clerk, demotes them, and disables them"
     with scenarios, test_tabs {
   play(() => {
     (office, since) = (signed_in("admin").open_tab("/account"), checkpoint())
@@ -45,7 +45,7 @@ test "an admin invites someone as staff, demotes them, and disables them"
   })
 }
 
-test "staff can't give a role, or change their equals or an admin" with scenarios {
+test "a clerk can't give a role, or change another clerk or a chief" with scenarios {
   play(() => {
     ((ann, _), _) = (invited("ann", :clerk), invited("bo", :clerk))
     inviting = Server.people.invite("cy", "cy@example.com", :clerk)
@@ -56,7 +56,7 @@ test "staff can't give a role, or change their equals or an admin" with scenario
   })
 }
 
-test "an admin can disable another, even the first, but not themselves" with scenarios {
+test "a chief can disable another, even the first, but not themselves" with scenarios {
   play(() => {
     ((ann, ann_id), first) = (invited("ann", :chief_clerk), signed_in("admin"))
     ann.send(Server.people.set_disabled(id_of(ann, "admin"), true))

@@ -6,7 +6,7 @@ fn line_for(party_id: Str, service: Service) -> ServiceLine {
   ServiceLine { party_id, party_name: party_id, side: :defendant, service }
 }
 
-test "a filing that the last release saved keeps its party, and shows whether a lawyer signed it" {
+test "a filing from before there were kinds keeps its party, and shows whether a lawyer signed it" {
   (filer_id, party_id, lawyer_id) = each(("lee", "pat", some(Text("lee"))), ("dee", "dee", none))
   saved = FilingV1 {
     filed: Court {}.stamp(march(1).start_of_day()),
