@@ -10,7 +10,7 @@ import ./main { play }
 import ./model/service { Service }
 import ./parties { AddressChange, PartyDetails }
 import ./people { invited }
-import ./scenes { Lawyer, Suit, copies_on_desk, desk_rows, lees_suit, open_tasks }
+import ./scenes { Lawyer, Suit, copies_on_desk, desk_rows, history_of, lees_suit, open_tasks }
 
 with scenarios
 
@@ -39,10 +39,6 @@ fn scene_with_three_copies() -> Scene {
   _ = scene.file()
   scene.suit.clerk.send(Server.follow_ups.excuse(scene.file(), "Waived."))
   scene
-}
-
-fn history_of(suit: Suit) -> List<Text> {
-  suit.clerk.send(Server.cases.history(suit.id)).map(it => it.summary)
 }
 
 test "an address that copies went to isn't changed or removed until the clerk says why" {

@@ -1,3 +1,4 @@
+import calls { Edit }
 import tasks
 import test_tabs { css }
 import server/scenarios { TestClient, wait }
@@ -8,9 +9,11 @@ import ./roster
 import ./model/party { march_term }
 import ./model/person { Name }
 import ./counsel
+import ./parties { PartyDetails }
 import ./people { invited }
 import ./scenes {
-  Suit, contested_suit, desk_rows, enrolled, first_task, new_suit, open_tasks, rows_in,
+  Motion, Suit, after_lees_motion, contested_suit, desk_rows, enrolled, first_task, new_suit,
+  open_tasks, rows_in,
 }
 
 with scenarios
@@ -320,6 +323,17 @@ test "the desk's pages have every row once, oldest first, and its search covers 
     for (asked, given) in [(Int.min_value(), 1), (0, 1), (4, 3), (Int.max_value(), 3)] {
       expect clerk.send(Server.follow_ups.waiting(:post, "", asked)).number == given
     }
+  })
+}
+
+test "a row shows, and is found by, the name that its party has on the list" {
+  play(() => {
+    Motion { suit, bo, .. } = after_lees_motion()
+    was = suit.details_of(bo)
+    renaming = Edit.of(was, PartyDetails { ..was, name: "Robert" })
+    _ = suit.clerk.send(Server.parties.update(suit.id, bo, renaming, none))
+    for search in ["", "bo motion"] { expect copies_in(suit.clerk, :post, search) == ["Bo 1"] }
+    expect copies_in(suit.clerk, :post, "robert").is_empty()
   })
 }
 

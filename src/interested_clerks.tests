@@ -15,7 +15,9 @@ import ./parties { PartyDetails }
 import ./people { Account, id_of, invited }
 import ./roles { Role }
 import ./roster
-import ./scenes { Suit, desk_rows, enrolled, lees_suit, move_court, new_suit, open_tasks }
+import ./scenes {
+  Motion, Suit, after_lees_motion, desk_rows, enrolled, lees_suit, move_court, new_suit, open_tasks,
+}
 
 with scenarios
 
@@ -223,6 +225,22 @@ test "the page tells a named chief why they're refused" with test_tabs {
     tab.type("Time zone", "Asia/Tokyo")
     tab.click("Save")
     expect tab.has_text(css("form"), refusal)
+  })
+}
+
+test "a clerk who reopens the only chief's case can't be disabled until it's closed again" {
+  play(() => {
+    Motion { suit, bo, rog, rog_id, .. } = after_lees_motion()
+    (ada, (bea, bea_id)) = (signed_in("admin"), invited("bea", :chief_clerk))
+    Suit { ..suit, clerk: bea }.set_account(bo, id_of(ada, "admin"))
+    suit.clerk.send(Server.cases.set_closed(suit.id, true))
+    ada.send(Server.people.set_role(bea_id, :member))
+    rog.send(Server.cases.set_closed(suit.id, false))
+    disabling = Server.people.set_disabled(rog_id, true)
+    expect ada.send(disabling) fails e and e.kind is :forbidden and e.message == refusal
+    suit.clerk.send(Server.cases.set_closed(suit.id, true))
+    ada.send(disabling)
+    expect rog.send(Server.cases.list()) fails e and e.kind is :signed_out
   })
 }
 

@@ -184,6 +184,10 @@ pub fn inbox_of(person: TestClient) -> List<Int> {
   person.send(Server.inbox.list()).map(it => it.number)
 }
 
+pub fn history_of(suit: Suit) -> List<Text> {
+  suit.clerk.send(Server.cases.history(suit.id)).map(it => it.summary)
+}
+
 pub fn mail_counts(since: Checkpoint, names: [Str]) -> List<Int> {
   wait(30s)
   names.map(name => Int(since.outgoing_calls("MAIL {name}@example.com").size))
@@ -255,4 +259,24 @@ pub fn on_march_10() -> Cast {
   suit.set_address(bo, "1 Quay St")
   _ = suit.appoint(lee, pat.party_id)
   Cast { suit, nell_id, pat, lee, bo, cam }
+}
+
+pub data Motion {
+  suit: Suit,
+  bo: Text,
+  cam: Litigant,
+  max: Lawyer,
+  maxs_entry: AppearanceId,
+  rog: TestClient,
+  rog_id: Text,
+}
+
+// This goes on from `on_march_10`. Max has acted for Cam since March 1, and Rog is another clerk.
+// Lee has just entered filing 1, for everyone, so Bo's copy waits to be posted.
+pub fn after_lees_motion() -> Motion {
+  Cast { suit, pat, lee, bo, cam, .. } = on_march_10()
+  (max, (rog, rog_id)) = (enrolled("max"), invited("rog", :clerk))
+  maxs_entry = suit.appoint(max, cam.party_id)
+  _ = suit.file(lee.client, pat.party_id)
+  Motion { suit, bo, cam, max, maxs_entry, rog, rog_id }
 }
