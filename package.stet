@@ -12,6 +12,12 @@ limits src/main.stet
   only src/rules, src/invariants, src/privacy may use src/model/plain.stet
   nobody may use saved_state.Tx.skip_proof  // README.md calls the rules proved for every change.
 
+  // An entry is only half of how a copy stands, so the rest of the code has to ask src/copies.
+  only src/copies may use src/model/entry.Entry.outstanding_when_saved
+  only src/copies, src/state may use src/model/entry.Entry.had_work_when_saved
+  only src/copies, src/model/corrections may use src/model/entry.Entry.was_posted_to_when_saved
+  only src/model/corrections may use src/model/entry.Entry.service_when_saved
+
 // The sites that the page may load from or send to. It checks each address against this as it runs (stet doc NEEDS, Pages).
 limits site
   may connect to self

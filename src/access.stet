@@ -4,7 +4,7 @@ import calls
 import time { Date }
 import server/backend { Staff, Tx, User }
 import server/private_rows { Private }
-import ./astray
+import ./copies
 import ./model/court_case { Caption, Case, Standing }
 import ./model/entry { Entry }
 import ./model/filing { Document, Reference }
@@ -280,23 +280,18 @@ pub spec fn is_neutral(db: State, clerk: User, case_id: Str) -> Bool {
     and not plain.was_ever_named(case, clerk.id)
 }
 
-pub spec fn has_work(db: State, key: EntryKey) -> Bool {
-  db.entries.get(key) is some(found)
-    and (found.needs_clerk() or any party_id: Text { db.astray.has((key.0, key.1, party_id)) })
-}
-
 // A visit to each case that has work for a clerk, if this one may keep it.
 pub fn visits_needing(db: State, clerk: User, now: Moment) -> List<Visit> {
   claim every by in result { by.is_made_by(db, clerk, now) }
   claim every key: EntryKey {
-    if is_neutral(db, clerk, key.0) and has_work(db, key) {
+    if is_neutral(db, clerk, key.0) and copies.has_work(db, key) {
       any by in result { by.case_id == key.0 }
     }
   }
 
-  ids = db.cases.all().keys().filter(id => may_have_work(db, id))
+  ids = db.cases.all().keys().filter(id => copies.case_has_work(db, id))
   prove every key: EntryKey {
-    if db.cases.has(key.0) and has_work(db, key) { ids.has(key.0) }
+    if db.cases.has(key.0) and copies.has_work(db, key) { ids.has(key.0) }
   }
 
   (is_clerk, today) = (clerk.role >= Role.clerk.rank, db.court.date_at(now))
@@ -313,43 +308,6 @@ pub fn visits_needing(db: State, clerk: User, now: Moment) -> List<Visit> {
   }
 
   approached.filter(by => by.standing() is :clerk)
-}
-
-fn may_have_work(db: State, case_id: Str) -> Bool {
-  claim every key: EntryKey {
-    if key.0 == case_id and has_work(db, key) { result }
-  }
-
-  needing = db.entries.all_with_key(it => it.needing_clerk, case_id).keys()
-  not needing.is_empty() or astray.any_in_case(db.astray, case_id)
-}
-
-// The entries that have work for a clerk in that case, with their numbers.
-pub fn entries_needing(db: State, by: Visit) -> List<(Int, Entry)> {
-  claim every number: Int {
-    if db.entries.get((by.case_id, number)) is some(found) and has_work(db, (by.case_id, number)) {
-      any it in result { it.0 == number and identical(it.1, found) }
-    }
-  }
-
-  if by.standing() is not :clerk { panic("only a case's clerks have it on their desk") }
-  needing = Set.of(db.entries.all_with_key(it => it.needing_clerk, by.case_id).keys())
-  prove every number: Int {
-    if db.entries.get((by.case_id, number)) is some(found) and found.needs_clerk() {
-      needing.has((by.case_id, number))
-    }
-  }
-
-  rows = db.entries.all().under(by.case_id).to_list()
-  prove every number: Int {
-    if db.entries.get((by.case_id, number)) is some(found) {
-      any row in rows { row.0 == (by.case_id, number) and identical(row.1, found) }
-    }
-  }
-
-  rows
-    .filter(((key, _)) => needing.has(key) or astray.any_on_filing(db.astray, key))
-    .map(((key, found)) => (key.1, found))
 }
 
 // Returns a filing's title and text, if the visitor may read them today. A claim in main.stet says

@@ -2,8 +2,9 @@ import server/access_test { Customer }
 import server/scenarios { TestClient, anonymous, wait }
 import server/two_worlds { Worlds }
 import ./account { joined, signed_in }
+import ./copies { Pile }
 import ./counsel { Appointment }
-import ./follow_ups { Pile }
+import ./follow_ups
 import ./inbox
 import ./model/party { march, march_term }
 import ./main { play }

@@ -4,7 +4,7 @@ import time { Date }
 import server/backend { Now, User }
 import server/private_rows { Private }
 import ./access
-import ./astray
+import ./copies
 import ./model/entry { FollowUp }
 import ./model/filing { Document, Filing, Kind, Reference }
 import ./model/plain
@@ -171,7 +171,7 @@ export query one(user: User, now: Now, db: State, case_id: Text, number: Int) ->
 
   ShownFiling {
     filing: entry.filing,
-    follow_ups: astray.all_follow_ups(db.astray, (case_id, number), entry),
+    follow_ups: copies.follow_ups(db, (case_id, number), entry),
     struck_by: entry.struck_by,
     responds_to,
     printed_responds_to,

@@ -4,11 +4,10 @@ import text_search
 import time { Date }
 import server/backend { Now, Staff, Tx, User }
 import ./access { Visit }
-import ./astray { Astray }
+import ./copies { Pile }
 import ./model/court_case { Caption, Case }
 import ./model/entry { Entry, FollowUp, Step }
-import ./model/person { People }
-import ./model/plain
+import ./model/person
 import ./model/service { Audience, Service, ServiceLine, service_for }
 import ./service_mail
 import ./state { EntryKey, State }
@@ -28,51 +27,15 @@ pub data ListedTask {
   filed_on: Date,
 }
 
-// The desk's two lists.
-pub type Pile = flags | post
-
-// `is_astray` is whether a correction has flagged the copy since its entry was saved.
-fn outstanding(found: Entry, line: ServiceLine, is_astray: Bool) -> Service? {
-  if is_astray and found.struck_by is none {
-    :flagged(:record_corrected)
-  } else {
-    found.outstanding(line)
-  }
-}
-
-spec fn is_in(pile: Pile, flags: Astray, key: EntryKey, found: Entry, line: ServiceLine) -> Bool {
-  is_astray = flags.has((key.0, key.1, line.party_id)) and not plain.is_struck(found)
-  match pile {
-    :flags => is_astray or plain.has_open_flag(found, line)
-    :post => not is_astray and plain.awaits_post(found, line)
-  }
-}
-
-// Returns where each of the filing's tasks in that pile is on its list.
-fn lines_in(pile: Pile, flags: Astray, key: EntryKey, found: Entry) -> List<Int> {
-  claim every at, line in found.filing.service_list {
-    result.has(at) == is_in(pile, flags, key, found, line)
-  }
-
-  flagged = astray.parties(flags, key)
-  var lines = List<Int>()
-  for at, line in found.filing.service_list {
-    how = outstanding(found, line, flagged.has(line.party_id)) else continue
-    if (how is :flagged(_)) == (pile is :flags) { lines.push(at) }
-  }
-
-  lines
-}
-
 pub data Counts { flags: Int = 0, post: Int = 0 }
 
 export query count(staff: Staff, now: Now, db: State) -> Counts {
   var counts = Counts {}
   for visit in access.visits_needing(db, User.of_staff(staff), now) {
-    for (number, found) in access.entries_needing(db, visit) {
+    for (number, found) in copies.entries_with_work(db, visit) {
       key = (visit.case_id, number)
-      counts.flags += lines_in(:flags, db.astray, key, found).size
-      counts.post += lines_in(:post, db.astray, key, found).size
+      counts.flags += copies.lines_in(:flags, db, key, found).size
+      counts.post += copies.lines_in(:post, db, key, found).size
     }
   }
 
@@ -92,21 +55,21 @@ fn places_in(db: State, clerk: User, now: Moment, pile: Pile) -> List<Place> {
   claim every key: EntryKey {
     if access.is_neutral(db, clerk, key.0) and db.entries.get(key) is some(found) {
       every at, line in found.filing.service_list {
-        if is_in(pile, db.astray, key, found, line) {
+        if copies.is_in(pile, db, key, found, line) {
           any it in result { it.is_at(key, found, at) }
         }
       }
     }
   }
 
-  oldest_first(db, clerk, now).flat_map(waiting => places_of(waiting, db.astray, pile))
+  oldest_first(db, clerk, now).flat_map(waiting => places_of(waiting, db, pile))
 }
 
 fn oldest_first(db: State, clerk: User, now: Moment) -> List<Frozen<Waiting>> {
   claim every key: EntryKey {
     if access.is_neutral(db, clerk, key.0)
         and db.entries.get(key) is some(found)
-        and access.has_work(db, key) {
+        and copies.has_work(db, key) {
       any it in result { it.key == key and identical(it.entry, found) }
     }
   }
@@ -122,26 +85,26 @@ spec fn Place.is_at(self, key: EntryKey, found: Entry, at: Int) -> Bool {
 // Titles are fetched by a `map`, which is the shape that privacy.stet's proof can follow.
 fn waiting_in(db: State, visit: Visit) -> List<Frozen<Waiting>> {
   claim every key: EntryKey {
-    if key.0 == visit.case_id and db.entries.get(key) is some(found) and access.has_work(db, key) {
+    if key.0 == visit.case_id and db.entries.get(key) is some(found) and copies.has_work(db, key) {
       any it in result { it.key == key and identical(it.entry, found) }
     }
   }
 
   case = Frozen.of(visit.case)
-  access.entries_needing(db, visit).map(((number, entry)) => {
+  copies.entries_with_work(db, visit).map(((number, entry)) => {
     title = access.document(db, visit, number)?.title
     Frozen.of(Waiting { key: (visit.case_id, number), case, entry, title })
   })
 }
 
-fn places_of(waiting: Frozen<Waiting>, flags: Astray, pile: Pile) -> List<Place> {
+fn places_of(waiting: Frozen<Waiting>, db: State, pile: Pile) -> List<Place> {
   claim every at, line in waiting.entry.filing.service_list {
-    if is_in(pile, flags, waiting.key, waiting.entry, line) {
+    if copies.is_in(pile, db, waiting.key, waiting.entry, line) {
       any it in result { it.is_at(waiting.key, waiting.entry, at) }
     }
   }
 
-  lines_in(pile, flags, waiting.key, waiting.entry).map(at => Place { waiting, at })
+  copies.lines_in(pile, db, waiting.key, waiting.entry).map(at => Place { waiting, at })
 }
 
 const page_size = 50
@@ -166,7 +129,7 @@ export query waiting(
     every i, place in all {
       i / page_size < result.page_count
         and if page == i / page_size + 1 {
-          any it in result.rows { it.task.is_for(place, db.astray) }
+          any it in result.rows { it.task.is_for(place, db) }
         }
     }
   }
@@ -177,19 +140,13 @@ export query waiting(
   number = page.clamp(1, page_count)
   shown = places[(number - 1) * page_size..min(number * page_size, places.size)]
   today = db.court.date_at(now)
-  TaskPage {
-    rows: shown.map(it => listed(db.people, db.astray, it, today)),
-    number,
-    page_count,
-    total: places.size,
-  }
+  TaskPage { rows: shown.map(it => listed(db, it, today)), number, page_count, total: places.size }
 }
 
-spec fn Task.is_for(self, place: Place, flags: Astray) -> Bool {
+spec fn Task.is_for(self, place: Place, db: State) -> Bool {
   (@case_id, @number) == place.waiting.key
     and @party_id == place.line().party_id
-    and outstanding(place.waiting.entry, place.line(), flags.has((@case_id, @number, @party_id)))
-      == @outstanding
+    and copies.outstanding(db, place.waiting.key, place.waiting.entry, place.line()) == @outstanding
 }
 
 // Keeps those whose party, filing and case have every word of the search between them.
@@ -204,9 +161,9 @@ fn matching(places: [Place], search: Str) -> List<Place> {
   })
 }
 
-fn listed(people: People, flags: Astray, place: Place, today: Date) -> ListedTask {
+fn listed(db: State, place: Place, today: Date) -> ListedTask {
   Waiting { key, case, entry: found, title } = place.waiting.value
-  task = task_for(people, flags, case, key, found, place.line(), today)
+  task = task_for(db, case, key, found, place.line(), today)
     else panic("a line is in a pile only if it has a task")
   ListedTask {
     may_serve: task.may_serve(),
@@ -247,17 +204,16 @@ export mutation excuse(_: Staff, edit db: State, edit tx: Tx, seen: Seen<Task>, 
 fn Task.may_serve(self) -> Bool { @today is not :flagged(_) and @today != @outstanding }
 
 fn task_for(
-  people: People,
-  flags: Astray,
+  db: State,
   case: Case,
   key: EntryKey,
   found: Entry,
   line: ServiceLine,
   day: Date,
 ) -> Task? {
-  how = try outstanding(found, line, flags.has((key.0, key.1, line.party_id)))
+  how = try copies.outstanding(db, key, found, line)
   party = case.party(line.party_id) else panic("a party on a service list is never removed")
-  today = service_for(party, found.filing.audience, day, people)
+  today = service_for(party, found.filing.audience, day, db.people)
   Task { case_id: key.0, number: key.1, party_id: line.party_id, outstanding: how, today }
 }
 
@@ -272,15 +228,8 @@ fn current_task(db: State, tx: Tx, seen: Seen<Task>) -> Task {
 
   line =
     found.filing.service_list.first_where(it => it.party_id == party_id) else fail calls.not_found()
-  task = task_for(
-    db.people,
-    db.astray,
-    case,
-    (case_id, number),
-    found,
-    line,
-    db.court.date_at(tx.now),
-  ) else fail calls.invalid("A clerk has already dealt with that.")
+  task = task_for(db, case, (case_id, number), found, line, db.court.date_at(tx.now))
+    else fail calls.invalid("A clerk has already dealt with that.")
   seen.check_unchanged(task)
   task
 }
@@ -288,7 +237,5 @@ fn current_task(db: State, tx: Tx, seen: Seen<Task>) -> Task {
 fn add_follow_up(edit db: State, tx: Tx, task: Task, step: Step) {
   clerk = person.name_of(db.people, tx.user_id)
   follow_up = FollowUp { party_id: task.party_id, step, made: db.court.stamp(tx.now), clerk }
-  key = (task.case_id, task.number)
-  added = astray.take_from(edit db.astray, key) + [follow_up]
-  _ = db.entries.update(key, it => it.add_follow_ups(added))
+  copies.add_follow_up(edit db, (task.case_id, task.number), follow_up)
 }

@@ -2,6 +2,7 @@
 import calls { Edit, Seen }
 import server/backend { Now, Staff, Tx }
 import ./access
+import ./copies
 import ./invariants
 import ./model/court_case { Case }
 import ./model/entry { Mailbox }
@@ -67,7 +68,7 @@ export mutation update(
   var summary = "Changed {original.name} to {describe(tx, details)}.", wrong: Mailbox? = none
   if original.address is some(address) and details.address != address {
     mailbox = Mailbox { party_id, address }
-    if has_copies(db, case_id, mailbox) {
+    if copies.any_served_at(db, case_id, mailbox) {
       match why else fail calls.invalid(ask_why, field: "why") {
         :moved => summary += " They moved from {address}."
         :was_wrong => {
@@ -93,21 +94,7 @@ export query must_explain_address(
 ) -> Bool {
   visit = access.clerks_visit(db, staff, now, case_id)
   address = visit.case.party(party_id)?.details.address else return false
-  has_copies(db, case_id, Mailbox { party_id, address })
-}
-
-fn has_copies(db: State, case_id: Str, mailbox: Mailbox) -> Bool {
-  claim result == any key: EntryKey {
-    key.0 == case_id
-      and db.entries.row(key) is some(found)
-      and not db.astray.has((key.0, key.1, mailbox.party_id))
-      and any line in found.filing.service_list { plain.is_served_at(found, line, mailbox) }
-  }
-
-  db.entries.all().under(case_id).to_list().any(((key, found)) => {
-    found.filing.service_list.any(line => found.is_posted_to(line, mailbox))
-      and not db.astray.has((key.0, key.1, mailbox.party_id))
-  })
+  copies.any_served_at(db, case_id, Mailbox { party_id, address })
 }
 
 // This is for a party who was entered by mistake.

@@ -4,6 +4,7 @@
 import server/backend { Now, Staff, User }
 import server/private_rows { Private }
 import ./access { Visit }
+import ./copies { Pile }
 import ./docket
 import ./follow_ups
 import ./inbox
@@ -96,7 +97,7 @@ pub fn desk_keeps_secret(
   staff: Staff,
   now: Now,
   rewording: Rewording,
-  pile: follow_ups.Pile,
+  pile: Pile,
   search: Text,
   page: Int,
 ) -> ProofOnly<Bool> fails nothing {

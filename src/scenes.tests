@@ -7,11 +7,12 @@ import server/scenarios { Checkpoint, TestClient, wait }
 import ./account { signed_in }
 import ./cases { Caption }
 import ./clerk_filings { CourtKind, NewCourtFiling, NewPaper }
+import ./copies { Pile }
 import ./counsel { AppearanceId, Appointment }
 import ./court_settings { Settings }
 import ./docket
 import ./filings { Audience, NewFiling }
-import ./follow_ups { Counts, ListedTask, Pile, Task }
+import ./follow_ups { Counts, ListedTask, Task }
 import ./inbox
 import ./model/filing { Title }
 import ./model/party { Address, Term, march_term }

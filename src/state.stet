@@ -50,7 +50,7 @@ pub EntryIndexes is store.Indexes<EntryKey, Entry> {
   fn add_keys(edit self, key: EntryKey, saved: Entry) {
     @filed.add((key.0, saved.filing.filer_id, saved.filing.filed.day))
     if saved.filing.responds_to is some(number) { @responding_to.add((key.0, number)) }
-    if saved.needs_clerk() { @needing_clerk.add(key.0) }
+    if saved.had_work_when_saved() { @needing_clerk.add(key.0) }
   }
 }
 

@@ -32,8 +32,8 @@ pub fn parties_to_flag(found: Entry, case: Case, wrong: Mailbox?) -> List<Text> 
 fn went_astray(found: Entry, line: ServiceLine, case: Case, wrong: Mailbox?) -> Bool {
   claim result == plain.needs_new_flag(found, line, case, wrong)
 
-  if wrong is some(mailbox) and found.is_posted_to(line, mailbox) { return true }
-  (how, day) = found.latest_service(line) else return false
+  if wrong is some(mailbox) and found.was_posted_to_when_saved(line, mailbox) { return true }
+  (how, day) = found.service_when_saved(line) else return false
   client = case.party(line.party_id) else panic("a party on a service list is never removed")
   not was_proper(how, client, day)
 }

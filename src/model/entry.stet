@@ -1,4 +1,5 @@
 // A filing's entry on the docket: the filing as it was issued, and what the clerks have done since.
+// A correction flags a copy without saving its entry, so ask src/copies.stet how one stands now.
 import time { Date }
 import ./court { Stamp }
 import ./filing { Filing }
@@ -41,41 +42,43 @@ pub fn Entry.first_served_on(self, account_id: Str) -> Stamp? {
   @follow_ups.first_where(it => it.step is :served(how) and how.reaches(account_id))?.made
 }
 
-// Returns the flag or the unposted copy that a clerk has to deal with for this party, if any.
-pub fn Entry.outstanding(self, line: ServiceLine) -> Service? {
-  claim (result is some(:flagged(_))) == plain.has_open_flag(self, line)
-  claim (result is some(:by_post(_))) == plain.awaits_post(self, line)
-  claim result is none | some(:flagged(_) | :by_post(_))
-
-  (how, _) = try @latest_service(line)
-  is_posted = @follow_ups.last_where(it => it.party_id == line.party_id)?.step == :posted
-  if how is :flagged(_) or (how is :by_post(_) and not is_posted) { how } else { none }
-}
-
-// Returns how the party was last served or flagged, and on what day, or none if they've been
-// excused since. Nobody is owed a struck filing, so that gives none too.
-pub fn Entry.latest_service(self, line: ServiceLine) -> (Service, Date)? {
-  if @struck_by is not none { return none }
-  latest = @follow_ups.last_where(it => it.party_id == line.party_id and it.step is not :posted)
-    else return (line.service, @filing.filed.day)
-  if latest.step is :served(how) { (how, latest.made.day) } else { none }
-}
-
-// Whether the line's latest copy was posted there, or is waiting to be.
-pub fn Entry.is_posted_to(self, line: ServiceLine, mailbox: Mailbox) -> Bool {
-  claim result == plain.is_served_at(self, line, mailbox)
-
-  line.party_id == mailbox.party_id
-    and @latest_service(line) is some((:by_post(address), _))
-    and address == mailbox.address
-}
-
 // Whether a printed copy of the response may give this filing's title. Whoever prints it, that copy
 // may be handed to anyone in the response's audience.
 pub fn Entry.may_be_quoted_by(self, response: Filing) -> Bool {
   @struck_by is none and (@filing.audience is :everyone or response.audience is :lawyers_only)
 }
 
-pub fn Entry.needs_clerk(self) -> Bool {
-  @filing.service_list.any(line => @outstanding(line) is not none)
+// ## How its copies stood when it was last saved
+
+// Returns the flag or the unposted copy that a clerk had to deal with for this party, if any.
+pub fn Entry.outstanding_when_saved(self, line: ServiceLine) -> Service? {
+  claim (result is some(:flagged(_))) == plain.has_open_flag(self, line)
+  claim (result is some(:by_post(_))) == plain.awaits_post(self, line)
+  claim result is none | some(:flagged(_) | :by_post(_))
+
+  (how, _) = try @service_when_saved(line)
+  is_posted = @follow_ups.last_where(it => it.party_id == line.party_id)?.step == :posted
+  if how is :flagged(_) or (how is :by_post(_) and not is_posted) { how } else { none }
+}
+
+// Returns how the party was last served or flagged, and on what day, or none if they've been
+// excused since. Nobody is owed a struck filing, so that gives none too.
+pub fn Entry.service_when_saved(self, line: ServiceLine) -> (Service, Date)? {
+  if @struck_by is not none { return none }
+  latest = @follow_ups.last_where(it => it.party_id == line.party_id and it.step is not :posted)
+    else return (line.service, @filing.filed.day)
+  if latest.step is :served(how) { (how, latest.made.day) } else { none }
+}
+
+// Whether the line's latest copy had been posted there, or was waiting to be.
+pub fn Entry.was_posted_to_when_saved(self, line: ServiceLine, mailbox: Mailbox) -> Bool {
+  claim result == plain.is_served_at(self, line, mailbox)
+
+  line.party_id == mailbox.party_id
+    and @service_when_saved(line) is some((:by_post(address), _))
+    and address == mailbox.address
+}
+
+pub fn Entry.had_work_when_saved(self) -> Bool {
+  @filing.service_list.any(line => @outstanding_when_saved(line) is not none)
 }

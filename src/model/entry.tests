@@ -38,7 +38,7 @@ fn flagged_entry(steps: [(Text, Step)]) -> Entry {
 
 fn left_after(steps: [Step], party_id: Str = "dee") -> Service? {
   found = flagged_entry(steps.map(step => (Text(party_id), step)))
-  found.outstanding(found.filing.service_list[0])
+  found.outstanding_when_saved(found.filing.service_list[0])
 }
 
 test "marking a copy as posted doesn't clear a flag" {
