@@ -4,7 +4,6 @@ import calls
 import time { Date }
 import server/backend { Staff, Tx, User }
 import server/private_rows { Private }
-import ./copies
 import ./model/court_case { Caption, Case, Standing }
 import ./model/entry { Entry }
 import ./model/filing { Document, Reference }
@@ -36,6 +35,12 @@ pub spec fn Visit.is_made_by(self, db: State, user: User, now: Moment) -> Bool {
     and @today == db.court.date_at(now)
 }
 
+pub spec fn is_neutral(db: State, clerk: User, case_id: Str) -> Bool {
+  clerk.role >= Role.clerk.rank
+    and db.cases.get(case_id) is some(case)
+    and not plain.was_ever_named(case, clerk.id)
+}
+
 const no_such_case = "There's no such case, or it isn't one of yours."
 
 pub fn visit(db: State, user: User, now: Moment, case_id: Str) -> Visit {
@@ -47,25 +52,25 @@ pub fn visit(db: State, user: User, now: Moment, case_id: Str) -> Visit {
     == (db.cases.get(case_id) is some(saved)
       and (is_neutral(db, user, case_id) or plain.is_named(saved, user.id)))
 
-  found = approach(db, user, now, case_id)
+  found = approach(db, user, db.court.date_at(now), case_id) else fail calls.not_found(no_such_case)
   if found.standing() is :stranger { fail calls.not_found(no_such_case) }
   found
 }
 
-// This may be a stranger's visit, even if they're a clerk, so test its standing before giving it
-// out.
-fn approach(db: State, user: User, now: Moment, case_id: Str) -> Visit {
-  case = db.cases.get(case_id) else fail calls.not_found(no_such_case)
-  is_clerk = user.role >= Role.clerk.rank
-  Visit { case_id, case, account_id: user.id, is_clerk, today: db.court.date_at(now) }
+// Returns none if there's no such case. This may be a stranger's visit, even if they're a clerk, so
+// test its standing before giving it out.
+fn approach(db: State, user: User, today: Date, case_id: Str) -> Visit? {
+  case = try db.cases.get(case_id)
+  Visit { case_id, case, account_id: user.id, is_clerk: user.role >= Role.clerk.rank, today }
 }
 
 // A visit to each case that the user may see.
 pub fn visits(db: State, user: User, now: Moment) -> List<Visit> {
   if user.role < Role.clerk.rank { return own_visits(db, user, now) }
+  today = db.court.date_at(now)
   db.cases.all()
     .keys()
-    .map(id => approach(db, user, now, id))
+    .filter_map(id => approach(db, user, today, id))
     .filter(it => it.standing() is not :stranger)
 }
 
@@ -77,9 +82,30 @@ pub fn own_visits(db: State, user: User, now: Moment) -> List<Visit> {
 const not_neutral = "This case names you, or once did, so another clerk has to keep its record."
 
 pub fn clerks_visit(db: State, staff: Staff, now: Moment, case_id: Str) -> Visit {
-  found = approach(db, User.of_staff(staff), now, case_id)
+  found = approach(db, User.of_staff(staff), db.court.date_at(now), case_id)
+    else fail calls.not_found(no_such_case)
   if found.standing() is not :clerk { fail calls.forbidden(not_neutral) }
   found
+}
+
+// A visit to each of those cases that this clerk may keep.
+pub fn clerks_visits(db: State, clerk: User, now: Moment, case_ids: [Text]) -> List<Visit> {
+  claim every by in result { by.is_made_by(db, clerk, now) }
+  claim every id in case_ids {
+    if is_neutral(db, clerk, id) {
+      any by in result { by.case_id == id }
+    }
+  }
+
+  today = db.court.date_at(now)
+  approached = case_ids.filter_map(id => approach(db, clerk, today, id))
+  prove every id in case_ids {
+    if db.cases.has(id) {
+      any by in approached { by.case_id == id }
+    }
+  }
+
+  approached.filter(by => by.standing() is :clerk)
 }
 
 // Returns the case if the caller may change its record.
@@ -178,7 +204,8 @@ pub fn visit_to_file(db: State, user: User, now: Moment, case_id: Str) -> Visit 
   found
 }
 
-// This is `case_to_keep`, for a change that enters a filing.
+// This is `case_to_keep`, for a change that enters a filing. That has a `Tx` and no `User`, so it
+// can't use `approach`.
 pub fn clerks_visit_to_file(db: State, tx: Tx, case_id: Str) -> Visit {
   case = case_to_keep(db, tx, case_id)
   check_has_parties(case)
@@ -272,42 +299,6 @@ pub fn one_entry(db: State, by: Visit, number: Int) -> Entry {
   }
 
   fail calls.not_found("There's no such filing, or it isn't one that you may see.")
-}
-
-pub spec fn is_neutral(db: State, clerk: User, case_id: Str) -> Bool {
-  clerk.role >= Role.clerk.rank
-    and db.cases.get(case_id) is some(case)
-    and not plain.was_ever_named(case, clerk.id)
-}
-
-// A visit to each case that has work for a clerk, if this one may keep it.
-pub fn visits_needing(db: State, clerk: User, now: Moment) -> List<Visit> {
-  claim every by in result { by.is_made_by(db, clerk, now) }
-  claim every key: EntryKey {
-    if is_neutral(db, clerk, key.0) and copies.has_work(db, key) {
-      any by in result { by.case_id == key.0 }
-    }
-  }
-
-  ids = db.cases.all().keys().filter(id => copies.case_has_work(db, id))
-  prove every key: EntryKey {
-    if db.cases.has(key.0) and copies.has_work(db, key) { ids.has(key.0) }
-  }
-
-  (is_clerk, today) = (clerk.role >= Role.clerk.rank, db.court.date_at(now))
-  approached = ids.filter_map(id => Visit {
-    case_id: id,
-    case: try db.cases.get(id),
-    account_id: clerk.id,
-    is_clerk,
-    today,
-  })
-
-  prove every id in ids {
-    any by in approached { by.case_id == id }
-  }
-
-  approached.filter(by => by.standing() is :clerk)
 }
 
 // Returns a filing's title and text, if the visitor may read them today. A claim in main.stet says

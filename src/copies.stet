@@ -2,16 +2,18 @@
 // in two: an entry has the list and its follow-ups, and `State.astray` has any flag that a
 // correction has raised since. Such a flag is the copy's latest news, unless the filing is struck.
 import ./access { Visit }
+import ./astray { Astray }
 import ./model/entry { Entry, FollowUp, Mailbox }
 import ./model/plain
 import ./model/service { Service, ServiceLine }
 import ./state { EntryKey, State }
 
 // ## One filing
+// These take `db.astray` and not the whole State, so privacy.stet's proof knows they read no title.
 
 // Returns the flag or the unposted copy that a clerk has to deal with for this party, if any.
-pub fn outstanding(db: State, key: EntryKey, found: Entry, line: ServiceLine) -> Service? {
-  latest_news(found, line, db.astray.has((key.0, key.1, line.party_id)))
+pub fn outstanding(astray: Astray, key: EntryKey, found: Entry, line: ServiceLine) -> Service? {
+  latest_news(found, line, astray.has((key.0, key.1, line.party_id)))
 }
 
 fn latest_news(found: Entry, line: ServiceLine, is_astray: Bool) -> Service? {
@@ -25,8 +27,14 @@ fn latest_news(found: Entry, line: ServiceLine, is_astray: Bool) -> Service? {
 // A copy that waits for a clerk is either flagged, or still to be posted.
 pub type Pile = flags | post
 
-pub spec fn is_in(pile: Pile, db: State, key: EntryKey, found: Entry, line: ServiceLine) -> Bool {
-  is_astray = db.astray.has((key.0, key.1, line.party_id)) and not plain.is_struck(found)
+pub spec fn is_in(
+  pile: Pile,
+  astray: Astray,
+  key: EntryKey,
+  found: Entry,
+  line: ServiceLine,
+) -> Bool {
+  is_astray = astray.has((key.0, key.1, line.party_id)) and not plain.is_struck(found)
   match pile {
     :flags => is_astray or plain.has_open_flag(found, line)
     :post => not is_astray and plain.awaits_post(found, line)
@@ -34,25 +42,25 @@ pub spec fn is_in(pile: Pile, db: State, key: EntryKey, found: Entry, line: Serv
 }
 
 // Returns where each of the filing's copies in that pile is on its list.
-pub fn lines_in(pile: Pile, db: State, key: EntryKey, found: Entry) -> List<Int> {
+pub fn lines_in(pile: Pile, astray: Astray, key: EntryKey, found: Entry) -> List<Int> {
   claim every at, line in found.filing.service_list {
-    result.has(at) == is_in(pile, db, key, found, line)
+    result.has(at) == is_in(pile, astray, key, found, line)
   }
 
-  astray = parties_astray(db, key)
+  astray_ids = parties_astray(astray, key)
   var lines = List<Int>()
   for at, line in found.filing.service_list {
-    how = latest_news(found, line, astray.has(line.party_id)) else continue
+    how = latest_news(found, line, astray_ids.has(line.party_id)) else continue
     if (how is :flagged(_)) == (pile is :flags) { lines.push(at) }
   }
 
   lines
 }
 
-fn parties_astray(db: State, key: EntryKey) -> Set<Text> {
-  claim every id: Text { result.has(id) == db.astray.has((key.0, key.1, id)) }
+fn parties_astray(astray: Astray, key: EntryKey) -> Set<Text> {
+  claim every id: Text { result.has(id) == astray.has((key.0, key.1, id)) }
 
-  Set.of(db.astray.all().under(key).keys().map(it => it.2))
+  Set.of(astray.all().under(key).keys().map(it => it.2))
 }
 
 // ## Below its list

@@ -10,9 +10,10 @@ import ./clerk_filings { CourtKind, NewCourtFiling, NewPaper }
 import ./copies { Pile }
 import ./counsel { AppearanceId, Appointment }
 import ./court_settings { Settings }
+import ./desk { Counts, Row }
 import ./docket
 import ./filings { Audience, NewFiling }
-import ./follow_ups { Counts, ListedTask, Task }
+import ./follow_ups { Task }
 import ./inbox
 import ./model/filing { Title }
 import ./model/party { Address, Term, march_term }
@@ -197,7 +198,7 @@ pub fn mail_counts(since: Checkpoint, names: [Str]) -> List<Int> {
 // ## The desk
 
 // Gives the rows on every page of one pile.
-pub fn rows_in(clerk: TestClient, pile: Pile, search: Str = "") -> List<ListedTask> {
+pub fn rows_in(clerk: TestClient, pile: Pile, search: Str = "") -> List<Row> {
   first = clerk.send(Server.follow_ups.waiting(pile, search, 1))
   var rows = first.rows
   for page in 2..=first.page_count {
@@ -209,7 +210,7 @@ pub fn rows_in(clerk: TestClient, pile: Pile, search: Str = "") -> List<ListedTa
 }
 
 // Gives both piles, by filing and then in the order of its list, which is that of the parties' ids.
-pub fn desk_rows(clerk: TestClient) -> List<ListedTask> {
+pub fn desk_rows(clerk: TestClient) -> List<Row> {
   (flags, post) = (rows_in(clerk, :flags), rows_in(clerk, :post))
   expect clerk.send(Server.follow_ups.count()) == Counts { flags: flags.size, post: post.size }
   (flags + post).sorted_by(it => (it.task.case_id[..], it.task.number, it.task.party_id[..]))

@@ -1,7 +1,8 @@
 // Everything that waits for a clerk, across the court's cases.
 import locale
 import extra/data_table/pagination
-import ../../src/follow_ups { TaskPage }
+import ../../src/desk { Page }
+import ../../src/follow_ups
 import ../../src/gaps { Gap }
 import ./layout { Shell }
 import ./service_views { ServiceText }
@@ -15,8 +16,8 @@ view DeskScreen(
   edit post_page: Int = 1,
 ) at "/desk" in Shell {
   live counts = await Server.follow_ups.count()
-  live flags = await Server.follow_ups.waiting(:flags, @search, @flags_page)
-  live post = await Server.follow_ups.waiting(:post, @search, @post_page)
+  live flagged = await Server.follow_ups.waiting(:flags, @search, @flags_page)
+  live to_post = await Server.follow_ups.waiting(:post, @search, @post_page)
   live uncovered = await Server.gaps.list()
 
   <title>"Clerk's desk"</title>
@@ -40,7 +41,7 @@ view DeskScreen(
   <section class="flags">
     <h2>"Flagged on a service list"</h2>
     <TaskList
-      page={@flags}
+      page={@flagged}
       label="Pages of flags"
       empty={if @counts.flags == 0 { "No filing is waiting for a recipient." } else { no_match }}
       on.turn={@flags_page = value}
@@ -49,7 +50,7 @@ view DeskScreen(
   <section class="post">
     <h2>"To print and post"</h2>
     <TaskList
-      page={@post}
+      page={@to_post}
       label="Pages of copies to post"
       empty={if @counts.post == 0 { "There's nothing to post." } else { no_match }}
       on.turn={@post_page = value}
@@ -84,7 +85,7 @@ view GapRow(gap: Gap) {
   </li>
 }
 
-view TaskList(page: TaskPage, label: Str, empty: Str, on.turn: Int) {
+view TaskList(page: Page, label: Str, empty: Str, on.turn: Int) {
   if page.rows.is_empty() {
     <p class="muted">{empty}</p>
     return
@@ -103,6 +104,6 @@ view TaskList(page: TaskPage, label: Str, empty: Str, on.turn: Int) {
     </div>
   }
   <ul class="list">
-    for it in page.rows key "{it.task.party_id} {it.task.number}" { <TaskRow listed={it}/> }
+    for it in page.rows key "{it.task.party_id} {it.task.number}" { <TaskRow row={it}/> }
   </ul>
 }

@@ -1,38 +1,37 @@
 // One flag or unposted copy on the clerk's desk, with the ways to deal with it.
 import calls
 import locale
-import ../../src/follow_ups { ListedTask }
+import ../../src/desk { Row }
+import ../../src/follow_ups
 import ./filing_parts { AudienceBadge }
 import ./forms { Field, FormButtons, FormDialog }
 import ./service_views { ServiceText }
 
-pub view TaskRow(listed: ListedTask) {
-  live job = listed.task
+pub view TaskRow(row: Row) {
+  live job = row.task
   live decision = calls.deciding_on(@job)
-  live subject = "filing {@job.number} for {listed.party_name}"
+  live subject = "filing {@job.number} for {row.party_name}"
   var is_excusing = false
 
   <li class="task">
     <div>
       <p>
-        <b>{listed.party_name}</b>" · "
+        <b>{row.party_name}</b>" · "
         <a href="/cases/{@job.case_id}/filings/{@job.number}">
-          {listed.title else "Title withheld"}
+          {row.title else "Title withheld"}
         </a>" "
-        <AudienceBadge audience={listed.audience}/>
+        <AudienceBadge audience={row.audience}/>
       </p>
-      <small>
-        "{listed.caption.number} · Filing {@job.number} · {locale.date(listed.filed_on)}"
-      </small>
+      <small>"{row.caption.number} · Filing {@job.number} · {locale.date(row.filed_on)}"</small>
       <ServiceText service={@job.outstanding}/>
-      if listed.may_serve {
+      if row.may_serve {
         <span class="row success">"Can be served now:"<ServiceText service={@job.today}/></span>
       } else if @job.outstanding is :by_post(_) and @job.today is :flagged(_) {
         <span class="row danger">"Check before posting:"<ServiceText service={@job.today}/></span>
       }
     </div>
     <div class="row">
-      if listed.may_serve {
+      if row.may_serve {
         <button
           class="primary"
           aria-label="Serve {@subject}"
@@ -56,15 +55,15 @@ pub view TaskRow(listed: ListedTask) {
       </button>
     </div>
     if @is_excusing {
-      <ExcuseDialog listed={listed} on.close={@is_excusing = false}/>
+      <ExcuseDialog row={row} on.close={@is_excusing = false}/>
     }
   </li>
 }
 
-view ExcuseDialog(listed: ListedTask, on.close) {
-  live decision = calls.deciding_on(listed.task)
+view ExcuseDialog(row: Row, on.close) {
+  live decision = calls.deciding_on(row.task)
 
-  <FormDialog heading="Excuse service on {listed.party_name}" on.close={on.close()}>
+  <FormDialog heading="Excuse service on {row.party_name}" on.close={on.close()}>
     <form on.submit={await Server.follow_ups.excuse(@decision.seen, form)}>
       <Field
         label="Reason"
