@@ -1,5 +1,5 @@
-// Who may see and do what. Queries and mutations get their rows from these functions, and don't
-// test the user themselves.
+// Who may see a case, file in it and read its filings. Queries and mutations get their rows from
+// these functions, and don't test the user themselves. account_guards.stet protects the accounts.
 import calls
 import time { Date }
 import server/backend { Staff, Tx, User }
@@ -11,7 +11,6 @@ import ./model/party { Party }
 import ./model/plain
 import ./model/service { Audience }
 import ./roles { Role }
-import ./rules
 import ./state { EntryKey, HistoryNote, State }
 
 // ## Cases
@@ -114,56 +113,6 @@ pub fn case_to_keep(db: State, tx: Tx, case_id: Str) -> Case {
   case = db.cases.get(case_id) else fail calls.not_found(no_such_case)
   if case.has_ever_named(tx.user_id) { fail calls.forbidden(not_neutral) }
   case
-}
-
-// Otherwise a clerk could name the chiefs in a case, and so keep them from removing him. `original`
-// is none for a new case.
-pub fn check_may_name(tx: Tx, original: Case?, changed: Case) {
-  claim fails == any id: Text {
-    plain.is_named(changed, id)
-      and rules.is_new_chief(original, tx, id)
-      and (tx.role < Role.chief_clerk.rank or id == tx.user_id)
-  }
-
-  needs_another = changed.account_ids().any(id => {
-    is_chief = tx.members.get(id) is some(account) and account.role >= Role.chief_clerk.rank
-    is_chief
-      and not (original is some(case) and case.names(id))
-      and (tx.role < Role.chief_clerk.rank or id == tx.user_id)
-  })
-
-  if needs_another {
-    fail calls.forbidden("That account is a chief clerk's, so another chief clerk has to do this.")
-  }
-}
-
-// Otherwise a clerk who is a party could disable the other side's lawyer.
-pub fn check_may_keep_account(db: State, tx: Tx, account_id: Str) {
-  own_cases = db.cases.all_with_key(it => it.ever_named, tx.user_id).values()
-  if own_cases.any(case => case.names(account_id)) {
-    fail calls.forbidden(
-      "That account is in a case that names you, or once did, so another clerk has to do this."
-    )
-  }
-}
-
-// Otherwise a chief clerk who is a party could read their case through a second account, or leave
-// it with no clerk.
-pub fn check_may_choose_clerks(db: State, tx: Tx, account_id: Str, given: Role? = none) {
-  is_clerk = tx.members.get(account_id) is some(account) and account.role >= Role.clerk.rank
-  if is_clerk or given is some(:clerk | :chief_clerk) { check_chief_has_no_open_case(db, tx) }
-}
-
-pub fn check_chief_has_no_open_case(db: State, tx: Tx) {
-  claim fails == (tx.role >= Role.chief_clerk.rank and rules.is_in_open_case(db, tx.user_id))
-
-  if tx.role < Role.chief_clerk.rank { return }
-  own_cases = db.cases.all_with_key(it => it.named, tx.user_id).values()
-  if own_cases.first_where(case => not case.is_closed) is some(case) {
-    fail calls.forbidden(
-      "Case {case.caption.number} is open and names you, so another chief clerk has to do this."
-    )
-  }
 }
 
 pub fn history(db: State, by: Visit) -> List<HistoryNote> {
@@ -304,6 +253,8 @@ pub fn one_entry(db: State, by: Visit, number: Int) -> Entry {
 // Returns a filing's title and text, if the visitor may read them today. A claim in main.stet says
 // that nothing else can look inside a document.
 pub fn document(db: State, by: Visit, number: Int) -> Document? {
+  // The first five claims look covered by the sixth, but keep them. They're worded without
+  // `plain.may_read`, so they also check that definition, which the sixth takes on trust.
   spec audience = db.entries.get((by.case_id, number))?.filing.audience
   spec is_party = any it in by.case.parties { it.details.account_id == by.account_id }
   spec has_appeared = any client in by.case.parties {

@@ -3,7 +3,7 @@ import calls { Edit }
 import time { Date }
 import tzdata
 import server/backend { Now, Staff, Tx, User }
-import ./access
+import ./account_guards
 import ./model/court { Court }
 import ./model/person { Name }
 import ./roles
@@ -23,7 +23,7 @@ export query zones(_: Staff) -> List<Text> { tzdata.names() }
 export mutation update(_: Staff, edit db: State, edit tx: Tx, change: Edit<Settings>) -> Settings {
   roles.check_is_chief(tx.role)
   Settings { name, zone } = change.over(Settings(db.court))
-  if zone != db.court.zone { access.check_chief_has_no_open_case(db, tx) }
+  if zone != db.court.zone { account_guards.check_chief_has_no_open_case(db, tx) }
   changed = Court { name, zone }
   if tzdata.load(zone) is none {
     fail calls.invalid("Choose a time zone from the list.", field: "zone")

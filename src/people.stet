@@ -10,7 +10,7 @@ import time { Date }
 import server/backend { After, Staff, Tx }
 import server/members
 import server/password_reset
-import ./access
+import ./account_guards
 import ./account_mail
 import ./model/person { Name, Person, Profile }
 import ./roles { Role }
@@ -87,7 +87,7 @@ export mutation update(
   id: Text,
   change: Edit<Profile>,
 ) -> Profile {
-  access.check_may_keep_account(db, tx, id)
+  account_guards.check_may_keep_account(db, tx, id)
   var saved = db.people.get(id) else fail calls.not_found("That account has been deleted.")
   saved.profile = change.over(saved.profile)
   if saved.profile.bar_number is none { check_has_no_clients(db, id, db.court.date_at(tx.now)) }
@@ -111,7 +111,7 @@ fn check_has_no_clients(db: State, lawyer_id: Str, today: Date) {
 export mutation withdraw(staff: Staff, edit db: State, edit tx: Tx, id: Text) {
   claim if succeeds { rules.spares_the_clerks(old db, old tx, id, none) }
 
-  access.check_may_choose_clerks(db, tx, id)
+  account_guards.check_may_choose_clerks(db, tx, id)
   if db.cases.count_by(it => it.named, id) > 0 {
     fail calls.invalid("A case names this person. Take them off it first.")
   }
@@ -128,8 +128,8 @@ export mutation set_role(staff: Staff, edit db: State, edit tx: Tx, id: Text, ro
 fn give_role(staff: Staff, db: State, edit tx: Tx, id: Str, role: Role) {
   claim if succeeds { rules.spares_the_clerks(db, old tx, id, role.rank) }
 
-  access.check_may_choose_clerks(db, tx, id, role)
-  access.check_may_keep_account(db, tx, id)
+  account_guards.check_may_choose_clerks(db, tx, id, role)
+  account_guards.check_may_keep_account(db, tx, id)
   members.set_role(edit tx, id, role.rank, members.as_staff(staff), database)
 }
 
@@ -144,8 +144,8 @@ export mutation set_disabled(
   claim if succeeds and db.people.get(id) is some(it) { it.is_disabled == is_disabled }
   claim if succeeds { rules.spares_the_clerks(old db, old tx, id, none) }
 
-  access.check_may_choose_clerks(db, tx, id)
-  access.check_may_keep_account(db, tx, id)
+  account_guards.check_may_choose_clerks(db, tx, id)
+  account_guards.check_may_keep_account(db, tx, id)
   if is_disabled {
     members.disable(edit tx, id, members.as_staff(staff), database)
   } else {

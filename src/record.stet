@@ -1,7 +1,7 @@
 // Saving a clerk's change to a case. Every mutation that changes one ends here.
 import calls
 import server/backend { Tx }
-import ./access
+import ./account_guards
 import ./astray
 import ./model/corrections { Correction }
 import ./model/court_case { Case }
@@ -23,7 +23,7 @@ pub fn save(
   if saved == changed { return }
 
   case = if saved is some(original) { changed.remembering(original) } else { changed }
-  access.check_may_name(tx, saved, case)
+  account_guards.check_may_name(tx, saved, case)
   if case.names(tx.user_id) {
     fail calls.forbidden("You can't record yourself in a case. Ask another clerk.")
   }
