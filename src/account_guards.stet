@@ -1,5 +1,5 @@
-// What a clerk may not do to someone's account, so that nobody can use one to get at a case of their
-// own, or to put themselves beyond the chiefs' reach. Each of these fails if the call is refused.
+// What a clerk may not do with someone's account. These keep a clerk from getting at a case of
+// their own, and from getting beyond the chiefs' reach.
 import calls
 import server/backend { Tx }
 import ./model/court_case { Case }

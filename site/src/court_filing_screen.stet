@@ -1,16 +1,11 @@
 // A clerk's form for an order or a notice, beside the service list that it would get.
-import calls
-import router
-import widgets/combobox
-import widgets/toasts
 import ../../src/cases
 import ../../src/clerk_filings { NewCourtFiling }
-import ../../src/docket { DocketRow }
-import ../../src/filings { Audience }
+import ../../src/docket
 import ./filing_fields {
-  AudienceChoice, DocumentFields, ListPreview, RespondsToField, matching, option_for,
+  AudienceChoice, ClerksSubmit, DocumentFields, RespondsToField, StrikeField,
 }
-import ./filing_parts { BackToCase }
+import ./filing_form { FilingFrame, list_preview, show_saved }
 import ./forms { Field }
 import ./layout { Shell }
 
@@ -19,35 +14,24 @@ view CourtFilingScreen(id: Text, strikes: Int? = none) at "/cases/{id}/new-order
   live earlier = await Server.docket.list(id)
   live ordinary_list = await Server.clerk_filings.preview(id, :everyone)
   live lawyers_list = await Server.clerk_filings.preview(id, :lawyers_only)
-  live ordinary = calls.deciding_on(@ordinary_list)
-  live for_lawyers = calls.deciding_on(@lawyers_list)
-  var audience = Audience.everyone
+  live preview = list_preview(@ordinary_list, @lawyers_list)
 
   fn enter(new: NewCourtFiling) {
-    seen = if new.audience is :everyone { @ordinary.seen } else { @for_lawyers.seen }
-    number = await Server.clerk_filings.enter_for_court(id, seen, new)
-    toasts.show("Entered as no. {number}.", kind: :success)
-    router.replace("/cases/{id}/filings/{number}")
+    number = await Server.clerk_filings.enter_for_court(id, @preview.seen(new.audience), new)
+    show_saved(id, number, "Entered")
   }
 
-  <title>"New order or notice"</title>
-  <BackToCase id={id} title={@case.caption.title}/>
-  <h1>"New order or notice"</h1>
-  <div class="with-aside">
+  <FilingFrame heading="New order or notice" case={@case} preview={@preview}>
     // allow(unchecked-edit): this only adds a filing, and replaces nothing.
     <form key="{id} {strikes else 0}" on.submit={await enter(form)}>
       <KindFields/>
       <RespondsToField case_id={id}/>
       <StrikeField earlier={@earlier} initial={strikes}/>
       <DocumentFields example_title="Scheduling order"/>
-      <AudienceChoice on.choose={@audience = value}/>
-      <div class="spread">
-        <p class="muted">"It will name you as its clerk, and can't be changed."</p>
-        <button class="primary">"Enter and serve"</button>
-      </div>
+      <AudienceChoice on.choose={@preview.choose(value)}/>
+      <ClerksSubmit/>
     </form>
-    <ListPreview lines={if @audience is :everyone { @ordinary_list } else { @lawyers_list }}/>
-  </div>
+  </FilingFrame>
 }
 
 view KindFields() {
@@ -66,24 +50,5 @@ view KindFields() {
     if @kind == "order" {
       <Field label="Judge" name="kind.order" placeholder="Judge Amari" required/>
     }
-  </div>
-}
-
-view StrikeField(earlier: List<DocketRow>, initial: Int?) {
-  var typed = ""
-
-  <div class="field">
-    <label for="strikes">"Filing to strike, if any"</label>
-    <combobox.SearchableSelect
-      id="strikes"
-      name="strikes"
-      options={matching(earlier.filter(it => it.struck_by is none), @typed)}
-      initial={earlier.first_where(it => it.number == initial).map(option_for)}
-      placeholder="Search by number or title"
-      on.search={@typed = value}
-    />
-    <small class="warning">
-      "Striking can't be undone, and can't recall a copy that's been read or posted. An order or a notice that strikes is for everyone, so don't quote the filing in it."
-    </small>
   </div>
 }

@@ -1,11 +1,9 @@
-// The parts that a lawyer's form for a filing shares with a clerk's.
+// The fields of the three forms for a filing.
 import widgets/combobox { Option }
 import ../../src/docket { DocketRow }
 import ../../src/filings { Audience }
-import ../../src/model/service { ServiceLine }
 import ./forms { Field }
 import ./picking
-import ./service_views { ServiceList }
 
 pub view DocumentFields(example_title: Str) {
   <Field label="Title" name="title" placeholder={example_title} required autocomplete="off"/>
@@ -14,7 +12,58 @@ pub view DocumentFields(example_title: Str) {
   </div>
 }
 
-pub fn option_for(filing: DocketRow) -> Option {
+pub view RespondsToField(case_id: Text) {
+  // This isn't awaited, so that a long docket doesn't hold up the form.
+  live earlier = Server.docket.list(case_id)
+
+  <FilingPicker
+    id="responds-to"
+    name="responds_to"
+    label="Filing that it responds to, if any"
+    choices={@earlier}
+  />
+}
+
+pub view StrikeField(earlier: List<DocketRow>, initial: Int?) {
+  <FilingPicker
+    id="strikes"
+    name="strikes"
+    label="Filing to strike, if any"
+    choices={earlier.filter(it => it.struck_by is none)}
+    initial={earlier.first_where(it => it.number == initial).map(option_for)}
+  >
+    <small class="warning">
+      "Striking can't be undone, and can't recall a copy that's been read or posted. An order or a notice that strikes is for everyone, so don't quote the filing in it."
+    </small>
+  </FilingPicker>
+}
+
+// `choices` is none until they've come.
+view FilingPicker(
+  id: HtmlName,
+  name: HtmlName,
+  label: Str,
+  choices: List<DocketRow>?,
+  initial: Option? = none,
+  children: view(),
+) {
+  var typed = ""
+
+  <div class="field">
+    <label for={id}>{label}</label>
+    <combobox.SearchableSelect
+      id={id}
+      name={name}
+      options={choices.map(rows => matching(rows, @typed))}
+      initial={initial}
+      placeholder="Search by number or title"
+      on.search={@typed = value}
+    />
+    children()
+  </div>
+}
+
+fn option_for(filing: DocketRow) -> Option {
   Option {
     value: "{filing.number}",
     label: "{filing.number}. {filing.title else "Title withheld"}",
@@ -22,27 +71,10 @@ pub fn option_for(filing: DocketRow) -> Option {
 }
 
 // Gives the filing with that number first, and then the newest.
-pub fn matching(earlier: [DocketRow], typed: Str) -> List<Option> {
+fn matching(earlier: [DocketRow], typed: Str) -> List<Option> {
   number = typed.cut('.').0.trim().to_int()
   numbered = earlier.filter(it => it.number == number).map(option_for)
   picking.offered(earlier.reversed().map(option_for), typed, exact: numbered)
-}
-
-pub view RespondsToField(case_id: Text) {
-  // This isn't awaited, so that a long docket doesn't hold up the form.
-  live earlier = Server.docket.list(case_id)
-  var typed = ""
-
-  <div class="field">
-    <label for="responds-to">"Filing that it responds to, if any"</label>
-    <combobox.SearchableSelect
-      id="responds-to"
-      name="responds_to"
-      options={@earlier.map(rows => matching(rows, @typed))}
-      placeholder="Search by number or title"
-      on.search={@typed = value}
-    />
-  </div>
 }
 
 // Neither is chosen at first, so that nothing reaches the parties by an oversight.
@@ -76,12 +108,9 @@ pub view AudienceChoice(is_for_lawyer: Bool = false, on.choose: Audience) {
   </fieldset>
 }
 
-pub view ListPreview(lines: List<ServiceLine>) {
-  <aside class="card stack">
-    <hgroup>
-      <h2>"Who will be served"</h2>
-      <p>"A party with no recipient is flagged for the clerk."</p>
-    </hgroup>
-    <ServiceList lines={lines}/>
-  </aside>
+pub view ClerksSubmit() {
+  <div class="spread">
+    <p class="muted">"It will name you as its clerk, and can't be changed."</p>
+    <button class="primary">"Enter and serve"</button>
+  </div>
 }

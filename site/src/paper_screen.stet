@@ -1,12 +1,8 @@
 // A clerk's form for a filing that came on paper, beside the service list that it would get.
-import calls
-import router
-import widgets/toasts
 import ../../src/cases
 import ../../src/clerk_filings { NewPaper, Signers }
-import ../../src/filings { Audience }
-import ./filing_fields { AudienceChoice, DocumentFields, ListPreview, RespondsToField }
-import ./filing_parts { BackToCase }
+import ./filing_fields { AudienceChoice, ClerksSubmit, DocumentFields, RespondsToField }
+import ./filing_form { FilingFrame, list_preview, show_saved }
 import ./forms { Field }
 import ./layout { Shell }
 
@@ -15,21 +11,14 @@ view PaperScreen(id: Text) at "/cases/{id}/new-paper" in Shell {
   live signers = await Server.clerk_filings.signers(id)
   live ordinary_list = await Server.clerk_filings.preview(id, :everyone)
   live lawyers_list = await Server.clerk_filings.preview(id, :lawyers_only)
-  live ordinary = calls.deciding_on(@ordinary_list)
-  live for_lawyers = calls.deciding_on(@lawyers_list)
-  var audience = Audience.everyone
+  live preview = list_preview(@ordinary_list, @lawyers_list)
 
   fn enter(new: NewPaper) {
-    seen = if new.audience is :everyone { @ordinary.seen } else { @for_lawyers.seen }
-    number = await Server.clerk_filings.enter_paper(id, seen, new)
-    toasts.show("Entered as no. {number}.", kind: :success)
-    router.replace("/cases/{id}/filings/{number}")
+    number = await Server.clerk_filings.enter_paper(id, @preview.seen(new.audience), new)
+    show_saved(id, number, "Entered")
   }
 
-  <title>"Filing received on paper"</title>
-  <BackToCase id={id} title={@case.caption.title}/>
-  <h1>"Filing received on paper"</h1>
-  <div class="with-aside">
+  <FilingFrame heading="Filing received on paper" case={@case} preview={@preview}>
     // allow(unchecked-edit): this only adds a filing, and replaces nothing.
     <form key={id} on.submit={await enter(form)}>
       <SignerFields parties={@signers}/>
@@ -43,14 +32,10 @@ view PaperScreen(id: Text) at "/cases/{id}/new-paper" in Shell {
       />
       <RespondsToField case_id={id}/>
       <DocumentFields example_title="Answer"/>
-      <AudienceChoice on.choose={@audience = value}/>
-      <div class="spread">
-        <p class="muted">"It will name you as its clerk, and can't be changed."</p>
-        <button class="primary">"Enter and serve"</button>
-      </div>
+      <AudienceChoice on.choose={@preview.choose(value)}/>
+      <ClerksSubmit/>
     </form>
-    <ListPreview lines={if @audience is :everyone { @ordinary_list } else { @lawyers_list }}/>
-  </div>
+  </FilingFrame>
 }
 
 // No party is chosen at first, so that a paper isn't put down to the wrong one by an oversight.
