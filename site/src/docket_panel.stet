@@ -1,15 +1,9 @@
 // A case's filings, newest first.
-import fields
 import locale
 import extra/data_table { column }
 import ../../src/docket { DocketRow }
-import ./filing_parts { BylineCell, FilingLink, RespondsTo }
-import ./wording { Byline }
-
-// The table sorts and searches by a row's fields, so the byline's words have to be among them.
-data Row { filing: DocketRow, byline: Byline }
-
-Row is fields.Fields
+import ./filing_table { BylineCell, FilingCell, Row, byline_column }
+import ./wording
 
 pub view DocketPanel(case_id: Text, filings: List<DocketRow>) {
   live rows =
@@ -19,7 +13,7 @@ pub view DocketPanel(case_id: Text, filings: List<DocketRow>) {
     column("filing.title", "Filing", cell_class: "wrap card-top", also_shows: [
       "filing.responds_to.title",
     ]),
-    column("byline.author", "Filed by", cell_class: "wrap", also_shows: ["byline.details"]),
+    byline_column(),
     column("filing.filed_on", "Date", width: 130),
   ]
   live table =
@@ -33,21 +27,18 @@ pub view DocketPanel(case_id: Text, filings: List<DocketRow>) {
   <data_table.Search table={@table} label="Search the docket"/>
   <data_table.Table table={@table} label="Docket">
     view cell(row, field) {
+      it = row.filing
       match field {
-        "filing.title" => <div class="filing-cell">
-          <FilingLink
-            case_id={case_id}
-            number={row.filing.number}
-            title={row.filing.title}
-            audience={row.filing.audience}
-            struck_by={row.filing.struck_by}
-          />
-          if row.filing.responds_to is some(earlier) {
-            <small><RespondsTo case_id={case_id} earlier={earlier}/></small>
-          }
-        </div>
+        "filing.title" => <FilingCell
+          case_id={case_id}
+          number={it.number}
+          title={it.title}
+          audience={it.audience}
+          struck_by={it.struck_by}
+          responds_to={it.responds_to}
+        />
         "byline.author" => <BylineCell byline={row.byline}/>
-        "filing.filed_on" => "{locale.date(row.filing.filed_on)}"
+        "filing.filed_on" => "{locale.date(it.filed_on)}"
         else => "{@table.cell_text(row, field)}"
       }
     }

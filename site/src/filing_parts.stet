@@ -2,7 +2,7 @@
 import icons { Icon }
 import ../../src/filings { Audience }
 import ../../src/model/filing { Reference }
-import ./wording { Byline }
+import ./wording
 
 // The title is none if this person may not read the filing.
 pub view FilingLink(case_id: Text, number: Int, title: Text?, audience: Audience, struck_by: Int?) {
@@ -31,13 +31,6 @@ pub view AudienceBadge(audience: Audience) {
   if audience is :lawyers_only {
     <span class="badge warning"><Icon name={icons.lock}/>"Lawyers only"</span>
   }
-}
-
-pub view BylineCell(byline: Byline) {
-  <div class="two-lines byline">
-    <span>{byline.author}</span>
-    for i, detail in byline.details key i { <small>{detail}</small> }
-  </div>
 }
 
 pub view BackToCase(id: Text, title: Text, children: view()) {

@@ -1,11 +1,10 @@
 // The filings that have been served on this person.
-import fields
 import locale
 import extra/data_table { column }
 import ../../src/inbox { ServedCopy }
-import ./filing_parts { BylineCell, FilingLink, RespondsTo }
+import ./filing_table { BylineCell, FilingCell, Row, byline_column }
 import ./layout { Shell }
-import ./wording { Byline }
+import ./wording
 
 view InboxScreen() at "/inbox" in Shell {
   live copies = await Server.inbox.list()
@@ -24,11 +23,6 @@ view InboxScreen() at "/inbox" in Shell {
   }
 }
 
-// The table sorts and searches by a row's fields, so the byline's words have to be among them.
-data Row { filing: ServedCopy, byline: Byline }
-
-Row is fields.Fields
-
 view CopyTable(copies: List<ServedCopy>) {
   live rows = copies.map(it => Row { filing: it, byline: wording.byline(it.kind, it.filer_name) })
   live columns = [
@@ -36,7 +30,7 @@ view CopyTable(copies: List<ServedCopy>) {
     column("filing.caption.title", "Case", cell_class: "wrap", also_shows: [
       "filing.caption.number",
     ]),
-    column("byline.author", "Filed by", cell_class: "wrap", also_shows: ["byline.details"]),
+    byline_column(),
     column("filing.served.moment", "Served"),
   ]
   live table = data_table.table(@rows, row => "{row.filing.case_id} {row.filing.number}", @columns)
@@ -46,21 +40,15 @@ view CopyTable(copies: List<ServedCopy>) {
     view cell(row, field) {
       it = row.filing
       match field {
-        "filing.title" => <div class="filing-cell">
-          <div class="row">
-            <FilingLink
-              case_id={it.case_id}
-              number={it.number}
-              title={it.title}
-              audience={it.audience}
-              struck_by={it.struck_by}
-            />
-            if it.is_new { <span class="badge primary">"New"</span> }
-          </div>
-          if it.responds_to is some(earlier) {
-            <small><RespondsTo case_id={it.case_id} earlier={earlier}/></small>
-          }
-        </div>
+        "filing.title" => <FilingCell
+          case_id={it.case_id}
+          number={it.number}
+          title={it.title}
+          audience={it.audience}
+          struck_by={it.struck_by}
+          responds_to={it.responds_to}
+          is_new={it.is_new}
+        />
         "filing.caption.title" => <div class="two-lines">
           {it.caption.title}<small>{it.caption.number}</small>
         </div>
