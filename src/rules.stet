@@ -26,6 +26,12 @@ pub fn only_chief_sets_court(before: State, after: State, tx: Tx) -> Bool {
   after.court == before.court or tx.role >= Role.chief_clerk.rank
 }
 
+pub fn date_never_goes_back(before: State, after: State, tx: Tx) -> Bool {
+  after.court == before.court
+    or before.cases.size() == 0
+    or after.court.date_at(tx.now) >= before.court.date_at(tx.now)
+}
+
 pub fn is_in_open_case(db: State, account_id: Str) -> Bool {
   claim result == any id: Text {
     db.cases.row(id) is some(case) and not case.is_closed and plain.is_named(case, account_id)
@@ -45,12 +51,6 @@ pub spec fn spares_the_clerks(db: State, tx: Tx, account_id: Str, given: Int?) -
     (if given is some(rank) { rank < Role.clerk.rank })
       and if tx.members.get(account_id) is some(account) { account.role < Role.clerk.rank }
   }
-}
-
-pub fn date_never_goes_back(before: State, after: State, tx: Tx) -> Bool {
-  after.court == before.court
-    or before.cases.size() == 0
-    or after.court.date_at(tx.now) >= before.court.date_at(tx.now)
 }
 
 // All that others do to their own row is join, and accept an invitation.
@@ -120,14 +120,6 @@ pub fn is_new_chief(was: Case?, tx: Tx, id: Str) -> Bool {
     and not (was is some(original) and plain.is_named(original, id))
 }
 
-pub fn cases_remember_their_people(before: State, after: State) -> Bool {
-  after.cases.all_changes(before.cases, (_, was, now) => {
-    changed = now else return true
-    original = was else return changed.named_before.is_empty()
-    plain.remembers(changed, original)
-  })
-}
-
 pub fn no_party_is_a_lawyer(before: State, after: State) -> Bool {
   after.cases.all_changes(before.cases, (_, _, now) => {
     changed = now else return true
@@ -142,11 +134,16 @@ pub fn history_is_complete(before: State, after: State) -> Bool {
     })
 }
 
-// An entry is saved whole, with its list, and one change can't write all of those in a large case.
-pub fn corrections_rewrite_no_entry(before: State, after: State) -> Bool {
-  after.cases.all_changes(before.cases, (_, _, _) => false)
-    or after.entries.all_old_rows(before.entries, _ => false)
+pub fn cases_remember_their_people(before: State, after: State) -> Bool {
+  after.cases.all_changes(before.cases, (_, was, now) => {
+    changed = now else return true
+    original = was else return changed.named_before.is_empty()
+    plain.remembers(changed, original)
+  })
 }
+
+// ## Corrections
+// A change to a case may show that a copy went astray. Its flag then waits in `State.astray`.
 
 pub fn stray_copies_are_flagged(before: State, after: State) -> Bool {
   after.cases.all_changes(before.cases, (id, _, now) => {
@@ -179,6 +176,12 @@ fn flags_stray_copies(flags: Astray, key: EntryKey, found: Entry, case: Case) ->
   found.filing.service_list.all(line => {
     not plain.has_stray_copy(found, line, case) or flags.has((key.0, key.1, line.party_id))
   })
+}
+
+// An entry is saved whole, with its list, and one change can't write all of those in a large case.
+pub fn corrections_rewrite_no_entry(before: State, after: State) -> Bool {
+  after.cases.all_changes(before.cases, (_, _, _) => false)
+    or after.entries.all_old_rows(before.entries, _ => false)
 }
 
 pub fn flags_last_until_moved(before: State, after: State, tx: Tx) -> Bool {
@@ -268,10 +271,6 @@ pub fn responses_follow_their_filing(before: State, after: State) -> Bool {
   })
 }
 
-pub fn only_readers_mark_opened(before: State, after: State, tx: Tx) -> Bool {
-  after.opened.all_changes(before.opened, (key, _, _) => key.0 == tx.user_id)
-}
-
 fn all_new_filings(before: State, after: State, is_right: fn(Case, Filing) -> Bool) -> Bool {
   after.entries.all_changes(before.entries, (key, was, now) => {
     was is not none
@@ -358,4 +357,10 @@ fn added_follow_ups(was: Entry?, now: Entry) -> [FollowUp] {
   from now
 
   now.follow_ups[min(was?.follow_ups.size else 0, now.follow_ups.size)..]
+}
+
+// ## Inboxes
+
+pub fn only_readers_mark_opened(before: State, after: State, tx: Tx) -> Bool {
+  after.opened.all_changes(before.opened, (key, _, _) => key.0 == tx.user_id)
 }

@@ -82,6 +82,8 @@ fn broken_by_case(make_edit: fn(edit Case)) -> Text? {
   broken_by("clerk", :clerk, db => edit_case(edit db, case => make_edit(edit case)))
 }
 
+// ## The court and its people
+
 test "only the chief clerk changes the settings, and the date never goes back" {
   expect broken_by("chief", :chief_clerk, db => { db.court.zone = "Asia/Tokyo" }) is none
   expect broken_by("clerk", :clerk, db => { db.court.zone = "Asia/Tokyo" })
@@ -174,6 +176,8 @@ test "nothing is served by a row that has fallen behind its account" {
     == if is_in_step { none } else { some(Text(mismatch)) }
 }
 
+// ## Cases
+
 test "only a neutral clerk changes a case" {
   rule = "only a neutral clerk changes a case"
   expect broken_by_case(it => { it.is_closed = true }) is none
@@ -217,12 +221,36 @@ test "every change to a case stays in its history" {
   expect broken_by("clerk", :clerk, db => db.history.remove(("1", "a"))) == rule
 }
 
+test "a case remembers each account that it has named" {
+  rule = "a case remembers each account that it has named"
+  expect broken_by_case(it => { it.parties[1].details.account_id = none }) == rule
+  expect broken_by_case(it => it.parties[0].appearances.truncate(1)) == rule
+  expect broken_by_case(it => it.named_before.clear()) == rule
+  expect broken_by_case(it => it.named_before.add("ann")) == rule
+  expect broken_by_case(it => {
+    it.parties[1].details.account_id = none
+    it.named_before.add("dee")
+  }) is none
+}
+
+// ## Corrections
+
 // Both of the sample's filings were served on Lee, on March 9.
 test "a correction flags each copy that went astray" {
   rule = "a correction flags each copy that went astray"
   expect broken_by_case(it => { it.parties[0].appearances[0].term = march_term(1, 10) }) is none
   expect broken_by_case(it => { it.parties[0].appearances[0].term = march_term(1, 9) }) == rule
-  expect broken_by_case(it => it.parties[0].appearances.clear()) == rule
+  expect broken_by_case(it => {
+    it.parties[0].appearances.clear()
+    for id in ["lee", "old"] { it.named_before.add(id) }
+  }) == rule
+}
+
+test "a change to a case rewrites no entry" {
+  expect broken_by("clerk", :clerk, db => {
+    edit_case(edit db, it => { it.is_closed = true })
+    set_follow_ups(edit db, 1, [:excused("Why.")])
+  }) == "a change to a case rewrites no entry"
 }
 
 // Pat's copy of each filing is flagged.
@@ -268,24 +296,7 @@ fn move_flag(edit db: State, added: [FollowUp]) {
   _ = db.entries.update(("1", 1), it => it.add_follow_ups(added))
 }
 
-test "a change to a case rewrites no entry" {
-  expect broken_by("clerk", :clerk, db => {
-    edit_case(edit db, it => { it.is_closed = true })
-    set_follow_ups(edit db, 1, [:excused("Why.")])
-  }) == "a change to a case rewrites no entry"
-}
-
-test "a case remembers each account that it has named" {
-  rule = "a case remembers each account that it has named"
-  expect broken_by_case(it => { it.parties[1].details.account_id = none }) == rule
-  expect broken_by_case(it => it.parties[0].appearances.truncate(1)) == rule
-  expect broken_by_case(it => it.named_before.clear()) == rule
-  expect broken_by_case(it => it.named_before.add("ann")) == rule
-  expect broken_by_case(it => {
-    it.parties[1].details.account_id = none
-    it.named_before.add("dee")
-  }) is none
-}
+// ## Filings
 
 // Has Lee save their filing under `number`, once `tamper` has changed it.
 fn broken_by_filing(number: Int, tamper: fn(edit Filing)) -> Text? {
@@ -419,56 +430,6 @@ test "a filing responds only to an earlier one in its case" {
   expect not responses_follow_their_filing(sample_state(), after)
 }
 
-test "only its reader marks a copy as opened" {
-  expect broken_by("lee", db => db.opened.put(("lee", "1", 1), Moment.epoch())) is none
-  expect broken_by("pat", db => db.opened.put(("lee", "1", 1), Moment.epoch()))
-    == "only its reader marks a copy as opened"
-}
-
-fn for_dee(step: Step) -> FollowUp {
-  FollowUp { party_id: "dee", step, made: Court {}.stamp(today), clerk: "Cy" }
-}
-
-fn set_follow_ups(edit db: State, number: Int, steps: [Step]) {
-  _ = db.entries.update(("1", number), it => { it.follow_ups = Frozen.of(steps.map(for_dee)) })
-}
-
-test "follow-ups are only added, by a neutral clerk" {
-  rule = "follow-ups are only added, by a neutral clerk"
-  expect broken_by("clerk", :clerk, db => set_follow_ups(edit db, 1, [:excused("Why.")])) is none
-  expect broken_by("ann", db => set_follow_ups(edit db, 1, [:excused("Why.")])) == rule
-  expect broken_by(each("pat", "gus"), :clerk, db => set_follow_ups(edit db, 1, [:excused("Why.")]))
-    == rule
-  expect broken_by("clerk", :clerk, db => set_follow_ups(edit db, 9, [])) == rule
-  expect broken_by("clerk", :clerk, db => set_follow_ups(edit db, 9, [:posted, :posted])) == rule
-}
-
-test "late service follows the record" {
-  to_the_party = Step.served(:by_post("1 Quay St"))
-  expect broken_by("clerk", :clerk, db => set_follow_ups(edit db, 1, [to_the_party]))
-    == "late service follows the record"
-}
-
-test "a follow-up is dated now, for a listed party, and only post is marked as posted" {
-  rule = "a follow-up is dated now, for a listed party, and only post is marked as posted"
-  excuse = for_dee(:excused("Why."))
-  added = each(
-    for_dee(:posted),
-    FollowUp { ..excuse, party_id: "acme" },
-    FollowUp { ..excuse, made: note.made },
-  )
-  expect broken_by("clerk", :clerk, db => {
-    _ = db.entries.update(("1", 1), it => it.add_follow_ups([added]))
-  }) == rule
-
-  // This leaves Pat's flag behind.
-  expect broken_once_flagged(db => {
-    _ = db.entries.update(("1", 1), it => it.add_follow_ups([
-      FollowUp { ..excuse, party_id: "pat" },
-    ]))
-  }) == rule
-}
-
 // ## Striking
 
 // Nell enters a notice as filing 2, and marks filing 1 as struck by it.
@@ -541,6 +502,60 @@ test "only a new order or notice to every party strikes a filing" {
 test "a filing that's said to be struck is marked so" {
   expect broken_by_striking(db => mark(edit db, 1, none))
     == "a filing that's said to be struck is marked so"
+}
+
+// ## Follow-ups
+
+fn for_dee(step: Step) -> FollowUp {
+  FollowUp { party_id: "dee", step, made: Court {}.stamp(today), clerk: "Cy" }
+}
+
+fn set_follow_ups(edit db: State, number: Int, steps: [Step]) {
+  _ = db.entries.update(("1", number), it => { it.follow_ups = Frozen.of(steps.map(for_dee)) })
+}
+
+test "follow-ups are only added, by a neutral clerk" {
+  rule = "follow-ups are only added, by a neutral clerk"
+  expect broken_by("clerk", :clerk, db => set_follow_ups(edit db, 1, [:excused("Why.")])) is none
+  expect broken_by("ann", db => set_follow_ups(edit db, 1, [:excused("Why.")])) == rule
+  expect broken_by(each("pat", "gus"), :clerk, db => set_follow_ups(edit db, 1, [:excused("Why.")]))
+    == rule
+  expect broken_by("clerk", :clerk, db => set_follow_ups(edit db, 9, [])) == rule
+  expect broken_by("clerk", :clerk, db => set_follow_ups(edit db, 9, [:posted, :posted])) == rule
+}
+
+test "late service follows the record" {
+  to_the_party = Step.served(:by_post("1 Quay St"))
+  expect broken_by("clerk", :clerk, db => set_follow_ups(edit db, 1, [to_the_party]))
+    == "late service follows the record"
+}
+
+test "a follow-up is dated now, for a listed party, and only post is marked as posted" {
+  rule = "a follow-up is dated now, for a listed party, and only post is marked as posted"
+  excuse = for_dee(:excused("Why."))
+  added = each(
+    for_dee(:posted),
+    FollowUp { ..excuse, party_id: "acme" },
+    FollowUp { ..excuse, made: note.made },
+  )
+  expect broken_by("clerk", :clerk, db => {
+    _ = db.entries.update(("1", 1), it => it.add_follow_ups([added]))
+  }) == rule
+
+  // This leaves Pat's flag behind.
+  expect broken_once_flagged(db => {
+    _ = db.entries.update(("1", 1), it => it.add_follow_ups([
+      FollowUp { ..excuse, party_id: "pat" },
+    ]))
+  }) == rule
+}
+
+// ## Inboxes
+
+test "only its reader marks a copy as opened" {
+  expect broken_by("lee", db => db.opened.put(("lee", "1", 1), Moment.epoch())) is none
+  expect broken_by("pat", db => db.opened.put(("lee", "1", 1), Moment.epoch()))
+    == "only its reader marks a copy as opened"
 }
 
 // ## Invariants

@@ -90,6 +90,7 @@ pub State is saved_state.Stored {
 
   // This runs after every change, whichever mutation, job or sign-up made it. If a rule is broken,
   // nothing is saved. Each `proved require` has `stet prove` show that no change breaks it.
+  // rules.stet and rules.tests have the same groups, in the same order.
   fn rules(before: State, after: State, edit tx: saved_state.Tx) {
     // A new table won't compile until it's listed here, as a reminder to give it a rule.
     State {
@@ -102,6 +103,8 @@ pub State is saved_state.Stored {
       documents: _,
       opened: _,
     } = after
+
+    // ## The court and its people
 
     kept_settings = tx.keeps_rule(
       "only the chief clerk changes the settings",
@@ -134,6 +137,8 @@ pub State is saved_state.Stored {
       rules.people_match_their_accounts(before, after, tx),
     )
 
+    // ## Cases
+
     kept_cases = tx.keeps_rule(
       "only a neutral clerk changes a case",
       rules.only_clerks_keep_cases(before, after, tx),
@@ -158,6 +163,14 @@ pub State is saved_state.Stored {
     )
     proved require kept_history
 
+    kept_memory = tx.keeps_rule(
+      "a case remembers each account that it has named",
+      rules.cases_remember_their_people(before, after),
+    )
+    proved require kept_memory
+
+    // ## Corrections
+
     kept_corrections = tx.keeps_rule(
       "a correction flags each copy that went astray",
       rules.stray_copies_are_flagged(before, after),
@@ -176,11 +189,7 @@ pub State is saved_state.Stored {
     )
     proved require kept_flags
 
-    kept_memory = tx.keeps_rule(
-      "a case remembers each account that it has named",
-      rules.cases_remember_their_people(before, after),
-    )
-    proved require kept_memory
+    // ## Filings
 
     kept_fixed =
       tx.keeps_rule("a filing and its list stay as issued", rules.filings_are_fixed(before, after))
@@ -222,6 +231,8 @@ pub State is saved_state.Stored {
     )
     proved require kept_responses
 
+    // ## Striking
+
     kept_struck =
       tx.keeps_rule("a struck filing stays as it is", rules.struck_filings_are_fixed(before, after))
     proved require kept_struck
@@ -237,6 +248,8 @@ pub State is saved_state.Stored {
       rules.strikes_take_effect(before, after),
     )
     proved require kept_strikes
+
+    // ## Follow-ups
 
     kept_follow_ups = tx.keeps_rule(
       "follow-ups are only added, by a neutral clerk",
@@ -255,6 +268,8 @@ pub State is saved_state.Stored {
       rules.follow_ups_fit_their_entry(before, after, tx),
     )
     proved require kept_fitting
+
+    // ## Inboxes
 
     kept_opened = tx.keeps_rule(
       "only its reader marks a copy as opened",
