@@ -24,7 +24,7 @@ pub fn flag(
   wrong: Mailbox?,
   correction: Correction,
 ) {
-  claim rules.no_copy_is_stray(entries, astray, case_id, case)
+  claim rules.is_up_to_date(entries, astray, case_id, case)
   claim every key: CopyKey {
     if not (old astray).has(key) and needs_flag(entries, case_id, case, wrong, key) {
       astray.row(key) == correction

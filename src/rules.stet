@@ -148,33 +148,30 @@ pub fn cases_remember_their_people(before: State, after: State) -> Bool {
 pub fn stray_copies_are_flagged(before: State, after: State) -> Bool {
   after.cases.all_changes(before.cases, (id, _, now) => {
     changed = now else return true
-    finds_no_stray_copy(after.entries, after.astray, id, changed)
+    scan_entries(after.entries, after.astray, id, changed)
   })
 }
 
-// Each mutation's proof takes this whole from astray.stet, and is slow if it looks inside.
-pub spec fn no_copy_is_stray(entries: Entries, flags: Astray, case_id: Str, case: Case) -> Bool {
+// What the rule above asks of a case. Each mutation's proof takes this whole from astray.stet, and
+// is slow if it looks inside.
+pub spec fn is_up_to_date(entries: Entries, astray: Astray, case_id: Str, case: Case) -> Bool {
   opaque
 
   every key: EntryKey {
-    if key.0 == case_id and entries.row(key) is some(it) {
-      flags_stray_copies(flags, key, it, case)
-    }
+    if key.0 == case_id and entries.row(key) is some(it) { lacks_no_flag(astray, key, it, case) }
   }
 }
 
-fn finds_no_stray_copy(entries: Entries, flags: Astray, case_id: Str, case: Case) -> Bool {
-  claim result == no_copy_is_stray(entries, flags, case_id, case)
+// The same, in a form that can run.
+fn scan_entries(entries: Entries, astray: Astray, case_id: Str, case: Case) -> Bool {
+  claim result == is_up_to_date(entries, astray, case_id, case)
 
-  entries.all()
-    .under(case_id)
-    .to_list()
-    .all(((key, it)) => flags_stray_copies(flags, key, it, case))
+  entries.all().under(case_id).to_list().all(((key, it)) => lacks_no_flag(astray, key, it, case))
 }
 
-fn flags_stray_copies(flags: Astray, key: EntryKey, found: Entry, case: Case) -> Bool {
+fn lacks_no_flag(astray: Astray, key: EntryKey, found: Entry, case: Case) -> Bool {
   found.filing.service_list.all(line => {
-    not plain.has_stray_copy(found, line, case) or flags.has((key.0, key.1, line.party_id))
+    not plain.has_stray_copy(found, line, case) or astray.has((key.0, key.1, line.party_id))
   })
 }
 
@@ -335,21 +332,33 @@ pub fn late_service_follows_the_record(before: State, after: State, tx: Tx) -> B
   })
 }
 
+// A flag that was left in `astray` would count as the later of the two.
+pub fn follow_ups_leave_no_flag_behind(before: State, after: State) -> Bool {
+  after.entries.all_changes(before.entries, (key, was, now) => {
+    entry = now else return true
+    added_follow_ups(was, entry).all(added => not after.astray.has((key.0, key.1, added.party_id)))
+  })
+}
+
 // A correction judges a late copy by its date, and the desk finds a follow-up by its party. A flag
-// that was left in `astray` would count as the later of the two.
+// that moves from `astray` was checked when it was raised, and keeps that date.
 pub fn follow_ups_fit_their_entry(before: State, after: State, tx: Tx) -> Bool {
   after.entries.all_changes(before.entries, (key, was, now) => {
     entry = now else return true
     added_follow_ups(was, entry).all(added => {
-      copy_key = (key.0, key.1, added.party_id)
-      if after.astray.has(copy_key) { return false }
-      if is_moved_flag(before, key, added) { return true }
-      added.made == after.court.stamp(tx.now) and entry.filing.service_list.any(line => {
-        is_for_post =
-          was is some(it) and plain.awaits_post(it, line) and not before.astray.has(copy_key)
-        line.party_id == added.party_id and (added.step is not :posted or is_for_post)
-      })
+      is_moved_flag(before, key, added)
+        or (added.made == after.court.stamp(tx.now) and fits_a_line(before, key, was, entry, added))
     })
+  })
+}
+
+// It's for a party on the list, and marks as posted only a copy that was waiting for the post.
+fn fits_a_line(before: State, key: EntryKey, was: Entry?, now: Entry, added: FollowUp) -> Bool {
+  now.filing.service_list.any(line => {
+    is_for_post = was is some(it)
+      and plain.awaits_post(it, line)
+      and not before.astray.has((key.0, key.1, added.party_id))
+    line.party_id == added.party_id and (added.step is not :posted or is_for_post)
   })
 }
 

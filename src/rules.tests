@@ -530,8 +530,17 @@ test "late service follows the record" {
     == "late service follows the record"
 }
 
-test "a follow-up is dated now, for a listed party, and only post is marked as posted" {
-  rule = "a follow-up is dated now, for a listed party, and only post is marked as posted"
+test "a follow-up leaves no flag of its party behind" {
+  excuse = FollowUp { ..for_dee(:excused("Why.")), party_id: "pat" }
+  flag = Correction { made: note.made, clerk: "Cy" }.flag_for("pat")
+  expect broken_once_flagged(db => move_flag(edit db, [flag, excuse])) is none
+  expect broken_once_flagged(db => {
+    _ = db.entries.update(("1", 1), it => it.add_follow_ups([excuse]))
+  }) == "a follow-up leaves no flag of its party behind"
+}
+
+test "a follow-up is a moved flag, or is dated now and fits a line of its list" {
+  rule = "a follow-up is a moved flag, or is dated now and fits a line of its list"
   excuse = for_dee(:excused("Why."))
   added = each(
     for_dee(:posted),
@@ -540,13 +549,6 @@ test "a follow-up is dated now, for a listed party, and only post is marked as p
   )
   expect broken_by("clerk", :clerk, db => {
     _ = db.entries.update(("1", 1), it => it.add_follow_ups([added]))
-  }) == rule
-
-  // This leaves Pat's flag behind.
-  expect broken_once_flagged(db => {
-    _ = db.entries.update(("1", 1), it => it.add_follow_ups([
-      FollowUp { ..excuse, party_id: "pat" },
-    ]))
   }) == rule
 }
 

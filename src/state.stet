@@ -263,8 +263,14 @@ pub State is saved_state.Stored {
     )
     proved require kept_late_service
 
+    kept_order = tx.keeps_rule(
+      "a follow-up leaves no flag of its party behind",
+      rules.follow_ups_leave_no_flag_behind(before, after),
+    )
+    proved require kept_order
+
     kept_fitting = tx.keeps_rule(
-      "a follow-up is dated now, for a listed party, and only post is marked as posted",
+      "a follow-up is a moved flag, or is dated now and fits a line of its list",
       rules.follow_ups_fit_their_entry(before, after, tx),
     )
     proved require kept_fitting
