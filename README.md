@@ -20,34 +20,15 @@ Open http://127.0.0.1:8081, and sign in as that chief clerk. Mail is printed ins
 
 A chief clerk appoints other clerks, and can demote or disable another chief.
 
-**A party can't be dismissed from a case,** even by an order. Once a service list has named them, they're on every later one.
-
 ## Responding to a filing
 
 Whoever enters a filing can pick one earlier filing that it responds to, by its number or title. The docket, the inbox, its page and its printed copy then say so, and the earlier filing's page lists its responses. That choice can't be changed.
 
-Someone who may not read the earlier filing sees just its number. A printed copy may be posted to a party, so it gives just the number of a struck filing, and of a lawyers-only one unless the copy is for lawyers only too. The list of responses isn't printed. **The app can't stop a filer from quoting such a filing in their own title or text.**
+Someone who may not read the earlier filing sees just its number. A printed copy may be posted to a party, so it gives just the number of a struck filing, and of a lawyers-only one unless the copy is for lawyers only too. The list of responses isn't printed.
 
 ## Striking a filing
 
 A clerk opens the filing, chooses **Strike this filing**, and enters an order or a notice for everyone. The filing keeps its number and its list, and from then on its title and text open only to the case's clerks.
-
-**Striking can't be undone, and can't recall a copy that's been read or posted.**
-
-## When a clerk has a case of their own
-
-An account that a case has ever named, as a party or a lawyer, never again counts as a clerk in that case. That holds even if it was named by mistake, and can't be undone.
-
-Only another chief can make a case name a chief's account. So **a sole chief with a case of their own has to appoint a second,** who links them, and they count as that case's clerk until they're linked. Any neutral clerk can correct or unlink them afterwards.
-
-While an open case names a chief clerk, another chief has to appoint, demote, disable or enable clerks, and change the time zone. Any neutral clerk may reopen a closed case that names a chief. **If she's the only chief,** she then can't demote or disable that clerk until the case is closed again or she's unlinked, unless whoever runs the server restarts it with a new ADMIN_EMAIL and ADMIN_PASSWORD, which adds another. That address has to be a neutral person's, and have no account yet.
-
-The app can't know who is behind an account, so it can't stop a party from acting as the case's clerk, which includes reading, entering and striking filings, through:
-- another account of theirs that was made a clerk beforehand, or after the case closed;
-- an account that they make a clerk, as chief, after their own has been unlinked from the case, since a chief is restricted only while an open case names them;
-- their own clerk's account, if it was never linked to the party, or was unlinked before the app began to keep track.
-
-Nor can it stop them from reading through their former account, if a clerk records it as a lawyer's.
 
 ## What's proved, and what's only tested
 
@@ -119,12 +100,43 @@ The proved rules in src/state.stet are checked on every save as well. A new rele
 
 **Where the proofs stop:**
 - They don't rule out a crash, a slow reply, or one that's refused for its size. The sizes below are only measured.
-- A flag is on nobody's desk if its case has named every clerk.
-- Replies are compressed, so someone who can both file and watch a lawyer's traffic might test guesses at a title by a reply's length.
 - They trust Stet's store and its accounts. Reading a filing that was saved before filings had kinds or responses is only tested.
 - The claims have their own definitions of who is in a case and who may read (src/model/plain.stet), which the code can't call. But they share four things with the code, so they'd miss a mistake in one: the court's date, the days between two dates, the roles' ranks and the count of a day's filings. The rules about lists also call the function that makes one, which has its own claims.
 
 src/whole_court.tests also plays random days on the real server and on a separate model, and compares every docket, inbox, mail, list and desk, what responds to what, and what each clerk may change, enter and strike.
+
+## Known limits
+
+**Service and filings**
+- No clerk is told of a refused mail, or of a copy that was never opened. A mail is tried for three days, and only the log says if it never went. A party isn't flagged if their lawyer was rightly served and leaves without opening the copy.
+- If an address is respelt as a move, and is later called wrong, the copies at the old spelling aren't flagged.
+- A party can't be dismissed from a case, even by an order.
+- One lawyer may act for opposing parties, with no warning. Conflicts of interest are left to the court.
+- Striking can't be undone. It can't recall a copy that's been read or posted, or stop a mail that's waiting.
+
+**Secrets**
+- The app can't stop a filer from quoting a lawyers-only or a struck filing.
+- Whoever sees a filing's entry sees the postal addresses and the clerks' reasons on its list and below it, even a lawyer who left before those were added.
+- Replies are compressed, so someone who can both file and watch a lawyer's traffic might test guesses at a title by a reply's length.
+- The app can't know who is behind an account. A party can read through their former account, if a clerk records it as a lawyer's. They can even act as their case's clerk, and so read, enter and strike filings, through:
+  - another account of theirs that was made a clerk beforehand, or after the case closed;
+  - an account that they make a clerk, as chief, once their own has been unlinked from the case;
+  - their own clerk's account, if it was never linked to the party, or was unlinked before the app began to keep track.
+
+**Clerks with a case of their own**
+- A clerk can shut another ordinary clerk out of a case for good, by naming them in it, even by mistake. If a case has named every clerk, its flags are on nobody's desk.
+- A sole chief with a case of her own has to appoint a second chief to link her to it. Until then she counts as its clerk.
+- Any neutral clerk may reopen a closed case that names a chief. If she's the only chief, she then can't demote or disable any clerk until it's closed again or she's unlinked. The other way out is to restart the server with a new ADMIN_EMAIL and ADMIN_PASSWORD, which adds a chief. That address has to be a neutral person's, and have no account yet.
+
+**Screens**
+- A printed copy has the app's bar at its top.
+- A search doesn't find labels such as "Lawyers only".
+- A form that's left or reloaded after a filing was picked comes back empty, and only quotes what was typed.
+
+**Size**
+- An inbox, a docket and a filing's responses each load whole, and each form for a filing loads the docket.
+- Each change to a case reads all of its lists, and everyone else's saves wait for it. With 200 parties, a change was refused for its CPU time at 60,000 filings, though everything still loaded. A lawyer who can't be stopped is only shut out by disabling their account.
+- With 12 parties, the inbox and the count of new copies were refused for their memory at 250,000 copies, across all of a person's cases. Every screen shows that count, so this shuts them out of the app. The daily limit on filings gives a clerk time to disable an account that's flooding a case.
 
 ## How large a case can be
 
@@ -139,13 +151,7 @@ Nothing limits a case's parties or filings, but the server stops a request that 
 | A change to the record that flags every filing | 1.5 s | 11 s | 5.4 s |
 | The server's memory, with its mail unsent | 0.6 GB | 4.4 GB | 1 GB |
 
-The first size was also tried in a browser, and with every lawyer stopped, which left 990,000 flags. The desk then took half a second, and a change up to 3.4 s. test/large_case.py runs that size in the gate. The case with 12 parties also had 300 former accounts.
-
-**Beyond those sizes:**
-- **With 200 parties, a change to the record was refused at 60,000 filings,** for its CPU time, and nothing was saved. Everything still loaded. Each change to a case reads all of its lists, even if it flags nothing, and everyone else's saves wait for it. Until a lawyer can be stopped, only disabling their account shuts them out.
-- **With 12 parties, the inbox and the count of new copies were refused at 250,000 copies,** for their memory. That covers all of a person's cases, and every screen shows the count, so it shuts them out of the app. At 400,000 filings the list of cases, the docket and a desk of 2.4 million rows still loaded, and changes were saved in 11 s. Nothing larger was tried.
-
-The desk comes 50 rows at a time. An inbox, a docket and a filing's responses each load whole, and each form for a filing loads the docket to pick from. The daily limit on filings gives a clerk time to disable an account that's flooding a case.
+The first size was also tried in a browser, and with every lawyer stopped, which left 990,000 flags. The desk then took half a second, and a change up to 3.4 s. test/large_case.py runs that size in the gate. The case with 12 parties also had 300 former accounts. At 400,000 filings its docket, the list of cases and a desk of 2.4 million rows still loaded, and changes were saved in 11 s. Nothing larger was tried.
 
 ## Reading the code
 
