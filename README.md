@@ -1,109 +1,72 @@
 # Counsel of Record
 
-A court docket that works out who may read each filing, and who must be sent a copy, as lawyers join and leave a case.
+This is a court docket. It works out who may read each filing, and who must be sent a copy, as lawyers join and leave a case.
 
-- **Clerks** record cases, parties and each lawyer's dates. From a case's docket they enter the court's orders and notices, and filings received on paper. Their desk lists every flagged copy and every copy to post, in pages with a search, and each party who has no recipient or will lose theirs within 30 days.
-- **Lawyers, and parties without one,** enter filings, and see the service list before they do. A lawyer can mark a filing for lawyers only.
-- **Everyone** sees the filings that they may read today. Whoever is served through their account gets the filing in an inbox, and a link by email.
+Clerks record the parties and each lawyer's dates. Lawyers, and parties without one, enter filings, and a lawyer can mark one for lawyers only. Clerks enter orders, notices and filings that came on paper. A filing can respond to an earlier one, and an order or a notice can strike one.
 
-NOTES.md has the rules.
+Each filing gets a *service list*, which says how every party gets their copy. Whoever is served through their account finds it in an inbox, and is mailed a link. A party who can't be served is *flagged*. The clerks' desk lists the flags, the copies to post, and each party who has no recipient or will lose theirs within 30 days. NOTES.md has the rules.
 
-## Starting it
+## Serving a filing
 
-    ADMIN_EMAIL=you@example.com ADMIN_PASSWORD=choose-one stet run --watch
+Start an empty server, which needs Node 22.15 or later:
 
-Open http://127.0.0.1:8081, and sign in as that chief clerk. Mail is printed instead of sent. It needs Node 22.15 or later.
+    ADMIN_EMAIL=ada@example.com ADMIN_PASSWORD=choose-one stet run
 
-1. Under **Court**, set the court's name and time zone.
-2. Under **People**, invite lawyers and parties, or let them join. Give each lawyer a bar number.
-3. Open a case, add its parties, and record their lawyers.
+1. Open http://127.0.0.1:8080, and sign in with that address and password. You're Ada, the chief clerk. The court is on UTC until you set its name and time zone under **Court**.
+2. Under **People**, choose **Invite someone** for each of Pat, Lee and Max, at pat@example.com, lee@example.com and max@example.com. From Lee's row and from Max's, choose **Edit name and bar number**, and enter any number. That makes them lawyers.
+3. Accept the invitations. The server prints its mail in the terminal instead of sending it. Open each of the three links that it has printed, and set a password.
+4. Go back to http://127.0.0.1:8080 as Ada, signing in again if you have to. Choose **Open a case**, with the number 27-CV-1 and the title "Pat v. Cam". Choose **Add a party** for Pat, with her account, for Cam, and for Bo, with the address 1 Quay St. Choose **Add a lawyer** to record Lee for Pat and Max for Cam.
+5. Sign out, and sign in as Lee. Open the case, and choose **New filing**. Enter the title "Offer" and any text, and choose **Lawyers only** and **File and serve**. The filing is issued with this service list:
 
-A chief clerk appoints other clerks, and can demote or disable another chief.
+   | Party | Service |
+   |-|-|
+   | Pat | Through Lee |
+   | Cam | Through Max |
+   | Bo | No recipient: no lawyer to take a lawyers-only filing |
 
-## Responding to a filing
+6. Sign in as Max. The offer is under **Served on you**, and he can read it.
+7. Sign in as Ada, and open the case's **Parties and counsel**. From Max's row, choose **Stop, or change dates**, and have him stop on the day that he started.
 
-Whoever enters a filing can pick one earlier filing that it responds to, by its number or title. The docket, the inbox, its page and its printed copy then say so, and the earlier filing's page lists its responses. That choice can't be changed.
-
-Someone who may not read the earlier filing sees just its number. A printed copy may be posted to a party, so it gives just the number of a struck filing, and of a lawyers-only one unless the copy is for lawyers only too. The list of responses isn't printed.
-
-## Striking a filing
-
-A clerk opens the filing, chooses **Strike this filing**, and enters an order or a notice for everyone. The filing keeps its number and its list, and from then on its title and text open only to the case's clerks.
+Max has now left, so only Lee and Ada can read the offer. Max and Pat see "Title withheld". The list still says "Through Max", but a flag for Cam has been added below it, and Ada's **Desk** has both Cam and Bo.
 
 ## What's proved, and what's only tested
 
     stet prove --thorough
     stet test --thorough --scripts
 
-The proofs are about what the server saves and sends. **Nothing is proved about what the page draws or prints.** They know people only by their accounts, so "a party" is the account that's linked to that party now. A "neutral clerk" is one whom the case has never named.
+The proofs are about what the server saves and sends. **Nothing is proved about what the page draws or prints.** They know people only by their accounts, so "a party" is the account that's linked to that party now. A "neutral clerk" is one whom the case has never named as a party or a lawyer.
 
-### Reading
+### Proved
 
-| Proved | Only tested |
-|-|-|
-| A filing's title and text open to just those whom the table in NOTES.md allows, whatever its kind, and whoever signed or entered it. Only one function in the server can open them. | Who sees a filing's entry when they can't read it. |
-| A lawyers-only filing never opens to a party, or to a lawyer who has left or hasn't started. Such a lawyer reads only the ordinary filings that were served on them. | Working out the court's date, which decides who has left. |
-| Acting lawyers read every filing that isn't struck. Neutral clerks read them all, and a struck one opens to nobody else. | |
-| Being a clerk opens nothing in a case that has ever named that account, and a case never forgets whom it has named. | |
-| The docket lists every filing that its reader may read, and gives a title for just those. A filing's screen gets the saved title, text and service list. | That the docket has the right title for each filing. The kinds, names and strikes on the docket, in an inbox and on a filing's screen. |
-| If someone may not read a filing, its words make no difference to their docket, inbox or desk, or to any filing's screen. | That no other call, mail or log gives those words away. |
+**Reading.** A filing's title and text open to just those whom NOTES.md allows. So a lawyers-only filing never opens to a party, or to a lawyer who has left or hasn't started, and a struck one opens only to neutral clerks. The docket lists every filing that its reader may read, and gives a title for just those. A filing's screen gets the saved words and list. If someone may not read a filing, its words make no difference to their docket, inbox or desk, or to any filing's screen.
 
-### Serving
+**Serving.** Every new list has a line for each party. A party with acting lawyers is served through those who can sign in, and is flagged if none can. A lawyers-only filing is never served on a party. Later service follows the same rules. A notice of service is mailed only if its case still names that account.
 
-| Proved | Only tested |
-|-|-|
-| Every new service list has a line for each party. A party with acting lawyers is served through those who can sign in, and is flagged if none can. A lawyers-only filing is never served on a party. A clerk's later service follows the same rules. | The names on a list, the reason that a flag gives, what's in each inbox, and who is mailed. |
-| A flag is on a page of every neutral clerk's desk until the party is served or excused, or the filing is struck. So is a copy that waits for the post, and only such a copy can be marked as posted. | That a clerk can settle one, and that a settled or struck one leaves the desk. The desk's order, counts and search. Its list of parties who have no recipient, or will lose theirs within 30 days. |
-| If a change to a case shows that a copy went astray, it's flagged in that same change, unless its filing is struck. The change saves no list again. A copy that went only to accounts which were neither the party's nor their lawyer's that day always counts as astray. One that was served as the record requires never does. NOTES.md has the cases in between. | That a crash saves the change with all of its flags or not at all. That the desk warns of a change before a copy is posted. |
-| A clerk can't change or remove an address that a party's copies depend on without saying why. If it was wrong, each of those copies is flagged, unless its filing is struck. | That it's flagged just once, that a move flags nothing, and that nothing is asked otherwise. |
-| A notice of service is mailed only if its case still names that account. | That it goes to that account's address. |
+**Flags.** An open flag or an unposted copy is on a page of every neutral clerk's desk. If a change to a case shows that a copy of an unstruck filing went astray, that same change flags it. A copy that went only to accounts which were neither the party's nor their lawyer's that day always counts as astray, and service that the record calls for never does. A clerk has to say why before giving up an address that copies depend on, and if it was wrong, they're flagged.
 
-### Entering filings
+**Entering filings.** A filing is saved with the words and the audience that were chosen, and the list that its filer saw. It meets the rules in NOTES.md on who may enter it, who signed it and when, and the daily limit. One that meets those and the limits on length is refused only if its list has changed, or over what it responds to or strikes. A filing and its list never change, and follow-ups are only added, by a neutral clerk.
 
-| Proved | Only tested |
-|-|-|
-| A filing is saved with the words and the audience that its filer chose, and the list that they saw. | That filings are numbered with no gap, and that one which is sent twice is entered once, even across a crash. |
-| A lawyer or a party files under their own account, in an open case, for a party that they speak for that day. | The names that it's signed with. |
-| An order, a notice or a paper names the neutral clerk who entered it, and its case has parties. It's saved with the judge, party, signer and day that were given. | The signers that the form offers. |
-| A paper's case is open, and it was received that day or up to 30 days before. By the record when it's entered, its signer spoke for the party on the day received. Only a lawyer's paper is for lawyers only. | That its signer gets a copy and a mail, if they're on its list. |
-| Nobody enters over 100 filings in a case in a day. What a clerk enters counts toward their own 100. | |
-| A filing that meets these rules, and the limits on length, is refused only if its list has changed, it responds to a filing that the case doesn't have, or it asks for a strike that isn't allowed. | What each refusal says. |
-| A filing and its list are never changed or removed, and every entry has its title and text. Follow-ups are only added, by a neutral clerk, and dated when they're made. A party whom a list names stays in the case. | That a filing's screen shows its follow-ups, in order. |
+**Striking and responding.** A filing is struck once, for good, and only by a later order or notice to every party. A filing responds only to an earlier one in its case. Its screen lists only true responses, including all that its reader may read. A printed copy's "Responds to" line is sent no title that's struck, or that's closed to a party who may read that copy. For a lawyers-only title, that's proved only if some party in the case has an account.
 
-### Striking and responding
+**The record.** Only a neutral clerk changes a case, each change adds to a history that's never rewritten, and a case never forgets whom it has named. A listed party stays in the case, nobody is both a party and a lawyer, and a lawyer's terms for one party never overlap. Only clerks change names and the roll, and only a chief changes the court's settings. Only another chief makes a case begin to name a chief, and one whom an open case names can't change the time zone or who the clerks are.
 
-| Proved | Only tested |
-|-|-|
-| A filing is struck only by a later order or notice in its case, which says so, is for everyone, and has every party on its list. One that says so always does strike it. A struck filing never changes again, so it's struck once, for good, and gets no more follow-ups. | |
-| A filing responds to one filing at most, which its filer chose from those already in its case. That never changes. | The form's choices. |
-| The docket and a filing's screen give the number of the filing that it responds to, and a title just when the reader may read that one. | That the title is the right one. The inbox's line, and the docket's search. |
-| A filing's screen lists only filings that respond to it, including every one that its reader may read. It gives a title for just those. | Their order, dates and titles, and which are listed to someone who can't read them. |
-| The "Responds to" line for a printed copy has no title if the filing that it names is struck, or is closed to a party who may read that copy. **For a lawyers-only title, that's proved only if some party in the case has an account.** | That the line has the right number and title, and that no list of responses is printed. No test prints in a case where no party has an account. |
+### Checked on every save
 
-### The record and the clerks
+The server checks that only a chief appoints clerks, and that no two parties in a case share an id. "Can sign in" is read from a copy in each person's row, which is compared with their account when the row changes, when they save anything, and when a filing in their case is served. None of that is proved. The proved rules in src/state.stet are checked on every save too, and a new release won't start on rows that break its invariants.
 
-| Proved | Only tested |
-|-|-|
-| Only a neutral clerk changes a case, and each change adds to a history that's never rewritten. Nobody is both a party and a lawyer in one case, and a lawyer's terms for one party never overlap. | What the history says, that counsel are on the roll, and that a screen which is out of date overwrites nothing. |
-| Only another chief makes a case begin to name an account that has a chief's role. | That a disabled or an invited chief still has that role, that a clerk can correct or unlink one who is named, and what the refusal says. |
-| Only clerks change names and the roll. Only a chief changes the court's settings, and once there's a case, that never turns the date back. | Joining and signing in. That a clerk can't touch the accounts in a case that has ever named them. |
-| A chief whom an open case names can't change the time zone, or make anyone a clerk or a chief. Nor can they change such a person's role, disable or enable them, or withdraw their invitation. | That such a chief can still do their other work, and what the refusal says. |
+### Only tested
 
-### Beyond the proofs
+The rest is only tested. That includes:
+- signing in, and working out the court's date, which decides who has left;
+- who sees the entry of a filing that they can't read, and that no other call, mail or log gives its words away;
+- that the names and titles in a list are the right ones, what's in each inbox, and who is mailed;
+- that a clerk can settle a flag, and the desk's order, counts, search and warnings;
+- that filings are numbered with no gap, and that a crash or a repeated call never saves half a change or enters a filing twice;
+- that a clerk can't touch the accounts in a case that has named them, and that a filing from an earlier release still opens.
 
-**Checked on every save, and not proved:**
-- Only a chief clerk appoints clerks.
-- No two parties in a case share an id.
-- "Can sign in", above, is read from a copy in each person's row. That copy is compared with the account when the row changes, when its owner saves anything, and whenever a filing in their case is served. The compiler checks that no other call disables, enables, invites or removes an account.
+src/whole_court.tests plays random days on the real server and on a separate model, and compares every docket, inbox, mail, list and desk. No test prints in a case where no party has an account.
 
-The proved rules in src/state.stet are checked on every save as well. A new release also checks the rows that it finds for listed parties, documents, overlapping terms and party ids, and won't start if one is wrong.
-
-**Where the proofs stop:**
-- They don't rule out a crash, a slow reply, or one that's refused for its size. The sizes below are only measured.
-- They trust Stet's store and its accounts. Reading a filing that was saved before filings had kinds or responses is only tested.
-- The claims have their own definitions of who is in a case and who may read (src/model/plain.stet), which the code can't call. But they share four things with the code, so they'd miss a mistake in one: the court's date, the days between two dates, the roles' ranks and the count of a day's filings. The rules about lists also call the function that makes one, which has its own claims.
-
-src/whole_court.tests also plays random days on the real server and on a separate model, and compares every docket, inbox, mail, list and desk, what responds to what, and what each clerk may change, enter and strike.
+The proofs trust Stet's store and its accounts, and don't rule out a crash, a slow reply, or one that's refused for its size. They have their own definitions of who is in a case and who may read. But they share with the code the court's date, the days between two dates, the roles' ranks and the count of a day's filings, so they'd miss a mistake in one of those. The rules about lists also call the function that makes one, which has its own claims.
 
 ## Known limits
 
@@ -156,8 +119,9 @@ The first size was also tried in a browser, and with every lawyer stopped, which
 ## Reading the code
 
 - src/model/ has the plain rules. Start with service.stet, which makes a service list.
-- src/access.stet says who may see what, and src/state.stet has the saved data and the rules for changing it, which are spelled out in src/rules.stet and src/invariants.stet. src/privacy.stet proves that replies keep a filing's secret.
-- src/astray.stet keeps the flags that corrections raise apart from the lists, so that a large case can be corrected.
+- src/access.stet says who may see what, and src/privacy.stet proves that replies keep a filing's secret.
+- src/copies.stet says how each party's copy stands, and src/desk.stet lists those that wait for a clerk.
+- src/state.stet has the saved data, and names the rules that src/rules.stet and src/invariants.stet spell out.
 - Most other files in src/ export the calls that the screens in site/src/ make. The .tests files play scenes against the real server and page.
 
 The page uses Stet's look, data table, pagination, dialogs, menus, tabs, toasts, combobox and icons. Service lists, responses and the desk are the look's plain lists and not data tables: a service list has to keep the order that it was issued in, responses are always oldest first, and a row on the desk is a few lines of text with buttons. The chart of lawyers' dates is drawn by hand, since there's no part for charts.
@@ -172,4 +136,4 @@ For a hosting service, run `stet release --verify --target x86_64-linux-gnu` and
 - ADMIN_EMAIL and ADMIN_PASSWORD add a chief clerk. Use an address that's yours, since its mail can reset the password. Starting with a new address adds another chief, which is the way back in if none can sign in, or if an open case names them all.
 - SMTP is the mail relay's HOST:PORT, and SMTP_LOGIN is user:password@HOST if it needs a login. MAIL_FROM is the sender's address, and SITE_URL is where a mail's links lead.
 
-Take a backup before upgrading from a release that had no orders or paper filings. The old data opens as it is, but the old release refuses it once a filing has been entered or followed up. The same goes for a release that had no responses, which refuses the data once a filing responds to another, and for one whose desk had no pages, which refuses it once a correction has flagged a copy.
+Take a backup before upgrading. Data that an earlier release saved opens with the same lists, flags and follow-ups, but you may not be able to go back. A release that had no orders or paper filings refuses the data once a filing has been entered or followed up. One that had no responses refuses it once a filing responds to another, and one whose desk had no pages, once a correction has flagged a copy.
